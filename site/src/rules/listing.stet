@@ -1,0 +1,138 @@
+// Turns the two pasted lists into entries, and sets aside the rows that can't be read.
+import csv
+import json { Json }
+import unicode
+import ./cells { DateOrder, read_flow, read_time }
+import ./entry { Entry, Flow, Minute, Side }
+
+pub data Pasted { dam: Text = "", river: Text = "", date_order: DateOrder = :day_first }
+pub Pasted is Json
+
+pub table Fault   | message: Str {
+  unclosed_quote  | "A quotation mark is out of place."
+  no_columns      | "No tab, comma or semicolon divides it into columns."
+  bad_time        | "It doesn't begin with a real date and time, such as 2026-11-03 06:40."
+  no_plant        | "The time isn't followed by the name of a turbine or gate, such as Unit 2."
+  bad_change      | "The change isn't a plain number of m³/s, such as +42 or -7.5."
+  zero_change     | "The change is zero, so it's neither a rise nor a fall."
+  bad_flow        | "The flow afterward isn't a plain number of m³/s."
+  impossible_flow | "The river's flow would be below zero before or after this change."
+  extra_number    | "It has a number too many, so the change is in doubt."
+}
+
+pub data Unreadable { side: Side, line_number: Int, text: Text, fault: Fault }
+
+pub data Listing {
+  entries: Set<Entry> = Set(),
+  unreadable: List<Unreadable> = [],
+  headings: Int = 0,
+}
+
+const heading_words: List<Text> = ["date", "time", "when"]
+
+pub fn Pasted.read(self) -> Listing {
+  // No row is lost, even one that says the same as another, and each list has one heading at most.
+  claim result.rows() == filled_lines(@dam.lines()) + filled_lines(@river.lines())
+  claim result.headings <= 2
+
+  var listing = Listing {}
+  listing.add_list(:dam, @dam, @date_order)
+  listing.add_list(:river, @river, @date_order)
+  listing
+}
+
+pub spec fn Listing.rows(self) -> Int { @entries.size + @unreadable.size + @headings }
+
+pub spec fn filled_lines(lines: [Str]) -> Int { lines.count(line => not line.is_blank()) }
+
+fn Listing.add_list(edit self, side: Side, text: Str, order: DateOrder) {
+  claim @rows() == old @rows() + filled_lines(text.lines())
+  claim @headings <= old @headings + 1
+
+  lines = text.lines()
+  var is_first = true
+  for index, line in lines {
+    invariant @headings <= old @headings + (if is_first { 0 } else { 1 })
+
+    if line.is_blank() { continue }
+    if is_first and is_heading(line) {
+      @headings += 1
+    } else {
+      @add_entry(read_row(side, line, order)) catch fault {
+        @unreadable.push(Unreadable { side, line_number: index + 1, text: line, fault })
+      }
+    }
+
+    is_first = false
+  }
+}
+
+fn Listing.add_entry(edit self, take entry: Entry) {
+  while @entries.has(entry) { entry.repeat += 1 }
+  @entries.add(entry)
+}
+
+// A row that has a colon may have a time in it, so it's never passed over as a heading.
+fn is_heading(line: Str) -> Bool {
+  plain = unicode.trim(line).replace("\"", "").lower_ascii()
+  heading_words.any(word => plain.starts_with(word)) and not plain.has(':')
+}
+
+fn read_row(side: Side, line: Str, order: DateOrder) -> Entry {
+  row = split_row(line)
+  if row.size < 2 { fail Fault.no_columns }
+
+  // A spreadsheet may have the date and the time in a column each.
+  time_cells = if row[0].has(':') { 1 } else { 2 }
+  at = read_time(row[..time_cells].join(" "), order) else fail Fault.bad_time
+  match side {
+    :dam => read_operation(at, row[time_cells..])
+    :river => read_river_change(at, row[time_cells..])
+  }
+}
+
+// A row begins with its date, so the first separator in it is the real one. Each line is read by
+// itself, so that a stray quote can't swallow the rows below it.
+fn split_row(line: Str) -> List<Text> {
+  byte = line.bytes.first_where(byte => byte is '\t' | ',' | ';') else fail Fault.no_columns
+  separator = csv.Separator.of(byte) else panic("those are all separators")
+  leniency = csv.Leniency { quotes: :allow_stray, trim_around_quotes: true }
+  rows = csv.rows(csv.repair(line, separator, leniency), separator) catch _ {
+    fail Fault.unclosed_quote
+  }
+
+  rows.flat_map(row => row.map(cell => Text(unicode.trim(cell))))
+}
+
+fn read_operation(at: Minute, row: [Text]) -> Entry {
+  plant = row.first() else fail Fault.no_plant
+  if plant.is_empty() or read_flow(plant) is not none { fail Fault.no_plant }
+  change = read_change(row.get(1) else "")
+  Entry { side: :dam, at, change, plant, remark: read_remark(row) }
+}
+
+fn read_river_change(at: Minute, row: [Text]) -> Entry {
+  change = read_change(row.first() else "")
+  flow_after = read_flow_after(row.get(1) else "", change)
+  Entry { side: :river, at, change, flow_after, remark: read_remark(row) }
+}
+
+fn read_change(cell: Str) -> Flow {
+  change = read_flow(cell) else fail Fault.bad_change
+  if change == 0 { fail Fault.zero_change }
+  change
+}
+
+fn read_flow_after(cell: Str, change: Flow) -> Flow? {
+  if cell.is_empty() { return none }
+  flow = read_flow(cell) else fail Fault.bad_flow
+  if flow < 0 or flow < change { fail Fault.impossible_flow }
+  flow
+}
+
+// In either list, the remark is whatever follows the first two cells after the time.
+fn read_remark(row: [Text]) -> Text {
+  rest = row[min(2, row.size)..]
+  if rest.first() is some(cell) and read_flow(cell) is not none { fail Fault.extra_number }
+  rest.filter(cell => not cell.is_empty()).join(", ")
+}

@@ -1,0 +1,62 @@
+const morning = 20_760 * 1440 + 6 * 60 + 40
+
+test "an operation is read whatever divides its columns" {
+  dam = each(
+    "2026-11-03 06:40, Unit 1, +42.5, start, late",
+    "03/11/2026\t06:40\tUnit 1\t42,5\tstart, late\t\t\r\n",
+    "\u{feff}Date;Plant;m3/s\n\n3.11.2026 06:40;Unit 1;42,5;start, late",
+    `"2026-11-03 06:40", "Unit 1", "42.5", "start, late"`,
+  )
+  listing = Pasted { dam }.read()
+  expect listing.unreadable.is_empty()
+  expect listing.entries.keys()
+    == [Entry { side: :dam, at: morning, change: 42_500, plant: "Unit 1", remark: "start, late" }]
+}
+
+test "the gauge's flow may be left out" {
+  entries = Pasted { river: "2026-11-03 06:40, -5, 80\n2026-11-03 06:40, -5" }.read().entries
+  expect entries.map(it => (it.change, it.flow_after)) == [(-5000, some(80_000)), (-5000, none)]
+}
+
+test "a row that's logged twice is two entries" {
+  entries = Pasted { dam: "2026-11-03 06:40, Unit 1, 5\n".repeat(3) }.read().entries
+  expect entries.map(it => it.repeat) == [0, 1, 2]
+}
+
+test "an unreadable row keeps its line number and its words, and spoils no other" {
+  listing = Pasted { river: "\n2026-11-03 06:40, \"5\n2026-11-03 07:40, 5\nTime, m3/s" }.read()
+  expect listing.entries.size == 1
+  expect listing.unreadable == [
+    Unreadable {
+      side: :river,
+      line_number: 2,
+      text: "2026-11-03 06:40, \"5",
+      fault: :unclosed_quote,
+    },
+    Unreadable { side: :river, line_number: 4, text: "Time, m3/s", fault: :bad_time },
+  ]
+}
+
+fn fault_in(side: Side, cells: Str) -> Fault? {
+  _ = read_row(side, "2026-11-03 06:40{cells}", :day_first) catch fault { return fault }
+  none
+}
+
+test "each fault is named" {
+  expect fault_in(:dam, " Unit 1 +42") == :no_columns
+  expect fault_in(:dam, ", +42, 120") == :no_plant
+  expect fault_in(:dam, ", Unit 1") == :bad_change
+  expect fault_in(:dam, ", Unit 1, 0.0") == :zero_change
+  expect fault_in(:dam, ", Gate 1, 1,250") == :extra_number
+  expect fault_in(:river, ", +42, ice") == :bad_flow
+  expect fault_in(:river, ", +42, 41") == :impossible_flow
+  expect fault_in(:river, ", -42, -1") == :impossible_flow
+  expect fault_in(:river, ", +42, 42") is none
+}
+
+test "any text is either read or set aside" (text: Text) {
+  row = "2026-11-03 06:40,{text}"
+  listing = Pasted { dam: row, river: row }.read()
+  filled = row.lines().count(line => not line.is_blank())
+  expect listing.entries.size + listing.unreadable.size == 2 * filled
+}
