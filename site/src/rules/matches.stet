@@ -1,0 +1,93 @@
+// What a match is. Proposed and confirmed matches share these types, and so share their rules.
+import json { Json }
+import ./entry { Entry, Side }
+
+pub type Refusal =
+  | one_sided
+  | river_first(operation: Entry, change: Entry)
+  | already_matched
+  | not_listed
+
+// Some operations at the dam, and the changes that they made in the river.
+pub type Match { pub readonly entries: List<Entry> }
+  claim has_both_sides(@entries)
+  // allow(slow-guard): A match has only a few entries.
+  claim dam_comes_first(@entries)
+
+pub Match is Json
+
+pub spec fn has_both_sides(entries: [Entry]) -> Bool {
+  (any entry in entries { entry.side == :dam }) and (any entry in entries { entry.side == :river })
+}
+
+// Water takes time to arrive, so the same minute won't do.
+pub spec fn dam_comes_first(entries: [Entry]) -> Bool {
+  every operation in entries {
+    every change in entries {
+      if operation.side == :dam and change.side == :river { operation.at < change.at }
+    }
+  }
+}
+
+pub fn Match.new(entries: [Entry]) -> Match {
+  claim succeeds == (has_both_sides(entries) and dam_comes_first(entries))
+  claim if succeeds { result.entries == entries }
+
+  if entries.all(entry => entry.side == :dam) or entries.all(entry => entry.side == :river) {
+    fail Refusal.one_sided
+  }
+
+  for operation in entries {
+    for change in entries {
+      if operation.side == :dam and change.side == :river and change.at <= operation.at {
+        fail Refusal.river_first(operation, change)
+      }
+    }
+  }
+
+  Match { entries }
+}
+
+pub fn Match.on_side(self, side: Side) -> List<Entry> {
+  @entries.filter(entry => entry.side == side)
+}
+
+pub fn Match.net_change(self, side: Side) -> Int { @on_side(side).sum(entry => Int(entry.change)) }
+
+pub type Matches { pub readonly all: List<Match> }
+  // No entry belongs to two matches.
+  // allow(slow-guard): A month has a few hundred matches, which only this page saves.
+  claim every later in 0..@all.size {
+    every earlier in 0..later { are_apart(@all[earlier], @all[later]) }
+  }
+
+pub Matches is Json
+
+pub fn are_apart(first: Match, second: Match) -> Bool {
+  second.entries.all(entry => not first.entries.has(entry))
+}
+
+pub fn Matches.new() -> Matches { Matches { all: [] } }
+
+pub fn Matches.has_entry(self, entry: Entry) -> Bool { @all.any(found => found.entries.has(entry)) }
+
+// Returns false, and does nothing, if one of its entries is in a match already.
+pub fn Matches.add(edit self, added: Match) -> Bool {
+  claim result == every entry in added.entries { not (old self).has_entry(entry) }
+  claim if result { @all == old @all + [added] } else { identical(self, old self) }
+
+  if added.entries.any(entry => @has_entry(entry)) { return false }
+  @all.push(added)
+  true
+}
+
+pub fn Matches.remove(edit self, removed: Match) {
+  claim @all == (old @all).filter(found => found != removed)
+
+  @all.retain(found => found != removed)
+}
+
+// Keeps the matches that have all of their entries among these.
+pub fn Matches.keep_within(edit self, entries: Set<Entry>) {
+  @all.retain(found => found.entries.all(entry => entries.has(entry)))
+}
