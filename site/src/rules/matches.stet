@@ -2,11 +2,7 @@
 import json { Json }
 import ./entry { Entry, Side }
 
-pub type Refusal =
-  | one_sided
-  | river_first(operation: Entry, change: Entry)
-  | already_matched
-  | not_listed
+pub type Refusal = one_sided | river_first(operation: Entry, change: Entry)
 
 // Some operations at the dam, and the changes that they made in the river.
 pub type Match { pub readonly entries: List<Entry> }

@@ -1,0 +1,84 @@
+// The entries of both lists, and what the supervisor has decided about them.
+import json { Json }
+import ./entry { Entry }
+import ./matches { Match, Matches }
+import ./note { Note }
+
+pub type Ledger {
+  pub readonly entries: Set<Entry>,
+  pub readonly confirmed: Matches,
+  pub readonly notes: Map<Entry, Note>,
+}
+  // Every decision is about entries that are in the lists, and no entry has two decisions.
+  // allow(slow-guard): The loops go through each matched entry once.
+  claim every found in @confirmed.all {
+    every entry in found.entries { @entries.has(entry) and not @notes.has(entry) }
+  }
+  claim every entry, note in @notes { @entries.has(entry) and note.reason.suits(entry.side) }
+
+pub Ledger is Json
+
+pub fn Ledger.new(take entries: Set<Entry>) -> Ledger {
+  Ledger { entries, confirmed: Matches(), notes: Map() }
+}
+
+pub fn Ledger.is_unconfirmed(self, entry: Entry) -> Bool {
+  @entries.has(entry) and not @confirmed.has_entry(entry)
+}
+
+pub fn Ledger.is_undecided(self, entry: Entry) -> Bool {
+  @is_unconfirmed(entry) and not @notes.has(entry)
+}
+
+// A match takes the place of any notes on its entries. Returns false, and does nothing, if one of
+// them has left the lists or is in a confirmed match.
+pub fn Ledger.confirm(edit self, found: Match) -> ignorable Bool {
+  claim result == every entry in found.entries { (old self).is_unconfirmed(entry) }
+  claim if result {
+    @confirmed.all == old @confirmed.all + [found]
+  } else {
+    identical(self, old self)
+  }
+
+  claim identical(@entries, old @entries)
+
+  if not found.entries.all(entry => @is_unconfirmed(entry)) { return false }
+  @notes.retain((entry, _) => not found.entries.has(entry))
+  @confirmed.add(found)
+}
+
+pub fn Ledger.release(edit self, found: Match) {
+  claim @confirmed.all == (old @confirmed.all).filter(other => other != found)
+
+  @confirmed.remove(found)
+}
+
+// Returns false, and does nothing, if the entry is matched or the reason is for the other list.
+pub fn Ledger.set_note(edit self, entry: Entry, note: Note) -> ignorable Bool {
+  claim result == ((old self).is_unconfirmed(entry) and note.reason.suits(entry.side))
+  claim if result { @notes.get(entry) == note } else { identical(self, old self) }
+  claim identical(@confirmed, old @confirmed)
+
+  if not @is_unconfirmed(entry) or not note.reason.suits(entry.side) { return false }
+  @notes[entry] = note
+  true
+}
+
+pub fn Ledger.remove_note(edit self, entry: Entry) { _ = @notes.swap_remove(entry) }
+
+// Takes the entries of lists that were pasted again. A decision stands as long as all its entries
+// do.
+pub fn Ledger.relist(edit self, take entries: Set<Entry>) {
+  claim identical(@entries, old entries)
+  claim every found in old @confirmed.all {
+    @confirmed.all.has(found) == every entry in found.entries { @entries.has(entry) }
+  }
+
+  claim every entry, note in old @notes {
+    if @entries.has(entry) { @notes.get(entry) == note }
+  }
+
+  @confirmed.keep_within(entries)
+  @notes.retain((entry, _) => entries.has(entry))
+  @entries = entries
+}

@@ -1,0 +1,45 @@
+import ./helpers { dam, match_of, river }
+
+fn two_pairs() -> Ledger {
+  Ledger(Set.of([dam(0, 5), river(60, 5), dam(300, -5), river(360, -5)]))
+}
+
+test "a match is confirmed once, and only from listed entries" {
+  var ledger = two_pairs()
+  expect not ledger.confirm(match_of([dam(1, 5), river(60, 5)]))
+  expect ledger.confirm(match_of([dam(0, 5), river(60, 5)]))
+  expect not ledger.confirm(match_of([dam(0, 5), river(360, -5)]))
+  expect ledger.confirmed.all.size == 1
+}
+
+test "an entry is matched or noted, and never both" {
+  var ledger = two_pairs()
+  expect ledger.set_note(river(60, 5), Note { reason: :rain })
+  expect ledger.confirm(match_of([dam(0, 5), river(60, 5)]))
+  expect ledger.notes.is_empty()
+  expect not ledger.set_note(river(60, 5), Note { reason: :rain })
+}
+
+test "rain can't explain a turbine" {
+  var ledger = two_pairs()
+  expect not ledger.set_note(dam(0, 5), Note { reason: :rain })
+}
+
+test "correcting a row releases its match and no other" {
+  var ledger = two_pairs()
+  rise = match_of([dam(0, 5), river(60, 5)])
+  ledger.confirm(rise)
+  ledger.confirm(match_of([dam(300, -5), river(360, -5)]))
+  ledger.relist(Set.of([river(360, -5), dam(310, -5), river(60, 5), dam(0, 5)]))
+  expect ledger.confirmed.all == [rise]
+  expect ledger.is_undecided(river(360, -5))
+}
+
+test "a saved ledger reads back, unless it has been altered to break a rule" {
+  var ledger = two_pairs()
+  ledger.confirm(match_of([dam(0, 5), river(60, 5)]))
+  ledger.set_note(river(360, -5), Note { reason: :unlogged })
+  saved = json.encode(ledger)
+  expect json.try_decode<Ledger>(saved) == ledger
+  expect json.try_decode<Ledger>(saved.replace(`"at":0,`, `"at":61,`)) is none
+}
