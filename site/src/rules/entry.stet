@@ -30,7 +30,7 @@ pub data Entry {
   remark: Text = "",
   // How many rows above this one say exactly the same.
   repeat: Int = 0,
-}
+} where change != 0
 
 pub Entry is Json
 

@@ -1,0 +1,53 @@
+// Measures how well the two sides of a match agree.
+import ./entry { Entry }
+import ./matches { Match }
+import ./tuning { Tuning }
+
+pub data Fit {
+  released: Int,
+  recorded: Int,
+  // The river's flow halfway through the change, which sets the expected travel time.
+  flow: Int,
+  travel: Int,
+  expected_travel: Int,
+}
+
+pub fn measure(found: Match, tuning: Tuning) -> Fit {
+  changes = found.on_side(:river)
+  flow = flow_during(changes, tuning)
+  Fit {
+    released: found.net_change(:dam),
+    recorded: found.net_change(:river),
+    flow,
+    travel: center_of(changes) - center_of(found.on_side(:dam)),
+    expected_travel: tuning.travel_time(flow),
+  }
+}
+
+// Moves that blur together act at their average time, with the larger ones counting for more.
+pub fn center_of(entries: [Entry]) -> Int {
+  start = entries[0].at
+  weight = entries.sum(entry => entry.change.abs())
+  start + entries.sum(entry => (entry.at - start) * entry.change.abs()).floor_div(weight)
+}
+
+pub fn flow_during(changes: [Entry], tuning: Tuning) -> Int {
+  flows = changes.filter_map(entry => (try entry.flow_after) - entry.change / 2)
+  if flows.is_empty() { tuning.middle_flow() } else { flows.sum() / flows.size }
+}
+
+pub fn Fit.minutes_late(self) -> Int { @travel - @expected_travel }
+
+pub fn Fit.size_gap(self) -> Int { (@recorded - @released).abs() }
+
+pub fn Fit.is_on_time(self, tuning: Tuning) -> Bool {
+  @minutes_late().abs() <= tuning.time_tolerance
+}
+
+pub fn sizes_agree(released: Int, recorded: Int, tuning: Tuning) -> Bool {
+  released != 0 and 100 * (recorded - released).abs() <= tuning.size_percent * released.abs()
+}
+
+pub fn Fit.is_within(self, tuning: Tuning) -> Bool {
+  @is_on_time(tuning) and sizes_agree(@released, @recorded, tuning)
+}
