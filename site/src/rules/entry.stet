@@ -35,3 +35,10 @@ pub data Entry {
 pub Entry is Json
 
 pub fn date_of(at: Minute) -> time.Date { time.Date.from_day_number(at.floor_div(minutes_a_day)) }
+
+// Entries of one list that share a minute stay in the order that they came in.
+pub fn in_time_order(entries: [Entry]) -> List<Entry> {
+  entries.sorted_by(entry => (entry.at, Int(entry.side)))
+}
+
+pub fn net_change(entries: [Entry]) -> Int { entries.sum(entry => Int(entry.change)) }

@@ -1,6 +1,6 @@
 // What a match is. Proposed and confirmed matches share these types, and so share their rules.
 import json { Json }
-import ./entry { Entry, Side }
+import ./entry { Entry, Side, net_change }
 
 pub type Refusal = one_sided | river_first(operation: Entry, change: Entry)
 
@@ -48,7 +48,7 @@ pub fn Match.on_side(self, side: Side) -> List<Entry> {
   @entries.filter(entry => entry.side == side)
 }
 
-pub fn Match.net_change(self, side: Side) -> Int { @on_side(side).sum(entry => Int(entry.change)) }
+pub fn Match.net_change(self, side: Side) -> Int { net_change(@on_side(side)) }
 
 pub type Matches { pub readonly all: List<Match> }
   // No entry belongs to two matches.
