@@ -1,0 +1,114 @@
+// Where every entry stands, once the proposals are laid beside the supervisor's decisions.
+import ./entry { Entry, Side, in_time_order }
+import ./ledger { Ledger }
+import ./matches { Match, Matches }
+import ./note { Note }
+import ./proposals { propose }
+import ./tuning { Tuning }
+
+// The last three are the ways of being open. A proposal isn't a match until it's confirmed.
+pub table Standing | label: Str    | is_exception: Bool {
+  matched          | "Matched"     | false
+  explained        | "Explained"   | true
+  proposed         | "Proposed"    | false
+  queried          | "Queried"     | true
+  unexplained      | "Unexplained" | true
+}
+
+// `number` is the entry's place in its own list, and `exception` is its place among the exceptions.
+pub data Line { entry: Entry, standing: Standing, note: Note?, number: Int, exception: Int? }
+
+pub data Statement { lines: List<Line>, matches: Matches }
+
+pub data Tally {
+  entries: Int,
+  matched: Int,
+  explained: Int,
+  proposed: Int,
+  queried: Int,
+  unexplained: Int,
+}
+
+pub fn draw_up(ledger: Ledger, tuning: Tuning) -> Statement {
+  // Whatever the tuning, the confirmed matches are there, and just their entries count as matched.
+  claim every found in ledger.confirmed.all { result.matches.all.has(found) }
+  claim every line in result.lines {
+    (line.standing == :matched) == ledger.confirmed.has_entry(line.entry)
+  }
+
+  // No proposal takes an entry that has a note, and nothing is explained without one.
+  claim every entry, _ in ledger.notes { not result.matches.has_entry(entry) }
+  claim every line in result.lines {
+    if line.standing == :explained { ledger.notes.has(line.entry) }
+  }
+
+  // Each entry of either list has exactly one line.
+  claim is_permutation(result.lines.map(line => line.entry), ledger.entries.keys())
+
+  undecided = ledger.entries.keys().filter(entry => ledger.is_undecided(entry))
+  matches = admit(propose(undecided, tuning), ledger)
+  Statement { lines: lines_of(in_time_order(ledger.entries.keys()), ledger, matches), matches }
+}
+
+// The search isn't proved, so a proposal only gets in if all of its entries are free.
+fn admit(proposals: [Match], ledger: Ledger) -> Matches {
+  claim every found in ledger.confirmed.all { result.all.has(found) }
+  claim every entry, _ in ledger.notes { not result.has_entry(entry) }
+
+  var matches = ledger.confirmed
+  for proposal in proposals {
+    if proposal.entries.all(entry => ledger.is_undecided(entry)) { _ = matches.add(proposal) }
+  }
+
+  matches
+}
+
+fn lines_of(entries: [Entry], ledger: Ledger, matches: Matches) -> List<Line> {
+  claim result.map(line => line.entry) == entries
+  claim every line in result { line.standing == standing_of(line.entry, ledger, matches) }
+
+  var lines = List<Line>(), numbers = [0, 0], exceptions = 0
+  for entry in entries {
+    standing = standing_of(entry, ledger, matches)
+    numbers[Int(entry.side)] += 1
+    if standing.is_exception { exceptions += 1 }
+    lines.push(Line {
+      entry,
+      standing,
+      note: ledger.notes.get(entry),
+      number: numbers[Int(entry.side)],
+      exception: if standing.is_exception { exceptions } else { none },
+    })
+  }
+
+  lines
+}
+
+fn standing_of(entry: Entry, ledger: Ledger, matches: Matches) -> Standing {
+  if ledger.confirmed.has_entry(entry) { return :matched }
+  if matches.has_entry(entry) { return :proposed }
+  note = ledger.notes.get(entry) else return :unexplained
+  if note.explains() { :explained } else if note.reason.is_query { :queried } else { :unexplained }
+}
+
+pub fn Line.reference(self) -> Text { "{@entry.side.letter}{@number}" }
+
+pub fn Tally.open(self) -> Int { @proposed + @queried + @unexplained }
+
+pub fn Statement.tally(self, side: Side) -> Tally {
+  claim result.matched + result.explained + result.open() == result.entries
+  claim result.entries == @lines.count(line => line.entry.side == side)
+
+  Tally {
+    entries: @lines.count(line => line.entry.side == side),
+    matched: @count(side, :matched),
+    explained: @count(side, :explained),
+    proposed: @count(side, :proposed),
+    queried: @count(side, :queried),
+    unexplained: @count(side, :unexplained),
+  }
+}
+
+fn Statement.count(self, side: Side, standing: Standing) -> Int {
+  @lines.count(line => line.entry.side == side and line.standing == standing)
+}
