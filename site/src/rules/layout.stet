@@ -1,0 +1,76 @@
+// Places the rows of the facing columns, and the lines between them. All lengths are in pixels.
+//
+// Both columns share one scale of time, with the quiet spells cut short. So every line slants
+// downward, and slow water slants more than fast.
+import time
+import ./entry { Entry, Side, date_of }
+import ./pairing { Pairing }
+import ./statement { Line }
+
+pub const row_height = 30
+const minutes_a_pixel = 4
+const longest_drop = 42
+const day_margin = 5
+
+pub data Row { line: Line, top: Int }
+pub data Day { date: time.Date, top: Int }
+
+// A match is drawn as a strand from each of its rows to a knot between the columns.
+pub data Strand { entry: Entry, level: Int }
+pub data Tie { pairing: Pairing, knot: Int, strands: List<Strand> }
+
+// One day, or several that matches join together. A printout breaks between blocks.
+pub data Block { days: List<Day>, rows: List<Row>, ties: List<Tie>, height: Int }
+
+pub fn lay_out(lines: [Line], pairings: [Pairing]) -> List<Block> {
+  by_first_entry = Map.of(pairings, pairing => (pairing.lines[0].entry, pairing))
+  var blocks = List<Block>(), inside = List<Pairing>(), start = 0
+  for index, line in lines {
+    if by_first_entry.get(line.entry) is some(pairing) { inside.push(pairing) }
+    if lines.get(index + 1) is some(next) and is_joined(line, next, inside) { continue }
+    blocks.push(block_of(lines[start..index + 1], inside))
+    inside.clear()
+    start = index + 1
+  }
+
+  blocks
+}
+
+fn is_joined(line: Line, next: Line, begun: [Pairing]) -> Bool {
+  date_of(line.entry.at) == date_of(next.entry.at)
+    or begun.any(pairing => pairing.found.entries.any(entry => entry.at >= next.entry.at))
+}
+
+fn block_of(lines: [Line], pairings: [Pairing]) -> Block {
+  var days = List<Day>(), rows = List<Row>(), bottoms = [0, 0], height = 0
+  for line in lines {
+    (date, column) = (date_of(line.entry.at), Int(line.entry.side))
+    var top = height + day_margin
+    if rows.last() is some(above) and date_of(above.line.entry.at) == date {
+      top = max(above.top + drop(line.entry.at - above.line.entry.at), bottoms[column])
+    } else {
+      days.push(Day { date, top: height })
+    }
+
+    rows.push(Row { line, top })
+    bottoms[column] = top + row_height
+    height = top + row_height + day_margin
+  }
+
+  ties = pairings.map(pairing => tie_for(pairing, rows))
+  Block { days, rows, ties, height }
+}
+
+fn drop(minutes: Int) -> Int { min(minutes.ceil_div(minutes_a_pixel), longest_drop) }
+
+fn tie_for(pairing: Pairing, rows: [Row]) -> Tie {
+  strands = rows
+    .filter(row => pairing.found.entries.has(row.line.entry))
+    .map(row => Strand { entry: row.line.entry, level: row.top + row_height / 2 })
+  Tie { pairing, knot: (mean_level(strands, :dam) + mean_level(strands, :river)) / 2, strands }
+}
+
+fn mean_level(strands: [Strand], side: Side) -> Int {
+  levels = strands.filter(strand => strand.entry.side == side).map(strand => strand.level)
+  levels.sum() / levels.size
+}

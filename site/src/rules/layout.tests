@@ -1,0 +1,45 @@
+import ./helpers { dam, river }
+import ./ledger { Ledger }
+import ./pairing { pairings_of }
+import ./statement { draw_up }
+import ./tuning { Tuning }
+
+fn blocks_for(entries: [Entry]) -> List<Block> {
+  statement = draw_up(Ledger(Set.of(entries)), Tuning {})
+  lay_out(statement.lines, pairings_of(statement, Tuning {}))
+}
+
+expect blocks_for([]).is_empty()
+
+test "each strand starts at the middle of its row" {
+  [block] = blocks_for([dam(0, 20), dam(10, 20), dam(20, 20), river(120, 60)]) else panic("one day")
+  expect block.rows.map(row => row.top) == [5, 35, 65, 90]
+  expect block.ties[0].strands.map(strand => strand.level) == [20, 50, 80, 105]
+  expect (block.ties[0].knot, block.height) == (77, 125)
+  expect block.ties[0].pairing.title() == "C1–C3 → G1"
+}
+
+test "a match that crosses midnight keeps its two days in one block" {
+  blocks = blocks_for([dam(1400, 5), river(1510, 5), river(3000, 9)])
+  expect blocks.map(block => block.days.map(day => Int(day.date.day))) == [[1, 2], [3]]
+}
+
+type Slot = Int where 0 <= it <= 60
+
+test "no rows overlap, and every line slants down" (moves: List<Slot>, rises: List<Slot>) {
+  entries = moves.map(slot => dam(slot * 55, 5)) + rises.map(slot => river(slot * 55, 5))
+  blocks = blocks_for(entries)
+  expect blocks.sum(block => block.rows.size) == Set.of(entries).size
+  for block in blocks {
+    for side in Side.all {
+      tops =
+        block.rows.filter(row => row.line.entry.side == side).map(row => row.top) + [block.height]
+      for index in 1..tops.size { expect tops[index - 1] + row_height <= tops[index] }
+    }
+
+    for tie in block.ties {
+      expect tie.strands.size == tie.pairing.lines.size
+      expect mean_level(tie.strands, :dam) < mean_level(tie.strands, :river)
+    }
+  }
+}

@@ -1,0 +1,33 @@
+// How the return prints its times and flows.
+import time
+import ./entry { Minute, cumec, date_of, minutes_a_day }
+
+pub fn clock(at: Minute) -> Text {
+  minutes = at.floor_mod(minutes_a_day)
+  "{(minutes / 60).zero_pad(2)}:{(minutes % 60).zero_pad(2)}"
+}
+
+pub fn month(date: time.Date) -> Text { time.month_names[date.month - 1].first_bytes(3) }
+
+pub fn full_date(date: time.Date) -> Text { "{date.day} {month(date)} {date.year}" }
+
+pub fn day_and_clock(at: Minute) -> Text { "{date_of(at).day} {month(date_of(at))} {clock(at)}" }
+
+pub fn span(minutes: Int) -> Text {
+  if minutes < 600 { "{minutes} min" } else { "{minutes / 60} h {minutes % 60} min" }
+}
+
+// Prints a flow's size in m³/s, with one decimal place, or as many as it takes to be exact.
+pub fn flow(liters: Int) -> Text {
+  digits = (liters.abs() % cumec).zero_pad(3)
+  "{liters.abs() / cumec}.{digits.strip_suffix("00") else digits.strip_suffix("0") else digits}"
+}
+
+pub fn change(liters: Int) -> Text {
+  if liters < 0 { "−{flow(liters)}" } else { "+{flow(liters)}" }
+}
+
+expect day_and_clock(20_760 * 1440 + 65) == "3 Nov 01:05"
+expect day_and_clock(-1) == "31 Dec 23:59"
+expect span(146) == "146 min" and span(725) == "12 h 5 min"
+expect change(42_000) == "+42.0" and change(-50) == "−0.05" and flow(1205) == "1.205"
