@@ -1,6 +1,6 @@
 // How the return prints its times and flows.
 import time
-import ./entry { Minute, cumec, date_of, minutes_a_day }
+import ./entry { Entry, Minute, cumec, date_of, minutes_a_day }
 
 pub fn clock(at: Minute) -> Text {
   minutes = at.floor_mod(minutes_a_day)
@@ -25,6 +25,10 @@ pub fn flow(liters: Int) -> Text {
 
 pub fn change(liters: Int) -> Text {
   if liters < 0 { "−{flow(liters)}" } else { "+{flow(liters)}" }
+}
+
+pub fn detail(entry: Entry) -> Text {
+  if entry.flow_after is some(after) { "to {flow(after)}" } else { entry.plant }
 }
 
 expect day_and_clock(20_760 * 1440 + 65) == "3 Nov 01:05"

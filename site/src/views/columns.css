@@ -1,0 +1,67 @@
+.heads, .block {
+  --margin: 62px;
+  --channel: 25%;
+  --column: calc((100% - var(--margin) - var(--channel) - 6px) / 2);
+}
+
+.heads {
+  display: grid;
+  grid-template-columns: var(--margin) var(--column) var(--channel) var(--column);
+  padding: 7px 0;
+  border-bottom: var(--rule);
+}
+
+.heads > :first-child { padding-left: 12px }
+.heads small { font: 400 11px var(--font-sans); letter-spacing: 0; text-transform: none }
+
+.block { position: relative; break-inside: avoid }
+.block > * { position: absolute }
+.day { inset-inline: 0; padding: 9px 0 0 12px; border-top: var(--hairline); font: 13px var(--font-heading) }
+.day b { font-size: 16px }
+
+svg { left: calc(var(--margin) + var(--column)); width: var(--channel); height: 100% }
+line { vector-effect: non-scaling-stroke }
+.water { stroke: var(--water); stroke-linecap: round; opacity: 0.28 }
+.ink { stroke: var(--blue); stroke-dasharray: 5 4 }
+.confirmed .water { opacity: 0.75 }
+.confirmed .ink line { stroke-dasharray: none; stroke-width: 1.75 }
+
+.entry {
+  --tone: var(--red);
+  display: flex;
+  align-items: center;
+  gap: 8px;
+  width: var(--column);
+  padding: 0 8px;
+  border: 1px solid var(--tone);
+  background: #fffefa;
+  font-size: 13px;
+  font-weight: 400;
+  white-space: nowrap;
+}
+
+.entry[data-side=dam] { left: var(--margin) }
+.entry[data-side=river] { right: 6px }
+.entry[data-standing=proposed] { --tone: #9a9380 }
+.entry[data-standing=explained] { --tone: var(--green) }
+.entry[data-standing=matched] { --tone: var(--blue); background: #e9f1f6 }
+
+.reference { min-width: 24px; font: 700 10.5px var(--font-sans); color: var(--faint-ink) }
+.detail { flex: 1; min-width: 0; overflow: hidden; text-overflow: ellipsis }
+.detail i { font-family: var(--font-heading); color: var(--faint-ink) }
+
+.mark { position: absolute; display: flex; align-items: center; gap: 5px; color: var(--tone); font: italic 12.5px var(--font-heading) }
+.mark b { min-width: 20px; border: 1.5px solid; border-radius: 10px; background: var(--paper); font: 700 10.5px/17px var(--font-sans); text-align: center }
+[data-side=dam] .mark { left: calc(100% + 5px) }
+[data-side=river] .mark { right: calc(100% + 5px); flex-direction: row-reverse }
+
+@media screen and (max-width: 700px) {
+  .heads, .block { --margin: 32px; --channel: 19% }
+  .heads > :first-child { visibility: hidden }
+  .day { padding: 5px 0 0 4px; font-size: 11px; line-height: 1.1 }
+  .day b { display: block }
+  .entry { flex-wrap: wrap; align-content: center; gap: 0 5px; padding: 0 4px; font-size: 11px; line-height: 13px }
+  .detail { order: 1; flex-basis: 100% }
+  .change { margin-left: auto }
+  .mark span { display: none }
+}

@@ -1,0 +1,87 @@
+// The two lists in facing columns, joined by slanting lines.
+import ../desk
+import ../rules/entry { Side }
+import ../rules/layout { Block, Row, Strand, Tie, lay_out, row_height }
+import ../rules/statement { Line }
+import ../rules/wording
+
+pub view Columns() {
+  live blocks = lay_out(desk.statement.lines, desk.pairings)
+  live largest = desk.statement.lines.map(line => line.entry.change.abs()).max() else 1
+
+  <div class="heads caption">
+    <span>"Date"</span>
+    <span>"{Side.dam.title} "<small>"m³/s"</small></span>
+    <span></span>
+    <span>"{Side.river.title} "<small>"m³/s"</small></span>
+  </div>
+  for block in @blocks key block.days[0].date.day_number() {
+    <DayBlock block={block} largest={@largest}/>
+  }
+}
+
+view DayBlock(block: Block, largest: Int) {
+  <div class="block" style.height="{block.height}px">
+    for day in block.days key day.date.day_number() {
+      <div class="day" style.top="{day.top}px">
+        <span><b>"{day.date.day}"</b>" {wording.month(day.date)}"</span>
+      </div>
+    }
+    <svg viewBox="0 0 100 {block.height}" preserveAspectRatio="none" aria-hidden="true">
+      for tie in block.ties key tie.pairing.title() { <Strands tie={tie} largest={largest}/> }
+    </svg>
+    for row in block.rows key row.line.reference() { <EntryRow row={row}/> }
+  </div>
+}
+
+// Under each line is a band of water, as wide as its share of the month's largest change.
+view Strands(tie: Tie, largest: Int) {
+  <g class="tie" class.confirmed={tie.pairing.is_confirmed}>
+    <g class="water">
+      for index, strand in tie.strands key index {
+        <StrandLine
+          strand={strand}
+          knot={tie.knot}
+          width={4 + 18 * strand.entry.change.abs() / largest}
+        />
+      }
+    </g>
+    <g class="ink">
+      for index, strand in tie.strands key index {
+        <StrandLine strand={strand} knot={tie.knot} width={1}/>
+      }
+    </g>
+  </g>
+}
+
+view StrandLine(strand: Strand, knot: Int, width: Int) {
+  edge = if strand.entry.side == :dam { 0 } else { 100 }
+
+  <line x1="{edge}" y1="{strand.level}" x2="50" y2="{knot}" stroke-width="{width}"/>
+}
+
+view EntryRow(row: Row) {
+  (line, entry) = (row.line, row.line.entry)
+
+  <label
+    class="entry typed"
+    data-side={entry.side}
+    data-standing={line.standing}
+    style.top="{row.top}px"
+    style.height="{row_height + 1}px"
+  >
+    <span class="reference">{line.reference()}</span>
+    <span class="clock">{wording.clock(entry.at)}</span>
+    <span class="detail" title="{wording.detail(entry)} {entry.remark}">
+      "{wording.detail(entry)} "<i>{entry.remark}</i>
+    </span>
+    <b class="change">{wording.change(entry.change)}</b>
+    <ExceptionMark line={line}/>
+  </label>
+}
+
+view ExceptionMark(line: Line) {
+  number = line.exception else return
+
+  <span class="mark"><b>"{number}"</b><span>{line.standing.label}</span></span>
+}

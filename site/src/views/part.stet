@@ -1,0 +1,10 @@
+// One numbered, ruled part of the return.
+pub view Part(number: Int, title: Str, guidance: Str = "", children: view()) {
+  <section id="part-{number}" aria-label={title}>
+    <header>
+      <h2><span class="caption">"Part {number}"</span>" {title}"</h2>
+      <p class="small-print">{guidance}</p>
+    </header>
+    children()
+  </section>
+}
