@@ -29,6 +29,18 @@ pub table Setting | least: Int | most: Int {
   blur            | 0          | 180
 }
 
+pub fn Tuning.get(self, setting: Setting) -> Int {
+  match setting {
+    :low_flow => @low_flow
+    :high_flow => @high_flow
+    :slow_travel => @slow_travel
+    :fast_travel => @fast_travel
+    :time_tolerance => @time_tolerance
+    :size_percent => @size_percent
+    :blur => @blur
+  }
+}
+
 // A travel time or a flow that passes its partner takes the partner along.
 pub fn Tuning.adjusted(self, setting: Setting, wanted: Int) -> Tuning {
   value = wanted.clamp(setting.least, setting.most)

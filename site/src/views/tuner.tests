@@ -1,0 +1,47 @@
+import test_tabs { css, open_tab }
+
+with test_tabs
+
+test "each tolerance brings in the matches that it should" {
+  tab = open_tab("/")
+  expect tab.count(css(".tie")) == 15
+  tab.type("Early or late by", "25")  // The two changes that ice delayed now fit.
+  expect tab.count(css(".tie")) == 17
+  tab.type("Larger or smaller by", "22")  // So does the fall that rain hid.
+  expect tab.count(css(".tie")) == 18
+  tab.type("Moves blur within", "0")  // The six groups come apart.
+  expect tab.count(css(".tie")) == 12
+  tab.reload()
+  expect tab.texts(css(".dial span")) == ["25 min", "22%", "0 min"]
+}
+
+test "the travel slider and its boxes follow each other" {
+  tab = open_tab("/")
+  tab.type("Slowest", "175")
+  expect tab.value("Travel time at low flow") == "175"
+  tab.reload()
+  expect tab.value("Slowest") == "175"
+  tab.type("Travel time at high flow", "300")
+  tab.press("enter")
+  expect (tab.value("Fastest"), tab.value("Slowest")) == ("300", "300")
+  expect tab.value("Travel time at low flow") == "300"
+}
+
+test "a travel time of nothing is put back to a minute" {
+  tab = open_tab("/")
+  tab.type("Travel time at high flow", "0")
+  tab.press("enter")
+  expect tab.value("Travel time at high flow") == "1"
+}
+
+test "the chart plots the tuning and the matches" {
+  tab = open_tab("/")
+
+  // The plot reaches 206 minutes, and 411 m³/s.
+  expect tab.attribute(css(".curve"), "points") == "30,37 51,37 194,84 256,84"
+  expect tab.count(css("aside circle")) == 15
+
+  // C1 took 146 minutes, at 58.5 m³/s.
+  first = css("aside circle:first-of-type")
+  expect tab.attribute(first, "cx") == "62" and tab.attribute(first, "cy") == "39"
+}
