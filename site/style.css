@@ -22,10 +22,11 @@
   --radius: 0px;
 }
 
-body { background: #4a5a60; color: var(--ink) }
+.desk { display: flow-root; min-height: 100dvh; background: #4a5a60; color: var(--ink) }
+.desk :where(h1, h2, h3, p) { margin: 0 }
 
 .sheet {
-  max-width: 1200px;
+  max-width: 1260px;
   margin: 0 auto 48px;
   padding: 28px 40px 36px;
   background: var(--paper);
@@ -39,6 +40,7 @@ body { background: #4a5a60; color: var(--ink) }
 }
 
 .typed { font-family: var(--typed) }
+.amiss { color: var(--red) }
 .small-print { font: italic 14px/1.35 var(--font-heading); color: var(--faint-ink) }
 
 /* A row of ruled boxes, each with a caption in its corner. */

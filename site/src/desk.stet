@@ -12,8 +12,9 @@ live store = storage.slot("return", Return(sample.month()), area: :unsent)
 var trial: Tuning? = none
 
 pub live contents = @store.value.contents
+pub live ledger = @contents.ledger
 pub live tuning = @trial else @contents.tuning
-pub live statement = draw_up(@contents.ledger, @tuning)
+pub live statement = draw_up(@ledger, @tuning)
 pub live pairings = pairings_of(@statement, @tuning)
 
 pub fn amend(change: fn(edit Contents)) {

@@ -3,7 +3,7 @@
 // Both columns share one scale of time, with the quiet spells cut short. So every line slants
 // downward, and slow water slants more than fast.
 import time
-import ./entry { Entry, Side, date_of }
+import ./entry { Entry, date_of }
 import ./pairing { Pairing }
 import ./statement { Line }
 
@@ -67,10 +67,8 @@ fn tie_for(pairing: Pairing, rows: [Row]) -> Tie {
   strands = rows
     .filter(row => pairing.found.entries.has(row.line.entry))
     .map(row => Strand { entry: row.line.entry, level: row.top + row_height / 2 })
-  Tie { pairing, knot: (mean_level(strands, :dam) + mean_level(strands, :river)) / 2, strands }
-}
 
-fn mean_level(strands: [Strand], side: Side) -> Int {
-  levels = strands.filter(strand => strand.entry.side == side).map(strand => strand.level)
-  levels.sum() / levels.size
+  // The strands are in time order, so the knot goes between the dam's last and the river's first.
+  turn = strands.count(strand => strand.entry.side == :dam)
+  Tie { pairing, knot: (strands[turn - 1].level + strands[turn].level) / 2, strands }
 }

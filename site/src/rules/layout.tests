@@ -1,3 +1,4 @@
+import ./entry { Side }
 import ./helpers { dam, river }
 import ./ledger { Ledger }
 import ./pairing { pairings_of }
@@ -15,7 +16,7 @@ test "each strand starts at the middle of its row" {
   [block] = blocks_for([dam(0, 20), dam(10, 20), dam(20, 20), river(120, 60)]) else panic("one day")
   expect block.rows.map(row => row.top) == [5, 35, 65, 90]
   expect block.ties[0].strands.map(strand => strand.level) == [20, 50, 80, 105]
-  expect (block.ties[0].knot, block.height) == (77, 125)
+  expect (block.ties[0].knot, block.height) == (92, 125)
   expect block.ties[0].pairing.title() == "C1–C3 → G1"
 }
 
@@ -39,7 +40,11 @@ test "no rows overlap, and every line slants down" (moves: List<Slot>, rises: Li
 
     for tie in block.ties {
       expect tie.strands.size == tie.pairing.lines.size
-      expect mean_level(tie.strands, :dam) < mean_level(tie.strands, :river)
+      for from in tie.strands.filter(strand => strand.entry.side == :dam) {
+        for to in tie.strands.filter(strand => strand.entry.side == :river) {
+          expect from.level <= tie.knot < to.level
+        }
+      }
     }
   }
 }

@@ -2,7 +2,7 @@
 import json { Json }
 import ./entry { Entry }
 import ./matches { Match, Matches }
-import ./note { Note }
+import ./note { Note, Reason }
 
 pub type Ledger {
   pub readonly entries: Set<Entry>,
@@ -64,7 +64,15 @@ pub fn Ledger.set_note(edit self, entry: Entry, note: Note) -> ignorable Bool {
   true
 }
 
-pub fn Ledger.remove_note(edit self, entry: Entry) { _ = @notes.swap_remove(entry) }
+// Changing an entry's reason keeps its remark. With no reason, the whole note goes.
+pub fn Ledger.set_reason(edit self, entry: Entry, reason: Reason?) {
+  if reason is some(chosen) {
+    remark: Text = @notes.get(entry)?.remark else ""
+    @set_note(entry, Note { reason: chosen, remark })
+  } else {
+    _ = @notes.swap_remove(entry)
+  }
+}
 
 // Takes the entries of lists that were pasted again. A decision stands as long as all its entries
 // do.

@@ -1,18 +1,18 @@
 // What the supervisor says about an entry that has no match.
 import ./entry { Side }
 
-// A reason with no side suits either list.
-pub table Reason | label: Str                   | side: Side?  | is_query: Bool {
-  rain           | "Rain or runoff"             | some(:river) | false
-  other_user     | "Abstraction or inflow"      | some(:river) | false
-  too_small      | "Too small to register"      | some(:dam)   | false
-  canceled_out   | "Canceled by another move"   | some(:dam)   | false
-  logged_twice   | "Logged twice"               | none         | false
-  gauge_fault    | "Gauge fault"                | none         | false
-  other_month    | "Pairs with another month"   | none         | false
-  other          | "Other, as remarked"         | none         | false
-  unlogged       | "Query: unlogged operation?" | some(:river) | true
-  not_seen       | "Query: not seen at gauge"   | some(:dam)   | true
+// A reason with no side suits either list. Its tag is written beside the entry.
+pub table Reason | label: Str                   | tag: Str  | side: Side?  | is_query: Bool {
+  rain           | "Rain or runoff"             | "rain"    | some(:river) | false
+  other_user     | "Abstraction or inflow"      | "others"  | some(:river) | false
+  too_small      | "Too small to register"      | "small"   | some(:dam)   | false
+  canceled_out   | "Canceled by another move"   | "undone"  | some(:dam)   | false
+  logged_twice   | "Logged twice"               | "twice"   | none         | false
+  gauge_fault    | "Gauge fault"                | "gauge"   | none         | false
+  other_month    | "Pairs with another month"   | "carried" | none         | false
+  other          | "Other, as remarked"         | "other"   | none         | false
+  unlogged       | "Query: unlogged operation?" | "query"   | some(:river) | true
+  not_seen       | "Query: not seen at gauge"   | "query"   | some(:dam)   | true
 }
 
 pub fn Reason.suits(self, side: Side) -> Bool { @side is none or @side == side }

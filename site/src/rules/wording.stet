@@ -31,6 +31,14 @@ pub fn detail(entry: Entry) -> Text {
   if entry.flow_after is some(after) { "to {flow(after)}" } else { entry.plant }
 }
 
+pub fn entry(shown: Entry) -> Text {
+  if shown.side == :dam {
+    "{shown.plant} {change(shown.change)}"
+  } else {
+    "River {change(shown.change)} {detail(shown)}".trim()
+  }
+}
+
 expect day_and_clock(20_760 * 1440 + 65) == "3 Nov 01:05"
 expect day_and_clock(-1) == "31 Dec 23:59"
 expect span(146) == "146 min" and span(725) == "12 h 5 min"

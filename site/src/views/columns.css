@@ -1,6 +1,6 @@
 .heads, .block {
   --margin: 62px;
-  --channel: 25%;
+  --channel: 22%;
   --column: calc((100% - var(--margin) - var(--channel) - 6px) / 2);
 }
 
@@ -19,12 +19,33 @@
 .day { inset-inline: 0; padding: 9px 0 0 12px; border-top: var(--hairline); font: 13px var(--font-heading) }
 .day b { font-size: 16px }
 
-svg { left: calc(var(--margin) + var(--column)); width: var(--channel); height: 100% }
+.block > svg { left: calc(var(--margin) + var(--column)); width: var(--channel); height: 100% }
 line { vector-effect: non-scaling-stroke }
 .water { stroke: var(--water); stroke-linecap: round; opacity: 0.28 }
 .ink { stroke: var(--blue); stroke-dasharray: 5 4 }
 .confirmed .water { opacity: 0.75 }
 .confirmed .ink line { stroke-dasharray: none; stroke-width: 1.75 }
+.picked .water { stroke: #f0c937; opacity: 0.8 }
+
+.knot {
+  left: calc(var(--margin) + var(--column) + var(--channel) / 2);
+  z-index: 2;
+  display: grid;
+  place-content: center;
+  width: 24px;
+  height: 24px;
+  min-height: 0;
+  translate: -50% -50%;
+  border: 1.5px solid var(--blue);
+  border-radius: 50%;
+  background: var(--paper);
+  color: var(--blue);
+  font-weight: 700;
+  cursor: pointer;
+}
+
+.knot:hover, .knot[aria-pressed=true] { box-shadow: 0 0 0 4px var(--highlight) }
+.knot.confirmed { background: var(--blue); color: var(--paper) }
 
 .entry {
   --tone: var(--red);
@@ -38,6 +59,7 @@ line { vector-effect: non-scaling-stroke }
   font-size: 13px;
   font-weight: 400;
   white-space: nowrap;
+  cursor: pointer;
 }
 
 .entry[data-side=dam] { left: var(--margin) }
@@ -45,13 +67,17 @@ line { vector-effect: non-scaling-stroke }
 .entry[data-standing=proposed] { --tone: #9a9380 }
 .entry[data-standing=explained] { --tone: var(--green) }
 .entry[data-standing=matched] { --tone: var(--blue); background: #e9f1f6 }
+.entry:has(.mark) { z-index: 1 }
+.entry:hover { background: var(--shade) }
+.entry:has(:checked) { background: var(--highlight) }
+.entry input { flex: none; width: 13px; height: 13px; margin: 0; scroll-margin-block: 60px 200px }
 
 .reference { min-width: 24px; font: 700 10.5px var(--font-sans); color: var(--faint-ink) }
 .detail { flex: 1; min-width: 0; overflow: hidden; text-overflow: ellipsis }
 .detail i { font-family: var(--font-heading); color: var(--faint-ink) }
 
 .mark { position: absolute; display: flex; align-items: center; gap: 5px; color: var(--tone); font: italic 12.5px var(--font-heading) }
-.mark b { min-width: 20px; border: 1.5px solid; border-radius: 10px; background: var(--paper); font: 700 10.5px/17px var(--font-sans); text-align: center }
+.mark b { min-width: 20px; border: 1.5px solid; background: var(--paper); font: 700 10.5px/17px var(--font-sans); text-align: center }
 [data-side=dam] .mark { left: calc(100% + 5px) }
 [data-side=river] .mark { right: calc(100% + 5px); flex-direction: row-reverse }
 

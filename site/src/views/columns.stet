@@ -1,5 +1,7 @@
 // The two lists in facing columns, joined by slanting lines.
+import icons { Icon }
 import ../desk
+import ../picks
 import ../rules/entry { Side }
 import ../rules/layout { Block, Row, Strand, Tie, lay_out, row_height }
 import ../rules/statement { Line }
@@ -30,13 +32,23 @@ view DayBlock(block: Block, largest: Int) {
     <svg viewBox="0 0 100 {block.height}" preserveAspectRatio="none" aria-hidden="true">
       for tie in block.ties key tie.pairing.title() { <Strands tie={tie} largest={largest}/> }
     </svg>
-    for row in block.rows key row.line.reference() { <EntryRow row={row}/> }
+    for row in block.rows key row.line.reference() {
+      <EntryRow row={row}/>
+      // A knot follows its first row, so that the Tab key reaches it there.
+      if block.ties.first_where(it => it.pairing.lines[0] == row.line) is some(tie) {
+        <Knot tie={tie}/>
+      }
+    }
   </div>
 }
 
 // Under each line is a band of water, as wide as its share of the month's largest change.
 view Strands(tie: Tie, largest: Int) {
-  <g class="tie" class.confirmed={tie.pairing.is_confirmed}>
+  <g
+    class="tie"
+    class.confirmed={tie.pairing.is_confirmed}
+    class.picked={picks.pairing == tie.pairing}
+  >
     <g class="water">
       for index, strand in tie.strands key index {
         <StrandLine
@@ -60,6 +72,26 @@ view StrandLine(strand: Strand, knot: Int, width: Int) {
   <line x1="{edge}" y1="{strand.level}" x2="50" y2="{knot}" stroke-width="{width}"/>
 }
 
+view Knot(tie: Tie) {
+  fn pick() {
+    picks.toggle_match(tie.pairing.found)
+    if picks.pairing is not none { Window.focus("decide") }
+  }
+
+  pairing = tie.pairing
+
+  <button
+    class="plain knot"
+    class.confirmed={pairing.is_confirmed}
+    style.top="{tie.knot}px"
+    aria-label="{pairing.lines[0].standing.label} {pairing.title()}"
+    aria-pressed={picks.pairing == pairing}
+    on.click={pick()}
+  >
+    if pairing.is_confirmed { <Icon name={icons.check}/> } else { "?" }
+  </button>
+}
+
 view EntryRow(row: Row) {
   (line, entry) = (row.line, row.line.entry)
 
@@ -70,6 +102,13 @@ view EntryRow(row: Row) {
     style.top="{row.top}px"
     style.height="{row_height + 1}px"
   >
+    <input
+      type="checkbox"
+      aria-label="Tick {line.reference()}"
+      aria-description="{wording.day_and_clock(entry.at)}, {wording.entry(entry)}, {line.standing.name}"
+      checked={picks.has(entry)}
+      on.change={picks.toggle(line)}
+    />
     <span class="reference">{line.reference()}</span>
     <span class="clock">{wording.clock(entry.at)}</span>
     <span class="detail" title="{wording.detail(entry)} {entry.remark}">
@@ -83,5 +122,7 @@ view EntryRow(row: Row) {
 view ExceptionMark(line: Line) {
   number = line.exception else return
 
-  <span class="mark"><b>"{number}"</b><span>{line.standing.label}</span></span>
+  <span class="mark" title="Exception {number}: {line.standing.name}">
+    <b>"{number}"</b> if line.note is some(note) { <span>" {note.reason.tag}"</span> }
+  </span>
 }

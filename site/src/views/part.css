@@ -11,5 +11,5 @@ header {
 }
 
 h2 { display: flex; gap: 12px; font: 700 17px/32px var(--font-heading) }
-h2 span { padding: 0 12px; line-height: 32px; white-space: nowrap; background: var(--ink); color: var(--paper) }
+h2 .caption { padding: 0 12px; line-height: 32px; white-space: nowrap; background: var(--ink); color: var(--paper) }
 p { padding: 4px 12px }

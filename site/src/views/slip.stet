@@ -1,0 +1,100 @@
+// A slip that weighs up the ticked entries, and offers what can be done with them.
+import ../desk
+import ../picks
+import ../rules/fit { Fit, measure, sizes_agree }
+import ../rules/matches { Match }
+import ../rules/note { reasons_for }
+import ../rules/pairing { title_of }
+import ../rules/statement { Line }
+import ../rules/wording
+
+type Prospect = can_match(Match) | one_list | impossible(Text)
+
+fn prospect_of(lines: [Line]) -> Prospect {
+  found = Match(lines.map(line => line.entry)) catch refusal {
+    :river_first(operation, change) = refusal else return :one_list
+    (moved, seen) = (wording.day_and_clock(operation.at), wording.day_and_clock(change.at))
+    return :impossible(
+      "These can't be matched. The river changed on {seen}, and {operation.plant} wasn't moved until {moved}."
+    )
+  }
+
+  :can_match(found)
+}
+
+pub view Slip() {
+  if picks.lines.is_empty() { return }
+
+  <section class="slip screen-only" aria-label="Ticked entries">
+    <header>
+      <h3 class="typed">{title_of(picks.lines)}</h3>
+      <button class="link" on.click={picks.clear()}>"Clear ticks"</button>
+    </header>
+    match prospect_of(picks.lines) {
+      :can_match(found) => <MatchChoices found={found}/>
+      :one_list => <ReasonChoices lines={picks.lines}/>
+      :impossible(why) => <p class="amiss" role="alert">{why}</p>
+    }
+  </section>
+}
+
+view MatchChoices(found: Match) {
+  fit = measure(found, desk.tuning)
+
+  <Figures fit={fit}/>
+  <div class="choices">
+    if picks.pairing?.is_confirmed == true {
+      <button id="decide" on.click={desk.amend(it => it.ledger.release(found))}>
+        "Release match"
+      </button>
+      <p class="small-print">"This match is confirmed, and retuning leaves it alone."</p>
+    } else {
+      <button id="decide" class="primary" on.click={desk.amend(it => it.ledger.confirm(found))}>
+        if fit.is_within(desk.tuning) { "Confirm match" } else { "Confirm outside tolerance" }
+      </button>
+      if picks.lines.any(line => line.note is not none) {
+        <p class="small-print">"The match will replace the reasons given for these entries."</p>
+      }
+    }
+  </div>
+}
+
+view Figures(fit: Fit) {
+  <dl>
+    <Figure label="Dam moved">"{wording.change(fit.released)} m³/s"</Figure>
+    <Figure label="River moved" is_amiss={not sizes_agree(fit.released, fit.recorded, desk.tuning)}>
+      "{wording.change(fit.recorded)} m³/s"
+    </Figure>
+    <Figure label="Should take">{wording.span(fit.expected_travel)}</Figure>
+    <Figure label="Took" is_amiss={not fit.is_on_time(desk.tuning)}>
+      {wording.span(fit.travel)}
+    </Figure>
+  </dl>
+}
+
+view Figure(label: Str, is_amiss: Bool = false, children: view()) {
+  <div>
+    <dt class="caption">{label}</dt><dd class="typed" class.amiss={is_amiss}>children()</dd>
+  </div>
+}
+
+view ReasonChoices(lines: [Line]) {
+  first = lines.first() else return
+
+  <p class="small-print">"Tick an entry in the facing column to make a match, or give a reason."</p>
+  <div class="choices">
+    for reason in reasons_for(first.entry.side) {
+      <button
+        class="small"
+        class.amiss={reason.is_query}
+        aria-pressed={lines.all(line => line.note?.reason == reason)}
+        on.click={picks.give_reason(reason)}
+      >
+        {reason.label}
+      </button>
+    }
+    if lines.any(line => line.note is not none) {
+      <button class="small ghost" on.click={picks.give_reason(none)}>"Withdraw reason"</button>
+    }
+  </div>
+}

@@ -1,0 +1,79 @@
+import test_tabs { css, open_tab, role }
+
+with test_tabs
+
+test "three gate moves are accepted as one rise, and released again" {
+  tab = open_tab("/")
+  tab.click("Proposed C2–C4 → G2")
+  expect tab.texts(css(".slip dd")) == ["+55.0 m³/s", "+53.0 m³/s", "130 min", "132 min"]
+  tab.press("enter")
+  expect tab.count(css(".slip")) == 0
+  expect tab.texts(css("[data-standing=matched] .reference")) == ["C2", "C3", "C4", "G2"]
+  tab.click("Tick C3")
+  tab.click("Release match")
+  expect tab.is_visible("Proposed C2–C4 → G2")
+}
+
+test "a confirmed match outlasts retuning and a reload" {
+  tab = open_tab("/")
+  tab.click("Proposed C1 → G1")
+  tab.click("Confirm match")
+  tab.type("Travel time at low flow", "5")
+  tab.press("enter")
+  tab.reload()
+  expect tab.count(css(".tie")) == 1 and tab.is_visible("Matched C1 → G1")
+}
+
+test "a match made by hand takes its entries from a proposal" {
+  tab = open_tab("/")
+  tab.click("Tick G6")
+  tab.click("Tick C9")
+  tab.click("Confirm match")
+  expect tab.is_visible("Matched C9 → G6")
+  expect tab.texts(css("[data-standing=unexplained] .reference")).has("C8")
+}
+
+test "a poor fit is pointed out, and can still be confirmed" {
+  tab = open_tab("/")
+  tab.click("Tick C25")
+  tab.click("Tick G19")
+  expect tab.texts(css(".slip dd.amiss")) == ["−47.0 m³/s"]
+  tab.click("Confirm outside tolerance")
+  expect tab.is_visible("Matched C25 → G19")
+}
+
+test "a river change can't be matched to a later operation" {
+  tab = open_tab("/")
+  tab.click("Tick G22")
+  tab.click("Tick C29")
+  expect tab.has_text(
+    css(".slip"),
+    "changed on 21 Dec 09:50, and Gate 1 wasn't moved until 21 Dec 10:15",
+  )
+  expect tab.texts(css(".slip button")) == ["Clear ticks"]
+}
+
+test "a confirmed entry can't be ticked along with another" {
+  tab = open_tab("/")
+  tab.click("Proposed C8 → G6")
+  tab.click("Confirm match")
+  tab.click("Tick C9")
+  tab.click("Tick G6")
+  expect tab.texts(css(".slip h3")) == ["C8 → G6"] and not tab.is_checked("Tick C9")
+  tab.click("Tick C9")
+  expect tab.texts(css(".slip h3")) == ["C9"]
+}
+
+test "leftovers are put down to rain or queried, and a reason can be withdrawn" {
+  tab = open_tab("/")
+  tab.click("Tick G3")
+  tab.click(role(:button, "Rain or runoff"))
+  tab.click("Tick G11")
+  tab.click("Tick G12")
+  tab.click(role(:button, "Query: unlogged operation?"))
+  expect tab.texts(css("[data-standing=explained] .mark")) == ["1 rain"]
+  expect tab.texts(css("[data-standing=queried] .mark")) == ["6 query", "7 query"]
+  tab.click("Tick G11")
+  tab.click("Withdraw reason")
+  expect tab.texts(css("[data-standing=queried] .mark")) == ["7 query"]
+}
