@@ -1,17 +1,52 @@
+// A monthly return that matches a dam's operations to the changes at a gauge downstream.
+import widgets/shortcuts { Command }
+import ./desk
+import ./picks
 import ./views/columns { Columns }
+import ./views/masthead { Masthead }
 import ./views/part { Part }
 import ./views/slip { Slip }
+import ./views/toolbar { Toolbar }
 import ./views/tuner { Tuner }
 
+type Shortcut = undo | redo | clear_ticks
+
+const commands: List<Command<Shortcut>> = [
+  Command { id: :undo, label: "Undo", keys: "mod+z" },
+  Command { id: :redo, label: "Redo", keys: "mod+shift+z" },
+  Command { id: :clear_ticks, label: "Clear ticks", keys: "escape" },
+]
+
 view Page() {
-  <div class="desk light">
+  var listener = shortcuts.Listener()
+
+  fn press(key: KeyEvent) {
+    shortcut = @listener.press(key, commands) else return
+    match shortcut {
+      :undo => desk.step_back()
+      :redo => desk.step_forward()
+      :clear_ticks => picks.clear()
+    }
+  }
+
+  <div class="desk light" on.keydown={press(event)}>
+    <Toolbar/>
     <main class="sheet">
-      <Part number={1} title="Operations against the river">
-        <div class="workings">
-          <div class="columns-area"><Columns/><Slip/></div>
-          <div class="tuner-area"><Tuner/></div>
-        </div>
-      </Part>
+      <Masthead/>
+      <Workings/>
     </main>
   </div>
+}
+
+view Workings() {
+  <Part
+    number={1}
+    title="Operations against the river"
+    guidance="Press a question mark to confirm its match. Tick entries to match them yourself, or to explain them."
+  >
+    <div class="workings">
+      <div class="tuner-area"><Tuner/></div>
+      <div class="columns-area"><Columns/><Slip/></div>
+    </div>
+  </Part>
 }

@@ -1,12 +1,17 @@
 // The return that's being worked on, and everything that follows from it.
 import storage
+import extra/undo
 import ./rules/monthly_return { Contents, Return }
 import ./rules/pairing { pairings_of }
 import ./rules/statement { draw_up }
 import ./rules/tuning { Tuning }
 import ./sample/sample
 
-live store = storage.slot("return", Return(sample.month()), area: :unsent)
+var history = undo.History<Return>.new(max_steps: 100)
+
+// Undo mustn't erase what another tab has done.
+live store =
+  storage.slot("return", Return(sample.month()), area: :unsent, on.outside_change: @history.clear())
 
 // A slider's tuning while it's being dragged, which isn't saved until it's let go.
 var trial: Tuning? = none
@@ -16,12 +21,38 @@ pub live ledger = @contents.ledger
 pub live tuning = @trial else @contents.tuning
 pub live statement = draw_up(@ledger, @tuning)
 pub live pairings = pairings_of(@statement, @tuning)
+pub live proposals = @pairings.filter(it => not it.is_confirmed).map(it => it.found)
+pub live can_undo = @history.can_undo()
+pub live can_redo = @history.can_redo()
+
+// Makes one step that can be undone, and saves it.
+fn record(change: fn(edit Return)) {
+  var next = copy @store.value
+  @history.change(edit next, change)
+  @store.set(next)
+}
+
+pub fn step_back() {
+  var previous = copy @store.value
+  if @history.undo(edit previous) { @store.set(previous) }
+}
+
+pub fn step_forward() {
+  var next = copy @store.value
+  if @history.redo(edit next) { @store.set(next) }
+}
 
 pub fn amend(change: fn(edit Contents)) {
-  var amended = copy @contents, next = copy @store.value
+  var amended = copy @contents
   change(edit amended)
-  next.amend(amended)
-  @store.set(next)
+  record(it => it.amend(amended))
+}
+
+pub fn confirm_proposals() {
+  proposed = @proposals
+  amend(it => {
+    for found in proposed { it.ledger.confirm(found) }
+  })
 }
 
 pub fn try_tuning(tried: Tuning) { @trial = tried }

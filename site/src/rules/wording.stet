@@ -39,6 +39,11 @@ pub fn entry(shown: Entry) -> Text {
   }
 }
 
+pub fn period(entries: [Entry]) -> Text? {
+  times = entries.map(it => it.at)
+  "{full_date(date_of(try times.min()))} to {full_date(date_of(try times.max()))}"
+}
+
 expect day_and_clock(20_760 * 1440 + 65) == "3 Nov 01:05"
 expect day_and_clock(-1) == "31 Dec 23:59"
 expect span(146) == "146 min" and span(725) == "12 h 5 min"

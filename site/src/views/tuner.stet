@@ -4,7 +4,7 @@ import ../desk
 import ../rules/tuning { Setting, Tuning }
 import ./travel_chart { TravelChart }
 
-// The slider reaches this many minutes, or further if a longer time is typed.
+// The slider reaches this many minutes, or an hour past the saved time if that's further.
 const usual_longest_travel = 240
 
 pub view Tuner() {
@@ -27,6 +27,18 @@ pub view Tuner() {
       <Dial setting={:time_tolerance} label="Early or late by" unit=" min"/>
       <Dial setting={:size_percent} label="Larger or smaller by" unit="%"/>
       <Dial setting={:blur} label="Moves blur within" unit=" min"/>
+    </div>
+    <div class="group screen-only">
+      <p class="small-print">
+        "Dashed lines are proposals, which change as you tune. Solid lines are confirmed, and stay."
+      </p>
+      <button disabled={desk.proposals.is_empty()} on.click={desk.confirm_proposals()}>
+        if desk.proposals.is_empty() {
+          "No proposals to confirm"
+        } else {
+          "Confirm {desk.proposals.size.with_noun("proposal", "proposals")}"
+        }
+      </button>
     </div>
   </aside>
 }
@@ -52,7 +64,7 @@ view TravelSlider() {
       low_label="Fastest"
       high_label="Slowest"
       min={1}
-      max={max(usual_longest_travel, @saved.high)}
+      max={(@saved.high + 60).clamp(usual_longest_travel, Setting.slow_travel.most)}
       value={edit @travel}
     />
   </div>

@@ -1,0 +1,60 @@
+import test_tabs { css, open_tab }
+
+with test_tabs
+
+test "the page opens on the sample month" {
+  tab = open_tab("/")
+  expect tab.value("Station") == "Kettle Ghyll (sample)"
+  expect tab.texts(css(".period")) == ["1 Dec 2026 to 31 Dec 2026"]
+  expect tab.texts(css(".progress a")) == ["0 matched", "0 explained", "57 open", "2 unreadable"]
+}
+
+test "confirming every proposal is one step to undo" {
+  tab = open_tab("/")
+  tab.click("Confirm 15 proposals")
+  expect tab.is_visible("39 matched") and tab.is_visible("18 open")
+  tab.press("control+z")
+  expect tab.is_visible("0 matched") and tab.is_disabled("Undo")
+  tab.click("Redo")
+  expect tab.is_visible("39 matched")
+}
+
+test "dragging a slider shows its proposals at once, and is one step to undo" {
+  tab = open_tab("/")
+  tab.point_at("Early or late by", 45.0, 8.0)
+  tab.pointer_down()
+  tab.point_at("Early or late by", 60.0, 8.0)
+  tab.point_at("Early or late by", 100.0, 8.0)
+  expect tab.count(css(".tie")) == 17 and tab.is_disabled("Undo")
+  tab.pointer_up()
+  tab.click("Undo")
+  expect tab.value("Early or late by") == "15" and tab.is_disabled("Undo")
+}
+
+test "undo puts the travel slider back" {
+  tab = open_tab("/")
+  tab.type("Fastest", "20")
+  tab.click("Undo")
+  expect tab.value("Fastest") == "70" and tab.count(css(".tie")) == 15
+}
+
+test "ticks outlast retuning, and Escape clears them" {
+  tab = open_tab("/")
+  tab.click("Tick C30")
+  tab.type("Early or late by", "30")
+  tab.click("Tick G24")
+  expect tab.texts(css(".slip h3")) == ["C30 → G24"]
+  tab.press("escape")
+  expect tab.count(css(".slip")) == 0
+}
+
+test "two tabs can't match the same entry, or undo each other's work" {
+  (first, second) = (open_tab("/"), open_tab("/"))
+  first.type("Early or late by", "16")
+  first.click("Proposed C8 → G6")
+  second.click("Tick C9")
+  second.click("Tick G6")
+  second.click("Confirm match")
+  expect first.is_visible("Matched C9 → G6")
+  expect first.count(css(".slip")) == 0 and first.is_disabled("Undo")
+}

@@ -1,0 +1,4 @@
+header { display: flex; flex-wrap: wrap; align-items: center; justify-content: space-between; gap: 12px; margin-bottom: 14px }
+h1 { font: 700 clamp(26px, 4vw, 38px)/1.2 var(--font-heading); letter-spacing: -0.01em }
+.boxes { border: 2px solid var(--ink) }
+.period { white-space: nowrap }

@@ -1,0 +1,39 @@
+// The return's title, and the boxes that say where and when it's for.
+import ../desk
+import ../rules/wording
+
+pub view Masthead() {
+  <header>
+    <div>
+      <p class="caption">"Monthly return of operations and river changes"</p>
+      <h1>"Dam Release Reconciliation"</h1>
+      <p class="small-print">
+        "Every sudden rise and fall at the gauge is to be traced to an operation at the dam, or otherwise explained."
+      </p>
+    </div>
+  </header>
+  <div class="boxes">
+    <label>
+      <span class="caption">"Station"</span>
+      <input
+        class="typed"
+        value={desk.contents.station}
+        on.change={desk.amend(it => it.station = value.trim())}
+      />
+    </label>
+    <label>
+      <span class="caption">"Downstream gauge"</span>
+      <input
+        class="typed"
+        value={desk.contents.gauge}
+        on.change={desk.amend(it => it.gauge = value.trim())}
+      />
+    </label>
+    <div>
+      <span class="caption">"Entries dated"</span>
+      <span class="typed period">
+        {wording.period(desk.ledger.entries.keys()) else "No entries"}
+      </span>
+    </div>
+  </div>
+}
