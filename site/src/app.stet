@@ -1,10 +1,13 @@
 // A monthly return that matches a dam's operations to the changes at a gauge downstream.
+import widgets/dialog
 import widgets/shortcuts { Command }
+import widgets/toasts
 import ./desk
 import ./picks
 import ./views/columns { Columns }
 import ./views/masthead { Masthead }
 import ./views/part { Part }
+import ./views/paste_form { PasteDialog }
 import ./views/slip { Slip }
 import ./views/toolbar { Toolbar }
 import ./views/tuner { Tuner }
@@ -35,6 +38,9 @@ view Page() {
       <Masthead/>
       <Workings/>
     </main>
+    <PasteDialog/>
+    <dialog.ConfirmDialog/>
+    <toasts.ToastList/>
   </div>
 }
 

@@ -22,6 +22,8 @@ pub fn Ledger.new(take entries: Set<Entry>) -> Ledger {
   Ledger { entries, confirmed: Matches(), notes: Map() }
 }
 
+pub fn Ledger.decisions(self) -> Int { @confirmed.all.size + @notes.size }
+
 pub fn Ledger.is_unconfirmed(self, entry: Entry) -> Bool {
   @entries.has(entry) and not @confirmed.has_entry(entry)
 }

@@ -14,11 +14,11 @@ pub data Contents {
   tuning: Tuning = Tuning {},
 }
 
-pub fn Contents.paste(edit self, pasted: Pasted) {
+pub fn Contents.with_lists(self, pasted: Pasted) -> Contents {
   listing = pasted.read()
-  @ledger.relist(listing.entries)
-  @unreadable = listing.unreadable
-  @pasted = pasted
+  var ledger = @ledger
+  ledger.relist(listing.entries)
+  Contents { ..self, pasted, ledger, unreadable: listing.unreadable }
 }
 
 pub fn Contents.retune(edit self, tuning: Tuning) {

@@ -2,11 +2,12 @@
 import ../rules/listing { Pasted }
 import ../rules/monthly_return { Contents }
 
+pub const station = "Kettle Ghyll (sample)"
+
 const control_room: Str = embed "control_room.csv"
 const gauge: Str = embed "gauge.csv"
 
 pub fn month() -> Contents {
-  var contents = Contents { station: "Kettle Ghyll (sample)", gauge: "Harrow Bridge" }
-  contents.paste(Pasted { dam: control_room, river: gauge })
-  contents
+  blank = Contents { station, gauge: "Harrow Bridge" }
+  blank.with_lists(Pasted { dam: control_room, river: gauge })
 }

@@ -17,6 +17,11 @@ pub view Columns() {
     <span></span>
     <span>"{Side.river.title} "<small>"m³/s"</small></span>
   </div>
+  if @blocks.is_empty() {
+    <p class="nil small-print">
+      "There are no entries yet. Press Paste lists to enter the month's."
+    </p>
+  }
   for block in @blocks key block.days[0].date.day_number() {
     <DayBlock block={block} largest={@largest}/>
   }

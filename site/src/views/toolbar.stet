@@ -1,12 +1,47 @@
 // The buttons above the paper, with a running count of the work.
 import icons { Icon }
+import widgets/dialog
 import ../desk
 import ../rules/entry { Side }
+import ../rules/monthly_return { Contents }
+import ../sample/sample
+import ./paste_form
+
+// There's no need to ask about an empty return or the untouched sample.
+fn may_replace_return() -> Bool {
+  if desk.contents == Contents {} or desk.contents == sample.month() { return true }
+  await dialog.confirm(
+    "Replace this return?",
+    detail: "The page keeps one return at a time, so print this one first if you need it.",
+    accept: "Replace it",
+    is_destructive: true,
+  )
+}
+
+action start_new_month() {
+  skip if running
+
+  if not await may_replace_return() { return }
+  is_sample = desk.contents.station == sample.station
+  desk.amend(it => it = if is_sample { Contents {} } else { it.next_month() })
+  paste_form.open()
+}
+
+action load_sample() {
+  skip if running
+
+  if await may_replace_return() { desk.amend(it => it = sample.month()) }
+}
 
 pub view Toolbar() {
   tallies = Side.all.map(side => desk.statement.tally(side))
 
   <div class="toolbar screen-only">
+    <button class="lead" on.click={paste_form.open()}>
+      <Icon name={icons.clipboard_paste}/>"Paste lists"
+    </button>
+    <button on.click={start_new_month()}>"New month"</button>
+    <button on.click={load_sample()}>"Sample month"</button>
     <button aria-label="Undo" disabled={not desk.can_undo} on.click={desk.step_back()}>
       <Icon name={icons.undo_2}/><span class="wide-only">"Undo"</span>
     </button>

@@ -1,0 +1,129 @@
+// The dialog where the two lists are pasted or corrected.
+import uploads
+import widgets/dialog
+import widgets/toasts
+import ../desk
+import ../rules/cells { DateOrder }
+import ../rules/entry { Side }
+import ../rules/monthly_return { Contents }
+import ../rules/wording
+
+var is_open = false
+
+pub fn open() { @is_open = true }
+
+table columns_of(side: Side) -> Str {
+  :dam   => "Date and time, turbine or gate, change in m³/s, and any remark."
+  :river => "Date and time, change in m³/s, flow afterward if known, and any remark."
+}
+
+table example_row(side: Side) -> Str {
+  :dam   => "2026-12-01 05:50, Unit 1, +42"
+  :river => "2026-12-01 08:16, +41, 79"
+}
+
+pub view PasteDialog() {
+  if @is_open { <PasteForm/> }
+}
+
+view PasteForm() {
+  var draft = desk.contents.pasted
+  live preview = desk.contents.with_lists(@draft)
+
+  fn use_lists() {
+    desk.amend(it => it = it.with_lists(@draft))
+    @is_open = false
+  }
+
+  action cancel() {
+    skip if running
+
+    if @draft == desk.contents.pasted
+        or await dialog.confirm(
+          "Discard your changes to the lists?",
+          accept: "Discard",
+          decline: "Keep editing",
+        ) {
+      @is_open = false
+    }
+  }
+
+  <dialog.AlertDialog class="paste" aria-label="The two lists" on.close={cancel()}>
+    <form on.submit={use_lists()}>
+      <hgroup>
+        <h2>"The two lists"</h2>
+        <p>
+          "Paste from a spreadsheet or a CSV file, in any order. Both lists have to keep the same clock."
+        </p>
+      </hgroup>
+      <div class="lists">
+        <ListField side={:dam} text={edit @draft.dam} preview={@preview}/>
+        <ListField side={:river} text={edit @draft.river} preview={@preview}/>
+      </div>
+      <Losses count={desk.ledger.decisions() - @preview.ledger.decisions()}/>
+      <footer>
+        <label class="order">
+          "03/11/2026 means"
+          <select value={edit @draft.date_order}>
+            for order in DateOrder.all { <option value={order.name}>{order.label}</option> }
+          </select>
+        </label>
+        <button type="button" on.click={cancel()}>"Cancel"</button>
+        <button class="primary">"Use these lists"</button>
+      </footer>
+    </form>
+  </dialog.AlertDialog>
+}
+
+view ListField(side: Side, edit text: Text, preview: Contents) {
+  action load(file: File) {
+    restart if running
+
+    if await Files.read_text(file) is some(loaded) {
+      @text = loaded
+    } else {
+      toasts.show("That file isn't UTF-8 text. Open it, and paste its rows instead.", kind: :error)
+    }
+  }
+
+  entries = preview.ledger.entries.keys().filter(entry => entry.side == side)
+  unreadable = preview.unreadable.filter(row => row.side == side)
+
+  <div class="field" data-list={side}>
+    <header>
+      <h3 class="caption">{side.title}</h3>
+      <uploads.FileButton
+        class="small"
+        aria-label="Open a file for {side.title}"
+        multiple={false}
+        on.files={for file in value { load(file) }}
+      >
+        "Open a file"
+      </uploads.FileButton>
+    </header>
+    <p class="small-print">{columns_of(side)}</p>
+    <textarea
+      aria-label={side.title}
+      autofocus={side == :dam}
+      spellcheck="false"
+      placeholder={example_row(side)}
+      value={edit @text}
+    ></textarea>
+    <p class="verdict">
+      {entries.size.with_noun("entry", "entries")}
+      if wording.period(entries) is some(period) { ", {period}" }
+    </p>
+    if unreadable.first() is some(row) {
+      <p class="amiss">
+        "{unreadable.size} unreadable. Line {row.line_number}: {row.fault.message}"
+      </p>
+    }
+  </div>
+}
+
+view Losses(count: Int) {
+  if count == 0 { return }
+  <p class="alert warning losses" role="status">
+    "This will undo {count} of your matches and reasons, whose rows have changed or gone."
+  </p>
+}

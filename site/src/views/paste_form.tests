@@ -1,0 +1,79 @@
+import test_tabs { css, open_tab }
+import ../sample/sample
+
+with test_tabs
+
+test "a new month is pasted from a spreadsheet" {
+  tab = open_tab("/")
+  tab.click("New month")
+  tab.type("Control room log", "Date\tTime\tPlant\tChange\n01/02/2027\t06:00\tUnit 1\t30\nnonsense")
+  tab.type("Gauge record", "01/02/2027\t08:25\t29\t50")
+  expect tab.texts(css("[data-list=dam] .verdict")) == ["1 entry, 1 Feb 2027 to 1 Feb 2027"]
+  expect tab.has_text(css("[data-list=dam] .amiss"), "1 unreadable. Line 3:")
+  tab.type("03/11/2026 means", "month_first")
+  tab.click("Use these lists")
+  expect tab.is_visible("Proposed C1 → G1") and tab.value("Station") == ""
+  expect tab.texts(css(".period")) == ["2 Jan 2027 to 2 Jan 2027"]
+}
+
+test "correcting an unreadable row keeps every confirmed match" {
+  tab = open_tab("/")
+  tab.click("Confirm 15 proposals")
+  tab.click("Paste lists")
+  tab.type("Control room log", "")
+  tab.paste("Control room log", sample.month().pasted.dam.replace("2Z:10", "22:10"))
+  expect tab.count(css(".losses")) == 0
+  tab.click("Use these lists")
+  expect tab.texts(css(".progress a")) == ["39 matched", "0 explained", "19 open", "1 unreadable"]
+  expect tab.is_visible("Proposed C30 → G23")
+}
+
+test "changing a matched row is warned of, and releases its whole match" {
+  tab = open_tab("/")
+  tab.click("Confirm 15 proposals")
+  tab.click("Paste lists")
+  tab.type("Control room log", "")
+  tab.paste("Control room log", sample.month().pasted.dam.replace("11:15", "15:15"))
+  expect tab.has_text(css(".losses"), "This will undo 1 of")
+  tab.click("Use these lists")
+  expect tab.is_visible("35 matched")
+}
+
+test "half-pasted lists aren't thrown away without asking" {
+  tab = open_tab("/")
+  tab.click("Paste lists")
+  tab.type("Gauge record", "2026-")
+  tab.press("escape")
+  tab.click("Keep editing")
+  expect tab.value("Gauge record") == "2026-"
+  tab.click("Cancel")
+  tab.click("Discard")
+  expect tab.is_visible("57 open")
+  tab.click("Paste lists")
+  expect tab.value("Gauge record") == sample.month().pasted.river
+}
+
+test "a list can come from a file" {
+  tab = open_tab("/")
+  tab.click("New month")
+  tab.add_file("gauge.csv", "text/csv", "2027-01-02 08:25,29,50".bytes)
+  tab.type(css("[data-list=river] input[type=file]"), "gauge.csv")
+  expect tab.value("Gauge record") == "2027-01-02 08:25,29,50"
+}
+
+test "a new month asks first, and keeps the station and its tuning" {
+  tab = open_tab("/")
+  tab.type("Station", "Long Tarn")
+  tab.type("Early or late by", "30")
+  tab.click("New month")
+  tab.click("Cancel")
+  expect tab.is_visible("57 open")
+  tab.click("New month")
+  tab.click("Replace it")
+  tab.click("Cancel")
+  expect tab.is_visible("0 open") and tab.is_visible("No entries")
+  expect (tab.value("Station"), tab.value("Early or late by")) == ("Long Tarn", "30")
+  tab.click("Sample month")
+  tab.click("Replace it")
+  expect tab.is_visible("Confirm 15 proposals")
+}
