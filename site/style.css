@@ -60,6 +60,29 @@ input.typed {
   color: var(--blue);
 }
 
+.exception-number {
+  display: inline-block;
+  min-width: 20px;
+  border: 1.5px solid;
+  background: var(--paper);
+  font: 700 11px/17px var(--font-sans);
+  text-align: center;
+}
+
+.schedule { --row-background: var(--paper); border: 0; background: none }
+.schedule th { font: 700 10.5px var(--font-sans); letter-spacing: 0.08em; text-transform: uppercase; color: var(--ink); background: none }
+.schedule td { font: 13px/1.4 var(--typed) }
+
+@media (min-width: 701px) {
+  .schedule :is(th, td) { height: 32px; padding: 4px 12px; border-bottom: var(--hairline) }
+  .schedule :is(th, td) + * { border-left: var(--hairline) }
+  .schedule th { border-bottom: var(--rule) }
+}
+
+@media screen {
+  .print-only { display: none }
+}
+
 @media (max-width: 700px) {
   .sheet { padding: 16px 8px; margin-bottom: 0 }
 }

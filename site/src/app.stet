@@ -5,6 +5,7 @@ import widgets/toasts
 import ./desk
 import ./picks
 import ./views/columns { Columns }
+import ./views/exceptions { Exceptions }
 import ./views/masthead { Masthead }
 import ./views/part { Part }
 import ./views/paste_form { PasteDialog }
@@ -37,6 +38,13 @@ view Page() {
     <main class="sheet">
       <Masthead/>
       <Workings/>
+      <Part
+        number={3}
+        title="Exceptions"
+        guidance="Every entry that has no match, in order of time. A query stays open."
+      >
+        <Exceptions/>
+      </Part>
     </main>
     <PasteDialog/>
     <dialog.ConfirmDialog/>

@@ -40,6 +40,11 @@ pub fn toggle_match(found: Match) {
   if @ticked == entries { clear() } else { @ticked = entries }
 }
 
+pub fn go_to(line: Line) {
+  @ticked = Set.of([line.entry])
+  Window.focus("tick-{line.reference()}")
+}
+
 pub fn give_reason(reason: Reason?) {
   entries = @ticked.keys()
   desk.amend(it => {

@@ -17,6 +17,10 @@ pub fn span(minutes: Int) -> Text {
   if minutes < 600 { "{minutes} min" } else { "{minutes / 60} h {minutes % 60} min" }
 }
 
+pub fn lateness(minutes: Int) -> Text {
+  if minutes < 0 { "{span(-minutes)} early" } else { "{span(minutes)} late" }
+}
+
 // Prints a flow's size in m³/s, with one decimal place, or as many as it takes to be exact.
 pub fn flow(liters: Int) -> Text {
   digits = (liters.abs() % cumec).zero_pad(3)
@@ -48,3 +52,4 @@ expect day_and_clock(20_760 * 1440 + 65) == "3 Nov 01:05"
 expect day_and_clock(-1) == "31 Dec 23:59"
 expect span(146) == "146 min" and span(725) == "12 h 5 min"
 expect change(42_000) == "+42.0" and change(-50) == "−0.05" and flow(1205) == "1.205"
+expect lateness(-20) == "20 min early"

@@ -77,7 +77,6 @@ line { vector-effect: non-scaling-stroke }
 .detail i { font-family: var(--font-heading); color: var(--faint-ink) }
 
 .mark { position: absolute; display: flex; align-items: center; gap: 5px; color: var(--tone); font: italic 12.5px var(--font-heading) }
-.mark b { min-width: 20px; border: 1.5px solid; background: var(--paper); font: 700 10.5px/17px var(--font-sans); text-align: center }
 [data-side=dam] .mark { left: calc(100% + 5px) }
 [data-side=river] .mark { right: calc(100% + 5px); flex-direction: row-reverse }
 

@@ -109,6 +109,7 @@ view EntryRow(row: Row) {
   >
     <input
       type="checkbox"
+      id="tick-{line.reference()}"
       aria-label="Tick {line.reference()}"
       aria-description="{wording.day_and_clock(entry.at)}, {wording.entry(entry)}, {line.standing.name}"
       checked={picks.has(entry)}
@@ -128,6 +129,8 @@ view ExceptionMark(line: Line) {
   number = line.exception else return
 
   <span class="mark" title="Exception {number}: {line.standing.name}">
-    <b>"{number}"</b> if line.note is some(note) { <span>" {note.reason.tag}"</span> }
+    <b class="exception-number">"{number}"</b> if line.note is some(note) {
+      <span>" {note.reason.tag}"</span>
+    }
   </span>
 }

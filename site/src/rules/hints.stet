@@ -1,0 +1,60 @@
+// Suggests why an entry may have been left over. A hint decides nothing.
+import ./fit { measure, sizes_agree }
+import ./matches { Match }
+import ./statement { Line }
+import ./tuning { Tuning }
+import ./wording
+
+pub fn hint_for(line: Line, lines: [Line], tuning: Tuning) -> Text? {
+  entry = line.entry
+  if entry.repeat > 0 { return "It repeats another row exactly." }
+
+  nearby = leftovers_near(line, lines, 2 * tuning.slow_travel + tuning.time_tolerance)
+  for other in nearby {
+    if compare(line, other, tuning) is some(hint) { return hint }
+  }
+
+  last_change = try lines.last_where(it => it.entry.side == :river)
+  if last_change.entry.at < entry.at { "The gauge's list ends before this." } else { none }
+}
+
+// The nearest comes first.
+fn leftovers_near(line: Line, lines: [Line], minutes: Int) -> List<Line> {
+  at = line.entry.at
+  from = lines.partition_point(it => it.entry.at < at - minutes)
+  to = lines.partition_point(it => it.entry.at <= at + minutes)
+  leftovers = lines[from..to].filter(it => it.standing.is_exception and it != line)
+  leftovers.sorted_by(it => (it.entry.at - at).abs())
+}
+
+fn compare(line: Line, other: Line, tuning: Tuning) -> Text? {
+  match (line.entry.side, other.entry.side) {
+    (:dam, :river) => near_miss(line, other, tuning)
+    (:river, :dam) => near_miss(other, line, tuning)
+    (:dam, :dam) => reversal(line, other, tuning)
+    (:river, :river) => none
+  }
+}
+
+fn reversal(line: Line, other: Line, tuning: Tuning) -> Text? {
+  apart = (line.entry.at - other.entry.at).abs()
+  if line.entry.change != -other.entry.change or apart > tuning.blur { return none }
+  "It cancels out with {other.reference()}, {wording.span(apart)} away."
+}
+
+fn near_miss(operation: Line, change: Line, tuning: Tuning) -> Text? {
+  names = "{operation.reference()} and {change.reference()}"
+  is_right_size = sizes_agree(operation.entry.change, change.entry.change, tuning)
+  found = Match([operation.entry, change.entry]) catch _ {
+    return if is_right_size { "{names} agree in size, but the river moved first." } else { none }
+  }
+
+  fit = measure(found, tuning)
+  if is_right_size and not fit.is_on_time(tuning) {
+    return "{names} agree in size, but the water was {wording.lateness(fit.minutes_late())}."
+  }
+
+  is_same_way = (fit.released > 0) == (fit.recorded > 0)
+  if is_right_size or not is_same_way or not fit.is_on_time(tuning) { return none }
+  "{names} agree in time, but differ by {(100 * fit.size_gap()).ceil_div(fit.released.abs())}%."
+}

@@ -1,0 +1,94 @@
+// The numbered list of entries that are in no match, each with a place for its explanation.
+import fields
+import ../desk
+import ../picks
+import ../rules/hints { hint_for }
+import ../rules/note { Note, Reason, reasons_for }
+import ../rules/statement { Line }
+import ../rules/wording
+import ./schedule { Schedule, column }
+
+data Exception { line: Line, hint: Text? }
+Exception is fields.Fields
+
+pub view Exceptions() {
+  live rows = desk.statement.lines
+    .filter(line => line.standing.is_exception)
+    .map(line => Exception { line, hint: hint_for(line, desk.statement.lines, desk.tuning) })
+  live columns = [
+    column("line.exception", "No."), column("line.entry.at", "Entry"),
+    column("hint", "Particulars"), column("line.note.reason", "Reason"),
+    column("line.note.remark", "Remark"), column("line.standing", "Standing"),
+  ]
+
+  <Schedule label="Exceptions" rows={@rows} id_of={row => row.line.reference()} columns={@columns}>
+    view draw(row, field, _) {
+      line = row.line
+      match field {
+        "line.exception" => <b class="exception-number" data-tone={line.standing}>
+          "{line.exception else 0}"
+        </b>
+        "line.entry.at" => <Whereabouts line={line}/>
+        "hint" => <Particulars row={row}/>
+        "line.note.reason" => <ReasonField line={line}/>
+        "line.note.remark" => <RemarkField line={line}/>
+        else => <span class="caption" data-tone={line.standing}>{line.standing.label}</span>
+      }
+    }
+  </Schedule>
+}
+
+view Whereabouts(line: Line) {
+  <span>
+    <button
+      class="link"
+      aria-label="Find {line.reference()} in Part 1"
+      on.click={picks.go_to(line)}
+    >
+      {line.reference()}
+    </button>
+    " {wording.day_and_clock(line.entry.at)}"
+  </span>
+}
+
+view Particulars(row: Exception) {
+  entry = row.line.entry
+
+  <div class="particulars">
+    <p>"{wording.entry(entry)} "<span class="small-print">{entry.remark}</span></p>
+    if row.line.standing != :explained and row.hint is some(hint) { <p class="hint">{hint}</p> }
+  </div>
+}
+
+view ReasonField(line: Line) {
+  reason: Reason? = line.note?.reason
+
+  <select
+    class="screen-only"
+    aria-label="Reason for {line.reference()}"
+    value={reason}
+    on.change={desk.amend(it => it.ledger.set_reason(line.entry, value))}
+  >
+    <option value="">"None given"</option>
+    for choice in reasons_for(line.entry.side) {
+      <option value={choice.name}>{choice.label}</option>
+    }
+  </select>
+  <span class="print-only">{reason?.label else ""}</span>
+}
+
+// A field would cut a long remark short on paper, so the printout has it as text.
+view RemarkField(line: Line) {
+  note = line.note else return
+
+  <input
+    class="typed screen-only"
+    aria-label="Remark on {line.reference()}"
+    value={note.remark}
+    on.change={desk.amend(it => it.ledger.set_note(line.entry, Note {
+      ..note,
+      remark: value.trim(),
+    }))}
+  />
+  <span class="print-only">{note.remark}</span>
+}

@@ -1,0 +1,49 @@
+import test_tabs { css, open_tab }
+
+with test_tabs
+
+test "the exceptions are numbered as they are in the columns" {
+  tab = open_tab("/")
+  numbers = List.filled_by(18, index => "{index + 1}")
+  expect tab.texts(css("#part-3 .exception-number")) == numbers
+  expect tab.texts(css("#part-1 .exception-number")) == numbers
+  expect tab.texts(css("#part-3 tbody td"))[..3]
+    == ["1", "G3 1 Dec 17:40", "River +18.0 to 150.0 Showers"]
+  tab.click("Find G22 in Part 1")
+  expect tab.is_checked("Tick G22") and tab.is_focused("Tick G22")
+}
+
+test "near misses are pointed out" {
+  tab = open_tab("/")
+  expect Set.of(tab.texts(css(".hint"))).keys() == [
+    "It repeats another row exactly.",
+    "It cancels out with C12, 6 min away.",
+    "It cancels out with C11, 6 min away.",
+    "C25 and G19 agree in time, but differ by 22%.",
+    "C29 and G22 agree in size, but the river moved first.",
+    "C30 and G24 agree in size, but the water was 25 min late.",
+    "C31 and G25 agree in size, but the water was 23 min late.",
+    "The gauge's list ends before this.",
+  ]
+}
+
+test "a remark outlasts a change of reason and a reload" {
+  tab = open_tab("/")
+  tab.type("Reason for G11", "unlogged")
+  tab.type("Remark on G11", "Asked the night shift")
+  expect tab.is_visible("0 explained")
+  tab.type("Reason for G11", "gauge_fault")
+  tab.reload()
+  expect tab.value("Remark on G11") == "Asked the night shift" and tab.is_visible("1 explained")
+  tab.type("Reason for G11", "")
+  expect tab.is_visible("0 explained")
+}
+
+test "an entry that's put down to something else stays open until it has a remark" {
+  tab = open_tab("/")
+  tab.type("Reason for C13", "other")
+  expect tab.is_visible("0 explained")
+  tab.type("Remark on C13", "It bypasses the gauge")
+  tab.press("enter")
+  expect tab.is_visible("1 explained")
+}
