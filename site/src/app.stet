@@ -4,6 +4,7 @@ import widgets/shortcuts { Command }
 import widgets/toasts
 import ./desk
 import ./picks
+import ./views/account { Account, ConfirmedMatches, UnreadableRows }
 import ./views/columns { Columns }
 import ./views/exceptions { Exceptions }
 import ./views/masthead { Masthead }
@@ -38,13 +39,7 @@ view Page() {
     <main class="sheet">
       <Masthead/>
       <Workings/>
-      <Part
-        number={3}
-        title="Exceptions"
-        guidance="Every entry that has no match, in order of time. A query stays open."
-      >
-        <Exceptions/>
-      </Part>
+      <Schedules/>
     </main>
     <PasteDialog/>
     <dialog.ConfirmDialog/>
@@ -62,5 +57,24 @@ view Workings() {
       <div class="tuner-area"><Tuner/></div>
       <div class="columns-area"><Columns/><Slip/></div>
     </div>
+  </Part>
+}
+
+view Schedules() {
+  <Part
+    number={2}
+    title="Account of entries"
+    guidance="A proposal stays open until it's confirmed."
+  >
+    <Account/>
+  </Part>
+  <Part number={3} title="Exceptions" guidance="Entries with no match, confirmed or proposed.">
+    <Exceptions/>
+  </Part>
+  <Part number={4} title="Unreadable rows" guidance="These aren't counted as entries.">
+    <UnreadableRows/>
+  </Part>
+  <Part number={5} title="Confirmed matches" guidance="Changes are net, in m³/s.">
+    <ConfirmedMatches/>
   </Part>
 }

@@ -1,0 +1,107 @@
+// The parts of the return that account for every pasted row.
+import fields
+import ../desk
+import ../rules/entry { Side }
+import ../rules/pairing { Pairing }
+import ../rules/wording
+import ./paste_form
+import ./schedule { Schedule, column }
+
+data AccountRow {
+  list: Text,
+  matched: Int,
+  explained: Int,
+  open: Int,
+  entries: Int,
+  open_because: Text,
+  unreadable: Int,
+}
+
+AccountRow is fields.Fields
+
+fn account_row(side: Side) -> AccountRow {
+  tally = desk.statement.tally(side)
+  AccountRow {
+    list: side.title,
+    matched: tally.matched,
+    explained: tally.explained,
+    open: tally.open(),
+    entries: tally.entries,
+    open_because: "{tally.proposed} proposed, {tally.queried} queried, {tally.unexplained} unexplained",
+    unreadable: desk.contents.unreadable.count(row => row.side == side),
+  }
+}
+
+pub view Account() {
+  live columns = [
+    column("list", "List"), column("matched", "Matched"), column("explained", "+ Explained"),
+    column("open", "+ Open"), column("entries", "= Entries"),
+    column("open_because", "Of those open"), column("unreadable", "Unreadable"),
+  ]
+
+  <Schedule
+    label="Account"
+    rows={Side.all.map(side => account_row(side))}
+    id_of={row => row.list}
+    columns={@columns}
+  />
+}
+
+data UnreadableRow { place: Text, text: Text, fault: Text }
+UnreadableRow is fields.Fields
+
+pub view UnreadableRows() {
+  live columns = [column("place", "Row"), column("text", "As pasted"), column("fault", "Fault")]
+  live rows = desk.contents.unreadable.map(row => UnreadableRow {
+    place: "{row.side.title}, line {row.line_number}",
+    text: row.text,
+    fault: row.fault.message,
+  })
+
+  <Schedule label="Unreadable rows" rows={@rows} id_of={row => row.place} columns={@columns}/>
+  if not @rows.is_empty() {
+    <p class="nil screen-only">
+      <button class="small" on.click={paste_form.open()}>"Correct the lists"</button>
+    </p>
+  }
+}
+
+data MatchRow {
+  title: Text,
+  began: Text,
+  released: Text,
+  recorded: Text,
+  travel: Text,
+  expected: Text,
+  fit: Text,
+}
+
+MatchRow is fields.Fields
+
+fn match_row(pairing: Pairing) -> MatchRow {
+  fit = pairing.fit
+  MatchRow {
+    title: pairing.title(),
+    began: wording.day_and_clock(pairing.lines[0].entry.at),
+    released: wording.change(fit.released),
+    recorded: wording.change(fit.recorded),
+    travel: wording.span(fit.travel),
+    expected: wording.span(fit.expected_travel),
+    fit: if fit.is_within(desk.tuning) { "Within" } else { "Outside" },
+  }
+}
+
+pub view ConfirmedMatches() {
+  live rows = desk.pairings.filter(it => it.is_confirmed).map(it => match_row(it))
+  live columns = [
+    column("title", "Entries"),
+    column("began", "First move"),
+    column("released", "Dam", numeric: true),
+    column("recorded", "River", numeric: true),
+    column("expected", "Should take", numeric: true),
+    column("travel", "Took", numeric: true),
+    column("fit", "Tolerance"),
+  ]
+
+  <Schedule label="Confirmed matches" rows={@rows} id_of={row => row.title} columns={@columns}/>
+}
