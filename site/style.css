@@ -73,7 +73,7 @@ input.typed {
 .schedule th { font: 700 10.5px var(--font-sans); letter-spacing: 0.08em; text-transform: uppercase; color: var(--ink); background: none }
 .schedule td { font: 13px/1.4 var(--typed) }
 
-@media (min-width: 701px) {
+@media print, (min-width: 701px) {
   .schedule :is(th, td) { height: 32px; padding: 4px 12px; border-bottom: var(--hairline) }
   .schedule :is(th, td) + * { border-left: var(--hairline) }
   .schedule th { border-bottom: var(--rule) }
@@ -85,4 +85,15 @@ input.typed {
 
 @media (max-width: 700px) {
   .sheet { padding: 16px 8px; margin-bottom: 0 }
+}
+
+@page { margin: 12mm }
+
+@media print {
+  .screen-only { display: none !important }
+  .desk { --paper: #fff; background: none }
+
+  /* Paper is narrower than the screen that the form is laid out for. */
+  .sheet { zoom: 0.7; margin: 0; padding: 0; box-shadow: none; print-color-adjust: exact }
+  #part-2, #part-6 { break-inside: avoid }
 }

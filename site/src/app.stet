@@ -6,6 +6,7 @@ import ./desk
 import ./picks
 import ./views/account { Account, ConfirmedMatches, UnreadableRows }
 import ./views/columns { Columns }
+import ./views/declaration { Declaration }
 import ./views/exceptions { Exceptions }
 import ./views/masthead { Masthead }
 import ./views/part { Part }
@@ -76,5 +77,8 @@ view Schedules() {
   </Part>
   <Part number={5} title="Confirmed matches" guidance="Changes are net, in m³/s.">
     <ConfirmedMatches/>
+  </Part>
+  <Part number={6} title="Declaration" guidance="Any later change takes the signature off.">
+    <Declaration/>
   </Part>
 }

@@ -1,7 +1,9 @@
 // The return that's being worked on, and everything that follows from it.
 import storage
 import extra/undo
-import ./rules/monthly_return { Contents, Return }
+import widgets/toasts
+import ./rules/entry { Side }
+import ./rules/monthly_return { Contents, Return, Signature }
 import ./rules/pairing { pairings_of }
 import ./rules/statement { draw_up }
 import ./rules/tuning { Tuning }
@@ -17,9 +19,11 @@ live store =
 var trial: Tuning? = none
 
 pub live contents = @store.value.contents
+pub live signature = @store.value.signature
 pub live ledger = @contents.ledger
 pub live tuning = @trial else @contents.tuning
 pub live statement = draw_up(@ledger, @tuning)
+pub live tallies = Side.all.map(side => @statement.tally(side))
 pub live pairings = pairings_of(@statement, @tuning)
 pub live proposals = @pairings.filter(it => not it.is_confirmed).map(it => it.found)
 pub live can_undo = @history.can_undo()
@@ -45,8 +49,14 @@ pub fn step_forward() {
 pub fn amend(change: fn(edit Contents)) {
   var amended = copy @contents
   change(edit amended)
+  if @signature is not none and amended != @contents {
+    toasts.show("The return has changed, so it needs signing again. Undo puts the signature back.")
+  }
+
   record(it => it.amend(amended))
 }
+
+pub fn set_signature(signed: Signature?) { record(it => it.set_signature(signed)) }
 
 pub fn confirm_proposals() {
   proposed = @proposals

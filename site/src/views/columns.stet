@@ -108,6 +108,7 @@ view EntryRow(row: Row) {
     style.height="{row_height + 1}px"
   >
     <input
+      class="screen-only"
       type="checkbox"
       id="tick-{line.reference()}"
       aria-label="Tick {line.reference()}"

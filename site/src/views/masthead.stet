@@ -1,6 +1,7 @@
 // The return's title, and the boxes that say where and when it's for.
 import ../desk
 import ../rules/wording
+import ./declaration { Stamp }
 
 pub view Masthead() {
   <header>
@@ -11,6 +12,7 @@ pub view Masthead() {
         "Every sudden rise and fall at the gauge is to be traced to an operation at the dam, or otherwise explained."
       </p>
     </div>
+    <Stamp/>
   </header>
   <div class="boxes">
     <label>

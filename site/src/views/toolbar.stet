@@ -2,7 +2,6 @@
 import icons { Icon }
 import widgets/dialog
 import ../desk
-import ../rules/entry { Side }
 import ../rules/monthly_return { Contents }
 import ../sample/sample
 import ./paste_form
@@ -34,8 +33,6 @@ action load_sample() {
 }
 
 pub view Toolbar() {
-  tallies = Side.all.map(side => desk.statement.tally(side))
-
   <div class="toolbar screen-only">
     <button class="lead" on.click={paste_form.open()}>
       <Icon name={icons.clipboard_paste}/>"Paste lists"
@@ -49,10 +46,13 @@ pub view Toolbar() {
       <Icon name={icons.redo_2}/><span class="wide-only">"Redo"</span>
     </button>
     <p class="progress" role="status">
-      <a href="#part-5">"{tallies.sum(it => it.matched)} matched"</a>
-      <a href="#part-3">"{tallies.sum(it => it.explained)} explained"</a>
-      <a href="#part-2">"{tallies.sum(it => it.open())} open"</a>
+      <a href="#part-5">"{desk.tallies.sum(it => it.matched)} matched"</a>
+      <a href="#part-3">"{desk.tallies.sum(it => it.explained)} explained"</a>
+      <a href="#part-2">"{desk.tallies.sum(it => it.open())} open"</a>
       <a href="#part-4">"{desk.contents.unreadable.size} unreadable"</a>
     </p>
+    <button aria-label="Print" on.click={Window.print()}>
+      <Icon name={icons.printer}/><span class="wide-only">"Print"</span>
+    </button>
   </div>
 }

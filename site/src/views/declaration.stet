@@ -1,0 +1,68 @@
+// The declaration and its signature line, and the stamp that says whether it's been signed.
+import locale
+import ../desk
+import ../rules/monthly_return { Signature }
+import ../rules/wording
+
+live open_entries = desk.tallies.sum(tally => tally.open())
+live unreadable_rows = desk.contents.unreadable.size
+live is_clean = @open_entries == 0 and @unreadable_rows == 0
+
+pub view Declaration() {
+  <p class="declaration">
+    "I have compared the control room log with the gauge record. Every entry is matched or explained"
+    if not @is_clean {
+      ", "
+      <strong class="amiss">
+        "except for {@open_entries.with_noun("open entry", "open entries")}"
+        " and {@unreadable_rows.with_noun("unreadable row", "unreadable rows")}"
+      </strong>
+    }
+    "."
+  </p>
+  if desk.signature is some(signature) { <Signed signature={signature}/> } else { <Unsigned/> }
+}
+
+view Unsigned() {
+  var name = ""
+
+  fn sign() {
+    date = locale.local_date(Clock.now()) else panic("the device's clock has no date")
+    desk.set_signature(Signature { name: @name.trim(), date })
+  }
+
+  <form class="boxes" on.submit={sign()}>
+    <label class="line">
+      <span class="caption">"Signature of operations supervisor"</span>
+      <input class="typed signature" autocomplete="name" value={edit @name}/>
+    </label>
+    <div><span class="caption">"Date"</span></div>
+    <div class="act screen-only">
+      <button class="primary" disabled={@name.is_blank()}>"Sign the return"</button>
+    </div>
+  </form>
+}
+
+view Signed(signature: Signature) {
+  <div class="boxes">
+    <div class="line">
+      <span class="caption">"Signature of operations supervisor"</span>
+      <span class="signature">{signature.name}</span>
+    </div>
+    <div>
+      <span class="caption">"Date"</span>
+      <span class="typed date">{wording.full_date(signature.date)}</span>
+    </div>
+    <div class="act screen-only">
+      <button on.click={desk.set_signature(none)}>"Withdraw signature"</button>
+    </div>
+  </div>
+}
+
+pub view Stamp() {
+  is_signed = desk.signature is not none
+
+  <p class="stamp" class.clean={is_signed and @is_clean}>
+    if not is_signed { "Draft" } else if @is_clean { "Reconciled" } else { "Signed, items open" }
+  </p>
+}

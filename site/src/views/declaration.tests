@@ -1,0 +1,53 @@
+import test_tabs { css, open_tab }
+import ../sample/sample
+
+with test_tabs
+
+test "a return that's signed with work left says so, and a change takes the signature off" {
+  tab = open_tab("/")
+  expect tab.is_disabled("Sign the return")
+  tab.type("Signature of operations supervisor", "Moira Teal")
+  tab.click("Sign the return")
+  tab.reload()
+  expect tab.texts(css(".stamp")) == ["Signed, items open"] and tab.is_visible("Moira Teal")
+  expect tab.texts(css(".declaration strong"))
+    == ["except for 57 open entries and 2 unreadable rows"]
+  tab.type("Reason for G3", "rain")
+  expect tab.texts(css(".stamp")) == ["Draft"] and not tab.is_visible("Moira Teal")
+  expect tab.has_text(css(".toasts"), "needs signing again")
+  tab.click("Undo")
+  tab.click("Withdraw signature")
+  expect tab.texts(css(".stamp")) == ["Draft"]
+}
+
+test "the sample month can be reconciled to the last entry" {
+  tab = open_tab("/")
+  lists = sample.month().pasted
+  tab.click("New month")
+  tab.paste("Control room log", lists.dam.replace("2Z:10", "22:10").replace("21 10:15", "21 07:45"))
+  tab.paste("Gauge record", lists.river.replace("2026-12-29 05:15, ICE, ---", ""))
+  tab.click("Use these lists")
+  tab.type("Early or late by", "25")
+  tab.type("Larger or smaller by", "22")
+  tab.click("Confirm 20 proposals")
+  for entry in ["G3", "G13"] { tab.type("Reason for {entry}", "rain") }
+  for entry in ["G11", "G12"] { tab.type("Reason for {entry}", "gauge_fault") }
+  for entry in ["C11", "C12"] { tab.type("Reason for {entry}", "canceled_out") }
+  tab.type("Reason for C9", "logged_twice")
+  tab.type("Reason for C13", "too_small")
+  tab.type("Reason for C33", "other_month")
+  tab.type("Signature of operations supervisor", "Moira Teal")
+  tab.press("enter")
+  expect tab.texts(css(".progress a")) == ["49 matched", "9 explained", "0 open", "0 unreadable"]
+  expect tab.texts(css(".stamp")) == ["Reconciled"] and tab.count(css(".declaration strong")) == 0
+}
+
+test "an unreadable row alone keeps a return from being reconciled" {
+  tab = open_tab("/")
+  tab.click("New month")
+  tab.paste("Gauge record", "smudge")
+  tab.click("Use these lists")
+  tab.type("Signature of operations supervisor", "Moira Teal")
+  tab.press("enter")
+  expect tab.texts(css(".stamp")) == ["Signed, items open"]
+}
