@@ -49,6 +49,14 @@
 .boxes > * { flex: 1 1 190px; display: grid; gap: 0; align-content: start; padding: 6px 12px; background: var(--paper) }
 .boxes .typed { font-size: 15px; line-height: 30px }
 
+/* Ordinary buttons are ruled like the rest of the form. */
+:is(.sheet, dialog) button:not(.primary, .danger, .plain, .link, .ghost) {
+  border: 1px solid;
+  background: #fffefa;
+
+  &:enabled:hover, &[aria-pressed=true] { background: var(--highlight) }
+}
+
 input.typed {
   min-height: 0;
   height: 30px;
@@ -69,9 +77,9 @@ input.typed {
   text-align: center;
 }
 
-.schedule { --row-background: var(--paper); border: 0; background: none }
+.schedule { --row-background: var(--paper); margin: 0; padding: 0; border: 0; background: none }
 .schedule th { font: 700 10.5px var(--font-sans); letter-spacing: 0.08em; text-transform: uppercase; color: var(--ink); background: none }
-.schedule td { font: 13px/1.4 var(--typed) }
+.schedule td { font: 13px/1.4 var(--typed); white-space: normal }
 
 @media print, (min-width: 701px) {
   .schedule :is(th, td) { height: 32px; padding: 4px 12px; border-bottom: var(--hairline) }
@@ -83,8 +91,9 @@ input.typed {
   .print-only { display: none }
 }
 
-@media (max-width: 700px) {
+@media screen and (max-width: 700px) {
   .sheet { padding: 16px 8px; margin-bottom: 0 }
+  .schedule { padding-inline: 10px }
 }
 
 @page { margin: 12mm }

@@ -52,7 +52,7 @@ view Workings() {
   <Part
     number={1}
     title="Operations against the river"
-    guidance="Press a question mark to confirm its match. Tick entries to match them yourself, or to explain them."
+    guidance="Press a question mark to review a proposal. Tick entries to match them yourself, or to explain them."
   >
     <div class="workings">
       <div class="tuner-area"><Tuner/></div>

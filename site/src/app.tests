@@ -58,3 +58,24 @@ test "two tabs can't match the same entry, or undo each other's work" {
   expect first.is_visible("Matched C9 → G6")
   expect first.count(css(".slip")) == 0 and first.is_disabled("Undo")
 }
+
+test "the page fits a phone and a tablet" {
+  tab = open_tab("/")
+  tab.click("Confirm 15 proposals")
+  tab.type("Reason for G11", "unlogged")
+  for width in [360, 800] {
+    tab.resize(width, 800)
+    expect not tab.overflows_horizontally(css("html"))
+  }
+}
+
+test "a printout has the reasons and remarks, and none of the buttons" {
+  tab = open_tab("/")
+  tab.type("Reason for G11", "unlogged")
+  tab.type("Remark on G11", "Asked the night shift")
+  tab.press("enter")
+  expect tab.is_visible("Paste lists") and tab.is_visible("Sign the return")
+  tab.set_printing(true)
+  expect tab.is_visible("Query: unlogged operation?") and tab.is_visible("Asked the night shift")
+  expect not tab.is_visible("Paste lists") and not tab.is_visible("Sign the return")
+}

@@ -6,6 +6,7 @@ import ./tuning { Tuning }
 import ./wording
 
 pub fn hint_for(line: Line, lines: [Line], tuning: Tuning) -> Text? {
+  if line.standing is not :unexplained | :queried { return none }
   entry = line.entry
   if entry.repeat > 0 { return "It repeats another row exactly." }
 

@@ -16,7 +16,7 @@ pub data Contents {
 
 pub fn Contents.with_lists(self, pasted: Pasted) -> Contents {
   listing = pasted.read()
-  var ledger = @ledger
+  var ledger = copy @ledger
   ledger.relist(listing.entries)
   Contents { ..self, pasted, ledger, unreadable: listing.unreadable }
 }

@@ -32,15 +32,13 @@ pub fn change(liters: Int) -> Text {
 }
 
 pub fn detail(entry: Entry) -> Text {
-  if entry.flow_after is some(after) { "to {flow(after)}" } else { entry.plant }
+  if entry.flow_after is some(after) { "flow {flow(after)}" } else { entry.plant }
 }
 
 pub fn entry(shown: Entry) -> Text {
-  if shown.side == :dam {
-    "{shown.plant} {change(shown.change)}"
-  } else {
-    "River {change(shown.change)} {detail(shown)}".trim()
-  }
+  if shown.side == :dam { return "{shown.plant} {change(shown.change)}" }
+  after = shown.flow_after else return "River {change(shown.change)}"
+  "River {change(shown.change)}, to {flow(after)}"
 }
 
 pub fn period(entries: [Entry]) -> Text? {

@@ -32,6 +32,7 @@ line { vector-effect: non-scaling-stroke }
   z-index: 2;
   display: grid;
   place-content: center;
+  padding: 0;
   width: 24px;
   height: 24px;
   min-height: 0;
@@ -44,6 +45,7 @@ line { vector-effect: non-scaling-stroke }
   cursor: pointer;
 }
 
+.knot :global(svg) { margin: 0; stroke-width: 3 }
 .knot:hover, .knot[aria-pressed=true] { box-shadow: 0 0 0 4px var(--highlight) }
 .knot.confirmed { background: var(--blue); color: var(--paper) }
 
@@ -83,6 +85,7 @@ line { vector-effect: non-scaling-stroke }
 @media screen and (max-width: 700px) {
   .heads, .block { --margin: 32px; --channel: 19% }
   .heads > :first-child { visibility: hidden }
+  .heads > span { white-space: nowrap }
   .day { padding: 5px 0 0 4px; font-size: 11px; line-height: 1.1 }
   .day b { display: block }
   .entry { flex-wrap: wrap; align-content: center; gap: 0 5px; padding: 0 4px; font-size: 11px; line-height: 13px }

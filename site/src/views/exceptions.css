@@ -1,7 +1,8 @@
 [data-tone] { color: var(--red) }
 [data-tone=explained] { color: var(--green) }
 .particulars, .print-only { white-space: normal; overflow-wrap: anywhere }
+.whereabouts { white-space: nowrap }
 .hint { font: italic 14px/1.3 var(--font-heading); color: var(--blue) }
 button.link { min-width: 3ch; justify-content: start; font: inherit; text-decoration: underline }
-select { min-height: 30px; width: 215px; max-width: 100%; padding-block: 0; font: 13px var(--font-sans) }
+select { border: var(--hairline); background-color: #fffefa; min-height: 30px; width: 215px; max-width: 100%; padding-block: 0; font: 13px var(--font-sans) }
 input.typed { width: 100%; min-width: 190px; font-size: 13px }

@@ -16,7 +16,7 @@ pub view Exceptions() {
     .filter(line => line.standing.is_exception)
     .map(line => Exception { line, hint: hint_for(line, desk.statement.lines, desk.tuning) })
   live columns = [
-    column("line.exception", "No."), column("line.entry.at", "Entry"),
+    column("line.exception", "No."), column("line.entry.side", "Entry"),
     column("hint", "Particulars"), column("line.note.reason", "Reason"),
     column("line.note.remark", "Remark"), column("line.standing", "Standing"),
   ]
@@ -28,7 +28,7 @@ pub view Exceptions() {
         "line.exception" => <b class="exception-number" data-tone={line.standing}>
           "{line.exception else 0}"
         </b>
-        "line.entry.at" => <Whereabouts line={line}/>
+        "line.entry.side" => <Whereabouts line={line}/>
         "hint" => <Particulars row={row}/>
         "line.note.reason" => <ReasonField line={line}/>
         "line.note.remark" => <RemarkField line={line}/>
@@ -39,7 +39,7 @@ pub view Exceptions() {
 }
 
 view Whereabouts(line: Line) {
-  <span>
+  <span class="whereabouts">
     <button
       class="link"
       aria-label="Find {line.reference()} in Part 1"
@@ -56,7 +56,7 @@ view Particulars(row: Exception) {
 
   <div class="particulars">
     <p>"{wording.entry(entry)} "<span class="small-print">{entry.remark}</span></p>
-    if row.line.standing != :explained and row.hint is some(hint) { <p class="hint">{hint}</p> }
+    if row.hint is some(hint) { <p class="hint">{hint}</p> }
   </div>
 }
 

@@ -8,7 +8,7 @@ test "the exceptions are numbered as they are in the columns" {
   expect tab.texts(css("#part-3 .exception-number")) == numbers
   expect tab.texts(css("#part-1 .exception-number")) == numbers
   expect tab.texts(css("#part-3 tbody td"))[..3]
-    == ["1", "G3 1 Dec 17:40", "River +18.0 to 150.0 Showers"]
+    == ["1", "G3 1 Dec 17:40", "River +18.0, to 150.0 Showers"]
   tab.click("Find G22 in Part 1")
   expect tab.is_checked("Tick G22") and tab.is_focused("Tick G22")
 }

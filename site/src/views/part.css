@@ -1,4 +1,4 @@
-section { margin-top: 18px; border: 2px solid var(--ink) }
+section { scroll-margin-top: 56px; margin-top: 18px; border: 2px solid var(--ink) }
 
 header {
   display: flex;

@@ -2,6 +2,7 @@
 import ../desk
 import ../picks
 import ../rules/fit { Fit, measure, sizes_agree }
+import ../rules/hints { hint_for }
 import ../rules/matches { Match }
 import ../rules/note { reasons_for }
 import ../rules/pairing { title_of }
@@ -81,6 +82,9 @@ view Figure(label: Str, is_amiss: Bool = false, children: view()) {
 view ReasonChoices(lines: [Line]) {
   first = lines.first() else return
 
+  if lines.size == 1 and hint_for(first, desk.statement.lines, desk.tuning) is some(hint) {
+    <p>{hint}</p>
+  }
   <p class="small-print">"Tick an entry in the facing column to make a match, or give a reason."</p>
   <div class="choices">
     for reason in reasons_for(first.entry.side) {

@@ -36,6 +36,7 @@ test "a match made by hand takes its entries from a proposal" {
 test "a poor fit is pointed out, and can still be confirmed" {
   tab = open_tab("/")
   tab.click("Tick C25")
+  expect tab.has_text(css(".slip"), "C25 and G19 agree in time")
   tab.click("Tick G19")
   expect tab.texts(css(".slip dd.amiss")) == ["−47.0 m³/s"]
   tab.click("Confirm outside tolerance")

@@ -21,5 +21,7 @@ button.lead, button.lead:enabled:hover { background: var(--paper); color: var(--
 }
 
 @media (max-width: 700px) {
-  .progress { order: 1; justify-content: space-between }
+  .toolbar { justify-content: space-between; gap: 0 }
+  button { padding-inline: 6px; font-size: 13px }
+  .progress { order: 1; flex-basis: 100%; justify-content: space-between }
 }

@@ -53,7 +53,7 @@ pub view TravelChart() {
     }
     <text x="{left + 4}" y="{top + 8}">"min"</text>
     <text x="{right}" y="{bottom - 4}" text-anchor="end">"river flow, m³/s"</text>
-    for pairing in desk.pairings key pairing.title() {
+    for pairing in desk.pairings.sorted_by(it => it.is_confirmed) key pairing.title() {
       fit = pairing.fit
       <circle
         class.confirmed={pairing.is_confirmed}
