@@ -4,3 +4,5 @@
   .columns-area { align-self: stretch; border-right: var(--rule) }
   .tuner-area { position: sticky; top: 46px; order: 1; max-height: calc(100dvh - 46px); overflow-y: auto }
 }
+
+.alert { margin-bottom: 16px }

@@ -38,6 +38,11 @@ view Page() {
   <div class="desk light" on.keydown={press(event)}>
     <Toolbar/>
     <main class="sheet">
+      if desk.is_damaged {
+        <div class="alert warning" role="alert">
+          "The return that this browser had saved couldn't be read, so this is the sample."
+        </div>
+      }
       <Masthead/>
       <Workings/>
       <Schedules/>

@@ -79,3 +79,40 @@ test "a printout has the reasons and remarks, and none of the buttons" {
   expect tab.is_visible("Query: unlogged operation?") and tab.is_visible("Asked the night shift")
   expect not tab.is_visible("Paste lists") and not tab.is_visible("Sign the return")
 }
+
+test "a slider that's dragged away and back doesn't stick there" {
+  tab = open_tab("/")
+  tab.type("Early or late by", "1")
+  tab.point_at("Early or late by", 2.0, 8.0)
+  tab.pointer_down()
+  tab.point_at("Early or late by", 100.0, 8.0)
+  tab.point_at("Early or late by", 2.0, 8.0)
+  tab.pointer_up()
+  tab.click("Undo")
+  expect tab.value("Early or late by") == "15"
+}
+
+test "the slip doesn't cover the entry that was just ticked" {
+  tab = open_tab("/")
+  tab.resize(1280, 600)
+
+  // Pointing at the tick itself would scroll the page, which a person's pointer doesn't.
+  before = tab.bounding_box("Tick G3")
+  tab.point_at(css(".desk"), before.x + 5.0, before.y + 5.0)
+  tab.pointer_down()
+  tab.pointer_up()
+  tick = tab.bounding_box("Tick G3")
+  expect tick.y + tick.height < tab.bounding_box(css(".slip")).y
+}
+
+test "a saved return that's damaged isn't passed over in silence" {
+  tab = open_tab("/")
+  tab.store(:unsent, "return", "damaged")
+  tab.reload()
+  expect tab.has_text(css(".sheet"), "couldn't be read")
+}
+
+test "nothing that's pressed or typed makes the page fail" {
+  set_time_limit(180s)
+  open_tab("/").run_random_steps(80)
+}

@@ -18,6 +18,7 @@ live store =
 // A slider's tuning while it's being dragged, which isn't saved until it's let go.
 var trial: Tuning? = none
 
+pub live is_damaged = @store.is_unreadable
 pub live contents = @store.value.contents
 pub live signature = @store.value.signature
 pub live ledger = @contents.ledger
@@ -65,7 +66,10 @@ pub fn confirm_proposals() {
   })
 }
 
-pub fn try_tuning(tried: Tuning) { @trial = tried }
+// A slider that's let go where it began reports no change, so coming back there ends the trial.
+pub fn try_tuning(tried: Tuning) {
+  @trial = if tried == @contents.tuning { none } else { tried }
+}
 
 pub fn retune(chosen: Tuning) {
   amend(it => it.retune(chosen))

@@ -27,6 +27,8 @@ pub fn clear() { @ticked.clear() }
 
 // A confirmed match is only ever ticked whole, and by itself.
 pub fn toggle(line: Line) {
+  // The tick's scroll margin keeps it clear of the slip.
+  Window.scroll_into_view("tick-{line.reference()}")
   if desk.ledger.confirmed.all.first_where(it => it.entries.has(line.entry)) is some(found) {
     return toggle_match(found)
   }

@@ -45,3 +45,16 @@ test "the chart plots the tuning and the matches" {
   first = css("aside circle:first-of-type")
   expect tab.attribute(first, "cx") == "62" and tab.attribute(first, "cy") == "39"
 }
+
+test "dragging a travel time redraws the proposals before it's let go" {
+  tab = open_tab("/")
+  slider = css("[aria-label='Travel time']")
+  box = tab.bounding_box(slider)
+  tab.point_at(slider, box.width * 0.635, box.height / 2.0)
+  tab.pointer_down()
+  tab.point_at(slider, box.width - 1.0, box.height / 2.0)
+  expect tab.value("Travel time at low flow") == "240" and not tab.is_visible("Proposed C1 → G1")
+  tab.pointer_up()
+  tab.click("Undo")
+  expect tab.is_visible("Proposed C1 → G1")
+}
