@@ -68,6 +68,8 @@ pub fn Ledger.set_note(edit self, entry: Entry, note: Note) -> ignorable Bool {
 
 // Changing an entry's reason keeps its remark. With no reason, the whole note goes.
 pub fn Ledger.set_reason(edit self, entry: Entry, reason: Reason?) {
+  claim identical(@confirmed, old @confirmed)
+
   if reason is some(chosen) {
     remark: Text = @notes.get(entry)?.remark else ""
     @set_note(entry, Note { reason: chosen, remark })

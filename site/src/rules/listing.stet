@@ -11,7 +11,7 @@ pub Pasted is Json
 pub table Fault   | message: Str {
   unclosed_quote  | "A quotation mark is out of place."
   no_columns      | "No tab, comma or semicolon divides it into columns."
-  bad_time        | "It doesn't begin with a real date and time, such as 2026-11-03 06:40."
+  bad_time        | "It doesn't begin with a real date and time, such as 2026-12-01 05:50."
   no_plant        | "The time isn't followed by the name of a turbine or gate, such as Unit 2."
   bad_change      | "The change isn't a plain number of m³/s, such as +42 or -7.5."
   zero_change     | "The change is zero, so it's neither a rise nor a fall."

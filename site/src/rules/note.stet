@@ -23,6 +23,8 @@ pub data Note { reason: Reason, remark: Text = "" }
 
 // A query explains nothing, and nor does "other" until it has its remark.
 pub fn Note.explains(self) -> Bool {
+  claim if @reason is :unlogged | :not_seen { not result }
+
   if @reason == :other { not @remark.is_blank() } else { not @reason.is_query }
 }
 

@@ -36,10 +36,11 @@ pub fn draw_up(ledger: Ledger, tuning: Tuning) -> Statement {
     (line.standing == :matched) == ledger.confirmed.has_entry(line.entry)
   }
 
-  // No proposal takes an entry that has a note, and nothing is explained without one.
+  // No proposal takes an entry that has a note, and the note alone says whether it's explained.
   claim every entry, _ in ledger.notes { not result.matches.has_entry(entry) }
   claim every line in result.lines {
-    if line.standing == :explained { ledger.notes.has(line.entry) }
+    (line.standing == :explained)
+      == (ledger.notes.get(line.entry) is some(note) and note.explains())
   }
 
   // Each entry of either list has exactly one line.
@@ -97,6 +98,10 @@ pub fn Tally.open(self) -> Int { @proposed + @queried + @unexplained }
 
 pub fn Statement.tally(self, side: Side) -> Tally {
   claim result.matched + result.explained + result.open() == result.entries
+  claim result.open() == @lines.count(line => {
+    line.entry.side == side and line.standing != :matched and line.standing != :explained
+  })
+
   claim result.entries == @lines.count(line => line.entry.side == side)
 
   Tally {
