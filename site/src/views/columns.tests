@@ -25,3 +25,15 @@ test "a line runs from the middle of its operation down to the middle of its riv
 
 // A line's own thickness is allowed for.
 fn is_near(a: F64, b: F64) -> Bool { (a - b).abs() <= 2.0 }
+
+test "three narrow strands from the dam meet at a knot, and one wide one goes on to the river" {
+  tab = open_tab("/")
+  tab.click("Proposed C2–C4 → G2")
+  strands = [1, 2, 3, 4].map(place => {
+    strand = css(".picked .water line:nth-child({place})")
+    ["x1", "y1", "y2", "stroke-width"].map(name => tab.attribute(strand, name) else "").join(" ")
+  })
+
+  expect strands == ["0 98 172 7", "0 128 172 7", "0 158 172 6", "100 186 172 12"]
+  expect tab.attribute("Proposed C2–C4 → G2", "style") == "top: 172px;"
+}

@@ -78,3 +78,10 @@ test "leftovers are put down to rain or queried, and a reason can be withdrawn" 
   tab.click("Withdraw reason")
   expect tab.texts(css("[data-standing=queried] .mark")) == ["7 query"]
 }
+
+test "late water is pointed out" {
+  tab = open_tab("/")
+  tab.click("Tick C30")
+  tab.click("Tick G24")
+  expect tab.texts(css(".slip dd.amiss")) == ["170 min"]
+}

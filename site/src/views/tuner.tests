@@ -39,6 +39,8 @@ test "the chart plots the tuning and the matches" {
 
   // The plot reaches 206 minutes, and 411 m³/s.
   expect tab.attribute(css(".curve"), "points") == "30,37 51,37 194,84 256,84"
+  expect tab.attribute(css("aside polygon"), "points")
+    == "30,28 51,28 194,75 256,75 256,92 194,92 51,46 30,46"
   expect tab.count(css("aside circle")) == 15
 
   // C1 took 146 minutes, at 58.5 m³/s.
