@@ -28,7 +28,7 @@
 .sheet {
   max-width: 1260px;
   margin: 0 auto 48px;
-  padding: 28px 40px 36px;
+  padding: 28px min(40px, 3vw) 36px;
   background: var(--paper);
   box-shadow: 0 2px 24px #0006;
 }
