@@ -10,7 +10,7 @@ input.typed { width: 100%; min-width: 190px; font-size: 13px }
 /* On a tablet, the fields give up some room so that the particulars stay readable. */
 @media screen and (701px <= width < 1080px) {
   .particulars { min-width: 20vw }
-  .whereabouts { white-space: normal }
+  .whereabouts { display: grid }
   select { width: 17vw; min-width: 130px }
   input.typed { min-width: 11vw }
 }
