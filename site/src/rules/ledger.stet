@@ -19,12 +19,18 @@ pub type Ledger {
 pub Ledger is Json
 
 pub fn Ledger.new(take entries: Set<Entry>) -> Ledger {
+  claim identical(result.entries, old entries)
+  claim result.confirmed.all.is_empty() and result.notes.is_empty()
+
   Ledger { entries, confirmed: Matches(), notes: Map() }
 }
 
 pub fn Ledger.decisions(self) -> Int { @confirmed.all.size + @notes.size }
 
 pub fn Ledger.is_unconfirmed(self, entry: Entry) -> Bool {
+  claim result
+    == (@entries.has(entry) and every found in @confirmed.all { not found.entries.has(entry) })
+
   @entries.has(entry) and not @confirmed.has_entry(entry)
 }
 
@@ -43,6 +49,9 @@ pub fn Ledger.confirm(edit self, found: Match) -> ignorable Bool {
   }
 
   claim identical(@entries, old @entries)
+  claim every other: Entry {
+    if not found.entries.has(other) { @notes.get(other) == (old @notes).get(other) }
+  }
 
   if not found.entries.all(entry => @is_unconfirmed(entry)) { return false }
   @notes.retain((entry, _) => not found.entries.has(entry))
@@ -51,6 +60,7 @@ pub fn Ledger.confirm(edit self, found: Match) -> ignorable Bool {
 
 pub fn Ledger.release(edit self, found: Match) {
   claim @confirmed.all == (old @confirmed.all).filter(other => other != found)
+  claim identical(@entries, old @entries) and identical(@notes, old @notes)
 
   @confirmed.remove(found)
 }
@@ -59,7 +69,7 @@ pub fn Ledger.release(edit self, found: Match) {
 pub fn Ledger.set_note(edit self, entry: Entry, note: Note) -> ignorable Bool {
   claim result == ((old self).is_unconfirmed(entry) and note.reason.suits(entry.side))
   claim if result { @notes.get(entry) == note } else { identical(self, old self) }
-  claim identical(@confirmed, old @confirmed)
+  claim differs_only_in_note(self, old self, entry)
 
   if not @is_unconfirmed(entry) or not note.reason.suits(entry.side) { return false }
   @notes[entry] = note
@@ -68,7 +78,17 @@ pub fn Ledger.set_note(edit self, entry: Entry, note: Note) -> ignorable Bool {
 
 // Changing an entry's reason keeps its remark. With no reason, the whole note goes.
 pub fn Ledger.set_reason(edit self, entry: Entry, reason: Reason?) {
-  claim identical(@confirmed, old @confirmed)
+  claim match reason {
+    none => not @notes.has(entry)
+    some(chosen) if (old self).is_unconfirmed(entry) and chosen.suits(entry.side) => @notes.get(
+      entry
+    ) is some(note)
+      and note.reason == chosen
+      and note.remark == ((old @notes).get(entry)?.remark else "")
+    else => identical(self, old self)
+  }
+
+  claim differs_only_in_note(self, old self, entry)
 
   if reason is some(chosen) {
     remark: Text = @notes.get(entry)?.remark else ""
@@ -78,19 +98,31 @@ pub fn Ledger.set_reason(edit self, entry: Entry, reason: Reason?) {
   }
 }
 
-// Takes the entries of lists that were pasted again. A decision stands as long as all its entries
-// do.
+pub spec fn differs_only_in_note(now: Ledger, was: Ledger, entry: Entry) -> Bool {
+  identical(now.entries, was.entries)
+    and identical(now.confirmed, was.confirmed)
+    and every other: Entry {
+      other == entry or now.notes.get(other) == was.notes.get(other)
+    }
+}
+
+// Takes the entries of lists that were pasted again.
 pub fn Ledger.relist(edit self, take entries: Set<Entry>) {
   claim identical(@entries, old entries)
-  claim every found in old @confirmed.all {
-    @confirmed.all.has(found) == every entry in found.entries { @entries.has(entry) }
-  }
-
-  claim every entry, note in old @notes {
-    if @entries.has(entry) { @notes.get(entry) == note }
-  }
+  claim carries_decisions_over(self, old self)
 
   @confirmed.keep_within(entries)
   @notes.retain((entry, _) => entries.has(entry))
   @entries = entries
+}
+
+// A decision stands just as long as all of its entries do, and none is made up.
+pub spec fn carries_decisions_over(now: Ledger, was: Ledger) -> Bool {
+  keeps_matches = every found in was.confirmed.all {
+    now.confirmed.all.has(found) == every entry in found.entries { now.entries.has(entry) }
+  }
+
+  adds_no_match = every found in now.confirmed.all { was.confirmed.all.has(found) }
+  keeps_notes = every entry in now.entries { now.notes.get(entry) == was.notes.get(entry) }
+  keeps_matches and adds_no_match and keeps_notes
 }

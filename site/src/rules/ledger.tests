@@ -43,3 +43,16 @@ test "a saved ledger reads back, unless it has been altered to break a rule" {
   expect json.try_decode<Ledger>(saved) == ledger
   expect json.try_decode<Ledger>(saved.replace(`"at":0,`, `"at":61,`)) is none
 }
+
+test "a decision leaves other entries' reasons alone" {
+  var ledger = two_pairs()
+  (rise, query) = (match_of([dam(0, 5), river(60, 5)]), Note { reason: :unlogged, remark: "Asked" })
+  ledger.set_note(river(360, -5), query)
+  before = copy ledger
+  ledger.confirm(rise)
+  ledger.set_reason(dam(300, -5), :too_small)
+  expect ledger.notes.get(river(360, -5)) == query and ledger.decisions() == 3
+  ledger.release(rise)
+  ledger.set_reason(dam(300, -5), none)
+  expect ledger == before
+}
