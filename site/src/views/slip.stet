@@ -44,8 +44,9 @@ view MatchChoices(found: Match) {
 
   <Figures fit={fit}/>
   <div class="choices">
-    if picks.pairing?.is_confirmed == true {
-      <button id="decide" on.click={desk.amend(it => it.ledger.release(found))}>
+    if picks.pairing is some(pairing) and pairing.is_confirmed {
+      // The ledger's match may have its entries in another order, if the lists were pasted again.
+      <button id="decide" on.click={desk.amend(it => it.ledger.release(pairing.found))}>
         "Release match"
       </button>
       <p class="small-print">"This match is confirmed, and retuning leaves it alone."</p>

@@ -85,3 +85,19 @@ test "late water is pointed out" {
   tab.click("Tick G24")
   expect tab.texts(css(".slip dd.amiss")) == ["170 min"]
 }
+
+test "a match can be released after its rows are pasted in another order" {
+  tab = open_tab("/")
+  moves = ["2027-01-02 06:00, Unit 1, +20", "2027-01-02 06:00, Unit 2, +30"]
+  tab.click("New month")
+  tab.type("Control room log", moves.join("\n"))
+  tab.type("Gauge record", "2027-01-02 07:50, +50")
+  tab.click("Use these lists")
+  tab.click("Confirm 1 proposal")
+  tab.click("Paste lists")
+  tab.type("Control room log", moves.reversed().join("\n"))
+  tab.click("Use these lists")
+  tab.click("Matched C1, C2 → G1")
+  tab.click("Release match")
+  expect tab.is_visible("Proposed C1, C2 → G1")
+}
