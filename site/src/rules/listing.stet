@@ -72,10 +72,12 @@ fn Listing.add_entry(edit self, take entry: Entry) {
   @entries.add(entry)
 }
 
-// A row that has a colon may have a time in it, so it's never passed over as a heading.
+// A row with a colon or a number may have a time or a change, so it's never taken for a heading.
 fn is_heading(line: Str) -> Bool {
   plain = unicode.trim(line).replace("\"", "").lower_ascii()
-  heading_words.any(word => plain.starts_with(word)) and not plain.has(':')
+  if plain.has(':') or not heading_words.any(word => plain.starts_with(word)) { return false }
+  row = split_row(line) catch _ { return true }
+  row.all(cell => read_flow(cell) is none)
 }
 
 fn read_row(side: Side, line: Str, order: DateOrder) -> Entry {

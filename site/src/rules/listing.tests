@@ -60,3 +60,13 @@ test "any text is either read or set aside" (text: Text) {
   filled = row.lines().count(line => not line.is_blank())
   expect listing.entries.size + listing.unreadable.size == 2 * filled
 }
+
+test "a first row with a time or a number in it isn't passed over as a heading" {
+  dam = each("Time not noted, Unit 1, +42", "Date?\tUnit 1\t-7,5", "Time 06:40, Unit 1, started")
+  expect Pasted { dam }.read().unreadable.map(row => row.text) == [dam]
+}
+
+test "a heading may name its units" {
+  river = each("Time, Change (m3/s)", `"DATE";"m³/s"`, "When and how much")
+  expect Pasted { river }.read() == Listing { headings: 1 }
+}
