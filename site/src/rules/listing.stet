@@ -89,8 +89,15 @@ fn read_row(side: Side, line: Str, order: DateOrder) -> Entry {
   at = read_time(row[..time_cells].join(" "), order) else fail Fault.bad_time
   match side {
     :dam => read_operation(at, row[time_cells..])
+    :river if is_one_number(row[time_cells..], line) => fail Fault.bad_change
     :river => read_river_change(at, row[time_cells..])
   }
+}
+
+// Where a space follows the comma before it, 1,250 may be one number and not two cells.
+fn is_one_number(row: [Text], line: Str) -> Bool {
+  [change, flow, ..] = row else return false
+  read_flow(flow) is not none and line.contains(", {change},{flow}")
 }
 
 // A row begins with its date, so the first separator in it is the real one. Each line is read by

@@ -70,3 +70,8 @@ test "a heading may name its units" {
   river = each("Time, Change (m3/s)", `"DATE";"m³/s"`, "When and how much")
   expect Pasted { river }.read() == Listing { headings: 1 }
 }
+
+test "a gauge's change with a comma in it isn't taken for a change and a flow" {
+  expect fault_in(:river, each(", 1,250", ", -7,5", ", -7,5, ice", "\t1,250")) == :bad_change
+  expect fault_in(:river, ", 1, 250") is none and fault_in(:river, ",1,250") is none
+}
