@@ -80,7 +80,8 @@ view ListField(side: Side, edit text: Text, preview: Contents) {
     restart if running
 
     if await Files.read_text(file) is some(loaded) {
-      @text = loaded
+      // A Mac's spreadsheet may end its lines with CR alone. The browser mends that in a paste.
+      @text = loaded.replace("\r\n", "\n").replace("\r", "\n")
     } else {
       toasts.show("That file isn't UTF-8 text. Open it, and paste its rows instead.", kind: :error)
     }

@@ -61,6 +61,17 @@ test "a list can come from a file" {
   expect tab.value("Gauge record") == "2027-01-02 08:25,29,50"
 }
 
+test "a file's rows are all counted, however its lines end" {
+  tab = open_tab("/")
+  tab.click("New month")
+  rows = ["2027-01-02 08:25,29,50", "2027-01-02 09:25,-9,41", "smudge"]
+  tab.add_file("gauge.csv", "text/csv", rows.join(each("\n", "\r\n", "\r")).bytes)
+  tab.type(css("[data-list=river] input[type=file]"), "gauge.csv")
+  tab.click("Use these lists")
+  expect tab.texts(css(".progress a")) == ["0 matched", "0 explained", "2 open", "1 unreadable"]
+  expect tab.is_visible("Gauge record, line 3")
+}
+
 test "a new month asks first, and keeps the station and its tuning" {
   tab = open_tab("/")
   tab.type("Station", "Long Tarn")
