@@ -34,6 +34,8 @@ pub fn Pasted.read(self) -> Listing {
   // No row is lost, even one that says the same as another, and each list has one heading at most.
   claim result.rows() == filled_lines(@dam.lines()) + filled_lines(@river.lines())
   claim result.headings <= 2
+  claim has_every_row(result.entries, result.unreadable, :dam, @dam.lines(), @date_order)
+  claim has_every_row(result.entries, result.unreadable, :river, @river.lines(), @date_order)
 
   var listing = Listing {}
   listing.add_list(:dam, @dam, @date_order)
@@ -45,14 +47,41 @@ pub spec fn Listing.rows(self) -> Int { @entries.size + @unreadable.size + @head
 
 pub spec fn filled_lines(lines: [Str]) -> Int { lines.count(line => not line.is_blank()) }
 
+// A row that can be read is an entry. Any other is shown as it was pasted, unless it's the heading.
+pub spec fn has_every_row(
+  entries: Set<Entry>,
+  unreadable: [Unreadable],
+  side: Side,
+  lines: [Str],
+  order: DateOrder,
+) -> Bool {
+  every index in 0..lines.size {
+    line = lines[index]
+    if line.is_blank() or (is_heading(line) and filled_lines(lines[..index]) == 0) {
+      true
+    } else if read_row(side, line, order) returns entry {
+      entry.side == side and entries.has(entry)
+    } else {
+      any row in unreadable {
+        row.side == side and row.line_number == index + 1 and row.text == line
+      }
+    }
+  }
+}
+
 fn Listing.add_list(edit self, side: Side, text: Str, order: DateOrder) {
   claim @rows() == old @rows() + filled_lines(text.lines())
   claim @headings <= old @headings + 1
+  claim has_every_row(@entries, @unreadable, side, text.lines(), order)
+  claim every entry in old @entries { @entries.has(entry) }
+  claim every row in old @unreadable { @unreadable.has(row) }
 
   lines = text.lines()
   var is_first = true
   for index, line in lines {
     invariant @headings <= old @headings + (if is_first { 0 } else { 1 })
+    invariant is_first == (filled_lines(lines[..index]) == 0)
+    invariant has_every_row(@entries, @unreadable, side, lines[..index], order)
 
     if line.is_blank() { continue }
     if is_first and is_heading(line) {
@@ -68,7 +97,16 @@ fn Listing.add_list(edit self, side: Side, text: Str, order: DateOrder) {
 }
 
 fn Listing.add_entry(edit self, take entry: Entry) {
-  while @entries.has(entry) { entry.repeat += 1 }
+  claim @entries.has(old entry) and @entries.size == old @entries.size + 1
+  claim every other in old @entries { @entries.has(other) }
+  claim identical(self, Listing { ..old self, entries: @entries })
+
+  while @entries.has(entry) {
+    invariant entry == old entry or @entries.has(old entry)
+
+    entry.repeat += 1
+  }
+
   @entries.add(entry)
 }
 
@@ -81,6 +119,8 @@ fn is_heading(line: Str) -> Bool {
 }
 
 fn read_row(side: Side, line: Str, order: DateOrder) -> Entry {
+  claim if succeeds { result.side == side }
+
   row = split_row(line)
   if row.size < 2 { fail Fault.no_columns }
 

@@ -1,8 +1,8 @@
 // The whole return, as it's saved and signed.
 import json { Json }
 import time
-import ./ledger { Ledger }
-import ./listing { Pasted, Unreadable }
+import ./ledger { Ledger, carries_decisions_over }
+import ./listing { Pasted, Unreadable, filled_lines, has_every_row }
 import ./tuning { Tuning }
 
 pub data Contents {
@@ -15,6 +15,21 @@ pub data Contents {
 }
 
 pub fn Contents.with_lists(self, pasted: Pasted) -> Contents {
+  spec entries = result.ledger.entries
+  spec unreadable = result.unreadable
+  spec dam = pasted.dam.lines()
+  spec river = pasted.river.lines()
+
+  // The entries and the unreadable rows are just what these lists say, and no row goes uncounted.
+  claim entries == pasted.read().entries and unreadable == pasted.read().unreadable
+  claim 0 <= filled_lines(dam) + filled_lines(river) - entries.size - unreadable.size <= 2
+  claim has_every_row(entries, unreadable, :dam, dam, pasted.date_order)
+  claim has_every_row(entries, unreadable, :river, river, pasted.date_order)
+
+  // The supervisor loses no work, apart from her decisions about rows that have gone.
+  claim carries_decisions_over(result.ledger, @ledger)
+  claim result == Contents { ..self, pasted, ledger: result.ledger, unreadable }
+
   listing = pasted.read()
   var ledger = copy @ledger
   ledger.relist(listing.entries)
@@ -29,6 +44,9 @@ pub fn Contents.retune(edit self, tuning: Tuning) {
 
 // The next month's return is for the same stretch of river.
 pub fn Contents.next_month(self) -> Contents {
+  claim (result.station, result.gauge, result.tuning) == (@station, @gauge, @tuning)
+  claim result.pasted == Pasted {} and result.ledger.entries.is_empty() and result.unreadable.is_empty()
+
   Contents { station: @station, gauge: @gauge, tuning: @tuning }
 }
 
@@ -38,7 +56,11 @@ pub type Return { pub readonly contents: Contents, pub readonly signature: Signa
 
 pub Return is Json
 
-pub fn Return.new(take contents: Contents) -> Return { Return { contents } }
+pub fn Return.new(take contents: Contents) -> Return {
+  claim identical(result.contents, old contents) and result.signature is none
+
+  Return { contents }
+}
 
 // A signature never stays under anything but what was signed.
 pub fn Return.amend(edit self, contents: Contents) {
@@ -48,7 +70,11 @@ pub fn Return.amend(edit self, contents: Contents) {
   if contents != @contents { (@contents, @signature) = (contents, none) }
 }
 
-pub fn Return.set_signature(edit self, signature: Signature?) { @signature = signature }
+pub fn Return.set_signature(edit self, signature: Signature?) {
+  claim @signature == signature and identical(@contents, old @contents)
+
+  @signature = signature
+}
 
 test "a signature outlasts only an amendment that changes nothing" {
   var signed = Return(Contents {})

@@ -28,6 +28,22 @@ test "correcting an unreadable row keeps every confirmed match" {
   expect tab.is_visible("Proposed C30 → G23")
 }
 
+test "pasting again keeps the reasons and remarks, and shows a row whose change is zero" {
+  tab = open_tab("/")
+  tab.type("Reason for G3", "rain")
+  tab.type("Reason for G11", "unlogged")
+  tab.type("Remark on G11", "Asked the night shift")
+  tab.type("Reason for G13", "rain")
+  tab.click("Paste lists")
+  tab.type("Gauge record", "")
+  tab.paste("Gauge record", sample.month().pasted.river.replace("+64", "0"))
+  expect tab.has_text(css(".losses"), "This will undo 1 of")
+  tab.click("Use these lists")
+  expect tab.texts(css(".progress a")) == ["0 matched", "1 explained", "55 open", "3 unreadable"]
+  expect tab.value("Remark on G11") == "Asked the night shift"
+  expect tab.is_visible("2026-12-15 03:20, 0, 118, Heavy rain")
+}
+
 test "changing a matched row is warned of, and releases its whole match" {
   tab = open_tab("/")
   tab.click("Confirm 15 proposals")
