@@ -4,6 +4,8 @@ import widgets/shortcuts { Command }
 import widgets/toasts
 import ./desk
 import ./picks
+import ./rules/ledger { Ledger }
+import ./rules/monthly_return { Contents, Return }
 import ./views/account { Account, ConfirmedMatches, UnreadableRows }
 import ./views/columns { Columns }
 import ./views/declaration { Declaration }
@@ -13,7 +15,39 @@ import ./views/part { Part }
 import ./views/paste_form { PasteDialog }
 import ./views/slip { Slip }
 import ./views/toolbar { Toolbar }
-import ./views/tuner { Tuner }
+import ./views/tuner { ConfirmAll, Tuner }
+
+// These claims cover every control, including any that's added later.
+// The return is only changed by amending it, signing it, or undoing or redoing one of those.
+claim never uses Storage.set except [desk.save]
+
+claim never uses desk.save except [
+  desk.amend,
+  desk.set_signature,
+  desk.step_back,
+  desk.step_forward,
+]
+
+claim never uses Return.set_signature except [Declaration]
+
+// The tuner isn't listed here, so its sliders and boxes can do nothing to the return but retune it.
+claim never uses desk.save except [
+  desk.retune,
+  ConfirmAll,
+  Slip,
+  Exceptions,
+  Masthead,
+  PasteDialog,
+  Declaration,
+  Toolbar,
+  run_shortcut,
+]
+
+// A decision is only made by the controls that are meant for it.
+claim never uses Ledger.confirm except [Slip, ConfirmAll]
+claim never uses Ledger.release except [Slip]
+claim never uses Ledger.set_note except [Slip, Exceptions]
+claim never uses Ledger.relist except [Contents.with_lists]
 
 type Shortcut = undo | redo | clear_ticks
 
@@ -23,16 +57,19 @@ const commands: List<Command<Shortcut>> = [
   Command { id: :clear_ticks, label: "Clear ticks", keys: "escape" },
 ]
 
+fn run_shortcut(shortcut: Shortcut) {
+  match shortcut {
+    :undo => desk.step_back()
+    :redo => desk.step_forward()
+    :clear_ticks => picks.clear()
+  }
+}
+
 view Page() {
   var listener = shortcuts.Listener()
 
   fn press(key: KeyEvent) {
-    shortcut = @listener.press(key, commands) else return
-    match shortcut {
-      :undo => desk.step_back()
-      :redo => desk.step_forward()
-      :clear_ticks => picks.clear()
-    }
+    if @listener.press(key, commands) is some(shortcut) { run_shortcut(shortcut) }
   }
 
   <div class="desk light" on.keydown={press(event)}>

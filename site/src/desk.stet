@@ -30,31 +30,37 @@ pub live proposals = @pairings.filter(it => not it.is_confirmed).map(it => it.fo
 pub live can_undo = @history.can_undo()
 pub live can_redo = @history.can_redo()
 
+// Every change to the return ends here, so a claim that names this covers them all.
+fn save(changed: Return) { @store.set(changed) }
+
 // Makes one step that can be undone, and saves it.
 fn record(change: fn(edit Return)) {
   var next = copy @store.value
   @history.change(edit next, change)
-  @store.set(next)
+  save(next)
 }
 
 pub fn step_back() {
   var previous = copy @store.value
-  if @history.undo(edit previous) { @store.set(previous) }
+  if @history.undo(edit previous) { save(previous) }
 }
 
 pub fn step_forward() {
   var next = copy @store.value
-  if @history.redo(edit next) { @store.set(next) }
+  if @history.redo(edit next) { save(next) }
 }
 
 pub fn amend(change: fn(edit Contents)) {
-  var amended = copy @contents
-  change(edit amended)
-  if @signature is not none and amended != @contents {
+  was_signed = @signature is not none
+  record(it => {
+    var amended = copy it.contents
+    change(edit amended)
+    it.amend(amended)
+  })
+
+  if was_signed and @signature is none {
     toasts.show("The return has changed, so it needs signing again. Undo puts the signature back.")
   }
-
-  record(it => it.amend(amended))
 }
 
 pub fn set_signature(signed: Signature?) { record(it => it.set_signature(signed)) }
@@ -72,6 +78,12 @@ pub fn try_tuning(tried: Tuning) {
 }
 
 pub fn retune(chosen: Tuning) {
+  // Nothing but the tuning changes, so every confirmed match and every reason stays.
+  claim never uses save except [amend]
+  claim before Return.amend(saved, amended) {
+    identical(amended, Contents { ..saved.contents, tuning: chosen })
+  }
+
   amend(it => it.retune(chosen))
   @trial = none
 }

@@ -45,7 +45,9 @@ pub fn Contents.retune(edit self, tuning: Tuning) {
 // The next month's return is for the same stretch of river.
 pub fn Contents.next_month(self) -> Contents {
   claim (result.station, result.gauge, result.tuning) == (@station, @gauge, @tuning)
-  claim result.pasted == Pasted {} and result.ledger.entries.is_empty() and result.unreadable.is_empty()
+  claim result.pasted == Pasted {}
+    and result.ledger.entries.is_empty()
+    and result.unreadable.is_empty()
 
   Contents { station: @station, gauge: @gauge, tuning: @tuning }
 }

@@ -32,15 +32,19 @@ pub view Tuner() {
       <p class="small-print">
         "Dashed lines are proposals, which change as you tune. Solid lines are confirmed, and stay."
       </p>
-      <button disabled={desk.proposals.is_empty()} on.click={desk.confirm_proposals()}>
-        if desk.proposals.is_empty() {
-          "No proposals to confirm"
-        } else {
-          "Confirm {desk.proposals.size.with_noun("proposal", "proposals")}"
-        }
-      </button>
+      <ConfirmAll/>
     </div>
   </aside>
+}
+
+pub view ConfirmAll() {
+  <button disabled={desk.proposals.is_empty()} on.click={desk.confirm_proposals()}>
+    if desk.proposals.is_empty() {
+      "No proposals to confirm"
+    } else {
+      "Confirm {desk.proposals.size.with_noun("proposal", "proposals")}"
+    }
+  </button>
 }
 
 view TravelSlider() {

@@ -60,3 +60,47 @@ test "dragging a travel time redraws the proposals before it's let go" {
   tab.click("Undo")
   expect tab.is_visible("Proposed C1 → G1")
 }
+
+test "no slider or box disturbs a confirmed match or a reason" {
+  (control, setting) = each(
+    ("Fastest", "5"),
+    ("Slowest", "240"),
+    ("Travel time at high flow", "600"),
+    ("Travel time at low flow", "5"),
+    ("High flow", "41"),
+    ("Low flow", "299"),
+    ("Early or late by", "1"),
+    ("Larger or smaller by", "1"),
+    ("Moves blur within", "0"),
+  )
+  tab = open_tab("/")
+  tab.type("Reason for G3", "rain")
+  tab.click("Confirm 15 proposals")
+  confirmed = tab.texts(css("#part-5 td:first-child"))
+  tab.type(control, setting)
+  tab.press("enter")
+  tab.reload()
+  expect tab.value(control) == setting
+  expect tab.texts(css("#part-5 td:first-child")) == confirmed and confirmed.size == 15
+  expect tab.texts(css(".progress a")) == ["39 matched", "1 explained", "17 open", "2 unreadable"]
+}
+
+test "the confirmed matches stay all through a drag" {
+  tab = open_tab("/")
+  tab.click("Confirm 15 proposals")
+  (label, control, most) =
+    each(("Travel time", "Slowest", "240"), ("Early or late by", "Early or late by", "90"))
+  slider = css("[aria-label='{label}']")
+  box = tab.bounding_box(slider)
+  always(
+    () => tab.count(css(".tie.confirmed")) == 15,
+    () => {
+      tab.point_at(slider, box.width * 0.635, box.height / 2.0)
+      tab.pointer_down()
+      tab.point_at(slider, box.width - 1.0, box.height / 2.0)
+      tab.pointer_up()
+    },
+  )
+  tab.reload()
+  expect tab.value(control) == most and tab.count(css(".tie.confirmed")) == 15
+}
