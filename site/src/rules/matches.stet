@@ -63,9 +63,19 @@ pub fn are_apart(first: Match, second: Match) -> Bool {
   second.entries.all(entry => not first.entries.has(entry))
 }
 
+// This says it again without `are_apart`, so that a slip there can't hide.
+pub proof fn no_entry_is_in_two_matches(matches: Matches, entry: Entry, first: Size, second: Size) {
+  require first < second < matches.all.size
+  claim not (matches.all[first].entries.has(entry) and matches.all[second].entries.has(entry))
+}
+
 pub fn Matches.new() -> Matches { Matches { all: [] } }
 
-pub fn Matches.has_entry(self, entry: Entry) -> Bool { @all.any(found => found.entries.has(entry)) }
+pub fn Matches.has_entry(self, entry: Entry) -> Bool {
+  claim result == any found in @all { found.entries.has(entry) }
+
+  @all.any(found => found.entries.has(entry))
+}
 
 // Returns false, and does nothing, if one of its entries is in a match already.
 pub fn Matches.add(edit self, added: Match) -> Bool {

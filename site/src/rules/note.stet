@@ -24,8 +24,17 @@ pub data Note { reason: Reason, remark: Text = "" }
 // A query explains nothing, and nor does "other" until it has its remark.
 pub fn Note.explains(self) -> Bool {
   claim if @reason is :unlogged | :not_seen { not result }
+  claim if @reason is :other { result == not @remark.is_blank() }
+  claim if @reason is not :unlogged | :not_seen | :other { result }
 
   if @reason == :other { not @remark.is_blank() } else { not @reason.is_query }
+}
+
+test "each list is offered the reasons that could apply to it" {
+  either = "logged_twice gauge_fault other_month other"
+  expect reasons_for(:dam).map(it => it.name).join(" ")
+    == "too_small canceled_out {either} not_seen"
+  expect reasons_for(:river).map(it => it.name).join(" ") == "rain other_user {either} unlogged"
 }
 
 expect Note { reason: :rain }.explains()

@@ -43,12 +43,36 @@ pub fn draw_up(ledger: Ledger, tuning: Tuning) -> Statement {
       == (ledger.notes.get(line.entry) is some(note) and note.explains())
   }
 
+  // The exceptions are just the entries that are in no match, and each has its own note.
+  claim every line in result.lines {
+    line.standing.is_exception == not result.matches.has_entry(line.entry)
+  }
+
+  claim every line in result.lines { line.note == ledger.notes.get(line.entry) }
+
   // Each entry of either list has exactly one line.
   claim is_permutation(result.lines.map(line => line.entry), ledger.entries.keys())
+  claim every index in 1..result.lines.size {
+    result.lines[index - 1].entry.at <= result.lines[index].entry.at
+  }
+
+  claim are_numbered(result.lines)
 
   undecided = ledger.entries.keys().filter(entry => ledger.is_undecided(entry))
   matches = admit(propose(undecided, tuning), ledger)
   Statement { lines: lines_of(in_time_order(ledger.entries.keys()), ledger, matches), matches }
+}
+
+// Each list counts from 1 with no gaps or repeats, and so do the exceptions.
+pub spec fn are_numbered(lines: [Line]) -> Bool {
+  every index in 0..lines.size {
+    (line, above) = (lines[index], lines[..index])
+    line.number == 1 + above.count(it => it.entry.side == line.entry.side)
+      and (line.exception is not none) == line.standing.is_exception
+      and if line.exception is some(number) {
+        number == 1 + above.count(it => it.standing.is_exception)
+      }
+  }
 }
 
 // The search isn't proved, so a proposal only gets in if all of its entries are free.
@@ -67,9 +91,15 @@ fn admit(proposals: [Match], ledger: Ledger) -> Matches {
 fn lines_of(entries: [Entry], ledger: Ledger, matches: Matches) -> List<Line> {
   claim result.map(line => line.entry) == entries
   claim every line in result { line.standing == standing_of(line.entry, ledger, matches) }
+  claim every line in result { line.note == ledger.notes.get(line.entry) }
+  claim are_numbered(result)
 
   var lines = List<Line>(), numbers = [0, 0], exceptions = 0
   for entry in entries {
+    invariant numbers[0] == lines.count(it => it.entry.side == :dam)
+    invariant numbers[1] == lines.count(it => it.entry.side == :river)
+    invariant exceptions == lines.count(it => it.standing.is_exception)
+
     standing = standing_of(entry, ledger, matches)
     numbers[Int(entry.side)] += 1
     if standing.is_exception { exceptions += 1 }
@@ -102,6 +132,8 @@ pub fn Statement.tally(self, side: Side) -> Tally {
     line.entry.side == side and line.standing != :matched and line.standing != :explained
   })
 
+  claim result.matched
+    == @lines.count(line => line.entry.side == side and line.standing == :matched)
   claim result.entries == @lines.count(line => line.entry.side == side)
 
   Tally {
@@ -116,4 +148,48 @@ pub fn Statement.tally(self, side: Side) -> Tally {
 
 fn Statement.count(self, side: Side, standing: Standing) -> Int {
   @lines.count(line => line.entry.side == side and line.standing == standing)
+}
+
+// The account's figures are counts of the ledger's own entries, so no tuning can change them.
+pub proof fn the_account_is_the_ledgers(ledger: Ledger, tuning: Tuning, side: Side) {
+  require draw_up(ledger, tuning) returns _
+
+  spec statement = draw_up(ledger, tuning)
+  spec tally = statement.tally(side)
+  spec entries = ledger.entries.keys()
+  claim tally.entries == entries.count(entry => entry.side == side)
+  claim tally.matched
+    == entries.count(entry => entry.side == side and ledger.confirmed.has_entry(entry))
+  claim tally.explained == entries.count(entry => {
+    entry.side == side and ledger.notes.get(entry) is some(note) and note.explains()
+  })
+
+  lines = statement.lines
+  counts_agree(lines, entries, line => line.entry.side == side, entry => entry.side == side)
+  counts_agree(
+    lines,
+    entries,
+    line => line.entry.side == side and line.standing == :matched,
+    entry => entry.side == side and ledger.confirmed.has_entry(entry),
+  )
+  counts_agree(
+    lines,
+    entries,
+    line => line.entry.side == side and line.standing == :explained,
+    entry => entry.side == side and ledger.notes.get(entry) is some(note) and note.explains(),
+  )
+}
+
+proof fn counts_agree(
+  lines: [Line],
+  entries: [Entry],
+  by_line: fn(Line) -> Bool,
+  by_entry: fn(Entry) -> Bool,
+) {
+  require is_permutation(lines.map(line => line.entry), entries)
+  require every line in lines { by_line(line) == by_entry(line.entry) }
+  claim lines.count(by_line) == entries.count(by_entry)
+
+  count_same(lines, by_line, line => by_entry(line.entry))
+  prove lines.map(line => line.entry).count(by_entry) == entries.count(by_entry)
 }
