@@ -49,5 +49,14 @@ pub fn sizes_agree(released: Int, recorded: Int, tuning: Tuning) -> Bool {
 }
 
 pub fn Fit.is_within(self, tuning: Tuning) -> Bool {
+  spec slack = tuning.size_percent * @released.abs()
+  claim result
+    == (@released != 0
+      and -tuning.time_tolerance <= @travel - @expected_travel <= tuning.time_tolerance
+      and -slack <= 100 * (@recorded - @released) <= slack)
+
+  // No tolerance lets a rise pass for a fall, or for nothing.
+  claim if result { @recorded != 0 and (@recorded > 0) == (@released > 0) }
+
   @is_on_time(tuning) and sizes_agree(@released, @recorded, tuning)
 }

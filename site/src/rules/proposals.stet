@@ -26,10 +26,15 @@ data Candidate { operations: Run, changes: Run, found: Match, score: Int }
 data Link { previous: Int?, total: Int, best_so_far: Int }
 
 pub fn propose(undecided: [Entry], tuning: Tuning) -> List<Match> {
+  // Confirming every proposal at once never confirms one that's outside tolerance.
+  claim every found in result { measure(found, tuning).is_within(tuning) }
+
   best_chain(candidates_among(undecided, tuning)).map(candidate => candidate.found)
 }
 
 fn candidates_among(undecided: [Entry], tuning: Tuning) -> List<Candidate> {
+  claim every candidate in result { measure(candidate.found, tuning).is_within(tuning) }
+
   entries = in_time_order(undecided)
   dam_runs = runs_of(entries.filter(it => it.side == :dam), tuning).sorted_by(run => run.center)
 
@@ -72,8 +77,10 @@ fn pair_up(operations: Run, changes: Run, tuning: Tuning) -> Candidate? {
   if operations.entries.size > 1 and changes.entries.size > 1 { return none }
   if not sizes_agree(operations.net, changes.net, tuning) { return none }
   found = Match(operations.entries + changes.entries) catch _ { return none }
+  fit = measure(found, tuning)
+  if not fit.is_within(tuning) { return none }
   extras = found.entries.size - 2
-  score = match_score - misfit(measure(found, tuning), tuning) - extras * extra_entry_penalty
+  score = match_score - misfit(fit, tuning) - extras * extra_entry_penalty
   Candidate { operations, changes, found, score }
 }
 
@@ -92,6 +99,8 @@ fn Candidate.precedes(self, other: Candidate) -> Bool {
 
 // The candidates have to be in the order of their first river changes.
 fn best_chain(candidates: [Candidate]) -> List<Candidate> {
+  claim every candidate in result { candidates.has(candidate) }
+
   var links = List<Link>()
   for candidate in candidates { links.push(link_for(candidate, candidates, links)) }
 

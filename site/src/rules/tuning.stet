@@ -43,6 +43,13 @@ pub fn Tuning.get(self, setting: Setting) -> Int {
 
 // A travel time or a flow that passes its partner takes the partner along.
 pub fn Tuning.adjusted(self, setting: Setting, wanted: Int) -> Tuning {
+  claim result.get(setting) == wanted.clamp(setting.least, setting.most)
+  claim every other: Setting {
+    if other != setting and not pushes(self, setting, result.get(setting), other) {
+      result.get(other) == @get(other)
+    }
+  }
+
   value = wanted.clamp(setting.least, setting.most)
   match setting {
     :low_flow => Tuning { ..self, low_flow: value, high_flow: max(@high_flow, value + 1) }
@@ -52,6 +59,14 @@ pub fn Tuning.adjusted(self, setting: Setting, wanted: Int) -> Tuning {
     :time_tolerance => Tuning { ..self, time_tolerance: value }
     :size_percent => Tuning { ..self, size_percent: value }
     :blur => Tuning { ..self, blur: value }
+  }
+}
+
+spec fn pushes(tuning: Tuning, setting: Setting, value: Int, other: Setting) -> Bool {
+  match (setting, other) {
+    (:low_flow, :high_flow) | (:fast_travel, :slow_travel) => value >= tuning.get(other)
+    (:high_flow, :low_flow) | (:slow_travel, :fast_travel) => value <= tuning.get(other)
+    else => false
   }
 }
 
