@@ -30,6 +30,10 @@ pub live proposals = @pairings.filter(it => not it.is_confirmed).map(it => it.fo
 pub live can_undo = @history.can_undo()
 pub live can_redo = @history.can_redo()
 
+// No control adds or drops a row, other than by changing the pasted lists.
+tested claim @ledger.entries == @contents.pasted.read().entries
+tested claim @contents.unreadable == @contents.pasted.read().unreadable
+
 // Every change to the return ends here, so a claim that names this covers them all.
 fn save(changed: Return) { @store.set(changed) }
 
