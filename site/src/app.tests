@@ -19,6 +19,18 @@ test "confirming every proposal is one step to undo" {
   expect tab.is_visible("39 matched")
 }
 
+test "undo goes back 100 steps" {
+  set_time_limit(120s)
+  tab = open_tab("/")
+  tab.click("New month")
+  tab.click("Cancel")
+  for step in 1..=101 { tab.type("Moves blur within", "{step}") }
+  for _ in 0..100 { tab.click("Undo") }
+  expect tab.value("Moves blur within") == "1" and tab.is_disabled("Undo")
+  tab.press_in("Print", "control+shift+z")
+  expect tab.value("Moves blur within") == "2"
+}
+
 test "dragging a slider shows its proposals at once, and is one step to undo" {
   tab = open_tab("/")
   tab.point_at("Early or late by", 45.0, 8.0)
@@ -57,6 +69,18 @@ test "two tabs can't match the same entry, or undo each other's work" {
   second.click("Confirm match")
   expect first.is_visible("Matched C9 → G6")
   expect first.count(css(".slip")) == 0 and first.is_disabled("Undo")
+}
+
+test "retuning in one tab keeps what another has confirmed in the middle of the drag" {
+  (first, second) = (open_tab("/"), open_tab("/"))
+  first.point_at("Early or late by", 45.0, 8.0)
+  first.pointer_down()
+  first.point_at("Early or late by", 2.0, 8.0)
+  second.click("Confirm 15 proposals")
+  first.pointer_up()
+  for tab in [first, second] {
+    expect tab.is_visible("39 matched") and tab.value("Early or late by") == "1"
+  }
 }
 
 test "the page fits a phone and a tablet" {

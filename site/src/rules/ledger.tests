@@ -56,3 +56,30 @@ test "a decision leaves other entries' reasons alone" {
   ledger.set_reason(dam(300, -5), none)
   expect ledger == before
 }
+
+// Each of these has the shape of a saved type, without its rules.
+data LooseMatch is Json { entries: List<Entry> }
+data LooseMatches is Json { all: List<LooseMatch> }
+data LooseLedger is Json { entries: Set<Entry>, confirmed: LooseMatches, notes: Map<Entry, Note> }
+
+fn can_load(matched: List<List<Entry>>, rained_on: [Entry]) -> Bool {
+  saved = json.encode(LooseLedger {
+    entries: two_pairs().entries,
+    confirmed: LooseMatches { all: matched.map(entries => LooseMatch { entries }) },
+    notes: Map.of(rained_on, entry => (entry, Note { reason: :rain })),
+  })
+
+  json.try_decode<Ledger>(saved) is not none
+}
+
+test "each rule is checked when a ledger is loaded" {
+  (start, rise, stop, fall) = (dam(0, 5), river(60, 5), dam(300, -5), river(360, -5))
+  expect can_load([[start, rise]], [fall])
+  expect not can_load([[start, rise], [start, fall]], [])
+  expect not can_load([[stop, rise]], [])
+  expect not can_load([[start, stop]], [])
+  expect not can_load([[start, river(61, 5)]], [])
+  expect not can_load([[start, rise]], [rise])
+  expect not can_load([], [river(61, 5)])
+  expect not can_load([], [start])
+}

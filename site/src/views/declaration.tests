@@ -51,3 +51,20 @@ test "an unreadable row alone keeps a return from being reconciled" {
   tab.press("enter")
   expect tab.texts(css(".stamp")) == ["Signed, items open"]
 }
+
+test "a query or a proposal alone keeps a return from being reconciled" {
+  tab = open_tab("/")
+  tab.click("New month")
+  is_queried = each(true, false)
+  if not is_queried {
+    tab.paste("Control room log", "2027-01-02 06:00, Unit 1, +50")
+  }
+
+  tab.paste("Gauge record", "2027-01-02 07:50, +50")
+  tab.click("Use these lists")
+  if is_queried { tab.type("Reason for G1", "unlogged") }
+  tab.type("Signature of operations supervisor", "Moira Teal")
+  tab.press("enter")
+  expect tab.texts(css(".stamp")) == ["Signed, items open"]
+  expect tab.texts(css("#part-6 .date")) == ["1 Mar 2027"]
+}
