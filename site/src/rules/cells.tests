@@ -1,3 +1,5 @@
+import ./wording
+
 // 3 November 2026 is day 20,760.
 const midnight = 20_760 * 1440
 
@@ -55,4 +57,30 @@ test "a flow is read to the liter" {
 test "a flow that's in doubt isn't guessed at" {
   expect read_flow(each("", "1,250", "4O", "42 MW", "NaN", "1e3", "--4", "1.2,5", "9999999"))
     is none
+}
+
+// These days run from 1900 to 2099.
+type DayNumber = Int where -25_567 <= it <= 47_481
+type MinuteOfDay = Int where 0 <= it < 1440
+
+test "any minute of any day reads back" (day_number: DayNumber, minute: MinuteOfDay) {
+  date = time.Date.from_day_number(day_number)
+  (hour, minutes) = (minute / 60, (minute % 60).zero_pad(2))
+  half_day = "{(hour + 11) % 12 + 1}:{minutes} {if hour < 12 { "am" } else { "pm" }}"
+  month = time.month_names[date.month - 1]
+  at = day_number * 1440 + minute
+  for clock in ["{hour}:{minutes}", "{hour.zero_pad(2)}:{minutes}:59", half_day] {
+    expect read_time("{date.day}/{date.month}/{date.year} {clock}", :day_first) == at
+    expect read_time("{date.month}/{date.day}/{date.year} {clock}", :month_first) == at
+    for order in DateOrder.all {
+      expect read_time("{date}T{clock}", order) == at
+      expect read_time("{date.day} {month} {date.year} {clock}", order) == at
+      expect read_time("{date.day}-{month.first_bytes(3).upper_ascii()}-{date.year} {clock}", order)
+        == at
+    }
+  }
+}
+
+test "any flow reads back to the liter" (flow: Flow) {
+  expect read_flow(wording.change(flow)) == flow
 }

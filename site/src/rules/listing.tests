@@ -75,3 +75,22 @@ test "a gauge's change with a comma in it isn't taken for a change and a flow" {
   expect fault_in(:river, each(", 1,250", ", -7,5", ", -7,5, ice", "\t1,250")) == :bad_change
   expect fault_in(:river, ", 1, 250") is none and fault_in(:river, ",1,250") is none
 }
+
+table Kind | dam: Str                      | river: Str {
+  blank    | " "                           | ""
+  rise     | "2026-11-03 06:40, Unit 1, 5" | "2026-11-03 06:40, 5"
+  fall     | "2026-11-03 06:40;Unit 1;-2"  | "2026-11-03 06:40;-2;9"
+  zero     | "2026-11-03 06:40, Unit 1, 0" | "2026-11-03 06:40, 0"
+  smudge   | "smudge"                      | "smudge"
+}
+
+test "each list keeps its own rows, repeats and all" (log: List<Kind>, record: List<Kind>) {
+  (dam, river) = (log.map(it => it.dam).join("\n"), record.map(it => it.river).join("\r\n"))
+  listing = Pasted { dam, river }.read()
+  for (side, kinds) in [(Side.dam, log), (Side.river, record)] {
+    expect listing.entries.keys().filter(it => it.side == side).map(it => Int(it.change))
+      == kinds.filter(it => it is :rise | :fall).map(it => if it == :rise { 5000 } else { -2000 })
+    expect listing.unreadable.filter(it => it.side == side).map(it => kinds[it.line_number - 1])
+      == kinds.filter(it => it is :zero | :smudge)
+  }
+}
