@@ -190,6 +190,5 @@ proof fn counts_agree(
   require every line in lines { by_line(line) == by_entry(line.entry) }
   claim lines.count(by_line) == entries.count(by_entry)
 
-  count_same(lines, by_line, line => by_entry(line.entry))
   prove lines.map(line => line.entry).count(by_entry) == entries.count(by_entry)
 }
