@@ -30,18 +30,44 @@ Up to 12 neighboring entries within the blur span may count as one, with their n
 
 ## Its rules
 
-These are **proved,** for every input, of the code in site/src/rules:
+### Proved
+
+These hold for every input. The files are in site/src/rules, apart from desk.stet.
 
 - **No entry belongs to two matches,** whether proposed or confirmed (matches.stet).
 - **No river change is matched to a later operation.** A match has entries from both lists, and each of its operations is earlier than each of its river changes. Any such entries make a match, and it can be confirmed if they're listed and in no confirmed one (matches.stet, ledger.stet).
-- **Retuning leaves confirmed matches alone.** It changes nothing but the tuning. Under any tuning, every confirmed match is in the statement, just their entries count as matched, and no proposal takes an entry that has been given a reason (monthly_return.stet, statement.stet).
-- **Matched, explained and open entries account for both lists.** Each entry has exactly one line in the statement, and each list's three counts add up to its lines (statement.stet).
-- **No pasted row goes uncounted.** The entries, the unreadable rows and at most two headings add up to the lines that aren't blank (listing.stet).
-- **Given a new set of entries,** the ledger keeps each confirmed match and reason whose entries are all still there, and drops the rest (ledger.stet).
-- **Amending the return takes its signature off,** unless nothing changed (monthly_return.stet).
-- **More water is never slower** (tuning.stet).
+- **Retuning leaves confirmed matches alone.** It amends nothing but the tuning. Under any tuning, every confirmed match is in the statement, just their entries count as matched, and no proposal takes an entry that has been given a reason (desk.stet, monthly_return.stet, statement.stet).
+- **A decision leaves the others alone.** Confirming a match, releasing one, and giving or withdrawing a reason change no other entry's match, reason or remark, and add or drop no entry (ledger.stet).
+- **Matched, explained and open entries account for both lists.** Each entry has exactly one line in the statement. A list's matched count is its entries in confirmed matches, its explained count is those whose reason explains them, and all the rest are open (statement.stet, note.stet).
+- **The exceptions are just the entries in no match,** confirmed or proposed. They're numbered from 1 in time order, and so is each list (statement.stet).
+- **A paste loses no row.** Each line that isn't blank becomes an entry of its own list, or is kept as unreadable with its words and line number. Only a list's first such line may be passed over, as a heading, and the counts add up even if rows repeat (listing.stet, monthly_return.stet).
+- **A paste keeps each confirmed match and reason whose entries are all still there.** It drops the rest, makes none up, and leaves the station, gauge and tuning alone (ledger.stet, monthly_return.stet).
+- **Every proposal is within tolerance,** as its fit is measured, and a rise never fits a fall. That holds because the search checks each candidate (proposals.stet, fit.stet).
+- **Amending the return takes its signature off,** unless nothing changed, and signing changes nothing else (monthly_return.stet).
+- **More water is never slower,** and changing a setting moves no other, except a partner that it runs into (tuning.stet).
 
-These are **only tested:** that a row's time and flow are read correctly, which matches are proposed and that they're within tolerance, the hints, the numbering, saving, undo, that each control calls the right rule, and everything that's drawn. The search is compared with one that tries every chain. The print styles were checked on a screen, but not how they break into sheets.
+The compiler also checks which controls can reach which rules (app.stet). The return is only saved by amending, signing, undoing or redoing. The tuner's sliders and boxes can only retune it. Only the slip calls the rule that releases a match, only the slip and the Confirm button the one that confirms, and only the slip and the exceptions the one that gives a reason.
+
+### Where the proofs stop
+
+- They're about calls that return. That the page never panics or hangs is only tested.
+- They take a row's reading as given. Which rows are readable or headings, and what time and flow they hold, are only tested. So are splitting a file into lines and measuring a match's fit.
+- A search that proposed nothing would satisfy them. Which matches it finds is only tested.
+- That a control does its job, on the right entries, is only tested. The toolbar, masthead, paste dialog, slip and exceptions are free to amend the return in other ways, as New month does.
+- The proof in desk.stet and the checks in app.stet rely on Stet's experimental model of a page.
+
+### Checked at run time
+
+A saved return is checked as it's loaded. If an entry is in two matches or has both a match and a reason, a river change comes before its operation, or a decision is about an unlisted entry, the page says that it can't be read, and shows the sample. Its entries aren't compared with its pasted text.
+
+### Only tested
+
+- **The search** is compared with a plain one that shares none of its code, on generated lists and tunings. The limit of 12 is tried from both sides (proposals.tests).
+- **The controls** are worked at random beside a plain model of the return, with undo, signing and reloads (desk.tests). Each slider and box is also tried on a month of confirmed matches (tuner.tests). After every event of every page test, the entries and unreadable rows have to be what the pasted lists say.
+- **Reading** is tried on generated times, flows and lists, and on awkward examples.
+- **Examples** cover the hints, saving, two tabs at once, and everything that's drawn. The print styles were checked on a screen, but not how they break into sheets.
+
+### Speed
 
 A month of 600 entries usually retunes in about 20 ms, and takes up to 0.7 s when most of its lines change. With 3,000 entries, those times are about 0.1 s and 4 s.
 
@@ -53,6 +79,7 @@ A month of 600 entries usually retunes in about 20 ms, and takes up to 0.7 s whe
 - A return can be signed with items open. Its declaration and its stamp then say so.
 - An entry is known by all that its row says. Editing a row undoes its match or its reason, and the dialog warns of that first. Identical rows are separate entries.
 - Entries and exceptions are numbered in time order, so their numbers change when others come or go.
+- A list's first row is taken for a heading if it begins with Date, Time or When, and has no colon and no cell that's a number.
 - Both lists have to keep one clock. There's no allowance for daylight saving. A row with a time zone, a two-digit year, or a number such as 1,250 that could mean two things, is set aside as unreadable. But in a gauge row that's divided by commas with no spaces, 1,250 is two columns.
 
 ## The code
