@@ -42,7 +42,7 @@ These hold for every input. The files are in site/src/rules, apart from desk.ste
 - **The exceptions are just the entries in no match,** confirmed or proposed. They're numbered from 1 in time order, and so is each list (statement.stet).
 - **A paste loses no row.** Each line that isn't blank becomes an entry of its own list, or is kept as unreadable with its words and line number. Only a list's first such line may be passed over, as a heading, and the counts add up even if rows repeat (listing.stet, monthly_return.stet).
 - **A paste keeps each confirmed match and reason whose entries are all still there.** It drops the rest, makes none up, and leaves the station, gauge and tuning alone (ledger.stet, monthly_return.stet).
-- **Every proposal is within tolerance,** as its fit is measured, and a rise never fits a fall. That holds because the search checks each candidate (proposals.stet, fit.stet).
+- **Every proposal is within tolerance,** as its fit is measured, and a rise never fits a fall. That holds because the search checks each candidate (proposals.stet, fit.stet, statement.stet).
 - **Amending the return takes its signature off,** unless nothing changed, and signing changes nothing else (monthly_return.stet).
 - **More water is never slower,** and changing a setting moves no other, except a partner that it runs into (tuning.stet).
 
@@ -51,7 +51,7 @@ The compiler also checks which controls can reach which rules (app.stet). The re
 ### Where the proofs stop
 
 - They're about calls that return. That the page never panics or hangs is only tested.
-- They take a row's reading as given. Which rows are readable or headings, and what time and flow they hold, are only tested. So are splitting a file into lines and measuring a match's fit.
+- They take a row's reading as given. Which rows are readable or headings, and what time and flow they hold, are only tested. So are splitting a file into lines, what a repeated row's extra entry says, and measuring a match's fit.
 - A search that proposed nothing would satisfy them. Which matches it finds is only tested.
 - That a control does its job, on the right entries, is only tested. The toolbar, masthead, paste dialog, slip and exceptions are free to amend the return in other ways, as New month does.
 - The proof in desk.stet and the checks in app.stet rely on Stet's experimental model of a page.

@@ -1,5 +1,6 @@
 // Where every entry stands, once the proposals are laid beside the supervisor's decisions.
 import ./entry { Entry, Side, in_time_order }
+import ./fit { measure }
 import ./ledger { Ledger }
 import ./matches { Match, Matches }
 import ./note { Note }
@@ -34,6 +35,11 @@ pub fn draw_up(ledger: Ledger, tuning: Tuning) -> Statement {
   claim every found in ledger.confirmed.all { result.matches.all.has(found) }
   claim every line in result.lines {
     (line.standing == :matched) == ledger.confirmed.has_entry(line.entry)
+  }
+
+  // Any other match is within this tuning's tolerance.
+  claim every found in result.matches.all {
+    ledger.confirmed.all.has(found) or measure(found, tuning).is_within(tuning)
   }
 
   // No proposal takes an entry that has a note, and the note alone says whether it's explained.
@@ -79,6 +85,7 @@ pub spec fn are_numbered(lines: [Line]) -> Bool {
 fn admit(proposals: [Match], ledger: Ledger) -> Matches {
   claim every found in ledger.confirmed.all { result.all.has(found) }
   claim every entry, _ in ledger.notes { not result.has_entry(entry) }
+  claim every found in result.all { ledger.confirmed.all.has(found) or proposals.has(found) }
 
   var matches = ledger.confirmed
   for proposal in proposals {
