@@ -94,3 +94,8 @@ test "each list keeps its own rows, repeats and all" (log: List<Kind>, record: L
       == kinds.filter(it => it is :zero | :smudge)
   }
 }
+
+test "a first row whose change can't be read isn't passed over as a heading" {
+  dam = each("Time not noted Unit 1 +42", "Date?\tGate 1\t1,250", "Time not noted, Unit 1, +42 MW")
+  expect Pasted { dam }.read().unreadable.map(row => row.text) == [dam]
+}
