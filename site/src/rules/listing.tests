@@ -99,3 +99,8 @@ test "a first row whose change can't be read isn't passed over as a heading" {
   dam = each("Time not noted Unit 1 +42", "Date?\tGate 1\t1,250", "Time not noted, Unit 1, +42 MW")
   expect Pasted { dam }.read().unreadable.map(row => row.text) == [dam]
 }
+
+test "a first row with a figure is counted, whatever else it says" (words: Text, figure: Int) {
+  dam = "Time {words.replace("\n", " ")} {figure}{words.replace("\n", " ")}"
+  expect Pasted { dam }.read().unreadable.size == 1
+}

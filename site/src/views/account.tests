@@ -38,3 +38,12 @@ test "a confirmed match is listed, and stays there when the tolerance no longer 
   tab.type("Early or late by", "4")
   expect tab.texts(css("#part-5 td:last-child")) == ["Outside"]
 }
+
+test "a list's first row is on the return, whatever it says" {
+  row = each("Time", "Timer fault", "Gate") + each(", Plant, Change", " both tripped", "; +42 MW")
+  tab = open_tab("/")
+  tab.click("New month")
+  tab.paste(each("Control room log", "Gauge record"), "\n{row}")
+  tab.click("Use these lists")
+  expect tab.has_text(css("#part-4"), row)
+}
