@@ -40,7 +40,7 @@ These hold for every input. The files are in site/src/rules, apart from desk.ste
 - **A decision leaves the others alone.** Confirming a match, releasing one, and giving or withdrawing a reason change no other entry's match, reason or remark, and add or drop no entry (ledger.stet).
 - **Matched, explained and open entries account for both lists.** Each entry has exactly one line in the statement. A list's matched count is its entries in confirmed matches, its explained count is those whose reason explains them, and all the rest are open (statement.stet, note.stet).
 - **The exceptions are just the entries in no match,** confirmed or proposed. They're numbered from 1 in time order, and so is each list (statement.stet).
-- **A paste loses no row.** Each line that isn't blank becomes an entry of its own list, or is kept as unreadable with its words and line number. Only a list's first such line may be passed over, as a heading, and the counts add up even if rows repeat (listing.stet, monthly_return.stet).
+- **A paste loses no row.** Each line that isn't blank becomes an entry of its own list, or is kept as unreadable with its words and line number. Only a list's first such line may be kept as a heading instead, and the counts add up even if rows repeat (listing.stet, monthly_return.stet).
 - **A paste keeps each confirmed match and reason whose entries are all still there.** It drops the rest, makes none up, and leaves the station, gauge and tuning alone (ledger.stet, monthly_return.stet).
 - **Every proposal is within tolerance,** as its fit is measured, and a rise never fits a fall. That holds because the search checks each candidate (proposals.stet, fit.stet, statement.stet).
 - **Amending the return takes its signature off,** unless nothing changed, and signing changes nothing else (monthly_return.stet).
@@ -79,7 +79,7 @@ A month of 600 entries usually retunes in about 20 ms, and takes up to 0.7 s whe
 - A return can be signed with items open. Its declaration and its stamp then say so.
 - An entry is known by all that its row says. Editing a row undoes its match or its reason, and the dialog warns of that first. Identical rows are separate entries.
 - Entries and exceptions are numbered in time order, so their numbers change when others come or go.
-- A list's first row is taken for a heading if it begins with Date, Time or When, and has no colon and no cell that's a number.
+- A list's first row is taken for a heading if it begins with Date, Time or When, and has no colon and no digit but the one in m3/s. Part 4 quotes it, in case that's wrong.
 - Both lists have to keep one clock. There's no allowance for daylight saving. A row with a time zone, a two-digit year, or a number such as 1,250 that could mean two things, is set aside as unreadable. But in a gauge row that's divided by commas with no spaces, 1,250 is two columns.
 
 ## The code

@@ -21,6 +21,8 @@ var trial: Tuning? = none
 pub live is_damaged = @store.is_unreadable
 pub live contents = @store.value.contents
 pub live signature = @store.value.signature
+pub live pasted = @contents.pasted
+pub live listing = @pasted.read()
 pub live ledger = @contents.ledger
 pub live tuning = @trial else @contents.tuning
 pub live statement = draw_up(@ledger, @tuning)

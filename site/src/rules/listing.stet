@@ -22,10 +22,12 @@ pub table Fault   | message: Str {
 
 pub data Unreadable { side: Side, line_number: Int, text: Text, fault: Fault }
 
+pub data Heading { side: Side, text: Text }
+
 pub data Listing {
   entries: Set<Entry> = Set(),
   unreadable: List<Unreadable> = [],
-  headings: Int = 0,
+  headings: List<Heading> = [],
 }
 
 const heading_words: List<Text> = ["date", "time", "when"]
@@ -33,7 +35,9 @@ const heading_words: List<Text> = ["date", "time", "when"]
 pub fn Pasted.read(self) -> Listing {
   // No row is lost, even one that says the same as another, and each list has one heading at most.
   claim result.rows() == filled_lines(@dam.lines()) + filled_lines(@river.lines())
-  claim result.headings <= 2
+  claim result.headings.size <= 2
+  claim keeps_heading(result.headings, :dam, @dam.lines())
+  claim keeps_heading(result.headings, :river, @river.lines())
   claim has_every_row(result.entries, result.unreadable, :dam, @dam.lines(), @date_order)
   claim has_every_row(result.entries, result.unreadable, :river, @river.lines(), @date_order)
 
@@ -43,7 +47,7 @@ pub fn Pasted.read(self) -> Listing {
   listing
 }
 
-pub spec fn Listing.rows(self) -> Int { @entries.size + @unreadable.size + @headings }
+pub spec fn Listing.rows(self) -> Int { @entries.size + @unreadable.size + @headings.size }
 
 pub spec fn filled_lines(lines: [Str]) -> Int { lines.count(line => not line.is_blank()) }
 
@@ -69,23 +73,36 @@ pub spec fn has_every_row(
   }
 }
 
+// Taking a row for a heading is a guess, so its words are kept for the return to show.
+spec fn keeps_heading(headings: [Heading], side: Side, lines: [Str]) -> Bool {
+  every index in 0..lines.size {
+    line = lines[index]
+    if not line.is_blank() and is_heading(line) and filled_lines(lines[..index]) == 0 {
+      any heading in headings { heading.side == side and heading.text == line }
+    }
+  }
+}
+
 fn Listing.add_list(edit self, side: Side, text: Str, order: DateOrder) {
   claim @rows() == old @rows() + filled_lines(text.lines())
-  claim @headings <= old @headings + 1
+  claim @headings.size <= old @headings.size + 1
+  claim keeps_heading(@headings, side, text.lines())
   claim has_every_row(@entries, @unreadable, side, text.lines(), order)
   claim every entry in old @entries { @entries.has(entry) }
   claim every row in old @unreadable { @unreadable.has(row) }
+  claim every heading in old @headings { @headings.has(heading) }
 
   lines = text.lines()
   var is_first = true
   for index, line in lines {
-    invariant @headings <= old @headings + (if is_first { 0 } else { 1 })
+    invariant @headings.size <= old @headings.size + (if is_first { 0 } else { 1 })
     invariant is_first == (filled_lines(lines[..index]) == 0)
     invariant has_every_row(@entries, @unreadable, side, lines[..index], order)
+    invariant keeps_heading(@headings, side, lines[..index])
 
     if line.is_blank() { continue }
     if is_first and is_heading(line) {
-      @headings += 1
+      @headings.push(Heading { side, text: line })
     } else {
       @add_entry(read_row(side, line, order)) catch fault {
         @unreadable.push(Unreadable { side, line_number: index + 1, text: line, fault })
@@ -110,12 +127,12 @@ fn Listing.add_entry(edit self, take entry: Entry) {
   @entries.add(entry)
 }
 
-// A row with a colon or a number may have a time or a change, so it's never taken for a heading.
+// A row with a colon or a digit may have a time or a change, so it's never taken for a heading.
+// The 3 in m3/s doesn't count.
 fn is_heading(line: Str) -> Bool {
   plain = unicode.trim(line).replace("\"", "").lower_ascii()
-  if plain.has(':') or not heading_words.any(word => plain.starts_with(word)) { return false }
-  row = split_row(line) catch _ { return true }
-  row.all(cell => read_flow(cell) is none)
+  if plain.replace("m3", "").bytes.any(byte => byte is '0'..='9' | ':') { return false }
+  heading_words.any(word => plain.starts_with(word))
 }
 
 fn read_row(side: Side, line: Str, order: DateOrder) -> Entry {

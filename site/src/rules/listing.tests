@@ -68,7 +68,7 @@ test "a first row with a time or a number in it isn't passed over as a heading" 
 
 test "a heading may name its units" {
   river = each("Time, Change (m3/s)", `"DATE";"m³/s"`, "When and how much")
-  expect Pasted { river }.read() == Listing { headings: 1 }
+  expect Pasted { river }.read() == Listing { headings: [Heading { side: :river, text: river }] }
 }
 
 test "a gauge's change with a comma in it isn't taken for a change and a flow" {

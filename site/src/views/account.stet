@@ -64,6 +64,11 @@ pub view UnreadableRows() {
       <button class="small" on.click={paste_form.open()}>"Correct the lists"</button>
     </p>
   }
+  for heading in desk.listing.headings key heading.side {
+    <p class="heading small-print">
+      "{heading.side.title}, first row, taken as a heading: "<q>{heading.text}</q>
+    </p>
+  }
 }
 
 data MatchRow {
