@@ -104,3 +104,9 @@ test "a first row with a figure is counted, whatever else it says" (words: Text,
   dam = "Time {words.replace("\n", " ")} {figure}{words.replace("\n", " ")}"
   expect Pasted { dam }.read().unreadable.size == 1
 }
+
+test "a number isn't cut at its comma, whatever space or words are round it" {
+  expect fault_in(:river, ",  +1,250") == :bad_change
+  expect fault_in(:dam, ", Gate 1, +1,250 approx") == :bad_change
+  expect fault_in(:river, ", -41, 1,250 est.") == :bad_flow
+}
