@@ -110,3 +110,23 @@ test "a number isn't cut at its comma, whatever space or words are round it" {
   expect fault_in(:dam, ", Gate 1, +1,250 approx") == :bad_change
   expect fault_in(:river, ", -41, 1,250 est.") == :bad_flow
 }
+
+test "a spaced row sets aside any figure with a comma, in any column" (whole: u8, rest: u16) {
+  for gap in [" ", "   ", "\t", "\u{a0}"] {
+    for (side, before) in [(Side.dam, ", Gate 1"), (Side.river, ""), (Side.river, ", -1")] {
+      for after in ["", " m³/s", " or so", "?", ".5", ", ice"] {
+        expect fault_in(side, "{before},{gap}{Int(whole) + 1}") is none
+        expect fault_in(side, "{before},{gap}{Int(whole) + 1},{rest}{after}") is not none
+      }
+    }
+  }
+}
+
+test "a remark may begin with a digit, if the row is spaced evenly" (change: u8, gates: u8) {
+  for comma in [",", ", ", " , ", ";", "\t"] {
+    for (side, first) in [(Side.dam, "Gate 1"), (Side.river, "-1")] {
+      cells: List<Text> = ["", first, "{Int(change) + 1}", "{gates} gates open"]
+      expect fault_in(side, cells.join(comma)) is none
+    }
+  }
+}
