@@ -145,16 +145,22 @@ fn read_row(side: Side, line: Str, order: DateOrder) -> Entry {
   time_cells = if row[0].has(':') { 1 } else { 2 }
   at = read_time(row[..time_cells].join(" "), order) else fail Fault.bad_time
   match side {
-    :dam => read_operation(at, row[time_cells..])
-    :river if is_one_number(row[time_cells..], line) => fail Fault.bad_change
-    :river => read_river_change(at, row[time_cells..])
+    :dam => read_operation(at, row[time_cells..], line)
+    :river => read_river_change(at, row[time_cells..], line)
   }
 }
 
 // Where a space follows the comma before it, 1,250 may be one number and not two cells.
-fn is_one_number(row: [Text], line: Str) -> Bool {
-  [change, flow, ..] = row else return false
-  read_flow(flow) is not none and line.contains(", {change},{flow}")
+fn is_cut_short(cell: Str, line: Str) -> Bool {
+  if read_flow(cell) is none { return false }
+  pieces = line.split(',').list()
+  for index in 1..pieces.size {
+    space = pieces[index - 1].strip_suffix(cell) else continue
+    next = pieces[index].bytes.first() else continue
+    if not space.is_empty() and space.is_blank() and next.is_digit() { return true }
+  }
+
+  false
 }
 
 // A row begins with its date, so the first separator in it is the real one. Each line is read by
@@ -170,16 +176,21 @@ fn split_row(line: Str) -> List<Text> {
   rows.flat_map(row => row.map(cell => Text(unicode.trim(cell))))
 }
 
-fn read_operation(at: Minute, row: [Text]) -> Entry {
+fn read_operation(at: Minute, row: [Text], line: Str) -> Entry {
   plant = row.first() else fail Fault.no_plant
   if plant.is_empty() or read_flow(plant) is not none { fail Fault.no_plant }
   change = read_change(row.get(1) else "")
-  Entry { side: :dam, at, change, plant, remark: read_remark(row) }
+  remark = read_remark(row)
+  if is_cut_short(row[1], line) { fail Fault.bad_change }
+  Entry { side: :dam, at, change, plant, remark }
 }
 
-fn read_river_change(at: Minute, row: [Text]) -> Entry {
-  change = read_change(row.first() else "")
-  flow_after = read_flow_after(row.get(1) else "", change)
+fn read_river_change(at: Minute, row: [Text], line: Str) -> Entry {
+  (change_cell, flow_cell) = (row.first() else "", row.get(1) else "")
+  if is_cut_short(change_cell, line) { fail Fault.bad_change }
+  change = read_change(change_cell)
+  if is_cut_short(flow_cell, line) { fail Fault.bad_flow }
+  flow_after = read_flow_after(flow_cell, change)
   Entry { side: :river, at, change, flow_after, remark: read_remark(row) }
 }
 
