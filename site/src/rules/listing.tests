@@ -130,3 +130,8 @@ test "a remark may begin with a digit, if the row is spaced evenly" (change: u8,
     }
   }
 }
+
+test "a remark doesn't swallow a change" {
+  expect fault_in(:dam, ", Unit 1, 42, Peak2026-11-03 11:00, Gate 1, 20") == :extra_number
+  expect fault_in(:dam, ", Gates 1, 2, and 3, +42") == :extra_number
+}
