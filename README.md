@@ -80,6 +80,7 @@ A month of 600 entries usually retunes in about 20 ms, and takes up to 0.7 s whe
 - An entry is known by all that its row says. Editing a row undoes its match or its reason, and the dialog warns of that first. Identical rows are separate entries.
 - Entries and exceptions are numbered in time order, so their numbers change when others come or go.
 - A list's first row is taken for a heading if it begins with Date, Time or When, and has no colon and no digit but the one in m3/s. Part 4 quotes it, in case that's wrong.
+- A row is unreadable if its remark may hold a change: a number as its first column, a signed number as any other, or a time with a number in a later column, as when two rows have run together.
 - Both lists have to keep one clock. There's no allowance for daylight saving. A row with a time zone, a two-digit year, or a number such as 1,250 that could mean two things, is set aside as unreadable. But in a row that's divided by commas with no spaces, 1,250 is two columns.
 
 ## The code

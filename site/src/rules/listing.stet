@@ -210,6 +210,29 @@ fn read_flow_after(cell: Str, change: Flow) -> Flow? {
 // In either list, the remark is whatever follows the first two cells after the time.
 fn read_remark(row: [Text]) -> Text {
   rest = row[min(2, row.size)..]
-  if rest.first() is some(cell) and read_flow(cell) is not none { fail Fault.extra_number }
-  rest.filter(cell => not cell.is_empty()).join(", ")
+  for index, cell in rest {
+    // Further along, a number is only taken for a change if it begins with something like a sign.
+    if read_flow(cell) is none { continue }
+    if index == 0 or not cell[0].is_digit() { fail Fault.extra_number }
+  }
+
+  remark = rest.filter(cell => not cell.is_empty()).join(", ")
+  if holds_another_row(remark) { fail Fault.extra_number }
+  remark
+}
+
+// A row that's pasted on to the end of another shows as a time, with a number in a later column.
+fn holds_another_row(remark: Str) -> Bool {
+  with_commas = remark.replace("\t", ",").replace(";", ",")
+  pieces = with_commas.split(',').list()
+  position = pieces.find_where(piece => has_clock(piece)) else return false
+  pieces[position + 1..].any(piece => read_flow(unicode.trim(piece)) is not none)
+}
+
+fn has_clock(text: Str) -> Bool {
+  for at in 2..text.size {
+    if text[at - 2].is_digit() and text[at - 1] == ':' and text[at].is_digit() { return true }
+  }
+
+  false
 }
