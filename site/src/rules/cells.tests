@@ -84,3 +84,7 @@ test "any minute of any day reads back" (day_number: DayNumber, minute: MinuteOf
 test "any flow reads back to the liter" (flow: Flow) {
   expect read_flow(wording.change(flow)) == flow
 }
+
+test "June may come first, as May can" {
+  expect read_time("June 3 2026 06:40", :month_first) == read_time("2026-06-03 06:40", :month_first)
+}
