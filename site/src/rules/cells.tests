@@ -72,6 +72,13 @@ test "any minute of any day reads back" (day_number: DayNumber, minute: MinuteOf
   for clock in ["{hour}:{minutes}", "{hour.zero_pad(2)}:{minutes}:59", half_day] {
     expect read_time("{date.day}/{date.month}/{date.year} {clock}", :day_first) == at
     expect read_time("{date.month}/{date.day}/{date.year} {clock}", :month_first) == at
+    for letters in 3..=month.size {
+      name = month.first_bytes(letters)
+      expect read_time("{name} {date.day} {date.year} {clock}", :month_first) == at
+      expect read_time("{date.day} {name} {date.year} {clock}", :day_first) == at
+      expect read_time("{date.year} {name} {date.day} {clock}", :day_first) == at
+    }
+
     for order in DateOrder.all {
       expect read_time("{date}T{clock}", order) == at
       expect read_time("{date.day} {month} {date.year} {clock}", order) == at
