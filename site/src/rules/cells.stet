@@ -20,7 +20,7 @@ pub fn read_time(text: Str, order: DateOrder) -> Minute? {
 fn read_date(text: Str, order: DateOrder) -> time.Date? {
   spaced = text.replace("-", " ").replace("/", " ").replace(".", " ")
   [first, second, third] = spaced.words().list() else return none
-  if first.size == 4 { return date_from(first, second, third) }
+  if first.size == 4 and first[0].is_digit() { return date_from(first, second, third) }
   if order == :month_first and second.to_int() is not none {
     return date_from(third, first, second)
   }
