@@ -47,3 +47,15 @@ test "an entry that's put down to something else stays open until it has a remar
   tab.press("enter")
   expect tab.is_visible("1 explained")
 }
+
+test "the operation that answers a query is pointed out, once it's pasted" {
+  tab = open_tab("/")
+  tab.type("Reason for G11", "unlogged")
+  tab.click("Paste lists")
+  log = tab.value("Control room log")
+  tab.type("Control room log", "")
+  tab.paste("Control room log", "{log}2026-12-12 02:12, Unit 2, +44")
+  tab.click("Use these lists")
+  hint = "C17 and G11 agree in time and size. Tick both to match them."
+  expect tab.texts(css(".hint")).count(shown => shown == hint) == 2
+}
