@@ -30,3 +30,27 @@ test "two moves cancel out only if they're equal, opposite and within the blur" 
   expect hint([dam(0, 12), dam(45, -12), last]) == "It cancels out with C2, 45 min away."
   expect hint([dam(0, 12), each(dam(46, -12), dam(45, -11), dam(45, 12)), last]) is none
 }
+
+type Slot = Int where 0 <= it <= 9
+type Tens = Int where 1 <= it <= 3
+
+test "an open exception that fits another is told so" (
+  moves: [(Slot, Tens); 3],
+  rises: [(Slot, Tens, Bool); 3],
+) {
+  operations = moves.map(((slot, tens)) => dam(5 * slot, 10 * tens))
+  changes = rises.map(((slot, tens, _)) => river(110 + 5 * slot, 10 * tens))
+  var ledger = Ledger(Set.of(operations + changes))
+  for index, change in changes {
+    if rises[index].2 { ledger.set_reason(change, :unlogged) }
+  }
+
+  lines = draw_up(ledger, Tuning {}).lines
+  exceptions = lines.filter(line => line.standing.is_exception)
+  for line in exceptions {
+    due = line.entry.at + if line.entry.side == :dam { 110 } else { -110 }
+    fits =
+      exceptions.any(it => it.entry.change == line.entry.change and (it.entry.at - due).abs() <= 15)
+    expect (hint_for(line, lines, Tuning {}) else "").contains("agree in time and size") == fits
+  }
+}
