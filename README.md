@@ -19,14 +19,14 @@ The page opens on an awkward sample month. **New month** starts your own.
 
 2. **Tune** the travel times and tolerances. The dashed lines are proposals, and move as you do.
 3. **Confirm** a proposal from its question mark, or all of them at once. Tick entries in both columns to make a match of your own, of any number on each side.
-4. **Explain or query** what's left, on the slip or among the numbered exceptions, which point out near misses.
+4. **Explain or query** what's left, on the slip or among the numbered exceptions, which point out near misses, and any pair that fits but wasn't proposed.
 5. **Sign and print.** Undo takes back any of the last 100 steps, until the page is reloaded or another tab changes the return.
 
 ## How it proposes matches
 
 Travel time falls in a straight line between the low flow and the high one. It's taken at the river's flow halfway through a change, or midway between the two settings if the gauge gives no flow.
 
-Up to 12 neighboring entries within the blur span may count as one, with their net change, at their average time weighted by size. So several moves can be one rise, and one trip can be two falls. Of all the pairings within tolerance, the page proposes the best-scoring set that keeps both lists in order. Matches that cross, or have several entries on both sides, are made by hand.
+Up to 12 neighboring entries within the blur span may count as one, with their net change, at their average time weighted by size. So several moves can be one rise, and one trip can be two falls. Of all the pairings within tolerance, the page proposes the best-scoring set that keeps both lists in order. It passes over entries that have a confirmed match or a reason, so a proposal may cross a confirmed match, or reach round such an entry. Matches with several entries on both sides are made by hand.
 
 ## Its rules
 

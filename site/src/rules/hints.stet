@@ -11,6 +11,7 @@ pub fn hint_for(line: Line, lines: [Line], tuning: Tuning) -> Text? {
   if entry.repeat > 0 { return "It repeats another row exactly." }
 
   nearby = leftovers_near(line, lines, 2 * tuning.slow_travel + tuning.time_tolerance)
+  if nearby.filter_map(other => good_fit(line, other, tuning)).first() is some(hint) { return hint }
   for other in nearby {
     if compare(line, other, tuning) is some(hint) { return hint }
   }
@@ -26,6 +27,14 @@ fn leftovers_near(line: Line, lines: [Line], minutes: Int) -> List<Line> {
   to = lines.partition_point(it => it.entry.at <= at + minutes)
   leftovers = lines[from..to].filter(it => it.standing.is_exception and it != line)
   leftovers.sorted_by(it => (it.entry.at - at).abs())
+}
+
+// A pair that fits isn't proposed if either has a reason, or if it would cross a proposal.
+fn good_fit(line: Line, other: Line, tuning: Tuning) -> Text? {
+  found = Match([line.entry, other.entry]) catch _ { return none }
+  if not measure(found, tuning).is_within(tuning) { return none }
+  names = [line.reference(), other.reference()].sorted().join(" and ")
+  "{names} agree in time and size. Tick both to match them."
 }
 
 fn compare(line: Line, other: Line, tuning: Tuning) -> Text? {
