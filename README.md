@@ -38,6 +38,7 @@ These hold for every input. The files are in site/src/rules, apart from desk.ste
 - **No river change is matched to a later operation.** A match has entries from both lists, and each of its operations is earlier than each of its river changes. Any such entries make a match, and it can be confirmed if they're listed and in no confirmed one (matches.stet, ledger.stet).
 - **Retuning leaves confirmed matches alone.** It amends nothing but the tuning. Under any tuning, every confirmed match is in the statement, just their entries count as matched, and no proposal takes an entry that has been given a reason (desk.stet, monthly_return.stet, statement.stet).
 - **A decision leaves the others alone.** Confirming a match, releasing one, and giving or withdrawing a reason change no other entry's match, reason or remark, and add or drop no entry (ledger.stet).
+- **Each amendment keeps to its own job.** Naming the station or the gauge changes just that name. A decision changes only its own matches or reasons, and a paste only what's said below. The whole return is only replaced after the check that asks about it (desk.stet, app.stet).
 - **Matched, explained and open entries account for both lists.** Each entry has exactly one line in the statement. A list's matched count is its entries in confirmed matches, its explained count is those whose reason explains them, and all the rest are open (statement.stet, note.stet).
 - **The exceptions are just the entries in no match,** confirmed or proposed. They're numbered from 1 in time order, and so is each list (statement.stet).
 - **A paste loses no row.** Each line that isn't blank becomes an entry of its own list, or is kept as unreadable with its words and line number. Only a list's first such line may be kept as a heading instead, and the counts add up even if rows repeat (listing.stet, monthly_return.stet).
@@ -46,14 +47,14 @@ These hold for every input. The files are in site/src/rules, apart from desk.ste
 - **Amending the return takes its signature off,** unless nothing changed, and signing changes nothing else (monthly_return.stet).
 - **More water is never slower,** and changing a setting moves no other, except a partner that it runs into (tuning.stet).
 
-The compiler also checks which controls can reach which rules (app.stet). The return is only saved by amending, signing, undoing or redoing. The tuner's sliders and boxes can only retune it. Only the slip calls the rule that releases a match, only the slip and the Confirm button the one that confirms, and only the slip and the exceptions the one that gives a reason.
+The compiler also checks which controls can reach which rules (app.stet). The return is only saved by amending, signing, undoing or redoing. The tuner's sliders and boxes can only retune it, and only the paste dialog pastes. Only the slip calls the rule that releases a match, only the slip and the Confirm button the one that confirms, and only the slip and the exceptions the one that gives a reason.
 
 ### Where the proofs stop
 
 - They're about calls that return. That the page never panics or hangs is only tested.
 - They take a row's reading as given. Which rows are readable or headings, and what time and flow they hold, are only tested. So are splitting a file into lines, what a repeated row's extra entry says, and measuring a match's fit.
 - A search that proposed nothing would satisfy them. Which matches it finds is only tested.
-- That a control does its job, on the right entries, is only tested. The toolbar, masthead, paste dialog, slip and exceptions are free to amend the return in other ways, as New month does.
+- That a control does its job, on the right entries, is only tested. So is when New month and Sample month ask, and what they put in the return's place.
 - The proof in desk.stet and the checks in app.stet rely on Stet's experimental model of a page.
 
 ### Checked at run time

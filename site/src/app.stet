@@ -49,6 +49,10 @@ claim never uses Ledger.release except [Slip]
 claim never uses Ledger.set_note except [Slip, Exceptions]
 claim never uses Ledger.relist except [Contents.with_lists]
 
+// Only the paste dialog changes the lists, and nothing replaces the return without leave.
+claim never uses desk.use_lists except [PasteDialog]
+claim before desk.start_over(_) { toolbar.may_replace_return returned true }
+
 type Shortcut = undo | redo | clear_ticks
 
 const commands: List<Command<Shortcut>> = [

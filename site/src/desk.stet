@@ -2,8 +2,12 @@
 import storage
 import extra/undo
 import widgets/toasts
-import ./rules/entry { Side }
+import ./rules/entry { Entry, Side }
+import ./rules/ledger { differs_only_in_notes, only_adds_matches }
+import ./rules/listing { Pasted }
+import ./rules/matches { Match }
 import ./rules/monthly_return { Contents, Return, Signature }
+import ./rules/note { Note, Reason }
 import ./rules/pairing { pairings_of }
 import ./rules/statement { draw_up }
 import ./rules/tuning { Tuning }
@@ -56,7 +60,8 @@ pub fn step_forward() {
   if @history.redo(edit next) { save(next) }
 }
 
-pub fn amend(change: fn(edit Contents)) {
+// This is private, so that a control can only make one of the amendments below.
+fn amend(change: fn(edit Contents)) {
   was_signed = @signature is not none
   record(it => {
     var amended = copy it.contents
@@ -71,11 +76,74 @@ pub fn amend(change: fn(edit Contents)) {
 
 pub fn set_signature(signed: Signature?) { record(it => it.set_signature(signed)) }
 
-pub fn confirm_proposals() {
-  proposed = @proposals
+pub fn start_over(fresh: Contents) { amend(it => it = fresh) }
+
+pub fn name_station(station: Str) {
+  claim before Return.amend(saved, amended) {
+    identical(amended, Contents { ..saved.contents, station })
+  }
+
+  amend(it => it.station = station)
+}
+
+pub fn name_gauge(gauge: Str) {
+  claim before Return.amend(saved, amended) {
+    identical(amended, Contents { ..saved.contents, gauge })
+  }
+
+  amend(it => it.gauge = gauge)
+}
+
+pub fn use_lists(lists: Pasted) {
+  claim before Return.amend(saved, amended) { amended == saved.contents.with_lists(lists) }
+
+  amend(it => it = it.with_lists(lists))
+}
+
+pub fn confirm(chosen: [Match]) {
+  claim before Return.amend(saved, amended) {
+    differs_only_in_decisions(amended, saved.contents)
+      and only_adds_matches(amended.ledger, saved.contents.ledger, chosen)
+  }
+
+  amend(it => it.ledger.confirm_each(chosen))
+}
+
+pub fn release(found: Match) {
+  claim before Return.amend(saved, amended) {
+    (was, now) = (saved.contents.ledger, amended.ledger)
+    differs_only_in_decisions(amended, saved.contents)
+      and now.confirmed.all == was.confirmed.all.filter(other => other != found)
+      and identical(now.notes, was.notes)
+  }
+
+  amend(it => it.ledger.release(found))
+}
+
+pub fn give_reason(entries: [Entry], reason: Reason?) {
+  claim before Return.amend(saved, amended) {
+    differs_only_in_decisions(amended, saved.contents)
+      and differs_only_in_notes(amended.ledger, saved.contents.ledger, entries)
+  }
+
+  amend(it => it.ledger.set_reasons(entries, reason))
+}
+
+pub fn set_remark(entry: Entry, remark: Str) {
+  claim before Return.amend(saved, amended) {
+    differs_only_in_decisions(amended, saved.contents)
+      and differs_only_in_notes(amended.ledger, saved.contents.ledger, [entry])
+  }
+
   amend(it => {
-    for found in proposed { it.ledger.confirm(found) }
+    reason = it.ledger.notes.get(entry)?.reason else return
+    it.ledger.set_note(entry, Note { reason, remark })
   })
+}
+
+spec fn differs_only_in_decisions(now: Contents, was: Contents) -> Bool {
+  identical(now, Contents { ..was, ledger: now.ledger })
+    and identical(now.ledger.entries, was.ledger.entries)
 }
 
 // A slider that's let go where it began reports no change, so coming back there ends the trial.

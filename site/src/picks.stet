@@ -48,10 +48,6 @@ pub fn go_to(line: Line) {
 }
 
 pub fn give_reason(reason: Reason?) {
-  entries = @ticked.keys()
-  desk.amend(it => {
-    for entry in entries { it.ledger.set_reason(entry, reason) }
-  })
-
+  desk.give_reason(@ticked.keys(), reason)
   clear()
 }

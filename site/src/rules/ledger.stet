@@ -58,6 +58,25 @@ pub fn Ledger.confirm(edit self, found: Match) -> ignorable Bool {
   @confirmed.add(found)
 }
 
+pub fn Ledger.confirm_each(edit self, chosen: [Match]) {
+  claim identical(@entries, old @entries) and only_adds_matches(self, old self, chosen)
+
+  for found in chosen {
+    invariant only_adds_matches(self, old self, chosen)
+
+    @confirm(found)
+  }
+}
+
+// No match is lost or made up, and a note only gives way to a match.
+pub spec fn only_adds_matches(now: Ledger, was: Ledger, chosen: [Match]) -> Bool {
+  (every found in was.confirmed.all { now.confirmed.all.has(found) })
+    and (every found in now.confirmed.all { was.confirmed.all.has(found) or chosen.has(found) })
+    and every entry: Entry {
+      now.notes.get(entry) == was.notes.get(entry) or now.confirmed.has_entry(entry)
+    }
+}
+
 pub fn Ledger.release(edit self, found: Match) {
   claim @confirmed.all == (old @confirmed.all).filter(other => other != found)
   claim identical(@entries, old @entries) and identical(@notes, old @notes)
@@ -69,7 +88,7 @@ pub fn Ledger.release(edit self, found: Match) {
 pub fn Ledger.set_note(edit self, entry: Entry, note: Note) -> ignorable Bool {
   claim result == ((old self).is_unconfirmed(entry) and note.reason.suits(entry.side))
   claim if result { @notes.get(entry) == note } else { identical(self, old self) }
-  claim differs_only_in_note(self, old self, entry)
+  claim differs_only_in_notes(self, old self, [entry])
 
   if not @is_unconfirmed(entry) or not note.reason.suits(entry.side) { return false }
   @notes[entry] = note
@@ -88,7 +107,7 @@ pub fn Ledger.set_reason(edit self, entry: Entry, reason: Reason?) {
     else => identical(self, old self)
   }
 
-  claim differs_only_in_note(self, old self, entry)
+  claim differs_only_in_notes(self, old self, [entry])
 
   if reason is some(chosen) {
     remark: Text = @notes.get(entry)?.remark else ""
@@ -98,11 +117,17 @@ pub fn Ledger.set_reason(edit self, entry: Entry, reason: Reason?) {
   }
 }
 
-pub spec fn differs_only_in_note(now: Ledger, was: Ledger, entry: Entry) -> Bool {
+pub fn Ledger.set_reasons(edit self, entries: [Entry], reason: Reason?) {
+  claim differs_only_in_notes(self, old self, entries)
+
+  for entry in entries { @set_reason(entry, reason) }
+}
+
+pub spec fn differs_only_in_notes(now: Ledger, was: Ledger, noted: [Entry]) -> Bool {
   identical(now.entries, was.entries)
     and identical(now.confirmed, was.confirmed)
     and every other: Entry {
-      other == entry or now.notes.get(other) == was.notes.get(other)
+      noted.has(other) or now.notes.get(other) == was.notes.get(other)
     }
 }
 

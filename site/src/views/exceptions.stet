@@ -3,7 +3,7 @@ import fields
 import ../desk
 import ../picks
 import ../rules/hints { hint_for }
-import ../rules/note { Note, Reason, reasons_for }
+import ../rules/note { Reason, reasons_for }
 import ../rules/statement { Line }
 import ../rules/wording
 import ./schedule { Schedule, column }
@@ -67,7 +67,7 @@ view ReasonField(line: Line) {
     class="screen-only"
     aria-label="Reason for {line.reference()}"
     value={reason}
-    on.change={desk.amend(it => it.ledger.set_reason(line.entry, value))}
+    on.change={desk.give_reason([line.entry], value)}
   >
     <option value="">"None given"</option>
     for choice in reasons_for(line.entry.side) {
@@ -85,10 +85,7 @@ view RemarkField(line: Line) {
     class="typed screen-only"
     aria-label="Remark on {line.reference()}"
     value={note.remark}
-    on.change={desk.amend(it => it.ledger.set_note(line.entry, Note {
-      ..note,
-      remark: value.trim(),
-    }))}
+    on.change={desk.set_remark(line.entry, value.trim())}
   />
   <span class="print-only">{note.remark}</span>
 }

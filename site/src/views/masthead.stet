@@ -20,16 +20,12 @@ pub view Masthead() {
       <input
         class="typed"
         value={desk.contents.station}
-        on.change={desk.amend(it => it.station = value.trim())}
+        on.change={desk.name_station(value.trim())}
       />
     </label>
     <label>
       <span class="caption">"Downstream gauge"</span>
-      <input
-        class="typed"
-        value={desk.contents.gauge}
-        on.change={desk.amend(it => it.gauge = value.trim())}
-      />
+      <input class="typed" value={desk.contents.gauge} on.change={desk.name_gauge(value.trim())}/>
     </label>
     <div>
       <span class="caption">"Entries dated"</span>

@@ -31,7 +31,7 @@ view PasteForm() {
   live preview = desk.contents.with_lists(@draft)
 
   fn use_lists() {
-    desk.amend(it => it = it.with_lists(@draft))
+    desk.use_lists(@draft)
     @is_open = false
   }
 

@@ -46,12 +46,10 @@ view MatchChoices(found: Match) {
   <div class="choices">
     if picks.pairing is some(pairing) and pairing.is_confirmed {
       // The ledger's match may have its entries in another order, if the lists were pasted again.
-      <button id="decide" on.click={desk.amend(it => it.ledger.release(pairing.found))}>
-        "Release match"
-      </button>
+      <button id="decide" on.click={desk.release(pairing.found)}>"Release match"</button>
       <p class="small-print">"This match is confirmed, and retuning leaves it alone."</p>
     } else {
-      <button id="decide" class="primary" on.click={desk.amend(it => it.ledger.confirm(found))}>
+      <button id="decide" class="primary" on.click={desk.confirm([found])}>
         if fit.is_within(desk.tuning) { "Confirm match" } else { "Confirm outside tolerance" }
       </button>
       if picks.lines.any(line => line.note is not none) {

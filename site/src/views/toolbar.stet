@@ -22,14 +22,14 @@ action start_new_month() {
 
   if not await may_replace_return() { return }
   is_sample = desk.contents.station == sample.station
-  desk.amend(it => it = if is_sample { Contents {} } else { it.next_month() })
+  desk.start_over(if is_sample { Contents {} } else { desk.contents.next_month() })
   paste_form.open()
 }
 
 action load_sample() {
   skip if running
 
-  if await may_replace_return() { desk.amend(it => it = sample.month()) }
+  if await may_replace_return() { desk.start_over(sample.month()) }
 }
 
 pub view Toolbar() {

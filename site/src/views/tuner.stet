@@ -38,7 +38,7 @@ pub view Tuner() {
 }
 
 pub view ConfirmAll() {
-  <button disabled={desk.proposals.is_empty()} on.click={desk.confirm_proposals()}>
+  <button disabled={desk.proposals.is_empty()} on.click={desk.confirm(desk.proposals)}>
     if desk.proposals.is_empty() {
       "No proposals to confirm"
     } else {
