@@ -83,3 +83,7 @@ test "each rule is checked when a ledger is loaded" {
   expect not can_load([], [river(61, 5)])
   expect not can_load([], [start])
 }
+
+test "a saved match can't count one move twice" {
+  expect not can_load([[dam(0, 5), dam(0, 5), river(60, 5)]], [])
+}
