@@ -8,7 +8,7 @@ pub type Refusal = one_sided | river_first(operation: Entry, change: Entry)
 pub type Match { pub readonly entries: List<Entry> }
   claim has_both_sides(@entries)
   // allow(slow-guard): A match has only a few entries.
-  claim dam_comes_first(@entries)
+  claim dam_comes_first(@entries) and has_no_repeats(@entries)
 
 pub Match is Json
 
@@ -22,6 +22,12 @@ pub spec fn dam_comes_first(entries: [Entry]) -> Bool {
     every change in entries {
       if operation.side == :dam and change.side == :river { operation.at < change.at }
     }
+  }
+}
+
+pub spec fn has_no_repeats(entries: [Entry]) -> Bool {
+  every later in 0..entries.size {
+    every earlier in 0..later { entries[earlier] != entries[later] }
   }
 }
 
