@@ -34,7 +34,7 @@ Up to 12 neighboring entries within the blur span may count as one, with their n
 
 These hold for every input. The files are in site/src/rules, apart from desk.stet.
 
-- **No entry belongs to two matches,** whether proposed or confirmed (matches.stet).
+- **No entry belongs to two matches,** whether proposed or confirmed, or is counted twice in one. The latter is checked whenever a match is made (matches.stet).
 - **No river change is matched to a later operation.** A match has entries from both lists, and each of its operations is earlier than each of its river changes. Any such entries make a match, and it can be confirmed if they're listed and in no confirmed one (matches.stet, ledger.stet).
 - **Retuning leaves confirmed matches alone.** It amends nothing but the tuning. Under any tuning, every confirmed match is in the statement, just their entries count as matched, and no proposal takes an entry that has been given a reason (desk.stet, monthly_return.stet, statement.stet).
 - **A decision leaves the others alone.** Confirming a match, releasing one, and giving or withdrawing a reason change no other entry's match, reason or remark, and add or drop no entry (ledger.stet).
@@ -59,7 +59,7 @@ The compiler also checks which controls can reach which rules (app.stet). The re
 
 ### Checked at run time
 
-A saved return is checked as it's loaded. If an entry is in two matches or has both a match and a reason, a river change comes before its operation, or a decision is about an unlisted entry, the page says that it can't be read, and shows the sample. Its entries aren't compared with its pasted text.
+A saved return is checked as it's loaded. If an entry is in two matches, is twice in one, or has both a match and a reason, a river change comes before its operation, or a decision is about an unlisted entry, the page says that it can't be read, and shows the sample. Its entries aren't compared with its pasted text.
 
 ### Only tested
 

@@ -32,6 +32,8 @@ pub spec fn has_no_repeats(entries: [Entry]) -> Bool {
 }
 
 pub fn Match.new(entries: [Entry]) -> Match {
+  // allow(slow-guard): A match has only a few entries.
+  require every index in 0..entries.size { not entries[..index].has(entries[index]) }
   claim succeeds == (has_both_sides(entries) and dam_comes_first(entries))
   claim if succeeds { result.entries == entries }
 

@@ -74,8 +74,9 @@ type Slot = Int where 0 <= it <= 9
 type Step = Int where 1 <= it <= 3
 
 test "the chain scores as well as any other" (moves: [(Slot, Step); 5], rises: [(Slot, Step); 5]) {
-  entries = moves.map(((slot, step)) => dam(slot * 9, step * 10))
+  rows = moves.map(((slot, step)) => dam(slot * 9, step * 10))
     + rises.map(((slot, step)) => river(110 + slot * 9, step * 11))
+  entries = List.filled_by(rows.size, repeat => Entry { ..rows[repeat], repeat })
   candidates = candidates_among(entries, Tuning {})
   chain = best_chain(candidates)
   expect chain.sum(it => it.score) == best_by_trying_all(candidates)
