@@ -39,7 +39,7 @@ These hold for every input. The files are in site/src/rules, apart from desk.ste
 - **Retuning leaves confirmed matches alone.** It amends nothing but the tuning. Under any tuning, every confirmed match is in the statement, just their entries count as matched, and no proposal takes an entry that has been given a reason (desk.stet, monthly_return.stet, statement.stet).
 - **A decision leaves the others alone.** Confirming a match, releasing one, and giving or withdrawing a reason change no other entry's match, reason or remark, and add or drop no entry (ledger.stet).
 - **Each amendment keeps to its own job.** Naming the station or the gauge changes just that name. A decision changes only its own matches or reasons, and a paste only what's said below. The whole return is only replaced after the check that asks about it (desk.stet, app.stet).
-- **Matched, explained and open entries account for both lists.** Each entry has exactly one line in the statement. A list's matched count is its entries in confirmed matches, its explained count is those whose reason explains them, and all the rest are open (statement.stet, note.stet).
+- **Matched, explained and open entries account for both lists.** Each entry has exactly one line in the statement, and no match has an unlisted entry. A list's matched count is its entries in confirmed matches, its explained count is those whose reason explains them, and all the rest are open (statement.stet, note.stet).
 - **The exceptions are just the entries in no match,** confirmed or proposed. They're numbered from 1 in time order, and so is each list (statement.stet).
 - **A paste loses no row.** Each line that isn't blank becomes an entry of its own list, or is kept as unreadable with its words and line number. Only a list's first such line may be kept as a heading instead, and the counts add up even if rows repeat (listing.stet, monthly_return.stet).
 - **A paste keeps each confirmed match and reason whose entries are all still there.** It drops the rest, makes none up, and leaves the station, gauge and tuning alone (ledger.stet, monthly_return.stet).

@@ -42,6 +42,11 @@ pub fn draw_up(ledger: Ledger, tuning: Tuning) -> Statement {
     ledger.confirmed.all.has(found) or measure(found, tuning).is_within(tuning)
   }
 
+  // No match has an entry that isn't in the lists.
+  claim every found in result.matches.all {
+    every entry in found.entries { ledger.entries.has(entry) }
+  }
+
   // No proposal takes an entry that has a note, and the note alone says whether it's explained.
   claim every entry, _ in ledger.notes { not result.matches.has_entry(entry) }
   claim every line in result.lines {
@@ -86,6 +91,9 @@ fn admit(proposals: [Match], ledger: Ledger) -> Matches {
   claim every found in ledger.confirmed.all { result.all.has(found) }
   claim every entry, _ in ledger.notes { not result.has_entry(entry) }
   claim every found in result.all { ledger.confirmed.all.has(found) or proposals.has(found) }
+  claim every found in result.all {
+    every entry in found.entries { ledger.entries.has(entry) }
+  }
 
   var matches = ledger.confirmed
   for proposal in proposals {
