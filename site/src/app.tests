@@ -1,4 +1,4 @@
-import test_tabs { css, open_tab }
+import test_tabs { BrowserTab, css, open_tab }
 
 with test_tabs
 
@@ -139,4 +139,19 @@ test "a saved return that's damaged isn't passed over in silence" {
 test "nothing that's pressed or typed makes the page fail" {
   set_time_limit(180s)
   open_tab("/").run_random_steps(80)
+}
+
+// Saves what another tab would have, without this one having heard of it yet.
+fn confirm_elsewhere(tab: BrowserTab) {
+  other = open_tab("/", browser: "other")
+  other.click("Confirm 15 proposals")
+  tab.store(:unsent, "return", other.stored(:unsent, "return"), is_heard: false)
+}
+
+test "retuning keeps the matches that another tab has only just confirmed" {
+  tab = open_tab("/")
+  confirm_elsewhere(tab)
+  tab.type("Early or late by", "20")
+  tab.reload()
+  expect tab.is_visible("39 matched") and tab.value("Early or late by") == "20"
 }
