@@ -155,3 +155,14 @@ test "retuning keeps the matches that another tab has only just confirmed" {
   tab.reload()
   expect tab.is_visible("39 matched") and tab.value("Early or late by") == "20"
 }
+
+test "neither undoing nor signing acts on a return that the tab hasn't shown" {
+  tab = open_tab("/")
+  for minutes in [20, 21] { tab.type("Early or late by", "{minutes}") }
+  tab.click("Undo")
+  tab.type("Signature of operations supervisor", "Moira Teal")
+  confirm_elsewhere(tab)
+  tab.click(each("Undo", "Redo", "Sign the return"))
+  tab.reload()
+  expect tab.is_visible("39 matched") and tab.texts(css(".stamp")) == ["Draft"]
+}

@@ -40,6 +40,9 @@ pub live can_redo = @history.can_redo()
 tested claim @ledger.entries == @contents.pasted.read().entries
 tested claim @contents.unreadable == @contents.pasted.read().unreadable
 
+// Takes in whatever another tab has saved, even if this one hasn't heard of it yet.
+fn catch_up() { @store.read_again() }
+
 // Every change to the return ends here, so a claim that names this covers them all.
 fn save(changed: Return) { @store.set(changed) }
 
