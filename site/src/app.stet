@@ -28,9 +28,6 @@ claim never uses desk.save except [
   desk.step_forward,
 ]
 
-// No control saves without first looking at what's saved now.
-claim before desk.save(_) { desk.catch_up called }
-
 claim never uses Return.set_signature except [Declaration]
 
 // The tuner isn't listed here, so its sliders and boxes can do nothing to the return but retune it.

@@ -166,3 +166,14 @@ test "neither undoing nor signing acts on a return that the tab hasn't shown" {
   tab.reload()
   expect tab.is_visible("39 matched") and tab.texts(css(".stamp")) == ["Draft"]
 }
+
+test "a tab keeps the work that it couldn't save, and saves it once there's room" {
+  tab = open_tab("/")
+  tab.type("Reason for G3", "rain")
+  tab.set_storage_full(true)
+  tab.click("Confirm 15 proposals")
+  tab.set_storage_full(false)
+  tab.type("Reason for G13", "rain")
+  tab.reload()
+  expect tab.is_visible("39 matched") and tab.is_visible("2 explained")
+}

@@ -1,4 +1,5 @@
 // The return that's being worked on, and everything that follows from it.
+import json
 import storage
 import extra/undo
 import widgets/toasts
@@ -13,11 +14,13 @@ import ./rules/statement { draw_up }
 import ./rules/tuning { Tuning }
 import ./sample/sample
 
+const storage_key = "return"
+
 var history = undo.History<Return>.new(max_steps: 100)
 
 // Undo mustn't erase what another tab has done.
 live store =
-  storage.slot("return", Return(sample.month()), area: :unsent, on.outside_change: @history.clear())
+  storage.slot(storage_key, Return(sample.month()), area: :unsent, on.outside_change: @history.clear())
 
 // A slider's tuning while it's being dragged, which isn't saved until it's let go.
 var trial: Tuning? = none
@@ -40,27 +43,34 @@ pub live can_redo = @history.can_redo()
 tested claim @ledger.entries == @contents.pasted.read().entries
 tested claim @contents.unreadable == @contents.pasted.read().unreadable
 
-// Takes in whatever another tab has saved, even if this one hasn't heard of it yet.
-fn catch_up() { @store.read_again() }
-
-// Every change to the return ends here, so a claim that names this covers them all.
-fn save(changed: Return) { @store.set(changed) }
-
-// Makes one step that can be undone, and saves it.
-fn record(change: fn(edit Return)) {
-  var next = copy @store.value
-  @history.change(edit next, change)
-  save(next)
+// Another tab may have saved a return that this one hasn't heard of yet. The slot's `read_again`
+// would find it too, but that runs a handler, which no claim below could be proved across.
+fn catch_up() -> Return {
+  text = Storage.get(:unsent, storage_key) else return @store.value
+  if @store.has_failed or text == json.encode(@store.value) { return @store.value }
+  saved = json.try_decode<Return>(text) else return @store.value
+  @history.clear()
+  saved
 }
 
+// Every change to the return ends here, so a claim that names this covers them all.
+fn save(change: fn(edit Return)) {
+  claim before Storage.set(_, _, _) { catch_up called }
+
+  var next = catch_up()
+  change(edit next)
+  @store.set(next)
+}
+
+// Makes one step that can be undone, and saves it.
+fn record(change: fn(edit Return)) { save(it => @history.change(edit it, change)) }
+
 pub fn step_back() {
-  var previous = copy @store.value
-  if @history.undo(edit previous) { save(previous) }
+  if @can_undo { save(it => @history.undo(edit it)) }
 }
 
 pub fn step_forward() {
-  var next = copy @store.value
-  if @history.redo(edit next) { save(next) }
+  if @can_redo { save(it => @history.redo(edit it)) }
 }
 
 // This is private, so that a control can only make one of the amendments below.
@@ -77,7 +87,13 @@ fn amend(change: fn(edit Contents)) {
   }
 }
 
-pub fn set_signature(signed: Signature?) { record(it => it.set_signature(signed)) }
+// Nobody signs for a change that they haven't been shown.
+pub fn set_signature(signed: Signature?) {
+  shown = copy @contents
+  record(it => {
+    if it.contents == shown { it.set_signature(signed) }
+  })
+}
 
 pub fn start_over(fresh: Contents) { amend(it => it = fresh) }
 
