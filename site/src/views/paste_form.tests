@@ -104,3 +104,14 @@ test "a new month asks first, and keeps the station and its tuning" {
   tab.click("Replace it")
   expect tab.is_visible("Confirm 15 proposals")
 }
+
+test "pasting one list doesn't put back another that a second tab has replaced" {
+  (first, second) = (open_tab("/"), open_tab("/"))
+  first.click("Paste lists")
+  second.click("Paste lists")
+  second.type("Control room log", "2027-01-02 06:00, Unit 1, +20")
+  second.click("Use these lists")
+  first.type("Gauge record", "2027-01-02 07:50, +20")
+  first.click("Use these lists")
+  expect second.is_visible("2 open")
+}
