@@ -115,3 +115,22 @@ test "pasting one list doesn't put back another that a second tab has replaced" 
   first.click("Use these lists")
   expect second.is_visible("2 open")
 }
+
+test "a second tab's paste is kept, unless this one has edited the same list and is warned" {
+  labels: List<Text> = ["Control room log", "Gauge record", "03/11/2026 means"]
+  (mine, theirs) = (each(0..3), each(0..3))
+  (first, second) = (open_tab("/"), open_tab("/"))
+  first.click("New month")
+  second.click("Paste lists")
+  var expected = labels.map(label => first.value(label))
+  for (tab, field, text) in [(second, theirs, "theirs"), (first, mine, "mine")] {
+    expected[field] = if field == 2 { "month_first" } else { text }
+    tab.type(labels[field], expected[field])
+  }
+
+  second.click("Use these lists")
+  expect first.has_text(css(".paste"), "Another tab") == (mine == theirs and mine != 2)
+  first.click("Use these lists")
+  second.click("Paste lists")
+  expect labels.map(label => second.value(label)) == expected
+}
