@@ -27,8 +27,19 @@ pub view PasteDialog() {
 }
 
 view PasteForm() {
-  var draft = desk.contents.pasted
+  var draft = desk.pasted
+  var original = desk.pasted
   live preview = desk.contents.with_lists(@draft)
+
+  // Whatever she hasn't edited here keeps up with the saved return.
+  task follow_other_tabs {
+    restart on desk.pasted
+
+    saved = copy desk.pasted
+    follow(edit @draft.dam, edit @original.dam, saved.dam)
+    follow(edit @draft.river, edit @original.river, saved.river)
+    follow(edit @draft.date_order, edit @original.date_order, saved.date_order)
+  }
 
   fn use_lists() {
     desk.use_lists(@draft)
@@ -38,7 +49,7 @@ view PasteForm() {
   action cancel() {
     skip if running
 
-    if @draft == desk.contents.pasted
+    if @draft == desk.pasted
         or await dialog.confirm(
           "Discard your changes to the lists?",
           accept: "Discard",
@@ -60,6 +71,11 @@ view PasteForm() {
         <ListField side={:dam} text={edit @draft.dam} preview={@preview}/>
         <ListField side={:river} text={edit @draft.river} preview={@preview}/>
       </div>
+      if @original != desk.pasted {
+        <p class="alert warning" role="status">
+          "Another tab has changed a list that you've edited here. Using yours will replace it."
+        </p>
+      }
       <Losses count={desk.ledger.decisions() - @preview.ledger.decisions()}/>
       <footer>
         <label class="order">
@@ -73,6 +89,10 @@ view PasteForm() {
       </footer>
     </form>
   </dialog.AlertDialog>
+}
+
+fn follow<T: Equal + Copy + Owned>(edit draft: T, edit original: T, saved: T) {
+  if draft == original or draft == saved { (draft, original) = (saved, saved) }
 }
 
 view ListField(side: Side, edit text: Text, preview: Contents) {
