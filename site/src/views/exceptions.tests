@@ -59,3 +59,17 @@ test "the operation that answers a query is pointed out, once it's pasted" {
   hint = "C17 and G11 agree in time and size. Tick both to match them."
   expect tab.texts(css(".hint")).count(shown => shown == hint) == 2
 }
+
+test "a half-typed remark stays with its entry when another tab renumbers the list" {
+  (first, second) = (open_tab("/"), open_tab("/"))
+  first.type("Reason for G11", "unlogged")
+  first.type("Reason for G12", "rain")
+  first.type("Remark on G12", "Cloudburst")
+  second.click("Paste lists")
+  record = second.value("Gauge record")
+  second.type("Gauge record", "")
+  second.paste("Gauge record", "{record}2026-12-01 01:00, +1")
+  second.click("Use these lists")
+  first.press("enter")
+  expect (second.value("Remark on G12"), second.value("Remark on G13")) == ("", "Cloudburst")
+}
