@@ -73,3 +73,24 @@ test "a half-typed remark stays with its entry when another tab renumbers the li
   first.press("enter")
   expect (second.value("Remark on G12"), second.value("Remark on G13")) == ("", "Cloudburst")
 }
+
+test "a half-typed remark lands on no other entry, whichever rows come or go" {
+  rows = List.filled_by(4, index => "2027-01-02 0{index}:00, +{index + 1}")
+  (first, second) = (open_tab("/"), open_tab("/"))
+  first.click("New month")
+  first.paste("Gauge record", rows[1..].join("\n"))
+  first.click("Use these lists")
+  for number in 1..=3 { first.type("Reason for G{number}", "rain") }
+  first.type("Remark on G2", "Cloudburst")
+
+  bits = each(0..16)
+  kept = [0, 1, 2, 3].filter(index => ((bits >> index) & 1) == 1)
+  second.click("Paste lists")
+  second.type("Gauge record", kept.map(index => rows[index]).join("\n"))
+  second.click("Use these lists")
+  first.focus("Station")
+  for place, index in kept {
+    if index == 0 { continue }  // The new row has no reason, and so no remark.
+    expect second.value("Remark on G{place + 1}") == if index == 2 { "Cloudburst" } else { "" }
+  }
+}
