@@ -1,5 +1,6 @@
 // The numbered list of entries that are in no match, each with a place for its explanation.
 import fields
+import json
 import ../desk
 import ../picks
 import ../rules/hints { hint_for }
@@ -21,7 +22,13 @@ pub view Exceptions() {
     column("line.note.remark", "Remark"), column("line.standing", "Standing"),
   ]
 
-  <Schedule label="Exceptions" rows={@rows} id_of={row => row.line.reference()} columns={@columns}>
+  // A row is known by its entry, since its number can change while a remark is being typed in it.
+  <Schedule
+    label="Exceptions"
+    rows={@rows}
+    id_of={row => json.encode(row.line.entry)}
+    columns={@columns}
+  >
     view draw(row, field, _) {
       line = row.line
       match field {
