@@ -177,3 +177,11 @@ test "a tab keeps the work that it couldn't save, and saves it once there's room
   tab.reload()
   expect tab.is_visible("39 matched") and tab.is_visible("2 explained")
 }
+
+test "a reload doesn't take a half-typed remark without asking" {
+  tab = open_tab("/")
+  tab.type("Reason for G11", "unlogged")
+  tab.type("Remark on G11", "Asked the night shift")
+  tab.reload()
+  expect tab.browser_messages() == ["Leave site?"]
+}
