@@ -185,3 +185,29 @@ test "a reload doesn't take a half-typed remark without asking" {
   tab.reload()
   expect tab.browser_messages() == ["Leave site?"]
 }
+
+test "the browser asks before a reload just while a field has unsaved work" {
+  field = each("Station", "Downstream gauge", "Remark on G11", "Control room log", "Gauge record")
+  (is_list, is_saved) = (field is "Control room log" | "Gauge record", each(false, true))
+  tab = open_tab("/")
+  tab.type("Reason for G11", "unlogged")
+  if is_list { tab.click("Paste lists") }
+  tab.type(field, "New ")
+  if is_saved {
+    tab.click(if is_list { "Use these lists" } else { "Tick G1" })
+  }
+
+  tab.reload()
+  expect tab.browser_messages().has("Leave site?") == not is_saved
+}
+
+test "the browser asks before a reload just while the return couldn't be saved" {
+  is_full = each(true, false)
+  tab = open_tab("/")
+  tab.set_storage_full(true)
+  tab.click("Confirm 15 proposals")
+  tab.set_storage_full(is_full)
+  tab.type("Reason for G3", "rain")
+  tab.reload()
+  expect tab.browser_messages().has("Leave site?") == is_full
+}
