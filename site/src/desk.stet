@@ -1,5 +1,6 @@
 // The return that's being worked on, and everything that follows from it.
 import json
+import router
 import storage
 import extra/undo
 import widgets/toasts
@@ -19,8 +20,12 @@ const storage_key = "return"
 var history = undo.History<Return>.new(max_steps: 100)
 
 // Undo mustn't erase what another tab has done.
-live store =
-  storage.slot(storage_key, Return(sample.month()), area: :unsent, on.outside_change: @history.clear())
+live store = storage.slot(
+  storage_key,
+  Return(sample.month()),
+  area: :unsent,
+  on.outside_change: @history.clear(),
+)
 
 // A slider's tuning while it's being dragged, which isn't saved until it's let go.
 var trial: Tuning? = none
@@ -42,6 +47,12 @@ pub live can_redo = @history.can_redo()
 // No control adds or drops a row, other than by changing the pasted lists.
 tested claim @ledger.entries == @contents.pasted.read().entries
 tested claim @contents.unreadable == @contents.pasted.read().unreadable
+
+task keep_unsaved_work {
+  run while @store.has_failed
+
+  await router.ask_before_leaving("Leave, and lose the changes that couldn't be saved?")
+}
 
 // Another tab may have saved a return that this one hasn't heard of yet. The slot's `read_again`
 // would find it too, but that runs a handler, which no claim below could be proved across.

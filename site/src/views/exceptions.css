@@ -5,12 +5,12 @@
 .hint { font: italic 14px/1.3 var(--font-heading); color: var(--blue) }
 button.link { min-width: 3ch; justify-content: start; font: inherit; text-decoration: underline }
 select { border: var(--hairline); background-color: #fffefa; min-height: 30px; width: 215px; max-width: 100%; padding-block: 0; font: 13px var(--font-sans) }
-input.typed { width: 100%; min-width: 190px; font-size: 13px }
+input.remark { width: 100%; min-width: 190px; font-size: 13px }
 
 /* On a tablet, the fields give up some room so that the particulars stay readable. */
 @media screen and (701px <= width < 1080px) {
   .particulars { min-width: 20vw }
   .whereabouts { display: grid }
   select { width: 17vw; min-width: 130px }
-  input.typed { min-width: 11vw }
+  input.remark { min-width: 11vw }
 }

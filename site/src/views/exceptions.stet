@@ -7,6 +7,7 @@ import ../rules/hints { hint_for }
 import ../rules/note { Reason, reasons_for }
 import ../rules/statement { Line }
 import ../rules/wording
+import ./blank { Blank }
 import ./schedule { Schedule, column }
 
 data Exception { line: Line, hint: Text? }
@@ -88,11 +89,11 @@ view ReasonField(line: Line) {
 view RemarkField(line: Line) {
   note = line.note else return
 
-  <input
-    class="typed screen-only"
+  <Blank
+    class="remark screen-only"
     aria-label="Remark on {line.reference()}"
-    value={note.remark}
-    on.change={desk.set_remark(line.entry, value.trim())}
+    text={note.remark}
+    on.fill={desk.set_remark(line.entry, value)}
   />
   <span class="print-only">{note.remark}</span>
 }

@@ -1,6 +1,7 @@
 // The return's title, and the boxes that say where and when it's for.
 import ../desk
 import ../rules/wording
+import ./blank { Blank }
 import ./declaration { Stamp }
 
 pub view Masthead() {
@@ -17,15 +18,11 @@ pub view Masthead() {
   <div class="boxes">
     <label>
       <span class="caption">"Station"</span>
-      <input
-        class="typed"
-        value={desk.contents.station}
-        on.change={desk.name_station(value.trim())}
-      />
+      <Blank text={desk.contents.station} on.fill={desk.name_station(value)}/>
     </label>
     <label>
       <span class="caption">"Downstream gauge"</span>
-      <input class="typed" value={desk.contents.gauge} on.change={desk.name_gauge(value.trim())}/>
+      <Blank text={desk.contents.gauge} on.fill={desk.name_gauge(value)}/>
     </label>
     <div>
       <span class="caption">"Entries dated"</span>

@@ -1,4 +1,5 @@
 // The dialog where the two lists are pasted or corrected.
+import router
 import uploads
 import widgets/dialog
 import widgets/toasts
@@ -39,6 +40,12 @@ view PasteForm() {
     follow(edit @draft.dam, edit @original.dam, saved.dam)
     follow(edit @draft.river, edit @original.river, saved.river)
     follow(edit @draft.date_order, edit @original.date_order, saved.date_order)
+  }
+
+  task keep_draft {
+    run while @draft != desk.pasted
+
+    await router.ask_before_leaving("Leave without using these lists?")
   }
 
   fn use_lists() {

@@ -1,0 +1,27 @@
+// A blank on the return, which is filled in with a line of text.
+import router
+
+// What's typed is handed over, as one step to undo, at Enter or when the field is left.
+pub view Blank(text: Str, on.fill: Text, ...input) {
+  var typed: Text? = none
+  live shown: Text = @typed else text
+
+  task keep_typing {
+    run while @shown != text
+
+    await router.ask_before_leaving("Leave without saving what you've typed?")
+  }
+
+  fn finish() {
+    if @typed.take() is some(finished) { on.fill(finished.trim()) }
+  }
+
+  <input
+    ...
+    class="typed"
+    value={@shown}
+    on.input={@typed = value}
+    on.change={finish()}
+    on.blur={finish()}
+  />
+}
