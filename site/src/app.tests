@@ -211,3 +211,18 @@ test "the browser asks before a reload just while the return couldn't be saved" 
   tab.reload()
   expect tab.browser_messages().has("Leave site?") == is_full
 }
+
+test "a name that's typed but not signed isn't printed as a signature" {
+  tab = open_tab("/")
+  tab.type("Signature of operations supervisor", "Moira Teal")
+  tab.set_printing(true)
+  expect not tab.is_visible(css("input.signature")) and tab.is_visible(css(".signature"))
+}
+
+test "a long station's name is printed in full, even while it's being typed" {
+  name = "Kettle Ghyll Upper and Lower Pumped Storage Power Station No. 2"
+  tab = open_tab("/")
+  tab.type("Station", name)
+  tab.set_printing(true)
+  expect tab.is_visible(name)
+}
