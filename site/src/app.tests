@@ -226,3 +226,15 @@ test "a long station's name is printed in full, even while it's being typed" {
   tab.set_printing(true)
   expect tab.is_visible(name)
 }
+
+// On paper, a field cuts its text short, and shows what has merely been typed.
+test "a printout has no fields" {
+  tab = open_tab("/")
+  tab.type("Reason for G11", "unlogged")
+  tab.click("Tick G1")
+  fields = css("input, select, textarea")
+  expect tab.is_visible(fields)
+  tab.set_printing(true)
+  expect not tab.is_visible(fields)
+  expect tab.texts(css("aside .print-only")) == ["70", "300", "150", "40"]
+}
