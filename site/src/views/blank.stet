@@ -18,10 +18,12 @@ pub view Blank(text: Str, on.fill: Text, ...input) {
 
   <input
     ...
-    class="typed"
+    class="typed screen-only"
     value={@shown}
     on.input={@typed = value}
     on.change={finish()}
     on.blur={finish()}
   />
+  // A field would cut a long text short on paper.
+  <span class="typed filled print-only">{@shown}</span>
 }

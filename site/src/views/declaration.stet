@@ -34,7 +34,8 @@ view Unsigned() {
   <form class="boxes" on.submit={sign()}>
     <label class="line">
       <span class="caption">"Signature of operations supervisor"</span>
-      <input class="typed signature" autocomplete="name" value={edit @name}/>
+      <input class="typed signature screen-only" autocomplete="name" value={edit @name}/>
+      <span class="signature print-only"></span>
     </label>
     <div><span class="caption">"Date"</span></div>
     <div class="act screen-only">

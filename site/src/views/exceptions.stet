@@ -85,15 +85,13 @@ view ReasonField(line: Line) {
   <span class="print-only">{reason?.label else ""}</span>
 }
 
-// A field would cut a long remark short on paper, so the printout has it as text.
 view RemarkField(line: Line) {
   note = line.note else return
 
   <Blank
-    class="remark screen-only"
+    class="remark"
     aria-label="Remark on {line.reference()}"
     text={note.remark}
     on.fill={desk.set_remark(line.entry, value)}
   />
-  <span class="print-only">{note.remark}</span>
 }

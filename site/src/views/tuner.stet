@@ -76,12 +76,13 @@ view TravelSlider() {
 
 view NumberBox(setting: Setting, label: Str) {
   <input
-    class="typed"
+    class="typed screen-only"
     inputmode="numeric"
     aria-label={label}
     value={desk.tuning.get(setting)}
     on.change={desk.retune(desk.tuning.adjusted(setting, value))}
   />
+  <span class="typed filled print-only">"{desk.tuning.get(setting)}"</span>
 }
 
 view Dial(setting: Setting, label: Str, unit: Str) {
