@@ -1,4 +1,4 @@
-import test_tabs { css, open_tab }
+import test_tabs { BrowserTab, css, open_blank_tab, open_tab }
 
 with test_tabs
 
@@ -103,4 +103,28 @@ test "the confirmed matches stay all through a drag" {
   )
   tab.reload()
   expect tab.value(control) == most and tab.count(css(".tie.confirmed")) == 15
+}
+
+test "a touch that's interrupted doesn't leave an unsaved tolerance on show" {
+  tab = touch_tab()
+  drag_by_touch(tab, "Early or late by", 0.2)
+  tab.cancel_touch()
+  shown = tab.texts(css(".dial span"))
+  tab.reload()
+  expect tab.texts(css(".dial span")) == shown
+}
+
+fn touch_tab() -> BrowserTab {
+  tab = open_blank_tab()
+  tab.add_touch_screen()
+  tab.visit("/")
+  tab
+}
+
+// `start` is how far along the slider the finger comes down.
+fn drag_by_touch(tab: BrowserTab, label: Str, start: F64) {
+  slider = css("[aria-label='{label}']")
+  box = tab.bounding_box(slider)
+  tab.finger_down(slider, box.width * start, box.height / 2.0)
+  for share in [0.8, 0.95] { tab.finger_move(slider, box.width * share, box.height / 2.0) }
 }
