@@ -128,3 +128,27 @@ fn drag_by_touch(tab: BrowserTab, label: Str, start: F64) {
   tab.finger_down(slider, box.width * start, box.height / 2.0)
   for share in [0.8, 0.95] { tab.finger_move(slider, box.width * share, box.height / 2.0) }
 }
+
+test "however a touch on any slider ends, the page shows what's saved and signed" {
+  set_time_limit(120s)
+  (label, start) = each(
+    ("Travel time", 0.635),
+    ("Early or late by", 0.2),
+    ("Larger or smaller by", 0.3),
+    ("Moves blur within", 0.27),
+  )
+  tab = touch_tab()
+  tab.type("Signature of operations supervisor", "Moira Teal")
+  tab.press("enter")
+  figures = css(".dial span, aside text")
+  signed = tab.texts(figures)
+  tab.focus("Fastest")
+  drag_by_touch(tab, label, start)
+  expect tab.texts(figures) != signed
+  if each(false, true) { tab.cancel_touch() } else { tab.finger_up() }
+
+  shown = tab.texts(figures)
+  expect tab.is_visible("Moira Teal") == (shown == signed)
+  tab.reload()
+  expect tab.texts(figures) == shown
+}
