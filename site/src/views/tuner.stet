@@ -8,7 +8,12 @@ import ./travel_chart { TravelChart }
 const usual_longest_travel = 240
 
 pub view Tuner() {
-  <aside aria-label="Tuning">
+  // A slider reports no change if its drag is interrupted, though its thumb stays where it got to.
+  fn settle() {
+    if desk.tuning != desk.contents.tuning { desk.retune(desk.tuning) }
+  }
+
+  <aside aria-label="Tuning" on.pointercancel={settle()}>
     <div class="group">
       <h3 class="caption">"Travel time from dam to gauge"</h3>
       <TravelChart/>
