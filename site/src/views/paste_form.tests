@@ -134,3 +134,16 @@ test "a second tab's paste is kept, unless this one has edited the same list and
   second.click("Paste lists")
   expect labels.map(label => second.value(label)) == expected
 }
+
+test "a new month keeps the tuning of lists that were pasted over the sample" {
+  tab = open_tab("/")
+  tab.click("Paste lists")
+  tab.type("Control room log", "2027-01-02 06:00, Unit 1, +20")
+  tab.type("Gauge record", "2027-01-02 08:15, +20")
+  tab.click("Use these lists")
+  tab.type("Early or late by", "30")
+  tab.click("New month")
+  tab.click("Replace it")
+  tab.click("Cancel")
+  expect tab.value("Early or late by") == "30"
+}
