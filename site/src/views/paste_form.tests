@@ -147,3 +147,31 @@ test "a new month keeps the tuning of lists that were pasted over the sample" {
   tab.click("Cancel")
   expect tab.value("Early or late by") == "30"
 }
+
+test "a new month keeps whichever name or setting she has entered" {
+  (field, entered) = each(
+    ("Station", "Long Tarn"),
+    ("Downstream gauge", "Low Ford"),
+    ("Travel time at low flow", "200"),
+    ("High flow", "500"),
+    ("Moves blur within", "10"),
+  )
+  tab = open_tab("/")
+  tab.type(field, entered)
+  tab.click("New month")
+  tab.click("Replace it")
+  tab.click("Cancel")
+  expect tab.value(field) == entered and tab.value("Station") != sample.station
+}
+
+test "a signature isn't replaced without asking, even on an empty return" {
+  tab = open_tab("/")
+  tab.click("New month")
+  tab.click("Cancel")
+  tab.type("Signature of operations supervisor", "Moira Teal")
+  tab.press("enter")
+  tab.click(each("Sample month", "New month"))
+  expect tab.is_visible("Replace this return?")
+  tab.click("Replace it")
+  expect tab.texts(css(".stamp")) == ["Draft"]
+}
