@@ -10,7 +10,7 @@ It's written in Stet, whose pages are experimental. This one has only been tried
 
 ## Using it
 
-The page opens on an awkward sample month. **New month** starts your own.
+The page opens on an awkward sample month. **New month** starts your own, and keeps the tuning and any names that you've entered.
 
 1. **Paste the lists,** with tabs, commas or semicolons between the columns. Flows are in m³/s. The remark and the gauge's flow may be left out.
 
@@ -47,7 +47,7 @@ These hold for every input. The files are in site/src/rules, apart from desk.ste
 - **Amending the return takes its signature off,** unless nothing changed, and signing changes nothing else (monthly_return.stet).
 - **More water is never slower,** and changing a setting moves no other, except a partner that it runs into (tuning.stet).
 
-The compiler also checks which controls can reach which rules (app.stet). The return is only saved by amending, signing, undoing or redoing. The tuner's sliders and boxes can only retune it, and only the paste dialog pastes. Only the slip calls the rule that releases a match, only the slip and the Confirm button the one that confirms, and only the slip and the exceptions the one that gives a reason.
+The compiler also checks which controls can reach which rules (app.stet). The return is only saved by amending, replacing, signing, undoing or redoing. The tuner's sliders and boxes can only retune it, and only the paste dialog pastes. Only the slip calls the rule that releases a match, only the slip and the Confirm button the one that confirms, and only the slip and the exceptions the one that gives a reason.
 
 ### Where the proofs stop
 

@@ -106,7 +106,8 @@ pub fn set_signature(signed: Signature?) {
   })
 }
 
-pub fn start_over(fresh: Contents) { amend(it => it = fresh) }
+// A new return is unsigned, even if it says just what the last one did.
+pub fn start_over(fresh: Contents) { record(it => it = Return(fresh)) }
 
 pub fn name_station(station: Str) {
   claim before Return.amend(saved, amended) {

@@ -6,9 +6,10 @@ import ../rules/monthly_return { Contents }
 import ../sample/sample
 import ./paste_form
 
-// There's no need to ask about an empty return or the untouched sample.
+// There's no need to ask about an empty return or the untouched sample, unless it's signed.
 fn may_replace_return() -> Bool {
-  if desk.contents == Contents {} or desk.contents == sample.month() { return true }
+  is_untouched = desk.contents == Contents {} or desk.contents == sample.month()
+  if is_untouched and desk.signature is none { return true }
   await dialog.confirm(
     "Replace this return?",
     detail: "The page keeps one return at a time, so print this one first if you need it.",
@@ -21,8 +22,7 @@ action start_new_month() {
   skip if running
 
   if not await may_replace_return() { return }
-  is_sample = desk.contents.station == sample.station
-  desk.start_over(if is_sample { Contents {} } else { desk.contents.next_month() })
+  desk.start_over(sample.without_its_names(desk.contents.next_month()))
   paste_form.open()
 }
 
