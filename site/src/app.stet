@@ -18,7 +18,8 @@ import ./views/toolbar { Toolbar }
 import ./views/tuner { ConfirmAll, Tuner }
 
 // These claims cover every control, including any that's added later.
-// The return is only changed by amending, replacing or signing it, or undoing or redoing one of those.
+// The return is only changed by amending, replacing or signing it, or undoing or redoing one of
+// those.
 claim never uses Storage.set except [desk.save]
 
 claim never uses desk.save except [

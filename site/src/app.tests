@@ -1,4 +1,6 @@
+import json
 import test_tabs { BrowserTab, css, open_tab }
+import ./rules/listing { Pasted }
 
 with test_tabs
 
@@ -237,4 +239,19 @@ test "a printout has no fields" {
   tab.set_printing(true)
   expect not tab.is_visible(fields)
   expect tab.texts(css("aside .print-only")) == ["70", "300", "150", "40"]
+}
+
+// Returns a page whose saved entries were read from `was`, and whose saved list says `now`.
+fn saved_with_reading(was: Str, now: Str) -> BrowserTab {
+  tab = open_tab("/")
+  contents = Contents {}.with_lists(Pasted { river: was })
+  saved = Return(Contents { ..contents, pasted: Pasted { river: now } })
+  tab.store(:unsent, "return", json.encode(saved), is_heard: false)
+  tab.reload()
+  tab
+}
+
+test "a return that an earlier version misread says so" {
+  tab = saved_with_reading("2027-01-02 07:50, 1, 250", "2027-01-02 07:50,  1,250")
+  expect tab.is_visible("Check the lists")
 }
