@@ -255,3 +255,14 @@ test "a return that an earlier version misread says so" {
   tab = saved_with_reading("2027-01-02 07:50, 1, 250", "2027-01-02 07:50,  1,250")
   expect tab.is_visible("Check the lists")
 }
+
+test "a saved return is queried just when its lists now read otherwise, until they're used again" {
+  lists: List<Text> = ["", "smudge", "2027-01-02 07:50, +5", "2027-01-02 07:50, +6"]
+  (was, now) = (each(lists), each(lists))
+  tab = saved_with_reading(was, now)
+  expect tab.is_visible("Check the lists") == (was != now)
+  if was == now { return }
+  tab.click("Check the lists")
+  tab.click("Use these lists")
+  expect not tab.is_visible("Check the lists")
+}
