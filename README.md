@@ -59,7 +59,7 @@ The compiler also checks which controls can reach which rules (app.stet). The re
 
 ### Checked at run time
 
-A saved return is checked as it's loaded. If an entry is in two matches, is twice in one, or has both a match and a reason, a river change comes before its operation, or a decision is about an unlisted entry, the page says that it can't be read, and shows the sample. Its entries aren't compared with its pasted text.
+A saved return is checked as it's loaded. If an entry is in two matches, is twice in one, or has both a match and a reason, a river change comes before its operation, or a decision is about an unlisted entry, the page says that it can't be read, and shows the sample. If its entries or unreadable rows aren't what its pasted lists are now read to say, a warning shows, and prints, until the lists are used again.
 
 ### Only tested
 

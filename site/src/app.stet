@@ -86,6 +86,14 @@ view Page() {
           "The return that this browser had saved couldn't be read, so this is the sample."
         </div>
       }
+      if desk.is_misread {
+        <div class="alert warning" role="alert">
+          <p>
+            "Some rows of the pasted lists are now read differently from how this return has them."
+          </p>
+          <button class="small screen-only" on.click={paste_form.open()}>"Check the lists"</button>
+        </div>
+      }
       <Masthead/>
       <Workings/>
       <Schedules/>

@@ -44,9 +44,16 @@ pub live proposals = @pairings.filter(it => not it.is_confirmed).map(it => it.fo
 pub live can_undo = @history.can_undo()
 pub live can_redo = @history.can_redo()
 
+// An earlier version may have read the lists differently. They're only read again when she asks,
+// since that can undo her matches and her signature.
+pub live is_misread =
+  @ledger.entries != @listing.entries or @contents.unreadable != @listing.unreadable
+
+var opened_misread = @is_misread
+
 // No control adds or drops a row, other than by changing the pasted lists.
-tested claim @ledger.entries == @contents.pasted.read().entries
-tested claim @contents.unreadable == @contents.pasted.read().unreadable
+tested claim @opened_misread or @ledger.entries == @contents.pasted.read().entries
+tested claim @opened_misread or @contents.unreadable == @contents.pasted.read().unreadable
 
 task keep_unsaved_work {
   run while @store.has_failed

@@ -16,5 +16,9 @@ pub fn month() -> Contents {
 // The made-up names aren't carried on to a real month.
 pub fn without_its_names(contents: Contents) -> Contents {
   if contents.station != station { return contents }
-  Contents { ..contents, station: "", gauge: if contents.gauge == gauge_name { "" } else { contents.gauge } }
+  Contents {
+    ..contents,
+    station: "",
+    gauge: if contents.gauge == gauge_name { "" } else { contents.gauge },
+  }
 }
