@@ -48,6 +48,7 @@
 /* A row of ruled boxes, each with a caption in its corner. */
 .boxes { display: flex; flex-wrap: wrap; gap: 1px; background: var(--ink) }
 .boxes > * { flex: 1 1 190px; display: grid; gap: 0; align-content: start; padding: 6px 12px; background: var(--paper) }
+.boxes .print-only { grid-area: 2 / 1; justify-self: stretch }
 .boxes .typed { font-size: 15px; line-height: 30px }
 
 /* Ordinary buttons are ruled like the rest of the form. */

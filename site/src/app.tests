@@ -266,3 +266,14 @@ test "a saved return is queried just when its lists now read otherwise, until th
   tab.click("Use these lists")
   expect not tab.is_visible("Check the lists")
 }
+
+test "a printout has the names and the signature line below their captions" {
+  tab = open_tab("/")
+  tab.set_printing(true)
+  captions = tab.bounding_boxes(css(".boxes label .caption"))
+  blanks = tab.bounding_boxes(css(".boxes label .print-only"))
+  expect blanks.size == 3
+  for index, blank in blanks {
+    expect blank.y > captions[index].y + 10.0 and blank.width > 150.0
+  }
+}
