@@ -277,3 +277,12 @@ test "a printout has the names and the signature line below their captions" {
     expect blank.y > captions[index].y + 10.0 and blank.width > 150.0
   }
 }
+
+test "half-typed words aren't printed over a signature" {
+  tab = open_tab("/")
+  tab.type("Signature of operations supervisor", "Moira Teal")
+  tab.press("enter")
+  tab.type("Station", "Long Tarn")
+  tab.set_printing(true)
+  expect tab.is_visible("Long Tarn") and tab.texts(css(".stamp")) == ["Draft"]
+}

@@ -1,7 +1,7 @@
 // A blank on the return, which is filled in with a line of text.
 import router
 
-// What's typed is handed over, as one step to undo, at Enter or when the field is left.
+// What's typed is handed over, as one step to undo, at Enter, on leaving the field or on printing.
 pub view Blank(text: Str, on.fill: Text, ...input) {
   var typed: Text? = none
   live shown: Text = @typed else text
@@ -10,6 +10,13 @@ pub view Blank(text: Str, on.fill: Text, ...input) {
     run while @shown != text
 
     await router.ask_before_leaving("Leave without saving what you've typed?")
+  }
+
+  task finish_before_printing {
+    run while @shown != text
+
+    await Window.wait_for(["beforeprint"])
+    finish()
   }
 
   fn finish() {
@@ -25,5 +32,5 @@ pub view Blank(text: Str, on.fill: Text, ...input) {
     on.blur={finish()}
   />
   // A field would cut a long text short on paper.
-  <span class="typed filled print-only">{@shown}</span>
+  <span class="typed filled print-only">{text}</span>
 }
