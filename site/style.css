@@ -106,5 +106,5 @@ input.typed {
 
   /* Paper is narrower than the screen that the form is laid out for. */
   .sheet { zoom: 0.7; margin: 0; padding: 0; box-shadow: none; print-color-adjust: exact }
-  #part-2, #part-6 { break-inside: avoid }
+  #part-2, #part-6, .schedule tr { break-inside: avoid }
 }
