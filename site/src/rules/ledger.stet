@@ -61,11 +61,7 @@ pub fn Ledger.confirm(edit self, found: Match) -> ignorable Bool {
 pub fn Ledger.confirm_each(edit self, chosen: [Match]) {
   claim identical(@entries, old @entries) and only_adds_matches(self, old self, chosen)
 
-  for found in chosen {
-    invariant only_adds_matches(self, old self, chosen)
-
-    @confirm(found)
-  }
+  for found in chosen { @confirm(found) }
 }
 
 // No match is lost or made up, and a note only gives way to a match.
