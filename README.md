@@ -8,6 +8,19 @@ It's written in Stet, whose pages are experimental. This one has only been tried
     stet prove --thorough
     stet test --thorough --scripts
 
+## Questions for the owner
+
+The claims permit each of these, and the brief doesn't settle them. The first four can put something wrong on a signed return, so they need answers before a release.
+
+1. **Should a match outside tolerance need a remark?** By hand, a move of +50 can be matched to a fall of 5 four weeks later. Part 5 lists it as outside, but the stamp still says Reconciled. It could stay open until it's explained.
+2. **When one of two identical rows is deleted, which decision should stay?** The first row's does. If that was "Logged twice" and the second had the match, the match is undone, with a warning, and the only row is still explained as logged twice. The match could move to it instead.
+3. **Should she say how her numbers are written?** With commas and no spaces, `05:50,1,250` is a rise of 1 to a flow of 250. `1.250` is always 1¼, `Gates 1, 2, and 3, 42` is a move of 2, and a heading's "cfs" or "MW" is quoted but not heeded. A choice of number style and unit would settle most of that.
+4. **Do the clocks change for summer?** Times are taken as written, so a travel time is an hour out across the change. In the repeated hour, an operation and a river change can even seem to be in the wrong order. The return could have a time zone.
+5. **Should a queried entry be proposed,** once its missing row is pasted? Now a hint points out the pair, and she matches it by hand.
+6. **Should a return be saved as a file too?** There's only the browser's copy. After New month and a reload, the last one is gone, and the page can't recover one that's damaged.
+7. **Should the keyboard have a short way to the slip?** Everything can be reached, but Tab goes from a tick through all the later rows, and after a decision it carries on from below the columns.
+8. **Is a rough page break acceptable in a busy month?** Days that matches join across midnight are printed together. If they're taller than a sheet, they leave a gap before them, and the break can fall inside a row. Breaking them sooner would cut a match's line.
+
 ## Using it
 
 The page opens on an awkward sample month. **New month** starts your own, and keeps the tuning and any names that you've entered.
@@ -55,7 +68,9 @@ The compiler also checks which controls can reach which rules (app.stet). The re
 - They take a row's reading as given. Which rows are readable or headings, and what time and flow they hold, are only tested. So are splitting a file into lines, what a repeated row's extra entry says, and measuring a match's fit.
 - A search that proposed nothing would satisfy them. Which matches it finds is only tested.
 - That a control does its job, on the right entries, is only tested. So is when New month and Sample month ask, and what they put in the return's place.
-- The proof in desk.stet and the checks in app.stet rely on Stet's experimental model of a page.
+- Each save is proved to look first for another tab's. That it then keeps that tab's work is only tested, and two saves within a few milliseconds can still lose one.
+- The stamp, the declaration, and the split of open entries into proposed, queried and unexplained are only tested.
+- The proofs and checks in desk.stet and app.stet rely on Stet's experimental model of a page.
 
 ### Checked at run time
 
@@ -64,9 +79,9 @@ A saved return is checked as it's loaded. If an entry is in two matches, is twic
 ### Only tested
 
 - **The search** is compared with a plain one that shares none of its code, on generated lists and tunings. The limit of 12 is tried from both sides (proposals.tests).
-- **The controls** are worked at random beside a plain model of the return, with undo, signing and reloads (desk.tests). Each slider and box is also tried on a month of confirmed matches (tuner.tests). After every event of every page test, the entries and unreadable rows have to be what the pasted lists say.
+- **The controls** are worked at random beside a plain model of the return, with undo, signing and reloads (desk.tests). Each slider and box is also tried on a month of confirmed matches (tuner.tests). After every event of every page test, the entries and unreadable rows have to be what the pasted lists say, unless they weren't when the page opened.
 - **Reading** is tried on generated times, flows and lists, and on awkward examples.
-- **Examples** cover the hints, saving, two tabs at once, and everything that's drawn. The print styles were checked on a screen, but not how they break into sheets.
+- **Examples** cover the hints, saving, two tabs at once, and everything that's drawn. How a printout breaks into sheets has no test, and was checked by hand on A4.
 
 ### Speed
 
@@ -76,13 +91,14 @@ A month of 600 entries usually retunes in about 20 ms, and takes up to 0.7 s whe
 
 - A proposal counts as open until it's confirmed, and so does a query. "Other" explains an entry only once it has a remark.
 - An operation in the same minute as a river change can't be its cause. Seconds are dropped.
-- A match outside tolerance can be confirmed by hand, and is listed as outside.
 - A return can be signed with items open. Its declaration and its stamp then say so.
+- A name or a remark is saved at Enter, on leaving its field, or on printing. The browser asks before the page is left with one of those, a paste or a failed save outstanding. Withdrawing a reason takes its remark too.
+- An open paste dialog follows another tab's lists, except one that's been edited in it. It warns before replacing that.
 - An entry is known by all that its row says. Editing a row undoes its match or its reason, and the dialog warns of that first. Identical rows are separate entries.
 - Entries and exceptions are numbered in time order, so their numbers change when others come or go.
 - A list's first row is taken for a heading if it begins with Date, Time or When, and has no colon and no digit but the one in m3/s. Part 4 quotes it, in case that's wrong.
 - A row is unreadable if its remark may hold a change: a number as its first column, a signed number as any other, or a time with a number in a later column, as when two rows have run together.
-- Both lists have to keep one clock. There's no allowance for daylight saving. A row with a time zone, a two-digit year, or a number such as 1,250 that could mean two things, is set aside as unreadable. But in a row that's divided by commas with no spaces, 1,250 is two columns.
+- Both lists have to keep one clock. A row with a time zone, a two-digit year, or a number such as 1,250 that could mean two things, is set aside as unreadable. Question 3 has the exceptions.
 
 ## The code
 
