@@ -1,4 +1,4 @@
-import test_tabs { css, open_tab }
+import test_tabs { BrowserTab, css, open_tab, role }
 import ../sample/sample
 
 with test_tabs
@@ -174,4 +174,61 @@ test "a signature isn't replaced without asking, even on an empty return" {
   expect tab.is_visible("Replace this return?")
   tab.click("Replace it")
   expect tab.texts(css(".stamp")) == ["Draft"]
+}
+
+// Leaves the dialog open, with this many copies of one operation in its log.
+fn enter_copies(tab: BrowserTab, copies: Int) {
+  tab.click("Paste lists")
+  tab.type("Control room log", "2027-01-04 05:50, Unit 1, +42\n".repeat(copies))
+}
+
+fn open_with_copies(copies: Int) -> BrowserTab {
+  tab = open_tab("/")
+  enter_copies(tab, copies)
+  tab.type("Gauge record", "2027-01-04 08:16, +41, 79")
+  tab.click("Use these lists")
+  tab
+}
+
+test "deleting the copy that was logged twice keeps the other's match" {
+  tab = open_with_copies(2)
+  tab.click("Tick C1")
+  tab.click(role(:button, "Logged twice"))
+  tab.click("Proposed C2 → G1")
+  tab.click("Confirm match")
+  enter_copies(tab, 1)
+  expect tab.has_text(css(".losses"), "This will undo 1 of")
+  tab.click("Use these lists")
+  expect tab.is_visible("Matched C1 → G1") and tab.texts(css("#part-3 .nil")) == ["Nil."]
+  expect tab.texts(css(".progress a")) == ["2 matched", "0 explained", "0 open", "0 unreadable"]
+  tab.click("Undo")
+  expect tab.value("Reason for C1") == "logged_twice" and tab.is_visible("Matched C2 → G1")
+}
+
+test "deleting the copy that was logged twice leaves the other open" {
+  tab = open_with_copies(2)
+  tab.click("Tick C1")
+  tab.click(role(:button, "Logged twice"))
+  enter_copies(tab, 1)
+  tab.click("Use these lists")
+  expect tab.is_visible("Proposed C1 → G1")
+  expect tab.texts(css(".progress a")) == ["0 matched", "0 explained", "2 open", "0 unreadable"]
+}
+
+test "an undecided copy goes before a queried one, and that before a matched one" {
+  tab = open_with_copies(3)
+  tab.click("Tick C3")
+  tab.click("Tick G1")
+  tab.click("Confirm match")
+  tab.type("Reason for C1", "not_seen")
+  tab.type("Remark on C1", "Asked the night shift")
+  enter_copies(tab, 2)
+  expect tab.count(css(".losses")) == 0
+  tab.click("Use these lists")
+  expect tab.value("Reason for C1") == "not_seen" and tab.is_visible("Matched C2 → G1")
+  expect tab.value("Remark on C1") == "Asked the night shift"
+  enter_copies(tab, 1)
+  expect tab.has_text(css(".losses"), "This will undo 1 of")
+  tab.click("Use these lists")
+  expect tab.is_visible("Matched C1 → G1") and tab.texts(css("#part-3 .nil")) == ["Nil."]
 }
