@@ -34,6 +34,11 @@ pub data Entry {
 
 pub Entry is Json
 
+// Identical rows are copies of each other, and are numbered from 0.
+pub fn Entry.as_copy(self, repeat: Int) -> Entry { Entry { ..self, repeat } }
+
+pub fn Entry.row(self) -> Entry { @as_copy(0) }
+
 pub fn date_of(at: Minute) -> time.Date { time.Date.from_day_number(at.floor_div(minutes_a_day)) }
 
 // Entries of one list that share a minute stay in the order that they came in.

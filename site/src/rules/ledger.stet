@@ -147,3 +147,19 @@ pub spec fn carries_decisions_over(now: Ledger, was: Ledger) -> Bool {
   keeps_notes = every entry in now.entries { now.notes.get(entry) == was.notes.get(entry) }
   keeps_matches and adds_no_match and keeps_notes
 }
+
+// No match is undone while each of its rows has as many copies left as were matched.
+pub spec fn spares_matches(now: Ledger, was: Ledger) -> Bool {
+  every found in was.confirmed.all {
+    if every entry in found.entries { has_room_for_matched(now.entries, was, entry) } {
+      any kept in now.confirmed.all {
+        kept.entries.map(entry => entry.row()) == found.entries.map(entry => entry.row())
+      }
+    }
+  }
+}
+
+spec fn has_room_for_matched(listed: Set<Entry>, was: Ledger, entry: Entry) -> Bool {
+  matched = was.entries.keys().count(it => it.row() == entry.row() and was.confirmed.has_entry(it))
+  every repeat in 0..matched { listed.has(entry.as_copy(repeat)) }
+}

@@ -1,7 +1,7 @@
 // The whole return, as it's saved and signed.
 import json { Json }
 import time
-import ./ledger { Ledger, carries_decisions_over }
+import ./ledger { Ledger, carries_decisions_over, spares_matches }
 import ./listing { Pasted, Unreadable, filled_lines, has_every_row }
 import ./tuning { Tuning }
 
@@ -28,6 +28,7 @@ pub fn Contents.with_lists(self, pasted: Pasted) -> Contents {
 
   // The supervisor loses no work, apart from her decisions about rows that have gone.
   claim carries_decisions_over(result.ledger, @ledger)
+  claim spares_matches(result.ledger, @ledger)
   claim result == Contents { ..self, pasted, ledger: result.ledger, unreadable }
 
   listing = pasted.read()
