@@ -13,7 +13,6 @@ It's written in Stet, whose pages are experimental. This one has only been tried
 The claims permit each of these, and the brief doesn't settle them. The first four can put something wrong on a signed return, so they need answers before a release.
 
 1. **Should a match outside tolerance need a remark?** By hand, a move of +50 can be matched to a fall of 5 four weeks later. Part 5 lists it as outside, but the stamp still says Reconciled. It could stay open until it's explained.
-2. **When one of two identical rows is deleted, which decision should stay?** The first row's does. If that was "Logged twice" and the second had the match, the match is undone, with a warning, and the only row is still explained as logged twice. The match could move to it instead.
 3. **Should she say how her numbers are written?** With commas and no spaces, `05:50,1,250` is a rise of 1 to a flow of 250. `1.250` is always 1¼, `Gates 1, 2, and 3, 42` is a move of 2, and a heading's "cfs" or "MW" is quoted but not heeded. A choice of number style and unit would settle most of that.
 4. **Do the clocks change for summer?** Times are taken as written, so a travel time is an hour out across the change. In the repeated hour, an operation and a river change can even seem to be in the wrong order. The return could have a time zone.
 5. **Should a queried entry be proposed,** once its missing row is pasted? Now a hint points out the pair, and she matches it by hand.
@@ -55,7 +54,8 @@ These hold for every input. The files are in site/src/rules, apart from desk.ste
 - **Matched, explained and open entries account for both lists.** Each entry has exactly one line in the statement, and no match has an unlisted entry. A list's matched count is its entries in confirmed matches, its explained count is those whose reason explains them, and all the rest are open (statement.stet, note.stet).
 - **The exceptions are just the entries in no match,** confirmed or proposed. They're numbered from 1 in time order, and so is each list (statement.stet).
 - **A paste loses no row.** Each line that isn't blank becomes an entry of its own list, or is kept as unreadable with its words and line number. Only a list's first such line may be kept as a heading instead, and the counts add up even if rows repeat (listing.stet, monthly_return.stet).
-- **A paste keeps each confirmed match and reason whose entries are all still there.** It drops the rest, makes none up, and leaves the station, gauge and tuning alone (ledger.stet, monthly_return.stet).
+- **A paste keeps each confirmed match and reason whose entries all stay.** It drops the rest, makes none up, and leaves the station, gauge and tuning alone. An entry stays as it was if its row has lost no copy, and otherwise can only go or become another copy of that row (copies.stet, ledger.stet, monthly_return.stet).
+- **A paste never undoes a match if it leaves at least as many copies of each of its entries as were matched** (ledger.stet, monthly_return.stet).
 - **Every proposal is within tolerance,** as its fit is measured, and a rise never fits a fall. That holds because the search checks each candidate (proposals.stet, fit.stet, statement.stet).
 - **Amending the return takes its signature off,** unless nothing changed, and signing changes nothing else (monthly_return.stet).
 - **More water is never slower,** and changing a setting moves no other, except a partner that it runs into (tuning.stet).
@@ -66,6 +66,7 @@ The compiler also checks which controls can reach which rules (app.stet). The re
 
 - They're about calls that return. That the page never panics or hangs is only tested.
 - They take a row's reading as given. Which rows are readable or headings, and what time and flow they hold, are only tested. So are splitting a file into lines, what a repeated row's extra entry says, and measuring a match's fit.
+- Apart from matched copies going last, which copies of a repeated row a paste drops is only tested, and so is the order of those that stay.
 - A search that proposed nothing would satisfy them. Which matches it finds is only tested.
 - That a control does its job, on the right entries, is only tested. So is when New month and Sample month ask, and what they put in the return's place.
 - Each save is proved to look first for another tab's. That it then keeps that tab's work is only tested, and two saves within a few milliseconds can still lose one.
@@ -80,6 +81,7 @@ A saved return is checked as it's loaded. If an entry is in two matches, is twic
 
 - **The search** is compared with a plain one that shares none of its code, on generated lists and tunings. The limit of 12 is tried from both sides (proposals.tests).
 - **The controls** are worked at random beside a plain model of the return, with undo, signing and reloads (desk.tests). Each slider and box is also tried on a month of confirmed matches (tuner.tests). After every event of every page test, the entries and unreadable rows have to be what the pasted lists say, unless they weren't when the page opened.
+- **Repeated rows** are pasted in every number of copies, over generated decisions, beside a plain model (monthly_return.tests).
 - **Reading** is tried on generated times, flows and lists, and on awkward examples.
 - **Examples** cover the hints, saving, two tabs at once, and everything that's drawn. How a printout breaks into sheets has no test, and was checked by hand on A4.
 
@@ -95,6 +97,7 @@ A month of 600 entries usually retunes in about 20 ms, and takes up to 0.7 s whe
 - A name or a remark is saved at Enter, on leaving its field, or on printing. The browser asks before the page is left with one of those, a paste or a failed save outstanding. Withdrawing a reason takes its remark too.
 - An open paste dialog follows another tab's lists, except one that's been edited in it. It warns before replacing that.
 - An entry is known by all that its row says. Editing a row undoes its match or its reason, and the dialog warns of that first. Identical rows are separate entries.
+- When a paste leaves fewer copies of an identical row, those marked "Logged twice" go first, then those with no decision, then those with another reason or a query, and matched ones last. Among equals the later copy goes, even if the earlier one's match loses another row in the same paste. The copies that stay keep their order, decisions and remarks, and the dialog counts just the decisions that go.
 - Entries and exceptions are numbered in time order, so their numbers change when others come or go.
 - A list's first row is taken for a heading if it begins with Date, Time or When, and has no colon and no digit but the one in m3/s. Part 4 quotes it, in case that's wrong.
 - A row is unreadable if its remark may hold a change: a number as its first column, a signed number as any other, or a time with a number in a later column, as when two rows have run together.

@@ -1,5 +1,6 @@
 // What a match is. Proposed and confirmed matches share these types, and so share their rules.
 import json { Json }
+import ./copies { only_renumbers }
 import ./entry { Entry, Side, net_change }
 
 pub type Refusal = one_sided | river_first(operation: Entry, change: Entry)
@@ -101,7 +102,51 @@ pub fn Matches.remove(edit self, removed: Match) {
   @all.retain(found => found != removed)
 }
 
-// Keeps the matches that have all of their entries among these.
-pub fn Matches.keep_within(edit self, entries: Set<Entry>) {
-  @all.retain(found => found.entries.all(entry => entries.has(entry)))
+// Keeps the matches whose entries all have successors, and moves them to those.
+pub fn Matches.carry_over(edit self, successors: Map<Entry, Entry>) {
+  proved require only_renumbers(successors)
+
+  claim every found in old @all {
+    if every entry in found.entries { successors.has(entry) } {
+      any kept in @all { is_successor(kept, found, successors) }
+    }
+  }
+
+  claim every kept in @all {
+    any found in old @all { is_successor(kept, found, successors) }
+  }
+
+  @all.retain(found => found.entries.all(entry => successors.has(entry)))
+  spec staying = @all
+  @all = @all.map(found => found.carried_over(successors))
+  prove every later in 0..@all.size {
+    every earlier in 0..later { are_apart(@all[earlier], @all[later]) }
+  } by {
+    successors_are_apart(staying[earlier], staying[later], @all[earlier], @all[later], successors)
+  }
+}
+
+proof fn successors_are_apart(
+  first: Match,
+  second: Match,
+  new_first: Match,
+  new_second: Match,
+  successors: Map<Entry, Entry>,
+) {
+  require only_renumbers(successors) and are_apart(first, second)
+  require is_successor(new_first, first, successors)
+    and is_successor(new_second, second, successors)
+  claim are_apart(new_first, new_second)
+}
+
+fn Match.carried_over(self, successors: Map<Entry, Entry>) -> Match {
+  proved require only_renumbers(successors) and every entry in @entries { successors.has(entry) }
+  claim is_successor(result, self, successors)
+
+  Match { ..self, entries: @entries.map(entry => successors[entry]) }
+}
+
+pub spec fn is_successor(kept: Match, found: Match, successors: Map<Entry, Entry>) -> Bool {
+  kept.entries.size == found.entries.size
+    and every at, entry in found.entries { successors.get(entry) == kept.entries[at] }
 }
