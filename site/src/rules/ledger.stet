@@ -39,6 +39,13 @@ pub fn Ledger.is_undecided(self, entry: Entry) -> Bool {
   @is_unconfirmed(entry) and not @notes.has(entry)
 }
 
+// Where a paste changes this, the entry may now stand for another copy of its row.
+pub fn Ledger.copies_of(self, entry: Entry) -> Int {
+  var copies = entry.repeat
+  while @entries.has(entry.as_copy(copies)) { copies += 1 }
+  copies
+}
+
 // A match takes the place of any notes on its entries. Returns false, and does nothing, if one of
 // them has left the lists or is in a confirmed match.
 pub fn Ledger.confirm(edit self, found: Match) -> ignorable Bool {

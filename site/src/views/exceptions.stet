@@ -89,6 +89,7 @@ view RemarkField(line: Line) {
   note = line.note else return
 
   <Blank
+    key={desk.ledger.copies_of(line.entry)}
     class="remark"
     aria-label="Remark on {line.reference()}"
     text={note.remark}

@@ -94,3 +94,20 @@ test "a half-typed remark lands on no other entry, whichever rows come or go" {
     expect second.value("Remark on G{place + 1}") == if index == 2 { "Cloudburst" } else { "" }
   }
 }
+
+test "a half-typed remark doesn't pass to the copy that takes its entry's place" {
+  row = "2027-01-02 07:50, +5\n"
+  (first, second) = (open_tab("/"), open_tab("/"))
+  first.click("New month")
+  first.paste("Gauge record", row.repeat(2))
+  first.click("Use these lists")
+  first.type("Reason for G2", "rain")
+  first.type("Remark on G2", "Cloudburst")
+  first.type("Reason for G1", "logged_twice")
+  first.type("Remark on G1", "Delete this")
+  second.click("Paste lists")
+  second.type("Gauge record", row)
+  second.click("Use these lists")
+  first.focus("Station")
+  expect second.value("Remark on G1") == "Cloudburst"
+}
