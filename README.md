@@ -8,18 +8,6 @@ It's written in Stet, whose pages are experimental. This one has only been tried
     stet prove --thorough
     stet test --thorough --scripts
 
-## Questions for the owner
-
-The claims permit each of these, and the brief doesn't settle them. The first four can put something wrong on a signed return, so they need answers before a release.
-
-1. **Should a match outside tolerance need a remark?** By hand, a move of +50 can be matched to a fall of 5 four weeks later. Part 5 lists it as outside, but the stamp still says Reconciled. It could stay open until it's explained.
-3. **Should she say how her numbers are written?** With commas and no spaces, `05:50,1,250` is a rise of 1 to a flow of 250. `1.250` is always 1¼, `Gates 1, 2, and 3, 42` is a move of 2, and a heading's "cfs" or "MW" is quoted but not heeded. A choice of number style and unit would settle most of that.
-4. **Do the clocks change for summer?** Times are taken as written, so a travel time is an hour out across the change. In the repeated hour, an operation and a river change can even seem to be in the wrong order. The return could have a time zone.
-5. **Should a queried entry be proposed,** once its missing row is pasted? Now a hint points out the pair, and she matches it by hand.
-6. **Should a return be saved as a file too?** There's only the browser's copy. After New month and a reload, the last one is gone, and the page can't recover one that's damaged.
-7. **Should the keyboard have a short way to the slip?** Everything can be reached, but Tab goes from a tick through all the later rows, and after a decision it carries on from below the columns.
-8. **Is a rough page break acceptable in a busy month?** Days that matches join across midnight are printed together. If they're taller than a sheet, they leave a gap before them, and the break can fall inside a row. Breaking them sooner would cut a match's line.
-
 ## Using it
 
 The page opens on an awkward sample month. **New month** starts your own, and keeps the tuning and any names that you've entered.
@@ -93,6 +81,11 @@ A month of 600 entries usually retunes in about 20 ms, and takes up to 0.7 s whe
 
 - A proposal counts as open until it's confirmed, and so does a query. "Other" explains an entry only once it has a remark.
 - An operation in the same minute as a river change can't be its cause. Seconds are dropped.
+- Confirming a match that's outside tolerance needs a remark that isn't blank, and any other match may have one. Part 5 shows and prints each remark whole, and it lasts as long as its match does.
+- A match's remark can be added or changed in Part 5, but not blanked while the match is outside tolerance. Like any amendment, that's saved, can be undone, and takes the signature off.
+- Within and Outside follow the present tuning. A match that retuning puts outside stays matched, as does one that was saved before matches had remarks, and Part 5 says "No remark" if it has none.
+- If any confirmed matches are outside tolerance, the declaration says how many, and how many of those have no remark. They don't affect the stamp.
+- While the slip is showing, Enter on any tick moves the focus into it, and decides nothing. After a decision there, or clearing the ticks there, the focus returns to the tick or question mark that she came from. If a release leaves no question mark, it goes to the tick of the match's first entry.
 - A return can be signed with items open. Its declaration and its stamp then say so.
 - A name or a remark is saved at Enter, on leaving its field, or on printing. The browser asks before the page is left with one of those, a paste or a failed save outstanding. Withdrawing a reason takes its remark too.
 - An open paste dialog follows another tab's lists, except one that's been edited in it. It warns before replacing that.
@@ -101,7 +94,15 @@ A month of 600 entries usually retunes in about 20 ms, and takes up to 0.7 s whe
 - Entries and exceptions are numbered in time order, so their numbers change when others come or go.
 - A list's first row is taken for a heading if it begins with Date, Time or When, and has no colon and no digit but the one in m3/s. Part 4 quotes it, in case that's wrong.
 - A row is unreadable if its remark may hold a change: a number as its first column, a signed number as any other, or a time with a number in a later column, as when two rows have run together.
-- Both lists have to keep one clock. A row with a time zone, a two-digit year, or a number such as 1,250 that could mean two things, is set aside as unreadable. Question 3 has the exceptions.
+- Both lists have to keep one clock. A row with a time zone, a two-digit year, or a number such as 1,250 that could mean two things, is set aside as unreadable. The limits below have the exceptions.
+
+## Limits
+
+- **There's no choice of number style or unit.** Flows are in m³/s whatever a heading says, and should be pasted without thousands separators. With commas and no spaces, `05:50,1,250` is a rise of 1 to a flow of 250. `1.250` is always 1¼, and `Gates 1, 2, and 3, 42` is a move of 2.
+- **There's no time zone.** Both lists should keep one clock that doesn't change during the month. Otherwise a travel time is an hour out across the change.
+- **A queried entry isn't proposed,** even once its missing row is pasted. A hint points out the pair, and she matches it by hand.
+- **A return isn't saved to a file.** There's only the browser's copy. After New month and a reload, the last one is gone, and the page can't recover one that's damaged.
+- **A busy month can have a rough page break.** Days that matches join across midnight are printed together. If they're taller than a sheet, they leave a gap before them, and the break can fall inside a row.
 
 ## The code
 
