@@ -68,7 +68,7 @@ A saved return is checked as it's loaded. If an entry is in two matches, is twic
 ### Only tested
 
 - **The search** is compared with a plain one that shares none of its code, on generated lists and tunings. The limit of 12 is tried from both sides (proposals.tests).
-- **The controls** are worked at random beside a plain model of the return, with undo, signing and reloads (desk.tests). Each slider and box is also tried on a month of confirmed matches (tuner.tests). After every event of every page test, the entries and unreadable rows have to be what the pasted lists say, unless they weren't when the page opened.
+- **The controls** are worked at random beside a plain model of the return, with undo, signing and reloads (desk.tests). Each slider and box is also tried on a month of confirmed matches (tuner.tests). After every event of every page test, the entries and unreadable rows have to be what the pasted lists say. Only those that a misread save came with are excused, beside its own lists, and once those are used again only Undo may bring them back.
 - **Repeated rows** are pasted in every number of copies, over generated decisions, beside a plain model (monthly_return.tests).
 - **Reading** is tried on generated times, flows and lists, and on awkward examples.
 - **Examples** cover the hints, saving, two tabs at once, and everything that's drawn. How a printout breaks into sheets has no test, and was checked by hand on A4.

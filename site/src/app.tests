@@ -242,10 +242,10 @@ test "a printout has no fields" {
 }
 
 // Returns a page whose saved entries were read from `was`, and whose saved list says `now`.
-fn saved_with_reading(was: Str, now: Str) -> BrowserTab {
+fn saved_with_reading(was: Str, now: Str, dam: Str = "") -> BrowserTab {
   tab = open_tab("/")
-  contents = Contents {}.with_lists(Pasted { river: was })
-  saved = Return(Contents { ..contents, pasted: Pasted { river: now } })
+  contents = Contents {}.with_lists(Pasted { dam, river: was })
+  saved = Return(Contents { ..contents, pasted: Pasted { dam, river: now } })
   tab.store(:unsent, "return", json.encode(saved), is_heard: false)
   tab.reload()
   tab
@@ -265,6 +265,36 @@ test "a saved return is queried just when its lists now read otherwise, until th
   tab.click("Check the lists")
   tab.click("Use these lists")
   expect not tab.is_visible("Check the lists")
+}
+
+// The save has lost a row of the gauge's list, which is now an entry or unreadable.
+fn saved_without(lost_row: Str) -> BrowserTab {
+  rise = "2027-01-04 08:16, +41, 79"
+  saved_with_reading(rise, "{rise}\n{lost_row}", dam: "2027-01-04 05:50, Unit 1, +42")
+}
+
+// desk.stet's tested claims judge each of these steps.
+test "a misread save is read again and worked on, and Undo brings back its old reading" {
+  tab = saved_without(each("2027-01-05 08:00, +5", "smudge"))
+  tab.click("Check the lists")
+  tab.click("Use these lists")
+  tab.click("Confirm 1 proposal")
+  expect tab.is_visible("2 matched")
+  for _ in 0..2 { tab.click("Undo") }
+  expect tab.is_visible("Check the lists")
+  expect tab.texts(css(".progress a")) == ["0 matched", "0 explained", "2 open", "0 unreadable"]
+  tab.click("Confirm 1 proposal")
+  expect tab.is_visible("2 matched") and tab.is_visible("Check the lists")
+}
+
+test "a tab that opened on a sound save warns when another brings back the misread one" {
+  first = saved_without("smudge")
+  first.click("Check the lists")
+  first.click("Use these lists")
+  second = open_tab("/")
+  expect not second.is_visible("Check the lists")
+  first.click("Undo")
+  expect second.is_visible("Check the lists")
 }
 
 test "a printout has the names and the signature line below their captions" {

@@ -19,19 +19,18 @@ const storage_key = "return"
 
 var history = undo.History<Return>.new(max_steps: 100)
 
-// Undo mustn't erase what another tab has done.
 live store = storage.slot(
   storage_key,
   Return(sample.month()),
   area: :unsent,
-  on.outside_change: @history.clear(),
+  on.outside_change: start_from(@contents),
 )
 
 // A slider's tuning while it's being dragged, which isn't saved until it's let go.
 var trial: Tuning? = none
 
 pub live is_damaged = @store.is_unreadable
-pub live contents = @store.value.contents
+pub live contents: Contents = @store.value.contents
 pub live signature = @store.value.signature
 pub live pasted = @contents.pasted
 pub live listing = @pasted.read()
@@ -49,11 +48,26 @@ pub live can_redo = @history.can_redo()
 pub live is_misread =
   @ledger.entries != @listing.entries or @contents.unreadable != @listing.unreadable
 
-var opened_misread = @is_misread
+// Only the claims below read these. Once the rows agree with the lists, nothing but Undo may bring
+// back those that the save came with.
+var loaded = @contents
+var has_been_reread = false
+
+live has_loaded_rows =
+  not @has_been_reread
+    and @pasted == @loaded.pasted
+    and @ledger.entries == @loaded.ledger.entries
+    and @contents.unreadable == @loaded.unreadable
 
 // No control adds or drops a row, other than by changing the pasted lists.
-tested claim @opened_misread or @ledger.entries == @contents.pasted.read().entries
-tested claim @opened_misread or @contents.unreadable == @contents.pasted.read().unreadable
+tested claim @has_loaded_rows or @ledger.entries == @contents.pasted.read().entries
+tested claim @has_loaded_rows or @contents.unreadable == @contents.pasted.read().unreadable
+
+// Starts again from another tab's save. Undo mustn't erase what that tab has done.
+fn start_from(saved: Contents) {
+  @history.clear()
+  (@loaded, @has_been_reread) = (saved, false)
+}
 
 task keep_unsaved_work {
   run while @store.has_failed
@@ -67,7 +81,7 @@ fn catch_up() -> Return {
   text = Storage.get(:unsent, storage_key) else return @store.value
   if @store.has_failed or text == json.encode(@store.value) { return @store.value }
   saved = json.try_decode<Return>(text) else return @store.value
-  @history.clear()
+  start_from(saved.contents)
   saved
 }
 
@@ -81,9 +95,13 @@ fn save(change: fn(edit Return)) {
 }
 
 // Makes one step that can be undone, and saves it.
-fn record(change: fn(edit Return)) { save(it => @history.change(edit it, change)) }
+fn record(change: fn(edit Return)) {
+  @has_been_reread = not @is_misread
+  save(it => @history.change(edit it, change))
+}
 
 pub fn step_back() {
+  @has_been_reread = false
   if @can_undo { save(it => @history.undo(edit it)) }
 }
 
