@@ -51,6 +51,9 @@ claim never uses Ledger.release except [Slip]
 claim never uses Ledger.set_note except [Slip, Exceptions]
 claim never uses Ledger.relist except [Contents.with_lists]
 
+// Nothing gets round the rule that a match outside tolerance needs a remark.
+claim never uses Ledger.confirm except [Contents.confirm]
+
 // Only the paste dialog changes the lists, and nothing replaces the return without leave.
 claim never uses desk.use_lists except [PasteDialog]
 claim before desk.start_over(_) { toolbar.may_replace_return returned true }

@@ -4,6 +4,9 @@ import ./rules/listing { Pasted }
 
 with test_tabs
 
+// The page wrote this before matches had remarks, so it mustn't be brought up to date.
+const save_before_match_remarks: Str = embed "saves/before_match_remarks.json"
+
 test "the page opens on the sample month" {
   tab = open_tab("/")
   expect tab.value("Station") == "Kettle Ghyll (sample)"
@@ -169,6 +172,15 @@ test "neither undoing nor signing acts on a return that the tab hasn't shown" {
   expect tab.is_visible("39 matched") and tab.texts(css(".stamp")) == ["Draft"]
 }
 
+test "a proposal isn't confirmed once another tab's tuning has put it outside tolerance" {
+  (tab, other) = (open_tab("/"), open_tab("/", browser: "other"))
+  other.type("Larger or smaller by", "1")
+  tab.click("Proposed C1 → G1")
+  tab.store(:unsent, "return", other.stored(:unsent, "return"), is_heard: false)
+  tab.click(each("Confirm match", "Confirm 15 proposals"))
+  expect tab.value("Larger or smaller by") == "1" and not tab.is_visible("Matched C1 → G1")
+}
+
 test "a tab keeps the work that it couldn't save, and saves it once there's room" {
   tab = open_tab("/")
   tab.type("Reason for G3", "rain")
@@ -315,4 +327,14 @@ test "half-typed words aren't printed over a signature" {
   tab.type("Station", "Long Tarn")
   tab.set_printing(true)
   expect tab.is_visible("Long Tarn") and tab.texts(css(".stamp")) == ["Draft"]
+}
+
+test "a return that was saved before matches had remarks keeps its decisions and signature" {
+  tab = open_tab("/")
+  tab.store(:unsent, "return", save_before_match_remarks, is_heard: false)
+  tab.reload()
+  expect tab.texts(css(".stamp")) == ["Signed, items open"] and tab.is_visible("Moira Teal")
+  expect tab.is_visible("Matched C1 → G1") and tab.is_visible("Matched C25 → G19")
+  expect (tab.value("Reason for G3"), tab.value("Reason for G11")) == ("rain", "unlogged")
+  expect tab.value("Remark on G11") == "Asked the night shift"
 }

@@ -8,7 +8,7 @@ import ./rules/entry { Entry, Side }
 import ./rules/ledger { differs_only_in_notes, only_adds_matches }
 import ./rules/listing { Pasted }
 import ./rules/matches { Match }
-import ./rules/monthly_return { Contents, Return, Signature }
+import ./rules/monthly_return { Contents, Return, Signature, explains_new_matches }
 import ./rules/note { Note, Reason }
 import ./rules/pairing { pairings_of }
 import ./rules/statement { draw_up }
@@ -53,11 +53,10 @@ pub live is_misread =
 var loaded = @contents
 var has_been_reread = false
 
-live has_loaded_rows =
-  not @has_been_reread
-    and @pasted == @loaded.pasted
-    and @ledger.entries == @loaded.ledger.entries
-    and @contents.unreadable == @loaded.unreadable
+live has_loaded_rows = not @has_been_reread
+  and @pasted == @loaded.pasted
+  and @ledger.entries == @loaded.ledger.entries
+  and @contents.unreadable == @loaded.unreadable
 
 // No control adds or drops a row, other than by changing the pasted lists.
 tested claim @has_loaded_rows or @ledger.entries == @contents.pasted.read().entries
@@ -160,9 +159,10 @@ pub fn confirm(chosen: [Match]) {
   claim before Return.amend(saved, amended) {
     differs_only_in_decisions(amended, saved.contents)
       and only_adds_matches(amended.ledger, saved.contents.ledger, chosen)
+      and explains_new_matches(amended, saved.contents)
   }
 
-  amend(it => it.ledger.confirm_each(chosen))
+  amend(it => it.confirm(chosen))
 }
 
 pub fn release(found: Match) {

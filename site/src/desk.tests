@@ -5,13 +5,13 @@ import test_tabs { BrowserTab, css, open_tab }
 with test_tabs
 
 // Two moves share a minute, and the gate is moved in the very minute of the first rise.
-table Row | side: Side | clock: Str | cells: Str {
-  unit_1  | :dam       | "06:00"    | "Unit 1, +20"
-  unit_2  | :dam       | "06:00"    | "Unit 2, +30"
-  gate    | :dam       | "07:50"    | "Gate 1, -10"
-  rise    | :river     | "07:50"    | "+50"
-  fall    | :river     | "09:45"    | "-11"
-  shower  | :river     | "12:00"    | "+5"
+table Row | side: Side | clock: Str | change: Int | cells: Str {
+  unit_1  | :dam       | "06:00"    | 20          | "Unit 1, +20"
+  unit_2  | :dam       | "06:00"    | 30          | "Unit 2, +30"
+  gate    | :dam       | "07:50"    | -10         | "Gate 1, -10"
+  rise    | :river     | "07:50"    | 50          | "+50"
+  fall    | :river     | "09:45"    | -11         | "-11"
+  shower  | :river     | "12:00"    | 5           | "+5"
 }
 
 // Each control is given one of the 50 numbers from its own on, since a slider's thumbs can't cross.
@@ -49,6 +49,26 @@ fn Model.title(self, rows: [Row]) -> Text {
   sides.join(" → ")
 }
 
+fn number(digits: Str) -> Int { digits.to_int() else panic("it isn't a number") }
+
+fn Model.setting(self, label: Str) -> Int {
+  number(@settings[controls.find_where(it => it.0 == label) else panic("there's no such control")])
+}
+
+fn average_minute(rows: [Row]) -> Int {
+  rows.sum(row => (60 * number(row.clock[..2]) + number(row.clock[3..])) * row.change.abs())
+    / rows.sum(row => row.change.abs())
+}
+
+// No row gives a flow, so water should take the time that's midway between the two settings.
+fn Model.is_outside(self, rows: [Row]) -> Bool {
+  (moves, changes) = (rows.filter(row => row.side == :dam), rows.filter(row => row.side == :river))
+  (released, recorded) = (moves.sum(row => row.change), changes.sum(row => row.change))
+  due = average_minute(moves) + (@setting("Fastest") + @setting("Slowest")).ceil_div(2)
+  (average_minute(changes) - due).abs() > @setting("Early or late by")
+    or 100 * (recorded - released).abs() > @setting("Larger or smaller by") * released.abs()
+}
+
 fn rows_in(bits: Int) -> List<Row> { Row.all.filter(row => ((bits >> Int(row)) & 1) == 1) }
 
 fn shown_as(tab: BrowserTab, standing: Str) -> Set<Text> {
@@ -81,6 +101,8 @@ fn Model.match_by_hand(edit self, tab: BrowserTab, wanted: [Row]) {
   last_move = rows.filter(row => row.side == :dam).map(row => row.clock).max()
   first_change = rows.filter(row => row.side == :river).map(row => row.clock).min()
   if last_move is some(moved) and first_change is some(seen) and moved < seen {
+    expect tab.is_disabled(css("#decide")) == @is_outside(rows)
+    if @is_outside(rows) { tab.type("Remark on this match", "By hand") }
     tab.click(css("#decide"))
     @matches.push(rows)
     @is_explained.retain((row, _) => not rows.has(row))

@@ -60,3 +60,7 @@ pub fn Fit.is_within(self, tuning: Tuning) -> Bool {
 
   @is_on_time(tuning) and sizes_agree(@released, @recorded, tuning)
 }
+
+pub fn needs_remark(found: Match, tuning: Tuning) -> Bool {
+  found.remark.is_blank() and not measure(found, tuning).is_within(tuning)
+}

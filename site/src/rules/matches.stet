@@ -5,8 +5,9 @@ import ./entry { Entry, Side, net_change }
 
 pub type Refusal = one_sided | river_first(operation: Entry, change: Entry)
 
-// Some operations at the dam, and the changes that they made in the river.
-pub type Match { pub readonly entries: List<Entry> }
+// Some operations at the dam, and the changes that they made in the river. The remark is the
+// supervisor's, so a proposal has none.
+pub type Match { pub readonly entries: List<Entry>, pub readonly remark: Text = "" }
   claim has_both_sides(@entries)
   // allow(slow-guard): A match has only a few entries.
   claim dam_comes_first(@entries) and has_no_repeats(@entries)
@@ -51,6 +52,12 @@ pub fn Match.new(entries: [Entry]) -> Match {
   }
 
   Match { entries }
+}
+
+pub fn Match.with_remark(self, remark: Str) -> Match {
+  claim identical(result.entries, @entries) and result.remark == remark
+
+  Match { ..self, remark }
 }
 
 pub fn Match.on_side(self, side: Side) -> List<Entry> {
@@ -147,6 +154,7 @@ fn Match.carried_over(self, successors: Map<Entry, Entry>) -> Match {
 }
 
 pub spec fn is_successor(kept: Match, found: Match, successors: Map<Entry, Entry>) -> Bool {
-  kept.entries.size == found.entries.size
+  kept.remark == found.remark
+    and kept.entries.size == found.entries.size
     and every at, entry in found.entries { successors.get(entry) == kept.entries[at] }
 }

@@ -1,8 +1,10 @@
 // The whole return, as it's saved and signed.
 import json { Json }
 import time
-import ./ledger { Ledger, carries_decisions_over, spares_matches }
+import ./fit { measure, needs_remark }
+import ./ledger { Ledger, carries_decisions_over, only_adds_matches, spares_matches }
 import ./listing { Pasted, Unreadable, filled_lines, has_every_row }
+import ./matches { Match }
 import ./tuning { Tuning }
 
 pub data Contents {
@@ -35,6 +37,25 @@ pub fn Contents.with_lists(self, pasted: Pasted) -> Contents {
   var ledger = copy @ledger
   ledger.relist(listing.entries)
   Contents { ..self, pasted, ledger, unreadable: listing.unreadable }
+}
+
+// Passes over any match that's outside tolerance and has no remark.
+pub fn Contents.confirm(edit self, chosen: [Match]) {
+  claim identical(self, Contents { ..old self, ledger: @ledger })
+  claim identical(@ledger.entries, old @ledger.entries)
+  claim only_adds_matches(@ledger, old @ledger, chosen)
+  claim explains_new_matches(self, old self)
+
+  @ledger.confirm_each(chosen.filter(found => not needs_remark(found, @tuning)))
+}
+
+// No match is confirmed outside tolerance without a remark.
+pub spec fn explains_new_matches(now: Contents, was: Contents) -> Bool {
+  every found in now.ledger.confirmed.all {
+    was.ledger.confirmed.all.has(found)
+      or not found.remark.is_blank()
+      or measure(found, now.tuning).is_within(now.tuning)
+  }
 }
 
 pub fn Contents.retune(edit self, tuning: Tuning) {

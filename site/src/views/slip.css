@@ -18,3 +18,6 @@ dl { display: grid; grid-template-columns: repeat(auto-fit, minmax(125px, 1fr));
 dd { margin: 0; font-size: 15px }
 .choices { display: flex; flex-wrap: wrap; align-items: center; gap: 6px }
 .choices p { margin-left: 6px }
+form.choices { flex-direction: row; column-gap: 12px; max-width: none }
+label { flex: 1 1 240px; display: flex; flex-direction: row; align-items: baseline; gap: 8px }
+input { flex: 1; min-width: 0 }

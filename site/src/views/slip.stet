@@ -1,7 +1,8 @@
 // A slip that weighs up the ticked entries, and offers what can be done with them.
+import router
 import ../desk
 import ../picks
-import ../rules/fit { Fit, measure, sizes_agree }
+import ../rules/fit { Fit, measure, needs_remark, sizes_agree }
 import ../rules/hints { hint_for }
 import ../rules/matches { Match }
 import ../rules/note { reasons_for }
@@ -43,20 +44,50 @@ view MatchChoices(found: Match) {
   fit = measure(found, desk.tuning)
 
   <Figures fit={fit}/>
-  <div class="choices">
-    if picks.pairing is some(pairing) and pairing.is_confirmed {
+  if picks.pairing is some(pairing) and pairing.is_confirmed {
+    <div class="choices">
       // The ledger's match may have its entries in another order, if the lists were pasted again.
       <button id="decide" on.click={desk.release(pairing.found)}>"Release match"</button>
       <p class="small-print">"This match is confirmed, and retuning leaves it alone."</p>
-    } else {
-      <button id="decide" class="primary" on.click={desk.confirm([found])}>
-        if fit.is_within(desk.tuning) { "Confirm match" } else { "Confirm outside tolerance" }
-      </button>
-      if picks.lines.any(line => line.note is not none) {
-        <p class="small-print">"The match will replace the reasons given for these entries."</p>
-      }
-    }
-  </div>
+    </div>
+  } else {
+    // The key keeps a remark that was typed for one match off the next.
+    <Confirmation key={found.entries} found={found} is_within={fit.is_within(desk.tuning)}/>
+  }
+}
+
+view Confirmation(found: Match, is_within: Bool) {
+  var remark = ""
+  live remarked = found.with_remark(@remark.trim())
+  live is_refused = needs_remark(@remarked, desk.tuning)
+
+  task keep_typing {
+    run while not @remark.is_blank()
+
+    await router.ask_before_leaving("Leave without saving what you've typed?")
+  }
+
+  <form class="choices" on.submit={desk.confirm([@remarked])}>
+    <label>
+      <span class="caption">"Remark"</span>
+      <input
+        class="typed"
+        aria-label="Remark on this match"
+        aria-required={not is_within}
+        autocomplete="off"
+        value={edit @remark}
+      />
+    </label>
+    <button id="decide" class="primary" disabled={@is_refused}>
+      if is_within { "Confirm match" } else { "Confirm outside tolerance" }
+    </button>
+  </form>
+  if not is_within {
+    <p class="amiss" role="status">"A match that's outside tolerance needs a remark to say why."</p>
+  }
+  if picks.lines.any(line => line.note is not none) {
+    <p class="small-print">"The match will replace the reasons given for these entries."</p>
+  }
 }
 
 view Figures(fit: Fit) {

@@ -33,12 +33,13 @@ test "a match made by hand takes its entries from a proposal" {
   expect tab.texts(css("[data-standing=unexplained] .reference")).has("C8")
 }
 
-test "a poor fit is pointed out, and can still be confirmed" {
+test "a poor fit is pointed out, and can still be confirmed with a remark" {
   tab = open_tab("/")
   tab.click("Tick C25")
   expect tab.has_text(css(".slip"), "C25 and G19 agree in time")
   tab.click("Tick G19")
   expect tab.texts(css(".slip dd.amiss")) == ["−47.0 m³/s"]
+  tab.type("Remark on this match", "Still raining")
   tab.click("Confirm outside tolerance")
   expect tab.is_visible("Matched C25 → G19")
 }
@@ -100,4 +101,45 @@ test "a match can be released after its rows are pasted in another order" {
   tab.click("Matched C1, C2 → G1")
   tab.click("Release match")
   expect tab.is_visible("Proposed C1, C2 → G1")
+}
+
+test "a match that's outside tolerance can't be confirmed with a blank remark" {
+  tab = open_tab("/")
+  tab.click("New month")
+  tab.paste("Control room log", "2027-01-01 06:00, Unit 1, +50")
+  tab.paste("Gauge record", "2027-01-29 08:00, -5, 40")
+  tab.click("Use these lists")
+  tab.click("Tick C1")
+  tab.click("Tick G1")
+  for blank in ["", "   ", "\u{a0}\u{200b}"] {
+    tab.type("Remark on this match", blank)
+    tab.press("enter")
+    expect tab.is_disabled("Confirm outside tolerance") and tab.is_visible("2 open")
+    expect tab.has_text(css(".slip"), "needs a remark")
+  }
+
+  tab.type("Remark on this match", "Gauge clock was reset")
+  tab.press("enter")
+  expect tab.is_visible("Matched C1 → G1") and tab.is_visible("0 open")
+}
+
+test "a remark that was typed for one match isn't offered for the next" {
+  tab = open_tab("/")
+  tab.click("Proposed C1 → G1")
+  expect not tab.has_text(css(".slip"), "needs a remark")
+  tab.type("Remark on this match", "Checked")
+  tab.type("Larger or smaller by", "1")
+  expect tab.value("Remark on this match") == "Checked"
+  tab.click("Proposed C8 → G6")
+  expect tab.value("Remark on this match") == ""
+}
+
+test "the browser asks before a reload just while the slip has a remark to lose" {
+  is_confirmed = each(false, true)
+  tab = open_tab("/")
+  tab.click("Proposed C1 → G1")
+  tab.type("Remark on this match", "Checked")
+  if is_confirmed { tab.press("enter") }
+  tab.reload()
+  expect tab.browser_messages().has("Leave site?") == not is_confirmed
 }
