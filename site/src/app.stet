@@ -38,6 +38,7 @@ claim never uses desk.save except [
   ConfirmAll,
   Slip,
   Exceptions,
+  ConfirmedMatches,
   Masthead,
   PasteDialog,
   Declaration,
@@ -48,11 +49,13 @@ claim never uses desk.save except [
 // A decision is only made by the controls that are meant for it.
 claim never uses Ledger.confirm except [Slip, ConfirmAll]
 claim never uses Ledger.release except [Slip]
+claim never uses Ledger.set_match_remark except [ConfirmedMatches]
 claim never uses Ledger.set_note except [Slip, Exceptions]
 claim never uses Ledger.relist except [Contents.with_lists]
 
 // Nothing gets round the rule that a match outside tolerance needs a remark.
 claim never uses Ledger.confirm except [Contents.confirm]
+claim never uses Ledger.set_match_remark except [Contents.set_match_remark]
 
 // Only the paste dialog changes the lists, and nothing replaces the return without leave.
 claim never uses desk.use_lists except [PasteDialog]

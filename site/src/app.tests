@@ -337,4 +337,5 @@ test "a return that was saved before matches had remarks keeps its decisions and
   expect tab.is_visible("Matched C1 → G1") and tab.is_visible("Matched C25 → G19")
   expect (tab.value("Reason for G3"), tab.value("Reason for G11")) == ("rain", "unlogged")
   expect tab.value("Remark on G11") == "Asked the night shift"
+  expect tab.texts(css("#part-5 tr:last-child td"))[6..] == ["Outside", "No remark"]
 }

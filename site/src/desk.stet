@@ -7,7 +7,7 @@ import widgets/toasts
 import ./rules/entry { Entry, Side }
 import ./rules/ledger { differs_only_in_notes, only_adds_matches }
 import ./rules/listing { Pasted }
-import ./rules/matches { Match }
+import ./rules/matches { Match, differs_only_in_remark }
 import ./rules/monthly_return { Contents, Return, Signature, explains_new_matches }
 import ./rules/note { Note, Reason }
 import ./rules/pairing { pairings_of }
@@ -163,6 +163,22 @@ pub fn confirm(chosen: [Match]) {
   }
 
   amend(it => it.confirm(chosen))
+}
+
+pub fn set_match_remark(remarked: Match) {
+  claim before Return.amend(saved, amended) {
+    (was, now) = (saved.contents.ledger, amended.ledger)
+    differs_only_in_decisions(amended, saved.contents)
+      and (identical(now, was) or differs_only_in_remark(now.confirmed, was.confirmed, remarked))
+      and identical(now.notes, was.notes)
+      and explains_new_matches(amended, saved.contents)
+  }
+
+  var is_accepted = true
+  amend(it => is_accepted = it.set_match_remark(remarked))
+  if not is_accepted {
+    toasts.show("A match that's outside tolerance can't have a blank remark.")
+  }
 }
 
 pub fn release(found: Match) {

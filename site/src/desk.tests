@@ -25,6 +25,8 @@ const controls: List<(Text, Int)> = [
 data Model {
   rows: List<Row>,
   matches: List<List<Row>> = [],
+  // A match with no remark isn't in here.
+  remarks: Map<List<Row>, Text> = Map(),
   // This is true for a reason, and false for a query.
   is_explained: Map<Row, Bool> = Map(),
   settings: List<Text>,
@@ -84,6 +86,7 @@ fn confirmed_titles(tab: BrowserTab) -> List<Text> {
 fn Model.paste(edit self, tab: BrowserTab, rows: [Row]) {
   @rows = rows.sorted_by(row => Int(row.side))
   @matches.retain(found => found.all(row => rows.has(row)))
+  @remarks.retain((found, _) => found.all(row => rows.has(row)))
   @is_explained.retain((row, _) => rows.has(row))
 
   for side in Side.all {
@@ -102,7 +105,11 @@ fn Model.match_by_hand(edit self, tab: BrowserTab, wanted: [Row]) {
   first_change = rows.filter(row => row.side == :river).map(row => row.clock).min()
   if last_move is some(moved) and first_change is some(seen) and moved < seen {
     expect tab.is_disabled(css("#decide")) == @is_outside(rows)
-    if @is_outside(rows) { tab.type("Remark on this match", "By hand") }
+    if @is_outside(rows) {
+      tab.type("Remark on this match", "By hand")
+      @remarks[rows] = "By hand"
+    }
+
     tab.click(css("#decide"))
     @matches.push(rows)
     @is_explained.retain((row, _) => not rows.has(row))
@@ -134,6 +141,7 @@ fn Model.reconsider(edit self, tab: BrowserTab, row: Row, explains: Bool) {
   if @is_matched(row) {
     tab.click("Release match")
     @matches.retain(found => not found.has(row))
+    @remarks.retain((found, _) => not found.has(row))
   } else if @is_explained.get(row) == explains {
     tab.click("Withdraw reason")
     _ = @is_explained.swap_remove(row)
@@ -151,8 +159,19 @@ fn Model.reconsider(edit self, tab: BrowserTab, row: Row, explains: Bool) {
   }
 }
 
+fn Model.reword(edit self, tab: BrowserTab, remark: Str) {
+  found = copy @matches.last() else return
+  tab.type("Remark on {@title(found)}", remark)
+  tab.press("enter")
+  if remark != "" {
+    @remarks[found] = remark
+  } else if not @is_outside(found) {
+    @remarks.swap_remove(found)
+  }
+}
+
 fn Model.change_something(edit self, tab: BrowserTab, edit rng: Rng) {
-  match rng.below(10) {
+  match rng.below(12) {
     0 => {
       var rows = rows_in(rng.below(64) | rng.below(64) | rng.below(64))
       rng.shuffle(edit rows)
@@ -167,12 +186,17 @@ fn Model.change_something(edit self, tab: BrowserTab, edit rng: Rng) {
       tab.press("enter")
       @settings = settings_on(tab)
     }
+    6 | 7 => @reword(tab, ["", "Checked", "Ice"][rng.below(3)])
     else => @reconsider(tab, Row.all[rng.below(6)], rng.below(2) == 0)
   }
 }
 
 fn Model.expect_on(self, tab: BrowserTab) {
   expect confirmed_titles(tab) == @matches.map(found => @title(found)).sorted()
+  for found in @matches {
+    expect tab.value("Remark on {@title(found)}") == (@remarks.get(found) else "")
+  }
+
   for (standing, explains) in [("explained", true), ("queried", false)] {
     noted = @rows.filter(row => @is_explained.get(row) == explains)
     expect shown_as(tab, standing) == Set.of(noted.map(row => @reference(row)))

@@ -2,7 +2,7 @@
 import json { Json }
 import ./copies { copies_in, has_copies, only_renumbers, successors_of }
 import ./entry { Entry }
-import ./matches { Match, Matches, is_successor }
+import ./matches { Match, Matches, differs_only_in_remark, is_successor }
 import ./note { Note, Reason }
 
 pub type Ledger {
@@ -86,6 +86,13 @@ pub fn Ledger.release(edit self, found: Match) {
   claim identical(@entries, old @entries) and identical(@notes, old @notes)
 
   @confirmed.remove(found)
+}
+
+pub fn Ledger.set_match_remark(edit self, remarked: Match) {
+  claim differs_only_in_remark(@confirmed, old @confirmed, remarked)
+  claim identical(@entries, old @entries) and identical(@notes, old @notes)
+
+  @confirmed.set_remark(remarked)
 }
 
 // Returns false, and does nothing, if the entry is matched or the reason is for the other list.

@@ -1,4 +1,5 @@
 // What a match is. Proposed and confirmed matches share these types, and so share their rules.
+import fields
 import json { Json }
 import ./copies { only_renumbers }
 import ./entry { Entry, Side, net_change }
@@ -13,6 +14,7 @@ pub type Match { pub readonly entries: List<Entry>, pub readonly remark: Text = 
   claim dam_comes_first(@entries) and has_no_repeats(@entries)
 
 pub Match is Json
+pub Match is fields.Fields
 
 pub spec fn has_both_sides(entries: [Entry]) -> Bool {
   (any entry in entries { entry.side == :dam }) and (any entry in entries { entry.side == :river })
@@ -107,6 +109,20 @@ pub fn Matches.remove(edit self, removed: Match) {
   claim @all == (old @all).filter(found => found != removed)
 
   @all.retain(found => found != removed)
+}
+
+pub fn Matches.set_remark(edit self, remarked: Match) {
+  claim differs_only_in_remark(self, old self, remarked)
+
+  @all = @all.map(found => if found.entries == remarked.entries { remarked } else { found })
+}
+
+// Every match keeps its entries, and just the one with these entries takes this remark.
+pub spec fn differs_only_in_remark(now: Matches, was: Matches, remarked: Match) -> Bool {
+  now.all.size == was.all.size and every at, found in was.all {
+    now.all[at].entries == found.entries
+      and now.all[at].remark == if found.entries == remarked.entries { remarked.remark } else { found.remark }
+  }
 }
 
 // Keeps the matches whose entries all have successors, and moves them to those.

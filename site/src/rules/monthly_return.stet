@@ -4,7 +4,7 @@ import time
 import ./fit { measure, needs_remark }
 import ./ledger { Ledger, carries_decisions_over, only_adds_matches, spares_matches }
 import ./listing { Pasted, Unreadable, filled_lines, has_every_row }
-import ./matches { Match }
+import ./matches { Match, differs_only_in_remark }
 import ./tuning { Tuning }
 
 pub data Contents {
@@ -49,7 +49,23 @@ pub fn Contents.confirm(edit self, chosen: [Match]) {
   @ledger.confirm_each(chosen.filter(found => not needs_remark(found, @tuning)))
 }
 
-// No match is confirmed outside tolerance without a remark.
+// Returns false, and does nothing, if that would leave a match outside tolerance with no remark.
+pub fn Contents.set_match_remark(edit self, remarked: Match) -> ignorable Bool {
+  claim result == (not remarked.remark.is_blank() or measure(remarked, @tuning).is_within(@tuning))
+  claim if result {
+    differs_only_in_remark(@ledger.confirmed, old @ledger.confirmed, remarked)
+  } else {
+    identical(self, old self)
+  }
+
+  claim explains_new_matches(self, old self)
+
+  if needs_remark(remarked, @tuning) { return false }
+  @ledger.set_match_remark(remarked)
+  true
+}
+
+// No match is confirmed outside tolerance without a remark, or has its remark blanked there.
 pub spec fn explains_new_matches(now: Contents, was: Contents) -> Bool {
   every found in now.ledger.confirmed.all {
     was.ledger.confirmed.all.has(found)

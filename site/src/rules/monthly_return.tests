@@ -59,7 +59,7 @@ fn decided(operations: [ModelCopy], changes: [ModelCopy], matches: [Decision]) -
       if copies[at].decision == decision { matched.push(entry) }
     }
 
-    contents.ledger.confirm(match_of(matched))
+    contents.ledger.confirm(match_of(matched).with_remark(decision.name))
   }
 
   contents

@@ -1,1 +1,13 @@
 .heading { padding: 4px 12px; border-top: var(--hairline); overflow-wrap: anywhere }
+
+/* A long remark takes what room is left, and doesn't squeeze the figures. */
+@media print, (min-width: 1080px) {
+  .figure { display: inline-block; width: max-content; max-width: 24ch }
+}
+
+/* "No remark" lies in the empty field, until she types there. */
+@media screen {
+  .remark { position: relative }
+  .remark p { position: absolute; top: 2px }
+  .remark:not(:has(:global([data-text=""]))) p { display: none }
+}

@@ -1,9 +1,13 @@
 // The parts of the return that account for every pasted row.
 import fields
+import json
 import ../desk
 import ../rules/entry { Side }
+import ../rules/fit { needs_remark }
+import ../rules/matches { Match }
 import ../rules/pairing { Pairing }
 import ../rules/wording
+import ./blank { GrowingBlank }
 import ./paste_form
 import ./schedule { Schedule, column }
 
@@ -79,6 +83,8 @@ data MatchRow {
   travel: Text,
   expected: Text,
   fit: Text,
+  needs_remark: Bool,
+  found: Match,
 }
 
 MatchRow is fields.Fields
@@ -93,6 +99,8 @@ fn match_row(pairing: Pairing) -> MatchRow {
     travel: wording.span(fit.travel),
     expected: wording.span(fit.expected_travel),
     fit: if fit.is_within(desk.tuning) { "Within" } else { "Outside" },
+    needs_remark: needs_remark(pairing.found, desk.tuning),
+    found: pairing.found,
   }
 }
 
@@ -106,7 +114,34 @@ pub view ConfirmedMatches() {
     column("expected", "Should take", numeric: true),
     column("travel", "Took", numeric: true),
     column("fit", "Tolerance"),
+    column("found.remark", "Remark"),
   ]
 
-  <Schedule label="Confirmed matches" rows={@rows} id_of={row => row.title} columns={@columns}/>
+  // A row is known by its entries, since its title can change while a remark is being typed in it.
+  <Schedule
+    label="Confirmed matches"
+    rows={@rows}
+    id_of={row => json.encode(row.found.entries)}
+    columns={@columns}
+  >
+    view draw(row, field, text) {
+      if field == "found.remark" {
+        <MatchRemark row={row}/>
+      } else {
+        <span class="figure">{text}</span>
+      }
+    }
+  </Schedule>
+}
+
+view MatchRemark(row: MatchRow) {
+  <div class="remark">
+    if row.needs_remark { <p class="amiss">"No remark"</p> }
+    <GrowingBlank
+      key={row.found.entries.map(entry => desk.ledger.copies_of(entry))}
+      aria-label="Remark on {row.title}"
+      text={row.found.remark}
+      on.fill={desk.set_match_remark(row.found.with_remark(value))}
+    />
+  </div>
 }

@@ -2,9 +2,9 @@
 import router
 
 // What's typed is handed over, as one step to undo, at Enter, on leaving the field or on printing.
-pub view Blank(text: Str, on.fill: Text, ...input) {
+helper typing(text: Str, on.fill: Text) {
   var typed: Text? = none
-  live shown: Text = @typed else text
+  pub live shown: Text = @typed else text
 
   task keep_typing {
     run while @shown != text
@@ -19,18 +19,45 @@ pub view Blank(text: Str, on.fill: Text, ...input) {
     finish()
   }
 
-  fn finish() {
+  pub fn show(so_far: Str) { @typed = so_far }
+
+  pub fn finish() {
     if @typed.take() is some(finished) { on.fill(finished.trim()) }
   }
+}
+
+pub view Blank(text: Str, on.fill: Text, ...input) {
+  live draft = typing(text, on.fill: on.fill(value))
 
   <input
     ...
     class="typed screen-only"
-    value={@shown}
-    on.input={@typed = value}
-    on.change={finish()}
-    on.blur={finish()}
+    value={@draft.shown}
+    on.input={@draft.show(value)}
+    on.change={@draft.finish()}
+    on.blur={@draft.finish()}
   />
-  // A field would cut a long text short on paper.
+  <Printed text={text}/>
+}
+
+// This one wraps its line, and grows to show all of it.
+pub view GrowingBlank(text: Str, on.fill: Text, ...textarea) {
+  live draft = typing(text, on.fill: on.fill(value.replace("\n", " ")))
+
+  <div class="growing typed screen-only" data-text={@draft.shown}>
+    <textarea
+      ...
+      rows="1"
+      value={@draft.shown}
+      on.input={@draft.show(value)}
+      on.keydown.enter.prevent={@draft.finish()}
+      on.blur={@draft.finish()}
+    ></textarea>
+  </div>
+  <Printed text={text}/>
+}
+
+// A field would cut a long text short on paper.
+view Printed(text: Str) {
   <span class="typed filled print-only">{text}</span>
 }

@@ -72,7 +72,7 @@ line { vector-effect: non-scaling-stroke }
 .entry:has(.mark) { z-index: 1 }
 .entry:hover { background: var(--shade) }
 .entry:has(:checked) { background: var(--highlight) }
-.entry input { flex: none; width: 13px; height: 13px; margin: 0; scroll-margin-block: 60px 200px }
+.entry input { flex: none; width: 13px; height: 13px; margin: 0; scroll-margin-block: 60px 220px }
 
 .reference { min-width: 24px; font: 700 10.5px var(--font-sans); color: var(--faint-ink) }
 .detail { flex: 1; min-width: 0; overflow: hidden; text-overflow: ellipsis }
@@ -89,6 +89,7 @@ line { vector-effect: non-scaling-stroke }
   .day { padding: 5px 0 0 4px; font-size: 11px; line-height: 1.1 }
   .day b { display: block }
   .entry { flex-wrap: wrap; align-content: center; gap: 0 5px; padding: 0 4px; font-size: 11px; line-height: 13px }
+  .entry input { scroll-margin-bottom: 330px }
   .detail { order: 1; flex-basis: 100% }
   .change { margin-left: auto }
   .mark span { display: none }

@@ -219,6 +219,7 @@ test "an undecided copy goes before a queried one, and that before a matched one
   tab = open_with_copies(3)
   tab.click("Tick C3")
   tab.click("Tick G1")
+  tab.type("Remark on this match", "Checked")
   tab.click("Confirm match")
   tab.type("Reason for C1", "not_seen")
   tab.type("Remark on C1", "Asked the night shift")
@@ -227,8 +228,10 @@ test "an undecided copy goes before a queried one, and that before a matched one
   tab.click("Use these lists")
   expect tab.value("Reason for C1") == "not_seen" and tab.is_visible("Matched C2 → G1")
   expect tab.value("Remark on C1") == "Asked the night shift"
+  expect tab.value("Remark on C2 → G1") == "Checked"
   enter_copies(tab, 1)
   expect tab.has_text(css(".losses"), "This will undo 1 of")
   tab.click("Use these lists")
   expect tab.is_visible("Matched C1 → G1") and tab.texts(css("#part-3 .nil")) == ["Nil."]
+  expect tab.value("Remark on C1 → G1") == "Checked"
 }
