@@ -7,6 +7,7 @@ import ../rules/wording
 live open_entries = desk.tallies.sum(tally => tally.open())
 live unreadable_rows = desk.contents.unreadable.size
 live is_clean = @open_entries == 0 and @unreadable_rows == 0
+live outside = desk.pairings.filter(it => it.is_confirmed and not it.fit.is_within(desk.tuning))
 
 pub view Declaration() {
   <p class="declaration">
@@ -19,6 +20,13 @@ pub view Declaration() {
       </strong>
     }
     "."
+    if not @outside.is_empty() {
+      " "
+      <strong class="amiss">
+        "{@outside.size.with_noun("match is", "matches are")} outside tolerance"
+        " ({@outside.count(it => it.found.remark.is_blank())} with no remark)."
+      </strong>
+    }
   </p>
   if desk.signature is some(signature) { <Signed signature={signature}/> } else { <Unsigned/> }
 }

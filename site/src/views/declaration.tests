@@ -68,3 +68,42 @@ test "a query or a proposal alone keeps a return from being reconciled" {
   expect tab.texts(css(".stamp")) == ["Signed, items open"]
   expect tab.texts(css("#part-6 .date")) == ["1 Mar 2027"]
 }
+
+test "a poor match that has its remark is declared, and the return is still reconciled" {
+  tab = open_tab("/")
+  tab.click("New month")
+  tab.paste("Control room log", "2027-01-01 06:00, Unit 1, +50")
+  tab.paste("Gauge record", "2027-01-29 08:00, -5, 40")
+  tab.click("Use these lists")
+  tab.click("Tick C1")
+  tab.click("Tick G1")
+  tab.type("Remark on this match", "Gauge clock was reset")
+  tab.click("Confirm outside tolerance")
+  tab.type("Signature of operations supervisor", "Moira Teal")
+  tab.press("enter")
+  expect tab.value("Remark on C1 → G1") == "Gauge clock was reset"
+  for is_printing in [false, true] {
+    tab.set_printing(is_printing)
+    expect tab.texts(css(".stamp")) == ["Reconciled"] and tab.is_visible("Outside")
+    expect tab.is_visible("1 match is outside tolerance (0 with no remark).")
+  }
+
+  expect tab.is_visible("Gauge clock was reset")
+}
+
+test "the declaration counts the matches that the present tuning puts outside tolerance" {
+  tab = open_tab("/")
+  tab.click("Proposed C1 → G1")
+  tab.click("Confirm match")
+  tab.click("Tick C25")
+  tab.click("Tick G19")
+  tab.type("Remark on this match", "Still raining")
+  tab.press("enter")
+  tab.type("Larger or smaller by", "1")
+  expect tab.texts(css(".declaration strong")) == [
+    "except for 53 open entries and 2 unreadable rows",
+    "2 matches are outside tolerance (1 with no remark).",
+  ]
+  tab.type("Larger or smaller by", "25")
+  expect not tab.has_text(css(".declaration"), "tolerance")
+}
