@@ -114,7 +114,7 @@ view Workings() {
   <Part
     number={1}
     title="Operations against the river"
-    guidance="Press a question mark to review a proposal. Tick entries to match them yourself, or to explain them."
+    guidance="Press a question mark to review a proposal. Tick entries to match them yourself, or to explain them. Enter goes from a tick to the slip."
   >
     <div class="workings">
       <div class="tuner-area"><Tuner/></div>

@@ -43,6 +43,7 @@ line { vector-effect: non-scaling-stroke }
   color: var(--blue);
   font-weight: 700;
   cursor: pointer;
+  scroll-margin-block: 60px;
 }
 
 .knot :global(svg) { margin: 0; stroke-width: 3 }

@@ -78,20 +78,16 @@ view StrandLine(strand: Strand, knot: Int, width: Int) {
 }
 
 view Knot(tie: Tie) {
-  fn pick() {
-    picks.toggle_match(tie.pairing.found)
-    if picks.pairing is not none { Window.focus("decide") }
-  }
-
   pairing = tie.pairing
 
   <button
+    id="knot-{pairing.lines[0].reference()}"
     class="plain knot"
     class.confirmed={pairing.is_confirmed}
     style.top="{tie.knot}px"
     aria-label="{pairing.lines[0].standing.label} {pairing.title()}"
     aria-pressed={picks.pairing == pairing}
-    on.click={pick()}
+    on.click={picks.review(pairing)}
   >
     if pairing.is_confirmed { <Icon name={icons.check}/> } else { "?" }
   </button>
@@ -115,6 +111,7 @@ view EntryRow(row: Row) {
       aria-description="{wording.day_and_clock(entry.at)}, {wording.entry(entry)}, {line.standing.name}"
       checked={picks.has(entry)}
       on.change={picks.toggle(line)}
+      on.keydown.enter={picks.enter_slip(entry)}
     />
     <span class="reference">{line.reference()}</span>
     <span class="clock">{wording.clock(entry.at)}</span>

@@ -27,10 +27,14 @@ fn prospect_of(lines: [Line]) -> Prospect {
 pub view Slip() {
   if picks.lines.is_empty() { return }
 
-  <section class="slip screen-only" aria-label="Ticked entries">
+  <section
+    class="slip screen-only"
+    aria-label="Ticked entries"
+    on.keydown.escape={picks.leave_slip()}
+  >
     <header>
-      <h3 class="typed">{title_of(picks.lines)}</h3>
-      <button class="link" on.click={picks.clear()}>"Clear ticks"</button>
+      <h3 id="slip-title" class="typed" tabindex="-1">{title_of(picks.lines)}</h3>
+      <button class="link" on.click={picks.leave_slip()}>"Clear ticks"</button>
     </header>
     match prospect_of(picks.lines) {
       :can_match(found) => <MatchChoices found={found}/>
@@ -47,7 +51,7 @@ view MatchChoices(found: Match) {
   if picks.pairing is some(pairing) and pairing.is_confirmed {
     <div class="choices">
       // The ledger's match may have its entries in another order, if the lists were pasted again.
-      <button id="decide" on.click={desk.release(pairing.found)}>"Release match"</button>
+      <button id="decide" on.click={picks.release(pairing.found)}>"Release match"</button>
       <p class="small-print">"This match is confirmed, and retuning leaves it alone."</p>
     </div>
   } else {
@@ -67,7 +71,7 @@ view Confirmation(found: Match, is_within: Bool) {
     await router.ask_before_leaving("Leave without saving what you've typed?")
   }
 
-  <form class="choices" on.submit={desk.confirm([@remarked])}>
+  <form class="choices" on.submit={picks.confirm(@remarked)}>
     <label>
       <span class="caption">"Remark"</span>
       <input

@@ -143,3 +143,88 @@ test "the browser asks before a reload just while the slip has a remark to lose"
   tab.reload()
   expect tab.browser_messages().has("Leave site?") == not is_confirmed
 }
+
+test "a reason is given by keyboard alone, and the focus comes back to the tick" {
+  tab = open_tab("/")
+  tab.press_in("Tick G3", "enter")
+  expect tab.is_focused("Tick G3") and tab.count(css(".slip")) == 0
+  tab.press("space")
+  for _ in 0..2 { tab.press("enter") }
+  expect tab.is_focused(css(".slip h3")) and tab.is_checked("Tick G3") and tab.is_disabled("Undo")
+  for key in ["tab", "tab", each("enter", "space")] { tab.press(key) }
+  expect tab.value("Reason for G3") == "rain"
+  expect tab.is_focused("Tick G3") and not tab.is_checked("Tick G3")
+}
+
+test "every way out of the slip returns to the tick that she came from, even an empty one" {
+  tab = open_tab("/")
+  tab.type("Reason for G19", "rain")
+  way = each("Clear ticks", "Withdraw reason", "escape", "remark")
+  tab.press_in("Tick G19", "space")
+  if way == "remark" { tab.press_in("Tick C25", "space") }
+  tab.press_in("Tick C26", "enter")
+  expect tab.is_focused(css(".slip h3")) and not tab.is_checked("Tick C26")
+  match way {
+    "escape" => tab.press("escape")
+    "remark" => {
+      tab.type("Remark on this match", "Rain")
+      tab.press("enter")
+    }
+    else => tab.press_in(way, "enter")
+  }
+
+  expect tab.is_focused("Tick C26") and tab.count(css(".slip")) == 0
+}
+
+test "the focus returns to the question mark, or to a tick if a release leaves none" {
+  tab = open_tab("/")
+  tab.press_in("Proposed C1 → G1", "enter")
+  tab.press("escape")
+  expect tab.is_focused("Proposed C1 → G1")
+  for after in ["Matched C1 → G1", "Proposed C1 → G1", "Matched C1 → G1"] {
+    for _ in 0..2 { tab.press("enter") }
+    expect tab.is_focused(after)
+  }
+
+  tab.type("Larger or smaller by", "1")
+  tab.press_in("Matched C1 → G1", "enter")
+  tab.press("enter")
+  expect tab.is_focused("Tick C1")
+}
+
+test "the focus returns to a tick that a match across midnight has redrawn" {
+  tab = open_tab("/")
+  tab.press_in("Tick C29", "space")
+  tab.press_in("Tick G23", "space")
+  tab.press("enter")
+  tab.type("Remark on this match", "Ice")
+  tab.press("enter")
+  expect tab.is_visible("Matched C29 → G23") and tab.is_focused("Tick G23")
+}
+
+test "Escape outside the slip leaves the focus where it is" {
+  tab = open_tab("/")
+  tab.press_in("Tick G3", "space")
+  tab.press_in("Tick C5", "escape")
+  expect tab.is_focused("Tick C5") and tab.count(css(".slip")) == 0
+}
+
+test "an Enter that's held down in the slip decides once" {
+  tab = open_tab("/")
+  tab.press_in("Proposed C1 → G1", "enter")
+  tab.key_down("enter")
+  for _ in 0..2 { tab.key_repeat("enter") }
+  tab.key_up("enter")
+  expect tab.is_focused("Matched C1 → G1")
+}
+
+test "the tallest slip leaves her tick in sight as she goes into it" {
+  tab = open_tab("/")
+  tab.resize(each(360, 1280), 700)
+  tab.type("Reason for G19", "rain")
+  tab.focus("Tick C1")
+  for entry in ["C25", "G19"] { tab.press_in("Tick {entry}", "space") }
+  tab.press("enter")
+  tick = tab.bounding_box("Tick G19")
+  expect 0.0 < tick.y and tick.y + tick.height < tab.bounding_box(css(".slip")).y
+}
