@@ -8,6 +8,6 @@
 /* "No remark" lies in the empty field, until she types there. */
 @media screen {
   .remark { position: relative }
-  .remark p { position: absolute; top: 2px }
-  .remark:not(:has(:global([data-text=""]))) p { display: none }
+  .remark p { position: absolute; top: 2px; pointer-events: none }
+  :global(.growing:not([data-text=""])) ~ p { display: none }
 }

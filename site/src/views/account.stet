@@ -136,12 +136,12 @@ pub view ConfirmedMatches() {
 
 view MatchRemark(row: MatchRow) {
   <div class="remark">
-    if row.needs_remark { <p class="amiss">"No remark"</p> }
     <GrowingBlank
       key={row.found.entries.map(entry => desk.ledger.copies_of(entry))}
       aria-label="Remark on {row.title}"
       text={row.found.remark}
       on.fill={desk.set_match_remark(row.found.with_remark(value))}
     />
+    if row.needs_remark { <p class="amiss">"No remark"</p> }
   </div>
 }
