@@ -18,7 +18,7 @@ The page opens on an awkward sample month. **New month** starts your own, and ke
        Gauge record       2026-12-01 08:16, +41, 79                      time, change, flow after, remark
 
 2. **Tune** the travel times and tolerances. The dashed lines are proposals, and move as you do.
-3. **Confirm** a proposal from its question mark, or all of them at once. Tick entries in both columns to make a match of your own, of any number on each side.
+3. **Confirm** a proposal from its question mark, or all of them at once. Tick entries in both columns to make a match of your own, of any number on each side. One that's outside tolerance needs a remark.
 4. **Explain or query** what's left, on the slip or among the numbered exceptions, which point out near misses, and any pair that fits but wasn't proposed.
 5. **Sign and print.** Undo takes back any of the last 100 steps, until the page is reloaded or another tab changes the return.
 
@@ -35,30 +35,31 @@ Up to 12 neighboring entries within the blur span may count as one, with their n
 These hold for every input. The files are in site/src/rules, apart from desk.stet.
 
 - **No entry belongs to two matches,** whether proposed or confirmed, or is counted twice in one. The latter is checked whenever a match is made (matches.stet).
-- **No river change is matched to a later operation.** A match has entries from both lists, and each of its operations is earlier than each of its river changes. Any such entries make a match, and it can be confirmed if they're listed and in no confirmed one (matches.stet, ledger.stet).
-- **Retuning leaves confirmed matches alone.** It amends nothing but the tuning. Under any tuning, every confirmed match is in the statement, just their entries count as matched, and no proposal takes an entry that has been given a reason (desk.stet, monthly_return.stet, statement.stet).
-- **A decision leaves the others alone.** Confirming a match, releasing one, and giving or withdrawing a reason change no other entry's match, reason or remark, and add or drop no entry (ledger.stet).
+- **No river change is matched to a later operation.** A match has entries from both lists, and each of its operations is earlier than each of its river changes. Any such entries make a match, and it can be confirmed if they're listed and in no confirmed one, and it's within tolerance or has a remark (matches.stet, ledger.stet, monthly_return.stet).
+- **No match is confirmed outside tolerance without a remark,** and a remark can't be blanked while its match is outside. That goes by the tuning that's saved at the time (monthly_return.stet, desk.stet).
+- **Retuning changes no confirmed match, and no match's remark.** It amends nothing but the tuning. Under any tuning, every confirmed match is in the statement, just their entries count as matched, and no proposal takes an entry that has been given a reason (desk.stet, monthly_return.stet, statement.stet).
+- **A decision leaves the others alone.** Confirming a match, releasing one, changing its remark, and giving or withdrawing a reason change no other entry's match, reason or remark, and add or drop no entry (ledger.stet).
 - **Each amendment keeps to its own job.** Naming the station or the gauge changes just that name. A decision changes only its own matches or reasons, and a paste only what's said below. The whole return is only replaced after the check that asks about it (desk.stet, app.stet).
 - **Matched, explained and open entries account for both lists.** Each entry has exactly one line in the statement, and no match has an unlisted entry. A list's matched count is its entries in confirmed matches, its explained count is those whose reason explains them, and all the rest are open (statement.stet, note.stet).
 - **The exceptions are just the entries in no match,** confirmed or proposed. They're numbered from 1 in time order, and so is each list (statement.stet).
 - **A paste loses no row.** Each line that isn't blank becomes an entry of its own list, or is kept as unreadable with its words and line number. Only a list's first such line may be kept as a heading instead, and the counts add up even if rows repeat (listing.stet, monthly_return.stet).
-- **A paste keeps each confirmed match and reason whose entries all stay.** It drops the rest, makes none up, and leaves the station, gauge and tuning alone. An entry stays as it was if its row has lost no copy, and otherwise can only go or become another copy of that row (copies.stet, ledger.stet, monthly_return.stet).
+- **A paste keeps each confirmed match and reason whose entries all stay,** with its remark. It drops the rest, makes none up, and leaves the station, gauge and tuning alone. An entry stays as it was if its row has lost no copy, and otherwise can only go or become another copy of that row (copies.stet, ledger.stet, monthly_return.stet).
 - **A paste never undoes a match if it leaves at least as many copies of each of its entries as were matched** (ledger.stet, monthly_return.stet).
 - **Every proposal is within tolerance,** as its fit is measured, and a rise never fits a fall. That holds because the search checks each candidate (proposals.stet, fit.stet, statement.stet).
 - **Amending the return takes its signature off,** unless nothing changed, and signing changes nothing else (monthly_return.stet).
 - **More water is never slower,** and changing a setting moves no other, except a partner that it runs into (tuning.stet).
 
-The compiler also checks which controls can reach which rules (app.stet). The return is only saved by amending, replacing, signing, undoing or redoing. The tuner's sliders and boxes can only retune it, and only the paste dialog pastes. Only the slip calls the rule that releases a match, only the slip and the Confirm button the one that confirms, and only the slip and the exceptions the one that gives a reason.
+The compiler also checks which controls can reach which rules (app.stet). The return is only saved by amending, replacing, signing, undoing or redoing. The tuner's sliders and boxes can only retune it, and only the paste dialog pastes. Only the slip calls the rule that releases a match, only the slip and the Confirm button the one that confirms, only Part 5 the one that changes a match's remark, and only the slip and the exceptions the one that gives a reason.
 
 ### Where the proofs stop
 
 - They're about calls that return. That the page never panics or hangs is only tested.
-- They take a row's reading as given. Which rows are readable or headings, and what time and flow they hold, are only tested. So are splitting a file into lines, what a repeated row's extra entry says, and measuring a match's fit.
+- They take a row's reading as given. Which rows are readable or headings, and what time and flow they hold, are only tested. So are splitting a file into lines, what a repeated row's extra entries say and how they're numbered, which is how a paste's copies are counted, and measuring a match's fit.
 - Apart from matched copies going last, which copies of a repeated row a paste drops is only tested, and so is the order of those that stay.
 - A search that proposed nothing would satisfy them. Which matches it finds is only tested.
 - That a control does its job, on the right entries, is only tested. So is when New month and Sample month ask, and what they put in the return's place.
 - Each save is proved to look first for another tab's. That it then keeps that tab's work is only tested, and two saves within a few milliseconds can still lose one.
-- The stamp, the declaration, and the split of open entries into proposed, queried and unexplained are only tested.
+- The stamp, the declaration, what Part 5 shows, where the focus goes, and the split of open entries into proposed, queried and unexplained are only tested.
 - The proofs and checks in desk.stet and app.stet rely on Stet's experimental model of a page.
 
 ### Checked at run time
@@ -71,7 +72,7 @@ A saved return is checked as it's loaded. If an entry is in two matches, is twic
 - **The controls** are worked at random beside a plain model of the return, with undo, signing and reloads (desk.tests). Each slider and box is also tried on a month of confirmed matches (tuner.tests). After every event of every page test, the entries and unreadable rows have to be what the pasted lists say. Only those that a misread save came with are excused, beside its own lists, and once those are used again only Undo may bring them back.
 - **Repeated rows** are pasted in every number of copies, over generated decisions, beside a plain model (monthly_return.tests).
 - **Reading** is tried on generated times, flows and lists, and on awkward examples.
-- **Examples** cover the hints, saving, two tabs at once, and everything that's drawn. How a printout breaks into sheets has no test, and was checked by hand on A4.
+- **Examples** cover the hints, saving, an older version's save, two tabs at once, the keyboard, and everything that's drawn. How a printout breaks into sheets has no test, and was checked by hand on A4.
 
 ### Speed
 
@@ -87,7 +88,7 @@ A month of 600 entries usually retunes in about 20 ms, and takes up to 0.7 s whe
 - If any confirmed matches are outside tolerance, the declaration says how many, and how many of those have no remark. They don't affect the stamp.
 - While the slip is showing, Enter on any tick moves the focus into it, and decides nothing. After a decision there, or clearing the ticks there, the focus returns to the tick or question mark that she came from. If a release leaves no question mark, it goes to the tick of the match's first entry.
 - A return can be signed with items open. Its declaration and its stamp then say so.
-- A name or a remark is saved at Enter, on leaving its field, or on printing. The browser asks before the page is left with one of those, a paste or a failed save outstanding. Withdrawing a reason takes its remark too.
+- A name or a remark is saved at Enter, on leaving its field, or on printing. A remark on the slip is only saved by confirming its match, and goes if the ticks change. The browser asks before the page is left with one of those, a paste or a failed save outstanding. Withdrawing a reason takes its remark too. A half-typed remark is dropped if another tab changes how many copies its row has.
 - An open paste dialog follows another tab's lists, except one that's been edited in it. It warns before replacing that.
 - An entry is known by all that its row says. Editing a row undoes its match or its reason, and the dialog warns of that first. Identical rows are separate entries.
 - When a paste leaves fewer copies of an identical row, those marked "Logged twice" go first, then those with no decision, then those with another reason or a query, and matched ones last. Among equals the later copy goes, even if the earlier one's match loses another row in the same paste. The copies that stay keep their order, decisions and remarks, and the dialog counts just the decisions that go.
@@ -106,6 +107,6 @@ A month of 600 entries usually retunes in about 20 ms, and takes up to 0.7 s whe
 
 ## The code
 
-site/src/rules has the rules, with no vars or views. desk.stet holds the saved return, and picks.stet what's ticked. views/ draws them, and sample/ has the sample month.
+site/src/rules has the rules, with no vars or views. desk.stet holds the saved return, and picks.stet what's ticked. views/ draws them, sample/ has the sample month, and saves/ a return that an older version saved, for the tests.
 
 The tables are extra/data_table, and the page also uses Stet's look, dialog, toasts, shortcuts, range slider, file button, icons and undo. The facing columns aren't a data table, since each row is placed by its time. Tooltips were left out: the only tips are on cut-off text, exception marks and the chart's dots, which take no focus, so the browser's own titles do.

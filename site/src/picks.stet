@@ -77,7 +77,10 @@ fn return_focus() {
     return Window.focus("knot-{tied.lines[0].reference()}")
   }
 
-  entry = match came_from { :tick(it) | :knot(it) => it }
+  entry = match came_from {
+    :tick(it) | :knot(it) => it
+  }
+
   line = desk.statement.lines.first_where(it => it.entry == entry) else return
   Window.focus("tick-{line.reference()}")
 }

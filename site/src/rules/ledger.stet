@@ -242,7 +242,8 @@ pub spec fn spares_matches(now: Ledger, was: Ledger) -> Bool {
   every found in was.confirmed.all {
     if every entry in found.entries { has_room_for_matched(now.entries, was, entry) } {
       any kept in now.confirmed.all {
-        kept.remark == found.remark and kept.entries.map(entry => entry.row()) == found.entries.map(entry => entry.row())
+        kept.remark == found.remark
+          and kept.entries.map(entry => entry.row()) == found.entries.map(entry => entry.row())
       }
     }
   }

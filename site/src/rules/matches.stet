@@ -121,7 +121,8 @@ pub fn Matches.set_remark(edit self, remarked: Match) {
 pub spec fn differs_only_in_remark(now: Matches, was: Matches, remarked: Match) -> Bool {
   now.all.size == was.all.size and every at, found in was.all {
     now.all[at].entries == found.entries
-      and now.all[at].remark == if found.entries == remarked.entries { remarked.remark } else { found.remark }
+      and now.all[at].remark
+        == if found.entries == remarked.entries { remarked.remark } else { found.remark }
   }
 }
 

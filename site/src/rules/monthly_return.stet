@@ -46,6 +46,13 @@ pub fn Contents.confirm(edit self, chosen: [Match]) {
   claim only_adds_matches(@ledger, old @ledger, chosen)
   claim explains_new_matches(self, old self)
 
+  // Nothing else stands in the way of a match whose entries are free.
+  claim if chosen is [found]
+      and (every entry in found.entries { (old @ledger).is_unconfirmed(entry) })
+      and (not found.remark.is_blank() or measure(found, @tuning).is_within(@tuning)) {
+    @ledger.confirmed.all.has(found)
+  }
+
   @ledger.confirm_each(chosen.filter(found => not needs_remark(found, @tuning)))
 }
 
