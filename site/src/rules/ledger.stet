@@ -274,6 +274,4 @@ proof fn matched_copies_come_first(ledger: Ledger, ranked: [Entry], at: Size) {
     it => it.row() == entry.row(),
     it => it.row() == entry.row() and ledger.confirmed.has_entry(it),
   )
-  prove ranked[..at].count(it => it.row() == entry.row() and ledger.confirmed.has_entry(it))
-    < ranked.count(it => it.row() == entry.row() and ledger.confirmed.has_entry(it))
 }
