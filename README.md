@@ -22,6 +22,34 @@ The page opens on an awkward sample month. **New month** starts your own, and ke
 4. **Explain or query** what's left, on the slip or among the numbered exceptions, which point out near misses, and any pair that fits but wasn't proposed.
 5. **Sign and print.** Undo takes back any of the last 100 steps, until the page is reloaded or another tab changes the return.
 
+## Months
+
+- A return is for one calendar month, and has its own names, lists, tuning, decisions and signature. The register lists the returns newest first, with each one's stamp and open count, and doesn't print. Deleting one asks first, and can't be undone.
+- **New month** offers the month after the latest kept, or else last month. It takes the names and tuning of the return that's open. Choosing a kept month just opens it.
+- A reload shows the return that its tab had open, and a new tab shows the one last opened in any. Undo starts afresh when another return is opened, or another tab changes this one.
+- A readable row that's dated outside the month isn't an entry. Part 4 lists it apart from the unreadable ones, and the paste dialog and the declaration count it. It doesn't affect the stamp. 24:00 on the last day belongs to the next month.
+- The sample is a return for December 2026 that stays apart. It isn't in the register or a backup, replaces no month and carries nothing. **Sample month** opens it as it was left, or starts it afresh if it's open already.
+
+### Carrying forward
+
+- An operation marked "Pairs with another month" is explained in its own month. It's also an entry of the next calendar month, whenever that's started, and is marked "Brought forward" there. River changes and queries aren't carried.
+- There it begins open, outlasts any paste and is treated like any other entry, except that it can't be carried again.
+- While both months are kept, the later has exactly what the earlier carries. A step that would change that, even Undo or Redo, is refused whole if the later month is signed, or would lose a match or a reason. The refusal names that month, and what to take back there.
+- Identical operations are carried by number, so it doesn't matter which copy is marked. If fewer are carried, the later month loses copies in the order that a paste would drop them.
+- Deleting a month leaves the next as it is. Starting the deleted month again withdraws what it had carried, and may be refused in the same way.
+
+### Keeping them safe
+
+- **Back up** saves the register's returns in one file. **Restore** replaces them all with a file's, after naming those that would be lost or changed. A file that's damaged, or breaks a rule, is refused and changes nothing.
+- A return that was saved before there were months keeps its decisions and signature. With the sample's lists it stays the sample, and otherwise it takes its entries' month. If they share none, or there are none, it's listed last as "Undated", takes rows of any date, and carries nothing.
+- A save that fails says so.
+
+### What must always hold between months
+
+- No entry is in two matches, even across months, and each carried operation is brought forward exactly once if the next month is kept.
+- Work on one month never changes another's matches, reasons or tuning, or anything in another that's signed.
+- Matched, explained and open entries account for both lists and all that's brought forward, with unreadable rows and those outside the month shown separately.
+
 ## How it proposes matches
 
 Travel time falls in a straight line between the low flow and the high one. It's taken at the river's flow halfway through a change, or midway between the two settings if the gauge gives no flow.
@@ -85,7 +113,7 @@ A month of 600 entries usually retunes in about 20 ms, and takes up to 0.7 s whe
 - Confirming a match that's outside tolerance needs a remark that isn't blank, and any other match may have one. Part 5 shows and prints each remark whole, and it lasts as long as its match does.
 - A match's remark can be added or changed in Part 5, but not blanked while the match is outside tolerance. Like any amendment, that's saved, can be undone, and takes the signature off.
 - Within and Outside follow the present tuning. A match that retuning puts outside stays matched, as does one that was saved before matches had remarks, and Part 5 says "No remark" if it has none.
-- If any confirmed matches are outside tolerance, the declaration says how many, and how many of those have no remark. They don't affect the stamp.
+- If any confirmed matches are outside tolerance, the declaration says how many, and how many of those have no remark, if any. They don't affect the stamp.
 - While the slip is showing, Enter on any tick moves the focus into it, and decides nothing. After a decision there, or clearing the ticks there, the focus returns to the tick or question mark that she came from. If a release leaves no question mark, it goes to the tick of the match's first entry.
 - A return can be signed with items open. Its declaration and its stamp then say so.
 - A name or a remark is saved at Enter, on leaving its field, or on printing. A remark on the slip is only saved by confirming its match, and goes if the ticks change. The browser asks before the page is left with one of those, a paste or a failed save outstanding. Withdrawing a reason takes its remark too. A half-typed remark is dropped if another tab changes how many copies its row has.
