@@ -115,6 +115,7 @@ view Workings() {
     number={1}
     title="Operations against the river"
     guidance="Press a question mark to review a proposal. Tick entries to match them yourself, or to explain them. Enter goes from a tick to the slip."
+    prints_guidance={false}
   >
     <div class="workings">
       <div class="tuner-area"><Tuner/></div>

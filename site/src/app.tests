@@ -109,6 +109,13 @@ test "a printout has the reasons and remarks, and none of the buttons" {
   expect not tab.is_visible("Paste lists") and not tab.is_visible("Sign the return")
 }
 
+test "a printout leaves out Part 1's instructions, and keeps the other parts' notes" {
+  tab = open_tab("/")
+  expect tab.is_visible(css("#part-1 > header p"))
+  tab.set_printing(true)
+  expect not tab.is_visible(css("#part-1 > header p")) and tab.is_visible(css("#part-2 > header p"))
+}
+
 test "a slider that's dragged away and back doesn't stick there" {
   tab = open_tab("/")
   tab.type("Early or late by", "1")

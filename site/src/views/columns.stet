@@ -19,7 +19,8 @@ pub view Columns() {
   </div>
   if @blocks.is_empty() {
     <p class="nil small-print">
-      "There are no entries yet. Press Paste lists to enter the month's."
+      "There are no entries yet. "
+      <span class="screen-only">"Press Paste lists to enter the month's."</span>
     </p>
   }
   for block in @blocks key block.days[0].date.day_number() {

@@ -8,6 +8,7 @@ live open_entries = desk.tallies.sum(tally => tally.open())
 live unreadable_rows = desk.contents.unreadable.size
 live is_clean = @open_entries == 0 and @unreadable_rows == 0
 live outside = desk.pairings.filter(it => it.is_confirmed and not it.fit.is_within(desk.tuning))
+live unremarked = @outside.count(it => it.found.remark.is_blank())
 
 pub view Declaration() {
   <p class="declaration">
@@ -24,7 +25,8 @@ pub view Declaration() {
       " "
       <strong class="amiss">
         "{@outside.size.with_noun("match is", "matches are")} outside tolerance"
-        " ({@outside.count(it => it.found.remark.is_blank())} with no remark)."
+        if @unremarked > 0 { " ({@unremarked} with no remark)" }
+        "."
       </strong>
     }
   </p>

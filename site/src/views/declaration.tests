@@ -85,7 +85,7 @@ test "a poor match that has its remark is declared, and the return is still reco
   for is_printing in [false, true] {
     tab.set_printing(is_printing)
     expect tab.texts(css(".stamp")) == ["Reconciled"] and tab.is_visible("Outside")
-    expect tab.is_visible("1 match is outside tolerance (0 with no remark).")
+    expect tab.is_visible("1 match is outside tolerance.")
   }
 
   expect tab.is_visible("Gauge clock was reset")
