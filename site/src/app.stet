@@ -6,7 +6,7 @@ import ./desk
 import ./picks
 import ./rules/ledger { Ledger }
 import ./rules/monthly_return { Contents, Return }
-import ./views/account { Account, ConfirmedMatches, UnreadableRows }
+import ./views/account { Account, ConfirmedMatches, RowsSetAside }
 import ./views/columns { Columns }
 import ./views/declaration { Declaration }
 import ./views/exceptions { Exceptions }
@@ -135,8 +135,8 @@ view Schedules() {
   <Part number={3} title="Exceptions" guidance="Entries with no match, confirmed or proposed.">
     <Exceptions/>
   </Part>
-  <Part number={4} title="Unreadable rows" guidance="These aren't counted as entries.">
-    <UnreadableRows/>
+  <Part number={4} title="Rows set aside" guidance="These aren't counted as entries.">
+    <RowsSetAside/>
   </Part>
   <Part number={5} title="Confirmed matches" guidance="Changes are net, in m³/s.">
     <ConfirmedMatches/>

@@ -31,9 +31,10 @@ var trial: Tuning? = none
 
 pub live is_damaged = @store.is_unreadable
 pub live contents: Contents = @store.value.contents
+pub live period = @contents.period
 pub live signature = @store.value.signature
 pub live pasted = @contents.pasted
-pub live listing = @pasted.read()
+pub live listing = @pasted.read(@period)
 pub live ledger = @contents.ledger
 pub live tuning = @trial else @contents.tuning
 pub live statement = draw_up(@ledger, @tuning)
@@ -45,8 +46,9 @@ pub live can_redo = @history.can_redo()
 
 // An earlier version may have read the lists differently. They're only read again when she asks,
 // since that can undo her matches and her signature.
-pub live is_misread =
-  @ledger.entries != @listing.entries or @contents.unreadable != @listing.unreadable
+pub live is_misread = @ledger.entries != @listing.entries
+  or @contents.unreadable != @listing.unreadable
+  or @contents.outside != @listing.outside
 
 // Only the claims below read these. Once the rows agree with the lists, nothing but Undo may bring
 // back those that the save came with.
@@ -57,10 +59,12 @@ live has_loaded_rows = not @has_been_reread
   and @pasted == @loaded.pasted
   and @ledger.entries == @loaded.ledger.entries
   and @contents.unreadable == @loaded.unreadable
+  and @contents.outside == @loaded.outside
 
 // No control adds or drops a row, other than by changing the pasted lists.
-tested claim @has_loaded_rows or @ledger.entries == @contents.pasted.read().entries
-tested claim @has_loaded_rows or @contents.unreadable == @contents.pasted.read().unreadable
+tested claim @has_loaded_rows or @ledger.entries == @contents.pasted.read(@period).entries
+tested claim @has_loaded_rows or @contents.unreadable == @contents.pasted.read(@period).unreadable
+tested claim @has_loaded_rows or @contents.outside == @contents.pasted.read(@period).outside
 
 // Starts again from another tab's save. Undo mustn't erase what that tab has done.
 fn start_from(saved: Contents) {

@@ -1,9 +1,11 @@
-// Turns the two pasted lists into entries, and sets aside the rows that can't be read.
+// Turns the two pasted lists into entries, and sets aside the rows that can't be read or are dated
+// outside the month.
 import csv
 import json { Json }
 import unicode
 import ./cells { DateOrder, read_flow, read_time }
 import ./entry { Entry, Flow, Minute, Side }
+import ./period { Period }
 
 pub data Pasted { dam: Text = "", river: Text = "", date_order: DateOrder = :day_first }
 pub Pasted is Json
@@ -22,51 +24,64 @@ pub table Fault   | message: Str {
 
 pub data Unreadable { side: Side, line_number: Int, text: Text, fault: Fault }
 
+pub data Outside { side: Side, line_number: Int, text: Text }
+
 pub data Heading { side: Side, text: Text }
 
 pub data Listing {
   entries: Set<Entry> = Set(),
   unreadable: List<Unreadable> = [],
+  outside: List<Outside> = [],
   headings: List<Heading> = [],
 }
 
 const heading_words: List<Text> = ["date", "time", "when"]
 
-pub fn Pasted.read(self) -> Listing {
+pub fn Pasted.read(self, period: Period) -> Listing {
   // No row is lost, even one that says the same as another, and each list has one heading at most.
   claim result.rows() == filled_lines(@dam.lines()) + filled_lines(@river.lines())
   claim result.headings.size <= 2
   claim keeps_heading(result.headings, :dam, @dam.lines())
   claim keeps_heading(result.headings, :river, @river.lines())
-  claim has_every_row(result.entries, result.unreadable, :dam, @dam.lines(), @date_order)
-  claim has_every_row(result.entries, result.unreadable, :river, @river.lines(), @date_order)
+  claim has_every_row(result, :dam, @dam.lines(), @date_order, period)
+  claim has_every_row(result, :river, @river.lines(), @date_order, period)
+  claim every entry in result.entries { period.covers(entry) }
 
   var listing = Listing {}
-  listing.add_list(:dam, @dam, @date_order)
-  listing.add_list(:river, @river, @date_order)
+  listing.add_list(:dam, @dam, @date_order, period)
+  listing.add_list(:river, @river, @date_order, period)
   listing
 }
 
-pub spec fn Listing.rows(self) -> Int { @entries.size + @unreadable.size + @headings.size }
+pub spec fn Listing.rows(self) -> Int {
+  @entries.size + @unreadable.size + @outside.size + @headings.size
+}
 
 pub spec fn filled_lines(lines: [Str]) -> Int { lines.count(line => not line.is_blank()) }
 
-// A row that can be read is an entry. Any other is shown as it was pasted, unless it's the heading.
+// A row that can be read, and is of this period, is an entry. Any other is shown as it was pasted,
+// unless it's the heading.
 pub spec fn has_every_row(
-  entries: Set<Entry>,
-  unreadable: [Unreadable],
+  listing: Listing,
   side: Side,
   lines: [Str],
   order: DateOrder,
+  period: Period,
 ) -> Bool {
   every index in 0..lines.size {
     line = lines[index]
     if line.is_blank() or (is_heading(line) and filled_lines(lines[..index]) == 0) {
       true
     } else if read_row(side, line, order) returns entry {
-      entry.side == side and entries.has(entry)
+      if period.covers(entry) {
+        entry.side == side and listing.entries.has(entry)
+      } else {
+        any row in listing.outside {
+          row.side == side and row.line_number == index + 1 and row.text == line
+        }
+      }
     } else {
-      any row in unreadable {
+      any row in listing.unreadable {
         row.side == side and row.line_number == index + 1 and row.text == line
       }
     }
@@ -83,13 +98,15 @@ spec fn keeps_heading(headings: [Heading], side: Side, lines: [Str]) -> Bool {
   }
 }
 
-fn Listing.add_list(edit self, side: Side, text: Str, order: DateOrder) {
+fn Listing.add_list(edit self, side: Side, text: Str, order: DateOrder, period: Period) {
   claim @rows() == old @rows() + filled_lines(text.lines())
   claim @headings.size <= old @headings.size + 1
   claim keeps_heading(@headings, side, text.lines())
-  claim has_every_row(@entries, @unreadable, side, text.lines(), order)
+  claim has_every_row(self, side, text.lines(), order, period)
+  claim every entry in @entries { period.covers(entry) or (old @entries).has(entry) }
   claim every entry in old @entries { @entries.has(entry) }
   claim every row in old @unreadable { @unreadable.has(row) }
+  claim every row in old @outside { @outside.has(row) }
   claim every heading in old @headings { @headings.has(heading) }
 
   lines = text.lines()
@@ -97,19 +114,36 @@ fn Listing.add_list(edit self, side: Side, text: Str, order: DateOrder) {
   for index, line in lines {
     invariant @headings.size <= old @headings.size + (if is_first { 0 } else { 1 })
     invariant is_first == (filled_lines(lines[..index]) == 0)
-    invariant has_every_row(@entries, @unreadable, side, lines[..index], order)
+    invariant has_every_row(self, side, lines[..index], order, period)
     invariant keeps_heading(@headings, side, lines[..index])
 
     if line.is_blank() { continue }
     if is_first and is_heading(line) {
       @headings.push(Heading { side, text: line })
     } else {
-      @add_entry(read_row(side, line, order)) catch fault {
-        @unreadable.push(Unreadable { side, line_number: index + 1, text: line, fault })
-      }
+      @add_row(side, index + 1, line, order, period)
     }
 
     is_first = false
+  }
+}
+
+fn Listing.add_row(
+  edit self,
+  side: Side,
+  line_number: Int,
+  text: Str,
+  order: DateOrder,
+  period: Period,
+) {
+  entry = read_row(side, text, order) catch fault {
+    return @unreadable.push(Unreadable { side, line_number, text, fault })
+  }
+
+  if period.covers(entry) {
+    @add_entry(entry)
+  } else {
+    @outside.push(Outside { side, line_number, text })
   }
 }
 

@@ -3,15 +3,18 @@ import json { Json }
 import time
 import ./fit { measure, needs_remark }
 import ./ledger { Ledger, carries_decisions_over, only_adds_matches, spares_matches }
-import ./listing { Pasted, Unreadable, filled_lines, has_every_row }
+import ./listing { Outside, Pasted, Unreadable, filled_lines, has_every_row }
 import ./matches { Match, differs_only_in_remark }
+import ./period { Period }
 import ./tuning { Tuning }
 
 pub data Contents {
+  period: Period = :undated,
   station: Text = "",
   gauge: Text = "",
   pasted: Pasted = Pasted {},
   unreadable: List<Unreadable> = [],
+  outside: List<Outside> = [],
   ledger: Ledger = Ledger(Set()),
   tuning: Tuning = Tuning {},
 }
@@ -19,24 +22,30 @@ pub data Contents {
 pub fn Contents.with_lists(self, pasted: Pasted) -> Contents {
   spec entries = result.ledger.entries
   spec unreadable = result.unreadable
+  spec outside = result.outside
+  spec reading = pasted.read(@period)
   spec dam = pasted.dam.lines()
   spec river = pasted.river.lines()
 
-  // The entries and the unreadable rows are just what these lists say, and no row goes uncounted.
-  claim entries == pasted.read().entries and unreadable == pasted.read().unreadable
-  claim 0 <= filled_lines(dam) + filled_lines(river) - entries.size - unreadable.size <= 2
-  claim has_every_row(entries, unreadable, :dam, dam, pasted.date_order)
-  claim has_every_row(entries, unreadable, :river, river, pasted.date_order)
+  // The entries and the rows set aside are just what these lists say, and no row goes uncounted.
+  claim entries == reading.entries
+    and unreadable == reading.unreadable
+    and outside == reading.outside
+  claim 0
+    <= filled_lines(dam) + filled_lines(river) - entries.size - unreadable.size - outside.size
+    <= 2
+  claim has_every_row(reading, :dam, dam, pasted.date_order, @period)
+  claim has_every_row(reading, :river, river, pasted.date_order, @period)
 
   // The supervisor loses no work, apart from her decisions about rows that have gone.
   claim carries_decisions_over(result.ledger, @ledger)
   claim spares_matches(result.ledger, @ledger)
-  claim result == Contents { ..self, pasted, ledger: result.ledger, unreadable }
+  claim result == Contents { ..self, pasted, ledger: result.ledger, unreadable, outside }
 
-  listing = pasted.read()
+  listing = pasted.read(@period)
   var ledger = copy @ledger
   ledger.relist(listing.entries)
-  Contents { ..self, pasted, ledger, unreadable: listing.unreadable }
+  Contents { ..self, pasted, ledger, unreadable: listing.unreadable, outside: listing.outside }
 }
 
 // Passes over any match that's outside tolerance and has no remark.

@@ -9,7 +9,7 @@ const control_room: Str = embed "control_room.csv"
 const gauge: Str = embed "gauge.csv"
 
 pub fn month() -> Contents {
-  blank = Contents { station, gauge: gauge_name }
+  blank = Contents { period: :sample, station, gauge: gauge_name }
   blank.with_lists(Pasted { dam: control_room, river: gauge })
 }
 

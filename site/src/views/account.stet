@@ -54,16 +54,36 @@ pub view Account() {
 data UnreadableRow { place: Text, text: Text, fault: Text }
 UnreadableRow is fields.Fields
 
-pub view UnreadableRows() {
+data OutsideRow { place: Text, text: Text }
+OutsideRow is fields.Fields
+
+fn place_of(side: Side, line_number: Int) -> Text { "{side.title}, line {line_number}" }
+
+pub view RowsSetAside() {
   live columns = [column("place", "Row"), column("text", "As pasted"), column("fault", "Fault")]
-  live rows = desk.contents.unreadable.map(row => UnreadableRow {
-    place: "{row.side.title}, line {row.line_number}",
+  live unreadable = desk.contents.unreadable.map(row => UnreadableRow {
+    place: place_of(row.side, row.line_number),
     text: row.text,
     fault: row.fault.message,
   })
 
-  <Schedule label="Unreadable rows" rows={@rows} id_of={row => row.place} columns={@columns}/>
-  if not @rows.is_empty() {
+  live outside = desk.contents.outside.map(row => OutsideRow {
+    place: place_of(row.side, row.line_number),
+    text: row.text,
+  })
+
+  <h3 class="caption">"Unreadable rows"</h3>
+  <Schedule label="Unreadable rows" rows={@unreadable} id_of={row => row.place} columns={@columns}/>
+  if not @outside.is_empty() {
+    <h3 class="caption">"Rows outside the month"</h3>
+    <Schedule
+      label="Rows outside the month"
+      rows={@outside}
+      id_of={row => row.place}
+      columns={@columns[..2]}
+    />
+  }
+  if not @unreadable.is_empty() or not @outside.is_empty() {
     <p class="nil screen-only">
       <button class="small" on.click={paste_form.open()}>"Correct the lists"</button>
     </p>

@@ -28,6 +28,27 @@ test "unreadable rows are shown as they were pasted, and counted against their o
   expect tab.texts(css("#part-2 td:last-child")) == ["0", "1"]
 }
 
+test "rows outside the month are counted and listed apart, and don't affect the stamp" {
+  tab = open_tab("/")
+  expect tab.texts(css(".month")) == ["December 2026 (sample)"]
+  tab.click("Paste lists")
+  tab.type("Control room log", "2026-11-30 23:20, Unit 1, -42\n".repeat(2))
+  tab.type("Gauge record", "\n2027-01-01 01:45, -41")
+  expect tab.texts(css(".outside"))
+    == ["2 rows are outside the month.", "1 row is outside the month."]
+  tab.click("Use these lists")
+  expect tab.texts(css(".progress a")) == ["0 matched", "0 explained", "0 open", "0 unreadable"]
+  expect tab.texts(css("[aria-label='Rows outside the month'] td")) == [
+    "Control room log, line 1", "2026-11-30 23:20, Unit 1, -42",
+    "Control room log, line 2", "2026-11-30 23:20, Unit 1, -42",
+    "Gauge record, line 2", "2027-01-01 01:45, -41",
+  ]
+  tab.type("Signature of operations supervisor", "Moira Teal")
+  tab.press("enter")
+  expect tab.texts(css(".stamp")) == ["Reconciled"]
+  expect tab.has_text(css(".declaration"), "matched or explained. 3 rows are outside the month.")
+}
+
 test "a confirmed match is listed, and stays there when the tolerance no longer covers it" {
   tab = open_tab("/")
   expect tab.texts(css("#part-5 .nil")) == ["Nil."]

@@ -21,6 +21,9 @@ pub view Declaration() {
       </strong>
     }
     "."
+    if not desk.contents.outside.is_empty() {
+      " {desk.contents.outside.size.with_noun("row is", "rows are")} outside the month."
+    }
     if not @outside.is_empty() {
       " "
       <strong class="amiss">

@@ -9,6 +9,7 @@ pub view Masthead() {
     <div>
       <p class="caption">"Monthly return of operations and river changes"</p>
       <h1>"Dam Release Reconciliation"</h1>
+      <p class="month typed filled">{desk.period.title()}</p>
       <p class="small-print">
         "Every sudden rise and fall at the gauge is to be traced to an operation at the dam, or otherwise explained."
       </p>

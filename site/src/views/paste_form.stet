@@ -69,7 +69,7 @@ view PasteForm() {
   <dialog.AlertDialog class="paste" aria-label="The two lists" on.close={cancel()}>
     <form on.submit={use_lists()}>
       <hgroup>
-        <h2>"The two lists"</h2>
+        <h2>"The two lists: {desk.period.title()}"</h2>
         <p>
           "Paste from a spreadsheet or a CSV file, in any order. Both lists have to keep the same clock."
         </p>
@@ -116,6 +116,7 @@ view ListField(side: Side, edit text: Text, preview: Contents) {
 
   entries = preview.ledger.entries.keys().filter(entry => entry.side == side)
   unreadable = preview.unreadable.filter(row => row.side == side)
+  outside = preview.outside.count(row => row.side == side)
 
   <div class="field" data-list={side}>
     <header>
@@ -141,6 +142,9 @@ view ListField(side: Side, edit text: Text, preview: Contents) {
       {entries.size.with_noun("entry", "entries")}
       if wording.period(entries) is some(period) { ", {period}" }
     </p>
+    if outside > 0 {
+      <p class="outside">"{outside.with_noun("row is", "rows are")} outside the month."</p>
+    }
     if unreadable.first() is some(row) {
       <p class="amiss">
         "{unreadable.size} unreadable. Line {row.line_number}: {row.fault.message}"

@@ -109,9 +109,9 @@ test "pasting one list doesn't put back another that a second tab has replaced" 
   (first, second) = (open_tab("/"), open_tab("/"))
   first.click("Paste lists")
   second.click("Paste lists")
-  second.type("Control room log", "2027-01-02 06:00, Unit 1, +20")
+  second.type("Control room log", "2026-12-02 06:00, Unit 1, +20")
   second.click("Use these lists")
-  first.type("Gauge record", "2027-01-02 07:50, +20")
+  first.type("Gauge record", "2026-12-02 07:50, +20")
   first.click("Use these lists")
   expect second.is_visible("2 open")
 }
@@ -138,8 +138,8 @@ test "a second tab's paste is kept, unless this one has edited the same list and
 test "a new month keeps the tuning of lists that were pasted over the sample" {
   tab = open_tab("/")
   tab.click("Paste lists")
-  tab.type("Control room log", "2027-01-02 06:00, Unit 1, +20")
-  tab.type("Gauge record", "2027-01-02 08:15, +20")
+  tab.type("Control room log", "2026-12-02 06:00, Unit 1, +20")
+  tab.type("Gauge record", "2026-12-02 08:15, +20")
   tab.click("Use these lists")
   tab.type("Early or late by", "30")
   tab.click("New month")
@@ -179,13 +179,13 @@ test "a signature isn't replaced without asking, even on an empty return" {
 // Leaves the dialog open, with this many copies of one operation in its log.
 fn enter_copies(tab: BrowserTab, copies: Int) {
   tab.click("Paste lists")
-  tab.type("Control room log", "2027-01-04 05:50, Unit 1, +42\n".repeat(copies))
+  tab.type("Control room log", "2026-12-04 05:50, Unit 1, +42\n".repeat(copies))
 }
 
 fn open_with_copies(copies: Int) -> BrowserTab {
   tab = open_tab("/")
   enter_copies(tab, copies)
-  tab.type("Gauge record", "2027-01-04 08:16, +41, 79")
+  tab.type("Gauge record", "2026-12-04 08:16, +41, 79")
   tab.click("Use these lists")
   tab
 }
