@@ -6,11 +6,13 @@ import ./desk
 import ./picks
 import ./rules/ledger { Ledger }
 import ./rules/monthly_return { Contents, Return }
+import ./shelf
 import ./views/account { Account, ConfirmedMatches, RowsSetAside }
 import ./views/columns { Columns }
 import ./views/declaration { Declaration }
 import ./views/exceptions { Exceptions }
 import ./views/masthead { Masthead }
+import ./views/month_form { MonthDialog }
 import ./views/part { Part }
 import ./views/paste_form { PasteDialog }
 import ./views/slip { Slip }
@@ -18,13 +20,13 @@ import ./views/toolbar { Toolbar }
 import ./views/tuner { ConfirmAll, Tuner }
 
 // These claims cover every control, including any that's added later.
-// The return is only changed by amending, replacing or signing it, or undoing or redoing one of
-// those.
-claim never uses Storage.set except [desk.save]
+// A return is only changed by starting, amending or signing it, or undoing or redoing one of those.
+claim never uses Storage.set except [desk.save, shelf.remember_opened]
 
 claim never uses desk.save except [
   desk.amend,
-  desk.start_over,
+  desk.start_month,
+  desk.start_sample_over,
   desk.set_signature,
   desk.step_back,
   desk.step_forward,
@@ -41,6 +43,7 @@ claim never uses desk.save except [
   ConfirmedMatches,
   Masthead,
   PasteDialog,
+  MonthDialog,
   Declaration,
   Toolbar,
   run_shortcut,
@@ -57,9 +60,9 @@ claim never uses Ledger.relist except [Contents.with_lists]
 claim never uses Ledger.confirm except [Contents.confirm]
 claim never uses Ledger.set_match_remark except [Contents.set_match_remark]
 
-// Only the paste dialog changes the lists, and nothing replaces the return without leave.
+// Only the paste dialog changes the lists, and nothing replaces a return without leave.
 claim never uses desk.use_lists except [PasteDialog]
-claim before desk.start_over(_) { toolbar.may_replace_return returned true }
+claim before desk.start_sample_over() { toolbar.may_replace_sample returned true }
 
 type Shortcut = undo | redo | clear_ticks
 
@@ -86,10 +89,11 @@ view Page() {
 
   <div class="desk light" on.keydown={press(event)}>
     <Toolbar/>
-    <main class="sheet">
-      if desk.is_damaged {
-        <div class="alert warning" role="alert">
-          "The return that this browser had saved couldn't be read, so this is the sample."
+    // The key keeps what's half typed on one return off the next.
+    <main class="sheet" key={desk.period}>
+      if shelf.is_damaged {
+        <div class="alert warning screen-only" role="alert">
+          "Some of what this browser had saved couldn't be read, and is missing from the register."
         </div>
       }
       if desk.is_misread {
@@ -104,6 +108,7 @@ view Page() {
       <Workings/>
       <Schedules/>
     </main>
+    <MonthDialog/>
     <PasteDialog/>
     <dialog.ConfirmDialog/>
     <toasts.ToastList/>

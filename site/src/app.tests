@@ -1,5 +1,6 @@
 import json
 import test_tabs { BrowserTab, css, open_tab }
+import ./helpers { start_month }
 import ./rules/listing { Pasted }
 
 with test_tabs
@@ -27,7 +28,7 @@ test "confirming every proposal is one step to undo" {
 test "undo goes back 100 steps" {
   set_time_limit(120s)
   tab = open_tab("/")
-  tab.click("New month")
+  start_month(tab)
   tab.click("Cancel")
   for step in 1..=101 { tab.type("Moves blur within", "{step}") }
   for _ in 0..100 { tab.click("Undo") }
@@ -143,7 +144,7 @@ test "the slip doesn't cover the entry that was just ticked" {
 
 test "a saved return that's damaged isn't passed over in silence" {
   tab = open_tab("/")
-  tab.store(:unsent, "return", "damaged")
+  tab.store(:unsent, each("return", "returns"), "damaged")
   tab.reload()
   expect tab.has_text(css(".sheet"), "couldn't be read")
 }
@@ -157,7 +158,7 @@ test "nothing that's pressed or typed makes the page fail" {
 fn confirm_elsewhere(tab: BrowserTab) {
   other = open_tab("/", browser: "other")
   other.click("Confirm 15 proposals")
-  tab.store(:unsent, "return", other.stored(:unsent, "return"), is_heard: false)
+  tab.store(:unsent, "returns", other.stored(:unsent, "returns"), is_heard: false)
 }
 
 test "retuning keeps the matches that another tab has only just confirmed" {
@@ -183,7 +184,7 @@ test "a proposal isn't confirmed once another tab's tuning has put it outside to
   (tab, other) = (open_tab("/"), open_tab("/", browser: "other"))
   other.type("Larger or smaller by", "1")
   tab.click("Proposed C1 → G1")
-  tab.store(:unsent, "return", other.stored(:unsent, "return"), is_heard: false)
+  tab.store(:unsent, "returns", other.stored(:unsent, "returns"), is_heard: false)
   tab.click(each("Confirm match", "Confirm 15 proposals"))
   expect tab.value("Larger or smaller by") == "1" and not tab.is_visible("Matched C1 → G1")
 }
@@ -341,6 +342,7 @@ test "a return that was saved before matches had remarks keeps its decisions and
   tab.store(:unsent, "return", save_before_match_remarks, is_heard: false)
   tab.reload()
   expect tab.texts(css(".stamp")) == ["Signed, items open"] and tab.is_visible("Moira Teal")
+  expect tab.texts(css(".month")) == ["December 2026 (sample)"]
   expect tab.is_visible("Matched C1 → G1") and tab.is_visible("Matched C25 → G19")
   expect (tab.value("Reason for G3"), tab.value("Reason for G11")) == ("rain", "unlogged")
   expect tab.value("Remark on G11") == "Asked the night shift"

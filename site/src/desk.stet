@@ -1,7 +1,6 @@
 // The return that's being worked on, and everything that follows from it.
-import json
-import router
 import storage
+import time { YearMonth }
 import extra/undo
 import widgets/toasts
 import ./rules/entry { Entry, Side }
@@ -11,28 +10,25 @@ import ./rules/matches { Match, differs_only_in_remark }
 import ./rules/monthly_return { Contents, Return, Signature, explains_new_matches }
 import ./rules/note { Note, Reason }
 import ./rules/pairing { pairings_of }
+import ./rules/period { Period }
+import ./rules/register { Register }
 import ./rules/statement { draw_up }
 import ./rules/tuning { Tuning }
 import ./sample/sample
+import ./shelf
 
-const storage_key = "return"
-
+var opened = first_to_open()
 var history = undo.History<Return>.new(max_steps: 100)
 
-live store = storage.slot(
-  storage_key,
-  Return(sample.month()),
-  area: :unsent,
-  on.outside_change: start_from(@contents),
-)
+live other_tabs = storage.watch(shelf.key_prefix, on.outside_change: catch_up())
+live current: Return = shelf.register.returns.get(@opened)?.value else Return(sample.month())
 
 // A slider's tuning while it's being dragged, which isn't saved until it's let go.
 var trial: Tuning? = none
 
-pub live is_damaged = @store.is_unreadable
-pub live contents: Contents = @store.value.contents
+pub live contents: Contents = @current.contents
 pub live period = @contents.period
-pub live signature = @store.value.signature
+pub live signature = @current.signature
 pub live pasted = @contents.pasted
 pub live listing = @pasted.read(@period)
 pub live ledger = @contents.ledger
@@ -66,50 +62,96 @@ tested claim @has_loaded_rows or @ledger.entries == @contents.pasted.read(@perio
 tested claim @has_loaded_rows or @contents.unreadable == @contents.pasted.read(@period).unreadable
 tested claim @has_loaded_rows or @contents.outside == @contents.pasted.read(@period).outside
 
-// Starts again from another tab's save. Undo mustn't erase what that tab has done.
-fn start_from(saved: Contents) {
+fn can_open(period: Period) -> Bool { period == :sample or shelf.register.returns.has(period) }
+
+fn newest() -> Period { shelf.register.listed().first() else :sample }
+
+fn first_to_open() -> Period {
+  if shelf.last_opened() is some(last) and can_open(last) { last } else { newest() }
+}
+
+// A tab that's only on the sample because nothing is kept has no place to keep.
+task keep_this_tabs_place {
+  run while not shelf.register.returns.is_empty()
+
+  shelf.remember_opened(@opened, :session)
+}
+
+pub fn open(chosen: Period) {
+  shelf.remember_opened(chosen, :session)
+  shelf.remember_opened(chosen, :local)
+  if chosen == @opened { return }
+  (@opened, @trial) = (chosen, none)
+  start_afresh()
+}
+
+// Undo mustn't bring back another return, or erase what another tab has done to this one.
+fn start_afresh() {
   @history.clear()
-  (@loaded, @has_been_reread) = (saved, false)
+  (@loaded, @has_been_reread) = (@contents, false)
 }
 
-task keep_unsaved_work {
-  run while @store.has_failed
-
-  await router.ask_before_leaving("Leave, and lose the changes that couldn't be saved?")
+fn catch_up() {
+  shown = copy @current
+  shelf.catch_up()
+  if not can_open(@opened) {
+    toasts.show("{@opened.title()} has been removed in another tab.", kind: :warning)
+    open(newest())
+  } else if @current != shown {
+    start_afresh()
+  }
 }
 
-// Another tab may have saved a return that this one hasn't heard of yet. The slot's `read_again`
-// would find it too, but that runs a handler, which no claim below could be proved across.
-fn catch_up() -> Return {
-  text = Storage.get(:unsent, storage_key) else return @store.value
-  if @store.has_failed or text == json.encode(@store.value) { return @store.value }
-  saved = json.try_decode<Return>(text) else return @store.value
-  start_from(saved.contents)
-  saved
-}
+// Every change to the register ends here, so a claim that names this covers them all.
+fn save(change: fn(edit Register)) {
+  claim before shelf.keep(_) { shelf.catch_up called }
 
-// Every change to the return ends here, so a claim that names this covers them all.
-fn save(change: fn(edit Return)) {
-  claim before Storage.set(_, _, _) { catch_up called }
-
-  var next = catch_up()
+  catch_up()
+  var next = copy shelf.register
   change(edit next)
-  @store.set(next)
+  shelf.keep(next)
+}
+
+// Takes a step in the open return, unless it turns out that another tab has removed that.
+fn revise(step: fn(edit Register, edit Return)) {
+  shown = copy @opened
+  save(register => {
+    if @opened != shown { return }
+    var revised = copy @current
+    step(edit register, edit revised)
+  })
 }
 
 // Makes one step that can be undone, and saves it.
 fn record(change: fn(edit Return)) {
   @has_been_reread = not @is_misread
-  save(it => @history.change(edit it, change))
+  revise((register, revised) => {
+    @history.change(edit revised, change)
+    register.put(revised)
+  })
 }
 
 pub fn step_back() {
   @has_been_reread = false
-  if @can_undo { save(it => @history.undo(edit it)) }
+  if not @can_undo { return }
+  revise((register, revised) => {
+    @history.undo(edit revised)
+    register.put(revised)
+  })
 }
 
 pub fn step_forward() {
-  if @can_redo { save(it => @history.redo(edit it)) }
+  if not @can_redo { return }
+  revise((register, revised) => {
+    @history.redo(edit revised)
+    register.put(revised)
+  })
+}
+
+// Opens a month, and first starts it if it isn't kept.
+pub fn start_month(month: YearMonth) {
+  save(register => register.start(month, sample.without_its_names(@contents)))
+  open(:month(month))
 }
 
 // This is private, so that a control can only make one of the amendments below.
@@ -134,8 +176,12 @@ pub fn set_signature(signed: Signature?) {
   })
 }
 
-// A new return is unsigned, even if it says just what the last one did.
-pub fn start_over(fresh: Contents) { record(it => it = Return(fresh)) }
+// The fresh sample is unsigned, even if it says just what the last one did.
+pub fn start_sample_over() {
+  record(it => {
+    if it.contents.period == :sample { it = Return(sample.month()) }
+  })
+}
 
 pub fn name_station(station: Str) {
   claim before Return.amend(saved, amended) {

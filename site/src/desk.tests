@@ -1,6 +1,7 @@
 // Works the page at random, and compares it after each step with a plain model of the return.
 import random { Rng }
 import test_tabs { BrowserTab, css, open_tab }
+import ./helpers
 
 with test_tabs
 
@@ -218,7 +219,7 @@ test "the page agrees with a plain model of the return" {
   set_time_limit(180s)
   var rng = random.new(each(0..4))
   tab = open_tab("/")
-  tab.click("New month")
+  helpers.start_month(tab)
   var model = Model { rows: [], settings: [] }, past = List<Model>(), undone = List<Model>()
   model.paste(tab, Row.all)
   tab.reload()

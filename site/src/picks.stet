@@ -20,9 +20,9 @@ pub live lines = desk.statement.lines.filter(line => @ticked.has(line.entry))
 pub live pairing: Pairing? = desk.pairings.first_where(it => it.lines == @lines)
 
 // Ticks outlast retuning, but not a decision, whether it's made here, undone or made in another
-// tab.
+// tab. Nor do they pass to another return.
 task clear_after_each_decision {
-  restart on desk.ledger
+  restart on desk.ledger, desk.period
 
   clear()
 }

@@ -1,11 +1,11 @@
 // The whole return, as it's saved and signed.
 import json { Json }
-import time
+import time { YearMonth }
 import ./fit { measure, needs_remark }
 import ./ledger { Ledger, carries_decisions_over, only_adds_matches, spares_matches }
 import ./listing { Outside, Pasted, Unreadable, filled_lines, has_every_row }
 import ./matches { Match, differs_only_in_remark }
-import ./period { Period }
+import ./period { Period, month_of }
 import ./tuning { Tuning }
 
 pub data Contents {
@@ -17,6 +17,10 @@ pub data Contents {
   outside: List<Outside> = [],
   ledger: Ledger = Ledger(Set()),
   tuning: Tuning = Tuning {},
+}
+
+pub fn Contents.is_for(self, period: Period) -> Bool {
+  @period == period and @ledger.entries.all(entry => period.covers(entry))
 }
 
 pub fn Contents.with_lists(self, pasted: Pasted) -> Contents {
@@ -96,26 +100,45 @@ pub fn Contents.retune(edit self, tuning: Tuning) {
   @tuning = tuning
 }
 
-// The next month's return is for the same stretch of river.
-pub fn Contents.next_month(self) -> Contents {
+// A new month's return is for the same stretch of river.
+pub fn Contents.blank_for(self, month: YearMonth) -> Contents {
+  claim result.period == :month(month)
   claim (result.station, result.gauge, result.tuning) == (@station, @gauge, @tuning)
   claim result.pasted == Pasted {}
     and result.ledger.entries.is_empty()
     and result.unreadable.is_empty()
+    and result.outside.is_empty()
 
-  Contents { station: @station, gauge: @gauge, tuning: @tuning }
+  Contents { period: :month(month), station: @station, gauge: @gauge, tuning: @tuning }
 }
 
 pub data Signature { name: Text, date: time.Date }
 
 pub type Return { pub readonly contents: Contents, pub readonly signature: Signature? = none }
 
-pub Return is Json
+pub Return is Json { is_saved = true }
 
 pub fn Return.new(take contents: Contents) -> Return {
   claim identical(result.contents, old contents) and result.signature is none
 
   Return { contents }
+}
+
+// Finds the period of a return that was saved before there were months.
+pub fn Return.dated(self, sample: Pasted) -> Return {
+  claim result.signature == @signature
+  claim identical(result.contents, Contents { ..@contents, period: result.contents.period })
+  claim every entry in @contents.ledger.entries { result.contents.period.covers(entry) }
+
+  entries = @contents.ledger.entries.keys()
+  var period = Period.undated
+  if entries.first() is some(first) { period = :month(month_of(first)) }
+  if @contents.pasted.dam == sample.dam and @contents.pasted.river == sample.river {
+    period = :sample
+  }
+
+  if not entries.all(entry => period.covers(entry)) { period = :undated }
+  Return { ..self, contents: Contents { ..@contents, period } }
 }
 
 // A signature never stays under anything but what was signed.

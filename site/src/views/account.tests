@@ -1,4 +1,5 @@
 import test_tabs { BrowserTab, css, open_tab }
+import ../helpers { start_month }
 
 with test_tabs
 
@@ -63,7 +64,7 @@ test "a confirmed match is listed, and stays there when the tolerance no longer 
 test "a list's first row is on the return, whatever it says" {
   row = each("Time", "Timer fault", "Gate") + each(", Plant, Change", " both tripped", "; +42 MW")
   tab = open_tab("/")
-  tab.click("New month")
+  start_month(tab)
   tab.paste(each("Control room log", "Gauge record"), "\n{row}")
   tab.click("Use these lists")
   expect tab.has_text(css("#part-4"), row)

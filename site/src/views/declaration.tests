@@ -1,4 +1,5 @@
 import test_tabs { css, open_tab }
+import ../helpers { start_month }
 import ../sample/sample
 
 with test_tabs
@@ -23,7 +24,7 @@ test "a return that's signed with work left says so, and a change takes the sign
 test "the sample month can be reconciled to the last entry" {
   tab = open_tab("/")
   lists = sample.month().pasted
-  tab.click("New month")
+  start_month(tab, "December 2026")
   tab.paste("Control room log", lists.dam.replace("2Z:10", "22:10").replace("21 10:15", "21 07:45"))
   tab.paste("Gauge record", lists.river.replace("2026-12-29 05:15, ICE, ---", ""))
   tab.click("Use these lists")
@@ -44,7 +45,7 @@ test "the sample month can be reconciled to the last entry" {
 
 test "an unreadable row alone keeps a return from being reconciled" {
   tab = open_tab("/")
-  tab.click("New month")
+  start_month(tab)
   tab.paste("Gauge record", "smudge")
   tab.click("Use these lists")
   tab.type("Signature of operations supervisor", "Moira Teal")
@@ -54,7 +55,7 @@ test "an unreadable row alone keeps a return from being reconciled" {
 
 test "a query or a proposal alone keeps a return from being reconciled" {
   tab = open_tab("/")
-  tab.click("New month")
+  start_month(tab)
   is_queried = each(true, false)
   if not is_queried {
     tab.paste("Control room log", "2027-01-02 06:00, Unit 1, +50")
@@ -71,7 +72,7 @@ test "a query or a proposal alone keeps a return from being reconciled" {
 
 test "a poor match that has its remark is declared, and the return is still reconciled" {
   tab = open_tab("/")
-  tab.click("New month")
+  start_month(tab)
   tab.paste("Control room log", "2027-01-01 06:00, Unit 1, +50")
   tab.paste("Gauge record", "2027-01-29 08:00, -5, 40")
   tab.click("Use these lists")

@@ -1,4 +1,5 @@
 import test_tabs { css, open_tab }
+import ../helpers { start_month }
 
 with test_tabs
 
@@ -76,8 +77,9 @@ test "a half-typed remark stays with its entry when another tab renumbers the li
 
 test "a half-typed remark lands on no other entry, whichever rows come or go" {
   rows = List.filled_by(4, index => "2027-01-02 0{index}:00, +{index + 1}")
-  (first, second) = (open_tab("/"), open_tab("/"))
-  first.click("New month")
+  first = open_tab("/")
+  start_month(first)
+  second = open_tab("/")
   first.paste("Gauge record", rows[1..].join("\n"))
   first.click("Use these lists")
   for number in 1..=3 { first.type("Reason for G{number}", "rain") }
@@ -97,8 +99,9 @@ test "a half-typed remark lands on no other entry, whichever rows come or go" {
 
 test "a half-typed remark doesn't pass to the copy that takes its entry's place" {
   row = "2027-01-02 07:50, +5\n"
-  (first, second) = (open_tab("/"), open_tab("/"))
-  first.click("New month")
+  first = open_tab("/")
+  start_month(first)
+  second = open_tab("/")
   first.paste("Gauge record", row.repeat(2))
   first.click("Use these lists")
   first.type("Reason for G2", "rain")

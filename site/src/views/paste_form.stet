@@ -7,11 +7,19 @@ import ../desk
 import ../rules/cells { DateOrder }
 import ../rules/entry { Side }
 import ../rules/monthly_return { Contents }
+import ../rules/period { Period }
 import ../rules/wording
 
-var is_open = false
+// Lists that were typed for one return are never offered to another.
+var open_for: Period? = none
 
-pub fn open() { @is_open = true }
+task close_with_its_return {
+  restart on desk.period
+
+  if @open_for != desk.period { @open_for = none }
+}
+
+pub fn open() { @open_for = desk.period }
 
 table columns_of(side: Side) -> Str {
   :dam   => "Date and time, turbine or gate, change in m³/s, and any remark."
@@ -24,7 +32,7 @@ table example_row(side: Side) -> Str {
 }
 
 pub view PasteDialog() {
-  if @is_open { <PasteForm/> }
+  if @open_for == desk.period { <PasteForm/> }
 }
 
 view PasteForm() {
@@ -50,7 +58,7 @@ view PasteForm() {
 
   fn use_lists() {
     desk.use_lists(@draft)
-    @is_open = false
+    @open_for = none
   }
 
   action cancel() {
@@ -62,7 +70,7 @@ view PasteForm() {
           accept: "Discard",
           decline: "Keep editing",
         ) {
-      @is_open = false
+      @open_for = none
     }
   }
 

@@ -1,16 +1,18 @@
 import test_tabs { BrowserTab, css, open_tab, role }
+import ../helpers { start_month }
 import ../sample/sample
 
 with test_tabs
 
 test "a new month is pasted from a spreadsheet" {
   tab = open_tab("/")
-  tab.click("New month")
+  start_month(tab)
   tab.type("Control room log", "Date\tTime\tPlant\tChange\n01/02/2027\t06:00\tUnit 1\t30\nnonsense")
   tab.type("Gauge record", "01/02/2027\t08:25\t29\t50")
-  expect tab.texts(css("[data-list=dam] .verdict")) == ["1 entry, 1 Feb 2027 to 1 Feb 2027"]
+  expect tab.texts(css("[data-list=dam] .outside")) == ["1 row is outside the month."]
   expect tab.has_text(css("[data-list=dam] .amiss"), "1 unreadable. Line 3:")
   tab.type("03/11/2026 means", "month_first")
+  expect tab.texts(css("[data-list=dam] .verdict")) == ["1 entry, 2 Jan 2027 to 2 Jan 2027"]
   tab.click("Use these lists")
   expect tab.is_visible("Proposed C1 → G1") and tab.value("Station") == ""
   expect tab.texts(css(".period")) == ["2 Jan 2027 to 2 Jan 2027"]
@@ -71,7 +73,7 @@ test "half-pasted lists aren't thrown away without asking" {
 
 test "a list can come from a file" {
   tab = open_tab("/")
-  tab.click("New month")
+  start_month(tab)
   tab.add_file("gauge.csv", "text/csv", "2027-01-02 08:25,29,50".bytes)
   tab.type(css("[data-list=river] input[type=file]"), "gauge.csv")
   expect tab.value("Gauge record") == "2027-01-02 08:25,29,50"
@@ -79,7 +81,7 @@ test "a list can come from a file" {
 
 test "a file's rows are all counted, however its lines end" {
   tab = open_tab("/")
-  tab.click("New month")
+  start_month(tab)
   rows = ["2027-01-02 08:25,29,50", "2027-01-02 09:25,-9,41", "smudge"]
   tab.add_file("gauge.csv", "text/csv", rows.join(each("\n", "\r\n", "\r")).bytes)
   tab.type(css("[data-list=river] input[type=file]"), "gauge.csv")
@@ -88,20 +90,21 @@ test "a file's rows are all counted, however its lines end" {
   expect tab.is_visible("Gauge record, line 3")
 }
 
-test "a new month asks first, and keeps the station and its tuning" {
+test "a new month asks which, keeps the station and its tuning, and leaves the sample as it was" {
   tab = open_tab("/")
   tab.type("Station", "Long Tarn")
   tab.type("Early or late by", "30")
   tab.click("New month")
   tab.click("Cancel")
   expect tab.is_visible("57 open")
-  tab.click("New month")
-  tab.click("Replace it")
+  start_month(tab)
   tab.click("Cancel")
   expect tab.is_visible("0 open") and tab.is_visible("No entries")
   expect (tab.value("Station"), tab.value("Early or late by")) == ("Long Tarn", "30")
   tab.click("Sample month")
-  tab.click("Replace it")
+  expect tab.is_visible("Confirm 17 proposals")
+  tab.click("Sample month")
+  tab.click("Start again")
   expect tab.is_visible("Confirm 15 proposals")
 }
 
@@ -119,8 +122,9 @@ test "pasting one list doesn't put back another that a second tab has replaced" 
 test "a second tab's paste is kept, unless this one has edited the same list and is warned" {
   labels: List<Text> = ["Control room log", "Gauge record", "03/11/2026 means"]
   (mine, theirs) = (each(0..3), each(0..3))
-  (first, second) = (open_tab("/"), open_tab("/"))
-  first.click("New month")
+  first = open_tab("/")
+  start_month(first)
+  second = open_tab("/")
   second.click("Paste lists")
   var expected = labels.map(label => first.value(label))
   for (tab, field, text) in [(second, theirs, "theirs"), (first, mine, "mine")] {
@@ -142,8 +146,7 @@ test "a new month keeps the tuning of lists that were pasted over the sample" {
   tab.type("Gauge record", "2026-12-02 08:15, +20")
   tab.click("Use these lists")
   tab.type("Early or late by", "30")
-  tab.click("New month")
-  tab.click("Replace it")
+  start_month(tab)
   tab.click("Cancel")
   expect tab.value("Early or late by") == "30"
 }
@@ -158,21 +161,18 @@ test "a new month keeps whichever name or setting she has entered" {
   )
   tab = open_tab("/")
   tab.type(field, entered)
-  tab.click("New month")
-  tab.click("Replace it")
+  start_month(tab)
   tab.click("Cancel")
   expect tab.value(field) == entered and tab.value("Station") != sample.station
 }
 
-test "a signature isn't replaced without asking, even on an empty return" {
+test "a signature isn't replaced without asking, even on the untouched sample" {
   tab = open_tab("/")
-  tab.click("New month")
-  tab.click("Cancel")
   tab.type("Signature of operations supervisor", "Moira Teal")
   tab.press("enter")
-  tab.click(each("Sample month", "New month"))
-  expect tab.is_visible("Replace this return?")
-  tab.click("Replace it")
+  tab.click("Sample month")
+  expect tab.is_visible("Start the sample again?")
+  tab.click("Start again")
   expect tab.texts(css(".stamp")) == ["Draft"]
 }
 

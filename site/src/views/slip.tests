@@ -1,4 +1,5 @@
 import test_tabs { css, open_tab, role }
+import ../helpers { start_month }
 
 with test_tabs
 
@@ -90,7 +91,7 @@ test "late water is pointed out" {
 test "a match can be released after its rows are pasted in another order" {
   tab = open_tab("/")
   moves = ["2027-01-02 06:00, Unit 1, +20", "2027-01-02 06:00, Unit 2, +30"]
-  tab.click("New month")
+  start_month(tab)
   tab.type("Control room log", moves.join("\n"))
   tab.type("Gauge record", "2027-01-02 07:50, +50")
   tab.click("Use these lists")
@@ -105,7 +106,7 @@ test "a match can be released after its rows are pasted in another order" {
 
 test "a match that's outside tolerance can't be confirmed with a blank remark" {
   tab = open_tab("/")
-  tab.click("New month")
+  start_month(tab)
   tab.paste("Control room log", "2027-01-01 06:00, Unit 1, +50")
   tab.paste("Gauge record", "2027-01-29 08:00, -5, 40")
   tab.click("Use these lists")

@@ -2,34 +2,26 @@
 import icons { Icon }
 import widgets/dialog
 import ../desk
-import ../rules/monthly_return { Contents }
 import ../sample/sample
+import ./month_form
 import ./paste_form
 
-// There's no need to ask about an empty return or the untouched sample, unless it's signed.
-fn may_replace_return() -> Bool {
-  is_untouched = desk.contents == Contents {} or desk.contents == sample.month()
-  if is_untouched and desk.signature is none { return true }
+// There's no need to ask about the untouched sample, unless it's signed.
+fn may_replace_sample() -> Bool {
+  if desk.contents == sample.month() and desk.signature is none { return true }
   await dialog.confirm(
-    "Replace this return?",
-    detail: "The page keeps one return at a time, so print this one first if you need it.",
-    accept: "Replace it",
+    "Start the sample again?",
+    detail: "What you've done to the sample will go. No month in the register is touched.",
+    accept: "Start again",
     is_destructive: true,
   )
-}
-
-action start_new_month() {
-  skip if running
-
-  if not await may_replace_return() { return }
-  desk.start_over(sample.without_its_names(desk.contents.next_month()))
-  paste_form.open()
 }
 
 action load_sample() {
   skip if running
 
-  if await may_replace_return() { desk.start_over(sample.month()) }
+  if desk.period != :sample { return desk.open(:sample) }
+  if await may_replace_sample() { desk.start_sample_over() }
 }
 
 pub view Toolbar() {
@@ -37,7 +29,7 @@ pub view Toolbar() {
     <button class="lead" on.click={paste_form.open()}>
       <Icon name={icons.clipboard_paste}/>"Paste lists"
     </button>
-    <button on.click={start_new_month()}>"New month"</button>
+    <button on.click={month_form.open()}>"New month"</button>
     <button on.click={load_sample()}>"Sample month"</button>
     <button aria-label="Undo" disabled={not desk.can_undo} on.click={desk.step_back()}>
       <Icon name={icons.undo_2}/><span class="wide-only">"Undo"</span>

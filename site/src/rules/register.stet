@@ -1,0 +1,51 @@
+// All the returns that are kept, and the rules that hold between them.
+import time { YearMonth }
+import ./monthly_return { Contents, Return }
+import ./period { Period }
+
+// The returns are frozen, so that changing one copies no other.
+pub type Returns = Map<Period, Frozen<Return>>
+
+// The sample is kept here too, once it has been worked on, but it's never listed.
+pub type Register { pub readonly returns: Returns }
+  claim every period, kept in @returns { kept.contents.is_for(period) }
+
+pub fn Register.new() -> Register { Register { returns: Map() } }
+
+// Returns none if these break a rule.
+pub fn Register.of(found: Returns) -> Register? {
+  claim if result is some(register) { identical(register.returns, found) }
+
+  if not found.all((period, kept) => kept.contents.is_for(period)) { return none }
+  Register { returns: found }
+}
+
+fn Register.months(self) -> List<YearMonth> {
+  @returns.keys().filter_map(period => if period is :month(month) { some(month) } else { none })
+}
+
+// The newest comes first, and the undated return last.
+pub fn Register.listed(self) -> List<Period> {
+  var periods = @months().sorted().reversed().map(month => Period.month(month))
+  if @returns.has(:undated) { periods.push(:undated) }
+  periods
+}
+
+pub fn Register.month_to_offer(self, today: time.Date) -> YearMonth {
+  if @months().max() is some(latest) and latest.plus_months(1) is some(next) { return next }
+  today.year_month().plus_months(-1) else panic("the device's clock is in the year 0")
+}
+
+// Keeps a return in place of its period's last one.
+pub fn Register.put(edit self, revised: Return) {
+  require revised.contents.is_for(revised.contents.period)
+
+  @returns[revised.contents.period] = Frozen.of(revised)
+}
+
+// A month that's kept already is left as it is.
+pub fn Register.start(edit self, month: YearMonth, like: Contents) {
+  if not @returns.has(:month(month)) { @put(Return(like.blank_for(month))) }
+}
+
+pub fn Register.delete(edit self, period: Period) { @returns.swap_remove(period) }

@@ -1,0 +1,82 @@
+import test_tabs { BrowserTab, css, open_tab }
+import ./helpers { sign, start_month, summary, use_lists }
+
+with test_tabs
+
+// The page wrote these before there were months, so they mustn't be brought up to date.
+const old_january: Str = embed "saves/before_months_january.json"
+const old_mixed: Str = embed "saves/before_months_mixed.json"
+
+fn open_old_save(saved: Str) -> BrowserTab {
+  tab = open_tab("/")
+  tab.store(:unsent, "return", saved, is_heard: false)
+  tab.close()
+  open_tab("/")
+}
+
+test "an old save takes its entries' month, and the sample carries nothing into it" {
+  tab = open_old_save(old_january)
+  expect summary(tab) == "January 2027, Reconciled, 2 matched, 0 explained, 0 open"
+  tab.click("Sample month")
+  tab.type("Reason for C32", "other_month")
+  expect summary(tab) == "December 2026 (sample), Draft, 0 matched, 1 explained, 56 open"
+  tab.reload()
+  start_month(tab)
+  expect summary(tab) == "January 2027, Reconciled, 2 matched, 0 explained, 0 open"
+  expect tab.texts(css("#part-6 .date")) == ["8 Jan 2027"] and tab.count(css("dialog")) == 0
+}
+
+test "an old save of two months is undated, and takes rows of any date" {
+  tab = open_old_save(old_mixed)
+  expect summary(tab) == "Undated, Reconciled, 4 matched, 0 explained, 0 open"
+  expect tab.count(css(".alert")) == 0
+  tab.click("Paste lists")
+  use_lists(tab, "2031-05-05 06:00, Unit 1, +5", "")
+  tab.reload()
+  expect summary(tab) == "Undated, Draft, 0 matched, 0 explained, 1 open"
+}
+
+test "New month offers last month, and then the one after the latest" {
+  tab = open_tab("/")
+  tab.click("New month")
+  tab.click("Start this month")
+  tab.click("Cancel")
+  expect tab.texts(css(".month")) == ["February 2027"]
+  for month in ["December 2027", "June 2026"] {
+    start_month(tab, month)
+    tab.click("Cancel")
+  }
+
+  tab.click("New month")
+  expect (tab.value("Month"), tab.value("Year")) == ("1", "2028")
+}
+
+fn tabs_on_two_months() -> (BrowserTab, BrowserTab) {
+  (first, second) = (open_tab("/"), open_tab("/"))
+  start_month(first, "January 2027")
+  use_lists(first, "", "2027-01-02 07:50, +5")
+  start_month(second, "December 2026")
+  use_lists(second, "", "")
+  (first, second)
+}
+
+test "two tabs work on different months, each with its own Undo and its own place" {
+  (first, second) = tabs_on_two_months()
+  first.type("Reason for G1", "rain")
+  sign(second)
+  first.click("Undo")
+  for tab in [second, first] { tab.reload() }
+  expect summary(first) == "January 2027, Draft, 0 matched, 0 explained, 1 open"
+  expect summary(second) == "December 2026, Reconciled, 0 matched, 0 explained, 0 open"
+  expect summary(open_tab("/")) == summary(second)
+}
+
+test "a damaged month takes no other with it, and is put aside at the next save" {
+  (tab, _) = tabs_on_two_months()
+  damaged = (tab.stored(:unsent, "returns") else "").replace("2026-12", "smudge")
+  tab.store(:unsent, "returns", damaged, is_heard: false)
+  tab.reload()
+  expect tab.has_text(css(".sheet"), "couldn't be read")
+  tab.type("Reason for G1", "rain")
+  expect tab.stored(:unsent, "returns.unread") == damaged
+}

@@ -1,0 +1,1 @@
+.fields { display: grid; grid-template-columns: 2fr 1fr; gap: 12px }
