@@ -15,17 +15,19 @@ import ./views/masthead { Masthead }
 import ./views/month_form { MonthDialog }
 import ./views/part { Part }
 import ./views/paste_form { PasteDialog }
+import ./views/register_list { RegisterList }
 import ./views/slip { Slip }
 import ./views/toolbar { Toolbar }
 import ./views/tuner { ConfirmAll, Tuner }
 
 // These claims cover every control, including any that's added later.
-// A return is only changed by starting, amending or signing it, or undoing or redoing one of those.
+// A return is only changed by starting, amending, signing or deleting it, or by Undo or Redo.
 claim never uses Storage.set except [desk.save, shelf.remember_opened]
 
 claim never uses desk.save except [
   desk.amend,
   desk.start_month,
+  desk.delete,
   desk.start_sample_over,
   desk.set_signature,
   desk.step_back,
@@ -44,6 +46,7 @@ claim never uses desk.save except [
   Masthead,
   PasteDialog,
   MonthDialog,
+  RegisterList,
   Declaration,
   Toolbar,
   run_shortcut,
@@ -63,6 +66,7 @@ claim never uses Ledger.set_match_remark except [Contents.set_match_remark]
 // Only the paste dialog changes the lists, and nothing replaces a return without leave.
 claim never uses desk.use_lists except [PasteDialog]
 claim before desk.start_sample_over() { toolbar.may_replace_sample returned true }
+claim before desk.delete(period) { register_list.may_delete(period) returned true }
 
 type Shortcut = undo | redo | clear_ticks
 
@@ -89,6 +93,7 @@ view Page() {
 
   <div class="desk light" on.keydown={press(event)}>
     <Toolbar/>
+    <RegisterList/>
     // The key keeps what's half typed on one return off the next.
     <main class="sheet" key={desk.period}>
       if shelf.is_damaged {

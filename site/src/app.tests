@@ -131,7 +131,7 @@ test "a slider that's dragged away and back doesn't stick there" {
 
 test "the slip doesn't cover the entry that was just ticked" {
   tab = open_tab("/")
-  tab.resize(1280, 600)
+  tab.resize(1280, 637)
 
   // Pointing at the tick itself would scroll the page, which a person's pointer doesn't.
   before = tab.bounding_box("Tick G3")

@@ -29,6 +29,7 @@ var trial: Tuning? = none
 pub live contents: Contents = @current.contents
 pub live period = @contents.period
 pub live signature = @current.signature
+pub live stamp = @current.stamp()
 pub live pasted = @contents.pasted
 pub live listing = @pasted.read(@period)
 pub live ledger = @contents.ledger
@@ -152,6 +153,11 @@ pub fn step_forward() {
 pub fn start_month(month: YearMonth) {
   save(register => register.start(month, sample.without_its_names(@contents)))
   open(:month(month))
+}
+
+pub fn delete(deleted: Period) {
+  save(register => register.delete(deleted))
+  if not can_open(@opened) { open(newest()) }
 }
 
 // This is private, so that a control can only make one of the amendments below.

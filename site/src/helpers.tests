@@ -26,3 +26,8 @@ pub fn sign(tab: BrowserTab) {
 pub fn summary(tab: BrowserTab) -> Text {
   (tab.texts(css(".month, .stamp")) + tab.texts(css(".progress a"))[..3]).join(", ")
 }
+
+// As in "January 2027, Draft, 1".
+pub fn register_rows(tab: BrowserTab) -> List<Text> {
+  tab.texts(css("#register td:not(:last-child)")).chunks(3).map(row => row.join(", "))
+}

@@ -1,5 +1,5 @@
 import test_tabs { BrowserTab, css, open_tab }
-import ./helpers { sign, start_month, summary, use_lists }
+import ./helpers { register_rows, sign, start_month, summary, use_lists }
 
 with test_tabs
 
@@ -34,6 +34,17 @@ test "an old save of two months is undated, and takes rows of any date" {
   use_lists(tab, "2031-05-05 06:00, Unit 1, +5", "")
   tab.reload()
   expect summary(tab) == "Undated, Draft, 0 matched, 0 explained, 1 open"
+  start_month(tab, "May 2020")
+  tab.click("Cancel")
+  expect register_rows(tab) == ["May 2020, Draft, 0", "Undated, Draft, 1"]
+}
+
+test "an old save that's deleted doesn't come back" {
+  tab = open_old_save(old_january)
+  tab.click("Delete January 2027")
+  tab.click("Delete it")
+  tab.reload()
+  expect register_rows(tab).is_empty()
 }
 
 test "New month offers last month, and then the one after the latest" {

@@ -28,6 +28,13 @@ pub fn Ledger.new(take entries: Set<Entry>) -> Ledger {
 
 pub fn Ledger.decisions(self) -> Int { @confirmed.all.size + @notes.size }
 
+// This is quicker than drawing up a statement, so the register can give it for every month.
+pub fn Ledger.open_count(self) -> Int {
+  @entries.size
+    - @confirmed.all.sum(found => found.entries.size)
+    - @notes.count((_, note) => note.explains())
+}
+
 pub fn Ledger.is_unconfirmed(self, entry: Entry) -> Bool {
   claim result
     == (@entries.has(entry) and every found in @confirmed.all { not found.entries.has(entry) })

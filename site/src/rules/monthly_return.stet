@@ -124,6 +124,21 @@ pub fn Return.new(take contents: Contents) -> Return {
   Return { contents }
 }
 
+pub table Stamp | label: Str {
+  draft         | "Draft"
+  items_open    | "Signed, items open"
+  reconciled    | "Reconciled"
+}
+
+pub fn Return.stamp(self) -> Stamp {
+  if @signature is none { return :draft }
+  if @contents.ledger.open_count() == 0 and @contents.unreadable.is_empty() {
+    :reconciled
+  } else {
+    :items_open
+  }
+}
+
 // Finds the period of a return that was saved before there were months.
 pub fn Return.dated(self, sample: Pasted) -> Return {
   claim result.signature == @signature

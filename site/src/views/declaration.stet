@@ -74,9 +74,5 @@ view Signed(signature: Signature) {
 }
 
 pub view Stamp() {
-  is_signed = desk.signature is not none
-
-  <p class="stamp" class.clean={is_signed and @is_clean}>
-    if not is_signed { "Draft" } else if @is_clean { "Reconciled" } else { "Signed, items open" }
-  </p>
+  <p class="stamp" class.clean={desk.stamp == :reconciled}>{desk.stamp.label}</p>
 }
