@@ -4,6 +4,7 @@ import widgets/shortcuts { Command }
 import widgets/toasts
 import ./desk
 import ./picks
+import ./rules/carrying
 import ./rules/ledger { Ledger }
 import ./rules/monthly_return { Contents, Return }
 import ./shelf
@@ -57,7 +58,7 @@ claim never uses Ledger.confirm except [Slip, ConfirmAll]
 claim never uses Ledger.release except [Slip]
 claim never uses Ledger.set_match_remark except [ConfirmedMatches]
 claim never uses Ledger.set_note except [Slip, Exceptions]
-claim never uses Ledger.relist except [Contents.with_lists]
+claim never uses Ledger.relist except [Contents.with_lists, carrying.bring_forward]
 
 // Nothing gets round the rule that a match outside tolerance needs a remark.
 claim never uses Ledger.confirm except [Contents.confirm]

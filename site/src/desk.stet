@@ -3,6 +3,7 @@ import storage
 import time { YearMonth }
 import extra/undo
 import widgets/toasts
+import ./rules/carrying { Blocked }
 import ./rules/entry { Entry, Side }
 import ./rules/ledger { differs_only_in_notes, only_adds_matches }
 import ./rules/listing { Pasted }
@@ -33,6 +34,7 @@ pub live stamp = @current.stamp()
 pub live pasted = @contents.pasted
 pub live listing = @pasted.read(@period)
 pub live ledger = @contents.ledger
+pub live brought_forward = @contents.brought_forward()
 pub live tuning = @trial else @contents.tuning
 pub live statement = draw_up(@ledger, @tuning)
 pub live tallies = Side.all.map(side => @statement.tally(side))
@@ -43,7 +45,7 @@ pub live can_redo = @history.can_redo()
 
 // An earlier version may have read the lists differently. They're only read again when she asks,
 // since that can undo her matches and her signature.
-pub live is_misread = @ledger.entries != @listing.entries
+pub live is_misread = @ledger.entries != @brought_forward.union(@listing.entries)
   or @contents.unreadable != @listing.unreadable
   or @contents.outside != @listing.outside
 
@@ -59,7 +61,9 @@ live has_loaded_rows = not @has_been_reread
   and @contents.outside == @loaded.outside
 
 // No control adds or drops a row, other than by changing the pasted lists.
-tested claim @has_loaded_rows or @ledger.entries == @contents.pasted.read(@period).entries
+tested claim @has_loaded_rows
+  or @ledger.entries == @brought_forward.union(@contents.pasted.read(@period).entries)
+
 tested claim @has_loaded_rows or @contents.unreadable == @contents.pasted.read(@period).unreadable
 tested claim @has_loaded_rows or @contents.outside == @contents.pasted.read(@period).outside
 
@@ -103,18 +107,24 @@ fn catch_up() {
   }
 }
 
-// Every change to the register ends here, so a claim that names this covers them all.
-fn save(change: fn(edit Register)) {
+// Every change to the register ends here, so a claim that names this covers them all. Returns
+// false, and says why, if the next month stands in the way.
+fn save(change: fn(edit Register) fails Blocked) -> ignorable Bool {
   claim before shelf.keep(_) { shelf.catch_up called }
 
   catch_up()
   var next = copy shelf.register
-  change(edit next)
+  change(edit next) catch blocked {
+    toasts.show(blocked.message(), kind: :error, duration: 20s)
+    return false
+  }
+
   shelf.keep(next)
+  true
 }
 
 // Takes a step in the open return, unless it turns out that another tab has removed that.
-fn revise(step: fn(edit Register, edit Return)) {
+fn revise(step: fn(edit Register, edit Return) fails Blocked) -> ignorable Bool {
   shown = copy @opened
   save(register => {
     if @opened != shown { return }
@@ -124,35 +134,43 @@ fn revise(step: fn(edit Register, edit Return)) {
 }
 
 // Makes one step that can be undone, and saves it.
-fn record(change: fn(edit Return)) {
+fn record(change: fn(edit Return)) -> ignorable Bool {
   @has_been_reread = not @is_misread
-  revise((register, revised) => {
-    @history.change(edit revised, change)
-    register.put(revised)
-  })
+  revise((register, revised) => @history.change(edit revised, it => {
+    change(edit it)
+    register.put(it)
+  }))
 }
 
+// If this or the next is refused, the history is put back as it was.
 pub fn step_back() {
   @has_been_reread = false
   if not @can_undo { return }
   revise((register, revised) => {
-    @history.undo(edit revised)
-    register.put(revised)
+    if not @history.undo(edit revised) { return }
+    register.put(revised) catch blocked {
+      @history.redo(edit revised)
+      fail blocked
+    }
   })
 }
 
 pub fn step_forward() {
   if not @can_redo { return }
   revise((register, revised) => {
-    @history.redo(edit revised)
-    register.put(revised)
+    if not @history.redo(edit revised) { return }
+    register.put(revised) catch blocked {
+      @history.undo(edit revised)
+      fail blocked
+    }
   })
 }
 
-// Opens a month, and first starts it if it isn't kept.
-pub fn start_month(month: YearMonth) {
-  save(register => register.start(month, sample.without_its_names(@contents)))
-  open(:month(month))
+// Opens a month, and first starts it if it isn't kept. Returns false if that's refused.
+pub fn start_month(month: YearMonth) -> Bool {
+  is_kept = save(register => register.start(month, sample.without_its_names(@contents)))
+  if is_kept { open(:month(month)) }
+  is_kept
 }
 
 pub fn delete(deleted: Period) {
@@ -161,9 +179,9 @@ pub fn delete(deleted: Period) {
 }
 
 // This is private, so that a control can only make one of the amendments below.
-fn amend(change: fn(edit Contents)) {
+fn amend(change: fn(edit Contents)) -> ignorable Bool {
   was_signed = @signature is not none
-  record(it => {
+  is_made = record(it => {
     var amended = copy it.contents
     change(edit amended)
     it.amend(amended)
@@ -172,6 +190,8 @@ fn amend(change: fn(edit Contents)) {
   if was_signed and @signature is none {
     toasts.show("The return has changed, so it needs signing again. Undo puts the signature back.")
   }
+
+  is_made
 }
 
 // Nobody signs for a change that they haven't been shown.
@@ -205,7 +225,8 @@ pub fn name_gauge(gauge: Str) {
   amend(it => it.gauge = gauge)
 }
 
-pub fn use_lists(lists: Pasted) {
+// Returns false if they're refused.
+pub fn use_lists(lists: Pasted) -> Bool {
   claim before Return.amend(saved, amended) { amended == saved.contents.with_lists(lists) }
 
   amend(it => it = it.with_lists(lists))
@@ -254,7 +275,10 @@ pub fn give_reason(entries: [Entry], reason: Reason?) {
       and differs_only_in_notes(amended.ledger, saved.contents.ledger, entries)
   }
 
-  amend(it => it.ledger.set_reasons(entries, reason))
+  amend(it => {
+    allowed = entries.filter(entry => it.period.allows(entry, reason))
+    it.ledger.set_reasons(allowed, reason)
+  })
 }
 
 pub fn set_remark(entry: Entry, remark: Str) {

@@ -48,6 +48,22 @@ pub fn successors_of(ranked: [Entry], listed: Set<Entry>) -> Map<Entry, Entry> {
   successors
 }
 
+// Keeps as many copies of each row, and numbers them from 0 again.
+pub fn numbered_afresh(entries: [Entry]) -> Set<Entry> {
+  claim every entry: Entry {
+    result.has(entry) == (0 <= entry.repeat < copies_in(entries, entry))
+  }
+
+  var numbered = Set<Entry>(), taken = Map<Entry, Int>()
+  for entry in entries {
+    repeat = taken.get(entry.row()) else 0
+    numbered.add(entry.as_copy(repeat))
+    taken[entry.row()] = repeat + 1
+  }
+
+  numbered
+}
+
 // No entry turns into another row, and no two into the same copy.
 pub spec fn only_renumbers(successors: Map<Entry, Entry>) -> Bool {
   every entry, successor in successors {

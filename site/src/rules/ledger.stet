@@ -161,6 +161,12 @@ pub fn Ledger.relist(edit self, take entries: Set<Entry>) {
   @entries = entries
 }
 
+// The entries that would go with a match or a reason on them, if just these were listed.
+pub fn Ledger.decided_but_unlisted(self, listed: Set<Entry>) -> List<Entry> {
+  successors = @successors_in(listed)
+  @entries.keys().filter(entry => not successors.has(entry) and not @is_undecided(entry))
+}
+
 fn Ledger.successors_in(self, listed: Set<Entry>) -> Map<Entry, Entry> {
   claim only_renumbers(result)
   claim every _, successor in result { listed.has(successor) }

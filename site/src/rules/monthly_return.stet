@@ -1,6 +1,8 @@
 // The whole return, as it's saved and signed.
 import json { Json }
 import time { YearMonth }
+import ./copies { numbered_afresh }
+import ./entry { Entry }
 import ./fit { measure, needs_remark }
 import ./ledger { Ledger, carries_decisions_over, only_adds_matches, spares_matches }
 import ./listing { Outside, Pasted, Unreadable, filled_lines, has_every_row }
@@ -19,8 +21,30 @@ pub data Contents {
   tuning: Tuning = Tuning {},
 }
 
+// A pasted row of another month is no entry, so any entry of one was brought forward.
+pub fn Contents.is_brought_forward(self, entry: Entry) -> Bool { not @period.covers(entry) }
+
+pub fn Contents.brought_forward(self) -> Set<Entry> {
+  @ledger.entries.filter(entry => @is_brought_forward(entry))
+}
+
+pub fn Contents.carries(self, entry: Entry) -> Bool {
+  entry.side == :dam and @ledger.notes.get(entry)?.reason == :other_month
+}
+
+// Which copies of a row are carried makes no difference to the next month.
+pub fn Contents.carried(self) -> Set<Entry> {
+  numbered_afresh(@ledger.entries.keys().filter(entry => @carries(entry)))
+}
+
+// What's brought forward is an operation of the month before, and goes no further.
 pub fn Contents.is_for(self, period: Period) -> Bool {
-  @period == period and @ledger.entries.all(entry => period.covers(entry))
+  @period == period and @ledger.entries.all(entry => {
+    period.covers(entry)
+      or (entry.side == :dam
+        and period.previous() == Period.month(month_of(entry))
+        and not @carries(entry))
+  })
 }
 
 pub fn Contents.with_lists(self, pasted: Pasted) -> Contents {
@@ -31,12 +55,25 @@ pub fn Contents.with_lists(self, pasted: Pasted) -> Contents {
   spec dam = pasted.dam.lines()
   spec river = pasted.river.lines()
 
-  // The entries and the rows set aside are just what these lists say, and no row goes uncounted.
-  claim entries == reading.entries
-    and unreadable == reading.unreadable
-    and outside == reading.outside
+  // The entries and the rows set aside are just what these lists say, with all that was brought
+  // forward, and no row goes uncounted.
+  claim every entry: Entry {
+    entries.has(entry)
+      == if @is_brought_forward(entry) {
+        @ledger.entries.has(entry)
+      } else {
+        reading.entries.has(entry)
+      }
+  }
+
+  claim unreadable == reading.unreadable and outside == reading.outside
   claim 0
-    <= filled_lines(dam) + filled_lines(river) - entries.size - unreadable.size - outside.size
+    <= filled_lines(dam)
+      + filled_lines(river)
+      + @brought_forward().size
+      - entries.size
+      - unreadable.size
+      - outside.size
     <= 2
   claim has_every_row(reading, :dam, dam, pasted.date_order, @period)
   claim has_every_row(reading, :river, river, pasted.date_order, @period)
@@ -48,7 +85,7 @@ pub fn Contents.with_lists(self, pasted: Pasted) -> Contents {
 
   listing = pasted.read(@period)
   var ledger = copy @ledger
-  ledger.relist(listing.entries)
+  ledger.relist(@brought_forward().union(listing.entries))
   Contents { ..self, pasted, ledger, unreadable: listing.unreadable, outside: listing.outside }
 }
 

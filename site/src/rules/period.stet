@@ -2,6 +2,7 @@
 import json { Json }
 import time { YearMonth }
 import ./entry { Entry, date_of }
+import ./note { Reason }
 
 // Only a return that was saved before there were months can be undated.
 pub type Period = month(YearMonth) | undated | sample
@@ -17,6 +18,22 @@ pub fn Period.covers(self, entry: Entry) -> Bool {
     :undated => true
     :sample => month_of(entry) == sample_month
   }
+}
+
+// An entry of another month has been carried once already.
+pub fn Period.allows(self, entry: Entry, reason: Reason?) -> Bool {
+  reason != :other_month or @covers(entry)
+}
+
+// The sample and the undated return have no neighbors, so they carry nothing and are brought
+// nothing.
+pub fn Period.next(self) -> Period? { @plus_months(1) }
+
+pub fn Period.previous(self) -> Period? { @plus_months(-1) }
+
+fn Period.plus_months(self, months: Int) -> Period? {
+  :month(month) = self else return none
+  Period.month(try month.plus_months(months))
 }
 
 pub fn Period.title(self) -> Text {

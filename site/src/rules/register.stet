@@ -1,5 +1,7 @@
 // All the returns that are kept, and the rules that hold between them.
 import time { YearMonth }
+import ./carrying { bring_forward }
+import ./ledger { Ledger }
 import ./monthly_return { Contents, Return }
 import ./period { Period }
 
@@ -9,6 +11,13 @@ pub type Returns = Map<Period, Frozen<Return>>
 // The sample is kept here too, once it has been worked on, but it's never listed.
 pub type Register { pub readonly returns: Returns }
   claim every period, kept in @returns { kept.contents.is_for(period) }
+  claim every _, kept in @returns { has_what_was_carried(kept.contents, @returns) }
+
+fn has_what_was_carried(later: Contents, others: Returns) -> Bool {
+  previous = later.period.previous() else return true
+  earlier = others.get(previous) else return true
+  later.brought_forward() == earlier.contents.carried()
+}
 
 pub fn Register.new() -> Register { Register { returns: Map() } }
 
@@ -17,6 +26,7 @@ pub fn Register.of(found: Returns) -> Register? {
   claim if result is some(register) { identical(register.returns, found) }
 
   if not found.all((period, kept) => kept.contents.is_for(period)) { return none }
+  if not found.all((_, kept) => has_what_was_carried(kept.contents, found)) { return none }
   Register { returns: found }
 }
 
@@ -36,16 +46,28 @@ pub fn Register.month_to_offer(self, today: time.Date) -> YearMonth {
   today.year_month().plus_months(-1) else panic("the device's clock is in the year 0")
 }
 
-// Keeps a return in place of its period's last one.
+// Keeps a return in place of its period's last one, and brings the next month up to date with it.
 pub fn Register.put(edit self, revised: Return) {
   require revised.contents.is_for(revised.contents.period)
+  require has_what_was_carried(revised.contents, @returns)
 
-  @returns[revised.contents.period] = Frozen.of(revised)
+  period = revised.contents.period
+  if period.next() is some(next) and @returns.get(next) is some(later) {
+    @returns[next] = Frozen.of(bring_forward(revised.contents.carried(), later.value))
+  }
+
+  @returns[period] = Frozen.of(revised)
 }
 
 // A month that's kept already is left as it is.
 pub fn Register.start(edit self, month: YearMonth, like: Contents) {
-  if not @returns.has(:month(month)) { @put(Return(like.blank_for(month))) }
+  if @returns.has(:month(month)) { return }
+  var started = like.blank_for(month)
+  if started.period.previous() is some(previous) and @returns.get(previous) is some(earlier) {
+    started.ledger = Ledger(earlier.contents.carried())
+  }
+
+  @put(Return(started))
 }
 
 pub fn Register.delete(edit self, period: Period) { @returns.swap_remove(period) }

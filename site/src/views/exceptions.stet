@@ -78,7 +78,7 @@ view ReasonField(line: Line) {
     on.change={desk.give_reason([line.entry], value)}
   >
     <option value="">"None given"</option>
-    for choice in reasons_for(line.entry.side) {
+    for choice in reasons_for(line.entry.side).filter(it => desk.period.allows(line.entry, it)) {
       <option value={choice.name}>{choice.label}</option>
     }
   </select>

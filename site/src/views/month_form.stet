@@ -24,7 +24,7 @@ view MonthForm(first: YearMonth) {
 
   fn start() {
     is_new = not @is_kept
-    desk.start_month(@chosen)
+    if not desk.start_month(@chosen) { return }
     @offered = none
     if is_new { paste_form.open() }
   }

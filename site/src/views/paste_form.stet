@@ -57,8 +57,7 @@ view PasteForm() {
   }
 
   fn use_lists() {
-    desk.use_lists(@draft)
-    @open_for = none
+    if desk.use_lists(@draft) { @open_for = none }
   }
 
   action cancel() {

@@ -122,6 +122,7 @@ view ReasonChoices(lines: [Line]) {
   <p class="small-print">"Tick an entry in the facing column to make a match, or give a reason."</p>
   <div class="choices">
     for reason in reasons_for(first.entry.side) {
+      if not lines.all(line => desk.period.allows(line.entry, reason)) { continue }
       <button
         class="small"
         class.amiss={reason.is_query}
