@@ -53,6 +53,28 @@ test "January matches what was brought forward, and shows again after a reload" 
   expect tab.texts(css("#part-4 td")) == ["Control room log, line 1", late_move]
 }
 
+test "what's brought forward is marked and counted, on screen and in print" {
+  tab = open_both_months()
+  tab.click("Paste lists")
+  expect tab.texts(css("[data-list=dam] .verdict, .outside"))
+    == ["2 entries (1 brought forward), 31 Dec 2026 to 4 Jan 2027", "1 row is outside the month."]
+  tab.click("Cancel")
+  part = each("#part-3", "#part-5")
+  if part == "#part-3" {
+    release_late_match(tab)
+    tab.click("Tick C1")
+    tab.click(role(:button, "Gauge fault"))
+  }
+
+  for is_printing in [false, true] {
+    tab.set_printing(is_printing)
+    expect tab.count(css(".brought")) == 2 and tab.is_visible(css("{part} .brought"))
+    expect tab.is_visible(css(".heads + .block [data-side=dam] .brought", text: "Brought forward"))
+    expect tab.texts(css("#part-2 td:nth-child(5)")) == ["2", "2"]
+    expect tab.is_visible("The log's count includes 1 entry brought forward.")
+  }
+}
+
 test "December can be retuned, but can't take back what January has signed for" {
   tab = open_both_months()
   january = if each(false, true) { open_tab("/") } else { tab }
@@ -127,6 +149,7 @@ test "deleting December leaves January, and starting it again withdraws what it 
   expect_refusal(tab, match_and_signature)
   tab.click("Cancel")
   expect summary(tab) == signed_january and register_rows(tab).size == 1
+  expect tab.count(css("#part-1 .brought")) == 1
 
   release_late_match(tab)
   start_month(tab, "December 2026")

@@ -2,12 +2,13 @@
 import fields
 import json
 import ../desk
-import ../rules/entry { Side }
+import ../rules/entry { Entry, Side }
 import ../rules/fit { needs_remark }
 import ../rules/matches { Match }
 import ../rules/pairing { Pairing }
 import ../rules/wording
 import ./blank { GrowingBlank }
+import ./brought_forward { BroughtForward }
 import ./paste_form
 import ./schedule { Schedule, column }
 
@@ -49,6 +50,11 @@ pub view Account() {
     id_of={row => row.list}
     columns={@columns}
   />
+  if not desk.brought_forward.is_empty() {
+    <p class="heading small-print">
+      "The log's count includes {desk.brought_forward.size.with_noun("entry", "entries")} brought forward."
+    </p>
+  }
 }
 
 data UnreadableRow { place: Text, text: Text, fault: Text }
@@ -97,6 +103,7 @@ pub view RowsSetAside() {
 
 data MatchRow {
   title: Text,
+  first: Entry,
   began: Text,
   released: Text,
   recorded: Text,
@@ -113,6 +120,7 @@ fn match_row(pairing: Pairing) -> MatchRow {
   fit = pairing.fit
   MatchRow {
     title: pairing.title(),
+    first: pairing.lines[0].entry,
     began: wording.day_and_clock(pairing.lines[0].entry.at),
     released: wording.change(fit.released),
     recorded: wording.change(fit.recorded),
@@ -148,6 +156,7 @@ pub view ConfirmedMatches() {
       if field == "found.remark" {
         <MatchRemark row={row}/>
       } else {
+        if field == "began" { <BroughtForward entry={row.first}/> }
         <span class="figure">{text}</span>
       }
     }

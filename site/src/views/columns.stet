@@ -6,6 +6,7 @@ import ../rules/entry { Side }
 import ../rules/layout { Block, Row, Strand, Tie, lay_out, row_height }
 import ../rules/statement { Line }
 import ../rules/wording
+import ./brought_forward { BroughtForward }
 
 pub view Columns() {
   live blocks = lay_out(desk.statement.lines, desk.pairings)
@@ -117,6 +118,7 @@ view EntryRow(row: Row) {
     <span class="reference">{line.reference()}</span>
     <span class="clock">{wording.clock(entry.at)}</span>
     <span class="detail" title="{wording.detail(entry)} {entry.remark}">
+      <BroughtForward entry={entry}/>
       "{wording.detail(entry)} "<i>{entry.remark}</i>
     </span>
     <b class="change">{wording.change(entry.change)}</b>

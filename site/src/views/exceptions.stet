@@ -8,6 +8,7 @@ import ../rules/note { Reason, reasons_for }
 import ../rules/statement { Line }
 import ../rules/wording
 import ./blank { Blank }
+import ./brought_forward { BroughtForward }
 import ./schedule { Schedule, column }
 
 data Exception { line: Line, hint: Text? }
@@ -63,6 +64,7 @@ view Particulars(row: Exception) {
   entry = row.line.entry
 
   <div class="particulars">
+    <BroughtForward entry={entry}/>
     <p>"{wording.entry(entry)} "<span class="small-print">{entry.remark}</span></p>
     if row.hint is some(hint) { <p class="hint">{hint}</p> }
   </div>

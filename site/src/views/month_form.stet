@@ -29,7 +29,7 @@ view MonthForm(first: YearMonth) {
     if is_new { paste_form.open() }
   }
 
-  <dialog.Dialog aria-label="Which month?" on.close={@offered = none}>
+  <dialog.Dialog class="which" aria-label="Which month?" on.close={@offered = none}>
     <form on.submit={start()}>
       <h2>"Which month?"</h2>
       <div class="fields">

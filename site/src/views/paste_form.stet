@@ -122,6 +122,7 @@ view ListField(side: Side, edit text: Text, preview: Contents) {
   }
 
   entries = preview.ledger.entries.keys().filter(entry => entry.side == side)
+  brought = entries.count(entry => preview.is_brought_forward(entry))
   unreadable = preview.unreadable.filter(row => row.side == side)
   outside = preview.outside.count(row => row.side == side)
 
@@ -147,6 +148,7 @@ view ListField(side: Side, edit text: Text, preview: Contents) {
     ></textarea>
     <p class="verdict">
       {entries.size.with_noun("entry", "entries")}
+      if brought > 0 { " ({brought} brought forward)" }
       if wording.period(entries) is some(period) { ", {period}" }
     </p>
     if outside > 0 {
