@@ -29,6 +29,7 @@ claim never uses desk.save except [
   desk.amend,
   desk.start_month,
   desk.delete,
+  desk.save_again,
   desk.start_sample_over,
   desk.set_signature,
   desk.step_back,
@@ -97,11 +98,6 @@ view Page() {
     <RegisterList/>
     // The key keeps what's half typed on one return off the next.
     <main class="sheet" key={desk.period}>
-      if shelf.is_damaged {
-        <div class="alert warning screen-only" role="alert">
-          "Some of what this browser had saved couldn't be read, and is missing from the register."
-        </div>
-      }
       if desk.is_misread {
         <div class="alert warning" role="alert">
           <p>

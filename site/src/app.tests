@@ -146,7 +146,7 @@ test "a saved return that's damaged isn't passed over in silence" {
   tab = open_tab("/")
   tab.store(:unsent, each("return", "returns"), "damaged")
   tab.reload()
-  expect tab.has_text(css(".sheet"), "couldn't be read")
+  expect tab.has_text(css("#register"), "couldn't be read")
 }
 
 test "nothing that's pressed or typed makes the page fail" {

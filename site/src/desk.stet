@@ -173,6 +173,10 @@ pub fn start_month(month: YearMonth) -> Bool {
   is_kept
 }
 
+pub fn save_again() {
+  save(_ => {})
+}
+
 pub fn delete(deleted: Period) {
   save(register => register.delete(deleted))
   if not can_open(@opened) { open(newest()) }

@@ -43,8 +43,18 @@ fn stored_text() -> Text {
 pub fn catch_up() {
   text = stored_text()
   if text == @stored.text { return }
+  (saved, shown) = (copy @stored.register, copy @register)
   @stored = @stored.reading(text)
-  (@register, @has_failed) = (@stored.register, false)
+  @register = @stored.register.with_unsaved(saved, shown)
+  @has_failed = @register != @stored.register
+  for period in shown.differences(saved) {
+    if @register.returns.get(period) == shown.returns.get(period) { continue }
+    toasts.show(
+      "Another tab's work has replaced the changes to {period.title()} that couldn't be saved here.",
+      kind: :error,
+      duration: 0s,
+    )
+  }
 }
 
 // A register that can't be saved is still shown, and goes with the next save.

@@ -87,7 +87,39 @@ test "a damaged month takes no other with it, and is put aside at the next save"
   damaged = (tab.stored(:unsent, "returns") else "").replace("2026-12", "smudge")
   tab.store(:unsent, "returns", damaged, is_heard: false)
   tab.reload()
-  expect tab.has_text(css(".sheet"), "couldn't be read")
+  expect tab.has_text(css("#register"), "couldn't be read")
   tab.type("Reason for G1", "rain")
   expect tab.stored(:unsent, "returns.unread") == damaged
+}
+
+test "a failed save says so until it's made good" {
+  (tab, _) = tabs_on_two_months()
+  tab.set_storage_full(true)
+  tab.type("Reason for G1", "rain")
+  expect tab.has_text(css(".toasts"), "couldn't be saved")
+  tab.click("Open December 2026")
+  tab.click("Save again")
+  expect tab.has_text(css("#register"), "aren't saved")
+  tab.set_storage_full(false)
+  tab.click("Save again")
+  expect not tab.has_text(css("#register"), "aren't saved")
+  expect register_rows(open_tab("/")) == ["January 2027, Draft, 0", "December 2026, Draft, 0"]
+}
+
+test "unsaved work outlasts another tab's save of another month, and otherwise says that it's gone" {
+  (first, second) = tabs_on_two_months()
+  first.set_storage_full(true)
+  first.type("Reason for G1", "rain")
+  first.set_storage_full(false)
+  is_same_month = each(false, true)
+  if is_same_month { second.click("Open January 2027") }
+  sign(second)
+  expect first.has_text(css(".toasts"), "replaced the changes to January 2027") == is_same_month
+  if is_same_month {
+    expect register_rows(first)
+      == ["January 2027, Signed, items open, 1", "December 2026, Draft, 0"]
+  } else {
+    first.click("Save again")
+    expect register_rows(second) == ["January 2027, Draft, 0", "December 2026, Reconciled, 0"]
+  }
 }

@@ -71,3 +71,26 @@ pub fn Register.start(edit self, month: YearMonth, like: Contents) {
 }
 
 pub fn Register.delete(edit self, period: Period) { @returns.swap_remove(period) }
+
+// The periods that only one of these has, or whose returns aren't the same in both.
+pub fn Register.differences(self, other: Register) -> List<Period> {
+  Set.of(@returns.keys() + other.returns.keys())
+    .keys()
+    .filter(period => @returns.get(period) != other.returns.get(period))
+}
+
+// Adds the changes from `saved` to `unsaved`, in the returns that are still as they were saved. If
+// two months would then disagree, it adds none.
+pub fn Register.with_unsaved(self, saved: Register, unsaved: Register) -> Register {
+  var merged = copy @returns
+  for period in unsaved.differences(saved) {
+    if @returns.get(period) != saved.returns.get(period) { continue }
+    if unsaved.returns.get(period) is some(kept) {
+      merged[period] = kept
+    } else {
+      merged.swap_remove(period)
+    }
+  }
+
+  Register.of(merged) else self
+}

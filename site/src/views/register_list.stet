@@ -46,6 +46,7 @@ pub view RegisterList() {
       <h2>"Register"</h2>
       if @rows.is_empty() { <p class="small-print">"No month is kept yet."</p> }
     </header>
+    <StorageWarnings/>
     if not @rows.is_empty() {
       <div class="rows">
         <Schedule label="Kept returns" rows={@rows} id_of={row => row.title} columns={@columns}>
@@ -74,4 +75,20 @@ pub view RegisterList() {
       </div>
     }
   </section>
+}
+
+view StorageWarnings() {
+  if shelf.is_damaged {
+    <div class="alert warning" role="alert">
+      "Some of what this browser had saved couldn't be read, and is missing from the register."
+    </div>
+  }
+  if shelf.has_failed {
+    <div class="alert warning" role="alert">
+      <p>
+        "Your latest changes aren't saved, and the browser may be full. Back up, then delete an old month."
+      </p>
+      <button class="small" on.click={desk.save_again()}>"Save again"</button>
+    </div>
+  }
 }
