@@ -52,7 +52,7 @@
 .boxes .typed { font-size: 15px; line-height: 30px }
 
 /* Ordinary buttons are ruled like the rest of the form. */
-:is(.sheet, dialog) button:not(.primary, .danger, .plain, .link, .ghost) {
+:is(.sheet, .register, dialog) button:not(.primary, .danger, .plain, .link, .ghost) {
   border: 1px solid;
   background: #fffefa;
 

@@ -9,6 +9,7 @@ import ./rules/ledger { Ledger }
 import ./rules/monthly_return { Contents, Return }
 import ./shelf
 import ./views/account { Account, ConfirmedMatches, RowsSetAside }
+import ./views/backups
 import ./views/columns { Columns }
 import ./views/declaration { Declaration }
 import ./views/exceptions { Exceptions }
@@ -22,13 +23,15 @@ import ./views/toolbar { Toolbar }
 import ./views/tuner { ConfirmAll, Tuner }
 
 // These claims cover every control, including any that's added later.
-// A return is only changed by starting, amending, signing or deleting it, or by Undo or Redo.
+// A return is only changed by starting, amending, signing, deleting or restoring it, or by Undo or
+// Redo.
 claim never uses Storage.set except [desk.save, shelf.remember_opened]
 
 claim never uses desk.save except [
   desk.amend,
   desk.start_month,
   desk.delete,
+  desk.restore,
   desk.save_again,
   desk.start_sample_over,
   desk.set_signature,
@@ -49,6 +52,7 @@ claim never uses desk.save except [
   PasteDialog,
   MonthDialog,
   RegisterList,
+  backups.restore,
   Declaration,
   Toolbar,
   run_shortcut,
@@ -69,6 +73,10 @@ claim never uses Ledger.set_match_remark except [Contents.set_match_remark]
 claim never uses desk.use_lists except [PasteDialog]
 claim before desk.start_sample_over() { toolbar.may_replace_sample returned true }
 claim before desk.delete(period) { register_list.may_delete(period) returned true }
+
+claim before desk.restore(restored, replaced) {
+  backups.may_restore(restored, replaced) returned true
+}
 
 type Shortcut = undo | redo | clear_ticks
 

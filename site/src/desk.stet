@@ -45,9 +45,7 @@ pub live can_redo = @history.can_redo()
 
 // An earlier version may have read the lists differently. They're only read again when she asks,
 // since that can undo her matches and her signature.
-pub live is_misread = @ledger.entries != @brought_forward.union(@listing.entries)
-  or @contents.unreadable != @listing.unreadable
-  or @contents.outside != @listing.outside
+pub live is_misread = not @contents.agrees_with(@listing)
 
 // Only the claims below read these. Once the rows agree with the lists, nothing but Undo may bring
 // back those that the save came with.
@@ -180,6 +178,20 @@ pub fn save_again() {
 pub fn delete(deleted: Period) {
   save(register => register.delete(deleted))
   if not can_open(@opened) { open(newest()) }
+}
+
+// Returns false, and does nothing, if the register is no longer the one that she was asked about.
+pub fn restore(backup: Register, replaced: Register) -> Bool {
+  var is_restored = false
+  save(register => {
+    is_restored = register == replaced
+    if is_restored { register.restore(backup) }
+  })
+
+  if not is_restored { return false }
+  if @opened == :sample or not can_open(@opened) { open(newest()) }
+  start_afresh()
+  true
 }
 
 // This is private, so that a control can only make one of the amendments below.

@@ -5,7 +5,7 @@ import ./copies { numbered_afresh }
 import ./entry { Entry }
 import ./fit { measure, needs_remark }
 import ./ledger { Ledger, carries_decisions_over, only_adds_matches, spares_matches }
-import ./listing { Outside, Pasted, Unreadable, filled_lines, has_every_row }
+import ./listing { Listing, Outside, Pasted, Unreadable, filled_lines, has_every_row }
 import ./matches { Match, differs_only_in_remark }
 import ./period { Period, month_of }
 import ./tuning { Tuning }
@@ -45,6 +45,12 @@ pub fn Contents.is_for(self, period: Period) -> Bool {
         and period.previous() == Period.month(month_of(entry))
         and not @carries(entry))
   })
+}
+
+pub fn Contents.agrees_with(self, listing: Listing) -> Bool {
+  @ledger.entries == @brought_forward().union(listing.entries)
+    and @unreadable == listing.unreadable
+    and @outside == listing.outside
 }
 
 pub fn Contents.with_lists(self, pasted: Pasted) -> Contents {

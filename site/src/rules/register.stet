@@ -72,6 +72,13 @@ pub fn Register.start(edit self, month: YearMonth, like: Contents) {
 
 pub fn Register.delete(edit self, period: Period) { @returns.swap_remove(period) }
 
+// The sample is in no backup, and stays as it is.
+pub fn Register.restore(edit self, backup: Register) {
+  var restored = copy backup.returns
+  if @returns.get(:sample) is some(sample) { restored[:sample] = sample }
+  @returns = restored
+}
+
 // The periods that only one of these has, or whose returns aren't the same in both.
 pub fn Register.differences(self, other: Register) -> List<Period> {
   Set.of(@returns.keys() + other.returns.keys())

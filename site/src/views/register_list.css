@@ -1,6 +1,7 @@
 section { max-width: 1260px; margin: 0 auto; padding: 0 min(40px, 3vw); border-bottom: var(--rule); background: var(--shade) }
 header { display: flex; flex-wrap: wrap; align-items: center; gap: 4px 12px; padding-block: 4px }
 h2 { font: 700 17px/28px var(--font-heading) }
+.backups { display: flex; gap: 6px; margin-left: auto }
 .alert { margin-bottom: 12px }
 
 /* Half a row shows, so it's plain that a long register scrolls. */

@@ -5,6 +5,7 @@ import ../desk
 import ../rules/monthly_return { Stamp }
 import ../rules/period { Period }
 import ../shelf
+import ./backups { Backups }
 import ./schedule { Schedule, column }
 
 data Row { period: Period, title: Text, stamp: Stamp, open: Int }
@@ -41,10 +42,11 @@ pub view RegisterList() {
     column("period", "Delete"),
   ]
 
-  <section id="register" class="screen-only" aria-label="Register">
+  <section id="register" class="register screen-only" aria-label="Register">
     <header>
       <h2>"Register"</h2>
       if @rows.is_empty() { <p class="small-print">"No month is kept yet."</p> }
+      <div class="backups"><Backups/></div>
     </header>
     <StorageWarnings/>
     if not @rows.is_empty() {
