@@ -7,6 +7,7 @@ import ./picks
 import ./rules/carrying
 import ./rules/ledger { Ledger }
 import ./rules/monthly_return { Contents, Return }
+import ./rules/register { Register }
 import ./shelf
 import ./views/account { Account, ConfirmedMatches, RowsSetAside }
 import ./views/backups
@@ -71,6 +72,8 @@ claim never uses Ledger.set_match_remark except [Contents.set_match_remark]
 
 // Only the paste dialog changes the lists, and nothing replaces a return without leave.
 claim never uses desk.use_lists except [PasteDialog]
+claim never uses Register.delete except [desk.delete]
+claim never uses Register.restore except [desk.restore]
 claim before desk.start_sample_over() { toolbar.may_replace_sample returned true }
 claim before desk.delete(period) { register_list.may_delete(period) returned true }
 

@@ -1,23 +1,123 @@
 // Brings a month's late operations into the next month's return, or says why it can't.
 import ./entry { Entry }
+import ./ledger { keeps_every_decision }
 import ./monthly_return { Contents, Return }
 import ./pairing { pairings_of }
+import ./period { Period, month_of }
 import ./statement { draw_up }
 
 // The later return is signed, or has decided on these entries, which would go.
 pub data Blocked { later: Return, decided: List<Entry> }
 
 pub fn bring_forward(carried: Set<Entry>, later: Return) -> Return {
+  proved require later.contents.is_for(later.contents.period)
+  proved require every entry in carried {
+    entry.side == :dam and later.contents.period.previous() == Period.month(month_of(entry))
+  }
+
+  claim if succeeds {
+    result.contents.brought_forward() == carried and is_spared(result, later)
+  }
+
+  // What the later month carries in its turn stays the same, so the change goes no further.
+  claim if succeeds {
+    result.contents.is_for(later.contents.period) and every entry: Entry {
+      result.contents.copies_carried(entry) == later.contents.copies_carried(entry)
+    }
+  }
+
+  // It's only refused for a change, and then only for a signature or a decision on one that came.
+  claim if fails {
+    was = later.contents
+    was.brought_forward() != carried
+      and (later.signature is not none
+        or any entry in was.brought_forward() { not was.ledger.is_undecided(entry) })
+  }
+
   contents = later.contents
   if contents.brought_forward() == carried { return later }
   entries =
     carried.union(contents.ledger.entries.filter(entry => not contents.is_brought_forward(entry)))
+  prove every entry: Entry {
+    entries.has(entry)
+      == if contents.period.covers(entry) {
+        contents.ledger.entries.has(entry)
+      } else {
+        carried.has(entry)
+      }
+  }
+
   decided = contents.ledger.decided_but_unlisted(entries)
+  prove every entry in decided { contents.brought_forward().has(entry) }
+  prove if not decided.is_empty() {
+    contents.brought_forward().has(decided[0]) and not contents.ledger.is_undecided(decided[0])
+  }
+
   if later.signature is not none or not decided.is_empty() { fail Blocked { later, decided } }
 
   var ledger = copy contents.ledger
   ledger.relist(entries)
-  Return(Contents { ..contents, ledger })
+  prove keeps_every_decision(ledger, contents.ledger)
+  revised = Contents { ..contents, ledger }
+  prove every entry: Entry {
+    if contents.period.covers(entry) {
+      revised.ledger.notes.get(entry) == contents.ledger.notes.get(entry)
+    }
+  }
+
+  prove every entry: Entry {
+    contents.period.covers(entry.row()) == contents.period.covers(entry)
+  }
+
+  prove every entry: Entry {
+    if contents.carries(entry) { contents.period.covers(entry) }
+  }
+
+  prove every entry, _ in revised.ledger.notes {
+    if revised.carries(entry) { contents.period.covers(entry) }
+  }
+
+  prove every entry: Entry { revised.carries(entry) == contents.carries(entry) }
+  prove every entry: Entry {
+    revised.copies_carried(entry) == contents.copies_carried(entry)
+  } by {
+    carries_as_many(revised, contents, entry)
+  }
+
+  Return(revised)
+}
+
+proof fn carries_as_many(now: Contents, was: Contents, entry: Entry) {
+  require every other: Entry { now.carries(other) == was.carries(other) }
+  claim now.copies_carried(entry) == was.copies_carried(entry)
+
+  marked = now.ledger.entries.keys().filter(it => it.row() == entry.row() and now.carries(it))
+  were_marked = was.ledger.entries.keys().filter(it => it.row() == entry.row() and was.carries(it))
+  prove marked.all_distinct(it => it) and were_marked.all_distinct(it => it)
+  prove every it in marked { was.carries(it) and was.ledger.notes.has(it) }
+  prove every it in marked { was.ledger.entries.has(it) }
+  prove every it in marked { were_marked.has(it) }
+  prove every it in were_marked { now.carries(it) and now.ledger.notes.has(it) }
+  prove every it in were_marked { now.ledger.entries.has(it) }
+  prove every it in were_marked { marked.has(it) }
+  pigeonhole(marked, it => it, were_marked)
+  pigeonhole(were_marked, it => it, marked)
+}
+
+// A signed return doesn't change at all. Another only gains or loses undecided entries of the month
+// before.
+pub spec fn is_spared(now: Return, was: Return) -> Bool {
+  (ledger, old_ledger) = (now.contents.ledger, was.contents.ledger)
+  identical(now, was)
+    or (was.signature is none
+      and now.signature is none
+      and identical(now.contents, Contents { ..was.contents, ledger })
+      and keeps_every_decision(ledger, old_ledger)
+      and every entry: Entry {
+        if was.contents.period.covers(entry) {
+          ledger.entries.has(entry) == old_ledger.entries.has(entry)
+        }
+      })
 }
 
 pub fn Blocked.message(self) -> Text {

@@ -55,7 +55,15 @@ pub fn numbered_afresh(entries: [Entry]) -> Set<Entry> {
   }
 
   var numbered = Set<Entry>(), taken = Map<Entry, Int>()
-  for entry in entries {
+  for at, entry in entries {
+    invariant every other: Entry {
+      (taken.get(other.row()) else 0) == copies_in(entries[..at], other)
+    }
+
+    invariant every other: Entry {
+      numbered.has(other) == (0 <= other.repeat < (taken.get(other.row()) else 0))
+    }
+
     repeat = taken.get(entry.row()) else 0
     numbered.add(entry.as_copy(repeat))
     taken[entry.row()] = repeat + 1

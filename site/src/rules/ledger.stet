@@ -154,6 +154,7 @@ pub fn Ledger.relist(edit self, take entries: Set<Entry>) {
   claim identical(@entries, old entries)
   claim carries_decisions_over(self, old self)
   claim spares_matches(self, old self)
+  claim keeps_notes_on_their_rows(self, old self)
 
   successors = @successors_in(entries)
   @confirmed.carry_over(successors)
@@ -163,6 +164,13 @@ pub fn Ledger.relist(edit self, take entries: Set<Entry>) {
 
 // The entries that would go with a match or a reason on them, if just these were listed.
 pub fn Ledger.decided_but_unlisted(self, listed: Set<Entry>) -> List<Entry> {
+  claim result.is_empty() == has_room_for_decided(listed, self)
+  claim every entry in result {
+    @entries.has(entry)
+      and not @is_undecided(entry)
+      and any other in @entries { other.row() == entry.row() and not listed.has(other) }
+  }
+
   successors = @successors_in(listed)
   @entries.keys().filter(entry => not successors.has(entry) and not @is_undecided(entry))
 }
@@ -248,6 +256,33 @@ pub spec fn carries_decisions_over(now: Ledger, was: Ledger) -> Bool {
   }
 
   keeps_matches and adds_no_match and keeps_notes and adds_no_note
+}
+
+// A row that has lost no copy has its notes where they were, and no note passes to another row.
+spec fn keeps_notes_on_their_rows(now: Ledger, was: Ledger) -> Bool {
+  (every entry in was.entries {
+    if every other in was.entries { other.row() != entry.row() or now.entries.has(other) } {
+      now.notes.get(entry) == was.notes.get(entry)
+    }
+  })
+    and every entry, note in now.notes {
+      any other, its_note in was.notes { other.row() == entry.row() and its_note == note }
+    }
+}
+
+// Every match and reason stands, on the same rows and with the same remark, and none is added.
+pub spec fn keeps_every_decision(now: Ledger, was: Ledger) -> Bool {
+  opaque
+
+  carries_decisions_over(now, was) and has_room_for_decided(now.entries, was)
+}
+
+spec fn has_room_for_decided(listed: Set<Entry>, was: Ledger) -> Bool {
+  every entry in was.entries {
+    if was.confirmed.has_entry(entry) or was.notes.has(entry) {
+      was.successors_in(listed).has(entry)
+    }
+  }
 }
 
 // No match is undone while each of its rows has as many copies left as were matched.

@@ -115,6 +115,7 @@ fn Listing.add_list(edit self, side: Side, text: Str, order: DateOrder, period: 
     invariant @headings.size <= old @headings.size + (if is_first { 0 } else { 1 })
     invariant is_first == (filled_lines(lines[..index]) == 0)
     invariant has_every_row(self, side, lines[..index], order, period)
+    invariant every entry in @entries { period.covers(entry) or (old @entries).has(entry) }
     invariant keeps_heading(@headings, side, lines[..index])
 
     if line.is_blank() { continue }
@@ -150,6 +151,7 @@ fn Listing.add_row(
 fn Listing.add_entry(edit self, take entry: Entry) {
   claim @entries.has(old entry) and @entries.size == old @entries.size + 1
   claim every other in old @entries { @entries.has(other) }
+  claim every other in @entries { other.at == old entry.at or (old @entries).has(other) }
   claim identical(self, Listing { ..old self, entries: @entries })
 
   while @entries.has(entry) {

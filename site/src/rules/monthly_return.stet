@@ -25,6 +25,10 @@ pub data Contents {
 pub fn Contents.is_brought_forward(self, entry: Entry) -> Bool { not @period.covers(entry) }
 
 pub fn Contents.brought_forward(self) -> Set<Entry> {
+  claim every entry: Entry {
+    result.has(entry) == (@ledger.entries.has(entry) and not @period.covers(entry))
+  }
+
   @ledger.entries.filter(entry => @is_brought_forward(entry))
 }
 
@@ -34,7 +38,19 @@ pub fn Contents.carries(self, entry: Entry) -> Bool {
 
 // Which copies of a row are carried makes no difference to the next month.
 pub fn Contents.carried(self) -> Set<Entry> {
+  claim every entry: Entry {
+    result.has(entry) == (0 <= entry.repeat < @copies_carried(entry))
+  }
+
+  claim every entry in result {
+    any marked in @ledger.entries { marked.row() == entry.row() and @carries(marked) }
+  }
+
   numbered_afresh(@ledger.entries.keys().filter(entry => @carries(entry)))
+}
+
+pub spec fn Contents.copies_carried(self, entry: Entry) -> Int {
+  @ledger.entries.keys().count(it => it.row() == entry.row() and @carries(it))
 }
 
 // What's brought forward is an operation of the month before, and goes no further.

@@ -32,6 +32,13 @@ pub fn Period.next(self) -> Period? { @plus_months(1) }
 pub fn Period.previous(self) -> Period? { @plus_months(-1) }
 
 fn Period.plus_months(self, months: Int) -> Period? {
+  claim every other: Period {
+    (result == other)
+      == (self is :month(from)
+        and other is :month(to)
+        and 12 * to.year + to.month == 12 * from.year + from.month + months)
+  }
+
   :month(month) = self else return none
   Period.month(try month.plus_months(months))
 }

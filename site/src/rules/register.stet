@@ -1,9 +1,10 @@
 // All the returns that are kept, and the rules that hold between them.
 import time { YearMonth }
-import ./carrying { bring_forward }
+import ./carrying { bring_forward, is_spared }
+import ./entry { Entry }
 import ./ledger { Ledger }
 import ./monthly_return { Contents, Return }
-import ./period { Period }
+import ./period { Period, month_of }
 
 // The returns are frozen, so that changing one copies no other.
 pub type Returns = Map<Period, Frozen<Return>>
@@ -11,9 +12,21 @@ pub type Returns = Map<Period, Frozen<Return>>
 // The sample is kept here too, once it has been worked on, but it's never listed.
 pub type Register { pub readonly returns: Returns }
   claim every period, kept in @returns { kept.contents.is_for(period) }
-  claim every _, kept in @returns { has_what_was_carried(kept.contents, @returns) }
+  claim every _, kept in @returns { follows_its_month_before(kept.contents, @returns) }
+
+// It has one copy of an operation for each that's marked there, and nothing else from outside.
+spec fn follows_its_month_before(later: Contents, others: Returns) -> Bool {
+  if later.period.previous() is some(previous) and others.get(previous) is some(earlier) {
+    every entry: Entry {
+      (later.ledger.entries.has(entry) and not later.period.covers(entry))
+        == (0 <= entry.repeat < earlier.contents.copies_carried(entry))
+    }
+  }
+}
 
 fn has_what_was_carried(later: Contents, others: Returns) -> Bool {
+  claim result == follows_its_month_before(later, others)
+
   previous = later.period.previous() else return true
   earlier = others.get(previous) else return true
   later.brought_forward() == earlier.contents.carried()
@@ -50,6 +63,13 @@ pub fn Register.month_to_offer(self, today: time.Date) -> YearMonth {
 pub fn Register.put(edit self, revised: Return) {
   require revised.contents.is_for(revised.contents.period)
   require has_what_was_carried(revised.contents, @returns)
+  claim if fails {
+    identical(self, old self)
+  } else {
+    @returns.get(revised.contents.period) is some(kept) and identical(kept.value, revised)
+  }
+
+  claim spares_the_others(self, old self, revised.contents.period)
 
   period = revised.contents.period
   if period.next() is some(next) and @returns.get(next) is some(later) {
@@ -59,8 +79,23 @@ pub fn Register.put(edit self, revised: Return) {
   @returns[period] = Frozen.of(revised)
 }
 
+// Work on one return starts and deletes no other, and only the next month's can change at all.
+spec fn spares_the_others(now: Register, was: Register, worked_on: Period) -> Bool {
+  every period: Period {
+    if period == worked_on.next() and was.returns.get(period) is some(before) {
+      now.returns.get(period) is some(after) and is_spared(after.value, before.value)
+    } else {
+      period == worked_on or identical(now.returns.get(period), was.returns.get(period))
+    }
+  }
+}
+
 // A month that's kept already is left as it is.
 pub fn Register.start(edit self, month: YearMonth, like: Contents) {
+  claim if fails or (old @returns).has(:month(month)) { identical(self, old self) }
+  claim if succeeds { @returns.has(:month(month)) }
+  claim spares_the_others(self, old self, :month(month))
+
   if @returns.has(:month(month)) { return }
   var started = like.blank_for(month)
   if started.period.previous() is some(previous) and @returns.get(previous) is some(earlier) {
@@ -70,10 +105,21 @@ pub fn Register.start(edit self, month: YearMonth, like: Contents) {
   @put(Return(started))
 }
 
-pub fn Register.delete(edit self, period: Period) { @returns.swap_remove(period) }
+pub fn Register.delete(edit self, period: Period) {
+  claim not @returns.has(period)
+  claim every other: Period {
+    other == period or identical(@returns.get(other), (old @returns).get(other))
+  }
+
+  @returns.swap_remove(period)
+}
 
 // The sample is in no backup, and stays as it is.
 pub fn Register.restore(edit self, backup: Register) {
+  claim every period: Period {
+    period == :sample or identical(@returns.get(period), backup.returns.get(period))
+  }
+
   var restored = copy backup.returns
   if @returns.get(:sample) is some(sample) { restored[:sample] = sample }
   @returns = restored
@@ -100,4 +146,39 @@ pub fn Register.with_unsaved(self, saved: Register, unsaved: Register) -> Regist
   }
 
   Register.of(merged) else self
+}
+
+// If two months have the same row, they're neighbors, and the later has no more copies of it than
+// the earlier has left unmatched.
+pub proof fn no_entry_is_matched_in_two_months(
+  register: Register,
+  first: YearMonth,
+  second: YearMonth,
+  entry: Entry,
+  other: Entry,
+) {
+  require register.returns.has(:month(first)) and register.returns.has(:month(second))
+  require 12 * first.year + first.month < 12 * second.year + second.month
+
+  spec earlier = register.returns[:month(first)].contents.ledger
+  spec later = register.returns[:month(second)].contents.ledger
+  spec unmatched = earlier.entries.keys()
+    .count(it => it.row() == entry.row() and not earlier.confirmed.has_entry(it))
+  claim if later.entries.has(entry) and earlier.entries.has(other) and other.row() == entry.row() {
+    Period.month(first).next() == Period.month(second) and 0 <= entry.repeat < unmatched
+  }
+
+  if not (later.entries.has(entry) and earlier.entries.has(other) and other.row() == entry.row()) {
+    return
+  }
+
+  prove month_of(entry) == month_of(other)
+  prove month_of(entry) == first and Period.month(first).next() == Period.month(second)
+  prove Period.month(second).previous() == Period.month(first)
+  prove 0 <= entry.repeat < register.returns[:month(first)].contents.copies_carried(entry)
+  prove every it: Entry {
+    if earlier.notes.has(it) { not earlier.confirmed.has_entry(it) }
+  }
+
+  prove register.returns[:month(first)].contents.copies_carried(entry) <= unmatched
 }

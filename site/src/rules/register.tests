@@ -1,12 +1,10 @@
 // Works on three months in any order, and compares the register with a plain model.
 import random
 import ./archive { Archive }
-import ./entry { Entry }
 import ./helpers { match_of }
 import ./listing { Pasted }
 import ./monthly_return { Signature }
 import ./note { Reason }
-import ./period { month_of }
 import ./backup
 
 const months: List<YearMonth> = [
