@@ -1,6 +1,6 @@
 // Brings a month's late operations into the next month's return, or says why it can't.
 import ./entry { Entry }
-import ./ledger { keeps_every_decision }
+import ./ledger { keeps_every_decision, keeps_notes_on_their_rows }
 import ./monthly_return { Contents, Return }
 import ./pairing { pairings_of }
 import ./period { Period, month_of }
@@ -48,7 +48,6 @@ pub fn bring_forward(carried: Set<Entry>, later: Return) -> Return {
   }
 
   decided = contents.ledger.decided_but_unlisted(entries)
-  prove every entry in decided { contents.brought_forward().has(entry) }
   prove if not decided.is_empty() {
     contents.brought_forward().has(decided[0]) and not contents.ledger.is_undecided(decided[0])
   }
@@ -59,25 +58,7 @@ pub fn bring_forward(carried: Set<Entry>, later: Return) -> Return {
   ledger.relist(entries)
   prove keeps_every_decision(ledger, contents.ledger)
   revised = Contents { ..contents, ledger }
-  prove every entry: Entry {
-    if contents.period.covers(entry) {
-      revised.ledger.notes.get(entry) == contents.ledger.notes.get(entry)
-    }
-  }
-
-  prove every entry: Entry {
-    contents.period.covers(entry.row()) == contents.period.covers(entry)
-  }
-
-  prove every entry: Entry {
-    if contents.carries(entry) { contents.period.covers(entry) }
-  }
-
-  prove every entry, _ in revised.ledger.notes {
-    if revised.carries(entry) { contents.period.covers(entry) }
-  }
-
-  prove every entry: Entry { revised.carries(entry) == contents.carries(entry) }
+  proof carries_the_same(revised, contents)
   prove every entry: Entry {
     revised.copies_carried(entry) == contents.copies_carried(entry)
   } by {
@@ -85,6 +66,22 @@ pub fn bring_forward(carried: Set<Entry>, later: Return) -> Return {
   }
 
   Return(revised)
+}
+
+// A month only carries its own entries, so what it's brought makes no difference to that.
+proof fn carries_the_same(now: Contents, was: Contents) {
+  require was.is_for(was.period) and keeps_notes_on_their_rows(now.ledger, was.ledger)
+  require every entry: Entry {
+    if was.period.covers(entry) {
+      now.ledger.entries.has(entry) == was.ledger.entries.has(entry)
+    }
+  }
+
+  claim every entry: Entry { now.carries(entry) == was.carries(entry) }
+
+  prove every entry: Entry { was.period.covers(entry.row()) == was.period.covers(entry) }
+  prove every entry: Entry { was.period.covers(entry) or not was.carries(entry) }
+  prove every entry, _ in now.ledger.notes { was.period.covers(entry) or not now.carries(entry) }
 }
 
 proof fn carries_as_many(now: Contents, was: Contents, entry: Entry) {
@@ -95,10 +92,8 @@ proof fn carries_as_many(now: Contents, was: Contents, entry: Entry) {
   were_marked = was.ledger.entries.keys().filter(it => it.row() == entry.row() and was.carries(it))
   prove marked.all_distinct(it => it) and were_marked.all_distinct(it => it)
   prove every it in marked { was.carries(it) and was.ledger.notes.has(it) }
-  prove every it in marked { was.ledger.entries.has(it) }
   prove every it in marked { were_marked.has(it) }
   prove every it in were_marked { now.carries(it) and now.ledger.notes.has(it) }
-  prove every it in were_marked { now.ledger.entries.has(it) }
   prove every it in were_marked { marked.has(it) }
   pigeonhole(marked, it => it, were_marked)
   pigeonhole(were_marked, it => it, marked)

@@ -259,7 +259,7 @@ pub spec fn carries_decisions_over(now: Ledger, was: Ledger) -> Bool {
 }
 
 // A row that has lost no copy has its notes where they were, and no note passes to another row.
-spec fn keeps_notes_on_their_rows(now: Ledger, was: Ledger) -> Bool {
+pub spec fn keeps_notes_on_their_rows(now: Ledger, was: Ledger) -> Bool {
   (every entry in was.entries {
     if every other in was.entries { other.row() != entry.row() or now.entries.has(other) } {
       now.notes.get(entry) == was.notes.get(entry)

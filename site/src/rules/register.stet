@@ -179,6 +179,4 @@ pub proof fn no_entry_is_matched_in_two_months(
   prove every it: Entry {
     if earlier.notes.has(it) { not earlier.confirmed.has_entry(it) }
   }
-
-  prove register.returns[:month(first)].contents.copies_carried(entry) <= unmatched
 }
