@@ -196,14 +196,14 @@ pub fn restore(backup: Register, replaced: Register) -> Bool {
 
 // This is private, so that a control can only make one of the amendments below.
 fn amend(change: fn(edit Contents)) -> ignorable Bool {
-  was_signed = @signature is not none
+  (shown, was_signed) = (copy @opened, @signature is not none)
   is_made = record(it => {
     var amended = copy it.contents
     change(edit amended)
     it.amend(amended)
   })
 
-  if was_signed and @signature is none {
+  if was_signed and @signature is none and @opened == shown {
     toasts.show("The return has changed, so it needs signing again. Undo puts the signature back.")
   }
 

@@ -82,6 +82,14 @@ test "what's half typed in a month that another tab deletes lands on no other" {
   expect register_rows(first) == ["December 2026, Signed, items open, 0"]
 }
 
+test "a signed month that has only just been deleted isn't said to need signing again" {
+  tab = open_two_months()
+  sign(tab)
+  tab.store(:unsent, "returns", "", is_heard: false)
+  tab.type("Early or late by", "30")
+  expect tab.has_text(css(".toasts"), "removed") and not tab.has_text(css(".toasts"), "signing")
+}
+
 test "a step in a month that has only just been deleted lands on no other" {
   tab = open_two_months()
   december = (tab.stored(:unsent, "returns") else "").lines()[0]
