@@ -1,6 +1,6 @@
 # Dam Release Reconciliation
 
-A month-end return for a hydro station. It matches the control room's turbine and gate changes to the rises and falls recorded later at a gauge downstream. It runs in the browser with no server, and keeps one return in that browser's storage.
+A month-end return for a hydro station. It matches the control room's turbine and gate changes to the rises and falls recorded later at a gauge downstream. It runs in the browser with no server, and keeps each month's return in that browser's storage.
 
 It's written in Stet, whose pages are experimental. This one has only been tried in Chromium.
 
@@ -10,7 +10,7 @@ It's written in Stet, whose pages are experimental. This one has only been tried
 
 ## Using it
 
-The page opens on an awkward sample month. **New month** starts your own, and keeps the tuning and any names that you've entered.
+The page opens on an awkward sample month. **New month** asks which month to start, and keeps the tuning and any names that you've entered.
 
 1. **Paste the lists,** with tabs, commas or semicolons between the columns. Flows are in m³/s. The remark and the gauge's flow may be left out.
 
@@ -20,7 +20,8 @@ The page opens on an awkward sample month. **New month** starts your own, and ke
 2. **Tune** the travel times and tolerances. The dashed lines are proposals, and move as you do.
 3. **Confirm** a proposal from its question mark, or all of them at once. Tick entries in both columns to make a match of your own, of any number on each side. One that's outside tolerance needs a remark.
 4. **Explain or query** what's left, on the slip or among the numbered exceptions, which point out near misses, and any pair that fits but wasn't proposed.
-5. **Sign and print.** Undo takes back any of the last 100 steps, until the page is reloaded or another tab changes the return.
+5. **Sign and print.** Undo takes back any of the last 100 steps, until the page is reloaded, another return is opened, or another tab changes this one.
+6. **Back up** from the register, above the return, where you can also open or delete any month.
 
 ## Months
 
@@ -42,7 +43,7 @@ The page opens on an awkward sample month. **New month** starts your own, and ke
 
 - **Back up** saves the register's returns in one file. **Restore** replaces them all with a file's, after naming those that would be lost or changed. A file that's damaged, or breaks a rule, is refused and changes nothing.
 - A return that was saved before there were months keeps its decisions and signature. With the sample's lists it stays the sample, and otherwise it takes its entries' month. If they share none, or there are none, it's listed last as "Undated", takes rows of any date, and carries nothing.
-- A save that fails says so.
+- A save that fails says so, and the register warns of it until one succeeds. Meanwhile the work stays in its tab, and goes into a backup. If another tab saves something that clashes with it, it's dropped, and a notice names the month.
 
 ### What must always hold between months
 
@@ -67,44 +68,58 @@ These hold for every input. The files are in site/src/rules, apart from desk.ste
 - **No match is confirmed outside tolerance without a remark,** and a remark can't be blanked while its match is outside. That goes by the tuning that's saved at the time (monthly_return.stet, desk.stet).
 - **Retuning changes no confirmed match, and no match's remark.** It amends nothing but the tuning. Under any tuning, every confirmed match is in the statement, just their entries count as matched, and no proposal takes an entry that has been given a reason (desk.stet, monthly_return.stet, statement.stet).
 - **A decision leaves the others alone.** Confirming a match, releasing one, changing its remark, and giving or withdrawing a reason change no other entry's match, reason or remark, and add or drop no entry (ledger.stet).
-- **Each amendment keeps to its own job.** Naming the station or the gauge changes just that name. A decision changes only its own matches or reasons, and a paste only what's said below. The whole return is only replaced after the check that asks about it (desk.stet, app.stet).
-- **Matched, explained and open entries account for both lists.** Each entry has exactly one line in the statement, and no match has an unlisted entry. A list's matched count is its entries in confirmed matches, its explained count is those whose reason explains them, and all the rest are open (statement.stet, note.stet).
+- **Each amendment keeps to its own job.** Naming the station or the gauge changes just that name. A decision changes only its own matches or reasons, and a paste only what's said below. A return is only deleted, the register restored or the sample started again after the check that asks about it (desk.stet, app.stet).
+- **Matched, explained and open entries account for both lists, and all that's brought forward.** Each entry has exactly one line in the statement, and no match has an unlisted entry. A list's matched count is its entries in confirmed matches, its explained count is those whose reason explains them, and all the rest are open (statement.stet, note.stet).
 - **The exceptions are just the entries in no match,** confirmed or proposed. They're numbered from 1 in time order, and so is each list (statement.stet).
-- **A paste loses no row.** Each line that isn't blank becomes an entry of its own list, or is kept as unreadable with its words and line number. Only a list's first such line may be kept as a heading instead, and the counts add up even if rows repeat (listing.stet, monthly_return.stet).
+- **A paste loses no row.** Each line that isn't blank becomes an entry of its own list, or is kept with its words and line number, as unreadable or as outside the month. Only a list's first such line may be kept as a heading instead, and the counts add up even if rows repeat. What was brought forward stays (listing.stet, monthly_return.stet).
 - **A paste keeps each confirmed match and reason whose entries all stay,** with its remark. It drops the rest, makes none up, and leaves the station, gauge and tuning alone. An entry stays as it was if its row has lost no copy, and otherwise can only go or become another copy of that row (copies.stet, ledger.stet, monthly_return.stet).
 - **A paste never undoes a match if it leaves at least as many copies of each of its entries as were matched** (ledger.stet, monthly_return.stet).
 - **Every proposal is within tolerance,** as its fit is measured, and a rise never fits a fall. That holds because the search checks each candidate (proposals.stet, fit.stet, statement.stet).
 - **Amending the return takes its signature off,** unless nothing changed, and signing changes nothing else (monthly_return.stet).
+- **Each carried operation is brought forward exactly once,** while both months are kept. The later has one copy for each that's marked in the earlier. Whatever a month has from outside is an operation of the month before, and isn't carried again (register.stet).
+- **No entry is in two matches across months.** Two months only share a row if they're neighbors, and the later has no more copies of it than the earlier has left unmatched (register.stet).
+- **Work on one month spares the others.** Starting or changing a return can only affect the next month's, and not if that's signed. It keeps its names, lists, tuning, matches, reasons and remarks, and only gains or loses undecided entries that are brought forward. Deleting a return changes no other (register.stet, carrying.stet).
+- **A refused step changes nothing in the register.** The next month only refuses a change to what it's brought, and only if it's signed or has a decision on something that it was brought (register.stet, carrying.stet).
+- **Giving an old save its month changes nothing else in it,** and keeps its signature (monthly_return.stet).
 - **More water is never slower,** and changing a setting moves no other, except a partner that it runs into (tuning.stet).
 
-The compiler also checks which controls can reach which rules (app.stet). The return is only saved by amending, replacing, signing, undoing or redoing. The tuner's sliders and boxes can only retune it, and only the paste dialog pastes. Only the slip calls the rule that releases a match, only the slip and the Confirm button the one that confirms, only Part 5 the one that changes a match's remark, and only the slip and the exceptions the one that gives a reason.
+The compiler also checks which controls can reach which rules (app.stet). The register is only saved by starting, amending, signing, deleting, restoring, undoing, redoing or saving again. The tuner's sliders and boxes can only retune it, and only the paste dialog pastes. Only the slip calls the rule that releases a match, only the slip and the Confirm button the one that confirms, only Part 5 the one that changes a match's remark, and only the slip and the exceptions the one that gives a reason.
 
 ### Where the proofs stop
 
 - They're about calls that return. That the page never panics or hangs is only tested.
 - They take a row's reading as given. Which rows are readable or headings, and what time and flow they hold, are only tested. So are splitting a file into lines, what a repeated row's extra entries say and how they're numbered, which is how a paste's copies are counted, and measuring a match's fit.
 - Apart from matched copies going last, which copies of a repeated row a paste drops is only tested, and so is the order of those that stay.
+- They take as given which month a time falls in, and which entries count as marked for carrying. Those are only tested, and so are which of the next month's decisions stand in a step's way, and what the refusal says.
+- They're about the register that a tab holds. Writing and reading it, in the browser or a backup, and merging unsaved work with another tab's, are only tested, though whatever comes of them keeps the rules between months. So is which month an old save gets.
 - A search that proposed nothing would satisfy them. Which matches it finds is only tested.
-- That a control does its job, on the right entries, is only tested. So is when New month and Sample month ask, and what they put in the return's place.
+- That a control does its job, on the right entries of the right month, is only tested. So is what New month, Sample month, Delete and Restore ask.
 - Each save is proved to look first for another tab's. That it then keeps that tab's work is only tested, and two saves within a few milliseconds can still lose one.
-- The stamp, the declaration, what Part 5 shows, where the focus goes, and the split of open entries into proposed, queried and unexplained are only tested.
+- The stamp, the register's order and open counts, the declaration, what Part 5 shows, where the focus goes, and the split of open entries into proposed, queried and unexplained are only tested.
 - The proofs and checks in desk.stet and app.stet rely on Stet's experimental model of a page.
 
 ### Checked at run time
 
-A saved return is checked as it's loaded. If an entry is in two matches, is twice in one, or has both a match and a reason, a river change comes before its operation, or a decision is about an unlisted entry, the page says that it can't be read, and shows the sample. If its entries or unreadable rows aren't what its pasted lists are now read to say, a warning shows, and prints, until the lists are used again.
+A saved return is checked as it's loaded. If an entry is in two matches, is twice in one, or has both a match and a reason, a river change comes before its operation, or a decision is about an unlisted entry, it's left out, and the page says so. If the months break a rule between them, they're all left out. The next save puts the damaged text aside, under the key `returns.unread`, if there's room. If a return's entries or set-aside rows aren't what its pasted lists are now read to say, a warning shows, and prints, until the lists are used again.
+
+A backup gets the same checks, and is refused whole if it fails one. That includes rows that disagree with their lists, unless the file says that the return already had that warning.
+
+Every step is checked to leave its own month with just what it was brought, and to carry none of that again.
 
 ### Only tested
 
 - **The search** is compared with a plain one that shares none of its code, on generated lists and tunings. The limit of 12 is tried from both sides (proposals.tests).
-- **The controls** are worked at random beside a plain model of the return, with undo, signing and reloads (desk.tests). Each slider and box is also tried on a month of confirmed matches (tuner.tests). After every event of every page test, the entries and unreadable rows have to be what the pasted lists say. Only those that a misread save came with are excused, beside its own lists, and once those are used again only Undo may bring them back.
+- **The controls** are worked at random beside a plain model of the return, with undo, signing and reloads (desk.tests). Each slider and box is also tried on a month of confirmed matches (tuner.tests). After every event of every page test, the entries and set-aside rows have to be what the pasted lists say, apart from what's brought forward. Only those that a misread save came with are excused, beside its own lists, and once those are used again only Undo may bring them back.
 - **Repeated rows** are pasted in every number of copies, over generated decisions, beside a plain model (monthly_return.tests).
+- **Three months** are started, pasted, decided, signed and deleted at random, beside a plain model, and read back after each step (register.tests).
 - **Reading** is tried on generated times, flows and lists, and on awkward examples.
-- **Examples** cover the hints, saving, an older version's save, two tabs at once, the keyboard, and everything that's drawn. How a printout breaks into sheets has no test, and was checked by hand on A4.
+- **Examples** cover the hints, saving, older versions' saves, carrying forward, backups, two tabs at once, the keyboard, and everything that's drawn. How a printout breaks into sheets has no test, and was checked by hand on A4.
 
 ### Speed
 
 A month of 600 entries usually retunes in about 20 ms, and takes up to 0.7 s when most of its lines change. With 3,000 entries, those times are about 0.1 s and 4 s.
+
+Each other month of 600 entries adds about 2 ms to a step that's saved, so twelve add about 25 ms. Nothing is saved while a slider is dragged. Opening such a month takes about 0.6 s.
 
 ## What the brief left open
 
@@ -130,11 +145,14 @@ A month of 600 entries usually retunes in about 20 ms, and takes up to 0.7 s whe
 - **There's no choice of number style or unit.** Flows are in m³/s whatever a heading says, and should be pasted without thousands separators. With commas and no spaces, `05:50,1,250` is a rise of 1 to a flow of 250. `1.250` is always 1¼, and `Gates 1, 2, and 3, 42` is a move of 2.
 - **There's no time zone.** Both lists should keep one clock that doesn't change during the month. Otherwise a travel time is an hour out across the change.
 - **A queried entry isn't proposed,** even once its missing row is pasted. A hint points out the pair, and she matches it by hand.
-- **A return isn't saved to a file.** There's only the browser's copy. After New month and a reload, the last one is gone, and the page can't recover one that's damaged.
+- **The browser holds about 30 months of 600 entries.** Chromium gives the page about five million characters. With every entry matched, 34 such months fitted, and remarks on every row would make that about 28. Rows outside the month take room too. When it's full, back up, and delete old months.
+- **Only a backup outlasts the browser's storage.** The page can't mend a damaged return, or restore one month alone. A backup isn't sealed, so an edit that keeps the rules goes unnoticed.
+- **Undated isn't compared with the months.** Its rows can be pasted into one and matched again there.
+- **An older version of the page doesn't see the register.** It shows the return that it last saved, and what's done there doesn't reach a register that has been saved since.
 - **A busy month can have a rough page break.** Days that matches join across midnight are printed together. If they're taller than a sheet, they leave a gap before them, and the break can fall inside a row.
 
 ## The code
 
-site/src/rules has the rules, with no vars or views. desk.stet holds the saved return, and picks.stet what's ticked. views/ draws them, sample/ has the sample month, and saves/ a return that an older version saved, for the tests.
+site/src/rules has the rules, with no vars or views. shelf.stet keeps the register in the browser, desk.stet holds the open return, and picks.stet what's ticked. views/ draws them, sample/ has the sample month, and saves/ a backup and returns that older versions saved, for the tests.
 
-The tables are extra/data_table, and the page also uses Stet's look, dialog, toasts, shortcuts, range slider, file button, icons and undo. The facing columns aren't a data table, since each row is placed by its time. Tooltips were left out: the only tips are on cut-off text, exception marks and the chart's dots, which take no focus, so the browser's own titles do.
+The tables are extra/data_table, and the page also uses Stet's look, dialog, toasts, shortcuts, range slider, file button, icons and undo. The facing columns aren't a data table, since each row is placed by its time. The register isn't in a storage slot, which would encode every month at each save, and drop unsaved work when another tab saves. Tooltips were left out: the only tips are on cut-off text, exception marks and the chart's dots, which take no focus, so the browser's own titles do.
