@@ -108,7 +108,7 @@ fn catch_up() {
 // Every change to the register ends here, so a claim that names this covers them all. Returns
 // false, and says why, if the next month stands in the way.
 fn save(change: fn(edit Register) fails Blocked) -> ignorable Bool {
-  claim before shelf.keep(_) { shelf.catch_up called }
+  claim before Storage.set(_, _, _) { shelf.catch_up called }
 
   catch_up()
   var next = copy shelf.register
