@@ -23,9 +23,19 @@ The page opens on an awkward sample month. **New month** asks which month to sta
 5. **Sign and print.** Undo takes back any of the last 100 steps, until the page is reloaded, another return is opened, or another tab changes this one.
 6. **Back up** from the register, above the return, where you can also open or delete any month.
 
+## The gauge's clock
+
+- **Gauge clock fast by,** beside the gauge's name, takes a whole number of minutes from -180 to 180. A negative number means slow, and blank means 0. Anything else is refused with the reason, and the old figure stays.
+- Each river change is taken to have happened that many minutes before its pasted time. The page shows and prints the corrected times, and uses them for numbering, proposals, hints, travel times and tolerance. Operations don't move.
+- The pasted lists, and the rows that Part 4 quotes, stay as they were pasted. A row belongs to the month of its pasted time, even if its corrected time is in another.
+- Changing the figure loses no match, reason or remark, adds or drops no entry, and changes nothing in another month. A match that it puts outside tolerance stays matched, as after retuning.
+- **A figure is refused if it would put a matched river change before one of its operations,** or in the same minute, since such a match can neither stand nor be lost. The refusal names the matches to release first. That goes for blanking the box too.
+- The figure is saved as a name is. Changing it can be undone, takes the signature off, and leaves the ticks. Unless it's 0, the declaration says how many minutes fast or slow the clock was.
+- Each return has its own figure, which goes into a backup. A new month begins at 0. So do the sample and whatever was saved or backed up before there was a figure, which keeps its signature.
+
 ## Months
 
-- A return is for one calendar month, and has its own names, lists, tuning, decisions and signature. The register lists the returns newest first, with each one's stamp and open count, and doesn't print. Deleting one asks first, and can't be undone.
+- A return is for one calendar month, and has its own names, lists, clock figure, tuning, decisions and signature. The register lists the returns newest first, with each one's stamp and open count, and doesn't print. Deleting one asks first, and can't be undone.
 - **New month** offers the month after the latest kept, or else last month. It takes the names and tuning of the return that's open. Choosing a kept month just opens it.
 - A reload shows the return that its tab had open, and a new tab shows the one last opened in any. Undo starts afresh when another return is opened, or another tab changes this one.
 - A readable row that's dated outside the month isn't an entry. Part 4 lists it apart from the unreadable ones, and the paste dialog and the declaration count it. It doesn't affect the stamp. 24:00 on the last day belongs to the next month.
@@ -138,12 +148,13 @@ Each other month of 600 entries adds about 2 ms to a step that's saved, so twelv
 - Entries and exceptions are numbered in time order, so their numbers change when others come or go.
 - A list's first row is taken for a heading if it begins with Date, Time or When, and has no colon and no digit but the one in m3/s. Part 4 quotes it, in case that's wrong.
 - A row is unreadable if its remark may hold a change: a number as its first column, a signed number as any other, or a time with a number in a later column, as when two rows have run together.
-- Both lists have to keep one clock. A row with a time zone, a two-digit year, or a number such as 1,250 that could mean two things, is set aside as unreadable. The limits below have the exceptions.
+- Both lists have to keep one clock, apart from the gauge's figure. A row with a time zone, a two-digit year, or a number such as 1,250 that could mean two things, is set aside as unreadable. The limits below have the exceptions.
 
 ## Limits
 
 - **There's no choice of number style or unit.** Flows are in m³/s whatever a heading says, and should be pasted without thousands separators. With commas and no spaces, `05:50,1,250` is a rise of 1 to a flow of 250. `1.250` is always 1¼, and `Gates 1, 2, and 3, 42` is a move of 2.
-- **There's no time zone.** Both lists should keep one clock that doesn't change during the month. Otherwise a travel time is an hour out across the change.
+- **There's no time zone.** Neither list's clock should change during the month. Otherwise a travel time is an hour out across the change.
+- **One figure for the gauge's clock covers the whole month,** so a clock that was reset partway through still needs its rows edited.
 - **A queried entry isn't proposed,** even once its missing row is pasted. A hint points out the pair, and she matches it by hand.
 - **The browser holds about 30 months of 600 entries.** Chromium gives the page about five million characters. With every entry matched, 34 such months fitted, and remarks on every row would make that about 28. Rows outside the month take room too. When it's full, back up, and delete old months.
 - **Only a backup outlasts the browser's storage.** The page can't mend a damaged return, or restore one month alone. A backup isn't sealed, so an edit that keeps the rules goes unnoticed.
