@@ -32,6 +32,16 @@ pub fn register_rows(tab: BrowserTab) -> List<Text> {
   tab.texts(css("#register td:not(:last-child)")).chunks(3).map(row => row.join(", "))
 }
 
+pub fn backup_of(tab: BrowserTab) -> Text {
+  tab.click("Back up")
+  tab.downloads()[0].text()
+}
+
+pub fn choose(tab: BrowserTab, text: Str) {
+  tab.add_file("returns.json", "application/json", text.bytes)
+  tab.type(css("#register input[type=file]"), "returns.json")
+}
+
 pub const late_move = "2026-12-31 23:20, Unit 1, -42"
 pub const december_log = "2026-12-30 06:00, Unit 1, +42\n{late_move}"
 pub const december_record = "2026-12-30 08:25, +41, 79\n2027-01-01 01:45, -41, 38"

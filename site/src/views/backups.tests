@@ -1,6 +1,8 @@
 import json
 import test_tabs { BrowserTab, css, open_tab }
-import ../helpers { december_log, open_both_months, register_rows, start_month, summary }
+import ../helpers {
+  backup_of, choose, december_log, open_both_months, register_rows, start_month, summary,
+}
 import ../rules/helpers as rule_helpers
 import ../rules/listing { Pasted }
 import ../rules/monthly_return { Return }
@@ -8,16 +10,6 @@ import ../rules/monthly_return { Return }
 with test_tabs
 
 const both_signed: List<Text> = ["January 2027, Reconciled, 0", "December 2026, Reconciled, 0"]
-
-fn backup_of(tab: BrowserTab) -> Text {
-  tab.click("Back up")
-  tab.downloads()[0].text()
-}
-
-fn choose(tab: BrowserTab, text: Str) {
-  tab.add_file("returns.json", "application/json", text.bytes)
-  tab.type(css("#register input[type=file]"), "returns.json")
-}
 
 test "a backup is restored in an empty browser, with its signatures and their dates" {
   first = open_both_months()
