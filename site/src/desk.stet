@@ -34,6 +34,7 @@ pub live stamp = @current.stamp()
 pub live pasted = @contents.pasted
 pub live listing = @pasted.read(@period)
 pub live ledger = @contents.ledger
+pub live gauge_clock = @ledger.gauge_clock
 pub live brought_forward = @contents.brought_forward()
 pub live tuning = @trial else @contents.tuning
 pub live statement = draw_up(@ledger, @tuning)

@@ -17,7 +17,8 @@ fn january_alone() -> Text {
 }
 
 test "a backup reads back, even once the month that carried has been deleted" {
-  expect read(file).map(register => write(register)) == file.trim()
+  with_figures = file.trim().replace(`},"tuning"`, `,"gauge_clock":{"fast_by":0}},"tuning"`)
+  expect read(file).map(register => write(register)) == with_figures
   expect read(january_alone()) is not none
 }
 

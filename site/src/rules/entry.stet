@@ -21,6 +21,7 @@ pub table Side | title: Str         | letter: Str {
 // An entry is known by all that it says, so it stays the same entry when a list is pasted again.
 pub data Entry {
   side: Side,
+  // The time as it was pasted, which decides its month. GaugeClock says when it really happened.
   at: Minute,
   change: Flow,
   // The turbine or gate that was moved, which only the control room's entries have.
@@ -40,10 +41,5 @@ pub fn Entry.as_copy(self, repeat: Int) -> Entry { Entry { ..self, repeat } }
 pub fn Entry.row(self) -> Entry { @as_copy(0) }
 
 pub fn date_of(at: Minute) -> time.Date { time.Date.from_day_number(at.floor_div(minutes_a_day)) }
-
-// Entries of one list that share a minute stay in the order that they came in.
-pub fn in_time_order(entries: [Entry]) -> List<Entry> {
-  entries.sorted_by(entry => (entry.at, Int(entry.side)))
-}
 
 pub fn net_change(entries: [Entry]) -> Int { entries.sum(entry => Int(entry.change)) }

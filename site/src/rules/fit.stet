@@ -1,5 +1,6 @@
 // Measures how well the two sides of a match agree.
 import ./entry { Entry }
+import ./gauge_clock { GaugeClock }
 import ./matches { Match }
 import ./tuning { Tuning }
 
@@ -12,23 +13,24 @@ pub data Fit {
   expected_travel: Int,
 }
 
-pub fn measure(found: Match, tuning: Tuning) -> Fit {
+pub fn measure(found: Match, tuning: Tuning, clock: GaugeClock) -> Fit {
   changes = found.on_side(:river)
   flow = flow_during(changes, tuning)
   Fit {
     released: found.net_change(:dam),
     recorded: found.net_change(:river),
     flow,
-    travel: center_of(changes) - center_of(found.on_side(:dam)),
+    travel: center_of(changes, clock) - center_of(found.on_side(:dam), clock),
     expected_travel: tuning.travel_time(flow),
   }
 }
 
 // Moves that blur together act at their average time, with the larger ones counting for more.
-pub fn center_of(entries: [Entry]) -> Int {
-  start = entries[0].at
+pub fn center_of(entries: [Entry], clock: GaugeClock) -> Int {
+  start = clock.time_of(entries[0])
   weight = entries.sum(entry => entry.change.abs())
-  start + entries.sum(entry => (entry.at - start) * entry.change.abs()).floor_div(weight)
+  start
+    + entries.sum(entry => (clock.time_of(entry) - start) * entry.change.abs()).floor_div(weight)
 }
 
 pub fn flow_during(changes: [Entry], tuning: Tuning) -> Int {
@@ -61,6 +63,6 @@ pub fn Fit.is_within(self, tuning: Tuning) -> Bool {
   @is_on_time(tuning) and sizes_agree(@released, @recorded, tuning)
 }
 
-pub fn needs_remark(found: Match, tuning: Tuning) -> Bool {
-  found.remark.is_blank() and not measure(found, tuning).is_within(tuning)
+pub fn needs_remark(found: Match, tuning: Tuning, clock: GaugeClock) -> Bool {
+  found.remark.is_blank() and not measure(found, tuning, clock).is_within(tuning)
 }

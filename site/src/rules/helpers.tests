@@ -1,4 +1,5 @@
 import ./entry { Entry, cumec }
+import ./gauge_clock { GaugeClock }
 import ./matches { Match }
 
 // These take a time in minutes, and flows in whole m³/s.
@@ -12,6 +13,6 @@ pub fn river(at: Int, change: Int, flow_after: Int? = none) -> Entry {
   entry
 }
 
-pub fn match_of(entries: [Entry]) -> Match {
-  Match(entries) catch _ { panic("the test's entries don't make a match") }
+pub fn match_of(entries: [Entry], fast_by: Int = 0) -> Match {
+  Match(entries, GaugeClock { fast_by }) catch _ { panic("the test's entries don't make a match") }
 }

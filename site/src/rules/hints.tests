@@ -6,7 +6,7 @@ import ./statement { draw_up }
 // Returns the first entry's hint. With no flow given, the expected travel time is 110 minutes.
 fn hint(entries: [Entry]) -> Text? {
   lines = draw_up(Ledger(Set.of(entries)), Tuning {}).lines
-  hint_for(try lines.first_where(line => line.entry == entries[0]), lines, Tuning {})
+  hint_for(try lines.first_where(line => line.entry == entries[0]), lines, Tuning {}, GaugeClock {})
 }
 
 test "a near miss is looked for up to twice the slowest travel time, and the tolerance" {
@@ -51,6 +51,7 @@ test "an open exception that fits another is told so" (
     due = line.entry.at + if line.entry.side == :dam { 110 } else { -110 }
     fits =
       exceptions.any(it => it.entry.change == line.entry.change and (it.entry.at - due).abs() <= 15)
-    expect (hint_for(line, lines, Tuning {}) else "").contains("agree in time and size") == fits
+    said = hint_for(line, lines, Tuning {}, GaugeClock {}) else ""
+    expect said.contains("agree in time and size") == fits
   }
 }

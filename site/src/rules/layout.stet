@@ -2,8 +2,8 @@
 //
 // Both columns share one scale of time, with the quiet spells cut short. So every line slants
 // downward, and slow water slants more than fast.
-import time
-import ./entry { Entry, date_of }
+import ./entry { Entry }
+import ./gauge_clock { CalendarDay, day_of }
 import ./pairing { Pairing }
 import ./statement { Line }
 
@@ -13,7 +13,7 @@ const longest_drop = 42
 const day_margin = 5
 
 pub data Row { line: Line, top: Int }
-pub data Day { date: time.Date, top: Int }
+pub data Day { date: CalendarDay, top: Int }
 
 // A match is drawn as a strand from each of its rows to a knot between the columns.
 pub data Strand { entry: Entry, level: Int }
@@ -37,17 +37,17 @@ pub fn lay_out(lines: [Line], pairings: [Pairing]) -> List<Block> {
 }
 
 fn is_joined(line: Line, next: Line, begun: [Pairing]) -> Bool {
-  date_of(line.entry.at) == date_of(next.entry.at)
-    or begun.any(pairing => pairing.found.entries.any(entry => entry.at >= next.entry.at))
+  day_of(line.at) == day_of(next.at)
+    or begun.any(pairing => pairing.lines.any(it => it.at >= next.at))
 }
 
 fn block_of(lines: [Line], pairings: [Pairing]) -> Block {
   var days = List<Day>(), rows = List<Row>(), bottoms = [0, 0], height = 0
   for line in lines {
-    (date, column) = (date_of(line.entry.at), Int(line.entry.side))
+    (date, column) = (day_of(line.at), Int(line.entry.side))
     var top = height + day_margin
-    if rows.last() is some(above) and date_of(above.line.entry.at) == date {
-      top = max(above.top + drop(line.entry.at - above.line.entry.at), bottoms[column])
+    if rows.last() is some(above) and day_of(above.line.at) == date {
+      top = max(above.top + drop(line.at - above.line.at), bottoms[column])
     } else {
       days.push(Day { date, top: height })
     }

@@ -2,13 +2,15 @@
 import json { Json }
 import ./copies { copies_in, has_copies, only_renumbers, successors_of }
 import ./entry { Entry }
-import ./matches { Match, Matches, differs_only_in_remark, is_successor }
+import ./gauge_clock { GaugeClock }
+import ./matches { Match, Matches, dam_comes_first, differs_only_in_remark, is_successor }
 import ./note { Note, Reason }
 
 pub type Ledger {
   pub readonly entries: Set<Entry>,
   pub readonly confirmed: Matches,
   pub readonly notes: Map<Entry, Note>,
+  pub readonly gauge_clock: GaugeClock = GaugeClock {},
 }
   // Every decision is about entries that are in the lists, and no entry has two decisions.
   // allow(slow-guard): The loops go through each matched entry once.
@@ -16,6 +18,8 @@ pub type Ledger {
     every entry in found.entries { @entries.has(entry) and not @notes.has(entry) }
   }
   claim every entry, note in @notes { @entries.has(entry) and note.reason.suits(entry.side) }
+  // No river change is matched to an operation that came after it.
+  claim every found in @confirmed.all { dam_comes_first(found.entries, @gauge_clock) }
 
 pub Ledger is Json
 
@@ -54,9 +58,11 @@ pub fn Ledger.copies_of(self, entry: Entry) -> Int {
 }
 
 // A match takes the place of any notes on its entries. Returns false, and does nothing, if one of
-// them has left the lists or is in a confirmed match.
+// them has left the lists or is in a confirmed match, or if the river now comes first.
 pub fn Ledger.confirm(edit self, found: Match) -> ignorable Bool {
-  claim result == every entry in found.entries { (old self).is_unconfirmed(entry) }
+  claim result
+    == (dam_comes_first(found.entries, old @gauge_clock)
+      and every entry in found.entries { (old self).is_unconfirmed(entry) })
   claim if result {
     @confirmed.all == old @confirmed.all + [found]
   } else {
@@ -69,6 +75,7 @@ pub fn Ledger.confirm(edit self, found: Match) -> ignorable Bool {
   }
 
   if not found.entries.all(entry => @is_unconfirmed(entry)) { return false }
+  if not found.is_in_order(@gauge_clock) { return false }
   @notes.retain((entry, _) => not found.entries.has(entry))
   @confirmed.add(found)
 }
@@ -147,6 +154,13 @@ pub spec fn differs_only_in_notes(now: Ledger, was: Ledger, noted: [Entry]) -> B
     and every other: Entry {
       noted.has(other) or now.notes.get(other) == was.notes.get(other)
     }
+}
+
+// Returns false, and does nothing, if the river would then come first in a confirmed match.
+pub fn Ledger.set_gauge_clock(edit self, clock: GaugeClock) -> ignorable Bool {
+  if not @confirmed.all.all(found => found.is_in_order(clock)) { return false }
+  @gauge_clock = clock
+  true
 }
 
 // Takes the entries of lists that were pasted again.

@@ -57,6 +57,29 @@ test "a decision leaves other entries' reasons alone" {
   expect ledger == before
 }
 
+test "a figure is refused just if it would put a matched river change at or before its move" {
+  var ledger = two_pairs()
+  ledger.confirm(match_of([dam(0, 5), dam(300, -5), river(360, -5)]))
+  before = copy ledger
+  expect not ledger.set_gauge_clock(GaugeClock { fast_by: each(60, 61) }) and ledger == before
+  expect ledger.set_gauge_clock(GaugeClock { fast_by: 59 }) and ledger.confirmed == before.confirmed
+}
+
+test "a match that was made under another figure isn't confirmed if the river now comes first" {
+  var ledger = two_pairs()
+  ledger.set_gauge_clock(GaugeClock { fast_by: 60 })
+  expect not ledger.confirm(match_of([dam(0, 5), river(60, 5)]))
+}
+
+test "a saved match is judged by the saved figure" {
+  var ledger = Ledger(Set.of([dam(90, 5), river(60, 5)]))
+  ledger.set_gauge_clock(GaugeClock { fast_by: -31 })
+  expect ledger.confirm(match_of([dam(90, 5), river(60, 5)], fast_by: -31))
+  saved = json.encode(ledger)
+  expect json.try_decode<Ledger>(saved) == ledger
+  expect json.try_decode<Ledger>(saved.replace("-31", each("-30", "0", "-181"))) is none
+}
+
 // Each of these has the shape of a saved type, without its rules.
 data LooseMatch is Json { entries: List<Entry> }
 data LooseMatches is Json { all: List<LooseMatch> }

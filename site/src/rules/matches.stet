@@ -3,15 +3,17 @@ import fields
 import json { Json }
 import ./copies { only_renumbers }
 import ./entry { Entry, Side, net_change }
+import ./gauge_clock { GaugeClock }
 
 pub type Refusal = one_sided | river_first(operation: Entry, change: Entry)
 
 // Some operations at the dam, and the changes that they made in the river. The remark is the
-// supervisor's, so a proposal has none.
+// supervisor's, so a proposal has none. Which came first depends on the gauge's clock, so the
+// ledger and the statement keep that rule.
 pub type Match { pub readonly entries: List<Entry>, pub readonly remark: Text = "" }
   claim has_both_sides(@entries)
   // allow(slow-guard): A match has only a few entries.
-  claim dam_comes_first(@entries) and has_no_repeats(@entries)
+  claim has_no_repeats(@entries)
 
 pub Match is Json
 pub Match is fields.Fields
@@ -21,10 +23,12 @@ pub spec fn has_both_sides(entries: [Entry]) -> Bool {
 }
 
 // Water takes time to arrive, so the same minute won't do.
-pub spec fn dam_comes_first(entries: [Entry]) -> Bool {
+pub spec fn dam_comes_first(entries: [Entry], clock: GaugeClock) -> Bool {
   every operation in entries {
     every change in entries {
-      if operation.side == :dam and change.side == :river { operation.at < change.at }
+      if operation.side == :dam and change.side == :river {
+        operation.at < change.at - clock.fast_by
+      }
     }
   }
 }
@@ -35,26 +39,41 @@ pub spec fn has_no_repeats(entries: [Entry]) -> Bool {
   }
 }
 
-pub fn Match.new(entries: [Entry]) -> Match {
+pub fn Match.new(entries: [Entry], clock: GaugeClock) -> Match {
   // allow(slow-guard): A match has only a few entries.
   require every index in 0..entries.size { not entries[..index].has(entries[index]) }
-  claim succeeds == (has_both_sides(entries) and dam_comes_first(entries))
+  claim succeeds == (has_both_sides(entries) and dam_comes_first(entries, clock))
   claim if succeeds { result.entries == entries }
 
   if entries.all(entry => entry.side == :dam) or entries.all(entry => entry.side == :river) {
     fail Refusal.one_sided
   }
 
-  for operation in entries {
-    for change in entries {
-      if operation.side == :dam and change.side == :river and change.at <= operation.at {
-        fail Refusal.river_first(operation, change)
-      }
-    }
+  if out_of_order(entries, clock) is some((operation, change)) {
+    fail Refusal.river_first(operation, change)
   }
 
   Match { entries }
 }
+
+// Finds an operation, and a river change that came too soon to be its effect.
+fn out_of_order(entries: [Entry], clock: GaugeClock) -> (Entry, Entry)? {
+  claim (result is none) == dam_comes_first(entries, clock)
+
+  for operation in entries {
+    for change in entries {
+      if operation.side == :dam
+          and change.side == :river
+          and clock.time_of(change) <= operation.at {
+        return (operation, change)
+      }
+    }
+  }
+
+  none
+}
+
+pub fn Match.is_in_order(self, clock: GaugeClock) -> Bool { out_of_order(@entries, clock) is none }
 
 pub fn Match.with_remark(self, remark: Str) -> Match {
   claim identical(result.entries, @entries) and result.remark == remark

@@ -6,7 +6,7 @@ import ./entry { Entry }
 import ./fit { measure, needs_remark }
 import ./ledger { Ledger, carries_decisions_over, only_adds_matches, spares_matches }
 import ./listing { Listing, Outside, Pasted, Unreadable, filled_lines, has_every_row }
-import ./matches { Match, differs_only_in_remark }
+import ./matches { Match, dam_comes_first, differs_only_in_remark }
 import ./period { Period, month_of }
 import ./tuning { Tuning }
 
@@ -118,19 +118,25 @@ pub fn Contents.confirm(edit self, chosen: [Match]) {
   claim only_adds_matches(@ledger, old @ledger, chosen)
   claim explains_new_matches(self, old self)
 
-  // Nothing else stands in the way of a match whose entries are free.
+  // Nothing else stands in the way of a match whose entries are free, and in order.
   claim if chosen is [found]
       and (every entry in found.entries { (old @ledger).is_unconfirmed(entry) })
-      and (not found.remark.is_blank() or measure(found, @tuning).is_within(@tuning)) {
+      and dam_comes_first(found.entries, @ledger.gauge_clock)
+      and (not found.remark.is_blank()
+        or measure(found, @tuning, @ledger.gauge_clock).is_within(@tuning)) {
     @ledger.confirmed.all.has(found)
   }
 
-  @ledger.confirm_each(chosen.filter(found => not needs_remark(found, @tuning)))
+  @ledger.confirm_each(
+    chosen.filter(found => not needs_remark(found, @tuning, @ledger.gauge_clock))
+  )
 }
 
 // Returns false, and does nothing, if that would leave a match outside tolerance with no remark.
 pub fn Contents.set_match_remark(edit self, remarked: Match) -> ignorable Bool {
-  claim result == (not remarked.remark.is_blank() or measure(remarked, @tuning).is_within(@tuning))
+  claim result
+    == (not remarked.remark.is_blank()
+      or measure(remarked, @tuning, @ledger.gauge_clock).is_within(@tuning))
   claim if result {
     differs_only_in_remark(@ledger.confirmed, old @ledger.confirmed, remarked)
   } else {
@@ -139,7 +145,7 @@ pub fn Contents.set_match_remark(edit self, remarked: Match) -> ignorable Bool {
 
   claim explains_new_matches(self, old self)
 
-  if needs_remark(remarked, @tuning) { return false }
+  if needs_remark(remarked, @tuning, @ledger.gauge_clock) { return false }
   @ledger.set_match_remark(remarked)
   true
 }
@@ -149,7 +155,7 @@ pub spec fn explains_new_matches(now: Contents, was: Contents) -> Bool {
   every found in now.ledger.confirmed.all {
     was.ledger.confirmed.all.has(found)
       or not found.remark.is_blank()
-      or measure(found, now.tuning).is_within(now.tuning)
+      or measure(found, now.tuning, now.ledger.gauge_clock).is_within(now.tuning)
   }
 }
 

@@ -14,7 +14,7 @@ pub fn pairings_of(statement: Statement, tuning: Tuning) -> List<Pairing> {
     positions = found.entries.map(entry => places.position(entry) else panic("it has no line"))
     lines = positions.sorted().map(position => statement.lines[position])
     is_confirmed = lines[0].standing == :matched
-    Pairing { found, lines, is_confirmed, fit: measure(found, tuning) }
+    Pairing { found, lines, is_confirmed, fit: measure(found, tuning, statement.gauge_clock) }
   })
 
   pairings.sorted_by(pairing => pairing.lines[0].number)

@@ -3,8 +3,9 @@
 // It lists every pairing that's within tolerance, and then picks the best chain of them that keeps
 // both lists in order, since one wave doesn't overtake another. Taking the closest pairs first
 // wouldn't do, because one of them can use up the only partner that its neighbor has.
-import ./entry { Entry, in_time_order, net_change }
+import ./entry { Entry, net_change }
 import ./fit { Fit, center_of, flow_during, measure, sizes_agree }
+import ./gauge_clock { GaugeClock, in_time_order }
 import ./matches { Match }
 import ./tuning { Tuning }
 
@@ -25,38 +26,39 @@ data Candidate { operations: Run, changes: Run, found: Match, score: Int }
 // The best chain that ends at a candidate, and the best total of any chain up to that one.
 data Link { previous: Int?, total: Int, best_so_far: Int }
 
-pub fn propose(undecided: [Entry], tuning: Tuning) -> List<Match> {
+pub fn propose(undecided: [Entry], tuning: Tuning, clock: GaugeClock) -> List<Match> {
   // Confirming every proposal at once never confirms one that's outside tolerance.
-  claim every found in result { measure(found, tuning).is_within(tuning) }
+  claim every found in result { measure(found, tuning, clock).is_within(tuning) }
 
-  best_chain(candidates_among(undecided, tuning)).map(candidate => candidate.found)
+  best_chain(candidates_among(undecided, tuning, clock)).map(candidate => candidate.found)
 }
 
-fn candidates_among(undecided: [Entry], tuning: Tuning) -> List<Candidate> {
-  claim every candidate in result { measure(candidate.found, tuning).is_within(tuning) }
+fn candidates_among(undecided: [Entry], tuning: Tuning, clock: GaugeClock) -> List<Candidate> {
+  claim every candidate in result { measure(candidate.found, tuning, clock).is_within(tuning) }
 
-  entries = in_time_order(undecided)
-  dam_runs = runs_of(entries.filter(it => it.side == :dam), tuning).sorted_by(run => run.center)
+  entries = in_time_order(undecided, clock)
+  dam_runs =
+    runs_of(entries.filter(it => it.side == :dam), tuning, clock).sorted_by(run => run.center)
 
   var candidates = List<Candidate>()
-  for changes in runs_of(entries.filter(it => it.side == :river), tuning) {
+  for changes in runs_of(entries.filter(it => it.side == :river), tuning, clock) {
     departure = changes.center - tuning.travel_time(flow_during(changes.entries, tuning))
     from = dam_runs.partition_point(run => run.center < departure - tuning.time_tolerance)
     to = dam_runs.partition_point(run => run.center <= departure + tuning.time_tolerance)
-    candidates.append(dam_runs[from..to].filter_map(run => pair_up(run, changes, tuning)))
+    candidates.append(dam_runs[from..to].filter_map(run => pair_up(run, changes, tuning, clock)))
   }
 
   candidates
 }
 
-fn runs_of(entries: [Entry], tuning: Tuning) -> List<Run> {
+fn runs_of(entries: [Entry], tuning: Tuning, clock: GaugeClock) -> List<Run> {
   var runs = List<Run>()
   for start, first in entries {
     for last in start..min(entries.size, start + longest_run) {
       if entries[last].at - first.at > tuning.blur { break }
       run = entries[start..last + 1]
       if has_idle_end(run) { continue }
-      runs.push(Run { start, entries: run, center: center_of(run), net: net_change(run) })
+      runs.push(Run { start, entries: run, center: center_of(run, clock), net: net_change(run) })
     }
   }
 
@@ -73,11 +75,11 @@ fn has_idle_end(run: [Entry]) -> Bool {
 }
 
 // Several against several would fit by chance too often, so that's left to the supervisor.
-fn pair_up(operations: Run, changes: Run, tuning: Tuning) -> Candidate? {
+fn pair_up(operations: Run, changes: Run, tuning: Tuning, clock: GaugeClock) -> Candidate? {
   if operations.entries.size > 1 and changes.entries.size > 1 { return none }
   if not sizes_agree(operations.net, changes.net, tuning) { return none }
-  found = Match(operations.entries + changes.entries) catch _ { return none }
-  fit = measure(found, tuning)
+  found = Match(operations.entries + changes.entries, clock) catch _ { return none }
+  fit = measure(found, tuning, clock)
   if not fit.is_within(tuning) { return none }
   extras = found.entries.size - 2
   score = match_score - misfit(fit, tuning) - extras * extra_entry_penalty

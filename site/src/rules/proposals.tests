@@ -4,7 +4,7 @@ import ./helpers { dam, river }
 
 // With no flow given, the expected travel time is 110 minutes.
 fn proposed(entries: [Entry], tuning: Tuning = Tuning {}) -> List<List<Int>> {
-  propose(entries, tuning).map(found => found.entries.map(entry => Int(entry.at)))
+  propose(entries, tuning, GaugeClock {}).map(found => found.entries.map(entry => Int(entry.at)))
 }
 
 test "an empty list has nothing to match" {
@@ -77,10 +77,10 @@ test "the chain scores as well as any other" (moves: [(Slot, Step); 5], rises: [
   rows = moves.map(((slot, step)) => dam(slot * 9, step * 10))
     + rises.map(((slot, step)) => river(110 + slot * 9, step * 11))
   entries = List.filled_by(rows.size, repeat => Entry { ..rows[repeat], repeat })
-  candidates = candidates_among(entries, Tuning {})
+  candidates = candidates_among(entries, Tuning {}, GaugeClock {})
   chain = best_chain(candidates)
   expect chain.sum(it => it.score) == best_by_trying_all(candidates)
-  expect chain.all(it => measure(it.found, Tuning {}).is_within(Tuning {}))
+  expect chain.all(it => measure(it.found, Tuning {}, GaugeClock {}).is_within(Tuning {}))
   for index in 1..chain.size { expect chain[index - 1].precedes(chain[index]) }
 }
 
@@ -161,7 +161,9 @@ fn draw_list(edit rng: random.Rng, side: Side) -> List<Entry> {
   entries
 }
 
-test "the proposals are the best that a plain search finds, under any tuning" (seed: u64) {
+test "the proposals are the best that a plain search finds, under any tuning and clock" (
+  seed: u64,
+) {
   var rng = random.new(seed)
   for _ in 0..20 {
     tuning = Tuning {
@@ -172,22 +174,33 @@ test "the proposals are the best that a plain search finds, under any tuning" (s
       blur: 5 * rng.below(12),
     }
 
-    compare_searches(draw_list(edit rng, :dam), draw_list(edit rng, :river), tuning)
+    (log, record) = (draw_list(edit rng, :dam), draw_list(edit rng, :river))
+    for fast_by in [0, rng.below(361) - 180] { compare_searches(log, record, tuning, fast_by) }
   }
 }
 
-fn compare_searches(log: [Entry], record: [Entry], tuning: Tuning) {
+fn as_logged(record: [Entry], fast_by: Int) -> List<Entry> {
+  record.map(entry => Entry { ..entry, at: entry.at + fast_by })
+}
+
+// The plain search is given the true times, and the real one those that the gauge's clock showed.
+fn compare_searches(log: [Entry], record: [Entry], tuning: Tuning, fast_by: Int) {
   var choices = Map<List<Entry>, Choice>()
   for moves in groups_in(log.sorted_by(entry => entry.at), tuning) {
     for changes in groups_in(record.sorted_by(entry => entry.at), tuning) {
       score = plain_score(moves.entries, changes.entries, tuning) else continue
-      choices[moves.entries + changes.entries] = Choice { moves, changes, score }
+      choices[moves.entries + as_logged(changes.entries, fast_by)] = Choice {
+        moves,
+        changes,
+        score,
+      }
     }
   }
 
-  candidates = candidates_among(record + log, tuning)
+  (pasted, clock) = (as_logged(record, fast_by) + log, GaugeClock { fast_by })
+  candidates = candidates_among(pasted, tuning, clock)
   expect Set.of(candidates.map(it => it.found.entries)) == Set.of(choices.keys())
-  chain = propose(record + log, tuning).map(found => choices[found.entries])
+  chain = propose(pasted, tuning, clock).map(found => choices[found.entries])
   for index in 1..chain.size { expect follows(chain[index], chain[index - 1]) }
   expect chain.sum(choice => choice.score) == best_total(choices.values())
 }

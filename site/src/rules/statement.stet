@@ -1,6 +1,7 @@
 // Where every entry stands, once the proposals are laid beside the supervisor's decisions.
-import ./entry { Entry, Side, in_time_order }
+import ./entry { Entry, Side }
 import ./fit { measure }
+import ./gauge_clock { GaugeClock, in_time_order }
 import ./ledger { Ledger }
 import ./matches { Match, Matches }
 import ./note { Note }
@@ -16,10 +17,18 @@ pub table Standing | label: Str    | is_exception: Bool {
   unexplained      | "Unexplained" | true
 }
 
-// `number` is the entry's place in its own list, and `exception` is its place among the exceptions.
-pub data Line { entry: Entry, standing: Standing, note: Note?, number: Int, exception: Int? }
+// `at` is the entry's corrected time, `number` is its place in its own list, and `exception` is its
+// place among the exceptions.
+pub data Line {
+  entry: Entry,
+  at: Int,
+  standing: Standing,
+  note: Note?,
+  number: Int,
+  exception: Int?,
+}
 
-pub data Statement { lines: List<Line>, matches: Matches }
+pub data Statement { lines: List<Line>, matches: Matches, gauge_clock: GaugeClock }
 
 pub data Tally {
   entries: Int,
@@ -39,7 +48,7 @@ pub fn draw_up(ledger: Ledger, tuning: Tuning) -> Statement {
 
   // Any other match is within this tuning's tolerance.
   claim every found in result.matches.all {
-    ledger.confirmed.all.has(found) or measure(found, tuning).is_within(tuning)
+    ledger.confirmed.all.has(found) or measure(found, tuning, ledger.gauge_clock).is_within(tuning)
   }
 
   // No match has an entry that isn't in the lists.
@@ -63,15 +72,14 @@ pub fn draw_up(ledger: Ledger, tuning: Tuning) -> Statement {
 
   // Each entry of either list has exactly one line.
   claim is_permutation(result.lines.map(line => line.entry), ledger.entries.keys())
-  claim every index in 1..result.lines.size {
-    result.lines[index - 1].entry.at <= result.lines[index].entry.at
-  }
+  claim every index in 1..result.lines.size { result.lines[index - 1].at <= result.lines[index].at }
 
   claim are_numbered(result.lines)
 
   undecided = ledger.entries.keys().filter(entry => ledger.is_undecided(entry))
-  matches = admit(propose(undecided, tuning), ledger)
-  Statement { lines: lines_of(in_time_order(ledger.entries.keys()), ledger, matches), matches }
+  matches = admit(propose(undecided, tuning, ledger.gauge_clock), ledger)
+  lines = lines_of(in_time_order(ledger.entries.keys(), ledger.gauge_clock), ledger, matches)
+  Statement { lines, matches, gauge_clock: ledger.gauge_clock }
 }
 
 // Each list counts from 1 with no gaps or repeats, and so do the exceptions.
@@ -120,6 +128,7 @@ fn lines_of(entries: [Entry], ledger: Ledger, matches: Matches) -> List<Line> {
     if standing.is_exception { exceptions += 1 }
     lines.push(Line {
       entry,
+      at: ledger.gauge_clock.time_of(entry),
       standing,
       note: ledger.notes.get(entry),
       number: numbers[Int(entry.side)],

@@ -1,17 +1,20 @@
 // How the return prints its times and flows.
 import time
-import ./entry { Entry, Minute, cumec, date_of, minutes_a_day }
+import ./entry { Entry, cumec, minutes_a_day }
+import ./gauge_clock { GaugeClock, day_of }
 
-pub fn clock(at: Minute) -> Text {
+pub fn clock(at: Int) -> Text {
   minutes = at.floor_mod(minutes_a_day)
   "{(minutes / 60).zero_pad(2)}:{(minutes % 60).zero_pad(2)}"
 }
 
-pub fn month(date: time.Date) -> Text { time.month_names[date.month - 1].first_bytes(3) }
+pub fn month(number: Int) -> Text { time.month_names[number - 1].first_bytes(3) }
 
-pub fn full_date(date: time.Date) -> Text { "{date.day} {month(date)} {date.year}" }
+pub fn full_date(date: time.Date) -> Text { "{date.day} {month(date.month)} {date.year}" }
 
-pub fn day_and_clock(at: Minute) -> Text { "{date_of(at).day} {month(date_of(at))} {clock(at)}" }
+fn day_and_month(at: Int) -> Text { "{day_of(at).day} {month(day_of(at).month)}" }
+
+pub fn day_and_clock(at: Int) -> Text { "{day_and_month(at)} {clock(at)}" }
 
 pub fn span(minutes: Int) -> Text {
   if minutes < 600 { "{minutes} min" } else { "{minutes / 60} h {minutes % 60} min" }
@@ -41,9 +44,9 @@ pub fn entry(shown: Entry) -> Text {
   "River {change(shown.change)}, to {flow(after)}"
 }
 
-pub fn period(entries: [Entry]) -> Text? {
-  times = entries.map(it => it.at)
-  "{full_date(date_of(try times.min()))} to {full_date(date_of(try times.max()))}"
+pub fn period(entries: [Entry], gauge_clock: GaugeClock) -> Text? {
+  times = entries.map(it => gauge_clock.time_of(it))
+  [try times.min(), try times.max()].map(at => "{day_and_month(at)} {day_of(at).year}").join(" to ")
 }
 
 expect day_and_clock(20_760 * 1440 + 65) == "3 Nov 01:05"

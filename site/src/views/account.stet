@@ -121,13 +121,13 @@ fn match_row(pairing: Pairing) -> MatchRow {
   MatchRow {
     title: pairing.title(),
     first: pairing.lines[0].entry,
-    began: wording.day_and_clock(pairing.lines[0].entry.at),
+    began: wording.day_and_clock(pairing.lines[0].at),
     released: wording.change(fit.released),
     recorded: wording.change(fit.recorded),
     travel: wording.span(fit.travel),
     expected: wording.span(fit.expected_travel),
     fit: if fit.is_within(desk.tuning) { "Within" } else { "Outside" },
-    needs_remark: needs_remark(pairing.found, desk.tuning),
+    needs_remark: needs_remark(pairing.found, desk.tuning, desk.gauge_clock),
     found: pairing.found,
   }
 }

@@ -24,16 +24,16 @@ pub view Columns() {
       <span class="screen-only">"Press Paste lists to enter the month's."</span>
     </p>
   }
-  for block in @blocks key block.days[0].date.day_number() {
+  for block in @blocks key block.days[0].date {
     <DayBlock block={block} largest={@largest}/>
   }
 }
 
 view DayBlock(block: Block, largest: Int) {
   <div class="block" style.height="{block.height}px">
-    for day in block.days key day.date.day_number() {
+    for day in block.days key day.date {
       <div class="day" style.top="{day.top}px">
-        <span><b>"{day.date.day}"</b>" {wording.month(day.date)}"</span>
+        <span><b>"{day.date.day}"</b>" {wording.month(day.date.month)}"</span>
       </div>
     }
     <svg viewBox="0 0 100 {block.height}" preserveAspectRatio="none" aria-hidden="true">
@@ -110,13 +110,13 @@ view EntryRow(row: Row) {
       type="checkbox"
       id="tick-{line.reference()}"
       aria-label="Tick {line.reference()}"
-      aria-description="{wording.day_and_clock(entry.at)}, {wording.entry(entry)}, {line.standing.name}"
+      aria-description="{wording.day_and_clock(line.at)}, {wording.entry(entry)}, {line.standing.name}"
       checked={picks.has(entry)}
       on.change={picks.toggle(line)}
       on.keydown.enter={picks.enter_slip(entry)}
     />
     <span class="reference">{line.reference()}</span>
-    <span class="clock">{wording.clock(entry.at)}</span>
+    <span class="clock">{wording.clock(line.at)}</span>
     <span class="detail" title="{wording.detail(entry)} {entry.remark}">
       <BroughtForward entry={entry}/>
       "{wording.detail(entry)} "<i>{entry.remark}</i>

@@ -17,7 +17,11 @@ Exception is fields.Fields
 pub view Exceptions() {
   live rows = desk.statement.lines
     .filter(line => line.standing.is_exception)
-    .map(line => Exception { line, hint: hint_for(line, desk.statement.lines, desk.tuning) })
+    .map(line => Exception {
+      line,
+      hint: hint_for(line, desk.statement.lines, desk.tuning, desk.gauge_clock),
+    })
+
   live columns = [
     column("line.exception", "No."), column("line.entry.side", "Entry"),
     column("hint", "Particulars"), column("line.note.reason", "Reason"),
@@ -56,7 +60,7 @@ view Whereabouts(line: Line) {
     >
       {line.reference()}
     </button>
-    " {wording.day_and_clock(line.entry.at)}"
+    " {wording.day_and_clock(line.at)}"
   </span>
 }
 

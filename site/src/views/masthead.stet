@@ -28,7 +28,7 @@ pub view Masthead() {
     <div>
       <span class="caption">"Entries dated"</span>
       <span class="typed period">
-        {wording.period(desk.ledger.entries.keys()) else "No entries"}
+        {wording.period(desk.ledger.entries.keys(), desk.gauge_clock) else "No entries"}
       </span>
     </div>
   </div>

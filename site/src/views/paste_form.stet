@@ -149,7 +149,7 @@ view ListField(side: Side, edit text: Text, preview: Contents) {
     <p class="verdict">
       {entries.size.with_noun("entry", "entries")}
       if brought > 0 { " ({brought} brought forward)" }
-      if wording.period(entries) is some(period) { ", {period}" }
+      if wording.period(entries, preview.ledger.gauge_clock) is some(period) { ", {period}" }
     </p>
     if outside > 0 {
       <p class="outside">"{outside.with_noun("row is", "rows are")} outside the month."</p>

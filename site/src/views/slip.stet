@@ -13,9 +13,10 @@ import ../rules/wording
 type Prospect = can_match(Match) | one_list | impossible(Text)
 
 fn prospect_of(lines: [Line]) -> Prospect {
-  found = Match(lines.map(line => line.entry)) catch refusal {
+  found = Match(lines.map(line => line.entry), desk.gauge_clock) catch refusal {
     :river_first(operation, change) = refusal else return :one_list
-    (moved, seen) = (wording.day_and_clock(operation.at), wording.day_and_clock(change.at))
+    moved = wording.day_and_clock(operation.at)
+    seen = wording.day_and_clock(desk.gauge_clock.time_of(change))
     return :impossible(
       "These can't be matched. The river changed on {seen}, and {operation.plant} wasn't moved until {moved}."
     )
@@ -45,7 +46,7 @@ pub view Slip() {
 }
 
 view MatchChoices(found: Match) {
-  fit = measure(found, desk.tuning)
+  fit = measure(found, desk.tuning, desk.gauge_clock)
 
   <Figures fit={fit}/>
   if picks.pairing is some(pairing) and pairing.is_confirmed {
@@ -63,7 +64,7 @@ view MatchChoices(found: Match) {
 view Confirmation(found: Match, is_within: Bool) {
   var remark = ""
   live remarked = found.with_remark(@remark.trim())
-  live is_refused = needs_remark(@remarked, desk.tuning)
+  live is_refused = needs_remark(@remarked, desk.tuning, desk.gauge_clock)
 
   task keep_typing {
     run while not @remark.is_blank()
@@ -116,7 +117,8 @@ view Figure(label: Str, is_amiss: Bool = false, children: view()) {
 view ReasonChoices(lines: [Line]) {
   first = lines.first() else return
 
-  if lines.size == 1 and hint_for(first, desk.statement.lines, desk.tuning) is some(hint) {
+  if lines.size == 1
+      and hint_for(first, desk.statement.lines, desk.tuning, desk.gauge_clock) is some(hint) {
     <p>{hint}</p>
   }
   <p class="small-print">"Tick an entry in the facing column to make a match, or give a reason."</p>
