@@ -48,7 +48,7 @@
 /* A row of ruled boxes, each with a caption in its corner. */
 .boxes { display: flex; flex-wrap: wrap; gap: 1px; background: var(--ink) }
 .boxes > * { flex: 1 1 190px; display: grid; gap: 0; align-content: start; padding: 6px 12px; background: var(--paper) }
-.boxes .print-only { grid-area: 2 / 1; justify-self: stretch }
+.boxes > * > .print-only { grid-area: 2 / 1; justify-self: stretch }
 .boxes .typed { font-size: 15px; line-height: 30px }
 
 /* Ordinary buttons are ruled like the rest of the form. */
@@ -106,5 +106,7 @@ input.typed {
 
   /* Paper is narrower than the screen that the form is laid out for. */
   .sheet { zoom: 0.7; margin: 0; padding: 0; box-shadow: none; print-color-adjust: exact }
+  /* At that size, a thinner gap can round to nothing. */
+  .boxes { gap: calc(1px / 0.7) }
   #part-2, #part-6, .schedule tr { break-inside: avoid }
 }

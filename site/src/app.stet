@@ -64,6 +64,7 @@ claim never uses Ledger.confirm except [Slip, ConfirmAll]
 claim never uses Ledger.release except [Slip]
 claim never uses Ledger.set_match_remark except [ConfirmedMatches]
 claim never uses Ledger.set_note except [Slip, Exceptions]
+claim never uses Ledger.set_gauge_clock except [masthead.GaugeClockBox]
 claim never uses Ledger.relist except [Contents.with_lists, carrying.bring_forward]
 
 // Nothing gets round the rule that a match outside tolerance needs a remark.

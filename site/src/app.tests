@@ -320,8 +320,8 @@ test "a tab that opened on a sound save warns when another brings back the misre
 test "a printout has the names and the signature line below their captions" {
   tab = open_tab("/")
   tab.set_printing(true)
-  captions = tab.bounding_boxes(css(".boxes label .caption"))
-  blanks = tab.bounding_boxes(css(".boxes label .print-only"))
+  captions = tab.bounding_boxes(css(".boxes label:not(.gauge-clock) .caption"))
+  blanks = tab.bounding_boxes(css(".boxes label:not(.gauge-clock) .print-only"))
   expect blanks.size == 3
   for index, blank in blanks {
     expect blank.y > captions[index].y + 10.0 and blank.width > 150.0

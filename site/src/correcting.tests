@@ -1,6 +1,7 @@
 // Corrects the gauge's times for a clock that's fast or slow, on the page.
-import test_tabs { css, open_tab }
-import ./helpers { choose, register_rows, summary }
+import test_tabs { BrowserTab, css, open_tab }
+import ./helpers { backup_of, choose, register_rows, sign, start_month, summary, use_lists }
+import ./rules/note { reasons_for }
 
 with test_tabs
 
@@ -8,7 +9,191 @@ with test_tabs
 const old_register: Str = embed "saves/before_gauge_clock_register.jsonl"
 const old_backup: Str = embed "saves/before_gauge_clock_backup.json"
 
-test "an older register or backup opens with its signature, and no warning" {
+const figure = "Gauge clock fast by"
+const log = "2027-01-04 05:50, Unit 1, +42\n2027-01-04 21:05, Unit 1, -42"
+const record = "2027-01-04 09:16, +41, 79\n2027-01-05 00:30, -41, 38\n2027-01-09 14:00, +18, 56"
+const reconciled = "January 2027, Reconciled, 4 matched, 1 explained, 0 open"
+const an_hour_fast = "The gauge's times are corrected for a clock 60 min fast."
+
+fn enter(tab: BrowserTab, typed: Str) {
+  tab.type(figure, typed)
+  tab.press("enter")
+}
+
+// As in "G1 4 Jan 08:16". Part 1 has the time on its paper, and the day in its description.
+fn river_times(tab: BrowserTab) -> List<Text> {
+  tab.texts(css("[data-side=river] :is(.reference, .clock)")).chunks(2).map(row => {
+    description = tab.attribute("Tick {row[0]}", "aria-description") else panic("each has one")
+    (time, _) = description.cut(',')
+    expect time.ends_with(row[1])
+    "{row[0]} {time}"
+  })
+}
+
+fn open_january() -> BrowserTab {
+  tab = open_tab("/")
+  start_month(tab)
+  use_lists(tab, log, record)
+  tab
+}
+
+fn open_signed_january() -> BrowserTab {
+  tab = open_january()
+  enter(tab, "60")
+  tab.click("Confirm 2 proposals")
+  tab.type("Reason for G3", "rain")
+  tab.type("Remark on G3", "Showers")
+  tab.press("enter")
+  sign(tab)
+  tab
+}
+
+fn expect_signed_january(tab: BrowserTab) {
+  expect summary(tab) == reconciled and tab.value(figure) == "60"
+  expect tab.has_text(css(".declaration"), an_hour_fast)
+  expect river_times(tab) == ["G1 4 Jan 08:16", "G2 4 Jan 23:30", "G3 9 Jan 13:00"]
+  expect tab.value("Remark on G3") == "Showers" and tab.count(css(".alert")) == 0
+}
+
+test "a fast clock's times are moved back and matched, and the lists stay as they were pasted" {
+  tab = open_january()
+  expect tab.is_visible("No proposals to confirm")
+  expect tab.texts(css(".hint"))[0] == "C1 and G1 agree in size, but the water was 61 min late."
+  enter(tab, "60")
+  expect river_times(tab) == ["G1 4 Jan 08:16", "G2 4 Jan 23:30", "G3 9 Jan 13:00"]
+  expect tab.texts(css("[data-side=dam] .clock")) == ["05:50", "21:05"]
+  expect tab.texts(css(".day")) == ["4 Jan", "9 Jan"]
+  for (title, took) in [("C1 → G1", "146 min"), ("C2 → G2", "145 min")] {
+    tab.click("Proposed {title}")
+    expect tab.texts(css(".slip dd"))[3] == took
+  }
+
+  tab.click("Paste lists")
+  expect (tab.value("Control room log"), tab.value("Gauge record")) == (log, record)
+}
+
+test "a corrected return is the same after a reload, and once it's restored in an empty browser" {
+  (tab, other) = (open_signed_january(), open_tab("/", browser: "other"))
+  expect_signed_january(tab)
+  tab.reload()
+  expect_signed_january(tab)
+  choose(other, backup_of(tab))
+  other.click("Replace it")
+  expect_signed_january(other)
+}
+
+test "a printout has the figure, the corrected times and the declaration's sentence" {
+  tab = open_signed_january()
+  tab.set_printing(true)
+  expect tab.texts(css(".stamp, .gauge-clock .print-only")) == ["Reconciled", "60"]
+  for time in ["08:16", "23:30", "13:00"] { expect tab.is_visible(time) }
+  expect tab.has_text(css(".declaration"), an_hour_fast)
+}
+
+test "another figure keeps the decisions and takes the signature off, until it's undone" {
+  tab = open_signed_january()
+  enter(tab, "30")
+  expect summary(tab) == "January 2027, Draft, 4 matched, 1 explained, 0 open"
+  expect tab.texts(css("#part-5 td:is(:nth-child(6), :nth-child(7))"))
+    == ["176 min", "Outside", "175 min", "Outside"]
+  expect river_times(tab) == ["G1 4 Jan 08:46", "G2 5 Jan 00:00", "G3 9 Jan 13:30"]
+  expect tab.texts(css(".whereabouts")) == ["G3 9 Jan 13:30"]
+  expect (tab.value("Reason for G3"), tab.value("Remark on G3")) == ("rain", "Showers")
+  tab.click("Undo")
+  expect_signed_january(tab)
+}
+
+test "what isn't a figure is refused, and the same figure changes nothing" {
+  tab = open_signed_january()
+  for typed in ["181", "-181", "1.5", "an hour"] {
+    enter(tab, typed)
+    expect tab.has_text(css(".toasts"), "a whole number of minutes, from -180 to 180")
+    tab.click(css(".toasts [data-kind=error] button"))
+    expect_signed_january(tab)
+  }
+
+  enter(tab, "+60")
+  expect_signed_january(tab)
+}
+
+test "a paste keeps the figure and the decisions, and a blank puts the times back" {
+  tab = open_signed_january()
+  tab.click("Paste lists")
+  tab.type("Gauge record", "{record}\n2027-01-20 10:00, +9, 47")
+  expect tab.count(css(".losses")) == 0
+  tab.click("Use these lists")
+  expect summary(tab) == "January 2027, Draft, 4 matched, 1 explained, 1 open"
+  expect tab.texts(css(".whereabouts")) == ["G3 9 Jan 13:00", "G4 20 Jan 09:00"]
+  enter(tab, "")
+  expect river_times(tab)[0] == "G1 4 Jan 09:16" and tab.is_visible("4 matched")
+  expect tab.value(figure) == "0" and not tab.has_text(css(".declaration"), "clock")
+}
+
+test "a row belongs to the month of its pasted time, and each month has its own figure" {
+  tab = open_signed_january()
+  start_month(tab, "February 2027")
+  early = "2027-01-31 23:50, +10, 48"
+  use_lists(tab, "", "{early}\n2027-02-01 00:20, +20, 68")
+  expect tab.value(figure) == "0"
+  for (typed, day, time) in [("60", "31 Jan", "23:20"), ("-60", "1 Feb", "01:20")] {
+    enter(tab, typed)
+    expect river_times(tab) == ["G1 {day} {time}"] and tab.count(css(".brought, .alert")) == 0
+    expect tab.texts(css(".period")) == ["{day} 2027 to {day} 2027"]
+    expect tab.texts(css("#part-3 option"))[1..] == reasons_for(:river).map(it => Text(it.label))
+    expect tab.texts(css("#part-4 td")) == ["Gauge record, line 1", early]
+  }
+
+  tab.click("Open January 2027")
+  expect_signed_january(tab)
+}
+
+test "a slow clock's times are moved on" {
+  tab = open_tab("/")
+  start_month(tab, "March 2027")
+  use_lists(tab, "2027-03-02 05:50, Unit 1, +42", "2027-03-02 07:31, +41, 79")
+  expect tab.is_visible("No proposals to confirm")
+  enter(tab, "-45")
+  tab.click("Proposed C1 → G1")
+  expect river_times(tab) == ["G1 2 Mar 08:16"] and tab.texts(css(".slip dd"))[3] == "146 min"
+  expect tab.has_text(
+    css(".declaration"),
+    "The gauge's times are corrected for a clock 45 min slow.",
+  )
+}
+
+fn expect_refusal(tab: BrowserTab, matches: Str) {
+  why = "That figure would put a river change at or before an operation that it's matched to."
+  expect tab.has_text(css(".toasts"), "{why} First release {matches}.")
+  tab.click(css(".toasts [data-kind=error] button"))
+}
+
+test "a figure that would put the river first in a match is refused, until that's released" {
+  tab = open_tab("/")
+  start_month(tab)
+  use_lists(tab, log, "2027-01-04 08:16, +41, 79\n2027-01-04 23:30, -41, 38")
+  tab.click("Confirm 2 proposals")
+  enter(tab, "144")
+  sign(tab)
+  for (typed, matches) in [("145", "C2 → G2"), ("180", "C1 → G1; C2 → G2")] {
+    enter(tab, typed)
+    expect_refusal(tab, matches)
+    expect summary(tab) == "January 2027, Reconciled, 4 matched, 0 explained, 0 open"
+    expect tab.value(figure) == "144"
+  }
+
+  for button in ["Matched C2 → G2", "Release match"] { tab.click(button) }
+  enter(tab, "145")
+  expect tab.value(figure) == "145" and tab.is_visible("2 matched")
+}
+
+test "a refusal names five matches, and counts the rest" {
+  tab = open_tab("/")
+  tab.click("Confirm 15 proposals")
+  enter(tab, "180")
+  expect_refusal(tab, "C1 → G1; C2–C4 → G2; C5 → G4; C6, C7 → G5; C8 → G6; and 10 more")
+}
+
+test "an older register or backup opens at 0, with its signature and no warning" {
   tab = open_tab("/")
   if each(true, false) {
     tab.store(:unsent, "returns", old_register, is_heard: false)
@@ -22,5 +207,5 @@ test "an older register or backup opens with its signature, and no warning" {
   expect register_rows(tab) == ["February 2027, Draft, 1", "January 2027, Reconciled, 0"]
   expect summary(tab) == "January 2027, Reconciled, 2 matched, 1 explained, 0 open"
   expect tab.is_visible("Moira Teal") and tab.value("Remark on G2") == "Showers"
-  expect tab.count(css(".alert")) == 0
+  expect tab.value(figure) == "0" and tab.count(css(".alert")) == 0
 }

@@ -19,10 +19,10 @@ pub live lines = desk.statement.lines.filter(line => @ticked.has(line.entry))
 // The proposed or confirmed match that has just the ticked entries, if there is one.
 pub live pairing: Pairing? = desk.pairings.first_where(it => it.lines == @lines)
 
-// Ticks outlast retuning, but not a decision, whether it's made here, undone or made in another
-// tab. Nor do they pass to another return.
+// Ticks outlast retuning and correcting the gauge's clock, but not a decision, whether it's made
+// here, undone or made in another tab. Nor do they pass to another return.
 task clear_after_each_decision {
-  restart on desk.ledger, desk.period
+  restart on desk.ledger.entries, desk.ledger.confirmed, desk.ledger.notes, desk.period
 
   clear()
 }

@@ -1,11 +1,20 @@
 // How far the gauge's clock is out, and so when each entry really happened.
 import time
+import unicode
 import ./entry { Entry, minutes_a_day }
 
-const most_minutes = 180
+pub const most_minutes = 180
 
 // The figure is in minutes, and is negative for a clock that's slow.
 pub data GaugeClock { fast_by: Int = 0 } where -most_minutes <= fast_by <= most_minutes
+
+// Reads the figure as she types it, or as a spreadsheet prints it.
+pub fn GaugeClock.read(typed: Str) -> GaugeClock? {
+  figure = unicode.trim(typed).replace("−", "-")
+  if figure.is_empty() { return GaugeClock {} }
+  fast_by = try figure.to_int()
+  if -most_minutes <= fast_by <= most_minutes { GaugeClock { fast_by } } else { none }
+}
 
 pub fn GaugeClock.time_of(self, entry: Entry) -> Int {
   if entry.side == :river { entry.at - @fast_by } else { entry.at }

@@ -8,6 +8,22 @@ import ./statement { draw_up }
 import ./tuning { Tuning }
 import ./wording
 
+test "a figure is a whole number from -180 to 180, or blank" {
+  for fast_by in -180..=180 {
+    expect GaugeClock.read("{fast_by}") == GaugeClock { fast_by }
+  }
+
+  for (typed, fast_by) in [("", 0), (" ", 0), (" +60 ", 60), ("−45", -45)] {
+    expect GaugeClock.read(typed) == GaugeClock { fast_by }
+  }
+
+  for typed in ["181", "-181", "1.5", "1,5", "an hour", "60 min", "1e2", "1_0", "-", "--5", "6 0"] {
+    expect GaugeClock.read(typed) is none
+  }
+
+  expect GaugeClock.read(each("-9223372036854775808", "99999999999999999999")) is none
+}
+
 test "a time falls on its calendar day" (at: Minute) {
   date = entry.date_of(at)
   expect day_of(at) == CalendarDay { year: date.year, month: date.month, day: date.day }

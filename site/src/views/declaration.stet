@@ -9,6 +9,7 @@ live unreadable_rows = desk.contents.unreadable.size
 live is_clean = @open_entries == 0 and @unreadable_rows == 0
 live outside = desk.pairings.filter(it => it.is_confirmed and not it.fit.is_within(desk.tuning))
 live unremarked = @outside.count(it => it.found.remark.is_blank())
+live fast_by = desk.gauge_clock.fast_by
 
 pub view Declaration() {
   <p class="declaration">
@@ -21,6 +22,10 @@ pub view Declaration() {
       </strong>
     }
     "."
+    if @fast_by != 0 {
+      way = if @fast_by > 0 { "fast" } else { "slow" }
+      " The gauge's times are corrected for a clock {@fast_by.abs()} min {way}."
+    }
     if not desk.contents.outside.is_empty() {
       " {desk.contents.outside.size.with_noun("row is", "rows are")} outside the month."
     }

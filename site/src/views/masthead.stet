@@ -1,5 +1,7 @@
 // The return's title, and the boxes that say where and when it's for.
+import widgets/toasts
 import ../desk
+import ../rules/gauge_clock { GaugeClock, most_minutes }
 import ../rules/wording
 import ./blank { Blank }
 import ./declaration { Stamp }
@@ -25,6 +27,7 @@ pub view Masthead() {
       <span class="caption">"Downstream gauge"</span>
       <Blank text={desk.contents.gauge} on.fill={desk.name_gauge(value)}/>
     </label>
+    <GaugeClockBox/>
     <div>
       <span class="caption">"Entries dated"</span>
       <span class="typed period">
@@ -32,4 +35,27 @@ pub view Masthead() {
       </span>
     </div>
   </div>
+}
+
+view GaugeClockBox() {
+  fn enter(typed: Str) {
+    if GaugeClock.read(typed) is some(clock) { return desk.set_gauge_clock(clock) }
+    toasts.show(
+      "The clock's figure has to be a whole number of minutes, from -{most_minutes} to {most_minutes}.",
+      kind: :error,
+    )
+  }
+
+  <label class="gauge-clock">
+    <span class="caption">"Gauge clock fast by"</span>
+    <span class="minutes">
+      <Blank
+        aria-label="Gauge clock fast by"
+        aria-description="In minutes, and negative if it's slow"
+        text="{desk.gauge_clock.fast_by}"
+        on.fill={enter(value)}
+      />
+      <span class="small-print">"min (negative if slow)"</span>
+    </span>
+  </label>
 }

@@ -78,7 +78,7 @@ view PasteForm() {
       <hgroup>
         <h2>"The two lists: {desk.period.title()}"</h2>
         <p>
-          "Paste from a spreadsheet or a CSV file, in any order. Both lists have to keep the same clock."
+          "Paste from a spreadsheet or a CSV file, in any order. If the gauge's clock is fast or slow, leave its times as they are, and say so beside its name."
         </p>
       </hgroup>
       <div class="lists">
