@@ -1,6 +1,8 @@
 // Corrects the gauge's times for a clock that's fast or slow, on the page.
 import test_tabs { BrowserTab, css, open_tab }
-import ./helpers { backup_of, choose, register_rows, sign, start_month, summary, use_lists }
+import ./helpers {
+  open_both_months, backup_of, choose, register_rows, sign, start_month, summary, use_lists,
+}
 import ./rules/note { reasons_for }
 
 with test_tabs
@@ -191,6 +193,85 @@ test "a refusal names five matches, and counts the rest" {
   tab.click("Confirm 15 proposals")
   enter(tab, "180")
   expect_refusal(tab, "C1 → G1; C2–C4 → G2; C5 → G4; C6, C7 → G5; C8 → G6; and 10 more")
+}
+
+test "a slow clock allows a match that its pasted times wouldn't, and then can't be blanked" {
+  tab = open_tab("/")
+  start_month(tab)
+  use_lists(tab, log, "2027-01-04 05:16, +41, 79")
+  for button in ["Tick C1", "Tick G1"] { tab.click(button) }
+  enter(tab, "-34")
+  expect tab.has_text(css(".slip"), "The river changed on 4 Jan 05:50")
+  enter(tab, "-180")
+  tab.click("Confirm match")
+  tab.reload()
+  enter(tab, "")
+  expect_refusal(tab, "C1 → G1")
+  expect tab.value(figure) == "-180" and tab.is_visible("2 matched")
+}
+
+// Saves what another tab has, without this one having heard of it yet.
+fn copy_unheard(other: BrowserTab, tab: BrowserTab) {
+  tab.store(:unsent, "returns", other.stored(:unsent, "returns"), is_heard: false)
+}
+
+test "a figure is refused for a match that another tab has only just confirmed" {
+  (tab, other) = (open_tab("/"), open_tab("/", browser: "other"))
+  other.click("Proposed C1 → G1")
+  other.click("Confirm match")
+  copy_unheard(other, tab)
+  enter(tab, "146")
+  expect_refusal(tab, "C1 → G1")
+  expect tab.value(figure) == "0" and tab.is_visible("2 matched")
+}
+
+test "a match isn't confirmed once another tab's figure has put the river first" {
+  (tab, other) = (open_tab("/"), open_tab("/", browser: "other"))
+  enter(other, "146")
+  tab.click("Proposed C1 → G1")
+  tab.type("Remark on this match", "Checked")
+  copy_unheard(other, tab)
+  tab.click("Confirm match")
+  expect tab.value(figure) == "146" and tab.is_visible("0 matched")
+  expect tab.has_text(css(".slip"), "These can't be matched.")
+}
+
+test "a half-typed remark stays with its entry when another tab changes the figure" {
+  tab = open_signed_january()
+  other = open_tab("/")
+  tab.type("Remark on G3", "Thunder")
+  enter(other, "30")
+  tab.press("enter")
+  expect other.value("Remark on G3") == "Thunder" and tab.value(figure) == "30"
+}
+
+test "a month's figure leaves its signed neighbor alone, and what's brought forward doesn't move" {
+  tab = open_both_months()
+  (changed, spared) = each(("December 2026", "January 2027"), ("January 2027", "December 2026"))
+  tab.click("Open {spared}")
+  before = tab.texts(css(".sheet"))
+  tab.click("Open {changed}")
+  enter(tab, "120")
+  expect tab.value(figure) == "120" and tab.texts(css("[data-side=dam] .clock")).has("23:20")
+  tab.click("Open {spared}")
+  expect tab.texts(css(".sheet")) == before and tab.texts(css(".stamp")) == ["Reconciled"]
+}
+
+test "the sample begins at 0, and does so again when it's started afresh" {
+  tab = open_signed_january()
+  tab.click("Sample month")
+  expect tab.value(figure) == "0"
+  enter(tab, "5")
+  for button in ["Sample month", "Start again"] { tab.click(button) }
+  expect tab.value(figure) == "0"
+}
+
+test "the calendar's last minute can be corrected" {
+  tab = open_tab("/")
+  start_month(tab, "December 9999")
+  use_lists(tab, "", "9999-12-31 23:59, +5")
+  enter(tab, "-1")
+  expect river_times(tab) == ["G1 1 Jan 00:00"]
 }
 
 test "an older register or backup opens at 0, with its signature and no warning" {

@@ -23,6 +23,9 @@ const controls: List<(Text, Int)> = [
   ("Station", 1), ("Downstream gauge", 1),
 ]
 
+// A figure of 110 or 115 puts a river change in the very minute of a move.
+const figures: List<Int> = [-181, -180, -1, 0, 10, 109, 110, 115, 180]
+
 data Model {
   rows: List<Row>,
   matches: List<List<Row>> = [],
@@ -31,6 +34,7 @@ data Model {
   // This is true for a reason, and false for a query.
   is_explained: Map<Row, Bool> = Map(),
   settings: List<Text>,
+  fast_by: Int = 0,
   is_signed: Bool = false,
 }
 
@@ -58,17 +62,28 @@ fn Model.setting(self, label: Str) -> Int {
   number(@settings[controls.find_where(it => it.0 == label) else panic("there's no such control")])
 }
 
-fn average_minute(rows: [Row]) -> Int {
-  rows.sum(row => (60 * number(row.clock[..2]) + number(row.clock[3..])) * row.change.abs())
-    / rows.sum(row => row.change.abs())
+fn Model.minute(self, row: Row) -> Int {
+  60 * number(row.clock[..2])
+    + number(row.clock[3..])
+    - if row.side == :river { @fast_by } else { 0 }
+}
+
+fn Model.average_minute(self, rows: [Row]) -> Int {
+  rows.sum(row => @minute(row) * row.change.abs()) / rows.sum(row => row.change.abs())
+}
+
+fn Model.can_match(self, rows: [Row]) -> Bool {
+  last_move = rows.filter(row => row.side == :dam).map(row => @minute(row)).max()
+  first_change = rows.filter(row => row.side == :river).map(row => @minute(row)).min()
+  last_move is some(moved) and first_change is some(seen) and moved < seen
 }
 
 // No row gives a flow, so water should take the time that's midway between the two settings.
 fn Model.is_outside(self, rows: [Row]) -> Bool {
   (moves, changes) = (rows.filter(row => row.side == :dam), rows.filter(row => row.side == :river))
   (released, recorded) = (moves.sum(row => row.change), changes.sum(row => row.change))
-  due = average_minute(moves) + (@setting("Fastest") + @setting("Slowest")).ceil_div(2)
-  (average_minute(changes) - due).abs() > @setting("Early or late by")
+  due = @average_minute(moves) + (@setting("Fastest") + @setting("Slowest")).ceil_div(2)
+  (@average_minute(changes) - due).abs() > @setting("Early or late by")
     or 100 * (recorded - released).abs() > @setting("Larger or smaller by") * released.abs()
 }
 
@@ -102,9 +117,7 @@ fn Model.match_by_hand(edit self, tab: BrowserTab, wanted: [Row]) {
   rows = wanted.filter(row => @rows.has(row) and not @is_matched(row))
   for row in rows { tab.click("Tick {@reference(row)}") }
 
-  last_move = rows.filter(row => row.side == :dam).map(row => row.clock).max()
-  first_change = rows.filter(row => row.side == :river).map(row => row.clock).min()
-  if last_move is some(moved) and first_change is some(seen) and moved < seen {
+  if @can_match(rows) {
     expect tab.is_disabled(css("#decide")) == @is_outside(rows)
     if @is_outside(rows) {
       tab.type("Remark on this match", "By hand")
@@ -171,8 +184,19 @@ fn Model.reword(edit self, tab: BrowserTab, remark: Str) {
   }
 }
 
+fn Model.correct_clock(edit self, tab: BrowserTab, fast_by: Int) {
+  tab.type("Gauge clock fast by", "{fast_by}")
+  tab.press("enter")
+  corrected = Model { ..self, fast_by }
+  if fast_by.abs() <= 180 and @matches.all(found => corrected.can_match(found)) {
+    @fast_by = fast_by
+  } else {
+    tab.click(css(".toasts [data-kind=error] button"))
+  }
+}
+
 fn Model.change_something(edit self, tab: BrowserTab, edit rng: Rng) {
-  match rng.below(12) {
+  match rng.below(15) {
     0 => {
       var rows = rows_in(rng.below(64) | rng.below(64) | rng.below(64))
       rng.shuffle(edit rows)
@@ -188,11 +212,15 @@ fn Model.change_something(edit self, tab: BrowserTab, edit rng: Rng) {
       @settings = settings_on(tab)
     }
     6 | 7 => @reword(tab, ["", "Checked", "Ice"][rng.below(3)])
+    8..=10 => @correct_clock(tab, figures[rng.below(figures.size)])
     else => @reconsider(tab, Row.all[rng.below(6)], rng.below(2) == 0)
   }
 }
 
 fn Model.expect_on(self, tab: BrowserTab) {
+  expect tab.value("Gauge clock fast by") == "{@fast_by}"
+  expect tab.texts(css(".entry .clock")).map(it => 60 * number(it[..2]) + number(it[3..]))
+    == @rows.map(row => @minute(row)).sorted()
   expect confirmed_titles(tab) == @matches.map(found => @title(found)).sorted()
   for found in @matches {
     expect tab.value("Remark on {@title(found)}") == (@remarks.get(found) else "")

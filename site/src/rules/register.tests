@@ -1,6 +1,7 @@
 // Works on three months in any order, and compares the register with a plain model.
 import random
 import ./archive { Archive }
+import ./gauge_clock { GaugeClock }
 import ./helpers { match_of }
 import ./listing { Pasted }
 import ./monthly_return { Signature }
@@ -26,11 +27,18 @@ table Decision | reason: Reason?     | turn: Int {
 data Sheet {
   brought: List<Decision> = [],
   own: List<Decision> = [],
+  fast_by: Int = 0,
   is_pasted: Bool = false,
   is_signed: Bool = false,
 }
 
-type Step = start | delete | sign | paste(copies: Int) | decide(place: Int, decision: Decision)
+type Step =
+  | start
+  | delete
+  | sign
+  | paste(copies: Int)
+  | correct(fast_by: Int)
+  | decide(place: Int, decision: Decision)
 
 fn with_copies(take copies: List<Decision>, count: Int) -> List<Decision> {
   while copies.size > count {
@@ -53,6 +61,7 @@ fn after(take sheets: Map<Int, Sheet>, at: Int, step: Step) -> Map<Int, Sheet>? 
     :paste(copies) => (sheet.own, sheet.is_pasted) = (with_copies(sheet.own, copies), true)
     :decide(place, decision) if place < sheet.brought.size => sheet.brought[place] = decision
     :decide(place, decision) => sheet.own[place - sheet.brought.size] = decision
+    :correct(fast_by) => sheet.fast_by = fast_by
     :start | :sign => {}
   }
 
@@ -97,6 +106,7 @@ fn take_step(edit register: Register, month: YearMonth, step: Step) {
     })
     :decide(place, decision) =>
       decide(edit contents.ledger, operations(kept.contents)[place], decision)
+    :correct(fast_by) => contents.ledger.set_gauge_clock(GaugeClock { fast_by })
     else => return register.delete(:month(month))
   }
 
@@ -108,6 +118,7 @@ fn sheet_of(register: Register, month: YearMonth) -> Sheet? {
   kept = try register.returns.get(:month(month))
   ledger = kept.contents.ledger
   var sheet = Sheet {
+    fast_by: ledger.gauge_clock.fast_by,
     is_pasted: kept.contents.pasted != Pasted {},
     is_signed: kept.signature is not none,
   }
@@ -121,10 +132,11 @@ fn sheet_of(register: Register, month: YearMonth) -> Sheet? {
   sheet
 }
 
+// The water takes two hours, so no figure here is refused.
 fn choose_step(found: Sheet?, edit rng: random.Rng) -> Step {
   sheet = found else return :start
   copies = sheet.brought.size + sheet.own.size
-  match rng.below(12) {
+  match rng.below(13) {
     0 => :delete
     1 => :start
     2 | 3 => :sign
@@ -133,6 +145,7 @@ fn choose_step(found: Sheet?, edit rng: random.Rng) -> Step {
       if place >= sheet.brought.size and rng.below(2) == 0 { return :decide(place, :carried) }
       :decide(place, [Decision.logged_twice, :open, :queried, :matched][rng.below(4)])
     }
+    12 => :correct(rng.below(300) - 180)
     else => :paste(rng.below(4))
   }
 }
