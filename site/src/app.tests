@@ -209,7 +209,14 @@ test "a reload doesn't take a half-typed remark without asking" {
 }
 
 test "the browser asks before a reload just while a field has unsaved work" {
-  field = each("Station", "Downstream gauge", "Gauge clock fast by", "Remark on G11", "Control room log", "Gauge record")
+  field = each(
+    "Station",
+    "Downstream gauge",
+    "Gauge clock fast by",
+    "Remark on G11",
+    "Control room log",
+    "Gauge record",
+  )
   (is_list, is_saved) = (field is "Control room log" | "Gauge record", each(false, true))
   tab = open_tab("/")
   tab.type("Reason for G11", "unlogged")

@@ -6,7 +6,9 @@ import widgets/toasts
 import ./rules/carrying { Blocked }
 import ./rules/entry { Entry, Side }
 import ./rules/gauge_clock { GaugeClock }
-import ./rules/ledger { differs_only_in_notes, only_adds_matches }
+import ./rules/ledger {
+  differs_only_in_clock, differs_only_in_notes, only_adds_matches, suits_every_match,
+}
 import ./rules/listing { Pasted }
 import ./rules/matches { Match, differs_only_in_remark }
 import ./rules/monthly_return { Contents, Return, Signature, explains_new_matches }
@@ -244,6 +246,14 @@ pub fn name_gauge(gauge: Str) {
 }
 
 pub fn set_gauge_clock(clock: GaugeClock) {
+  claim never uses save except [amend]
+  claim before Return.amend(saved, amended) {
+    (was, now) = (saved.contents.ledger, amended.ledger)
+    identical(amended, Contents { ..saved.contents, ledger: now })
+      and differs_only_in_clock(now, was)
+      and now.gauge_clock == if suits_every_match(clock, was) { clock } else { was.gauge_clock }
+  }
+
   var is_accepted = true
   amend(it => is_accepted = it.ledger.set_gauge_clock(clock))
   if not is_accepted { toasts.show(refusal_of(clock), kind: :error, duration: 20s) }
@@ -331,6 +341,7 @@ pub fn set_remark(entry: Entry, remark: Str) {
 spec fn differs_only_in_decisions(now: Contents, was: Contents) -> Bool {
   identical(now, Contents { ..was, ledger: now.ledger })
     and identical(now.ledger.entries, was.ledger.entries)
+    and now.ledger.gauge_clock == was.ledger.gauge_clock
 }
 
 // A slider that's let go where it began reports no change, so coming back there ends the trial.

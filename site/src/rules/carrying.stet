@@ -19,6 +19,8 @@ pub fn bring_forward(carried: Set<Entry>, later: Return) -> Return {
     result.contents.brought_forward() == carried and is_spared(result, later)
   }
 
+  claim if later.contents.brought_forward() == carried { succeeds and identical(result, later) }
+
   // What the later month carries in its turn stays the same, so the change goes no further.
   claim if succeeds {
     result.contents.is_for(later.contents.period) and every entry: Entry {
@@ -107,6 +109,7 @@ pub spec fn is_spared(now: Return, was: Return) -> Bool {
     or (was.signature is none
       and now.signature is none
       and identical(now.contents, Contents { ..was.contents, ledger })
+      and ledger.gauge_clock == old_ledger.gauge_clock
       and keeps_every_decision(ledger, old_ledger)
       and every entry: Entry {
         if was.contents.period.covers(entry) {

@@ -26,6 +26,7 @@ pub Ledger is Json
 pub fn Ledger.new(take entries: Set<Entry>) -> Ledger {
   claim identical(result.entries, old entries)
   claim result.confirmed.all.is_empty() and result.notes.is_empty()
+  claim result.gauge_clock.fast_by == 0
 
   Ledger { entries, confirmed: Matches(), notes: Map() }
 }
@@ -69,7 +70,7 @@ pub fn Ledger.confirm(edit self, found: Match) -> ignorable Bool {
     identical(self, old self)
   }
 
-  claim identical(@entries, old @entries)
+  claim identical(@entries, old @entries) and @gauge_clock == old @gauge_clock
   claim every other: Entry {
     if not found.entries.has(other) { @notes.get(other) == (old @notes).get(other) }
   }
@@ -82,6 +83,7 @@ pub fn Ledger.confirm(edit self, found: Match) -> ignorable Bool {
 
 pub fn Ledger.confirm_each(edit self, chosen: [Match]) {
   claim identical(@entries, old @entries) and only_adds_matches(self, old self, chosen)
+  claim @gauge_clock == old @gauge_clock
 
   for found in chosen { @confirm(found) }
 }
@@ -98,6 +100,7 @@ pub spec fn only_adds_matches(now: Ledger, was: Ledger, chosen: [Match]) -> Bool
 pub fn Ledger.release(edit self, found: Match) {
   claim @confirmed.all == (old @confirmed.all).filter(other => other != found)
   claim identical(@entries, old @entries) and identical(@notes, old @notes)
+  claim @gauge_clock == old @gauge_clock
 
   @confirmed.remove(found)
 }
@@ -105,6 +108,7 @@ pub fn Ledger.release(edit self, found: Match) {
 pub fn Ledger.set_match_remark(edit self, remarked: Match) {
   claim differs_only_in_remark(@confirmed, old @confirmed, remarked)
   claim identical(@entries, old @entries) and identical(@notes, old @notes)
+  claim @gauge_clock == old @gauge_clock
 
   @confirmed.set_remark(remarked)
 }
@@ -151,6 +155,7 @@ pub fn Ledger.set_reasons(edit self, entries: [Entry], reason: Reason?) {
 pub spec fn differs_only_in_notes(now: Ledger, was: Ledger, noted: [Entry]) -> Bool {
   identical(now.entries, was.entries)
     and identical(now.confirmed, was.confirmed)
+    and now.gauge_clock == was.gauge_clock
     and every other: Entry {
       noted.has(other) or now.notes.get(other) == was.notes.get(other)
     }
@@ -158,14 +163,29 @@ pub spec fn differs_only_in_notes(now: Ledger, was: Ledger, noted: [Entry]) -> B
 
 // Returns false, and does nothing, if the river would then come first in a confirmed match.
 pub fn Ledger.set_gauge_clock(edit self, clock: GaugeClock) -> ignorable Bool {
+  claim result == suits_every_match(clock, old self)
+  claim @gauge_clock == if result { clock } else { old @gauge_clock }
+  claim differs_only_in_clock(self, old self)
+
   if not @confirmed.all.all(found => found.is_in_order(clock)) { return false }
   @gauge_clock = clock
   true
 }
 
+pub spec fn suits_every_match(clock: GaugeClock, ledger: Ledger) -> Bool {
+  every found in ledger.confirmed.all { dam_comes_first(found.entries, clock) }
+}
+
+// No entry is added or dropped, and no match, reason or remark is lost.
+pub spec fn differs_only_in_clock(now: Ledger, was: Ledger) -> Bool {
+  identical(now.entries, was.entries)
+    and identical(now.confirmed, was.confirmed)
+    and identical(now.notes, was.notes)
+}
+
 // Takes the entries of lists that were pasted again.
 pub fn Ledger.relist(edit self, take entries: Set<Entry>) {
-  claim identical(@entries, old entries)
+  claim identical(@entries, old entries) and @gauge_clock == old @gauge_clock
   claim carries_decisions_over(self, old self)
   claim spares_matches(self, old self)
   claim keeps_notes_on_their_rows(self, old self)

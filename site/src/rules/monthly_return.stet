@@ -103,6 +103,7 @@ pub fn Contents.with_lists(self, pasted: Pasted) -> Contents {
   // The supervisor loses no work, apart from her decisions about rows that have gone.
   claim carries_decisions_over(result.ledger, @ledger)
   claim spares_matches(result.ledger, @ledger)
+  claim result.ledger.gauge_clock == @ledger.gauge_clock
   claim result == Contents { ..self, pasted, ledger: result.ledger, unreadable, outside }
 
   listing = pasted.read(@period)
@@ -115,6 +116,7 @@ pub fn Contents.with_lists(self, pasted: Pasted) -> Contents {
 pub fn Contents.confirm(edit self, chosen: [Match]) {
   claim identical(self, Contents { ..old self, ledger: @ledger })
   claim identical(@ledger.entries, old @ledger.entries)
+  claim @ledger.gauge_clock == old @ledger.gauge_clock
   claim only_adds_matches(@ledger, old @ledger, chosen)
   claim explains_new_matches(self, old self)
 
@@ -169,6 +171,7 @@ pub fn Contents.retune(edit self, tuning: Tuning) {
 pub fn Contents.blank_for(self, month: YearMonth) -> Contents {
   claim result.period == :month(month)
   claim (result.station, result.gauge, result.tuning) == (@station, @gauge, @tuning)
+  claim result.ledger.gauge_clock.fast_by == 0
   claim result.pasted == Pasted {}
     and result.ledger.entries.is_empty()
     and result.unreadable.is_empty()

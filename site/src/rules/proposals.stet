@@ -6,7 +6,7 @@
 import ./entry { Entry, net_change }
 import ./fit { Fit, center_of, flow_during, measure, sizes_agree }
 import ./gauge_clock { GaugeClock, in_time_order }
-import ./matches { Match }
+import ./matches { Match, dam_comes_first }
 import ./tuning { Tuning }
 
 // A longer run than this can still be matched by hand.
@@ -29,12 +29,14 @@ data Link { previous: Int?, total: Int, best_so_far: Int }
 pub fn propose(undecided: [Entry], tuning: Tuning, clock: GaugeClock) -> List<Match> {
   // Confirming every proposal at once never confirms one that's outside tolerance.
   claim every found in result { measure(found, tuning, clock).is_within(tuning) }
+  claim every found in result { dam_comes_first(found.entries, clock) }
 
   best_chain(candidates_among(undecided, tuning, clock)).map(candidate => candidate.found)
 }
 
 fn candidates_among(undecided: [Entry], tuning: Tuning, clock: GaugeClock) -> List<Candidate> {
   claim every candidate in result { measure(candidate.found, tuning, clock).is_within(tuning) }
+  claim every candidate in result { dam_comes_first(candidate.found.entries, clock) }
 
   entries = in_time_order(undecided, clock)
   dam_runs =

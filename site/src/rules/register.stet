@@ -2,7 +2,7 @@
 import time { YearMonth }
 import ./carrying { bring_forward, is_spared }
 import ./entry { Entry }
-import ./ledger { Ledger }
+import ./ledger { Ledger, differs_only_in_clock }
 import ./monthly_return { Contents, Return }
 import ./period { Period, month_of }
 
@@ -71,9 +71,31 @@ pub fn Register.put(edit self, revised: Return) {
 
   claim spares_the_others(self, old self, revised.contents.period)
 
+  // Correcting the gauge's clock is never refused here, and changes nothing in another month.
+  claim if (old @returns).get(revised.contents.period) is some(was)
+      and differs_only_in_clock(revised.contents.ledger, was.contents.ledger) {
+    succeeds and every other: Period {
+      other == revised.contents.period or identical(@returns.get(other), (old @returns).get(other))
+    }
+  }
+
   period = revised.contents.period
   if period.next() is some(next) and @returns.get(next) is some(later) {
-    @returns[next] = Frozen.of(bring_forward(revised.contents.carried(), later.value))
+    carried = revised.contents.carried()
+    prove next.previous() == period
+    prove if @returns.get(period) is some(was)
+        and differs_only_in_clock(revised.contents.ledger, was.contents.ledger) {
+      every entry: Entry {
+        revised.contents.copies_carried(entry) == was.contents.copies_carried(entry)
+      }
+    }
+
+    prove if @returns.get(period) is some(was)
+        and differs_only_in_clock(revised.contents.ledger, was.contents.ledger) {
+      later.contents.brought_forward() == carried
+    }
+
+    @returns[next] = Frozen.of(bring_forward(carried, later.value))
   }
 
   @returns[period] = Frozen.of(revised)
@@ -94,6 +116,10 @@ spec fn spares_the_others(now: Register, was: Register, worked_on: Period) -> Bo
 pub fn Register.start(edit self, month: YearMonth, like: Contents) {
   claim if fails or (old @returns).has(:month(month)) { identical(self, old self) }
   claim if succeeds { @returns.has(:month(month)) }
+  claim if succeeds and not (old @returns).has(:month(month)) {
+    @returns[:month(month)].contents.ledger.gauge_clock.fast_by == 0
+  }
+
   claim spares_the_others(self, old self, :month(month))
 
   if @returns.has(:month(month)) { return }

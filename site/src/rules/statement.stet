@@ -3,7 +3,7 @@ import ./entry { Entry, Side }
 import ./fit { measure }
 import ./gauge_clock { GaugeClock, in_time_order }
 import ./ledger { Ledger }
-import ./matches { Match, Matches }
+import ./matches { Match, Matches, dam_comes_first }
 import ./note { Note }
 import ./proposals { propose }
 import ./tuning { Tuning }
@@ -50,6 +50,16 @@ pub fn draw_up(ledger: Ledger, tuning: Tuning) -> Statement {
   claim every found in result.matches.all {
     ledger.confirmed.all.has(found) or measure(found, tuning, ledger.gauge_clock).is_within(tuning)
   }
+
+  // A river change is moved by the gauge clock's figure, and an operation isn't.
+  claim result.gauge_clock == ledger.gauge_clock
+  claim every line in result.lines {
+    line.at
+      == line.entry.at - if line.entry.side == :river { ledger.gauge_clock.fast_by } else { 0 }
+  }
+
+  // No river change is matched to an operation that came after it, even in a proposal.
+  claim every found in result.matches.all { dam_comes_first(found.entries, ledger.gauge_clock) }
 
   // No match has an entry that isn't in the lists.
   claim every found in result.matches.all {
@@ -115,6 +125,7 @@ fn lines_of(entries: [Entry], ledger: Ledger, matches: Matches) -> List<Line> {
   claim result.map(line => line.entry) == entries
   claim every line in result { line.standing == standing_of(line.entry, ledger, matches) }
   claim every line in result { line.note == ledger.notes.get(line.entry) }
+  claim every line in result { line.at == ledger.gauge_clock.time_of(line.entry) }
   claim are_numbered(result)
 
   var lines = List<Line>(), numbers = [0, 0], exceptions = 0
