@@ -192,6 +192,14 @@ pub fn Ledger.relist(edit self, take entries: Set<Entry>) {
 
   successors = @successors_in(entries)
   @confirmed.carry_over(successors)
+  prove every found in old @confirmed.all {
+    every kept in @confirmed.all {
+      if is_successor(kept, found, successors) {
+        kept.entries.map(entry => entry.row()) == found.entries.map(entry => entry.row())
+      }
+    }
+  }
+
   @notes = notes_carried_over(@notes, successors)
   @entries = entries
 }
