@@ -17,7 +17,7 @@ The page opens on an awkward sample month. **New month** asks which month to sta
        Control room log   2026-12-01 05:50, Unit 1, +42, Morning peak    time, plant, change, remark
        Gauge record       2026-12-01 08:16, +41, 79                      time, change, flow after, remark
 
-2. **Tune** the travel times and tolerances. The dashed lines are proposals, and move as you do.
+2. **Tune** the travel times and tolerances, and say if the gauge's clock was fast or slow. The dashed lines are proposals, and move as you do.
 3. **Confirm** a proposal from its question mark, or all of them at once. Tick entries in both columns to make a match of your own, of any number on each side. One that's outside tolerance needs a remark.
 4. **Explain or query** what's left, on the slip or among the numbered exceptions, which point out near misses, and any pair that fits but wasn't proposed.
 5. **Sign and print.** Undo takes back any of the last 100 steps, until the page is reloaded, another return is opened, or another tab changes this one.
@@ -29,7 +29,7 @@ The page opens on an awkward sample month. **New month** asks which month to sta
 - Each river change is taken to have happened that many minutes before its pasted time. The page shows and prints the corrected times, and uses them for numbering, proposals, hints, travel times and tolerance. Operations don't move.
 - The pasted lists, and the rows that Part 4 quotes, stay as they were pasted. A row belongs to the month of its pasted time, even if its corrected time is in another.
 - Changing the figure loses no match, reason or remark, adds or drops no entry, and changes nothing in another month. A match that it puts outside tolerance stays matched, as after retuning.
-- **A figure is refused if it would put a matched river change before one of its operations,** or in the same minute, since such a match can neither stand nor be lost. The refusal names the matches to release first. That goes for blanking the box too.
+- **A figure is refused if it would put a matched river change before one of its operations,** or in the same minute, since such a match can neither stand nor be lost. The refusal names the matches to release, up to five, and counts the rest. That goes for blanking the box too.
 - The figure is saved as a name is. Changing it can be undone, takes the signature off, and leaves the ticks. Unless it's 0, the declaration says how many minutes fast or slow the clock was.
 - Each return has its own figure, which goes into a backup. A new month begins at 0. So do the sample and whatever was saved or backed up before there was a figure, which keeps its signature.
 
@@ -74,31 +74,34 @@ Up to 12 neighboring entries within the blur span may count as one, with their n
 These hold for every input. The files are in site/src/rules, apart from desk.stet.
 
 - **No entry belongs to two matches,** whether proposed or confirmed, or is counted twice in one. The latter is checked whenever a match is made (matches.stet).
-- **No river change is matched to a later operation.** A match has entries from both lists, and each of its operations is earlier than each of its river changes. Any such entries make a match, and it can be confirmed if they're listed and in no confirmed one, and it's within tolerance or has a remark (matches.stet, ledger.stet, monthly_return.stet).
-- **No match is confirmed outside tolerance without a remark,** and a remark can't be blanked while its match is outside. That goes by the tuning that's saved at the time (monthly_return.stet, desk.stet).
+- **No river change is matched to a later operation.** A match has entries from both lists, and each of its operations is earlier than each of its river changes, by their corrected times. That holds for proposals, and for confirmed matches however the clock's figure is changed. Any such entries make a match, and it can be confirmed if they're listed and in no confirmed one, and it's within tolerance or has a remark (matches.stet, ledger.stet, statement.stet, monthly_return.stet).
+- **No match is confirmed outside tolerance without a remark,** and a remark can't be blanked while its match is outside. That goes by the tuning and the clock's figure that are saved at the time (monthly_return.stet, desk.stet).
 - **Retuning changes no confirmed match, and no match's remark.** It amends nothing but the tuning. Under any tuning, every confirmed match is in the statement, just their entries count as matched, and no proposal takes an entry that has been given a reason (desk.stet, monthly_return.stet, statement.stet).
+- **Changing the clock's figure loses no match, reason or remark, and adds or drops no entry.** It amends nothing but the figure, and a figure from -180 to 180 is taken unless it would put a confirmed match out of order. It changes nothing in another month, and no other month can stand in its way (ledger.stet, desk.stet, register.stet).
+- **The statement moves each river change back by the figure, and moves no operation.** A new month's figure is 0, and no paste, decision, retuning or work on another month changes it (statement.stet, register.stet, desk.stet).
 - **A decision leaves the others alone.** Confirming a match, releasing one, changing its remark, and giving or withdrawing a reason change no other entry's match, reason or remark, and add or drop no entry (ledger.stet).
 - **Each amendment keeps to its own job.** Naming the station or the gauge changes just that name. A decision changes only its own matches or reasons, and a paste only what's said below. A return is only deleted, the register restored or the sample started again after the check that asks about it (desk.stet, app.stet).
 - **Matched, explained and open entries account for both lists, and all that's brought forward.** Each entry has exactly one line in the statement, and no match has an unlisted entry. A list's matched count is its entries in confirmed matches, its explained count is those whose reason explains them, and all the rest are open (statement.stet, note.stet).
-- **The exceptions are just the entries in no match,** confirmed or proposed. They're numbered from 1 in time order, and so is each list (statement.stet).
+- **The exceptions are just the entries in no match,** confirmed or proposed. They're numbered from 1 in order of corrected time, and so is each list (statement.stet).
 - **A paste loses no row.** Each line that isn't blank becomes an entry of its own list, or is kept with its words and line number, as unreadable or as outside the month. Only a list's first such line may be kept as a heading instead, and the counts add up even if rows repeat. What was brought forward stays (listing.stet, monthly_return.stet).
-- **A paste keeps each confirmed match and reason whose entries all stay,** with its remark. It drops the rest, makes none up, and leaves the station, gauge and tuning alone. An entry stays as it was if its row has lost no copy, and otherwise can only go or become another copy of that row (copies.stet, ledger.stet, monthly_return.stet).
+- **A paste keeps each confirmed match and reason whose entries all stay,** with its remark. It drops the rest, makes none up, and leaves the station, gauge, clock's figure and tuning alone. An entry stays as it was if its row has lost no copy, and otherwise can only go or become another copy of that row (copies.stet, ledger.stet, monthly_return.stet).
 - **A paste never undoes a match if it leaves at least as many copies of each of its entries as were matched** (ledger.stet, monthly_return.stet).
 - **Every proposal is within tolerance,** as its fit is measured, and a rise never fits a fall. That holds because the search checks each candidate (proposals.stet, fit.stet, statement.stet).
 - **Amending the return takes its signature off,** unless nothing changed, and signing changes nothing else (monthly_return.stet).
 - **Each carried operation is brought forward exactly once,** while both months are kept. The later has one copy for each that's marked in the earlier. Whatever a month has from outside is an operation of the month before, and isn't carried again (register.stet).
 - **No entry is in two matches across months.** Two months only share a row if they're neighbors, and the later has no more copies of it than the earlier has left unmatched (register.stet).
-- **Work on one month spares the others.** Starting or changing a return can only affect the next month's, and not if that's signed. It keeps its names, lists, tuning, matches, reasons and remarks, and only gains or loses undecided entries that are brought forward. Deleting a return changes no other (register.stet, carrying.stet).
+- **Work on one month spares the others.** Starting or changing a return can only affect the next month's, and not if that's signed. It keeps its names, lists, clock's figure, tuning, matches, reasons and remarks, and only gains or loses undecided entries that are brought forward. Deleting a return changes no other (register.stet, carrying.stet).
 - **A refused step changes nothing in the register.** The next month only refuses a change to what it's brought, and only if it's signed or has a decision on something that it was brought (register.stet, carrying.stet).
 - **Giving an old save its month changes nothing else in it,** and keeps its signature (monthly_return.stet).
 - **More water is never slower,** and changing a setting moves no other, except a partner that it runs into (tuning.stet).
 
-The compiler also checks which controls can reach which rules (app.stet). The register is only saved by starting, amending, signing, deleting, restoring, undoing, redoing or saving again. The tuner's sliders and boxes can only retune it, and only the paste dialog pastes. Only the slip calls the rule that releases a match, only the slip and the Confirm button the one that confirms, only Part 5 the one that changes a match's remark, and only the slip and the exceptions the one that gives a reason.
+The compiler also checks which controls can reach which rules (app.stet). The register is only saved by starting, amending, signing, deleting, restoring, undoing, redoing or saving again. The tuner's sliders and boxes can only retune it, only the paste dialog pastes, and only the clock's box calls the rule that sets its figure. Only the slip calls the rule that releases a match, only the slip and the Confirm button the one that confirms, only Part 5 the one that changes a match's remark, and only the slip and the exceptions the one that gives a reason.
 
 ### Where the proofs stop
 
 - They're about calls that return. That the page never panics or hangs is only tested.
 - They take a row's reading as given. Which rows are readable or headings, and what time and flow they hold, are only tested. So are splitting a file into lines, what a repeated row's extra entries say and how they're numbered, which is how a paste's copies are counted, and measuring a match's fit.
+- Reading the clock's figure from its box is only tested, and so are the refusals' words, and that fits, hints and what's drawn use the corrected times.
 - Apart from matched copies going last, which copies of a repeated row a paste drops is only tested, and so is the order of those that stay.
 - They take as given which month a time falls in, and which entries count as marked for carrying. Those are only tested, and so are which of the next month's decisions stand in a step's way, and what the refusal says.
 - They're about the register that a tab holds. Writing and reading it, in the browser or a backup, and merging unsaved work with another tab's, are only tested, though whatever comes of them keeps the rules between months. So is which month an old save gets.
@@ -110,7 +113,7 @@ The compiler also checks which controls can reach which rules (app.stet). The re
 
 ### Checked at run time
 
-A saved return is checked as it's loaded. If an entry is in two matches, is twice in one, or has both a match and a reason, a river change comes before its operation, or a decision is about an unlisted entry, it's left out, and the page says so. If the months break a rule between them, they're all left out. The next save puts the damaged text aside, under the key `returns.unread`, if there's room. If a return's entries or set-aside rows aren't what its pasted lists are now read to say, a warning shows, and prints, until the lists are used again.
+A saved return is checked as it's loaded. If an entry is in two matches, is twice in one, or has both a match and a reason, a river change's corrected time isn't after its operation's, the clock's figure is out of range, or a decision is about an unlisted entry, it's left out, and the page says so. If the months break a rule between them, they're all left out. The next save puts the damaged text aside, under the key `returns.unread`, if there's room. If a return's entries or set-aside rows aren't what its pasted lists are now read to say, a warning shows, and prints, until the lists are used again.
 
 A backup gets the same checks, and is refused whole if it fails one. That includes rows that disagree with their lists, unless the file says that the return already had that warning.
 
@@ -118,16 +121,19 @@ Every step is checked to leave its own month with just what it was brought, and 
 
 ### Only tested
 
-- **The search** is compared with a plain one that shares none of its code, on generated lists and tunings. The limit of 12 is tried from both sides (proposals.tests).
-- **The controls** are worked at random beside a plain model of the return, with undo, signing and reloads (desk.tests). Each slider and box is also tried on a month of confirmed matches (tuner.tests). After every event of every page test, the entries and set-aside rows have to be what the pasted lists say, apart from what's brought forward. Only those that a misread save came with are excused, beside its own lists, and once those are used again only Undo may bring them back.
+- **The search** is compared with a plain one that shares none of its code, on generated lists, tunings and clocks. The limit of 12 is tried from both sides (proposals.tests).
+- **The controls** are worked at random beside a plain model of the return, with the clock's figure, undo, signing and reloads (desk.tests). Each slider and box is also tried on a month of confirmed matches (tuner.tests). After every event of every page test, the entries and set-aside rows have to be what the pasted lists say, apart from what's brought forward. Only those that a misread save came with are excused, beside its own lists, and once those are used again only Undo may bring them back.
+- **A corrected clock** has to give the same numbers, proposals, hints and layout as retyping every row would, on generated lists (gauge_clock.tests).
 - **Repeated rows** are pasted in every number of copies, over generated decisions, beside a plain model (monthly_return.tests).
-- **Three months** are started, pasted, decided, signed and deleted at random, beside a plain model, and read back after each step (register.tests).
+- **Three months** are started, pasted, corrected, decided, signed and deleted at random, beside a plain model, and read back after each step (register.tests).
 - **Reading** is tried on generated times, flows and lists, and on awkward examples.
-- **Examples** cover the hints, saving, older versions' saves, carrying forward, backups, two tabs at once, the keyboard, and everything that's drawn. How a printout breaks into sheets has no test, and was checked by hand on A4.
+- **Examples** cover the hints, saving, older versions' saves, carrying forward, the gauge's clock, backups, two tabs at once, the keyboard, and everything that's drawn. How a printout breaks into sheets has no test, and was checked by hand on A4.
 
 ### Speed
 
 A month of 600 entries usually retunes in about 20 ms, and takes up to 0.7 s when most of its lines change. With 3,000 entries, those times are about 0.1 s and 4 s.
+
+Changing the clock's figure redraws the whole month. That takes 0.2 to 1.5 s with 600 entries, and 1 to 5 s with 3,000.
 
 Each other month of 600 entries adds about 2 ms to a step that's saved, so twelve add about 25 ms. Nothing is saved while a slider is dragged. Opening such a month takes about 0.6 s.
 
@@ -160,10 +166,11 @@ Each other month of 600 entries adds about 2 ms to a step that's saved, so twelv
 - **Only a backup outlasts the browser's storage.** The page can't mend a damaged return, or restore one month alone. A backup isn't sealed, so an edit that keeps the rules goes unnoticed.
 - **Undated isn't compared with the months.** Its rows can be pasted into one and matched again there.
 - **An older version of the page doesn't see the register.** It shows the return that it last saved, and what's done there doesn't reach a register that has been saved since.
+- **A version from before the clock's figure ignores it,** and drops it from a return that it changes. It takes a return for damaged if one of its matches is only in order because the clock was slow. Reload any tab that's still on that version.
 - **A busy month can have a rough page break.** Days that matches join across midnight are printed together. If they're taller than a sheet, they leave a gap before them, and the break can fall inside a row.
 
 ## The code
 
-site/src/rules has the rules, with no vars or views. shelf.stet keeps the register in the browser, desk.stet holds the open return, and picks.stet what's ticked. views/ draws them, sample/ has the sample month, and saves/ a backup and returns that older versions saved, for the tests.
+site/src/rules has the rules, with no vars or views. shelf.stet keeps the register in the browser, desk.stet holds the open return, and picks.stet what's ticked. views/ draws them, sample/ has the sample month, and saves/ the backups and returns that older versions saved, for the tests.
 
 The tables are extra/data_table, and the page also uses Stet's look, dialog, toasts, shortcuts, range slider, file button, icons and undo. The facing columns aren't a data table, since each row is placed by its time. The register isn't in a storage slot, which would encode every month at each save, and drop unsaved work when another tab saves. Tooltips were left out: the only tips are on cut-off text, exception marks and the chart's dots, which take no focus, so the browser's own titles do.
