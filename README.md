@@ -78,7 +78,7 @@ These hold for every input. The files are in site/src/rules, apart from desk.ste
 - **No match is confirmed outside tolerance without a remark,** and a remark can't be blanked while its match is outside. That goes by the tuning and the clock's figure that are saved at the time (monthly_return.stet, desk.stet).
 - **Retuning changes no confirmed match, and no match's remark.** It amends nothing but the tuning. Under any tuning, every confirmed match is in the statement, just their entries count as matched, and no proposal takes an entry that has been given a reason (desk.stet, monthly_return.stet, statement.stet).
 - **Changing the clock's figure loses no match, reason or remark, and adds or drops no entry.** It amends nothing but the figure, and a figure from -180 to 180 is taken unless it would put a confirmed match out of order. It changes nothing in another month, and no other month can stand in its way (ledger.stet, desk.stet, register.stet).
-- **The statement moves each river change back by the figure, and moves no operation.** A new month's figure is 0, and no paste, decision, retuning or work on another month changes it (statement.stet, register.stet, desk.stet).
+- **The statement moves each river change back by the figure, and moves no operation.** A new month's figure is 0. No paste, decision, retuning or work on another month changes a return's figure (statement.stet, register.stet, desk.stet).
 - **A decision leaves the others alone.** Confirming a match, releasing one, changing its remark, and giving or withdrawing a reason change no other entry's match, reason or remark, and add or drop no entry (ledger.stet).
 - **Each amendment keeps to its own job.** Naming the station or the gauge changes just that name. A decision changes only its own matches or reasons, and a paste only what's said below. A return is only deleted, the register restored or the sample started again after the check that asks about it (desk.stet, app.stet).
 - **Matched, explained and open entries account for both lists, and all that's brought forward.** Each entry has exactly one line in the statement, and no match has an unlisted entry. A list's matched count is its entries in confirmed matches, its explained count is those whose reason explains them, and all the rest are open (statement.stet, note.stet).
