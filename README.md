@@ -71,45 +71,70 @@ Up to 12 neighboring entries within the blur span may count as one, with their n
 
 ### Proved
 
-These hold for every input. The files are in site/src/rules, apart from desk.stet.
+These hold for every input. They're about the return as the page works it out, and drawing or printing it is only tested. A *decision* is a confirmed match or a reason, with its remark. The files are in site/src/rules, apart from desk.stet and app.stet.
 
-- **No entry belongs to two matches,** whether proposed or confirmed, or is counted twice in one. The latter is checked whenever a match is made (matches.stet).
-- **No river change is matched to a later operation.** A match has entries from both lists, and each of its operations is earlier than each of its river changes, by their corrected times. That holds for proposals, and for confirmed matches however the clock's figure is changed. Any such entries make a match, and it can be confirmed if they're listed and in no confirmed one, and it's within tolerance or has a remark (matches.stet, ledger.stet, statement.stet, monthly_return.stet).
+**Matches**
+
+- **No entry belongs to two matches,** whether proposed or confirmed. Nor is one counted twice in a match, which is checked whenever a match is made (matches.stet).
+- **No river change is matched to a later operation,** or one in the same minute, by their corrected times. That holds for proposals, and for confirmed matches however the clock's figure is changed (ledger.stet, statement.stet).
+- **She can confirm any entries as a match** if they're from both lists, the operations come first, none is in a confirmed match, and it's within tolerance or has a remark. The next month can still refuse, if one of them was carried there (matches.stet, monthly_return.stet).
 - **No match is confirmed outside tolerance without a remark,** and a remark can't be blanked while its match is outside. That goes by the tuning and the clock's figure that are saved at the time (monthly_return.stet, desk.stet).
-- **Retuning changes no confirmed match, and no match's remark.** It amends nothing but the tuning. Under any tuning, every confirmed match is in the statement, just their entries count as matched, and no proposal takes an entry that has been given a reason (desk.stet, monthly_return.stet, statement.stet).
-- **Changing the clock's figure loses no match, reason or remark, and adds or drops no entry.** It amends nothing but the figure, and a figure from -180 to 180 is taken unless it would put a confirmed match out of order. It changes nothing in another month, and no other month can stand in its way (ledger.stet, desk.stet, register.stet).
-- **The statement moves each river change back by the figure, and moves no operation.** A new month's figure is 0. No paste, decision, retuning or work on another month changes a return's figure (statement.stet, register.stet, desk.stet).
-- **A decision leaves the others alone.** Confirming a match, releasing one, changing its remark, and giving or withdrawing a reason change no other entry's match, reason or remark, and add or drop no entry (ledger.stet).
-- **Each amendment keeps to its own job.** Naming the station or the gauge changes just that name. A decision changes only its own matches or reasons, and a paste only what's said below. A return is only deleted, the register restored or the sample started again after the check that asks about it (desk.stet, app.stet).
-- **Matched, explained and open entries account for both lists, and all that's brought forward.** Each entry has exactly one line in the statement, and no match has an unlisted entry. A list's matched count is its entries in confirmed matches, its explained count is those whose reason explains them, and all the rest are open (statement.stet, note.stet).
-- **The exceptions are just the entries in no match,** confirmed or proposed. They're numbered from 1 in order of corrected time, and so is each list (statement.stet).
-- **A paste loses no row.** Each line that isn't blank becomes an entry of its own list, or is kept with its words and line number, as unreadable or as outside the month. Only a list's first such line may be kept as a heading instead, and the counts add up even if rows repeat. What was brought forward stays (listing.stet, monthly_return.stet).
-- **A paste keeps each confirmed match and reason whose entries all stay,** with its remark. It drops the rest, makes none up, and leaves the station, gauge, clock's figure and tuning alone. An entry stays as it was if its row has lost no copy, and otherwise can only go or become another copy of that row (copies.stet, ledger.stet, monthly_return.stet).
-- **A paste never undoes a match if it leaves at least as many copies of each of its entries as were matched** (ledger.stet, monthly_return.stet).
-- **Every proposal is within tolerance,** as its fit is measured, and a rise never fits a fall. That holds because the search checks each candidate (proposals.stet, fit.stet, statement.stet).
-- **Amending the return takes its signature off,** unless nothing changed, and signing changes nothing else (monthly_return.stet).
-- **Each carried operation is brought forward exactly once,** while both months are kept. The later has one copy for each that's marked in the earlier. Whatever a month has from outside is an operation of the month before, and isn't carried again (register.stet).
-- **No entry is in two matches across months.** Two months only share a row if they're neighbors, and the later has no more copies of it than the earlier has left unmatched (register.stet).
-- **Work on one month spares the others.** Starting or changing a return can only affect the next month's, and not if that's signed. It keeps its names, lists, clock's figure, tuning, matches, reasons and remarks, and only gains or loses undecided entries that are brought forward. Deleting a return changes no other (register.stet, carrying.stet).
-- **A refused step changes nothing in the register.** The next month only refuses a change to what it's brought, and only if it's signed or has a decision on something that it was brought (register.stet, carrying.stet).
-- **Giving an old save its month changes nothing else in it,** and keeps its signature (monthly_return.stet).
-- **More water is never slower,** and changing a setting moves no other, except a partner that it runs into (tuning.stet).
+- **Every proposal is within tolerance,** so a net rise is never proposed for a net fall. The search checks that of each one. No proposal takes an entry that has a reason (proposals.stet, fit.stet, statement.stet).
 
-The compiler also checks which controls can reach which rules (app.stet). The register is only saved by starting, amending, signing, deleting, restoring, undoing, redoing or saving again. The tuner's sliders and boxes can only retune it, only the paste dialog pastes, and only the clock's box calls the rule that sets its figure. Only the slip calls the rule that releases a match, only the slip and the Confirm button the one that confirms, only Part 5 the one that changes a match's remark, and only the slip and the exceptions the one that gives a reason.
+**The account**
+
+- **Matched, explained and open entries account for both lists, and all that's brought forward.** Each entry is counted once: as matched if it's in a confirmed match, as explained if its reason explains it, and otherwise as open. No match has an entry from anywhere else (statement.stet, note.stet).
+- **The exceptions are just the entries in no match,** confirmed or proposed. They're numbered from 1 in order of corrected time, and so is each list (statement.stet).
+
+**Changing a return**
+
+- **Retuning changes nothing but the tuning.** Under any tuning, every confirmed match stands, with its remark (desk.stet, monthly_return.stet, statement.stet).
+- **A higher flow is never expected to travel slower.** Changing one setting moves no other, unless the two flows or the two travel times run into each other (tuning.stet).
+- **Changing the clock's figure changes nothing but the figure.** It loses no decision, adds or drops no entry, and changes nothing in another month. A figure from -180 to 180 is only refused if it would put a matched river change at or before its operation (ledger.stet, desk.stet, register.stet).
+- **The figure moves each river change back by that many minutes, and moves no operation.** It's 0 in a new month. No paste, decision, retuning or work on another month changes it (statement.stet, register.stet, desk.stet).
+- **A decision leaves the others alone.** Making, changing or withdrawing one changes no other entry's, and nothing else in the return. Naming the station or the gauge changes just that name (ledger.stet, desk.stet).
+- **Any of these changes, or a paste, takes the signature off,** unless it leaves the return as it was. Signing changes nothing else (monthly_return.stet).
+
+**Pasting**
+
+- **A paste loses no row.** Each line that isn't blank becomes an entry of its own list, or is kept with its words and line number, as unreadable or as outside the month. Only a list's first line may be kept as a heading instead. Repeated rows are each counted (listing.stet, monthly_return.stet).
+- **A paste keeps each decision whose entries all stay.** It drops the rest, and makes none up. An entry stays if its row is pasted again at least as many times as before (copies.stet, ledger.stet, monthly_return.stet).
+- **A match outlasts losing a repeated row,** if as many copies of each of its rows are left as were matched. No decision passes to a different row (ledger.stet, monthly_return.stet).
+- **A paste leaves the rest alone:** the names, the clock's figure, the tuning and what was brought forward (monthly_return.stet, desk.stet).
+
+**Between months**
+
+Undated and the sample don't count as months here, and may have the same rows as one.
+
+- **Each carried operation is brought forward exactly once,** while both months are kept. A month has nothing from outside but operations of the month before, and doesn't carry those again. For the month that's being changed, that's checked at every step (register.stet).
+- **No entry is matched in two months.** Two kept months only share a row if they're neighbors, and the later has no more copies of it than the earlier has left unmatched (register.stet).
+- **Work on one month spares the others.** Starting or changing a month can only affect the next, and not if that's signed. The next keeps all of its own work, and only gains or loses brought-forward entries that have no decision. Deleting a month changes no other (register.stet, carrying.stet).
+- **A step that the next month refuses changes nothing in the register.** It only refuses a change to what's brought forward, and only if it's signed or has a decision on a brought-forward entry (register.stet, carrying.stet).
+- **Giving an old save its month changes nothing else in it,** and keeps its signature (monthly_return.stet).
+
+**Which control does what** (app.stet)
+
+- The register is only saved by starting, changing, signing, deleting or restoring a return, by Undo or Redo, or by Save again.
+- A return is only deleted, the register restored or the sample started again after the check that asks about it.
+- The tuning's sliders and boxes can only retune. Only the paste dialog pastes, and only the clock's box sets its figure.
+- Only the slip and the Confirm button confirm a match, and only the slip releases one. Only Part 5 changes a match's remark, and only the slip and the exceptions give a reason.
+- Undo, Redo, Restore and starting the sample again replace a whole return, so they can change any of those too.
 
 ### Where the proofs stop
 
-- They're about calls that return. That the page never panics or hangs is only tested.
-- They take a row's reading as given. Which rows are readable or headings, and what time and flow they hold, are only tested. So are splitting a file into lines, what a repeated row's extra entries say and how they're numbered, which is how a paste's copies are counted, and measuring a match's fit.
-- Reading the clock's figure from its box is only tested, and so are the refusals' words, and that fits, hints and what's drawn use the corrected times.
-- Apart from matched copies going last, which copies of a repeated row a paste drops is only tested, and so is the order of those that stay.
-- They take as given which month a time falls in, and which entries count as marked for carrying. Those are only tested, and so are which of the next month's decisions stand in a step's way, and what the refusal says.
-- They're about the register that a tab holds. Writing and reading it, in the browser or a backup, and merging unsaved work with another tab's, are only tested, though whatever comes of them keeps the rules between months. So is which month an old save gets.
-- A search that proposed nothing would satisfy them. Which matches it finds is only tested.
-- That a control does its job, on the right entries of the right month, is only tested. So is what New month, Sample month, Delete and Restore ask.
-- Each save is proved to look first for another tab's. That it then keeps that tab's work is only tested, and two saves within a few milliseconds can still lose one.
-- The stamp, the register's order and open counts, the declaration, what Part 5 shows, where the focus goes, and the split of open entries into proposed, queried and unexplained are only tested.
-- The proofs and checks in desk.stet and app.stet rely on Stet's experimental model of a page.
+These are only tested:
+
+- **What's shown and printed.** That covers every line, number and remark on the page, the stamp, the declaration, the register's order and counts, the hints and the refusals' words. So it also covers their use of the corrected times, and the split of open entries into proposed, queried and unexplained.
+- **Reading what she enters:** splitting a list into lines, which rows are readable or headings, their times and flows, which month a time falls in, and the clock's figure.
+- **Measuring a match's size and travel time,** including the clock's correction. The rules about tolerance take those measurements as given.
+- **Which matches are proposed.** A search that found none would satisfy the proofs.
+- **Repeated rows:** that each extra copy says the same and is numbered in turn, and which copies a paste drops, apart from matched ones going last. So keeping a reason on a row that has lost a copy is only tested.
+- **Carrying:** which entries count as marked for it, and which of the next month's decisions stand in a step's way.
+- **The controls:** that each does its job, on the right entries of the right month, what Undo and Redo bring back, what the dialogs ask, and where the focus goes.
+- **Saving and loading,** in the browser or a backup, and which month an old save gets. Whatever is loaded is checked, as below. Each save is proved to look first for another tab's, but keeping that tab's work is only tested, and two saves within a few milliseconds can still lose one.
+- **That the page never panics or hangs.**
+
+The proofs in desk.stet and app.stet also rely on Stet's experimental model of a page.
 
 ### Checked at run time
 
@@ -119,7 +144,7 @@ A backup gets the same checks, and is refused whole if it fails one. That includ
 
 Every step is checked to leave its own month with just what it was brought, and to carry none of that again.
 
-### Only tested
+### How it's tested
 
 - **The search** is compared with a plain one that shares none of its code, on generated lists, tunings and clocks. The limit of 12 is tried from both sides (proposals.tests).
 - **The controls** are worked at random beside a plain model of the return, with the clock's figure, undo, signing and reloads (desk.tests). Each slider and box is also tried on a month of confirmed matches (tuner.tests). After every event of every page test, the entries and set-aside rows have to be what the pasted lists say, apart from what's brought forward. Only those that a misread save came with are excused, beside its own lists, and once those are used again only Undo may bring them back.
