@@ -1,4 +1,5 @@
-import test_tabs { css, open_tab }
+import test_tabs { BrowserTab, css, open_tab }
+import ../helpers { start_month, use_lists }
 
 with test_tabs
 
@@ -36,4 +37,71 @@ test "three narrow strands from the dam meet at a knot, and one wide one goes on
 
   expect strands == ["0 98 172 7", "0 128 172 7", "0 158 172 6", "100 186 172 12"]
   expect tab.attribute("Proposed C2–C4 → G2", "style") == "top: 172px;"
+}
+
+fn open_january(log: [Str], record: [Str]) -> BrowserTab {
+  tab = open_tab("/")
+  start_month(tab)
+  use_lists(tab, log.join("\n"), record.join("\n"))
+  tab
+}
+
+// On a wide screen, on a phone and in print.
+fn expect_marks_apart(tab: BrowserTab, matches: Int) {
+  for (width, is_printing) in [(1280, true), (390, false), (1280, false)] {
+    tab.resize(width, 800)
+    tab.set_printing(is_printing)
+    (knots, rows) = (tab.bounding_boxes(css(".knot")), tab.bounding_boxes(css(".entry")))
+    expect knots.size == matches
+    for index, knot in knots {
+      expect not (knots[..index] + rows).any(other => other.overlaps(knot))
+    }
+  }
+}
+
+fn press_middle(tab: BrowserTab, knot: Str) {
+  tab.point_at(knot, 12.0, 12.0)
+  tab.pointer_down()
+  tab.pointer_up()
+}
+
+test "a proposal that crosses a confirmed match has a question mark of its own" {
+  set_time_limit(120s)
+  tab = open_january(
+    ["2027-01-05 06:00, Unit 1, +42", "2027-01-05 06:10, Unit 2, +20"],
+    ["2027-01-05 08:25, +20, 60", "2027-01-05 08:30, +41, 101"],
+  )
+  tab.click("Confirm 1 proposal")
+  expect_marks_apart(tab, 2)
+  tab.resize(each(1280, 390), 800)
+  press_middle(tab, "Matched C2 → G1")
+  expect tab.texts(css("#slip-title, #decide")) == ["C2 → G1", "Release match"]
+  tab.click("Clear ticks")
+  press_middle(tab, "Proposed C1 → G2")
+  expect tab.texts(css("#slip-title, #decide")) == ["C1 → G2", "Confirm match"]
+  tab.click("Confirm match")
+  expect tab.count(css(".knot.confirmed")) == 2
+  expect_marks_apart(tab, 2)
+}
+
+test "four matches that all cross have four check marks" {
+  set_time_limit(120s)
+  tab = open_january(
+    [
+      "2027-01-05 06:02, Unit 1, +42", "2027-01-05 06:04, Unit 2, +20",
+      "2027-01-05 06:06, Gate 1, +10", "2027-01-05 06:08, Gate 2, +5",
+    ],
+    [
+      "2027-01-05 08:25, +5, 45", "2027-01-05 08:26, +10, 55",
+      "2027-01-05 08:27, +20, 75", "2027-01-05 08:28, +41, 116",
+    ],
+  )
+  for number in 1..=4 {
+    tab.click("Tick C{number}")
+    tab.click("Tick G{5 - number}")
+    tab.click("Confirm match")
+  }
+
+  expect tab.texts(css("#part-5 td:nth-child(7)")) == ["Within", "Within", "Within", "Within"]
+  expect_marks_apart(tab, 4)
 }
