@@ -8,6 +8,7 @@ import ./pairing { Pairing }
 import ./statement { Line }
 
 pub const row_height = 30
+pub const knot_size = 24
 const minutes_a_pixel = 4
 const longest_drop = 42
 const day_margin = 5
@@ -22,7 +23,16 @@ pub data Tie { pairing: Pairing, knot: Int, strands: List<Strand> }
 // One day, or several that matches join together. A printout breaks between blocks.
 pub data Block { days: List<Day>, rows: List<Row>, ties: List<Tie>, height: Int }
 
+// No knot touches another, however the matches cross.
+spec fn knots_are_apart(ties: [Tie]) -> Bool {
+  every later in 0..ties.size {
+    every earlier in 0..later { (ties[later].knot - ties[earlier].knot).abs() > knot_size }
+  }
+}
+
 pub fn lay_out(lines: [Line], pairings: [Pairing]) -> List<Block> {
+  claim every block in result { knots_are_apart(block.ties) }
+
   by_first_entry = Map.of(pairings, pairing => (pairing.lines[0].entry, pairing))
   var blocks = List<Block>(), inside = List<Pairing>(), start = 0
   for index, line in lines {

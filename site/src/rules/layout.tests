@@ -1,6 +1,8 @@
+import random
 import ./entry { Side }
 import ./helpers { dam, river }
 import ./ledger { Ledger }
+import ./matches { Match }
 import ./pairing { pairings_of }
 import ./statement { draw_up }
 import ./tuning { Tuning }
@@ -46,5 +48,41 @@ test "no rows overlap, and every line slants down" (moves: List<Slot>, rises: Li
         }
       }
     }
+  }
+}
+
+// Entries crowd round a midnight, and any of them may be matched by hand.
+fn tangled_ledger(seed: u64) -> Ledger {
+  var rng = random.new(seed)
+  (count, spread) = (1 + rng.below(20), [5, 200, 3000][rng.below(3)])
+  entries = List.filled_by(count, index => dam(1300 + rng.below(spread), 5 + index))
+    + List.filled_by(count, index => river(1400 + rng.below(spread), 5 + index))
+  var ledger = Ledger(Set.of(entries))
+  for _ in 0..4 * count {
+    chosen = Set.of(List.filled_by(2 + rng.below(2), _ => entries[rng.below(entries.size)]))
+    found = Match(chosen.keys(), ledger.gauge_clock) catch _ { continue }
+    ledger.confirm(found)
+  }
+
+  ledger
+}
+
+test "each match has one knot, between its own rows and clear of every other" (seed: u64) {
+  statement = draw_up(tangled_ledger(seed), Tuning {})
+  pairings = pairings_of(statement, Tuning {})
+  blocks = lay_out(statement.lines, pairings)
+  expect blocks.flat_map(block => block.ties.map(tie => tie.pairing.title())).sorted()
+    == pairings.map(pairing => pairing.title()).sorted()
+
+  var knots = List<Int>(), top = 0
+  for block in blocks {
+    for tie in block.ties {
+      expect tie.strands.map(strand => strand.entry) == tie.pairing.lines.map(line => line.entry)
+      expect tie.strands.all(strand => (strand.level <= tie.knot) == (strand.entry.side == :dam))
+      expect knots.all(other => (top + tie.knot - other).abs() > knot_size)
+      knots.push(top + tie.knot)
+    }
+
+    top += block.height
   }
 }

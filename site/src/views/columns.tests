@@ -1,5 +1,7 @@
 import test_tabs { BrowserTab, css, open_tab }
 import ../helpers { start_month, use_lists }
+import ../rules/entry { Side }
+import ../rules/note { reasons_for }
 
 with test_tabs
 
@@ -39,7 +41,7 @@ test "three narrow strands from the dam meet at a knot, and one wide one goes on
   expect tab.attribute("Proposed C2–C4 → G2", "style") == "top: 172px;"
 }
 
-fn open_january(log: [Str], record: [Str]) -> BrowserTab {
+fn open_january(log: [Text], record: [Text]) -> BrowserTab {
   tab = open_tab("/")
   start_month(tab)
   use_lists(tab, log.join("\n"), record.join("\n"))
@@ -104,4 +106,26 @@ test "four matches that all cross have four check marks" {
 
   expect tab.texts(css("#part-5 td:nth-child(7)")) == ["Within", "Within", "Within", "Within"]
   expect_marks_apart(tab, 4)
+}
+
+// Each day has a proposal, with an exception on either side of its knot.
+test "no knot covers an exception's number or tag, at any width" {
+  set_time_limit(120s)
+  days = List.filled_by(6, index => "2027-01-0{index + 1}")
+  log = days.map(day => "{day} 06:00, Unit 1, +42\n{day} 07:00, Unit 2, -5")
+  record = days.map(day => "{day} 07:12, +5\n{day} 08:25, +41, 79")
+  tab = open_january(log, record)
+  for side in Side.all {
+    for index, reason in reasons_for(side)[..days.size] {
+      number = 2 * index + if side == :dam { 2 } else { 1 }
+      tab.type("Reason for {side.letter}{number}", reason.name)
+    }
+  }
+
+  for width in [320, 360, 390, 700, 701, 768, 1079, 1080, 1280] {
+    tab.resize(width, 800)
+    (knots, marks) = (tab.bounding_boxes(css(".knot")), tab.bounding_boxes(css(".mark")))
+    expect (knots.size, marks.size) == (6, 12)
+    expect not knots.any(knot => marks.any(mark => mark.overlaps(knot)))
+  }
 }
