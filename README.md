@@ -80,6 +80,7 @@ These hold for every input. They're about the return as the page works it out, a
 - **She can confirm any entries as a match** if they're from both lists, the operations come first, none is in a confirmed match, and it's within tolerance or has a remark. The next month can still refuse, if one of them was carried there (matches.stet, monthly_return.stet).
 - **No match is confirmed outside tolerance without a remark,** and a remark can't be blanked while its match is outside. That goes by the tuning and the clock's figure that are saved at the time (monthly_return.stet, desk.stet).
 - **Every proposal is within tolerance,** so a net rise is never proposed for a net fall. The search checks that of each one. No proposal takes an entry that has a reason (proposals.stet, fit.stet, statement.stet).
+- **No match's mark is placed over another's,** within a day or the days that matches join. That each match gets a mark, on its own lines and clear of everything else, is only tested (layout.stet).
 
 **The account**
 
@@ -149,6 +150,7 @@ Every step is checked to leave its own month with just what it was brought, and 
 - **The search** is compared with a plain one that shares none of its code, on generated lists, tunings and clocks. The limit of 12 is tried from both sides (proposals.tests).
 - **The controls** are worked at random beside a plain model of the return, with the clock's figure, undo, signing and reloads (desk.tests). Each slider and box is also tried on a month of confirmed matches (tuner.tests). After every event of every page test, the entries and set-aside rows have to be what the pasted lists say, apart from what's brought forward. Only those that a misread save came with are excused, beside its own lists, and once those are used again only Undo may bring them back.
 - **A corrected clock** has to give the same numbers, proposals, hints and layout as retyping every row would, on generated lists (gauge_clock.tests).
+- **The marks** are laid out for generated tangles of matches (layout.tests), and measured in Chromium at several widths and in print (columns.tests).
 - **Repeated rows** are pasted in every number of copies, over generated decisions, beside a plain model (monthly_return.tests).
 - **Three months** are started, pasted, corrected, decided, signed and deleted at random, beside a plain model, and read back after each step (register.tests).
 - **Reading** is tried on generated times, flows and lists, and on awkward examples.
@@ -165,6 +167,7 @@ Each other month of 600 entries adds about 2 ms to a step that's saved, so twelv
 ## What the brief left open
 
 - A proposal counts as open until it's confirmed, and so does a query. "Other" explains an entry only once it has a remark.
+- Each match has one mark, on its own lines, and no mark covers another. Where matches cross, their marks go at least a row apart, in the order of their first river changes.
 - An operation in the same minute as a river change can't be its cause. Seconds are dropped.
 - Confirming a match that's outside tolerance needs a remark that isn't blank, and any other match may have one. Part 5 shows and prints each remark whole, and it lasts as long as its match does.
 - A match's remark can be added or changed in Part 5, but not blanked while the match is outside tolerance. Like any amendment, that's saved, can be undone, and takes the signature off.

@@ -8,7 +8,7 @@ import ./pairing { Pairing }
 import ./statement { Line }
 
 pub const row_height = 30
-pub const knot_size = 24
+pub const knot_size = 24  // As columns.css draws it.
 const minutes_a_pixel = 4
 const longest_drop = 42
 const day_margin = 5
@@ -67,8 +67,7 @@ fn block_of(lines: [Line], pairings: [Pairing]) -> Block {
     height = top + row_height + day_margin
   }
 
-  ties = pairings.map(pairing => tie_for(pairing, rows))
-  Block { days, rows, ties, height }
+  Block { days, rows, ties: spaced_out(pairings.map(pairing => tie_for(pairing, rows))), height }
 }
 
 fn drop(minutes: Int) -> Int { min(minutes.ceil_div(minutes_a_pixel), longest_drop) }
@@ -78,7 +77,26 @@ fn tie_for(pairing: Pairing, rows: [Row]) -> Tie {
     .filter(row => pairing.found.entries.has(row.line.entry))
     .map(row => Strand { entry: row.line.entry, level: row.top + row_height / 2 })
 
-  // The strands are in time order, so the knot goes between the dam's last and the river's first.
-  turn = strands.count(strand => strand.entry.side == :dam)
+  turn = turn_of(strands)
   Tie { pairing, knot: (strands[turn - 1].level + strands[turn].level) / 2, strands }
+}
+
+// The strands are in time order, so the knot goes between the dam's last and the river's first.
+fn turn_of(strands: [Strand]) -> Int { strands.count(strand => strand.entry.side == :dam) }
+
+// Where matches cross, their knots go a row apart, in the order of their first river changes. Those
+// are at least a row apart too, so no knot is pushed below its own.
+fn spaced_out(take ties: List<Tie>) -> List<Tie> {
+  claim knots_are_apart(result)
+
+  ties.sort_by(tie => tie.strands[turn_of(tie.strands)].level)
+  for index in 1..ties.size {
+    invariant every later in 0..index {
+      every earlier in 0..later { ties[earlier].knot + row_height <= ties[later].knot }
+    }
+
+    ties[index].knot = max(ties[index].knot, ties[index - 1].knot + row_height)
+  }
+
+  ties
 }

@@ -1,6 +1,8 @@
 .heads, .block {
   --margin: 62px;
-  --channel: 22%;
+  /* It always has room for a knot, with an exception's mark on each side. */
+  --channel: max(22%, 160px);
+  --mark-gap: 3px;
   --column: calc((100% - var(--margin) - var(--channel) - 6px) / 2);
 }
 
@@ -19,9 +21,10 @@
 .day { inset-inline: 0; padding: 9px 0 0 12px; border-top: var(--hairline); font: 13px var(--font-heading) }
 .day b { font-size: 16px }
 
-.block > svg { left: calc(var(--margin) + var(--column)); width: var(--channel); height: 100% }
+.block > svg { left: calc(var(--margin) + var(--column)); width: var(--channel); height: 100%; isolation: isolate }
 line { vector-effect: non-scaling-stroke }
-.water { stroke: var(--water); stroke-linecap: round; opacity: 0.28 }
+/* Where matches cross, one's line shows through the other's band. */
+.water { stroke: var(--water); stroke-linecap: round; opacity: 0.28; mix-blend-mode: darken }
 .ink { stroke: var(--blue); stroke-dasharray: 5 4 }
 .confirmed .water { opacity: 0.75 }
 .confirmed .ink line { stroke-dasharray: none; stroke-width: 1.75 }
@@ -80,11 +83,11 @@ line { vector-effect: non-scaling-stroke }
 .detail i { font-family: var(--font-heading); color: var(--faint-ink) }
 
 .mark { position: absolute; display: flex; align-items: center; gap: 5px; color: var(--tone); font: italic 12.5px var(--font-heading) }
-[data-side=dam] .mark { left: calc(100% + 5px) }
-[data-side=river] .mark { right: calc(100% + 5px); flex-direction: row-reverse }
+[data-side=dam] .mark { left: calc(100% + var(--mark-gap)) }
+[data-side=river] .mark { right: calc(100% + var(--mark-gap)); flex-direction: row-reverse }
 
 @media screen and (max-width: 700px) {
-  .heads, .block { --margin: 32px; --channel: 19% }
+  .heads, .block { --margin: 32px; --channel: max(19%, 68px); --mark-gap: 1px }
   .heads > :first-child { visibility: hidden }
   .heads > span { white-space: nowrap }
   .day { padding: 5px 0 0 4px; font-size: 11px; line-height: 1.1 }

@@ -1,6 +1,7 @@
 import test_tabs { BrowserTab, css, open_tab }
 import ../helpers { start_month, use_lists }
 import ../rules/entry { Side }
+import ../rules/layout { knot_size }
 import ../rules/note { reasons_for }
 
 with test_tabs
@@ -56,6 +57,7 @@ fn expect_marks_apart(tab: BrowserTab, matches: Int) {
     (knots, rows) = (tab.bounding_boxes(css(".knot")), tab.bounding_boxes(css(".entry")))
     expect knots.size == matches
     for index, knot in knots {
+      expect max(knot.width, knot.height) <= F64(knot_size)
       expect not (knots[..index] + rows).any(other => other.overlaps(knot))
     }
   }
