@@ -1,5 +1,5 @@
 import test_tabs { css, open_tab }
-import ../helpers { start_month }
+import ../helpers { register_rows, sign, start_month, use_lists }
 import ../sample/sample
 
 with test_tabs
@@ -107,4 +107,57 @@ test "the declaration counts the matches that the present tuning puts outside to
   ]
   tab.type("Larger or smaller by", "25")
   expect not tab.has_text(css(".declaration"), "tolerance")
+}
+
+const nothing_compared = "No pasted row is an entry of this month."
+
+test "a month whose rows are all read as another's isn't reconciled, until one is inside it" {
+  (log, record) = ("01/04/2027 05:50, Unit 1, +42", "01/04/2027 08:16, +41, 79")
+  tab = open_tab("/")
+  start_month(tab)
+  tab.paste("Control room log", log)
+  tab.paste("Gauge record", record)
+  warnings = tab.texts(css(".paste .alert"))
+  tab.click("Use these lists")
+  sign(tab)
+  expect tab.texts(css(".stamp")) == ["Signed, items open"]
+  expect register_rows(tab) == ["January 2027, Signed, items open, 0"]
+  expect tab.has_text(css(".declaration"), "2 rows are outside the month. {nothing_compared}")
+  expect warnings == ["{nothing_compared} Check the month and the date order."]
+
+  tab.click("Paste lists")
+  tab.type("03/11/2026 means", "month_first")
+  expect tab.count(css(".paste .alert")) == 0
+  tab.click("Use these lists")
+  tab.click("Confirm 1 proposal")
+  sign(tab)
+  expect tab.texts(css("#part-5 td"))[5] == "146 min" and tab.texts(css(".stamp")) == ["Reconciled"]
+  expect not tab.has_text(css(".declaration"), nothing_compared)
+
+  tab.click("Paste lists")
+  use_lists(tab, log, "{record}\n02/01/2027 01:45, -41, 38")
+  sign(tab)
+  expect tab.has_text(css(".declaration"), "1 row is outside the month.")
+  expect not tab.has_text(css(".declaration"), nothing_compared)
+  start_month(tab, "March 2027")
+  expect tab.count(css(".paste .alert")) == 0
+  tab.click("Use these lists")
+  sign(tab)
+  expect register_rows(tab) == ["March 2027, Reconciled, 0", "January 2027, Reconciled, 0"]
+}
+
+test "an entry that's brought forward doesn't count as a row of the month" {
+  tab = open_tab("/")
+  start_month(tab)
+  use_lists(tab, "2027-01-31 23:20, Unit 1, -42", "")
+  tab.type("Reason for C1", "other_month")
+  start_month(tab, "February 2027")
+  tab.paste("Gauge record", "2027-03-01 08:16, +41, 79")
+  is_warned = tab.has_text(css(".paste"), nothing_compared)
+  tab.click("Use these lists")
+  expect tab.texts(css(".entry :is(.reference, .brought)")) == ["C1", "Brought forward"]
+  tab.type("Reason for C1", "gauge_fault")
+  sign(tab)
+  expect register_rows(tab)[0] == "February 2027, Signed, items open, 0"
+  expect is_warned and tab.has_text(css(".declaration"), nothing_compared)
 }
