@@ -3,7 +3,9 @@ import json { Json }
 import ./copies { copies_in, has_copies, only_renumbers, successors_of }
 import ./entry { Entry }
 import ./gauge_clock { GaugeClock }
-import ./matches { Match, Matches, dam_comes_first, differs_only_in_remark, is_successor }
+import ./matches {
+  Match, Matches, dam_comes_first, differs_only_in_remark, is_successor, lists_each_entry_once,
+}
 import ./note { Note, Reason }
 
 pub type Ledger {
@@ -35,9 +37,36 @@ pub fn Ledger.decisions(self) -> Int { @confirmed.all.size + @notes.size }
 
 // This is quicker than drawing up a statement, so the register can give it for every month.
 pub fn Ledger.open_count(self) -> Int {
+  claim result == @entries.keys().count(entry => not @is_settled(entry))
+
+  spec matched = @confirmed.all.flat_map(found => found.entries)
+  spec explained = @notes.keys().filter(entry => @is_explained(entry))
+  spec settled = @entries.keys().filter(entry => @is_settled(entry))
+  proof lists_each_entry_once(@confirmed.all)
+  prove explained.size == @notes.count((_, note) => note.explains())
+  prove (matched + explained).all_distinct(it => it) and settled.all_distinct(it => it)
+  prove every entry: Entry { matched.has(entry) == @confirmed.has_entry(entry) }
+  prove every entry: Entry { explained.has(entry) == @is_explained(entry) }
+  prove every entry: Entry {
+    if @is_settled(entry) { @entries.has(entry) }
+  }
+
+  prove every entry: Entry { settled.has(entry) == @is_settled(entry) }
+  prove every entry in matched + explained { settled.has(entry) }
+  prove every entry in settled { (matched + explained).has(entry) }
+  proof pigeonhole(matched + explained, it => it, settled)
+  proof pigeonhole(settled, it => it, matched + explained)
   @entries.size
     - @confirmed.all.sum(found => found.entries.size)
     - @notes.count((_, note) => note.explains())
+}
+
+pub spec fn Ledger.is_settled(self, entry: Entry) -> Bool {
+  @confirmed.has_entry(entry) or @is_explained(entry)
+}
+
+spec fn Ledger.is_explained(self, entry: Entry) -> Bool {
+  @notes.get(entry) is some(note) and note.explains()
 }
 
 pub fn Ledger.is_unconfirmed(self, entry: Entry) -> Bool {

@@ -106,6 +106,17 @@ pub proof fn no_entry_is_in_two_matches(matches: Matches, entry: Entry, first: S
   claim not (matches.all[first].entries.has(entry) and matches.all[second].entries.has(entry))
 }
 
+pub proof fn lists_each_entry_once(all: [Match]) {
+  require every later in 0..all.size {
+    every earlier in 0..later { are_apart(all[earlier], all[later]) }
+  }
+
+  spec entries = all.flat_map(found => found.entries)
+  claim entries.all_distinct(it => it) and entries.size == all.sum(found => found.entries.size)
+
+  if not all.is_empty() { lists_each_entry_once(all[..all.size - 1]) }
+}
+
 pub fn Matches.new() -> Matches { Matches { all: [] } }
 
 pub fn Matches.has_entry(self, entry: Entry) -> Bool {

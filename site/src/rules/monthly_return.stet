@@ -199,6 +199,15 @@ pub table Stamp | label: Str {
 }
 
 pub fn Return.stamp(self) -> Stamp {
+  spec ledger = @contents.ledger
+  claim (result == :draft) == (@signature is none)
+  claim (result == :reconciled)
+    == (@signature is not none
+      and (every entry in ledger.entries { ledger.is_settled(entry) })
+      and @contents.unreadable.is_empty()
+      and (@contents.outside.is_empty()
+        or any entry in ledger.entries { @contents.period.covers(entry) }))
+
   if @signature is none { return :draft }
   if @contents.ledger.open_count() == 0 and @contents.unreadable.is_empty() {
     :reconciled
