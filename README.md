@@ -38,7 +38,8 @@ The page opens on an awkward sample month. **New month** asks which month to sta
 - A return is for one calendar month, and has its own names, lists, clock figure, tuning, decisions and signature. The register lists the returns newest first, with each one's stamp and open count, and doesn't print. Deleting one asks first, and can't be undone.
 - **New month** offers the month after the latest kept, or else last month. It takes the names and tuning of the return that's open. Choosing a kept month just opens it.
 - A reload shows the return that its tab had open, and a new tab shows the one last opened in any. Undo starts afresh when another return is opened, or another tab changes this one.
-- A readable row that's dated outside the month isn't an entry. Part 4 lists it apart from the unreadable ones, and the paste dialog and the declaration count it. It doesn't affect the stamp. 24:00 on the last day belongs to the next month.
+- A readable row that's dated outside the month isn't an entry. Part 4 lists it apart from the unreadable ones, and the paste dialog and the declaration count it. 24:00 on the last day belongs to the next month.
+- If a return has rows outside the month, and no entry apart from any brought forward, it signs as "Signed, items open", and its declaration adds "No pasted row is an entry of this month." The paste dialog says so first, and suggests checking the month and the date order. Otherwise outside rows don't affect the stamp, and a month with no rows is Reconciled.
 - The sample is a return for December 2026 that stays apart. It isn't in the register or a backup, replaces no month and carries nothing. **Sample month** opens it as it was left, or starts it afresh if it's open already.
 
 ### Carrying forward
@@ -86,6 +87,7 @@ These hold for every input. They're about the return as the page works it out, a
 
 - **Matched, explained and open entries account for both lists, and all that's brought forward.** Each entry is counted once: as matched if it's in a confirmed match, as explained if its reason explains it, and otherwise as open. No match has an entry from anywhere else (statement.stet, note.stet).
 - **The exceptions are just the entries in no match,** confirmed or proposed. They're numbered from 1 in order of corrected time, and so is each list (statement.stet).
+- **A return is Reconciled just when** it's signed, every entry is matched or explained, no row is unreadable, and, if any row is outside the month, another is inside it. The register's open count is the number of entries that are neither matched nor explained (monthly_return.stet, ledger.stet).
 
 **Changing a return**
 
@@ -125,7 +127,7 @@ Undated and the sample don't count as months here, and may have the same rows as
 
 These are only tested:
 
-- **What's shown and printed.** That covers every line, number and remark on the page, the stamp, the declaration, the register's order and counts, the hints and the refusals' words. So it also covers their use of the corrected times, and the split of open entries into proposed, queried and unexplained.
+- **What's shown and printed.** That covers every line, number and remark on the page, the declaration, the register's order, the hints and the refusals' words. So it also covers their use of the corrected times, and the split of open entries into proposed, queried and unexplained.
 - **Reading what she enters:** splitting a list into lines, which rows are readable or headings, their times and flows, which month a time falls in, and the clock's figure.
 - **Measuring a match's size and travel time,** including the clock's correction. The rules about tolerance take those measurements as given.
 - **Which matches are proposed.** A search that found none would satisfy the proofs.

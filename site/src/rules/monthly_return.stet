@@ -32,6 +32,11 @@ pub fn Contents.brought_forward(self) -> Set<Entry> {
   @ledger.entries.filter(entry => @is_brought_forward(entry))
 }
 
+// Lists with only another month's rows were likely pasted in the wrong return or date order.
+pub fn Contents.misses_its_month(self) -> Bool {
+  not @outside.is_empty() and @ledger.entries.all(entry => @is_brought_forward(entry))
+}
+
 pub fn Contents.carries(self, entry: Entry) -> Bool {
   entry.side == :dam and @ledger.notes.get(entry)?.reason == :other_month
 }
@@ -209,6 +214,7 @@ pub fn Return.stamp(self) -> Stamp {
         or any entry in ledger.entries { @contents.period.covers(entry) }))
 
   if @signature is none { return :draft }
+  if @contents.misses_its_month() { return :items_open }
   if @contents.ledger.open_count() == 0 and @contents.unreadable.is_empty() {
     :reconciled
   } else {

@@ -1,7 +1,9 @@
-// How the return prints its times and flows.
+// How the return prints its times and flows, and words that more than one view uses.
 import time
 import ./entry { Entry, cumec, minutes_a_day }
 import ./gauge_clock { GaugeClock, day_of }
+
+pub const missed_month = "No pasted row is an entry of this month."
 
 pub fn clock(at: Int) -> Text {
   minutes = at.floor_mod(minutes_a_day)

@@ -1,5 +1,5 @@
 import test_tabs { BrowserTab, css, open_tab }
-import ../helpers { start_month }
+import ../helpers { sign, start_month }
 
 with test_tabs
 
@@ -29,7 +29,7 @@ test "unreadable rows are shown as they were pasted, and counted against their o
   expect tab.texts(css("#part-2 td:last-child")) == ["0", "1"]
 }
 
-test "rows outside the month are counted and listed apart, and don't affect the stamp" {
+test "rows outside the month are counted and listed apart, and only alone affect the stamp" {
   tab = open_tab("/")
   expect tab.texts(css(".month")) == ["December 2026 (sample)"]
   tab.click("Paste lists")
@@ -46,6 +46,12 @@ test "rows outside the month are counted and listed apart, and don't affect the 
   ]
   tab.type("Signature of operations supervisor", "Moira Teal")
   tab.press("enter")
+  expect tab.texts(css(".stamp")) == ["Signed, items open"]
+  tab.click("Paste lists")
+  tab.type("Gauge record", "2026-12-31 23:59, +5\n2027-01-01 01:45, -41")
+  tab.click("Use these lists")
+  tab.type("Reason for G1", "rain")
+  sign(tab)
   expect tab.texts(css(".stamp")) == ["Reconciled"]
   expect tab.has_text(css(".declaration"), "matched or explained. 3 rows are outside the month.")
 }

@@ -29,6 +29,10 @@ pub view Declaration() {
     if not desk.contents.outside.is_empty() {
       " {desk.contents.outside.size.with_noun("row is", "rows are")} outside the month."
     }
+    if desk.contents.misses_its_month() {
+      " "
+      <strong class="amiss">{wording.missed_month}</strong>
+    }
     if not @outside.is_empty() {
       " "
       <strong class="amiss">

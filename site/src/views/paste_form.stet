@@ -90,6 +90,11 @@ view PasteForm() {
           "Another tab has changed a list that you've edited here. Using yours will replace it."
         </p>
       }
+      if @preview.misses_its_month() {
+        <p class="alert warning" role="status">
+          "{wording.missed_month} Check the month and the date order."
+        </p>
+      }
       <Losses count={desk.ledger.decisions() - @preview.ledger.decisions()}/>
       <footer>
         <label class="order">
