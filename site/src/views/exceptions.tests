@@ -1,5 +1,5 @@
 import test_tabs { css, open_tab }
-import ../helpers { start_month }
+import ../helpers { register_rows, sign, start_month, summary, use_lists }
 
 with test_tabs
 
@@ -113,4 +113,27 @@ test "a half-typed remark doesn't pass to the copy that takes its entry's place"
   second.click("Use these lists")
   first.focus("Station")
   expect second.value("Remark on G1") == "Cloudburst"
+}
+
+test "a river change that pairs with another month is open until it has a remark" {
+  tab = open_tab("/")
+  start_month(tab)
+  use_lists(tab, "2027-01-31 23:20, Unit 1, -42", "2027-01-31 23:00, +90, 128")
+  for entry in ["C1", "G1"] { tab.type("Reason for {entry}", "other_month") }
+  sign(tab)
+  expect summary(tab) == "January 2027, Signed, items open, 0 matched, 1 explained, 1 open"
+  expect register_rows(tab) == ["January 2027, Signed, items open, 1"]
+  expect tab.texts(css(".entry :is(.reference, .mark span)")) == ["G1", "month", "C1", "carried"]
+  expect tab.texts(css("#part-3 td:nth-child(5)")) == ["Needs a remark", ""]
+
+  tab.type("Remark on G1", "See the December return, C32")
+  sign(tab)
+  expect summary(tab) == "January 2027, Reconciled, 0 matched, 2 explained, 0 open"
+  expect tab.texts(css(".mark span")) == ["month", "carried"]
+  expect not tab.is_visible("Needs a remark")
+
+  tab.type("Remark on G1", each("", " \u{a0}"))
+  tab.press("enter")
+  expect summary(tab) == "January 2027, Draft, 0 matched, 1 explained, 1 open"
+  expect tab.is_visible("Needs a remark")
 }
