@@ -41,6 +41,15 @@ pub fn Contents.carries(self, entry: Entry) -> Bool {
   entry.side == :dam and @ledger.notes.get(entry)?.reason == :other_month
 }
 
+// An entry that's put down to another month is open, unless it goes there or she says where it is.
+pub proof fn no_entry_is_waved_away(contents: Contents, entry: Entry) {
+  claim if contents.ledger.is_settled(entry)
+      and contents.ledger.notes.get(entry) is some(note)
+      and note.reason == :other_month {
+    contents.carries(entry) or not note.remark.is_blank()
+  }
+}
+
 // Which copies of a row are carried makes no difference to the next month.
 pub fn Contents.carried(self) -> Set<Entry> {
   claim every entry: Entry {

@@ -1,5 +1,7 @@
 import test_tabs { css, open_tab }
 import ../helpers { register_rows, sign, start_month, summary, use_lists }
+import ../rules/entry { Side }
+import ../rules/note { reasons_for }
 
 with test_tabs
 
@@ -136,4 +138,24 @@ test "a river change that pairs with another month is open until it has a remark
   tab.press("enter")
   expect summary(tab) == "January 2027, Draft, 0 matched, 1 explained, 1 open"
   expect tab.is_visible("Needs a remark")
+}
+
+test "whatever its reason, an entry is tagged as carried just if the next month has it" {
+  set_time_limit(120s)
+  tab = open_tab("/")
+  start_month(tab, "February 2027")
+  tab.click("Cancel")
+  start_month(tab)
+  use_lists(tab, "2027-01-31 23:20, Unit 1, -42", "2027-01-31 23:00, +90, 128")
+  var carried = 0
+  for side in Side.all {
+    for reason in reasons_for(side) {
+      tab.type("Reason for {side.letter}1", reason.name)
+      tagged = tab.texts(css(".mark span")).count(tag => tag == "carried")
+      expect register_rows(tab)[0] == "February 2027, Draft, {tagged}"
+      carried += tagged
+    }
+  }
+
+  expect carried == 1
 }
