@@ -45,6 +45,7 @@ The page opens on an awkward sample month. **New month** asks which month to sta
 ### Carrying forward
 
 - An operation marked "Pairs with another month" is explained in its own month. It's also an entry of the next calendar month, whenever that's started, and is marked "Brought forward" there. River changes and queries aren't carried.
+- On a river change, that reason needs a remark, and until then the entry is open. Its tag is "month", and never "carried".
 - There it begins open, outlasts any paste and is treated like any other entry, except that it can't be carried again.
 - While both months are kept, the later has exactly what the earlier carries. A step that would change that, even Undo or Redo, is refused whole if the later month is signed, or would lose a match or a reason. The refusal names that month, and what to take back there.
 - Identical operations are carried by number, so it doesn't matter which copy is marked. If fewer are carried, the later month loses copies in the order that a paste would drop them.
@@ -86,6 +87,7 @@ These hold for every input. They're about the return as the page works it out, a
 **The account**
 
 - **Matched, explained and open entries account for both lists, and all that's brought forward.** Each entry is counted once: as matched if it's in a confirmed match, as explained if its reason explains it, and otherwise as open. No match has an entry from anywhere else (statement.stet, note.stet).
+- **A query explains nothing. "Other" explains an entry only with a remark, and so does "Pairs with another month" on a river change.** So an entry with that reason is marked for carrying, has a remark or is open (note.stet, monthly_return.stet).
 - **The exceptions are just the entries in no match,** confirmed or proposed. They're numbered from 1 in order of corrected time, and so is each list (statement.stet).
 - **A return is Reconciled just when** it's signed, every entry is matched or explained, no row is unreadable, and, if any row is outside the month, another is inside it. The register's open count is the number of entries that are neither matched nor explained (monthly_return.stet, ledger.stet).
 
@@ -168,7 +170,7 @@ Each other month of 600 entries adds about 2 ms to a step that's saved, so twelv
 
 ## What the brief left open
 
-- A proposal counts as open until it's confirmed, and so does a query. "Other" explains an entry only once it has a remark.
+- A proposal counts as open until it's confirmed, and so does a query. "Other" explains an entry only once it has a remark. Part 3 says "Needs a remark" while a reason lacks one, and a notice says so if the reason was given on the slip.
 - Each match has one mark, on its own lines, and no mark covers another. Where matches cross, their marks go at least a row apart, in the order of their first river changes.
 - An operation in the same minute as a river change can't be its cause. Seconds are dropped.
 - Confirming a match that's outside tolerance needs a remark that isn't blank, and any other match may have one. Part 5 shows and prints each remark whole, and it lasts as long as its match does.

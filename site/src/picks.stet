@@ -1,4 +1,5 @@
 // The entries that are ticked, and the decisions that can be made about them.
+import widgets/toasts
 import ./desk
 import ./rules/entry { Entry }
 import ./rules/matches { Match }
@@ -92,6 +93,10 @@ pub fn leave_slip() {
 
 pub fn give_reason(reason: Reason?) {
   desk.give_reason(@ticked.keys(), reason)
+  if @lines.any(line => line.lacks_remark()) {
+    toasts.show("That reason needs a remark, which goes in Part 3.")
+  }
+
   leave_slip()
 }
 

@@ -43,7 +43,7 @@ pub fn Ledger.open_count(self) -> Int {
   spec explained = @notes.keys().filter(entry => @is_explained(entry))
   spec settled = @entries.keys().filter(entry => @is_settled(entry))
   proof lists_each_entry_once(@confirmed.all)
-  prove explained.size == @notes.count((_, note) => note.explains())
+  prove explained.size == @notes.count((entry, note) => note.explains(entry.side))
   prove (matched + explained).all_distinct(it => it) and settled.all_distinct(it => it)
   prove every entry: Entry { matched.has(entry) == @confirmed.has_entry(entry) }
   prove every entry: Entry { explained.has(entry) == @is_explained(entry) }
@@ -58,7 +58,7 @@ pub fn Ledger.open_count(self) -> Int {
   proof pigeonhole(settled, it => it, matched + explained)
   @entries.size
     - @confirmed.all.sum(found => found.entries.size)
-    - @notes.count((_, note) => note.explains())
+    - @notes.count((entry, note) => note.explains(entry.side))
 }
 
 pub spec fn Ledger.is_settled(self, entry: Entry) -> Bool {
@@ -66,7 +66,7 @@ pub spec fn Ledger.is_settled(self, entry: Entry) -> Bool {
 }
 
 spec fn Ledger.is_explained(self, entry: Entry) -> Bool {
-  @notes.get(entry) is some(note) and note.explains()
+  @notes.get(entry) is some(note) and note.explains(entry.side)
 }
 
 pub fn Ledger.is_unconfirmed(self, entry: Entry) -> Bool {

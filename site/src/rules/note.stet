@@ -17,17 +17,28 @@ pub table Reason | label: Str                   | tag: Str  | side: Side?  | is_
 
 pub fn Reason.suits(self, side: Side) -> Bool { @side is none or @side == side }
 
+// Only an operation is carried into the next month.
+pub fn Reason.tag_on(self, side: Side) -> Text {
+  if self == :other_month and side == :river { "month" } else { @tag }
+}
+
 pub fn reasons_for(side: Side) -> List<Reason> { Reason.all.filter(reason => reason.suits(side)) }
 
 pub data Note { reason: Reason, remark: Text = "" }
 
-// A query explains nothing, and nor does "other" until it has its remark.
-pub fn Note.explains(self) -> Bool {
-  claim if @reason is :unlogged | :not_seen { not result }
-  claim if @reason is :other { result == not @remark.is_blank() }
-  claim if @reason is not :unlogged | :not_seen | :other { result }
+// No other month follows up a river change, so only its remark can say what it pairs with.
+pub fn Note.lacks_remark(self, side: Side) -> Bool {
+  (@reason == :other or (@reason == :other_month and side == :river)) and @remark.is_blank()
+}
 
-  if @reason == :other { not @remark.is_blank() } else { not @reason.is_query }
+pub fn Note.explains(self, side: Side) -> Bool {
+  claim match (@reason, side) {
+    (:unlogged | :not_seen, _) => not result
+    (:other, _) | (:other_month, :river) => result == not @remark.is_blank()
+    else => result
+  }
+
+  not @reason.is_query and not @lacks_remark(side)
 }
 
 test "each list is offered the reasons that could apply to it" {
@@ -37,7 +48,9 @@ test "each list is offered the reasons that could apply to it" {
   expect reasons_for(:river).map(it => it.name).join(" ") == "rain other_user {either} unlogged"
 }
 
-expect Note { reason: :rain }.explains()
-expect not Note { reason: :unlogged, remark: "Asked the night shift" }.explains()
-expect not Note { reason: :other, remark: " " }.explains()
-expect Note { reason: :other, remark: "Ice jam" }.explains()
+expect Note { reason: :rain }.explains(:river)
+expect not Note { reason: :unlogged, remark: "Asked the night shift" }.explains(:river)
+expect not Note { reason: :other, remark: " " }.explains(:river)
+expect Note { reason: :other, remark: "Ice jam" }.explains(:river)
+expect Note { reason: :other_month }.explains(:dam)
+expect not Note { reason: :other_month }.explains(:river)

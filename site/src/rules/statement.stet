@@ -70,7 +70,7 @@ pub fn draw_up(ledger: Ledger, tuning: Tuning) -> Statement {
   claim every entry, _ in ledger.notes { not result.matches.has_entry(entry) }
   claim every line in result.lines {
     (line.standing == :explained)
-      == (ledger.notes.get(line.entry) is some(note) and note.explains())
+      == (ledger.notes.get(line.entry) is some(note) and note.explains(line.entry.side))
   }
 
   // The exceptions are just the entries that are in no match, and each has its own note.
@@ -154,10 +154,13 @@ fn standing_of(entry: Entry, ledger: Ledger, matches: Matches) -> Standing {
   if ledger.confirmed.has_entry(entry) { return :matched }
   if matches.has_entry(entry) { return :proposed }
   note = ledger.notes.get(entry) else return :unexplained
-  if note.explains() { :explained } else if note.reason.is_query { :queried } else { :unexplained }
+  if note.explains(entry.side) { return :explained }
+  if note.reason.is_query { :queried } else { :unexplained }
 }
 
 pub fn Line.reference(self) -> Text { "{@entry.side.letter}{@number}" }
+
+pub fn Line.lacks_remark(self) -> Bool { @note is some(note) and note.lacks_remark(@entry.side) }
 
 pub fn Tally.open(self) -> Int { @proposed + @queried + @unexplained }
 
@@ -196,7 +199,7 @@ pub proof fn the_account_is_the_ledgers(ledger: Ledger, tuning: Tuning, side: Si
   claim tally.matched
     == entries.count(entry => entry.side == side and ledger.confirmed.has_entry(entry))
   claim tally.explained == entries.count(entry => {
-    entry.side == side and ledger.notes.get(entry) is some(note) and note.explains()
+    entry.side == side and ledger.notes.get(entry) is some(note) and note.explains(entry.side)
   })
 
   lines = statement.lines
@@ -211,7 +214,7 @@ pub proof fn the_account_is_the_ledgers(ledger: Ledger, tuning: Tuning, side: Si
     lines,
     entries,
     line => line.entry.side == side and line.standing == :explained,
-    entry => entry.side == side and ledger.notes.get(entry) is some(note) and note.explains(),
+    entry => entry.side == side and ledger.notes.get(entry) is some(note) and note.explains(entry.side),
   )
 }
 

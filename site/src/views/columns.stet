@@ -131,7 +131,7 @@ view ExceptionMark(line: Line) {
 
   <span class="mark" title="Exception {number}: {line.standing.name}">
     <b class="exception-number">"{number}"</b> if line.note is some(note) {
-      <span>" {note.reason.tag}"</span>
+      <span>" {note.reason.tag_on(line.entry.side)}"</span>
     }
   </span>
 }

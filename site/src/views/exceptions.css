@@ -7,6 +7,13 @@ button.link { min-width: 3ch; justify-content: start; font: inherit; text-decora
 select { border: var(--hairline); background-color: #fffefa; min-height: 30px; width: 215px; max-width: 100%; padding-block: 0; font: 13px var(--font-sans) }
 input.remark { width: 100%; min-width: 190px; font-size: 13px }
 
+/* "Needs a remark" lies in the empty field until she types there, so its going moves nothing. */
+@media screen {
+  .remark-field { position: relative }
+  .remark-field p { position: absolute; top: 6px; white-space: nowrap; pointer-events: none }
+  input.remark:focus:not(:placeholder-shown) ~ p { display: none }
+}
+
 /* On a tablet, the fields give up some room so that the particulars stay readable. */
 @media screen and (701px <= width < 1080px) {
   .particulars { min-width: 20vw }

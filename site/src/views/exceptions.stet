@@ -94,11 +94,15 @@ view ReasonField(line: Line) {
 view RemarkField(line: Line) {
   note = line.note else return
 
-  <Blank
-    key={desk.ledger.copies_of(line.entry)}
-    class="remark"
-    aria-label="Remark on {line.reference()}"
-    text={note.remark}
-    on.fill={desk.set_remark(line.entry, value)}
-  />
+  <div class="remark-field">
+    <Blank
+      key={desk.ledger.copies_of(line.entry)}
+      class="remark"
+      placeholder=" "
+      aria-label="Remark on {line.reference()}"
+      text={note.remark}
+      on.fill={desk.set_remark(line.entry, value)}
+    />
+    if line.lacks_remark() { <p class="amiss">"Needs a remark"</p> }
+  </div>
 }

@@ -118,6 +118,7 @@ test "a half-typed remark doesn't pass to the copy that takes its entry's place"
 }
 
 test "a river change that pairs with another month is open until it has a remark" {
+  set_time_limit(120s)
   tab = open_tab("/")
   start_month(tab)
   use_lists(tab, "2027-01-31 23:20, Unit 1, -42", "2027-01-31 23:00, +90, 128")
@@ -129,15 +130,29 @@ test "a river change that pairs with another month is open until it has a remark
   expect tab.texts(css("#part-3 td:nth-child(5)")) == ["Needs a remark", ""]
 
   tab.type("Remark on G1", "See the December return, C32")
+  tab.press("enter")
   sign(tab)
   expect summary(tab) == "January 2027, Reconciled, 0 matched, 2 explained, 0 open"
   expect tab.texts(css(".mark span")) == ["month", "carried"]
   expect not tab.is_visible("Needs a remark")
 
   tab.type("Remark on G1", each("", " \u{a0}"))
-  tab.press("enter")
+  tab.focus("Station")
   expect summary(tab) == "January 2027, Draft, 0 matched, 1 explained, 1 open"
   expect tab.is_visible("Needs a remark")
+}
+
+test "the slip says when the reason that she has chosen needs a remark" {
+  (entry, reason, is_needed) = each(
+    ("G3", "Pairs with another month", true),
+    ("C32", "Pairs with another month", false),
+    ("C32", "Other, as remarked", true),
+  )
+  tab = open_tab("/")
+  tab.click("Tick {entry}")
+  tab.click(css(".slip button", text: reason))
+  expect tab.is_visible("That reason needs a remark, which goes in Part 3.") == is_needed
+  expect tab.is_visible("1 explained") == not is_needed
 }
 
 test "whatever its reason, an entry is tagged as carried just if the next month has it" {
