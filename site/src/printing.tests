@@ -1,4 +1,5 @@
 // Reads back the entries' names and pasted remarks from a printout.
+import random { Rng }
 import test_tabs { BrowserTab, css, open_tab }
 import ./helpers { start_month, use_lists }
 
@@ -48,4 +49,48 @@ test "a matched or proposed entry's name and pasted remark are printed whole" {
   expect_printed_whole(tab, "C1", [first, order])
   expect_printed_whole(tab, "C2", [second, "Morning peak"])
   expect_printed_whole(tab, "G2", [by_hand])
+}
+
+// From a few letters to several lines of them, with or without spaces.
+fn any_words(edit rng: Rng) -> Text {
+  pieces: List<Text> = ["gate", "W", "<b>", "é", "閘門", "No.7"]
+  List
+    .filled_by(1 + rng.below([2, 12, 90][rng.below(3)]), _ => pieces[rng.below(pieces.size)])
+    .join(["", " "][rng.below(2)])
+}
+
+test "every entry is printed whole, whatever it says and however it stands" {
+  set_time_limit(120s)
+  var rng = random.new(each(0..3))
+  words = List.filled_by(6, _ => List.filled_by(3, _ => any_words(edit rng)))
+  log = List.filled_by(6, at => {
+    time: Text = if at == 0 { "2026-12-31 23:50" } else { "2027-01-0{at + 1} 06:00" }
+    "{time}, {words[at][0]}, +40, {words[at][1]}"
+  })
+
+  // The first three days' rises fit their moves, and the rest are too small.
+  record = List.filled_by(6, at => {
+    time = if at == 0 { "01:40" } else { "07:50" }
+    "2027-01-0{at + 1} {time}, +{if at < 3 { 40 } else { 9 }}, , {words[at][2]}"
+  })
+
+  tab = open_tab("/")
+  start_month(tab, "December 2026")
+  use_lists(tab, log[0], "")
+  tab.type("Reason for C1", "other_month")
+  start_month(tab)
+  use_lists(tab, log[1..].join("\n"), record.join("\n"))
+  for number in [1, 2] {
+    tab.click("Proposed C{number} → G{number}")
+    tab.click("Confirm match")
+  }
+
+  tab.type("Reason for C4", "gauge_fault")
+  tab.type("Reason for G5", "unlogged")
+  print(tab)
+  expect tab.is_visible("Brought forward") and tab.is_visible("Proposed C3 → G3")
+  for at, said in words {
+    expect_printed_whole(tab, "C{at + 1}", [said[0], said[1]])
+    expect_printed_whole(tab, "G{at + 1}", [said[2]])
+  }
 }
