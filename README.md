@@ -155,6 +155,7 @@ Every step is checked to leave its own month with just what it was brought, and 
 - **The controls** are worked at random beside a plain model of the return, with the clock's figure, undo, signing and reloads (desk.tests). Each slider and box is also tried on a month of confirmed matches (tuner.tests). After every event of every page test, the entries and set-aside rows have to be what the pasted lists say, apart from what's brought forward. Only those that a misread save came with are excused, beside its own lists, and once those are used again only Undo may bring them back.
 - **A corrected clock** has to give the same numbers, proposals, hints and layout as retyping every row would, on generated lists (gauge_clock.tests).
 - **The marks** are laid out for generated tangles of matches (layout.tests), and measured in Chromium at several widths and in print (columns.tests).
+- **The printout's names and remarks** are read back at A4's width, for generated words and every standing (printing.tests).
 - **Repeated rows** are pasted in every number of copies, over generated decisions, beside a plain model (monthly_return.tests).
 - **Three months** are started, pasted, corrected, decided, signed and deleted at random, beside a plain model, and read back after each step (register.tests).
 - **Reading** is tried on generated times, flows and lists, and on awkward examples.
@@ -172,6 +173,7 @@ Each other month of 600 entries adds about 2 ms to a step that's saved, so twelv
 
 - A proposal counts as open until it's confirmed, and so does a query. "Other" explains an entry only once it has a remark. Part 3 says "Needs a remark" while a reason lacks one, and a notice says so if the reason was given on the slip.
 - Each match has one mark, on its own lines, and no mark covers another. Where matches cross, their marks go at least a row apart, in the order of their first river changes.
+- Every entry's name and pasted remark print whole, with its number, and wrap even with no spaces. An exception's are in Part 3. The others' are listed below Part 1's columns, on paper only.
 - An operation in the same minute as a river change can't be its cause. Seconds are dropped.
 - Confirming a match that's outside tolerance needs a remark that isn't blank, and any other match may have one. Part 5 shows and prints each remark whole, and it lasts as long as its match does.
 - A match's remark can be added or changed in Part 5, but not blanked while the match is outside tolerance. Like any amendment, that's saved, can be undone, and takes the signature off.
@@ -205,4 +207,4 @@ Each other month of 600 entries adds about 2 ms to a step that's saved, so twelv
 
 site/src/rules has the rules, with no vars or views. shelf.stet keeps the register in the browser, desk.stet holds the open return, and picks.stet what's ticked. views/ draws them, sample/ has the sample month, and saves/ the backups and returns that older versions saved, for the tests.
 
-The tables are extra/data_table, and the page also uses Stet's look, dialog, toasts, shortcuts, range slider, file button, icons and undo. The facing columns aren't a data table, since each row is placed by its time. The register isn't in a storage slot, which would encode every month at each save, and drop unsaved work when another tab saves. Tooltips were left out: the only tips are on cut-off text, exception marks and the chart's dots, which take no focus, so the browser's own titles do.
+The tables are extra/data_table, and the page also uses Stet's look, dialog, toasts, shortcuts, range slider, file button, icons and undo. The facing columns aren't a data table, since each row is placed by its time. Nor is the printed list of names and remarks, which runs in two columns to save paper. The register isn't in a storage slot, which would encode every month at each save, and drop unsaved work when another tab saves. Tooltips were left out: the only tips are on cut-off text, exception marks and the chart's dots, which take no focus, so the browser's own titles do.

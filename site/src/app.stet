@@ -14,6 +14,7 @@ import ./views/backups
 import ./views/columns { Columns }
 import ./views/declaration { Declaration }
 import ./views/exceptions { Exceptions }
+import ./views/in_full { InFull }
 import ./views/masthead { Masthead }
 import ./views/month_form { MonthDialog }
 import ./views/part { Part }
@@ -138,7 +139,7 @@ view Workings() {
   >
     <div class="workings">
       <div class="tuner-area"><Tuner/></div>
-      <div class="columns-area"><Columns/><Slip/></div>
+      <div class="columns-area"><Columns/><InFull/><Slip/></div>
     </div>
   </Part>
 }

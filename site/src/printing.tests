@@ -27,7 +27,7 @@ fn expect_printed_whole(tab: BrowserTab, reference: Str, words: [Str]) {
 fn print(tab: BrowserTab) {
   tab.resize(paper_width, 1000)
   tab.set_printing(true)
-  expect not tab.overflows_horizontally(css(".sheet > section, .sheet :is(li, td), .particulars p"))
+  expect not tab.overflows_horizontally(css(".sheet > section, .sheet :is(li, td), :is(li, td) p"))
 }
 
 test "a matched or proposed entry's name and pasted remark are printed whole" {
