@@ -1,5 +1,5 @@
 import test_tabs { BrowserTab, css, open_tab, role }
-import ../helpers { start_month }
+import ../helpers { start_month, use_lists }
 import ../sample/sample
 
 with test_tabs
@@ -234,4 +234,24 @@ test "an undecided copy goes before a queried one, and that before a matched one
   tab.click("Use these lists")
   expect tab.is_visible("Matched C1 → G1") and tab.texts(css("#part-3 .nil")) == ["Nil."]
   expect tab.value("Remark on C1 → G1") == "Checked"
+}
+
+test "a comma ends a number that has a decimal point" {
+  tab = open_tab("/")
+  start_month(tab)
+  doubtful = [
+    "2027-01-02 10:50, 41,120.5", "2027-01-03 10:50, 1.250,5",
+    "2027-01-04 10:50, +41,79", "2027-01-05 10:50, 1,250",
+  ]
+  use_lists(
+    tab,
+    "2027-01-01 08:40, Unit 1, 42.5,2nd start",
+    "2027-01-01 10:50, 41.0,120.5\n2027-01-06 10:50, -41.0,79\n{doubtful.join("\n")}",
+  )
+  expect tab.texts(css(".entry :is(.reference, .detail, .change)"))
+      .chunks(3)
+      .map(it => it.join(" "))
+    == ["C1 Unit 1 2nd start +42.5", "G1 flow 120.5 +41.0", "G2 flow 79.0 −41.0"]
+  expect tab.is_visible("Proposed C1 → G1")
+  expect tab.texts(css("#part-4 td:nth-child(2)")).join("\n") == doubtful.join("\n")
 }
