@@ -55,6 +55,7 @@ The page opens on an awkward sample month. **New month** asks which month to sta
 
 - **Back up** saves the register's returns in one file. **Restore** replaces them all with a file's, after naming those that would be lost or changed. A file that's damaged, or breaks a rule, is refused and changes nothing.
 - A return that was saved before there were months keeps its decisions and signature. With the sample's lists it stays the sample, and otherwise it takes its entries' month. If they share none, or there are none, it's listed last as "Undated", takes rows of any date, and carries nothing.
+- An older save or backup keeps its decisions and signature, and its stamp, counts and declaration follow today's rules. A row that it has set aside stays so until its lists are used again.
 - A save that fails says so, and the register warns of it until one succeeds. Meanwhile the work stays in its tab, and goes into a backup. If another tab saves something that clashes with it, it's dropped, and a notice names the month.
 
 ### What must always hold between months
@@ -145,7 +146,7 @@ The proofs in desk.stet and app.stet also rely on Stet's experimental model of a
 
 A saved return is checked as it's loaded. If an entry is in two matches, is twice in one, or has both a match and a reason, a river change's corrected time isn't after its operation's, the clock's figure is out of range, or a decision is about an unlisted entry, it's left out, and the page says so. If the months break a rule between them, they're all left out. The next save puts the damaged text aside, under the key `returns.unread`, if there's room. If a return's entries or set-aside rows aren't what its pasted lists are now read to say, a warning shows, and prints, until the lists are used again.
 
-A backup gets the same checks, and is refused whole if it fails one. That includes rows that disagree with their lists, unless the file says that the return already had that warning.
+A backup gets the same checks, and is refused whole if it fails one. That includes rows that disagree with their lists, unless the file says that the return already had that warning, or they're exactly what the page read before a decimal point ended a number. Such a return is restored with the warning.
 
 Every step is checked to leave its own month with just what it was brought, and to carry none of that again.
 
@@ -188,6 +189,7 @@ Each other month of 600 entries adds about 2 ms to a step that's saved, so twelv
 - Entries and exceptions are numbered in time order, so their numbers change when others come or go.
 - A list's first row is taken for a heading if it begins with Date, Time or When, and has no colon and no digit but the one in m3/s. Part 4 quotes it, in case that's wrong.
 - A row is unreadable if its remark may hold a change: a number as its first column, a signed number as any other, or a time with a number in a later column, as when two rows have run together.
+- Where commas divide the columns, a comma after a number with a decimal point ends that number, so `10:50, 41.0,120.5` is a rise of 41 to 120.5. The exception is exactly three digits after the point, as in `10:50, 1.250,5`, which could be one number.
 - Both lists have to keep one clock, apart from the gauge's figure. A row with a time zone, a two-digit year, or a number such as 1,250 that could mean two things, is set aside as unreadable. The limits below have the exceptions.
 
 ## Limits

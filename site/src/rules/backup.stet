@@ -1,6 +1,7 @@
 // The register's returns, as one file.
 import json { Json }
-import ./monthly_return { Return }
+import ./listing { Edition }
+import ./monthly_return { Contents, Return }
 import ./period { Period }
 import ./register { Register }
 
@@ -10,9 +11,14 @@ data Backup { returns: List<Return>, misread: List<Period> }
 Backup is Json { is_saved = true }
 
 fn misread_among(kept: [Return]) -> List<Period> {
-  kept
-    .filter(it => not it.contents.agrees_with(it.contents.pasted.read(it.contents.period)))
-    .map(it => it.contents.period)
+  kept.filter(it => not is_a_known_reading(it.contents)).map(it => it.contents.period)
+}
+
+// An older page didn't name the returns that agreed with its own reading, so that counts too.
+fn is_a_known_reading(contents: Contents) -> Bool {
+  Edition.all.any(edition => {
+    contents.agrees_with(contents.pasted.read(contents.period, edition: edition))
+  })
 }
 
 pub fn write(register: Register) -> Text {

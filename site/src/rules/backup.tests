@@ -1,5 +1,5 @@
+import time
 import ./listing { Pasted }
-import ./monthly_return { Contents }
 
 // The page wrote this, with an operation of 31 December matched in January. Later versions have to
 // go on restoring it, so it mustn't be brought up to date.
@@ -59,4 +59,17 @@ test "a return that an earlier version misread can be backed up and restored" {
   var register = Register()
   register.put(Return(Contents { pasted: Pasted { river: "2027-01-02 07:50, +5" } }))
   expect read(write(register)) == register
+}
+
+test "an older page's return is restored, whatever the row that it set aside now turns out to be" {
+  river = each(
+    "2027-01-02 07:50, -5, 40.5,2nd reading",
+    "2027-02-02 07:50, 41.0,120.5",  // It's outside the month.
+    "2027-01-02 07:50, 41.0,12",     // It has another fault.
+  )
+  (pasted, period) = (Pasted { river }, Period.month(time.YearMonth { year: 2027, month: 1 }))
+  unreadable = pasted.read(period, edition: :before_decimal_points).unreadable
+  contents = Contents { period, pasted, unreadable }
+  expect unreadable.size == 1 and not contents.agrees_with(pasted.read(period))
+  expect read(json.encode(Backup { returns: [Return(contents)], misread: [] })) is not none
 }

@@ -35,21 +35,25 @@ pub data Listing {
   headings: List<Heading> = [],
 }
 
+// The page used to set aside a row such as "10:50, 41.0,120.5". Only a backup's check still reads
+// that way, to tell an old return from a damaged one.
+pub type Edition = current | before_decimal_points
+
 const heading_words: List<Text> = ["date", "time", "when"]
 
-pub fn Pasted.read(self, period: Period) -> Listing {
+pub fn Pasted.read(self, period: Period, edition: Edition = :current) -> Listing {
   // No row is lost, even one that says the same as another, and each list has one heading at most.
   claim result.rows() == filled_lines(@dam.lines()) + filled_lines(@river.lines())
   claim result.headings.size <= 2
   claim keeps_heading(result.headings, :dam, @dam.lines())
   claim keeps_heading(result.headings, :river, @river.lines())
-  claim has_every_row(result, :dam, @dam.lines(), @date_order, period)
-  claim has_every_row(result, :river, @river.lines(), @date_order, period)
+  claim has_every_row(result, :dam, @dam.lines(), @date_order, period, edition)
+  claim has_every_row(result, :river, @river.lines(), @date_order, period, edition)
   claim every entry in result.entries { period.covers(entry) }
 
   var listing = Listing {}
-  listing.add_list(:dam, @dam, @date_order, period)
-  listing.add_list(:river, @river, @date_order, period)
+  listing.add_list(:dam, @dam, @date_order, period, edition)
+  listing.add_list(:river, @river, @date_order, period, edition)
   listing
 }
 
@@ -67,12 +71,13 @@ pub spec fn has_every_row(
   lines: [Str],
   order: DateOrder,
   period: Period,
+  edition: Edition,
 ) -> Bool {
   every index in 0..lines.size {
     line = lines[index]
     if line.is_blank() or (is_heading(line) and filled_lines(lines[..index]) == 0) {
       true
-    } else if read_row(side, line, order) returns entry {
+    } else if read_row(side, line, order, edition: edition) returns entry {
       if period.covers(entry) {
         entry.side == side and listing.entries.has(entry)
       } else {
@@ -98,11 +103,18 @@ spec fn keeps_heading(headings: [Heading], side: Side, lines: [Str]) -> Bool {
   }
 }
 
-fn Listing.add_list(edit self, side: Side, text: Str, order: DateOrder, period: Period) {
+fn Listing.add_list(
+  edit self,
+  side: Side,
+  text: Str,
+  order: DateOrder,
+  period: Period,
+  edition: Edition,
+) {
   claim @rows() == old @rows() + filled_lines(text.lines())
   claim @headings.size <= old @headings.size + 1
   claim keeps_heading(@headings, side, text.lines())
-  claim has_every_row(self, side, text.lines(), order, period)
+  claim has_every_row(self, side, text.lines(), order, period, edition)
   claim every entry in @entries { period.covers(entry) or (old @entries).has(entry) }
   claim every entry in old @entries { @entries.has(entry) }
   claim every row in old @unreadable { @unreadable.has(row) }
@@ -114,7 +126,7 @@ fn Listing.add_list(edit self, side: Side, text: Str, order: DateOrder, period: 
   for index, line in lines {
     invariant @headings.size <= old @headings.size + (if is_first { 0 } else { 1 })
     invariant is_first == (filled_lines(lines[..index]) == 0)
-    invariant has_every_row(self, side, lines[..index], order, period)
+    invariant has_every_row(self, side, lines[..index], order, period, edition)
     invariant every entry in @entries { period.covers(entry) or (old @entries).has(entry) }
     invariant keeps_heading(@headings, side, lines[..index])
 
@@ -122,7 +134,7 @@ fn Listing.add_list(edit self, side: Side, text: Str, order: DateOrder, period: 
     if is_first and is_heading(line) {
       @headings.push(Heading { side, text: line })
     } else {
-      @add_row(side, index + 1, line, order, period)
+      @add_row(side, index + 1, line, order, period, edition)
     }
 
     is_first = false
@@ -136,8 +148,9 @@ fn Listing.add_row(
   text: Str,
   order: DateOrder,
   period: Period,
+  edition: Edition,
 ) {
-  entry = read_row(side, text, order) catch fault {
+  entry = read_row(side, text, order, edition: edition) catch fault {
     return @unreadable.push(Unreadable { side, line_number, text, fault })
   }
 
@@ -171,7 +184,7 @@ fn is_heading(line: Str) -> Bool {
   heading_words.any(word => plain.starts_with(word))
 }
 
-fn read_row(side: Side, line: Str, order: DateOrder) -> Entry {
+fn read_row(side: Side, line: Str, order: DateOrder, edition: Edition = :current) -> Entry {
   claim if succeeds { result.side == side }
 
   row = split_row(line)
@@ -181,14 +194,15 @@ fn read_row(side: Side, line: Str, order: DateOrder) -> Entry {
   time_cells = if row[0].has(':') { 1 } else { 2 }
   at = read_time(row[..time_cells].join(" "), order) else fail Fault.bad_time
   match side {
-    :dam => read_operation(at, row[time_cells..], line)
-    :river => read_river_change(at, row[time_cells..], line)
+    :dam => read_operation(at, row[time_cells..], line, edition)
+    :river => read_river_change(at, row[time_cells..], line, edition)
   }
 }
 
 // Where a space follows the comma before it, 1,250 may be one number and not two cells.
-fn is_cut_short(cell: Str, line: Str) -> Bool {
+fn is_cut_short(cell: Str, line: Str, edition: Edition) -> Bool {
   if read_flow(cell) is none { return false }
+  if edition == :current and separator_of(line) == ',' and has_decimal_point(cell) { return false }
   pieces = line.split(',').list()
   for index in 1..pieces.size {
     space = pieces[index - 1].strip_suffix(cell) else continue
@@ -199,10 +213,18 @@ fn is_cut_short(cell: Str, line: Str) -> Bool {
   false
 }
 
-// A row begins with its date, so the first separator in it is the real one. Each line is read by
-// itself, so that a stray quote can't swallow the rows below it.
+// A point before exactly three digits may only mark off the thousands, as in 1.250,5.
+fn has_decimal_point(number: Str) -> Bool {
+  (_, some(rest)) = number.cut('.') else return false
+  (rest.bytes.find_where(byte => not byte.is_digit()) else rest.size) != 3
+}
+
+// A row begins with its date, so the first separator in it is the real one.
+fn separator_of(line: Str) -> u8? { line.bytes.first_where(byte => byte is '\t' | ',' | ';') }
+
+// Each line is read by itself, so that a stray quote can't swallow the rows below it.
 fn split_row(line: Str) -> List<Text> {
-  byte = line.bytes.first_where(byte => byte is '\t' | ',' | ';') else fail Fault.no_columns
+  byte = separator_of(line) else fail Fault.no_columns
   separator = csv.Separator.of(byte) else panic("those are all separators")
   leniency = csv.Leniency { quotes: :allow_stray, trim_around_quotes: true }
   rows = csv.rows(csv.repair(line, separator, leniency), separator) catch _ {
@@ -212,20 +234,20 @@ fn split_row(line: Str) -> List<Text> {
   rows.flat_map(row => row.map(cell => Text(unicode.trim(cell))))
 }
 
-fn read_operation(at: Minute, row: [Text], line: Str) -> Entry {
+fn read_operation(at: Minute, row: [Text], line: Str, edition: Edition) -> Entry {
   plant = row.first() else fail Fault.no_plant
   if plant.is_empty() or read_flow(plant) is not none { fail Fault.no_plant }
   change = read_change(row.get(1) else "")
   remark = read_remark(row)
-  if is_cut_short(row[1], line) { fail Fault.bad_change }
+  if is_cut_short(row[1], line, edition) { fail Fault.bad_change }
   Entry { side: :dam, at, change, plant, remark }
 }
 
-fn read_river_change(at: Minute, row: [Text], line: Str) -> Entry {
+fn read_river_change(at: Minute, row: [Text], line: Str, edition: Edition) -> Entry {
   (change_cell, flow_cell) = (row.first() else "", row.get(1) else "")
-  if is_cut_short(change_cell, line) { fail Fault.bad_change }
+  if is_cut_short(change_cell, line, edition) { fail Fault.bad_change }
   change = read_change(change_cell)
-  if is_cut_short(flow_cell, line) { fail Fault.bad_flow }
+  if is_cut_short(flow_cell, line, edition) { fail Fault.bad_flow }
   flow_after = read_flow_after(flow_cell, change)
   Entry { side: :river, at, change, flow_after, remark: read_remark(row) }
 }

@@ -158,6 +158,10 @@ test "a row reads as it would with tabs, unless a comma could be part of a numbe
   }
 }
 
+test "a decimal point only ends a number where commas divide the columns" {
+  expect fault_in(:river, each("; 41.0,120.5", "\t41.0,120.5", `, "41.0,120.5"`)) == :bad_change
+}
+
 test "a remark may begin with a digit, if the row is spaced evenly" (change: u8, gates: u8) {
   for comma in [",", ", ", " , ", ";", "\t"] {
     for (side, first) in [(Side.dam, "Gate 1"), (Side.river, "-1")] {

@@ -111,8 +111,8 @@ pub fn Contents.with_lists(self, pasted: Pasted) -> Contents {
       - unreadable.size
       - outside.size
     <= 2
-  claim has_every_row(reading, :dam, dam, pasted.date_order, @period)
-  claim has_every_row(reading, :river, river, pasted.date_order, @period)
+  claim has_every_row(reading, :dam, dam, pasted.date_order, @period, :current)
+  claim has_every_row(reading, :river, river, pasted.date_order, @period, :current)
 
   // The supervisor loses no work, apart from her decisions about rows that have gone.
   claim carries_decisions_over(result.ledger, @ledger)

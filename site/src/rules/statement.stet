@@ -214,7 +214,9 @@ pub proof fn the_account_is_the_ledgers(ledger: Ledger, tuning: Tuning, side: Si
     lines,
     entries,
     line => line.entry.side == side and line.standing == :explained,
-    entry => entry.side == side and ledger.notes.get(entry) is some(note) and note.explains(entry.side),
+    entry => entry.side == side
+      and ledger.notes.get(entry) is some(note)
+      and note.explains(entry.side),
   )
 }
 
