@@ -197,13 +197,20 @@ Each other month of 600 entries adds about 2 ms to a step that's saved, so twelv
 - **There's no choice of number style or unit.** Flows are in m³/s whatever a heading says, and should be pasted without thousands separators. With commas and no spaces, `05:50,1,250` is a rise of 1 to a flow of 250. `1.250` is always 1¼, and `Gates 1, 2, and 3, 42` is a move of 2.
 - **There's no time zone.** Neither list's clock should change during the month. Otherwise a travel time is an hour out across the change.
 - **One figure for the gauge's clock covers the whole month,** so a clock that was reset partway through still needs its rows edited.
-- **A queried entry isn't proposed,** even once its missing row is pasted. A hint points out the pair, and she matches it by hand.
+- **A clock that's slower than the travel time can part a pair for good.** A river change pasted late on the last day stays in that month, though its operation is in the next.
+- **A queried entry isn't proposed,** even once its missing row is pasted. A hint points out the pair, and she matches it by hand. If its cause was several moves, the hints weigh each alone, and say that they don't fit.
+- **Two real moves in one minute can be called a repeat,** since seconds are dropped.
+- **A tuning box drops a figure such as `12.5` without a word.** After Enter alone, it stays on show while the old one is used.
+- **An arrow key can erase an exception's remark,** by passing through "None given" among the reasons. Undo brings it back.
 - **The browser holds about 30 months of 600 entries.** Chromium gives the page about five million characters. With every entry matched, 34 such months fitted, and remarks on every row would make that about 28. Rows outside the month take room too. When it's full, back up, and delete old months.
 - **Only a backup outlasts the browser's storage.** The page can't mend a damaged return, or restore one month alone. A backup isn't sealed, so an edit that keeps the rules goes unnoticed.
+- **The warning about a damaged return doesn't name it, and goes at the next save.** The text that's put aside can't be shown or cleared from the page, and takes room that deleting months won't free.
+- **Two tabs that save within a few milliseconds can lose one's work,** silently, even on different months.
 - **Undated isn't compared with the months.** Its rows can be pasted into one and matched again there.
 - **An older version of the page doesn't see the register.** It shows the return that it last saved, and what's done there doesn't reach a register that has been saved since.
 - **A version from before the clock's figure ignores it,** and drops it from a return that it changes. It takes a return for damaged if one of its matches is only in order because the clock was slow. Reload any tab that's still on that version.
-- **A busy month can have a rough page break.** Days that matches join across midnight are printed together. If they're taller than a sheet, they leave a gap before them, and the break can fall inside a row.
+- **A month can have rough page breaks.** Days that matches join across midnight are printed together, and one late shutdown each night joins them all. If they're taller than a sheet, they leave a gap before them, and the break can fall inside a row.
+- **A long unreadable row with no spaces shrinks the whole printout,** since Part 4 doesn't wrap it.
 
 ## The code
 
