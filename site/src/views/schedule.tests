@@ -1,0 +1,59 @@
+// What a page test can't see, such as a card's labels, is checked by test/tables.py.
+import test_tabs { BoundingBox, BrowserTab, css, open_tab }
+import ../helpers { start_month, use_lists }
+
+with test_tabs
+
+const widths: List<Int> = [360, 700, 701, 744, 768, 769, 800, 1280]
+
+// Every table has a row, and G2 needs a remark.
+fn open_january() -> BrowserTab {
+  tab = open_tab("/")
+  start_month(tab)
+  use_lists(
+    tab,
+    "2027-01-04 05:50, Unit 1, +42\n2027-01-08 14:00, Fish pass, +1.5, From day book\nsmudge",
+    "2027-01-04 08:16, +41, 79\n2027-01-12 04:35, +43, 83, Dry night\n2027-02-01 01:45, -41, 38",
+  )
+  tab.click("Confirm 1 proposal")
+  tab.type("Reason for G2", "other_month")
+  tab
+}
+
+fn holds(outer: BoundingBox, inner: BoundingBox) -> Bool {
+  outer.x <= inner.x
+    and inner.x + inner.width <= outer.x + outer.width
+    and outer.y <= inner.y
+    and inner.y + inner.height <= outer.y + outer.height
+}
+
+// The rules run along the cells' edges, so none crosses what lies inside a cell.
+fn expect_inside_cells(tab: BrowserTab, part: Str, selector: Str) {
+  cells = tab.bounding_boxes(css("{part} td:has({selector})"))
+  for index, box in tab.bounding_boxes(css("{part} td {selector}")) {
+    expect holds(cells[index], box)
+  }
+}
+
+test "no rule crosses an exception's date" {
+  set_time_limit(120s)
+  tab = open_january()
+  for width in widths {
+    tab.resize(width, 800)
+    expect tab.texts(css(".whereabouts")) == ["C2 8 Jan 14:00", "G2 12 Jan 04:35"]
+    expect_inside_cells(tab, "#part-3", ".whereabouts")
+  }
+}
+
+test "no rule crosses a date or a hint of the sample's, and the page doesn't scroll sideways" {
+  set_time_limit(120s)
+  tab = open_tab("/")
+  tab.click("Confirm 15 proposals")
+  expect tab.count(css(".whereabouts")) == 18
+  for width in widths {
+    tab.resize(width, 800)
+    expect_inside_cells(tab, "#part-3", ".whereabouts")
+    expect_inside_cells(tab, "#part-3", ".hint")
+    expect not tab.overflows_horizontally(css("html"))
+  }
+}
