@@ -1,11 +1,14 @@
 #!/usr/bin/env python3
 """Checks what a page test can't see in the ruled tables, such as a card's labels, which are drawn by CSS."""
+import random
 import sys
 
 sys.dont_write_bytecode = True
 from support.chromium import Tab, open_browser
 
 COMMON_WIDTHS = [360, 700, 701, 744, 768, 769, 800, 1280]
+MANY_WIDTHS = sorted({*COMMON_WIDTHS, 390, 1079, 1080, 1920, *range(360, 1300, 17)})
+PAPER_WIDTH = 703  # A4, within its margins.
 ACCOUNT = ["Matched", "+ Explained", "+ Open", "= Entries", "Unreadable"]
 
 
@@ -35,6 +38,50 @@ def open_sample(browser):
     return tab
 
 
+def open_awkward_month(browser, seed):
+    """Its words are drawn at random, with and without spaces, and its figures run up to the largest."""
+    rng = random.Random(seed)
+
+    def words():
+        pieces = rng.choices(["gate", "W", "<b>", "é", "No.7"], k=rng.choice([1, 12, 60]))
+        return rng.choice(["", " "]).join(pieces)
+
+    def flow():
+        return rng.choice(["5", "42.5", "1250.125", "999999.999"])
+
+    def rows(count, hour, middle):
+        return [f"2027-01-{day} {hour}:00, {middle()}, {words()}" for day in range(21, 21 + count)]
+
+    tab = Tab(browser)
+    start_month(tab, 2026, 12, [f"2026-12-31 23:50, {words()}, -{flow()}"], [])
+    tab.type("Reason for C1", "other_month")
+    set_aside = [words(), "2027-01-05," + "a,b;" * 40, f"2027-02-01 01:45,Gate,+5,{'x' * 200}"]
+
+    # The dam rises and the river falls, so nothing is proposed.
+    log = rows(10, "06", lambda: f"{words()}, +{flow()}") + set_aside
+    start_month(tab, 2027, 1, log, rows(10, "07", lambda: f"-{flow()}, {flow()}"))
+    for entries in [["C1", "G1"], ["C2", "C4", "C6", "G7", "G8", "G9"]]:
+        for entry in entries:
+            tab.click(f"Tick {entry}")
+        tab.type("Remark on this match", words())
+        tab.click("Confirm outside tolerance")
+    for entry, reason in [("C3", "canceled_out"), ("C5", "not_seen"), ("C7", "other"), ("G2", "unlogged")]:
+        tab.type(f"Reason for {entry}", reason)
+    tab.type("Remark on G2", words())
+    return tab
+
+
+def start_printing(tab):
+    tab.resize(PAPER_WIDTH)
+    tab.send("Emulation.setScrollbarsHidden", hidden=True)
+    tab.send("Emulation.setEmulatedMedia", media="print")
+
+
+def expect_no_faults(tab, where):
+    faults = tab.call("findFaults")
+    assert not faults, f"{where}, {len(faults)} faults: {faults[:4]}"
+
+
 def expect_rows(tab, part, labels, expected):
     rows = tab.call("readRows", part)
     assert [[row.get(label) for label in labels] for row in rows] == expected, f"{part} reads {rows}"
@@ -57,6 +104,18 @@ def test_the_samples_account_is_labeled(browser):
     for width in COMMON_WIDTHS:
         tab.resize(width)
         expect_rows(tab, "#part-2", ACCOUNT, [["23", "0", "9", "32", "1"], ["16", "0", "9", "25", "1"]])
+
+
+def test_every_table_can_be_read_at_any_width_and_in_print(browser):
+    for tab in [open_january(browser), open_sample(browser), *(open_awkward_month(browser, seed) for seed in range(3))]:
+        # The browser's own font size moves the width at which rows become cards.
+        for font_size, widths in [(20, MANY_WIDTHS[::3]), (16, MANY_WIDTHS)]:
+            tab.send("Page.setFontSizes", fontSizes={"standard": font_size})
+            for width in widths:
+                tab.resize(width)
+                expect_no_faults(tab, f"at {width} pixels, with a font size of {font_size}")
+        start_printing(tab)
+        expect_no_faults(tab, "in print")
 
 
 failures = 0

@@ -20,3 +20,40 @@ function readRows(part) {
   return shown(document, `${part} tbody tr`).map(row =>
     Object.fromEntries(shown(row, "td + td").map(cell => [labelOf(cell), wordsOf(cell)])))
 }
+
+const nameOf = cell => `"${cell.innerText.slice(0, 30)}" in ${cell.closest("section").id}`
+
+// The box of each line of words that an element shows.
+function linesIn(element) {
+  const [walker, range, lines] = [document.createTreeWalker(element, NodeFilter.SHOW_TEXT), new Range(), []]
+  while (walker.nextNode()) {
+    range.selectNode(walker.currentNode)
+    lines.push(...range.getClientRects())
+  }
+  return lines
+}
+
+// The rules run along the cells' edges, so none crosses words that lie inside their cell.
+function* faultsOfCell(cell) {
+  const [box, lines] = [boxOf(cell), linesIn(cell)]
+  if (cell.cellIndex > 0 && !labelOf(cell)) yield "has no label"
+  if (lines.some(line => line.top < box.top || line.bottom > box.bottom)) yield "is crossed by a rule"
+}
+
+function* faultsOfTable(table) {
+  const [part, frame] = [table.closest("section"), table.parentElement]
+  const isCutOff = frame.scrollWidth > frame.clientWidth || frame.scrollHeight > frame.clientHeight
+  if (isCutOff || boxOf(table).right > boxOf(part).right) yield `${table.ariaLabel} is cut off`
+  for (const cell of shown(table, "th, td")) {
+    for (const fault of faultsOfCell(cell)) yield `${nameOf(cell)} ${fault}`
+  }
+}
+
+function findFaults() {
+  const [page, tables] = [document.documentElement, shown(document, "table")]
+  const faults = tables.flatMap(table => [...faultsOfTable(table)])
+  if (tables.length == 0) faults.push("there are no tables")
+  if (shown(document, "section").some(part => boxOf(part).right > page.clientWidth)) faults.push("a part is too wide")
+  if (matchMedia("screen").matches && page.scrollWidth > page.clientWidth) faults.push("the page scrolls sideways")
+  return faults
+}
