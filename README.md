@@ -157,6 +157,7 @@ Every step is checked to leave its own month with just what it was brought, and 
 - **A corrected clock** has to give the same numbers, proposals, hints and layout as retyping every row would, on generated lists (gauge_clock.tests).
 - **The marks** are laid out for generated tangles of matches (layout.tests), and measured in Chromium at several widths and in print (columns.tests).
 - **The printout's names and remarks** are read back at A4's width, for generated words and every standing (printing.tests).
+- **The ruled tables** are measured in Chromium at about 65 widths, at two font sizes and in print, on months with generated words and figures (test/tables.py). That's a script, which needs Python 3.10 or later, since a page test can't see a card's labels.
 - **Repeated rows** are pasted in every number of copies, over generated decisions, beside a plain model (monthly_return.tests).
 - **Three months** are started, pasted, corrected, decided, signed and deleted at random, beside a plain model, and read back after each step (register.tests).
 - **Reading** is tried on generated times, flows and lists, and on awkward examples.
@@ -175,6 +176,7 @@ Each other month of 600 entries adds about 2 ms to a step that's saved, so twelv
 - A proposal counts as open until it's confirmed, and so does a query. "Other" explains an entry only once it has a remark. Part 3 says "Needs a remark" while a reason lacks one, and a notice says so if the reason was given on the slip.
 - Each match has one mark, on its own lines, and no mark covers another. Where matches cross, their marks go at least a row apart, in the order of their first river changes.
 - Every entry's name and pasted remark print whole, with its number, and wrap even with no spaces. An exception's are in Part 3. The others' are listed below Part 1's columns, on paper only.
+- The register and Parts 2 to 5 are cards up to 768 pixels wide, or 48 times the browser's font size, and ruled tables above that and in print. From 360 pixels up, each figure and field has its column's heading or its own label, no rule crosses any words, no row is cut off, and the page doesn't scroll sideways. Part 4 wraps a row even if it has no spaces.
 - An operation in the same minute as a river change can't be its cause. Seconds are dropped.
 - Confirming a match that's outside tolerance needs a remark that isn't blank, and any other match may have one. Part 5 shows and prints each remark whole, and it lasts as long as its match does.
 - A match's remark can be added or changed in Part 5, but not blanked while the match is outside tolerance. Like any amendment, that's saved, can be undone, and takes the signature off.
@@ -210,7 +212,6 @@ Each other month of 600 entries adds about 2 ms to a step that's saved, so twelv
 - **An older version of the page doesn't see the register.** It shows the return that it last saved, and what's done there doesn't reach a register that has been saved since.
 - **A version from before the clock's figure ignores it,** and drops it from a return that it changes. It takes a return for damaged if one of its matches is only in order because the clock was slow. Reload any tab that's still on that version.
 - **A month can have rough page breaks.** Days that matches join across midnight are printed together, and one late shutdown each night joins them all. If they're taller than a sheet, they leave a gap before them, and the break can fall inside a row.
-- **A long unreadable row with no spaces shrinks the whole printout,** since Part 4 doesn't wrap it.
 
 ## The code
 

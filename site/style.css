@@ -82,11 +82,22 @@ input.typed {
 .schedule { --row-background: var(--paper); margin: 0; padding: 0; border: 0; background: none }
 .schedule th { font: 700 10.5px var(--font-sans); letter-spacing: 0.08em; text-transform: uppercase; color: var(--ink); background: none }
 .schedule td { font: 13px/1.4 var(--typed); white-space: normal }
+.schedule td.pasted { overflow-wrap: anywhere }
 
-@media print, (min-width: 701px) {
+/* Up to 48rem, extra/data_table draws a screen's rows as cards, which these rules would spoil. */
+@media screen and (width <= 48rem) {
+  .schedule { padding-inline: 10px }
+}
+
+@media print, (width > 48rem) {
   .schedule :is(th, td) { height: 32px; padding: 4px 12px; border-bottom: var(--hairline) }
   .schedule :is(th, td) + * { border-left: var(--hairline) }
   .schedule th { border-bottom: var(--rule) }
+}
+
+/* A tablet only has room for every column if they're closer together. */
+@media screen and (48rem < width < 1080px) {
+  .schedule :is(th, td) { padding-inline: 6px }
 }
 
 @media screen {
@@ -95,7 +106,6 @@ input.typed {
 
 @media screen and (max-width: 700px) {
   .sheet { padding: 16px 8px; margin-bottom: 0 }
-  .schedule { padding-inline: 10px }
 }
 
 @page { margin: 12mm }

@@ -66,7 +66,11 @@ OutsideRow is fields.Fields
 fn place_of(side: Side, line_number: Int) -> Text { "{side.title}, line {line_number}" }
 
 pub view RowsSetAside() {
-  live columns = [column("place", "Row"), column("text", "As pasted"), column("fault", "Fault")]
+  live columns = [
+    column("place", "Row"),
+    column("text", "As pasted", cell_class: "pasted"),
+    column("fault", "Fault"),
+  ]
   live unreadable = desk.contents.unreadable.map(row => UnreadableRow {
     place: place_of(row.side, row.line_number),
     text: row.text,

@@ -5,7 +5,7 @@
 .hint { font: italic 14px/1.3 var(--font-heading); color: var(--blue) }
 button.link { min-width: 3ch; justify-content: start; font: inherit; text-decoration: underline }
 select { border: var(--hairline); background-color: #fffefa; min-height: 30px; width: 215px; max-width: 100%; padding-block: 0; font: 13px var(--font-sans) }
-input.remark { width: 100%; min-width: 190px; font-size: 13px }
+input.remark { width: 100%; font-size: 13px }
 
 /* "Needs a remark" lies in the empty field until she types there, so its going moves nothing. */
 @media screen {
@@ -14,10 +14,18 @@ input.remark { width: 100%; min-width: 190px; font-size: 13px }
   input.remark:focus:not(:placeholder-shown) ~ p { display: none }
 }
 
+@media screen and (width >= 1080px) {
+  input.remark { min-width: 190px }
+}
+
 /* On a tablet, the fields give up some room so that the particulars stay readable. */
-@media screen and (701px <= width < 1080px) {
+@media screen and (48rem < width < 1080px) {
   .particulars { min-width: 20vw }
   .whereabouts { display: grid }
   select { width: 17vw; min-width: 130px }
   input.remark { min-width: 11vw }
+}
+
+@media screen and (width <= 48rem) {
+  select { width: 100%; max-width: 215px }
 }

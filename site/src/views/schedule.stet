@@ -22,6 +22,11 @@ pub view Schedule<T: fields.Fields + Owned + Copy>(
 }
 
 // A return's rows are numbered, so they stay in their order.
-pub fn column(field: Str, label: Str, numeric: Bool = false) -> Column {
-  data_table.column(field, label, sortable: false, numeric: numeric)
+pub fn column(
+  field: Str,
+  label: Str,
+  numeric: Bool = false,
+  cell_class: HtmlName? = none,
+) -> Column {
+  data_table.column(field, label, sortable: false, numeric: numeric, cell_class: cell_class)
 }
