@@ -106,6 +106,14 @@ def test_the_samples_account_is_labeled(browser):
         expect_rows(tab, "#part-2", ACCOUNT, [["23", "0", "9", "32", "1"], ["16", "0", "9", "25", "1"]])
 
 
+def test_januarys_open_counts_stay_beside_their_words(browser):
+    tab = open_january(browser)
+    for width in COMMON_WIDTHS:
+        tab.resize(width)
+        counts = tab.call("readOpenCounts")
+        assert counts == [["0 proposed", "0 queried", "1 unexplained"]] * 2, f"at {width} pixels, {counts}"
+
+
 def test_every_table_can_be_read_at_any_width_and_in_print(browser):
     for tab in [open_january(browser), open_sample(browser), *(open_awkward_month(browser, seed) for seed in range(3))]:
         # The browser's own font size moves the width at which rows become cards.

@@ -33,6 +33,22 @@ function linesIn(element) {
   return lines
 }
 
+// Each count in a cell, such as "3 queried", that has its figure and its word on one line.
+function wholeCountsIn(cell) {
+  const [walker, range, lines] = [document.createTreeWalker(cell, NodeFilter.SHOW_TEXT), new Range(), new Map()]
+  while (walker.nextNode()) {
+    for (const word of walker.currentNode.data.matchAll(/\w+/g)) {
+      range.setStart(walker.currentNode, word.index)
+      range.setEnd(walker.currentNode, word.index + word[0].length)
+      const top = boxOf(range).top
+      lines.set(top, `${lines.get(top) ?? ""} ${word[0]}`)
+    }
+  }
+  return [...lines.values()].flatMap(line => line.match(/\d+ [a-z]+/g) ?? [])
+}
+
+const readOpenCounts = () => shown(document, "td[data-label='Of those open']").map(wholeCountsIn)
+
 // The rules run along the cells' edges, so none crosses words that lie inside their cell.
 function* faultsOfCell(cell) {
   const [box, lines] = [boxOf(cell), linesIn(cell)]

@@ -57,3 +57,41 @@ test "no rule crosses a date or a hint of the sample's, and the page doesn't scr
     expect not tab.overflows_horizontally(css("html"))
   }
 }
+
+test "a missing remark's message lies within its cell" {
+  set_time_limit(120s)
+  tab = open_january()
+  tab.type("Larger or smaller by", "1")
+  expect tab.texts(css("#part-5 td"))[6] == "Outside"
+  for width in widths {
+    tab.resize(width, 800)
+    expect tab.texts(css("td .amiss")) == ["Needs a remark", "No remark"]
+    expect_inside_cells(tab, "#part-3", ".amiss")
+    expect_inside_cells(tab, "#part-5", ".amiss")
+  }
+}
+
+test "that message has room beside a long pasted remark too" {
+  set_time_limit(120s)
+  tab = open_tab("/")
+  start_month(tab)
+  use_lists(tab, "", "2027-01-12 04:35, +43, 83, {"The night was dry. ".repeat(20)}")
+  tab.type("Reason for G1", "other_month")
+  for width in widths {
+    tab.resize(width, 800)
+    expect_inside_cells(tab, "#part-3", ".amiss")
+  }
+}
+
+test "a remark can be typed over that message on a tablet" {
+  set_time_limit(120s)
+  tab = open_january()
+  tab.resize(769, 800)
+  expect tab.is_visible("Needs a remark")
+  tab.click("Remark on G2")
+  expect tab.is_focused("Remark on G2")
+  tab.type("Remark on G2", "See the December return")
+  tab.press("enter")
+  expect not tab.is_visible("Needs a remark")
+  expect tab.texts(css("#part-2 td"))[7..11] == ["Gauge record", "1", "1", "0"]
+}
