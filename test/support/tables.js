@@ -49,11 +49,26 @@ function wholeCountsIn(cell) {
 
 const readOpenCounts = () => shown(document, "td[data-label='Of those open']").map(wholeCountsIn)
 
+// A select's words can't be measured, so they're set out again in a box like it.
+function showsItsChoice(select) {
+  const [copy, style] = [document.createElement("div"), getComputedStyle(select)]
+  for (const name of ["font", "whiteSpace", "boxSizing", "width", "height", "padding", "border"]) {
+    copy.style[name] = style[name]
+  }
+  copy.textContent = select.selectedOptions[0].text
+  document.body.append(copy)
+  const [box, lines] = [boxOf(copy), linesIn(copy)]
+  copy.remove()
+  return lines.every(line => line.right <= box.right - parseFloat(style.paddingRight) && line.bottom <= box.bottom)
+}
+
 // The rules run along the cells' edges, so none crosses words that lie inside their cell.
 function* faultsOfCell(cell) {
   const [box, lines] = [boxOf(cell), linesIn(cell)]
   if (cell.cellIndex > 0 && !labelOf(cell)) yield "has no label"
   if (lines.some(line => line.top < box.top || line.bottom > box.bottom)) yield "is crossed by a rule"
+  if (lines.some(line => line.left < box.left || line.right > box.right)) yield "is cut short"
+  if (!shown(cell, "select").every(showsItsChoice)) yield "has its choice cut short"
 }
 
 function* faultsOfTable(table) {
@@ -68,6 +83,7 @@ function* faultsOfTable(table) {
 function findFaults() {
   const [page, tables] = [document.documentElement, shown(document, "table")]
   const faults = tables.flatMap(table => [...faultsOfTable(table)])
+  if (readOpenCounts().some(counts => counts.length != 3)) faults.push("a count is parted from its word")
   if (tables.length == 0) faults.push("there are no tables")
   if (shown(document, "section").some(part => boxOf(part).right > page.clientWidth)) faults.push("a part is too wide")
   if (matchMedia("screen").matches && page.scrollWidth > page.clientWidth) faults.push("the page scrolls sideways")
