@@ -1,5 +1,8 @@
 // Reads the ruled tables as they're drawn.
 
+// Chromium lays out in 64ths of a pixel, and lets a full line run over by one of them.
+const layoutUnit = 1 / 64
+
 const shown = (within, selector) => [...within.querySelectorAll(selector)].filter(it => it.checkVisibility())
 const boxOf = it => it.getBoundingClientRect()
 
@@ -67,7 +70,7 @@ function* faultsOfCell(cell) {
   const [box, lines] = [boxOf(cell), linesIn(cell)]
   if (cell.cellIndex > 0 && !labelOf(cell)) yield "has no label"
   if (lines.some(line => line.top < box.top || line.bottom > box.bottom)) yield "is crossed by a rule"
-  if (lines.some(line => line.left < box.left || line.right > box.right)) yield "is cut short"
+  if (lines.some(line => line.left < box.left || line.right > box.right + layoutUnit)) yield "is cut short"
   if (!shown(cell, "select").every(showsItsChoice)) yield "has its choice cut short"
 }
 

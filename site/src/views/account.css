@@ -1,6 +1,7 @@
 h3 { padding: 6px 12px; border-bottom: var(--hairline); color: var(--faint-ink) }
 h3:not(:first-of-type) { border-top: var(--rule) }
 .heading { padding: 4px 12px; border-top: var(--hairline); overflow-wrap: anywhere }
+.count { white-space: nowrap }
 
 /* A long remark takes what room is left, and doesn't squeeze the figures. */
 @media print, (min-width: 1080px) {

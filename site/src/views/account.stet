@@ -18,7 +18,7 @@ data AccountRow {
   explained: Int,
   open: Int,
   entries: Int,
-  open_because: Text,
+  open_because: List<Text>,
   unreadable: Int,
 }
 
@@ -32,7 +32,11 @@ fn account_row(side: Side) -> AccountRow {
     explained: tally.explained,
     open: tally.open(),
     entries: tally.entries,
-    open_because: "{tally.proposed} proposed, {tally.queried} queried, {tally.unexplained} unexplained",
+    open_because: [
+      "{tally.proposed} proposed",
+      "{tally.queried} queried",
+      "{tally.unexplained} unexplained",
+    ],
     unreadable: desk.contents.unreadable.count(row => row.side == side),
   }
 }
@@ -49,7 +53,18 @@ pub view Account() {
     rows={Side.all.map(side => account_row(side))}
     id_of={row => row.list}
     columns={@columns}
-  />
+  >
+    view draw(row, field, text) {
+      if field == "open_because" {
+        for index, count in row.open_because key index {
+          if index > 0 { ", " }
+          <span class="count">{count}</span>
+        }
+      } else {
+        "{text}"
+      }
+    }
+  </Schedule>
   if not desk.brought_forward.is_empty() {
     <p class="heading small-print">
       "The log's count includes {desk.brought_forward.size.with_noun("entry", "entries")} brought forward."

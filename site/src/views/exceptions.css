@@ -4,12 +4,13 @@
 .whereabouts { white-space: nowrap }
 .hint { font: italic 14px/1.3 var(--font-heading); color: var(--blue) }
 button.link { min-width: 3ch; justify-content: start; font: inherit; text-decoration: underline }
-select { border: var(--hairline); background-color: #fffefa; min-height: 30px; width: 215px; max-width: 100%; padding-block: 0; font: 13px var(--font-sans) }
+select { border: var(--hairline); background-color: #fffefa; min-height: 30px; width: 215px; max-width: 100%; padding-block: 0; font: 13px var(--font-sans); white-space: normal }
 input.remark { width: 100%; font-size: 13px }
 
-/* "Needs a remark" lies in the empty field until she types there, so its going moves nothing. */
+/* "Needs a remark" lies in the empty field until she types there, so its going moves nothing.
+   The field always has room for its 14 letters. */
 @media screen {
-  .remark-field { position: relative }
+  .remark-field { position: relative; min-width: 14ch }
   .remark-field p { position: absolute; top: 6px; white-space: nowrap; pointer-events: none }
   input.remark:focus:not(:placeholder-shown) ~ p { display: none }
 }
@@ -23,7 +24,6 @@ input.remark { width: 100%; font-size: 13px }
   .particulars { min-width: 20vw }
   .whereabouts { display: grid }
   select { width: 17vw; min-width: 130px }
-  input.remark { min-width: 11vw }
 }
 
 @media screen and (width <= 48rem) {
