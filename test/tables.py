@@ -82,6 +82,11 @@ def expect_no_faults(tab, where):
     assert not faults, f"{where}, {len(faults)} faults: {faults[:4]}"
 
 
+def expect_closed_sides(tab, parts):
+    gaps = tab.call("findGapsInRules", parts, tab.take_picture())
+    assert not gaps, gaps
+
+
 def expect_rows(tab, part, labels, expected):
     rows = tab.call("readRows", part)
     assert [[row.get(label) for label in labels] for row in rows] == expected, f"{part} reads {rows}"
@@ -112,6 +117,13 @@ def test_januarys_open_counts_stay_beside_their_words(browser):
         tab.resize(width)
         counts = tab.call("readOpenCounts")
         assert counts == [["0 proposed", "0 queried", "1 unexplained"]] * 2, f"at {width} pixels, {counts}"
+
+
+def test_the_printed_tables_have_sides_and_headings(browser):
+    for tab in [open_january(browser), open_sample(browser)]:
+        start_printing(tab)
+        expect_closed_sides(tab, [2, 3, 4, 5])
+        expect_no_faults(tab, "in print")
 
 
 def test_every_table_can_be_read_at_any_width_and_in_print(browser):

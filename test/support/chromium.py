@@ -76,6 +76,13 @@ class Tab:
     def resize(self, width):
         self.send("Emulation.setDeviceMetricsOverride", width=width, height=900, deviceScaleFactor=1, mobile=False)
 
+    def take_picture(self):
+        """Returns a PNG of the whole page, in base 64."""
+        metrics = self.send("Page.getLayoutMetrics")
+        width, height = metrics["cssLayoutViewport"]["clientWidth"], metrics["cssContentSize"]["height"]
+        clip = {"x": 0, "y": 0, "width": width, "height": height, "scale": 1}
+        return self.send("Page.captureScreenshot", captureBeyondViewport=True, clip=clip)["data"]
+
 
 @contextlib.contextmanager
 def open_browser():

@@ -92,3 +92,19 @@ function findFaults() {
   if (matchMedia("screen").matches && page.scrollWidth > page.clientWidth) faults.push("the page scrolls sideways")
   return faults
 }
+
+// Looks down both sides of each of these parts in a picture of the whole page, for pixels that aren't ink.
+async function findGapsInRules(parts, picture) {
+  const image = await createImageBitmap(new Blob([Uint8Array.from(atob(picture), it => it.charCodeAt(0))]))
+  const canvas = new OffscreenCanvas(image.width, image.height).getContext("2d")
+  canvas.drawImage(image, 0, 0)
+  return parts.flatMap(number => {
+    const box = boxOf(document.getElementById(`part-${number}`))
+    const [top, bottom] = [Math.ceil(box.top + scrollY), Math.floor(box.bottom + scrollY)]
+    return Object.entries({ left: Math.round(box.left), right: Math.round(box.right) - 1 }).flatMap(([side, x]) => {
+      const pixels = canvas.getImageData(x, top, 1, bottom - top).data
+      const gaps = pixels.filter((red, at) => at % 4 == 0 && (red > 64 || pixels[at + 3] < 255)).length
+      return gaps ? [`Part ${number}'s ${side} rule lacks ${gaps} of its ${bottom - top} pixels`] : []
+    })
+  })
+}
