@@ -138,6 +138,12 @@ def test_every_table_can_be_read_at_any_width_and_in_print(browser):
         expect_no_faults(tab, "in print")
 
 
+def test_every_printed_part_is_closed_whatever_it_holds(browser):
+    for tab in [Tab(browser), open_january(browser), *(open_awkward_month(browser, seed) for seed in range(2))]:
+        start_printing(tab)
+        expect_closed_sides(tab, [1, 2, 3, 4, 5, 6])
+
+
 failures = 0
 with open_browser() as browser:
     for name, test in list(globals().items()):
