@@ -178,6 +178,7 @@ Each other month of 600 entries adds about 2 ms to a step that's saved, so twelv
 - Every entry's name and pasted remark print whole, with its number, and wrap even with no spaces. An exception's are in Part 3. The others' are listed below Part 1's columns, on paper only.
 - The register and Parts 2 to 5 are cards up to 768 pixels wide, or 48 times the browser's font size, and ruled tables above that and in print. From 360 pixels up, each figure and field has its column's heading or its own label, no rule crosses any words, no row is cut off, and the page doesn't scroll sideways. Part 4 wraps a row even if it has no spaces.
 - At all of those widths, "Needs a remark" and "No remark" show whole in their cells, a chosen reason wraps if its box is narrow, and each count in "Of those open" stays on one line with its word.
+- In print, each part's left and right rules run unbroken from its heading to its foot, beside every row.
 - An operation in the same minute as a river change can't be its cause. Seconds are dropped.
 - Confirming a match that's outside tolerance needs a remark that isn't blank, and any other match may have one. Part 5 shows and prints each remark whole, and it lasts as long as its match does.
 - A match's remark can be added or changed in Part 5, but not blanked while the match is outside tolerance. Like any amendment, that's saved, can be undone, and takes the signature off.

@@ -118,5 +118,7 @@ input.typed {
   .sheet { zoom: 0.7; margin: 0; padding: 0; box-shadow: none; print-color-adjust: exact }
   /* At that size, a thinner gap can round to nothing. */
   .boxes { gap: calc(1px / 0.7) }
+  /* extra/data_table paints a row in the paper's color, and on past its ends, over the part's sides. */
+  .schedule td { background: none; box-shadow: none }
   #part-2, #part-6, .schedule tr { break-inside: avoid }
 }
