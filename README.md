@@ -157,7 +157,7 @@ Every step is checked to leave its own month with just what it was brought, and 
 - **A corrected clock** has to give the same numbers, proposals, hints and layout as retyping every row would, on generated lists (gauge_clock.tests).
 - **The marks** are laid out for generated tangles of matches (layout.tests), and measured in Chromium at several widths and in print (columns.tests).
 - **The printout's names and remarks** are read back at A4's width, for generated words and every standing (printing.tests).
-- **The ruled tables** are measured in Chromium at about 65 widths, at two font sizes and in print, on months with generated words and figures (test/tables.py). That's a script, which needs Python 3.10 or later, since a page test can't see a card's labels.
+- **The ruled tables** are measured in Chromium at about 65 widths, at two font sizes and in print, on months with generated words and figures (test/tables.py). The parts' printed sides are followed pixel by pixel (test/printed_sides.py). Those are scripts, which need Python 3.10 or later, since a page test can't see a card's labels or what's painted.
 - **Repeated rows** are pasted in every number of copies, over generated decisions, beside a plain model (monthly_return.tests).
 - **Three months** are started, pasted, corrected, decided, signed and deleted at random, beside a plain model, and read back after each step (register.tests).
 - **Reading** is tried on generated times, flows and lists, and on awkward examples.
@@ -204,6 +204,7 @@ Each other month of 600 entries adds about 2 ms to a step that's saved, so twelv
 - **A clock that's slower than the travel time can part a pair for good.** A river change pasted late on the last day stays in that month, though its operation is in the next.
 - **A queried entry isn't proposed,** even once its missing row is pasted. A hint points out the pair, and she matches it by hand. If its cause was several moves, the hints weigh each alone, and say that they don't fit.
 - **Two real moves in one minute can be called a repeat,** since seconds are dropped.
+- **An exception's remark is typed on one line,** so a long one scrolls in its field. It prints whole.
 - **A tuning box drops a figure such as `12.5` without a word.** After Enter alone, it stays on show while the old one is used.
 - **An arrow key can erase an exception's remark,** by passing through "None given" among the reasons. Undo brings it back.
 - **The browser holds about 30 months of 600 entries.** Chromium gives the page about five million characters. With every entry matched, 34 such months fitted, and remarks on every row would make that about 28. Rows outside the month take room too. When it's full, back up, and delete old months.
@@ -217,6 +218,6 @@ Each other month of 600 entries adds about 2 ms to a step that's saved, so twelv
 
 ## The code
 
-site/src/rules has the rules, with no vars or views. shelf.stet keeps the register in the browser, desk.stet holds the open return, and picks.stet what's ticked. views/ draws them, sample/ has the sample month, and saves/ the backups and returns that older versions saved, for the tests.
+site/src/rules has the rules, with no vars or views. shelf.stet keeps the register in the browser, desk.stet holds the open return, and picks.stet what's ticked. views/ draws them, sample/ has the sample month, and saves/ the backups and returns that older versions saved, for the tests. test/ has the scripts that look at the built site in Chromium.
 
 The tables are extra/data_table, and the page also uses Stet's look, dialog, toasts, shortcuts, range slider, file button, icons and undo. The facing columns aren't a data table, since each row is placed by its time. Nor is the printed list of names and remarks, which runs in two columns to save paper. The register isn't in a storage slot, which would encode every month at each save, and drop unsaved work when another tab saves. Tooltips were left out: the only tips are on cut-off text, exception marks and the chart's dots, which take no focus, so the browser's own titles do.

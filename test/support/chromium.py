@@ -92,7 +92,11 @@ def open_browser():
     server = http.server.ThreadingHTTPServer(("127.0.0.1", 0), functools.partial(Site, directory=os.environ["SITE"]))
     threading.Thread(target=server.serve_forever, daemon=True).start()
     with tempfile.TemporaryDirectory(ignore_cleanup_errors=True) as profile:
-        flags = ["--headless", "--no-sandbox", "--disable-gpu", "--remote-debugging-pipe", f"--user-data-dir={profile}"]
+        flags = ["--headless", "--disable-gpu", "--remote-debugging-pipe", f"--user-data-dir={profile}"]
+
+        # Chromium won't start its sandbox as root.
+        if os.geteuid() == 0 or os.environ.get("STET_NO_BROWSER_SANDBOX") == "1":
+            flags.append("--no-sandbox")
 
         # Chromium reads its pipe as file 3, and writes it as file 4.
         command = ["sh", "-c", 'exec "$@" 3<&0 4>&1 </dev/null >/dev/null 2>&1', "sh", program, *flags]
@@ -101,3 +105,17 @@ def open_browser():
                 yield Browser(process, f"http://127.0.0.1:{server.server_port}/")
             finally:
                 process.terminate()
+
+
+def run_tests(names):
+    """Calls each function whose name begins with test_, and exits with 1 if any fails."""
+    failures = 0
+    with open_browser() as browser:
+        for name, test in names.items():
+            if name.startswith("test_"):
+                try:
+                    test(browser)
+                except AssertionError as failure:
+                    failures += 1
+                    print(f"{name} failed: {failure}")
+    sys.exit(1 if failures else 0)
