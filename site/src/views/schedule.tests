@@ -1,5 +1,5 @@
 // What a page test can't see, such as a card's labels, is checked by test/tables.py.
-import test_tabs { BoundingBox, BrowserTab, css, open_tab }
+import test_tabs { BoundingBox, BrowserTab, css, open_blank_tab, open_tab }
 import ../helpers { start_month, use_lists }
 
 with test_tabs
@@ -94,4 +94,19 @@ test "a remark can be typed over that message on a tablet" {
   tab.press("enter")
   expect not tab.is_visible("Needs a remark")
   expect tab.texts(css("#part-2 td"))[7..11] == ["Gauge record", "1", "1", "0"]
+}
+
+test "the page doesn't scroll sideways on a touch screen, with small counts or large" {
+  set_time_limit(120s)
+  tab = open_blank_tab()
+  tab.add_touch_screen()
+  tab.visit("/")
+  start_month(tab)
+  rows = each(1, 100)
+  use_lists(tab, "2027-01-04 05:50, Unit 1, +42\nsmudge\n".repeat(rows), "")
+  expect tab.is_visible("{rows} open") and tab.is_visible("{rows} unreadable")
+  for width in widths {
+    tab.resize(width, 800)
+    expect not tab.overflows_horizontally(css("html"))
+  }
 }
