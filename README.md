@@ -176,7 +176,7 @@ Each other month of 600 entries adds about 2 ms to a step that's saved, so twelv
 - A proposal counts as open until it's confirmed, and so does a query. "Other" explains an entry only once it has a remark. Part 3 says "Needs a remark" while a reason lacks one, and a notice says so if the reason was given on the slip.
 - Each match has one mark, on its own lines, and no mark covers another. Where matches cross, their marks go at least a row apart, in the order of their first river changes.
 - Every entry's name and pasted remark print whole, with its number, and wrap even with no spaces. An exception's are in Part 3. The others' are listed below Part 1's columns, on paper only.
-- The register and Parts 2 to 5 are cards up to 768 pixels wide, or 48 times the browser's font size, and ruled tables above that and in print. From 360 pixels up, each figure and field has its column's heading or its own label, no rule crosses any words, no row is cut off, and the page doesn't scroll sideways. Part 4 wraps a row even if it has no spaces.
+- The register and Parts 2 to 5 are cards up to 768 pixels wide, or 48 times the browser's font size, and ruled tables above that and in print. From 360 pixels up, each figure and field has its column's heading or its own label, no rule crosses any words, no row is cut off, and the page doesn't scroll sideways. Part 4 wraps a row even if it has no spaces, and a long register scrolls up and down in its box.
 - At all of those widths, "Needs a remark" and "No remark" show whole in their cells, a chosen reason wraps if its box is narrow, and each count in "Of those open" stays on one line with its word.
 - In print, each part's left and right rules run unbroken from its heading to its foot, beside every row.
 - An operation in the same minute as a river change can't be its cause. Seconds are dropped.

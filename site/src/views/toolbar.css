@@ -23,5 +23,5 @@ button.lead, button.lead:enabled:hover { background: var(--paper); color: var(--
 @media (max-width: 700px) {
   .toolbar { justify-content: space-between; gap: 0 }
   button { padding-inline: 6px; font-size: 13px }
-  .progress { order: 1; flex-basis: 100%; justify-content: space-between }
+  .progress { order: 1; flex-basis: 100%; flex-wrap: wrap; row-gap: 0; justify-content: space-between }
 }
