@@ -1,6 +1,6 @@
 import json
 import test_tabs { BrowserTab, css, open_tab }
-import ./helpers { start_month }
+import ./helpers { sign, start_month, type_signature }
 import ./rules/listing { Pasted }
 
 with test_tabs
@@ -173,7 +173,7 @@ test "neither undoing nor signing acts on a return that the tab hasn't shown" {
   tab = open_tab("/")
   for minutes in [20, 21] { tab.type("Early or late by", "{minutes}") }
   tab.click("Undo")
-  tab.type("Signature of operations supervisor", "Moira Teal")
+  type_signature(tab)
   confirm_elsewhere(tab)
   tab.click(each("Undo", "Redo", "Sign the return"))
   tab.reload()
@@ -243,7 +243,7 @@ test "the browser asks before a reload just while the return couldn't be saved" 
 
 test "a name that's typed but not signed isn't printed as a signature" {
   tab = open_tab("/")
-  tab.type("Signature of operations supervisor", "Moira Teal")
+  type_signature(tab)
   tab.set_printing(true)
   expect not tab.is_visible(css("input.signature")) and tab.is_visible(css(".signature"))
 }
@@ -337,8 +337,7 @@ test "a printout has the names and the signature line below their captions" {
 
 test "half-typed words aren't printed over a signature" {
   tab = open_tab("/")
-  tab.type("Signature of operations supervisor", "Moira Teal")
-  tab.press("enter")
+  sign(tab)
   tab.type("Station", "Long Tarn")
   tab.set_printing(true)
   expect tab.is_visible("Long Tarn") and tab.texts(css(".stamp")) == ["Draft"]

@@ -1,8 +1,8 @@
 // Carries water from December 2026 into January 2027, on the page.
 import test_tabs { BrowserTab, css, open_tab, role }
 import ./helpers {
-  december_log, december_record, late_move, open_both_months, register_rows, sign, sign_january,
-  start_month, summary, use_lists,
+  december_log, december_record, late_move, open_both_months, open_month, register_rows, sign,
+  sign_january, start_month, summary, use_lists,
 }
 
 with test_tabs
@@ -25,9 +25,7 @@ fn release_late_match(tab: BrowserTab) {
 }
 
 test "a late operation is explained in December, and begins open in January" {
-  tab = open_tab("/")
-  start_month(tab, "December 2026")
-  use_lists(tab, december_log, december_record)
+  tab = open_month(december_log, december_record, name: "December 2026")
   expect tab.is_visible("3 open") and tab.is_visible("0 unreadable")
   tab.click("Confirm 1 proposal")
   tab.click("Tick C2")
@@ -117,9 +115,7 @@ test "an operation is withdrawn once January lets go of it, and isn't added to a
 }
 
 test "the carried copy of a row can be renumbered, but not matched as well" {
-  tab = open_tab("/")
-  start_month(tab, "December 2026")
-  use_lists(tab, "{december_log}\n{late_move}", december_record)
+  tab = open_month("{december_log}\n{late_move}", december_record, name: "December 2026")
   tab.click("Confirm 1 proposal")
   tab.type("Reason for C2", "logged_twice")
   tab.type("Reason for C3", "other_month")

@@ -1,7 +1,8 @@
 // Corrects the gauge's times for a clock that's fast or slow, on the page.
 import test_tabs { BrowserTab, css, open_tab }
 import ./helpers {
-  open_both_months, backup_of, choose, register_rows, sign, start_month, summary, use_lists,
+  backup_of, choose, fill_list, open_both_months, open_month, register_rows, sign, start_month,
+  summary, use_lists,
 }
 import ./rules/note { reasons_for }
 
@@ -32,15 +33,8 @@ fn river_times(tab: BrowserTab) -> List<Text> {
   })
 }
 
-fn open_january() -> BrowserTab {
-  tab = open_tab("/")
-  start_month(tab)
-  use_lists(tab, log, record)
-  tab
-}
-
 fn open_signed_january() -> BrowserTab {
-  tab = open_january()
+  tab = open_month(log, record)
   enter(tab, "60")
   tab.click("Confirm 2 proposals")
   tab.type("Reason for G3", "rain")
@@ -58,7 +52,7 @@ fn expect_signed_january(tab: BrowserTab) {
 }
 
 test "a fast clock's times are moved back and matched, and the lists stay as they were pasted" {
-  tab = open_january()
+  tab = open_month(log, record)
   expect tab.is_visible("No proposals to confirm")
   expect tab.texts(css(".hint"))[0] == "C1 and G1 agree in size, but the water was 61 min late."
   enter(tab, "60")
@@ -121,7 +115,7 @@ test "what isn't a figure is refused, and the same figure changes nothing" {
 test "a paste keeps the figure and the decisions, and a blank puts the times back" {
   tab = open_signed_january()
   tab.click("Paste lists")
-  tab.type("Gauge record", "{record}\n2027-01-20 10:00, +9, 47")
+  fill_list(tab, "Gauge record", "{record}\n2027-01-20 10:00, +9, 47")
   expect tab.count(css(".losses")) == 0
   tab.click("Use these lists")
   expect summary(tab) == "January 2027, Draft, 4 matched, 1 explained, 1 open"
@@ -150,9 +144,7 @@ test "a row belongs to the month of its pasted time, and each month has its own 
 }
 
 test "a slow clock's times are moved on" {
-  tab = open_tab("/")
-  start_month(tab, "March 2027")
-  use_lists(tab, "2027-03-02 05:50, Unit 1, +42", "2027-03-02 07:31, +41, 79")
+  tab = open_month("2027-03-02 05:50, Unit 1, +42", "2027-03-02 07:31, +41, 79", name: "March 2027")
   expect tab.is_visible("No proposals to confirm")
   enter(tab, "-45")
   tab.click("Proposed C1 → G1")
@@ -170,9 +162,7 @@ fn expect_refusal(tab: BrowserTab, matches: Str) {
 }
 
 test "a figure that would put the river first in a match is refused, until that's released" {
-  tab = open_tab("/")
-  start_month(tab)
-  use_lists(tab, log, "2027-01-04 08:16, +41, 79\n2027-01-04 23:30, -41, 38")
+  tab = open_month(log, "2027-01-04 08:16, +41, 79\n2027-01-04 23:30, -41, 38")
   tab.click("Confirm 2 proposals")
   enter(tab, "144")
   sign(tab)
@@ -196,9 +186,7 @@ test "a refusal names five matches, and counts the rest" {
 }
 
 test "a slow clock allows a match that its pasted times wouldn't, and then can't be blanked" {
-  tab = open_tab("/")
-  start_month(tab)
-  use_lists(tab, log, "2027-01-04 05:16, +41, 79")
+  tab = open_month(log, "2027-01-04 05:16, +41, 79")
   for button in ["Tick C1", "Tick G1"] { tab.click(button) }
   enter(tab, "-34")
   expect tab.has_text(css(".slip"), "The river changed on 4 Jan 05:50")
@@ -267,9 +255,7 @@ test "the sample begins at 0, and does so again when it's started afresh" {
 }
 
 test "the calendar's last minute can be corrected" {
-  tab = open_tab("/")
-  start_month(tab, "December 9999")
-  use_lists(tab, "", "9999-12-31 23:59, +5")
+  tab = open_month("", "9999-12-31 23:59, +5", name: "December 9999")
   enter(tab, "-1")
   expect river_times(tab) == ["G1 1 Jan 00:00"]
 }

@@ -105,12 +105,12 @@ fn Model.paste(edit self, tab: BrowserTab, rows: [Row]) {
   @remarks.retain((found, _) => found.all(row => rows.has(row)))
   @is_explained.retain((row, _) => rows.has(row))
 
-  for side in Side.all {
+  lists = Side.all.map(side => {
     lines = @listed(side).map(row => "2027-01-02 {row.clock}, {row.cells}")
-    tab.type(side.title, "{lines.join("\n")}\nsmudge")
-  }
+    "{lines.join("\n")}\nsmudge"
+  })
 
-  tab.click("Use these lists")
+  helpers.use_lists(tab, lists[0], lists[1])
 }
 
 fn Model.match_by_hand(edit self, tab: BrowserTab, wanted: [Row]) {
@@ -284,8 +284,7 @@ test "the page agrees with a plain model of the return" {
 
 fn Model.work_or_sign(edit self, tab: BrowserTab, edit rng: Rng) {
   if not @is_signed and rng.below(4) == 0 {
-    tab.type("Signature of operations supervisor", "Moira Teal")
-    tab.click("Sign the return")
+    helpers.sign(tab)
     @is_signed = true
   } else {
     before = copy self

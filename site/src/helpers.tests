@@ -1,3 +1,4 @@
+// The steps and readings that the page tests share.
 import test_tabs { BrowserTab, css, open_tab }
 
 // Takes a name such as "January 2027". A new month is left with its paste dialog open.
@@ -9,16 +10,50 @@ pub fn start_month(tab: BrowserTab, name: Str = "January 2027") {
   tab.click(css("dialog .primary"))
 }
 
+// This and the next two need the paste dialog to be open.
+pub fn fill_list(tab: BrowserTab, label: Str, rows: Str) {
+  tab.type(label, "")
+  tab.paste(label, rows)
+}
+
+pub fn fill_lists(tab: BrowserTab, log: Str, record: Str) {
+  fill_list(tab, "Control room log", log)
+  fill_list(tab, "Gauge record", record)
+}
+
 pub fn use_lists(tab: BrowserTab, log: Str, record: Str) {
-  tab.type("Control room log", "")
-  tab.paste("Control room log", log)
-  tab.type("Gauge record", "")
-  tab.paste("Gauge record", record)
+  fill_lists(tab, log, record)
   tab.click("Use these lists")
 }
 
-pub fn sign(tab: BrowserTab) {
+// Opens the paste dialog, and leaves the other list as it is.
+pub fn replace_list(tab: BrowserTab, label: Str, rows: Str) {
+  tab.click("Paste lists")
+  fill_list(tab, label, rows)
+  tab.click("Use these lists")
+}
+
+// Opens the paste dialog, and adds a row to a list that ends with a line break, as the sample's do.
+pub fn add_row(tab: BrowserTab, label: Str, row: Str) {
+  tab.click("Paste lists")
+  fill_list(tab, label, tab.value(label) + row)
+  tab.click("Use these lists")
+}
+
+// Opens a tab on a new month that has these lists.
+pub fn open_month(log: Str, record: Str, name: Str = "January 2027") -> BrowserTab {
+  tab = open_tab("/")
+  start_month(tab, name)
+  use_lists(tab, log, record)
+  tab
+}
+
+pub fn type_signature(tab: BrowserTab) {
   tab.type("Signature of operations supervisor", "Moira Teal")
+}
+
+pub fn sign(tab: BrowserTab) {
+  type_signature(tab)
   tab.click("Sign the return")
 }
 
@@ -59,9 +94,7 @@ pub fn sign_january(tab: BrowserTab) {
 
 // December carries its late move, and January, which is left open, matches it. Both are signed.
 pub fn open_both_months() -> BrowserTab {
-  tab = open_tab("/")
-  start_month(tab, "December 2026")
-  use_lists(tab, december_log, december_record)
+  tab = open_month(december_log, december_record, name: "December 2026")
   tab.click("Confirm 1 proposal")
   tab.type("Reason for C2", "other_month")
   sign(tab)

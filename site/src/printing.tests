@@ -1,7 +1,7 @@
 // Reads back the entries' names and pasted remarks from a printout.
 import random { Rng }
-import test_tabs { BrowserTab, css, open_tab }
-import ./helpers { start_month, use_lists }
+import test_tabs { BrowserTab, css }
+import ./helpers { open_month, start_month, use_lists }
 
 with test_tabs
 
@@ -35,10 +35,7 @@ test "a matched or proposed entry's name and pasted remark are printed whole" {
   (first, second) = ("Left abutment spillway radial gate 2", "Left abutment spillway radial gate 1")
   order = each("Opened on the duty engineer's order", "x".repeat(200))
   by_hand = "Staff gauge read by hand after the logger's battery failed"
-  tab = open_tab("/")
-  start_month(tab)
-  use_lists(
-    tab,
+  tab = open_month(
     "2027-01-04 05:50, {first}, +42, {order}\n2027-01-06 05:50, {second}, +42, Morning peak",
     "2027-01-04 08:16, +41, 79\n2027-01-06 08:16, +41, 79, {by_hand}",
   )
@@ -74,9 +71,7 @@ test "every entry is printed whole, whatever it says and however it stands" {
     "2027-01-0{at + 1} {time}, +{if at < 3 { 40 } else { 9 }}, , {words[at][2]}"
   })
 
-  tab = open_tab("/")
-  start_month(tab, "December 2026")
-  use_lists(tab, log[0], "")
+  tab = open_month(log[0], "", name: "December 2026")
   tab.type("Reason for C1", "other_month")
   start_month(tab)
   use_lists(tab, log[1..].join("\n"), record.join("\n"))

@@ -1,5 +1,5 @@
 import test_tabs { BrowserTab, css, open_tab }
-import ../helpers { sign, start_month }
+import ../helpers { add_row, fill_list, fill_lists, open_month, replace_list, sign }
 
 with test_tabs
 
@@ -19,7 +19,7 @@ test "the account adds up for each list" {
 test "unreadable rows are shown as they were pasted, and counted against their own list" {
   tab = open_tab("/")
   tab.click("Correct the lists")
-  tab.type("Control room log", "")
+  fill_list(tab, "Control room log", "")
   tab.click("Use these lists")
   expect tab.texts(css("#part-4 td")) == [
     "Gauge record, line 27",
@@ -33,8 +33,7 @@ test "rows outside the month are counted and listed apart, and only alone affect
   tab = open_tab("/")
   expect tab.texts(css(".month")) == ["December 2026 (sample)"]
   tab.click("Paste lists")
-  tab.type("Control room log", "2026-11-30 23:20, Unit 1, -42\n".repeat(2))
-  tab.type("Gauge record", "\n2027-01-01 01:45, -41")
+  fill_lists(tab, "2026-11-30 23:20, Unit 1, -42\n".repeat(2), "\n2027-01-01 01:45, -41")
   expect tab.texts(css(".outside"))
     == ["2 rows are outside the month.", "1 row is outside the month."]
   tab.click("Use these lists")
@@ -44,12 +43,9 @@ test "rows outside the month are counted and listed apart, and only alone affect
     "Control room log, line 2", "2026-11-30 23:20, Unit 1, -42",
     "Gauge record, line 2", "2027-01-01 01:45, -41",
   ]
-  tab.type("Signature of operations supervisor", "Moira Teal")
-  tab.press("enter")
+  sign(tab)
   expect tab.texts(css(".stamp")) == ["Signed, items open"]
-  tab.click("Paste lists")
-  tab.type("Gauge record", "2026-12-31 23:59, +5\n2027-01-01 01:45, -41")
-  tab.click("Use these lists")
+  replace_list(tab, "Gauge record", "2026-12-31 23:59, +5\n2027-01-01 01:45, -41")
   tab.type("Reason for G1", "rain")
   sign(tab)
   expect tab.texts(css(".stamp")) == ["Reconciled"]
@@ -69,10 +65,7 @@ test "a confirmed match is listed, and stays there when the tolerance no longer 
 
 test "a list's first row is on the return, whatever it says" {
   row = each("Time", "Timer fault", "Gate") + each(", Plant, Change", " both tripped", "; +42 MW")
-  tab = open_tab("/")
-  start_month(tab)
-  tab.paste(each("Control room log", "Gauge record"), "\n{row}")
-  tab.click("Use these lists")
+  tab = if each(true, false) { open_month("\n{row}", "") } else { open_month("", "\n{row}") }
   expect tab.has_text(css("#part-4"), row)
 }
 
@@ -108,8 +101,7 @@ test "retuning moves matches in and out of tolerance, and leaves their remarks" 
 test "a match's remark is amended like anything else, but not blanked outside tolerance" {
   tab = open_with_two_matches()
   field = "Remark on C25 → G19"
-  tab.type("Signature of operations supervisor", "Moira Teal")
-  tab.press("enter")
+  sign(tab)
   for blank in ["", "  "] {
     tab.type(field, blank)
     tab.press("enter")
@@ -145,11 +137,7 @@ test "releasing a match takes its remark" {
 test "a half-typed remark stays with its match when another tab renumbers the list" {
   (first, second) = (open_with_two_matches(), open_tab("/"))
   first.type("Remark on C1 → G1", "Checked")
-  second.click("Paste lists")
-  record = second.value("Gauge record")
-  second.type("Gauge record", "")
-  second.paste("Gauge record", "{record}2026-12-01 01:00, +1")
-  second.click("Use these lists")
+  add_row(second, "Gauge record", "2026-12-01 01:00, +1")
   first.press("enter")
   expect remarks_on(second)
     == ["C1 → G2 | Within |  | Checked", "C25 → G20 | Outside |  | Still raining"]

@@ -1,5 +1,5 @@
 import json
-import test_tabs { BrowserTab, css, open_tab }
+import test_tabs { css, open_tab }
 import ../helpers {
   backup_of, choose, december_log, open_both_months, register_rows, start_month, summary,
 }

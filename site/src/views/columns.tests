@@ -1,5 +1,5 @@
 import test_tabs { BrowserTab, css, open_tab }
-import ../helpers { start_month, use_lists }
+import ../helpers { open_month }
 import ../rules/entry { Side }
 import ../rules/layout { knot_size }
 import ../rules/note { reasons_for }
@@ -42,13 +42,6 @@ test "three narrow strands from the dam meet at a knot, and one wide one goes on
   expect tab.attribute("Proposed C2–C4 → G2", "style") == "top: 172px;"
 }
 
-fn open_january(log: [Text], record: [Text]) -> BrowserTab {
-  tab = open_tab("/")
-  start_month(tab)
-  use_lists(tab, log.join("\n"), record.join("\n"))
-  tab
-}
-
 // On a wide screen, on a phone and in print.
 fn expect_marks_apart(tab: BrowserTab, matches: Int) {
   for (width, is_printing) in [(1280, true), (390, false), (1280, false)] {
@@ -71,9 +64,9 @@ fn press_middle(tab: BrowserTab, knot: Str) {
 
 test "a proposal that crosses a confirmed match has a question mark of its own" {
   set_time_limit(120s)
-  tab = open_january(
-    ["2027-01-05 06:00, Unit 1, +42", "2027-01-05 06:10, Unit 2, +20"],
-    ["2027-01-05 08:25, +20, 60", "2027-01-05 08:30, +41, 101"],
+  tab = open_month(
+    "2027-01-05 06:00, Unit 1, +42\n2027-01-05 06:10, Unit 2, +20",
+    "2027-01-05 08:25, +20, 60\n2027-01-05 08:30, +41, 101",
   )
   tab.click("Confirm 1 proposal")
   expect_marks_apart(tab, 2)
@@ -90,16 +83,15 @@ test "a proposal that crosses a confirmed match has a question mark of its own" 
 
 test "four matches that all cross have four check marks" {
   set_time_limit(120s)
-  tab = open_january(
-    [
-      "2027-01-05 06:02, Unit 1, +42", "2027-01-05 06:04, Unit 2, +20",
-      "2027-01-05 06:06, Gate 1, +10", "2027-01-05 06:08, Gate 2, +5",
-    ],
-    [
-      "2027-01-05 08:25, +5, 45", "2027-01-05 08:26, +10, 55",
-      "2027-01-05 08:27, +20, 75", "2027-01-05 08:28, +41, 116",
-    ],
-  )
+  log = [
+    "2027-01-05 06:02, Unit 1, +42", "2027-01-05 06:04, Unit 2, +20",
+    "2027-01-05 06:06, Gate 1, +10", "2027-01-05 06:08, Gate 2, +5",
+  ]
+  record = [
+    "2027-01-05 08:25, +5, 45", "2027-01-05 08:26, +10, 55",
+    "2027-01-05 08:27, +20, 75", "2027-01-05 08:28, +41, 116",
+  ]
+  tab = open_month(log.join("\n"), record.join("\n"))
   for number in 1..=4 {
     tab.click("Tick C{number}")
     tab.click("Tick G{5 - number}")
@@ -116,7 +108,7 @@ test "no knot covers an exception's number or tag, at any width" {
   days = List.filled_by(6, index => "2027-01-0{index + 1}")
   log = days.map(day => "{day} 06:00, Unit 1, +42\n{day} 07:00, Unit 2, -5")
   record = days.map(day => "{day} 07:12, +5\n{day} 08:25, +41, 79")
-  tab = open_january(log, record)
+  tab = open_month(log.join("\n"), record.join("\n"))
   for side in Side.all {
     for index, reason in reasons_for(side)[..days.size] {
       number = 2 * index + if side == :dam { 2 } else { 1 }

@@ -1,5 +1,7 @@
 import test_tabs { css, open_tab }
-import ../helpers { register_rows, sign, start_month, use_lists }
+import ../helpers {
+  fill_list, fill_lists, open_month, register_rows, sign, start_month, type_signature, use_lists,
+}
 import ../sample/sample
 
 with test_tabs
@@ -7,8 +9,7 @@ with test_tabs
 test "a return that's signed with work left says so, and a change takes the signature off" {
   tab = open_tab("/")
   expect tab.is_disabled("Sign the return")
-  tab.type("Signature of operations supervisor", "Moira Teal")
-  tab.click("Sign the return")
+  sign(tab)
   tab.reload()
   expect tab.texts(css(".stamp")) == ["Signed, items open"] and tab.is_visible("Moira Teal")
   expect tab.texts(css(".declaration strong"))
@@ -21,13 +22,20 @@ test "a return that's signed with work left says so, and a change takes the sign
   expect tab.texts(css(".stamp")) == ["Draft"]
 }
 
-test "the sample month can be reconciled to the last entry" {
+test "Enter in the signature's field signs the return" {
   tab = open_tab("/")
+  type_signature(tab)
+  tab.press("enter")
+  expect tab.texts(css(".stamp, .signature")) == ["Signed, items open", "Moira Teal"]
+}
+
+test "the sample month can be reconciled to the last entry" {
   lists = sample.month().pasted
-  start_month(tab, "December 2026")
-  tab.paste("Control room log", lists.dam.replace("2Z:10", "22:10").replace("21 10:15", "21 07:45"))
-  tab.paste("Gauge record", lists.river.replace("2026-12-29 05:15, ICE, ---", ""))
-  tab.click("Use these lists")
+  tab = open_month(
+    lists.dam.replace("2Z:10", "22:10").replace("21 10:15", "21 07:45"),
+    lists.river.replace("2026-12-29 05:15, ICE, ---", ""),
+    name: "December 2026",
+  )
   tab.type("Early or late by", "25")
   tab.type("Larger or smaller by", "22")
   tab.click("Confirm 20 proposals")
@@ -37,51 +45,34 @@ test "the sample month can be reconciled to the last entry" {
   tab.type("Reason for C9", "logged_twice")
   tab.type("Reason for C13", "too_small")
   tab.type("Reason for C33", "other_month")
-  tab.type("Signature of operations supervisor", "Moira Teal")
-  tab.press("enter")
+  sign(tab)
   expect tab.texts(css(".progress a")) == ["49 matched", "9 explained", "0 open", "0 unreadable"]
   expect tab.texts(css(".stamp")) == ["Reconciled"] and tab.count(css(".declaration strong")) == 0
 }
 
 test "an unreadable row alone keeps a return from being reconciled" {
-  tab = open_tab("/")
-  start_month(tab)
-  tab.paste("Gauge record", "smudge")
-  tab.click("Use these lists")
-  tab.type("Signature of operations supervisor", "Moira Teal")
-  tab.press("enter")
+  tab = open_month("", "smudge")
+  sign(tab)
   expect tab.texts(css(".stamp")) == ["Signed, items open"]
 }
 
 test "a query or a proposal alone keeps a return from being reconciled" {
-  tab = open_tab("/")
-  start_month(tab)
   is_queried = each(true, false)
-  if not is_queried {
-    tab.paste("Control room log", "2027-01-02 06:00, Unit 1, +50")
-  }
-
-  tab.paste("Gauge record", "2027-01-02 07:50, +50")
-  tab.click("Use these lists")
+  log = if is_queried { "" } else { "2027-01-02 06:00, Unit 1, +50" }
+  tab = open_month(log, "2027-01-02 07:50, +50")
   if is_queried { tab.type("Reason for G1", "unlogged") }
-  tab.type("Signature of operations supervisor", "Moira Teal")
-  tab.press("enter")
+  sign(tab)
   expect tab.texts(css(".stamp")) == ["Signed, items open"]
   expect tab.texts(css("#part-6 .date")) == ["1 Mar 2027"]
 }
 
 test "a poor match that has its remark is declared, and the return is still reconciled" {
-  tab = open_tab("/")
-  start_month(tab)
-  tab.paste("Control room log", "2027-01-01 06:00, Unit 1, +50")
-  tab.paste("Gauge record", "2027-01-29 08:00, -5, 40")
-  tab.click("Use these lists")
+  tab = open_month("2027-01-01 06:00, Unit 1, +50", "2027-01-29 08:00, -5, 40")
   tab.click("Tick C1")
   tab.click("Tick G1")
   tab.type("Remark on this match", "Gauge clock was reset")
   tab.click("Confirm outside tolerance")
-  tab.type("Signature of operations supervisor", "Moira Teal")
-  tab.press("enter")
+  sign(tab)
   expect tab.value("Remark on C1 → G1") == "Gauge clock was reset"
   for is_printing in [false, true] {
     tab.set_printing(is_printing)
@@ -115,8 +106,7 @@ test "a month whose rows are all read as another's isn't reconciled, until one i
   (log, record) = ("01/04/2027 05:50, Unit 1, +42", "01/04/2027 08:16, +41, 79")
   tab = open_tab("/")
   start_month(tab)
-  tab.paste("Control room log", log)
-  tab.paste("Gauge record", record)
+  fill_lists(tab, log, record)
   warnings = tab.texts(css(".paste .alert"))
   tab.click("Use these lists")
   sign(tab)
@@ -147,12 +137,10 @@ test "a month whose rows are all read as another's isn't reconciled, until one i
 }
 
 test "an entry that's brought forward doesn't count as a row of the month" {
-  tab = open_tab("/")
-  start_month(tab)
-  use_lists(tab, "2027-01-31 23:20, Unit 1, -42", "")
+  tab = open_month("2027-01-31 23:20, Unit 1, -42", "")
   tab.type("Reason for C1", "other_month")
   start_month(tab, "February 2027")
-  tab.paste("Gauge record", "2027-03-01 08:16, +41, 79")
+  fill_list(tab, "Gauge record", "2027-03-01 08:16, +41, 79")
   is_warned = tab.has_text(css(".paste"), nothing_compared)
   tab.click("Use these lists")
   expect tab.texts(css(".entry :is(.reference, .brought)")) == ["C1", "Brought forward"]

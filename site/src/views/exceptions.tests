@@ -1,5 +1,7 @@
 import test_tabs { css, open_tab }
-import ../helpers { register_rows, sign, start_month, summary, use_lists }
+import ../helpers {
+  add_row, open_month, register_rows, replace_list, sign, start_month, summary, use_lists,
+}
 import ../rules/entry { Side }
 import ../rules/note { reasons_for }
 
@@ -54,11 +56,7 @@ test "an entry that's put down to something else stays open until it has a remar
 test "the operation that answers a query is pointed out, once it's pasted" {
   tab = open_tab("/")
   tab.type("Reason for G11", "unlogged")
-  tab.click("Paste lists")
-  log = tab.value("Control room log")
-  tab.type("Control room log", "")
-  tab.paste("Control room log", "{log}2026-12-12 02:12, Unit 2, +44")
-  tab.click("Use these lists")
+  add_row(tab, "Control room log", "2026-12-12 02:12, Unit 2, +44")
   hint = "C17 and G11 agree in time and size. Tick both to match them."
   expect tab.texts(css(".hint")).count(shown => shown == hint) == 2
 }
@@ -68,30 +66,20 @@ test "a half-typed remark stays with its entry when another tab renumbers the li
   first.type("Reason for G11", "unlogged")
   first.type("Reason for G12", "rain")
   first.type("Remark on G12", "Cloudburst")
-  second.click("Paste lists")
-  record = second.value("Gauge record")
-  second.type("Gauge record", "")
-  second.paste("Gauge record", "{record}2026-12-01 01:00, +1")
-  second.click("Use these lists")
+  add_row(second, "Gauge record", "2026-12-01 01:00, +1")
   first.press("enter")
   expect (second.value("Remark on G12"), second.value("Remark on G13")) == ("", "Cloudburst")
 }
 
 test "a half-typed remark lands on no other entry, whichever rows come or go" {
   rows = List.filled_by(4, index => "2027-01-02 0{index}:00, +{index + 1}")
-  first = open_tab("/")
-  start_month(first)
-  second = open_tab("/")
-  first.paste("Gauge record", rows[1..].join("\n"))
-  first.click("Use these lists")
+  (first, second) = (open_month("", rows[1..].join("\n")), open_tab("/"))
   for number in 1..=3 { first.type("Reason for G{number}", "rain") }
   first.type("Remark on G2", "Cloudburst")
 
   bits = each(0..16)
   kept = [0, 1, 2, 3].filter(index => ((bits >> index) & 1) == 1)
-  second.click("Paste lists")
-  second.type("Gauge record", kept.map(index => rows[index]).join("\n"))
-  second.click("Use these lists")
+  replace_list(second, "Gauge record", kept.map(index => rows[index]).join("\n"))
   first.focus("Station")
   for place, index in kept {
     if index == 0 { continue }  // The new row has no reason, and so no remark.
@@ -101,27 +89,19 @@ test "a half-typed remark lands on no other entry, whichever rows come or go" {
 
 test "a half-typed remark doesn't pass to the copy that takes its entry's place" {
   row = "2027-01-02 07:50, +5\n"
-  first = open_tab("/")
-  start_month(first)
-  second = open_tab("/")
-  first.paste("Gauge record", row.repeat(2))
-  first.click("Use these lists")
+  (first, second) = (open_month("", row.repeat(2)), open_tab("/"))
   first.type("Reason for G2", "rain")
   first.type("Remark on G2", "Cloudburst")
   first.type("Reason for G1", "logged_twice")
   first.type("Remark on G1", "Delete this")
-  second.click("Paste lists")
-  second.type("Gauge record", row)
-  second.click("Use these lists")
+  replace_list(second, "Gauge record", row)
   first.focus("Station")
   expect second.value("Remark on G1") == "Cloudburst"
 }
 
 test "a river change that pairs with another month is open until it has a remark" {
   set_time_limit(120s)
-  tab = open_tab("/")
-  start_month(tab)
-  use_lists(tab, "2027-01-31 23:20, Unit 1, -42", "2027-01-31 23:00, +90, 128")
+  tab = open_month("2027-01-31 23:20, Unit 1, -42", "2027-01-31 23:00, +90, 128")
   for entry in ["C1", "G1"] { tab.type("Reason for {entry}", "other_month") }
   sign(tab)
   expect summary(tab) == "January 2027, Signed, items open, 0 matched, 1 explained, 1 open"

@@ -1,5 +1,5 @@
 import test_tabs { BrowserTab, css, open_tab, role }
-import ../helpers { start_month, use_lists }
+import ../helpers { fill_list, open_month, replace_list, sign, start_month, use_lists }
 import ../sample/sample
 
 with test_tabs
@@ -22,8 +22,7 @@ test "correcting an unreadable row keeps every confirmed match" {
   tab = open_tab("/")
   tab.click("Confirm 15 proposals")
   tab.click("Paste lists")
-  tab.type("Control room log", "")
-  tab.paste("Control room log", sample.month().pasted.dam.replace("2Z:10", "22:10"))
+  fill_list(tab, "Control room log", sample.month().pasted.dam.replace("2Z:10", "22:10"))
   expect tab.count(css(".losses")) == 0
   tab.click("Use these lists")
   expect tab.texts(css(".progress a")) == ["39 matched", "0 explained", "19 open", "1 unreadable"]
@@ -37,8 +36,7 @@ test "pasting again keeps the reasons and remarks, and shows a row whose change 
   tab.type("Remark on G11", "Asked the night shift")
   tab.type("Reason for G13", "rain")
   tab.click("Paste lists")
-  tab.type("Gauge record", "")
-  tab.paste("Gauge record", sample.month().pasted.river.replace("+64", "0"))
+  fill_list(tab, "Gauge record", sample.month().pasted.river.replace("+64", "0"))
   expect tab.has_text(css(".losses"), "This will undo 1 of")
   tab.click("Use these lists")
   expect tab.texts(css(".progress a")) == ["0 matched", "1 explained", "55 open", "3 unreadable"]
@@ -50,8 +48,7 @@ test "changing a matched row is warned of, and releases its whole match" {
   tab = open_tab("/")
   tab.click("Confirm 15 proposals")
   tab.click("Paste lists")
-  tab.type("Control room log", "")
-  tab.paste("Control room log", sample.month().pasted.dam.replace("11:15", "15:15"))
+  fill_list(tab, "Control room log", sample.month().pasted.dam.replace("11:15", "15:15"))
   expect tab.has_text(css(".losses"), "This will undo 1 of")
   tab.click("Use these lists")
   expect tab.is_visible("35 matched")
@@ -111,9 +108,7 @@ test "a new month asks which, keeps the station and its tuning, and leaves the s
 test "pasting one list doesn't put back another that a second tab has replaced" {
   (first, second) = (open_tab("/"), open_tab("/"))
   first.click("Paste lists")
-  second.click("Paste lists")
-  second.type("Control room log", "2026-12-02 06:00, Unit 1, +20")
-  second.click("Use these lists")
+  replace_list(second, "Control room log", "2026-12-02 06:00, Unit 1, +20")
   first.type("Gauge record", "2026-12-02 07:50, +20")
   first.click("Use these lists")
   expect second.is_visible("2 open")
@@ -142,9 +137,7 @@ test "a second tab's paste is kept, unless this one has edited the same list and
 test "a new month keeps the tuning of lists that were pasted over the sample" {
   tab = open_tab("/")
   tab.click("Paste lists")
-  tab.type("Control room log", "2026-12-02 06:00, Unit 1, +20")
-  tab.type("Gauge record", "2026-12-02 08:15, +20")
-  tab.click("Use these lists")
+  use_lists(tab, "2026-12-02 06:00, Unit 1, +20", "2026-12-02 08:15, +20")
   tab.type("Early or late by", "30")
   start_month(tab)
   tab.click("Cancel")
@@ -168,8 +161,7 @@ test "a new month keeps whichever name or setting she has entered" {
 
 test "a signature isn't replaced without asking, even on the untouched sample" {
   tab = open_tab("/")
-  tab.type("Signature of operations supervisor", "Moira Teal")
-  tab.press("enter")
+  sign(tab)
   tab.click("Sample month")
   expect tab.is_visible("Start the sample again?")
   tab.click("Start again")
@@ -179,13 +171,13 @@ test "a signature isn't replaced without asking, even on the untouched sample" {
 // Leaves the dialog open, with this many copies of one operation in its log.
 fn enter_copies(tab: BrowserTab, copies: Int) {
   tab.click("Paste lists")
-  tab.type("Control room log", "2026-12-04 05:50, Unit 1, +42\n".repeat(copies))
+  fill_list(tab, "Control room log", "2026-12-04 05:50, Unit 1, +42\n".repeat(copies))
 }
 
 fn open_with_copies(copies: Int) -> BrowserTab {
   tab = open_tab("/")
   enter_copies(tab, copies)
-  tab.type("Gauge record", "2026-12-04 08:16, +41, 79")
+  fill_list(tab, "Gauge record", "2026-12-04 08:16, +41, 79")
   tab.click("Use these lists")
   tab
 }
@@ -237,14 +229,11 @@ test "an undecided copy goes before a queried one, and that before a matched one
 }
 
 test "a comma ends a number that has a decimal point" {
-  tab = open_tab("/")
-  start_month(tab)
   doubtful = [
     "2027-01-02 10:50, 41,120.5", "2027-01-03 10:50, 1.250,5",
     "2027-01-04 10:50, +41,79", "2027-01-05 10:50, 1,250",
   ]
-  use_lists(
-    tab,
+  tab = open_month(
     "2027-01-01 08:40, Unit 1, 42.5,2nd start",
     "2027-01-01 10:50, 41.0,120.5\n2027-01-06 10:50, -41.0,79\n{doubtful.join("\n")}",
   )

@@ -1,12 +1,10 @@
 import test_tabs { BrowserTab, css, open_tab }
-import ../helpers { register_rows, sign, start_month, summary, use_lists }
+import ../helpers { open_month, register_rows, sign, start_month, summary, use_lists }
 
 with test_tabs
 
 fn open_two_months() -> BrowserTab {
-  tab = open_tab("/")
-  start_month(tab, "December 2026")
-  use_lists(tab, "", "smudge")
+  tab = open_month("", "smudge", name: "December 2026")
   sign(tab)
   start_month(tab, "January 2027")
   use_lists(tab, "", "2027-01-02 07:50, +5\n2027-01-03 07:50, +5")

@@ -1,17 +1,14 @@
 // What a page test can't see, such as a card's labels, is checked by test/tables.py.
 import test_tabs { BoundingBox, BrowserTab, css, open_blank_tab, open_tab }
-import ../helpers { start_month, use_lists }
+import ../helpers { open_month, start_month, use_lists }
 
 with test_tabs
 
 const widths: List<Int> = [360, 700, 701, 744, 768, 769, 800, 1280]
 
 // Every table has a row, and G2 needs a remark.
-fn open_january() -> BrowserTab {
-  tab = open_tab("/")
-  start_month(tab)
-  use_lists(
-    tab,
+fn open_with_every_table() -> BrowserTab {
+  tab = open_month(
     "2027-01-04 05:50, Unit 1, +42\n2027-01-08 14:00, Fish pass, +1.5, From day book\nsmudge",
     "2027-01-04 08:16, +41, 79\n2027-01-12 04:35, +43, 83, Dry night\n2027-02-01 01:45, -41, 38",
   )
@@ -37,7 +34,7 @@ fn expect_inside_cells(tab: BrowserTab, part: Str, selector: Str) {
 
 test "no rule crosses an exception's date" {
   set_time_limit(120s)
-  tab = open_january()
+  tab = open_with_every_table()
   for width in widths {
     tab.resize(width, 800)
     expect tab.texts(css(".whereabouts")) == ["C2 8 Jan 14:00", "G2 12 Jan 04:35"]
@@ -60,7 +57,7 @@ test "no rule crosses a date or a hint of the sample's, and the page doesn't scr
 
 test "a missing remark's message lies within its cell" {
   set_time_limit(120s)
-  tab = open_january()
+  tab = open_with_every_table()
   tab.type("Larger or smaller by", "1")
   expect tab.texts(css("#part-5 td"))[6] == "Outside"
   for width in widths {
@@ -73,9 +70,7 @@ test "a missing remark's message lies within its cell" {
 
 test "that message has room beside a long pasted remark too" {
   set_time_limit(120s)
-  tab = open_tab("/")
-  start_month(tab)
-  use_lists(tab, "", "2027-01-12 04:35, +43, 83, {"The night was dry. ".repeat(20)}")
+  tab = open_month("", "2027-01-12 04:35, +43, 83, {"The night was dry. ".repeat(20)}")
   tab.type("Reason for G1", "other_month")
   for width in widths {
     tab.resize(width, 800)
@@ -85,7 +80,7 @@ test "that message has room beside a long pasted remark too" {
 
 test "a remark can be typed over that message on a tablet" {
   set_time_limit(120s)
-  tab = open_january()
+  tab = open_with_every_table()
   tab.resize(769, 800)
   expect tab.is_visible("Needs a remark")
   tab.click("Remark on G2")

@@ -1,5 +1,5 @@
 import test_tabs { css, open_tab, role }
-import ../helpers { start_month }
+import ../helpers { open_month, replace_list }
 
 with test_tabs
 
@@ -89,27 +89,17 @@ test "late water is pointed out" {
 }
 
 test "a match can be released after its rows are pasted in another order" {
-  tab = open_tab("/")
   moves = ["2027-01-02 06:00, Unit 1, +20", "2027-01-02 06:00, Unit 2, +30"]
-  start_month(tab)
-  tab.type("Control room log", moves.join("\n"))
-  tab.type("Gauge record", "2027-01-02 07:50, +50")
-  tab.click("Use these lists")
+  tab = open_month(moves.join("\n"), "2027-01-02 07:50, +50")
   tab.click("Confirm 1 proposal")
-  tab.click("Paste lists")
-  tab.type("Control room log", moves.reversed().join("\n"))
-  tab.click("Use these lists")
+  replace_list(tab, "Control room log", moves.reversed().join("\n"))
   tab.click("Matched C1, C2 → G1")
   tab.click("Release match")
   expect tab.is_visible("Proposed C1, C2 → G1")
 }
 
 test "a match that's outside tolerance can't be confirmed with a blank remark" {
-  tab = open_tab("/")
-  start_month(tab)
-  tab.paste("Control room log", "2027-01-01 06:00, Unit 1, +50")
-  tab.paste("Gauge record", "2027-01-29 08:00, -5, 40")
-  tab.click("Use these lists")
+  tab = open_month("2027-01-01 06:00, Unit 1, +50", "2027-01-29 08:00, -5, 40")
   tab.click("Tick C1")
   tab.click("Tick G1")
   for blank in ["", "   ", "\u{a0}\u{200b}"] {

@@ -1,4 +1,5 @@
 import test_tabs { BrowserTab, css, open_blank_tab, open_tab }
+import ../helpers { sign }
 
 with test_tabs
 
@@ -138,8 +139,7 @@ test "however a touch on any slider ends, the page shows what's saved and signed
     ("Moves blur within", 0.27),
   )
   tab = touch_tab()
-  tab.type("Signature of operations supervisor", "Moira Teal")
-  tab.press("enter")
+  sign(tab)
   figures = css(".dial span, aside text")
   signed = tab.texts(figures)
   tab.focus("Fastest")
