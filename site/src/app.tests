@@ -1,6 +1,6 @@
 import json
 import test_tabs { BrowserTab, css, open_tab }
-import ./helpers { sign, start_month, type_signature }
+import ./helpers { sign, start_month, store_unheard, stored_register, type_signature }
 import ./rules/listing { Pasted }
 
 with test_tabs
@@ -154,27 +154,22 @@ test "nothing that's pressed or typed makes the page fail" {
   open_tab("/").run_random_steps(80)
 }
 
-// Saves what another tab would have, without this one having heard of it yet.
-fn confirm_elsewhere(tab: BrowserTab) {
-  other = open_tab("/", browser: "other")
-  other.click("Confirm 15 proposals")
-  tab.store(:unsent, "returns", other.stored(:unsent, "returns"), is_heard: false)
-}
-
 test "retuning keeps the matches that another tab has only just confirmed" {
-  tab = open_tab("/")
-  confirm_elsewhere(tab)
+  (tab, other) = (open_tab("/"), open_tab("/", browser: "other"))
+  other.click("Confirm 15 proposals")
+  store_unheard(tab, stored_register(other))
   tab.type("Early or late by", "20")
   tab.reload()
   expect tab.is_visible("39 matched") and tab.value("Early or late by") == "20"
 }
 
 test "neither undoing nor signing acts on a return that the tab hasn't shown" {
-  tab = open_tab("/")
+  (tab, other) = (open_tab("/"), open_tab("/", browser: "other"))
   for minutes in [20, 21] { tab.type("Early or late by", "{minutes}") }
   tab.click("Undo")
   type_signature(tab)
-  confirm_elsewhere(tab)
+  other.click("Confirm 15 proposals")
+  store_unheard(tab, stored_register(other))
   tab.click(each("Undo", "Redo", "Sign the return"))
   tab.reload()
   expect tab.is_visible("39 matched") and tab.texts(css(".stamp")) == ["Draft"]
@@ -184,7 +179,7 @@ test "a proposal isn't confirmed once another tab's tuning has put it outside to
   (tab, other) = (open_tab("/"), open_tab("/", browser: "other"))
   other.type("Larger or smaller by", "1")
   tab.click("Proposed C1 → G1")
-  tab.store(:unsent, "returns", other.stored(:unsent, "returns"), is_heard: false)
+  store_unheard(tab, stored_register(other))
   tab.click(each("Confirm match", "Confirm 15 proposals"))
   expect tab.value("Larger or smaller by") == "1" and not tab.is_visible("Matched C1 → G1")
 }

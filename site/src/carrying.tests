@@ -1,21 +1,18 @@
 // Carries water from December 2026 into January 2027, on the page.
 import test_tabs { BrowserTab, css, open_tab, role }
 import ./helpers {
-  december_log, december_record, late_move, open_both_months, open_month, register_rows, sign,
-  sign_january, start_month, summary, use_lists,
+  both_signed, december_log, december_record, expect_refusal, late_move, open_both_months,
+  open_month, register_rows, sign, sign_january, start_month, store_unheard, stored_register,
+  summary, use_lists,
 }
 
 with test_tabs
 
-const both_signed: List<Text> = ["January 2027, Reconciled, 0", "December 2026, Reconciled, 0"]
 const signed_january = "January 2027, Reconciled, 4 matched, 0 explained, 0 open"
 const match_and_signature = "release the match C1 → G1 and withdraw the signature"
 
-fn expect_refusal(tab: BrowserTab, steps: Str) {
-  refusal = "That would change what's brought forward to January 2027. First {steps} there."
-  expect tab.has_text(css(".toasts"), refusal)
-  tab.click(css(".toasts [data-kind=error] button"))
-  expect tab.count(css(".toasts [data-kind=error]")) == 0
+fn blocked_by_january(steps: Str) -> Text {
+  "That would change what's brought forward to January 2027. First {steps} there."
 }
 
 fn release_late_match(tab: BrowserTab) {
@@ -78,13 +75,13 @@ test "December can be retuned, but can't take back what January has signed for" 
   january = if each(false, true) { open_tab("/") } else { tab }
   tab.click("Open December 2026")
   tab.type("Reason for C2", "")
-  expect_refusal(tab, match_and_signature)
+  expect_refusal(tab, blocked_by_january(match_and_signature))
   expect tab.value("Reason for C2") == "other_month"
 
   tab.click("Paste lists")
   for log in [december_log.replace(late_move, ""), december_log.replace("23:20", "23:21")] {
     use_lists(tab, log, december_record)
-    expect_refusal(tab, match_and_signature)
+    expect_refusal(tab, blocked_by_january(match_and_signature))
     expect tab.value("Control room log") == log
   }
 
@@ -108,7 +105,7 @@ test "an operation is withdrawn once January lets go of it, and isn't added to a
   sign(tab)
   tab.click("Open December 2026")
   tab.type("Reason for C2", "other_month")
-  expect_refusal(tab, "withdraw the signature")
+  expect_refusal(tab, blocked_by_january("withdraw the signature"))
   tab.type("Reason for C2", "not_seen")
   expect tab.value("Reason for C2") == "not_seen"
   expect register_rows(tab) == ["January 2027, Signed, items open, 1", "December 2026, Draft, 1"]
@@ -129,7 +126,7 @@ test "the carried copy of a row can be renumbered, but not matched as well" {
   for entry in ["C2", "G2"] { tab.click("Tick {entry}") }
   tab.type("Remark on this match", "It came quickly")
   tab.click("Confirm outside tolerance")
-  expect_refusal(tab, match_and_signature)
+  expect_refusal(tab, blocked_by_january(match_and_signature))
   expect summary(tab) == "December 2026, Draft, 2 matched, 1 explained, 1 open"
   tab.click("Open January 2027")
   expect summary(tab) == signed_january
@@ -142,7 +139,7 @@ test "deleting December leaves January, and starting it again withdraws what it 
   expect summary(tab) == signed_january
   tab.reload()
   start_month(tab, "December 2026")
-  expect_refusal(tab, match_and_signature)
+  expect_refusal(tab, blocked_by_january(match_and_signature))
   tab.click("Cancel")
   expect summary(tab) == signed_january and register_rows(tab).size == 1
   expect tab.count(css("#part-1 .brought")) == 1
@@ -164,7 +161,7 @@ test "Undo and Redo are refused like any step, and are still there to take after
   december.type("Reason for C1", "other_month")
   january.type("Reason for C1", "not_seen")
   december.click("Undo")
-  expect_refusal(december, "withdraw the reason for C1")
+  expect_refusal(december, blocked_by_january("withdraw the reason for C1"))
   expect december.is_disabled("Redo")
 
   january.click("Undo")
@@ -173,7 +170,7 @@ test "Undo and Redo are refused like any step, and are still there to take after
   expect january.is_disabled("Redo")
   sign(january)
   december.click("Redo")
-  expect_refusal(december, "withdraw the signature")
+  expect_refusal(december, blocked_by_january("withdraw the signature"))
   january.click("Withdraw signature")
   december.click("Redo")
   expect register_rows(january) == ["January 2027, Draft, 1", "December 2026, Draft, 0"]
@@ -181,11 +178,11 @@ test "Undo and Redo are refused like any step, and are still there to take after
 
 test "a step is refused for what another tab has only just done in January" {
   tab = open_both_months()
-  signed = tab.stored(:unsent, "returns")
+  signed = stored_register(tab)
   release_late_match(tab)
   tab.click("Open December 2026")
-  tab.store(:unsent, "returns", signed, is_heard: false)
+  store_unheard(tab, signed)
   tab.type("Reason for C2", "")
-  expect_refusal(tab, match_and_signature)
+  expect_refusal(tab, blocked_by_january(match_and_signature))
   expect register_rows(tab) == both_signed
 }

@@ -1,8 +1,8 @@
 // Corrects the gauge's times for a clock that's fast or slow, on the page.
 import test_tabs { BrowserTab, css, open_tab }
 import ./helpers {
-  backup_of, choose, fill_list, open_both_months, open_month, register_rows, sign, start_month,
-  summary, use_lists,
+  backup_of, expect_refusal, fill_list, open_both_months, open_month, register_rows, restore_backup,
+  sign, start_month, store_unheard, stored_register, summary, use_lists,
 }
 import ./rules/note { reasons_for }
 
@@ -73,8 +73,7 @@ test "a corrected return is the same after a reload, and once it's restored in a
   expect_signed_january(tab)
   tab.reload()
   expect_signed_january(tab)
-  choose(other, backup_of(tab))
-  other.click("Replace it")
+  restore_backup(other, backup_of(tab))
   expect_signed_january(other)
 }
 
@@ -103,8 +102,7 @@ test "what isn't a figure is refused, and the same figure changes nothing" {
   tab = open_signed_january()
   for typed in ["181", "-181", "1.5", "an hour"] {
     enter(tab, typed)
-    expect tab.has_text(css(".toasts"), "a whole number of minutes, from -180 to 180")
-    tab.click(css(".toasts [data-kind=error] button"))
+    expect_refusal(tab, "a whole number of minutes, from -180 to 180")
     expect_signed_january(tab)
   }
 
@@ -155,10 +153,9 @@ test "a slow clock's times are moved on" {
   )
 }
 
-fn expect_refusal(tab: BrowserTab, matches: Str) {
+fn river_first_in(matches: Str) -> Text {
   why = "That figure would put a river change at or before an operation that it's matched to."
-  expect tab.has_text(css(".toasts"), "{why} First release {matches}.")
-  tab.click(css(".toasts [data-kind=error] button"))
+  "{why} First release {matches}."
 }
 
 test "a figure that would put the river first in a match is refused, until that's released" {
@@ -168,7 +165,7 @@ test "a figure that would put the river first in a match is refused, until that'
   sign(tab)
   for (typed, matches) in [("145", "C2 → G2"), ("180", "C1 → G1; C2 → G2")] {
     enter(tab, typed)
-    expect_refusal(tab, matches)
+    expect_refusal(tab, river_first_in(matches))
     expect summary(tab) == "January 2027, Reconciled, 4 matched, 0 explained, 0 open"
     expect tab.value(figure) == "144"
   }
@@ -182,7 +179,10 @@ test "a refusal names five matches, and counts the rest" {
   tab = open_tab("/")
   tab.click("Confirm 15 proposals")
   enter(tab, "180")
-  expect_refusal(tab, "C1 → G1; C2–C4 → G2; C5 → G4; C6, C7 → G5; C8 → G6; and 10 more")
+  expect_refusal(
+    tab,
+    river_first_in("C1 → G1; C2–C4 → G2; C5 → G4; C6, C7 → G5; C8 → G6; and 10 more"),
+  )
 }
 
 test "a slow clock allows a match that its pasted times wouldn't, and then can't be blanked" {
@@ -194,22 +194,17 @@ test "a slow clock allows a match that its pasted times wouldn't, and then can't
   tab.click("Confirm match")
   tab.reload()
   enter(tab, "")
-  expect_refusal(tab, "C1 → G1")
+  expect_refusal(tab, river_first_in("C1 → G1"))
   expect tab.value(figure) == "-180" and tab.is_visible("2 matched")
-}
-
-// Saves what another tab has, without this one having heard of it yet.
-fn copy_unheard(other: BrowserTab, tab: BrowserTab) {
-  tab.store(:unsent, "returns", other.stored(:unsent, "returns"), is_heard: false)
 }
 
 test "a figure is refused for a match that another tab has only just confirmed" {
   (tab, other) = (open_tab("/"), open_tab("/", browser: "other"))
   other.click("Proposed C1 → G1")
   other.click("Confirm match")
-  copy_unheard(other, tab)
+  store_unheard(tab, stored_register(other))
   enter(tab, "146")
-  expect_refusal(tab, "C1 → G1")
+  expect_refusal(tab, river_first_in("C1 → G1"))
   expect tab.value(figure) == "0" and tab.is_visible("2 matched")
 }
 
@@ -218,7 +213,7 @@ test "a match isn't confirmed once another tab's figure has put the river first"
   enter(other, "146")
   tab.click("Proposed C1 → G1")
   tab.type("Remark on this match", "Checked")
-  copy_unheard(other, tab)
+  store_unheard(tab, stored_register(other))
   tab.click("Confirm match")
   expect tab.value(figure) == "146" and tab.is_visible("0 matched")
   expect tab.has_text(css(".slip"), "These can't be matched.")
@@ -263,11 +258,10 @@ test "the calendar's last minute can be corrected" {
 test "an older register or backup opens at 0, with its signature and no warning" {
   tab = open_tab("/")
   if each(true, false) {
-    tab.store(:unsent, "returns", old_register, is_heard: false)
+    store_unheard(tab, old_register)
     tab.reload()
   } else {
-    choose(tab, old_backup)
-    tab.click("Replace it")
+    restore_backup(tab, old_backup)
   }
 
   tab.click("Open January 2027")

@@ -1,5 +1,12 @@
 // The steps and readings that the page tests share.
-import test_tabs { BrowserTab, css, open_tab }
+import test_tabs { BrowserTab, css, open_blank_tab, open_tab }
+
+pub fn open_touch_tab() -> BrowserTab {
+  tab = open_blank_tab()
+  tab.add_touch_screen()
+  tab.visit("/")
+  tab
+}
 
 // Takes a name such as "January 2027". A new month is left with its paste dialog open.
 pub fn start_month(tab: BrowserTab, name: Str = "January 2027") {
@@ -67,14 +74,35 @@ pub fn register_rows(tab: BrowserTab) -> List<Text> {
   tab.texts(css("#register td:not(:last-child)")).chunks(3).map(row => row.join(", "))
 }
 
+// It dismisses the notice, so that the next refusal can't be mistaken for this one.
+pub fn expect_refusal(tab: BrowserTab, words: Str) {
+  expect tab.has_text(css(".toasts"), words)
+  tab.click(css(".toasts [data-kind=error] button"))
+  expect tab.count(css(".toasts [data-kind=error]")) == 0
+}
+
+pub fn stored_register(tab: BrowserTab) -> Text {
+  tab.stored(:unsent, "returns") else panic("no register has been saved")
+}
+
+// Saves a register as another tab would, without this one having heard of it yet.
+pub fn store_unheard(tab: BrowserTab, register: Str) {
+  tab.store(:unsent, "returns", register, is_heard: false)
+}
+
 pub fn backup_of(tab: BrowserTab) -> Text {
   tab.click("Back up")
   tab.downloads()[0].text()
 }
 
-pub fn choose(tab: BrowserTab, text: Str) {
+pub fn choose_backup(tab: BrowserTab, text: Str) {
   tab.add_file("returns.json", "application/json", text.bytes)
   tab.type(css("#register input[type=file]"), "returns.json")
+}
+
+pub fn restore_backup(tab: BrowserTab, backup: Str) {
+  choose_backup(tab, backup)
+  tab.click("Replace it")
 }
 
 pub const late_move = "2026-12-31 23:20, Unit 1, -42"
@@ -91,6 +119,8 @@ pub fn sign_january(tab: BrowserTab) {
   tab.click("Confirm 2 proposals")
   sign(tab)
 }
+
+pub const both_signed: List<Text> = ["January 2027, Reconciled, 0", "December 2026, Reconciled, 0"]
 
 // December carries its late move, and January, which is left open, matches it. Both are signed.
 pub fn open_both_months() -> BrowserTab {

@@ -1,5 +1,7 @@
 import test_tabs { BrowserTab, css, open_tab }
-import ./helpers { register_rows, sign, start_month, summary, use_lists }
+import ./helpers {
+  register_rows, sign, start_month, store_unheard, stored_register, summary, use_lists,
+}
 
 with test_tabs
 
@@ -84,8 +86,8 @@ test "two tabs work on different months, each with its own Undo and its own plac
 
 test "a damaged month takes no other with it, and is put aside at the next save" {
   (tab, _) = tabs_on_two_months()
-  damaged = (tab.stored(:unsent, "returns") else "").replace("2026-12", "smudge")
-  tab.store(:unsent, "returns", damaged, is_heard: false)
+  damaged = stored_register(tab).replace("2026-12", "smudge")
+  store_unheard(tab, damaged)
   tab.reload()
   expect tab.has_text(css("#register"), "couldn't be read")
   tab.type("Reason for G1", "rain")

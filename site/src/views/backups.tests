@@ -1,7 +1,8 @@
 import json
 import test_tabs { css, open_tab }
 import ../helpers {
-  backup_of, choose, december_log, open_both_months, register_rows, start_month, summary,
+  backup_of, both_signed, choose_backup, december_log, expect_refusal, open_both_months,
+  register_rows, restore_backup, start_month, store_unheard, stored_register, summary,
 }
 import ../rules/helpers as rule_helpers
 import ../rules/listing { Pasted }
@@ -14,15 +15,13 @@ with test_tabs
 const old_register: Str = embed "../saves/before_decimal_points_register.jsonl"
 const old_backup: Str = embed "../saves/before_decimal_points_backup.json"
 
-const both_signed: List<Text> = ["January 2027, Reconciled, 0", "December 2026, Reconciled, 0"]
-
 test "a backup is restored in an empty browser, with its signatures and their dates" {
   first = open_both_months()
   file = backup_of(first)
   test_tabs.wait(48h)
   second = open_tab("/", browser: "other")
   second.type("Reason for G3", "rain")
-  choose(second, file)
+  choose_backup(second, file)
   expect second.is_visible("The file has 2 returns. Nothing here will be lost or changed.")
   second.click("Replace it")
   second.reload()
@@ -42,14 +41,14 @@ test "restoring names what would be lost or changed, and declining keeps it" {
   file = backup_of(tab)
   start_month(tab, "February 2027")
   tab.click("Cancel")
-  choose(tab, file)
+  choose_backup(tab, file)
   expect tab.is_visible("The file has 2 returns. February 2027 will be lost.")
   tab.click("Cancel")
   expect register_rows(tab).size == 3
 
   tab.click("Open December 2026")
   tab.type("Early or late by", "30")
-  choose(tab, file)
+  choose_backup(tab, file)
   expect tab.has_text(css("dialog"), "February 2027 will be lost. December 2026 will be changed.")
   tab.click("Replace it")
   expect register_rows(tab) == both_signed and tab.is_disabled("Undo")
@@ -57,7 +56,7 @@ test "restoring names what would be lost or changed, and declining keeps it" {
 
 test "restoring asks again if another tab has started a month meanwhile" {
   tab = open_both_months()
-  choose(tab, backup_of(tab))
+  choose_backup(tab, backup_of(tab))
   start_month(open_tab("/"), "February 2027")
   tab.click("Replace it")
   expect tab.has_text(css("dialog"), "February 2027 will be lost.")
@@ -77,22 +76,21 @@ fn matched_in_both(file: Str) -> Text {
 
 test "a file that's damaged or breaks a rule is refused, and changes nothing" {
   tab = open_both_months()
-  (file, saved) = (backup_of(tab), tab.stored(:unsent, "returns"))
+  (file, saved) = (backup_of(tab), stored_register(tab))
   for bad in [Text(file.first_bytes(file.size / 2)), matched_in_both(file)] {
-    choose(tab, bad)
-    expect tab.has_text(css(".toasts"), "Nothing has changed.") and tab.count(css("dialog")) == 0
-    tab.click(css(".toasts [data-kind=error] button"))
-    expect register_rows(tab) == both_signed and tab.stored(:unsent, "returns") == saved
+    choose_backup(tab, bad)
+    expect tab.count(css("dialog")) == 0
+    expect_refusal(tab, "Nothing has changed.")
+    expect register_rows(tab) == both_signed and stored_register(tab) == saved
   }
 }
 
 test "a return keeps a row that an older page set aside, until its lists are used again" {
   tab = open_tab("/")
   if each(true, false) {
-    choose(tab, old_backup)
-    tab.click("Replace it")
+    restore_backup(tab, old_backup)
   } else {
-    tab.store(:unsent, "returns", old_register, is_heard: false)
+    store_unheard(tab, old_register)
     tab.reload()
   }
 

@@ -1,5 +1,7 @@
 import test_tabs { BrowserTab, css, open_tab }
-import ../helpers { open_month, register_rows, sign, start_month, summary, use_lists }
+import ../helpers {
+  open_month, register_rows, sign, start_month, store_unheard, stored_register, summary, use_lists,
+}
 
 with test_tabs
 
@@ -83,15 +85,15 @@ test "what's half typed in a month that another tab deletes lands on no other" {
 test "a signed month that has only just been deleted isn't said to need signing again" {
   tab = open_two_months()
   sign(tab)
-  tab.store(:unsent, "returns", "", is_heard: false)
+  store_unheard(tab, "")
   tab.type("Early or late by", "30")
   expect tab.has_text(css(".toasts"), "removed") and not tab.has_text(css(".toasts"), "signing")
 }
 
 test "a step in a month that has only just been deleted lands on no other" {
   tab = open_two_months()
-  december = (tab.stored(:unsent, "returns") else "").lines()[0]
-  tab.store(:unsent, "returns", december, is_heard: false)
+  december = stored_register(tab).lines()[0]
+  store_unheard(tab, december)
   tab.type("Early or late by", "30")
   expect register_rows(tab) == ["December 2026, Signed, items open, 0"]
 }

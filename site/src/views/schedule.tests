@@ -1,6 +1,6 @@
 // What a page test can't see, such as a card's labels, is checked by test/tables.py.
-import test_tabs { BoundingBox, BrowserTab, css, open_blank_tab, open_tab }
-import ../helpers { open_month, start_month, use_lists }
+import test_tabs { BoundingBox, BrowserTab, css, open_tab }
+import ../helpers { open_month, open_touch_tab, start_month, use_lists }
 
 with test_tabs
 
@@ -93,9 +93,7 @@ test "a remark can be typed over that message on a tablet" {
 
 test "the page doesn't scroll sideways on a touch screen, with small counts or large" {
   set_time_limit(120s)
-  tab = open_blank_tab()
-  tab.add_touch_screen()
-  tab.visit("/")
+  tab = open_touch_tab()
   start_month(tab)
   rows = each(1, 100)
   use_lists(tab, "2027-01-04 05:50, Unit 1, +42\nsmudge\n".repeat(rows), "")

@@ -1,5 +1,5 @@
-import test_tabs { BrowserTab, css, open_blank_tab, open_tab }
-import ../helpers { sign }
+import test_tabs { BrowserTab, css, open_tab }
+import ../helpers { open_touch_tab, sign }
 
 with test_tabs
 
@@ -107,19 +107,12 @@ test "the confirmed matches stay all through a drag" {
 }
 
 test "a touch that's interrupted doesn't leave an unsaved tolerance on show" {
-  tab = touch_tab()
+  tab = open_touch_tab()
   drag_by_touch(tab, "Early or late by", 0.2)
   tab.cancel_touch()
   shown = tab.texts(css(".dial span"))
   tab.reload()
   expect tab.texts(css(".dial span")) == shown
-}
-
-fn touch_tab() -> BrowserTab {
-  tab = open_blank_tab()
-  tab.add_touch_screen()
-  tab.visit("/")
-  tab
 }
 
 // `start` is how far along the slider the finger comes down.
@@ -138,7 +131,7 @@ test "however a touch on any slider ends, the page shows what's saved and signed
     ("Larger or smaller by", 0.3),
     ("Moves blur within", 0.27),
   )
-  tab = touch_tab()
+  tab = open_touch_tab()
   sign(tab)
   figures = css(".dial span, aside text")
   signed = tab.texts(figures)
