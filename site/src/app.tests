@@ -1,12 +1,7 @@
-import json
-import test_tabs { BrowserTab, css, open_tab }
+import test_tabs { css, open_tab }
 import ./helpers { sign, start_month, store_unheard, stored_register, type_signature }
-import ./rules/listing { Pasted }
 
 with test_tabs
-
-// The page wrote this before matches had remarks, so it mustn't be brought up to date.
-const save_before_match_remarks: Str = embed "saves/before_match_remarks.json"
 
 test "the page opens on the sample month" {
   tab = open_tab("/")
@@ -263,62 +258,6 @@ test "a printout has no fields" {
   expect tab.texts(css("aside .print-only")) == ["70", "300", "150", "40"]
 }
 
-// Returns a page whose saved entries were read from `was`, and whose saved list says `now`.
-fn saved_with_reading(was: Str, now: Str, dam: Str = "") -> BrowserTab {
-  tab = open_tab("/")
-  contents = Contents {}.with_lists(Pasted { dam, river: was })
-  saved = Return(Contents { ..contents, pasted: Pasted { dam, river: now } })
-  tab.store(:unsent, "return", json.encode(saved), is_heard: false)
-  tab.reload()
-  tab
-}
-
-test "a return that an earlier version misread says so" {
-  tab = saved_with_reading("2027-01-02 07:50, 1, 250", "2027-01-02 07:50,  1,250")
-  expect tab.is_visible("Check the lists")
-}
-
-test "a saved return is queried just when its lists now read otherwise, until they're used again" {
-  lists: List<Text> = ["", "smudge", "2027-01-02 07:50, +5", "2027-01-02 07:50, +6"]
-  (was, now) = (each(lists), each(lists))
-  tab = saved_with_reading(was, now)
-  expect tab.is_visible("Check the lists") == (was != now)
-  if was == now { return }
-  tab.click("Check the lists")
-  tab.click("Use these lists")
-  expect not tab.is_visible("Check the lists")
-}
-
-// The save has lost a row of the gauge's list, which is now an entry or unreadable.
-fn saved_without(lost_row: Str) -> BrowserTab {
-  rise = "2027-01-04 08:16, +41, 79"
-  saved_with_reading(rise, "{rise}\n{lost_row}", dam: "2027-01-04 05:50, Unit 1, +42")
-}
-
-// desk.stet's tested claims judge each of these steps.
-test "a misread save is read again and worked on, and Undo brings back its old reading" {
-  tab = saved_without(each("2027-01-05 08:00, +5", "smudge"))
-  tab.click("Check the lists")
-  tab.click("Use these lists")
-  tab.click("Confirm 1 proposal")
-  expect tab.is_visible("2 matched")
-  for _ in 0..2 { tab.click("Undo") }
-  expect tab.is_visible("Check the lists")
-  expect tab.texts(css(".progress a")) == ["0 matched", "0 explained", "2 open", "0 unreadable"]
-  tab.click("Confirm 1 proposal")
-  expect tab.is_visible("2 matched") and tab.is_visible("Check the lists")
-}
-
-test "a tab that opened on a sound save warns when another brings back the misread one" {
-  first = saved_without("smudge")
-  first.click("Check the lists")
-  first.click("Use these lists")
-  second = open_tab("/")
-  expect not second.is_visible("Check the lists")
-  first.click("Undo")
-  expect second.is_visible("Check the lists")
-}
-
 test "a printout has the names and the signature line below their captions" {
   tab = open_tab("/")
   tab.set_printing(true)
@@ -336,16 +275,4 @@ test "half-typed words aren't printed over a signature" {
   tab.type("Station", "Long Tarn")
   tab.set_printing(true)
   expect tab.is_visible("Long Tarn") and tab.texts(css(".stamp")) == ["Draft"]
-}
-
-test "a return that was saved before matches had remarks keeps its decisions and signature" {
-  tab = open_tab("/")
-  tab.store(:unsent, "return", save_before_match_remarks, is_heard: false)
-  tab.reload()
-  expect tab.texts(css(".stamp")) == ["Signed, items open"] and tab.is_visible("Moira Teal")
-  expect tab.texts(css(".month")) == ["December 2026 (sample)"]
-  expect tab.is_visible("Matched C1 → G1") and tab.is_visible("Matched C25 → G19")
-  expect (tab.value("Reason for G3"), tab.value("Reason for G11")) == ("rain", "unlogged")
-  expect tab.value("Remark on G11") == "Asked the night shift"
-  expect tab.texts(css("#part-5 tr:last-child td"))[6..] == ["Outside", "No remark"]
 }

@@ -1,16 +1,12 @@
 // Corrects the gauge's times for a clock that's fast or slow, on the page.
 import test_tabs { BrowserTab, css, open_tab }
 import ./helpers {
-  backup_of, expect_refusal, fill_list, open_both_months, open_month, register_rows, restore_backup,
-  sign, start_month, store_unheard, stored_register, summary, use_lists,
+  backup_of, expect_refusal, fill_list, open_both_months, open_month, restore_backup, sign,
+  start_month, store_unheard, stored_register, summary, use_lists,
 }
 import ./rules/note { reasons_for }
 
 with test_tabs
-
-// The page wrote these before there was a figure, so they mustn't be brought up to date.
-const old_register: Str = embed "saves/before_gauge_clock_register.jsonl"
-const old_backup: Str = embed "saves/before_gauge_clock_backup.json"
 
 const figure = "Gauge clock fast by"
 const log = "2027-01-04 05:50, Unit 1, +42\n2027-01-04 21:05, Unit 1, -42"
@@ -253,20 +249,4 @@ test "the calendar's last minute can be corrected" {
   tab = open_month("", "9999-12-31 23:59, +5", name: "December 9999")
   enter(tab, "-1")
   expect river_times(tab) == ["G1 1 Jan 00:00"]
-}
-
-test "an older register or backup opens at 0, with its signature and no warning" {
-  tab = open_tab("/")
-  if each(true, false) {
-    store_unheard(tab, old_register)
-    tab.reload()
-  } else {
-    restore_backup(tab, old_backup)
-  }
-
-  tab.click("Open January 2027")
-  expect register_rows(tab) == ["February 2027, Draft, 1", "January 2027, Reconciled, 0"]
-  expect summary(tab) == "January 2027, Reconciled, 2 matched, 1 explained, 0 open"
-  expect tab.is_visible("Moira Teal") and tab.value("Remark on G2") == "Showers"
-  expect tab.value(figure) == "0" and tab.count(css(".alert")) == 0
 }

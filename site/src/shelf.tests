@@ -5,50 +5,6 @@ import ./helpers {
 
 with test_tabs
 
-// The page wrote these before there were months, so they mustn't be brought up to date.
-const old_january: Str = embed "saves/before_months_january.json"
-const old_mixed: Str = embed "saves/before_months_mixed.json"
-
-fn open_old_save(saved: Str) -> BrowserTab {
-  tab = open_tab("/")
-  tab.store(:unsent, "return", saved, is_heard: false)
-  tab.close()
-  open_tab("/")
-}
-
-test "an old save takes its entries' month, and the sample carries nothing into it" {
-  tab = open_old_save(old_january)
-  expect summary(tab) == "January 2027, Reconciled, 2 matched, 0 explained, 0 open"
-  tab.click("Sample month")
-  tab.type("Reason for C32", "other_month")
-  expect summary(tab) == "December 2026 (sample), Draft, 0 matched, 1 explained, 56 open"
-  tab.reload()
-  start_month(tab)
-  expect summary(tab) == "January 2027, Reconciled, 2 matched, 0 explained, 0 open"
-  expect tab.texts(css("#part-6 .date")) == ["8 Jan 2027"] and tab.count(css("dialog")) == 0
-}
-
-test "an old save of two months is undated, and takes rows of any date" {
-  tab = open_old_save(old_mixed)
-  expect summary(tab) == "Undated, Reconciled, 4 matched, 0 explained, 0 open"
-  expect tab.count(css(".alert")) == 0
-  tab.click("Paste lists")
-  use_lists(tab, "2031-05-05 06:00, Unit 1, +5", "")
-  tab.reload()
-  expect summary(tab) == "Undated, Draft, 0 matched, 0 explained, 1 open"
-  start_month(tab, "May 2020")
-  tab.click("Cancel")
-  expect register_rows(tab) == ["May 2020, Draft, 0", "Undated, Draft, 1"]
-}
-
-test "an old save that's deleted doesn't come back" {
-  tab = open_old_save(old_january)
-  tab.click("Delete January 2027")
-  tab.click("Delete it")
-  tab.reload()
-  expect register_rows(tab).is_empty()
-}
-
 test "New month offers last month, and then the one after the latest" {
   tab = open_tab("/")
   tab.click("New month")

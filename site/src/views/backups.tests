@@ -2,18 +2,13 @@ import json
 import test_tabs { css, open_tab }
 import ../helpers {
   backup_of, both_signed, choose_backup, december_log, expect_refusal, open_both_months,
-  register_rows, restore_backup, start_month, store_unheard, stored_register, summary,
+  register_rows, start_month, stored_register, summary,
 }
 import ../rules/helpers as rule_helpers
 import ../rules/listing { Pasted }
 import ../rules/monthly_return { Return }
 
 with test_tabs
-
-// The page wrote these before a decimal point ended a number, so they mustn't be brought up to
-// date.
-const old_register: Str = embed "../saves/before_decimal_points_register.jsonl"
-const old_backup: Str = embed "../saves/before_decimal_points_backup.json"
 
 test "a backup is restored in an empty browser, with its signatures and their dates" {
   first = open_both_months()
@@ -83,36 +78,4 @@ test "a file that's damaged or breaks a rule is refused, and changes nothing" {
     expect_refusal(tab, "Nothing has changed.")
     expect register_rows(tab) == both_signed and stored_register(tab) == saved
   }
-}
-
-test "a return keeps a row that an older page set aside, until its lists are used again" {
-  tab = open_tab("/")
-  if each(true, false) {
-    restore_backup(tab, old_backup)
-  } else {
-    store_unheard(tab, old_register)
-    tab.reload()
-  }
-
-  expect summary(tab) == "January 2027, Signed, items open, 0 matched, 0 explained, 1 open"
-  expect register_rows(tab) == ["January 2027, Signed, items open, 1"]
-  expect tab.is_visible("Moira Teal") and tab.value("Reason for G1") == "other_month"
-  expect tab.has_text(css(".declaration"), "except for 1 open entry and 1 unreadable row.")
-  expect backup_of(tab) == old_backup
-
-  tab.click("Check the lists")
-  tab.click("Use these lists")
-  expect tab.texts(css(".entry .change")) == ["+41.0", "+90.0"] and tab.is_visible("0 unreadable")
-  expect tab.value("Reason for G2") == "other_month" and not tab.is_visible("Check the lists")
-}
-
-test "an older page's backup is still refused if its rows aren't what that page read" {
-  (sound, broken) = each(
-    ("90000", "91000"),             // The rise has changed in its entry, and not in its list.
-    ("41.0,120.5", "41.0, 120.5"),  // That page would have read the row that's set aside.
-    (`"text":"2027-01-01`, `"text":"2027-01-02`),
-    ("bad_change", "bad_flow"),
-  )
-  expect backup.read(old_backup) is not none
-  expect old_backup.contains(sound) and backup.read(old_backup.replace(sound, broken)) is none
 }

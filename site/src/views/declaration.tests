@@ -1,5 +1,7 @@
 import test_tabs { css, open_tab }
-import ../helpers { fill_list, fill_lists, open_month, register_rows, sign, start_month, type_signature, use_lists }
+import ../helpers {
+  fill_list, fill_lists, open_month, register_rows, sign, start_month, type_signature, use_lists,
+}
 import ../sample/sample
 
 with test_tabs

@@ -1,5 +1,7 @@
 import test_tabs { css, open_tab }
-import ../helpers { add_row, open_month, register_rows, replace_list, sign, start_month, summary, use_lists }
+import ../helpers {
+  add_row, open_month, register_rows, replace_list, sign, start_month, summary, use_lists,
+}
 import ../rules/entry { Side }
 import ../rules/note { reasons_for }
 
