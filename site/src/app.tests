@@ -1,5 +1,6 @@
+// The page as a whole, and Undo.
 import test_tabs { css, open_tab }
-import ./helpers { sign, start_month, store_unheard, stored_register, type_signature }
+import ./helpers { start_month, store_unheard, stored_register, type_signature }
 
 with test_tabs
 
@@ -30,35 +31,6 @@ test "undo goes back 100 steps" {
   expect tab.value("Moves blur within") == "1" and tab.is_disabled("Undo")
   tab.press_in("Print", "control+shift+z")
   expect tab.value("Moves blur within") == "2"
-}
-
-test "dragging a slider shows its proposals at once, and is one step to undo" {
-  tab = open_tab("/")
-  tab.point_at("Early or late by", 45.0, 8.0)
-  tab.pointer_down()
-  tab.point_at("Early or late by", 60.0, 8.0)
-  tab.point_at("Early or late by", 100.0, 8.0)
-  expect tab.count(css(".tie")) == 17 and tab.is_disabled("Undo")
-  tab.pointer_up()
-  tab.click("Undo")
-  expect tab.value("Early or late by") == "15" and tab.is_disabled("Undo")
-}
-
-test "undo puts the travel slider back" {
-  tab = open_tab("/")
-  tab.type("Fastest", "20")
-  tab.click("Undo")
-  expect tab.value("Fastest") == "70" and tab.count(css(".tie")) == 15
-}
-
-test "ticks outlast retuning, and Escape clears them" {
-  tab = open_tab("/")
-  tab.click("Tick C30")
-  tab.type("Early or late by", "30")
-  tab.click("Tick G24")
-  expect tab.texts(css(".slip h3")) == ["C30 → G24"]
-  tab.press("escape")
-  expect tab.count(css(".slip")) == 0
 }
 
 test "two tabs can't match the same entry, or undo each other's work" {
@@ -92,49 +64,6 @@ test "the page fits a phone and a tablet" {
     tab.resize(width, 800)
     expect not tab.overflows_horizontally(css("html"))
   }
-}
-
-test "a printout has the reasons and remarks, and none of the buttons" {
-  tab = open_tab("/")
-  tab.type("Reason for G11", "unlogged")
-  tab.type("Remark on G11", "Asked the night shift")
-  tab.press("enter")
-  expect tab.is_visible("Paste lists") and tab.is_visible("Sign the return")
-  tab.set_printing(true)
-  expect tab.is_visible("Query: unlogged operation?") and tab.is_visible("Asked the night shift")
-  expect not tab.is_visible("Paste lists") and not tab.is_visible("Sign the return")
-}
-
-test "a printout leaves out Part 1's instructions, and keeps the other parts' notes" {
-  tab = open_tab("/")
-  expect tab.is_visible(css("#part-1 > header p"))
-  tab.set_printing(true)
-  expect not tab.is_visible(css("#part-1 > header p")) and tab.is_visible(css("#part-2 > header p"))
-}
-
-test "a slider that's dragged away and back doesn't stick there" {
-  tab = open_tab("/")
-  tab.type("Early or late by", "1")
-  tab.point_at("Early or late by", 2.0, 8.0)
-  tab.pointer_down()
-  tab.point_at("Early or late by", 100.0, 8.0)
-  tab.point_at("Early or late by", 2.0, 8.0)
-  tab.pointer_up()
-  tab.click("Undo")
-  expect tab.value("Early or late by") == "15"
-}
-
-test "the slip doesn't cover the entry that was just ticked" {
-  tab = open_tab("/")
-  tab.resize(1280, 637)
-
-  // Pointing at the tick itself would scroll the page, which a person's pointer doesn't.
-  before = tab.bounding_box("Tick G3")
-  tab.point_at(css(".desk"), before.x + 5.0, before.y + 5.0)
-  tab.pointer_down()
-  tab.pointer_up()
-  tick = tab.bounding_box("Tick G3")
-  expect tick.y + tick.height < tab.bounding_box(css(".slip")).y
 }
 
 test "a saved return that's damaged isn't passed over in silence" {
@@ -229,50 +158,4 @@ test "the browser asks before a reload just while the return couldn't be saved" 
   tab.type("Reason for G3", "rain")
   tab.reload()
   expect tab.browser_messages().has("Leave site?") == is_full
-}
-
-test "a name that's typed but not signed isn't printed as a signature" {
-  tab = open_tab("/")
-  type_signature(tab)
-  tab.set_printing(true)
-  expect not tab.is_visible(css("input.signature")) and tab.is_visible(css(".signature"))
-}
-
-test "a long station's name is printed in full, even while it's being typed" {
-  name = "Kettle Ghyll Upper and Lower Pumped Storage Power Station No. 2"
-  tab = open_tab("/")
-  tab.type("Station", name)
-  tab.set_printing(true)
-  expect tab.is_visible(name)
-}
-
-// On paper, a field cuts its text short, and shows what has merely been typed.
-test "a printout has no fields" {
-  tab = open_tab("/")
-  tab.type("Reason for G11", "unlogged")
-  tab.click("Tick G1")
-  fields = css("input, select, textarea")
-  expect tab.is_visible(fields)
-  tab.set_printing(true)
-  expect not tab.is_visible(fields)
-  expect tab.texts(css("aside .print-only")) == ["70", "300", "150", "40"]
-}
-
-test "a printout has the names and the signature line below their captions" {
-  tab = open_tab("/")
-  tab.set_printing(true)
-  captions = tab.bounding_boxes(css(".boxes label:not(.gauge-clock) .caption"))
-  blanks = tab.bounding_boxes(css(".boxes label:not(.gauge-clock) .print-only"))
-  expect blanks.size == 3
-  for index, blank in blanks {
-    expect blank.y > captions[index].y + 10.0 and blank.width > 150.0
-  }
-}
-
-test "half-typed words aren't printed over a signature" {
-  tab = open_tab("/")
-  sign(tab)
-  tab.type("Station", "Long Tarn")
-  tab.set_printing(true)
-  expect tab.is_visible("Long Tarn") and tab.texts(css(".stamp")) == ["Draft"]
 }

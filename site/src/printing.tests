@@ -1,9 +1,73 @@
-// Reads back the entries' names and pasted remarks from a printout.
+// What a printout has, and what it leaves out.
 import random { Rng }
-import test_tabs { BrowserTab, css }
-import ./helpers { open_month, start_month, use_lists }
+import test_tabs { BrowserTab, css, open_tab }
+import ./helpers { open_month, sign, start_month, type_signature, use_lists }
 
 with test_tabs
+
+test "a printout has the reasons and remarks, and none of the buttons" {
+  tab = open_tab("/")
+  tab.type("Reason for G11", "unlogged")
+  tab.type("Remark on G11", "Asked the night shift")
+  tab.press("enter")
+  expect tab.is_visible("Paste lists") and tab.is_visible("Sign the return")
+  tab.set_printing(true)
+  expect tab.is_visible("Query: unlogged operation?") and tab.is_visible("Asked the night shift")
+  expect not tab.is_visible("Paste lists") and not tab.is_visible("Sign the return")
+}
+
+test "a printout leaves out Part 1's instructions, and keeps the other parts' notes" {
+  tab = open_tab("/")
+  expect tab.is_visible(css("#part-1 > header p"))
+  tab.set_printing(true)
+  expect not tab.is_visible(css("#part-1 > header p")) and tab.is_visible(css("#part-2 > header p"))
+}
+
+// On paper, a field cuts its text short, and shows what has merely been typed.
+test "a printout has no fields" {
+  tab = open_tab("/")
+  tab.type("Reason for G11", "unlogged")
+  tab.click("Tick G1")
+  fields = css("input, select, textarea")
+  expect tab.is_visible(fields)
+  tab.set_printing(true)
+  expect not tab.is_visible(fields)
+  expect tab.texts(css("aside .print-only")) == ["70", "300", "150", "40"]
+}
+
+test "a printout has the names and the signature line below their captions" {
+  tab = open_tab("/")
+  tab.set_printing(true)
+  captions = tab.bounding_boxes(css(".boxes label:not(.gauge-clock) .caption"))
+  blanks = tab.bounding_boxes(css(".boxes label:not(.gauge-clock) .print-only"))
+  expect blanks.size == 3
+  for index, blank in blanks {
+    expect blank.y > captions[index].y + 10.0 and blank.width > 150.0
+  }
+}
+
+test "a long station's name is printed in full, even while it's being typed" {
+  name = "Kettle Ghyll Upper and Lower Pumped Storage Power Station No. 2"
+  tab = open_tab("/")
+  tab.type("Station", name)
+  tab.set_printing(true)
+  expect tab.is_visible(name)
+}
+
+test "a name that's typed but not signed isn't printed as a signature" {
+  tab = open_tab("/")
+  type_signature(tab)
+  tab.set_printing(true)
+  expect not tab.is_visible(css("input.signature")) and tab.is_visible(css(".signature"))
+}
+
+test "half-typed words aren't printed over a signature" {
+  tab = open_tab("/")
+  sign(tab)
+  tab.type("Station", "Long Tarn")
+  tab.set_printing(true)
+  expect tab.is_visible("Long Tarn") and tab.texts(css(".stamp")) == ["Draft"]
+}
 
 // The width of A4, within its margins.
 const paper_width = 703

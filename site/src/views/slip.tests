@@ -219,3 +219,26 @@ test "the tallest slip leaves her tick in sight as she goes into it" {
   tick = tab.bounding_box("Tick G19")
   expect 0.0 < tick.y and tick.y + tick.height < tab.bounding_box(css(".slip")).y
 }
+
+test "ticks outlast retuning, and Escape clears them" {
+  tab = open_tab("/")
+  tab.click("Tick C30")
+  tab.type("Early or late by", "30")
+  tab.click("Tick G24")
+  expect tab.texts(css(".slip h3")) == ["C30 → G24"]
+  tab.press("escape")
+  expect tab.count(css(".slip")) == 0
+}
+
+test "the slip doesn't cover the entry that was just ticked" {
+  tab = open_tab("/")
+  tab.resize(1280, 637)
+
+  // Pointing at the tick itself would scroll the page, which a person's pointer doesn't.
+  before = tab.bounding_box("Tick G3")
+  tab.point_at(css(".desk"), before.x + 5.0, before.y + 5.0)
+  tab.pointer_down()
+  tab.pointer_up()
+  tick = tab.bounding_box("Tick G3")
+  expect tick.y + tick.height < tab.bounding_box(css(".slip")).y
+}

@@ -145,3 +145,34 @@ test "however a touch on any slider ends, the page shows what's saved and signed
   tab.reload()
   expect tab.texts(figures) == shown
 }
+
+test "dragging a slider shows its proposals at once, and is one step to undo" {
+  tab = open_tab("/")
+  tab.point_at("Early or late by", 45.0, 8.0)
+  tab.pointer_down()
+  tab.point_at("Early or late by", 60.0, 8.0)
+  tab.point_at("Early or late by", 100.0, 8.0)
+  expect tab.count(css(".tie")) == 17 and tab.is_disabled("Undo")
+  tab.pointer_up()
+  tab.click("Undo")
+  expect tab.value("Early or late by") == "15" and tab.is_disabled("Undo")
+}
+
+test "undo puts the travel slider back" {
+  tab = open_tab("/")
+  tab.type("Fastest", "20")
+  tab.click("Undo")
+  expect tab.value("Fastest") == "70" and tab.count(css(".tie")) == 15
+}
+
+test "a slider that's dragged away and back doesn't stick there" {
+  tab = open_tab("/")
+  tab.type("Early or late by", "1")
+  tab.point_at("Early or late by", 2.0, 8.0)
+  tab.pointer_down()
+  tab.point_at("Early or late by", 100.0, 8.0)
+  tab.point_at("Early or late by", 2.0, 8.0)
+  tab.pointer_up()
+  tab.click("Undo")
+  expect tab.value("Early or late by") == "15"
+}
