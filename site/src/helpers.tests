@@ -131,3 +131,13 @@ pub fn open_both_months() -> BrowserTab {
   sign_january(tab)
   tab
 }
+
+// The first is on January, which has one river change, and the second is on an empty December.
+pub fn tabs_on_two_months() -> (BrowserTab, BrowserTab) {
+  (first, second) = (open_tab("/"), open_tab("/"))
+  start_month(first, "January 2027")
+  use_lists(first, "", "2027-01-02 07:50, +5")
+  start_month(second, "December 2026")
+  use_lists(second, "", "")
+  (first, second)
+}

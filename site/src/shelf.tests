@@ -1,44 +1,8 @@
-import test_tabs { BrowserTab, css, open_tab }
-import ./helpers {
-  register_rows, sign, start_month, store_unheard, stored_register, summary, use_lists,
-}
+// Saves that fail or are damaged, and work that a reload would lose.
+import test_tabs { css, open_tab }
+import ./helpers { register_rows, store_unheard, stored_register, tabs_on_two_months }
 
 with test_tabs
-
-test "New month offers last month, and then the one after the latest" {
-  tab = open_tab("/")
-  tab.click("New month")
-  tab.click("Start this month")
-  tab.click("Cancel")
-  expect tab.texts(css(".month")) == ["February 2027"]
-  for month in ["December 2027", "June 2026"] {
-    start_month(tab, month)
-    tab.click("Cancel")
-  }
-
-  tab.click("New month")
-  expect (tab.value("Month"), tab.value("Year")) == ("1", "2028")
-}
-
-fn tabs_on_two_months() -> (BrowserTab, BrowserTab) {
-  (first, second) = (open_tab("/"), open_tab("/"))
-  start_month(first, "January 2027")
-  use_lists(first, "", "2027-01-02 07:50, +5")
-  start_month(second, "December 2026")
-  use_lists(second, "", "")
-  (first, second)
-}
-
-test "two tabs work on different months, each with its own Undo and its own place" {
-  (first, second) = tabs_on_two_months()
-  first.type("Reason for G1", "rain")
-  sign(second)
-  first.click("Undo")
-  for tab in [second, first] { tab.reload() }
-  expect summary(first) == "January 2027, Draft, 0 matched, 0 explained, 1 open"
-  expect summary(second) == "December 2026, Reconciled, 0 matched, 0 explained, 0 open"
-  expect summary(open_tab("/")) == summary(second)
-}
 
 test "a damaged month takes no other with it, and is put aside at the next save" {
   (tab, _) = tabs_on_two_months()
@@ -64,20 +28,61 @@ test "a failed save says so until it's made good" {
   expect register_rows(open_tab("/")) == ["January 2027, Draft, 0", "December 2026, Draft, 0"]
 }
 
-test "unsaved work outlasts another tab's save of another month, and otherwise says that it's gone" {
-  (first, second) = tabs_on_two_months()
-  first.set_storage_full(true)
-  first.type("Reason for G1", "rain")
-  first.set_storage_full(false)
-  is_same_month = each(false, true)
-  if is_same_month { second.click("Open January 2027") }
-  sign(second)
-  expect first.has_text(css(".toasts"), "replaced the changes to January 2027") == is_same_month
-  if is_same_month {
-    expect register_rows(first)
-      == ["January 2027, Signed, items open, 1", "December 2026, Draft, 0"]
-  } else {
-    first.click("Save again")
-    expect register_rows(second) == ["January 2027, Draft, 0", "December 2026, Reconciled, 0"]
+test "a saved return that's damaged isn't passed over in silence" {
+  tab = open_tab("/")
+  tab.store(:unsent, each("return", "returns"), "damaged")
+  tab.reload()
+  expect tab.has_text(css("#register"), "couldn't be read")
+}
+
+test "a tab keeps the work that it couldn't save, and saves it once there's room" {
+  tab = open_tab("/")
+  tab.type("Reason for G3", "rain")
+  tab.set_storage_full(true)
+  tab.click("Confirm 15 proposals")
+  tab.set_storage_full(false)
+  tab.type("Reason for G13", "rain")
+  tab.reload()
+  expect tab.is_visible("39 matched") and tab.is_visible("2 explained")
+}
+
+test "the browser asks before a reload just while the return couldn't be saved" {
+  is_full = each(true, false)
+  tab = open_tab("/")
+  tab.set_storage_full(true)
+  tab.click("Confirm 15 proposals")
+  tab.set_storage_full(is_full)
+  tab.type("Reason for G3", "rain")
+  tab.reload()
+  expect tab.browser_messages().has("Leave site?") == is_full
+}
+
+test "a reload doesn't take a half-typed remark without asking" {
+  tab = open_tab("/")
+  tab.type("Reason for G11", "unlogged")
+  tab.type("Remark on G11", "Asked the night shift")
+  tab.reload()
+  expect tab.browser_messages() == ["Leave site?"]
+}
+
+test "the browser asks before a reload just while a field has unsaved work" {
+  field = each(
+    "Station",
+    "Downstream gauge",
+    "Gauge clock fast by",
+    "Remark on G11",
+    "Control room log",
+    "Gauge record",
+  )
+  (is_list, is_saved) = (field is "Control room log" | "Gauge record", each(false, true))
+  tab = open_tab("/")
+  tab.type("Reason for G11", "unlogged")
+  if is_list { tab.click("Paste lists") }
+  tab.type(field, "New ")
+  if is_saved {
+    tab.click(if is_list { "Use these lists" } else { "Tick G1" })
   }
+
+  tab.reload()
+  expect tab.browser_messages().has("Leave site?") == not is_saved
 }

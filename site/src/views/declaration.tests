@@ -149,3 +149,12 @@ test "an entry that's brought forward doesn't count as a row of the month" {
   expect register_rows(tab)[0] == "February 2027, Signed, items open, 0"
   expect is_warned and tab.has_text(css(".declaration"), nothing_compared)
 }
+
+test "a signature isn't replaced without asking, even on the untouched sample" {
+  tab = open_tab("/")
+  sign(tab)
+  tab.click("Sample month")
+  expect tab.is_visible("Start the sample again?")
+  tab.click("Start again")
+  expect tab.texts(css(".stamp")) == ["Draft"]
+}

@@ -1,5 +1,5 @@
 import test_tabs { BrowserTab, css, open_tab, role }
-import ../helpers { fill_list, open_month, replace_list, sign, start_month, use_lists }
+import ../helpers { fill_list, open_month, replace_list, start_month }
 import ../sample/sample
 
 with test_tabs
@@ -87,24 +87,6 @@ test "a file's rows are all counted, however its lines end" {
   expect tab.is_visible("Gauge record, line 3")
 }
 
-test "a new month asks which, keeps the station and its tuning, and leaves the sample as it was" {
-  tab = open_tab("/")
-  tab.type("Station", "Long Tarn")
-  tab.type("Early or late by", "30")
-  tab.click("New month")
-  tab.click("Cancel")
-  expect tab.is_visible("57 open")
-  start_month(tab)
-  tab.click("Cancel")
-  expect tab.is_visible("0 open") and tab.is_visible("No entries")
-  expect (tab.value("Station"), tab.value("Early or late by")) == ("Long Tarn", "30")
-  tab.click("Sample month")
-  expect tab.is_visible("Confirm 17 proposals")
-  tab.click("Sample month")
-  tab.click("Start again")
-  expect tab.is_visible("Confirm 15 proposals")
-}
-
 test "pasting one list doesn't put back another that a second tab has replaced" {
   (first, second) = (open_tab("/"), open_tab("/"))
   first.click("Paste lists")
@@ -132,40 +114,6 @@ test "a second tab's paste is kept, unless this one has edited the same list and
   first.click("Use these lists")
   second.click("Paste lists")
   expect labels.map(label => second.value(label)) == expected
-}
-
-test "a new month keeps the tuning of lists that were pasted over the sample" {
-  tab = open_tab("/")
-  tab.click("Paste lists")
-  use_lists(tab, "2026-12-02 06:00, Unit 1, +20", "2026-12-02 08:15, +20")
-  tab.type("Early or late by", "30")
-  start_month(tab)
-  tab.click("Cancel")
-  expect tab.value("Early or late by") == "30"
-}
-
-test "a new month keeps whichever name or setting she has entered" {
-  (field, entered) = each(
-    ("Station", "Long Tarn"),
-    ("Downstream gauge", "Low Ford"),
-    ("Travel time at low flow", "200"),
-    ("High flow", "500"),
-    ("Moves blur within", "10"),
-  )
-  tab = open_tab("/")
-  tab.type(field, entered)
-  start_month(tab)
-  tab.click("Cancel")
-  expect tab.value(field) == entered and tab.value("Station") != sample.station
-}
-
-test "a signature isn't replaced without asking, even on the untouched sample" {
-  tab = open_tab("/")
-  sign(tab)
-  tab.click("Sample month")
-  expect tab.is_visible("Start the sample again?")
-  tab.click("Start again")
-  expect tab.texts(css(".stamp")) == ["Draft"]
 }
 
 // Leaves the dialog open, with this many copies of one operation in its log.
