@@ -185,8 +185,7 @@ fn Model.reword(edit self, tab: BrowserTab, remark: Str) {
 }
 
 fn Model.correct_clock(edit self, tab: BrowserTab, fast_by: Int) {
-  tab.type("Gauge clock fast by", "{fast_by}")
-  tab.press("enter")
+  helpers.set_gauge_clock(tab, "{fast_by}")
   corrected = Model { ..self, fast_by }
   if fast_by.abs() <= 180 and @matches.all(found => corrected.can_match(found)) {
     @fast_by = fast_by

@@ -55,6 +55,11 @@ pub fn open_month(log: Str, record: Str, name: Str = "January 2027") -> BrowserT
   tab
 }
 
+pub fn set_gauge_clock(tab: BrowserTab, typed: Str) {
+  tab.type("Gauge clock fast by", typed)
+  tab.press("enter")
+}
+
 pub fn type_signature(tab: BrowserTab) {
   tab.type("Signature of operations supervisor", "Moira Teal")
 }

@@ -1,5 +1,7 @@
 import test_tabs { BrowserTab, css, open_tab }
-import ../helpers { add_row, fill_list, fill_lists, open_month, replace_list, sign }
+import ../helpers {
+  add_row, fill_list, fill_lists, open_month, replace_list, set_gauge_clock, sign,
+}
 
 with test_tabs
 
@@ -61,6 +63,16 @@ test "a confirmed match is listed, and stays there when the tolerance no longer 
     == ["C17 → G14", "15 Dec 09:00", "+42.0", "+41.0", "116 min", "111 min", "Within", ""]
   tab.type("Early or late by", "4")
   expect tab.texts(css("#part-5 td"))[6..] == ["Outside", "No remark"]
+}
+
+test "a travel time is given in hours from 600 minutes on" {
+  tab = open_month("2027-01-04 05:50, Unit 1, +42", "2027-01-04 15:50, +41, 79")
+  for entry in ["C1", "G1"] { tab.click("Tick {entry}") }
+  tab.type("Remark on this match", "Ice jam")
+  tab.click("Confirm outside tolerance")
+  expect tab.texts(css("#part-5 td"))[5] == "10 h 0 min"
+  set_gauge_clock(tab, "1")
+  expect tab.texts(css("#part-5 td"))[5] == "599 min"
 }
 
 test "a list's first row is on the return, whatever it says" {

@@ -1,6 +1,7 @@
 import test_tabs { css, open_tab }
 import ../helpers {
-  fill_list, fill_lists, open_month, register_rows, sign, start_month, type_signature, use_lists,
+  fill_list, fill_lists, open_month, register_rows, set_gauge_clock, sign, start_month,
+  type_signature, use_lists,
 }
 import ../sample/sample
 
@@ -98,6 +99,26 @@ test "the declaration counts the matches that the present tuning puts outside to
   ]
   tab.type("Larger or smaller by", "25")
   expect not tab.has_text(css(".declaration"), "tolerance")
+}
+
+test "the declaration gives what's open, the clock, the rows outside and the poor matches, in turn" {
+  tab = open_month(
+    "2027-01-04 05:50, Unit 1, +42\n2027-01-08 14:00, Fish pass, +1.5\nsmudge",
+    "2027-01-04 08:16, +41, 79\n2027-02-01 01:45, -41, 38",
+  )
+  tab.click("Confirm 1 proposal")
+  set_gauge_clock(tab, "-30")
+  sign(tab)
+  expect tab.texts(css("#part-5 td"))[5] == "176 min"
+  expect tab.texts(css(".stamp")) == ["Signed, items open"]
+  sentences = [
+    "I have compared the control room log with the gauge record.",
+    "Every entry is matched or explained, except for 1 open entry and 1 unreadable row.",
+    "The gauge's times are corrected for a clock 30 min slow.",
+    "1 row is outside the month.",
+    "1 match is outside tolerance (1 with no remark).",
+  ]
+  expect tab.texts(css(".declaration")) == [sentences.join(" ")]
 }
 
 const nothing_compared = "No pasted row is an entry of this month."

@@ -1,5 +1,5 @@
 import test_tabs { css, open_tab }
-import ../helpers { start_month, use_lists }
+import ../helpers { open_month, register_rows, sign, start_month, summary, use_lists }
 import ../sample/sample
 
 with test_tabs
@@ -60,4 +60,19 @@ test "a new month keeps whichever name or setting she has entered" {
   start_month(tab)
   tab.click("Cancel")
   expect tab.value(field) == entered and tab.value("Station") != sample.station
+}
+
+test "choosing a month that's kept just opens it" {
+  tab = open_month("2027-01-04 05:50, Unit 1, +42", "2027-01-04 08:16, +41, 79")
+  tab.click("Confirm 1 proposal")
+  sign(tab)
+  start_month(tab, "February 2027")
+  tab.click("Cancel")
+  tab.click("New month")
+  tab.type("Month", "January")
+  expect tab.is_visible("This month is in the register already.")
+  tab.click("Open this month")
+  expect tab.count(css("dialog")) == 0
+  expect summary(tab) == "January 2027, Reconciled, 2 matched, 0 explained, 0 open"
+  expect register_rows(tab) == ["February 2027, Draft, 0", "January 2027, Reconciled, 0"]
 }

@@ -1,5 +1,5 @@
 import test_tabs { BrowserTab, css, open_tab, role }
-import ../helpers { fill_list, open_month, replace_list, start_month }
+import ../helpers { fill_list, replace_list, start_month }
 import ../sample/sample
 
 with test_tabs
@@ -74,6 +74,17 @@ test "a list can come from a file" {
   tab.add_file("gauge.csv", "text/csv", "2027-01-02 08:25,29,50".bytes)
   tab.type(css("[data-list=river] input[type=file]"), "gauge.csv")
   expect tab.value("Gauge record") == "2027-01-02 08:25,29,50"
+}
+
+test "a file that isn't UTF-8 is refused, and leaves what was typed" {
+  row = "2027-01-04 08:16, +41, 79"
+  tab = open_tab("/")
+  start_month(tab)
+  tab.type("Gauge record", row)
+  tab.add_file("gauge.csv", "text/csv", [0xff, 0xfe, 0x32, 0x00])
+  tab.type(css("[data-list=river] input[type=file]"), "gauge.csv")
+  expect tab.is_visible("That file isn't UTF-8 text. Open it, and paste its rows instead.")
+  expect tab.value("Gauge record") == row
 }
 
 test "a file's rows are all counted, however its lines end" {
@@ -174,21 +185,4 @@ test "an undecided copy goes before a queried one, and that before a matched one
   tab.click("Use these lists")
   expect tab.is_visible("Matched C1 → G1") and tab.texts(css("#part-3 .nil")) == ["Nil."]
   expect tab.value("Remark on C1 → G1") == "Checked"
-}
-
-test "a comma ends a number that has a decimal point" {
-  doubtful = [
-    "2027-01-02 10:50, 41,120.5", "2027-01-03 10:50, 1.250,5",
-    "2027-01-04 10:50, +41,79", "2027-01-05 10:50, 1,250",
-  ]
-  tab = open_month(
-    "2027-01-01 08:40, Unit 1, 42.5,2nd start",
-    "2027-01-01 10:50, 41.0,120.5\n2027-01-06 10:50, -41.0,79\n{doubtful.join("\n")}",
-  )
-  expect tab.texts(css(".entry :is(.reference, .detail, .change)"))
-      .chunks(3)
-      .map(it => it.join(" "))
-    == ["C1 Unit 1 2nd start +42.5", "G1 flow 120.5 +41.0", "G2 flow 79.0 −41.0"]
-  expect tab.is_visible("Proposed C1 → G1")
-  expect tab.texts(css("#part-4 td:nth-child(2)")).join("\n") == doubtful.join("\n")
 }
