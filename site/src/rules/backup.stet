@@ -1,7 +1,7 @@
 // The register's returns, as one file.
 import json { Json }
-import ./listing { Edition }
 import ./monthly_return { Contents, Return }
+import ./older_reading
 import ./period { Period }
 import ./register { Register }
 
@@ -16,9 +16,8 @@ fn misread_among(kept: [Return]) -> List<Period> {
 
 // An older page didn't name the returns that agreed with its own reading, so that counts too.
 fn is_a_known_reading(contents: Contents) -> Bool {
-  Edition.all.any(edition => {
-    contents.agrees_with(contents.pasted.read(contents.period, edition: edition))
-  })
+  contents.agrees_with(contents.pasted.read(contents.period))
+    or contents.agrees_with(older_reading.read(contents.pasted, contents.period))
 }
 
 pub fn write(register: Register) -> Text {

@@ -68,7 +68,7 @@ test "an older page's return is restored, whatever the row that it set aside now
     "2027-01-02 07:50, 41.0,12",     // It has another fault.
   )
   (pasted, period) = (Pasted { river }, Period.month(time.YearMonth { year: 2027, month: 1 }))
-  unreadable = pasted.read(period, edition: :before_decimal_points).unreadable
+  unreadable = older_reading.read(pasted, period).unreadable
   contents = Contents { period, pasted, unreadable }
   expect unreadable.size == 1 and not contents.agrees_with(pasted.read(period))
   expect read(json.encode(Backup { returns: [Return(contents)], misread: [] })) is not none

@@ -5,9 +5,10 @@ import ./copies { numbered_afresh }
 import ./entry { Entry }
 import ./fit { measure, needs_remark }
 import ./ledger { Ledger, carries_decisions_over, only_adds_matches, spares_matches }
-import ./listing { Listing, Outside, Pasted, Unreadable, filled_lines, has_every_row }
+import ./listing { Listing, Outside, Pasted, Unreadable, has_every_row }
 import ./matches { Match, dam_comes_first, differs_only_in_remark }
 import ./period { Period, month_of }
+import ./rows { filled_lines }
 import ./tuning { Tuning }
 
 pub data Contents {
@@ -111,8 +112,8 @@ pub fn Contents.with_lists(self, pasted: Pasted) -> Contents {
       - unreadable.size
       - outside.size
     <= 2
-  claim has_every_row(reading, :dam, dam, pasted.date_order, @period, :current)
-  claim has_every_row(reading, :river, river, pasted.date_order, @period, :current)
+  claim has_every_row(reading, :dam, dam, pasted.date_order, @period)
+  claim has_every_row(reading, :river, river, pasted.date_order, @period)
 
   // The supervisor loses no work, apart from her decisions about rows that have gone.
   claim carries_decisions_over(result.ledger, @ledger)
