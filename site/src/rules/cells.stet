@@ -1,5 +1,6 @@
 // Reads times and flows as loggers and spreadsheets write them.
 import time
+import ./commas { without_comma }
 import ./entry { Flow, Minute, cumec, minutes_a_day }
 
 pub table DateOrder | label: Str {
@@ -69,15 +70,7 @@ fn read_sixtieths(text: Str) -> Int? {
 // Reads a number of m³/s, such as "+42", "−7,5" or "1,250.0 m³/s", to the nearest liter.
 pub fn read_flow(text: Str) -> Flow? {
   bare = flow_units.filter_map(unit => text.strip_suffix(unit)).first() else text
-  plain = try with_decimal_point(bare.trim().replace("−", "-"))
+  plain = try without_comma(bare.trim().replace("−", "-"))
   if not plain.bytes.all(byte => byte is '0'..='9' | '+' | '-' | '.') { return none }
   Flow.of(try ((try plain.to_float()) * F64(cumec)).round().to_int())
-}
-
-// Returns none for a number such as 1,250, whose comma could mean either of two things.
-fn with_decimal_point(text: Str) -> Text? {
-  (whole, some(rest)) = text.cut(',') else return text
-  if rest.find('.') == 3 { return "{whole}{rest}" }
-  if rest.size == 3 and whole.to_int() != 0 { return none }
-  "{whole}.{rest}"
 }

@@ -2,9 +2,10 @@
 // as "10:50, 41.0,120.5". Only a backup's check reads that way, to tell an old return from a
 // damaged one.
 import ./cells { DateOrder }
+import ./commas { runs_into_digits }
 import ./listing { Listing, Pasted }
 import ./period { Period }
-import ./rows { Fault, PastedRow, runs_into_digits, time_and_cells }
+import ./rows { Fault, PastedRow, time_and_cells }
 
 pub fn read(pasted: Pasted, period: Period) -> Listing {
   var pasted_rows = pasted.rows()
@@ -19,7 +20,7 @@ pub fn read(pasted: Pasted, period: Period) -> Listing {
 // for first.
 fn older_fault(row: PastedRow, order: DateOrder) -> Fault? {
   (_, after_time) = time_and_cells(row.text, order) catch _ { return none }
-  in_doubt = after_time.map(cell => not cell.is_empty() and runs_into_digits(cell, row.text))
+  in_doubt = after_time.map(cell => runs_into_digits(cell, row.text))
   match (row.side, row.reading, in_doubt) {
     (:dam, :entry(_), [_, true, ..]) => :bad_change
     (:river, _, [true, ..]) => :bad_change

@@ -2,6 +2,7 @@
 import csv
 import unicode
 import ./cells { DateOrder, read_flow, read_time }
+import ./commas { may_be_cut_short, separator_of }
 import ./entry { Entry, Flow, Minute, Side }
 
 pub table Fault   | message: Str {
@@ -99,33 +100,6 @@ pub fn time_and_cells(line: Str, order: DateOrder) -> (Minute, List<Text>) {
   (at, row)
 }
 
-// Where a space follows the comma before it, 1,250 may be one number and not two cells.
-fn is_cut_short(cell: Str, line: Str) -> Bool {
-  if read_flow(cell) is none { return false }
-  if separator_of(line) == ',' and has_decimal_point(cell) { return false }
-  runs_into_digits(cell, line)
-}
-
-pub fn runs_into_digits(cell: Str, line: Str) -> Bool {
-  pieces = line.split(',').list()
-  for index in 1..pieces.size {
-    space = pieces[index - 1].strip_suffix(cell) else continue
-    next = pieces[index].bytes.first() else continue
-    if not space.is_empty() and space.is_blank() and next.is_digit() { return true }
-  }
-
-  false
-}
-
-// A point before exactly three digits may only mark off the thousands, as in 1.250,5.
-fn has_decimal_point(number: Str) -> Bool {
-  (_, some(rest)) = number.cut('.') else return false
-  (rest.bytes.find_where(byte => not byte.is_digit()) else rest.size) != 3
-}
-
-// A row begins with its date, so the first separator in it is the real one.
-fn separator_of(line: Str) -> u8? { line.bytes.first_where(byte => byte is '\t' | ',' | ';') }
-
 // Each line is read by itself, so that a stray quote can't swallow the rows below it.
 fn split_row(line: Str) -> List<Text> {
   byte = separator_of(line) else fail Fault.no_columns
@@ -143,15 +117,15 @@ fn read_operation(at: Minute, row: [Text], line: Str) -> Entry {
   if plant.is_empty() or read_flow(plant) is not none { fail Fault.no_plant }
   change = read_change(row.get(1) else "")
   remark = read_remark(row)
-  if is_cut_short(row[1], line) { fail Fault.bad_change }
+  if may_be_cut_short(row[1], line) { fail Fault.bad_change }
   Entry { side: :dam, at, change, plant, remark }
 }
 
 fn read_river_change(at: Minute, row: [Text], line: Str) -> Entry {
   (change_cell, flow_cell) = (row.first() else "", row.get(1) else "")
-  if is_cut_short(change_cell, line) { fail Fault.bad_change }
+  if may_be_cut_short(change_cell, line) { fail Fault.bad_change }
   change = read_change(change_cell)
-  if is_cut_short(flow_cell, line) { fail Fault.bad_flow }
+  if may_be_cut_short(flow_cell, line) { fail Fault.bad_flow }
   flow_after = read_flow_after(flow_cell, change)
   Entry { side: :river, at, change, flow_after, remark: read_remark(row) }
 }
