@@ -8,6 +8,8 @@ import ./matches {
 }
 import ./note { Note, Reason }
 
+part ledger/open_count, ledger/relisting
+
 pub type Ledger {
   pub readonly entries: Set<Entry>,
   pub readonly confirmed: Matches,
@@ -34,49 +36,6 @@ pub fn Ledger.new(take entries: Set<Entry>) -> Ledger {
 }
 
 pub fn Ledger.decisions(self) -> Int { @confirmed.all.size + @notes.size }
-
-// This is quicker than drawing up a statement, so the register can give it for every month.
-pub fn Ledger.open_count(self) -> Int {
-  claim result == @entries.keys().count(entry => not @is_settled(entry))
-
-  proof counts_each_settled_entry_once(self)
-  @entries.size
-    - @confirmed.all.sum(found => found.entries.size)
-    - @notes.count((entry, note) => note.explains(entry.side))
-}
-
-pub spec fn Ledger.is_settled(self, entry: Entry) -> Bool {
-  @confirmed.has_entry(entry) or @is_explained(entry)
-}
-
-spec fn Ledger.is_explained(self, entry: Entry) -> Bool {
-  @notes.get(entry) is some(note) and note.explains(entry.side)
-}
-
-// A settled entry is in just one match, or has just one note.
-proof fn counts_each_settled_entry_once(ledger: Ledger) {
-  claim ledger.entries.keys().count(entry => ledger.is_settled(entry))
-    == ledger.confirmed.all.sum(found => found.entries.size)
-      + ledger.notes.count((entry, note) => note.explains(entry.side))
-
-  matched = ledger.confirmed.all.flat_map(found => found.entries)
-  explained = ledger.notes.keys().filter(entry => ledger.is_explained(entry))
-  settled = ledger.entries.keys().filter(entry => ledger.is_settled(entry))
-  lists_each_entry_once(ledger.confirmed.all)
-  prove explained.size == ledger.notes.count((entry, note) => note.explains(entry.side))
-  prove (matched + explained).all_distinct(it => it) and settled.all_distinct(it => it)
-  prove every entry: Entry { matched.has(entry) == ledger.confirmed.has_entry(entry) }
-  prove every entry: Entry { explained.has(entry) == ledger.is_explained(entry) }
-  prove every entry: Entry {
-    if ledger.is_settled(entry) { ledger.entries.has(entry) }
-  }
-
-  prove every entry: Entry { settled.has(entry) == ledger.is_settled(entry) }
-  prove every entry in matched + explained { settled.has(entry) }
-  prove every entry in settled { (matched + explained).has(entry) }
-  pigeonhole(matched + explained, it => it, settled)
-  pigeonhole(settled, it => it, matched + explained)
-}
 
 pub fn Ledger.is_unconfirmed(self, entry: Entry) -> Bool {
   claim result
@@ -219,187 +178,4 @@ pub spec fn differs_only_in_clock(now: Ledger, was: Ledger) -> Bool {
   identical(now.entries, was.entries)
     and identical(now.confirmed, was.confirmed)
     and identical(now.notes, was.notes)
-}
-
-// Takes the entries of lists that were pasted again.
-pub fn Ledger.relist(edit self, take entries: Set<Entry>) {
-  claim identical(@entries, old entries) and @gauge_clock == old @gauge_clock
-  claim carries_decisions_over(self, old self)
-  claim spares_matches(self, old self)
-  claim keeps_notes_on_their_rows(self, old self)
-
-  successors = @successors_in(entries)
-  @confirmed.carry_over(successors)
-  prove every found in old @confirmed.all {
-    every kept in @confirmed.all {
-      if is_successor(kept, found, successors) {
-        kept.entries.map(entry => entry.row()) == found.entries.map(entry => entry.row())
-      }
-    }
-  }
-
-  @notes = notes_carried_over(@notes, successors)
-  @entries = entries
-}
-
-// The entries that would go with a match or a reason on them, if just these were listed.
-pub fn Ledger.decided_but_unlisted(self, listed: Set<Entry>) -> List<Entry> {
-  claim result.is_empty() == has_room_for_decided(listed, self)
-  claim every entry in result {
-    @entries.has(entry)
-      and not @is_undecided(entry)
-      and any other in @entries { other.row() == entry.row() and not listed.has(other) }
-  }
-
-  successors = @successors_in(listed)
-  @entries.keys().filter(entry => not successors.has(entry) and not @is_undecided(entry))
-}
-
-fn Ledger.successors_in(self, listed: Set<Entry>) -> Map<Entry, Entry> {
-  claim only_renumbers(result)
-  claim every _, successor in result { listed.has(successor) }
-
-  // A row that has lost no copy is left as it was.
-  claim every entry in @entries {
-    if every other in @entries { other.row() != entry.row() or listed.has(other) } {
-      result.get(entry) == entry
-    }
-  }
-
-  claim every entry in @entries {
-    if @confirmed.has_entry(entry) and has_room_for_matched(listed, self, entry) {
-      result.has(entry)
-    }
-  }
-
-  matched = Set.of(@confirmed.all.flat_map(found => found.entries))
-  ranked = @entries.keys().sorted_by(entry => {
-    (rank(matched.has(entry), @notes.get(entry)?.reason), entry.repeat)
-  })
-
-  prove every entry: Entry { matched.has(entry) == @confirmed.has_entry(entry) }
-  prove every at, entry in ranked {
-    if matched.has(entry) { copies_in(ranked[..at], entry) < matched_copies(self, entry) }
-  } by {
-    matched_copies_come_first(self, ranked, at)
-  }
-
-  successors_of(ranked, listed)
-}
-
-// Where a row has lost copies, those that rank first stay.
-table rank(is_matched: Bool, reason: Reason?) -> Int {
-  true | _                   => 1
-  _    | some(:logged_twice) => 4
-  _    | none                => 3
-  _    | _                   => 2
-}
-
-fn notes_carried_over(notes: Map<Entry, Note>, successors: Map<Entry, Entry>) -> Map<Entry, Note> {
-  proved require only_renumbers(successors)
-  claim every entry, successor in successors { result.get(successor) == notes.get(entry) }
-  claim every noted, _ in result {
-    any _, successor in successors { successor == noted }
-  }
-
-  var carried = Map<Entry, Note>()
-  for entry, note in notes {
-    invariant every other, successor in successors {
-      carried.get(successor) == if _rest.has(other) { none } else { notes.get(other) }
-    }
-
-    if successors.get(entry) is some(successor) { carried[successor] = note }
-  }
-
-  carried
-}
-
-// A decision follows its entries, and stands just as long as they all do. None is made up.
-pub spec fn carries_decisions_over(now: Ledger, was: Ledger) -> Bool {
-  successors = was.successors_in(now.entries)
-  keeps_matches = every found in was.confirmed.all {
-    if every entry in found.entries { successors.has(entry) } {
-      any kept in now.confirmed.all { is_successor(kept, found, successors) }
-    }
-  }
-
-  adds_no_match = every kept in now.confirmed.all {
-    any found in was.confirmed.all { is_successor(kept, found, successors) }
-  }
-
-  keeps_notes = every entry, successor in successors {
-    now.notes.get(successor) == was.notes.get(entry)
-  }
-
-  adds_no_note = every noted, _ in now.notes {
-    any _, successor in successors { successor == noted }
-  }
-
-  keeps_matches and adds_no_match and keeps_notes and adds_no_note
-}
-
-// A row that has lost no copy has its notes where they were, and no note passes to another row.
-pub spec fn keeps_notes_on_their_rows(now: Ledger, was: Ledger) -> Bool {
-  (every entry in was.entries {
-    if every other in was.entries { other.row() != entry.row() or now.entries.has(other) } {
-      now.notes.get(entry) == was.notes.get(entry)
-    }
-  })
-    and every entry, note in now.notes {
-      any other, its_note in was.notes { other.row() == entry.row() and its_note == note }
-    }
-}
-
-// Every match and reason stands, on the same rows and with the same remark, and none is added.
-pub spec fn keeps_every_decision(now: Ledger, was: Ledger) -> Bool {
-  opaque
-
-  carries_decisions_over(now, was) and has_room_for_decided(now.entries, was)
-}
-
-spec fn has_room_for_decided(listed: Set<Entry>, was: Ledger) -> Bool {
-  every entry in was.entries {
-    if was.confirmed.has_entry(entry) or was.notes.has(entry) {
-      was.successors_in(listed).has(entry)
-    }
-  }
-}
-
-// No match is undone while each of its rows has as many copies left as were matched.
-pub spec fn spares_matches(now: Ledger, was: Ledger) -> Bool {
-  every found in was.confirmed.all {
-    if every entry in found.entries { has_room_for_matched(now.entries, was, entry) } {
-      any kept in now.confirmed.all {
-        kept.remark == found.remark
-          and kept.entries.map(entry => entry.row()) == found.entries.map(entry => entry.row())
-      }
-    }
-  }
-}
-
-spec fn has_room_for_matched(listed: Set<Entry>, was: Ledger, entry: Entry) -> Bool {
-  has_copies(listed, entry, matched_copies(was, entry))
-}
-
-spec fn matched_copies(ledger: Ledger, entry: Entry) -> Int {
-  ledger.entries.keys().count(it => it.row() == entry.row() and ledger.confirmed.has_entry(it))
-}
-
-proof fn matched_copies_come_first(ledger: Ledger, ranked: [Entry], at: Size) {
-  require at < ranked.size and is_permutation(ranked, ledger.entries.keys())
-  require if ledger.confirmed.has_entry(ranked[at]) {
-    every other in ranked[..at] { ledger.confirmed.has_entry(other) }
-  }
-
-  claim if ledger.confirmed.has_entry(ranked[at]) {
-    copies_in(ranked[..at], ranked[at]) < matched_copies(ledger, ranked[at])
-  }
-
-  entry = ranked[at]
-  if not ledger.confirmed.has_entry(entry) { return }
-  count_same(
-    ranked[..at],
-    it => it.row() == entry.row(),
-    it => it.row() == entry.row() and ledger.confirmed.has_entry(it),
-  )
 }
