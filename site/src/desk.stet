@@ -7,7 +7,7 @@ import ./rules/carrying { Blocked }
 import ./rules/entry { Entry, Side }
 import ./rules/gauge_clock { GaugeClock }
 import ./rules/ledger {
-  differs_only_in_clock, differs_only_in_notes, only_adds_matches, suits_every_match,
+  differs_only_in_clock, differs_only_in_notes, only_adds_matches, refusal_of, suits_every_match,
 }
 import ./rules/listing { Pasted }
 import ./rules/matches { Match, differs_only_in_remark }
@@ -256,18 +256,7 @@ pub fn set_gauge_clock(clock: GaugeClock) {
 
   var is_accepted = true
   amend(it => is_accepted = it.ledger.set_gauge_clock(clock))
-  if not is_accepted { toasts.show(refusal_of(clock), kind: :error, duration: 20s) }
-}
-
-// A mistyped figure can run into every match of the month.
-const most_matches_named = 5
-
-fn refusal_of(clock: GaugeClock) -> Text {
-  in_the_way = @pairings.filter(it => it.is_confirmed and not it.found.is_in_order(clock))
-  var named = in_the_way.map(it => it.title())
-  named.truncate(most_matches_named)
-  if named.size < in_the_way.size { named.push("and {in_the_way.size - named.size} more") }
-  "That figure would put a river change at or before an operation that it's matched to. First release {named.join("; ")}."
+  if not is_accepted { toasts.show(refusal_of(clock, @pairings), kind: :error, duration: 20s) }
 }
 
 // Returns false if they're refused.

@@ -7,8 +7,9 @@ import ./matches {
   Match, Matches, dam_comes_first, differs_only_in_remark, is_successor, lists_each_entry_once,
 }
 import ./note { Note, Reason }
+import ./pairing { Pairing }
 
-part ledger/open_count, ledger/relisting
+part ledger/correcting, ledger/open_count, ledger/relisting
 
 pub type Ledger {
   pub readonly entries: Set<Entry>,
@@ -156,26 +157,4 @@ pub spec fn differs_only_in_notes(now: Ledger, was: Ledger, noted: [Entry]) -> B
     and every other: Entry {
       noted.has(other) or now.notes.get(other) == was.notes.get(other)
     }
-}
-
-// Returns false, and does nothing, if the river would then come first in a confirmed match.
-pub fn Ledger.set_gauge_clock(edit self, clock: GaugeClock) -> ignorable Bool {
-  claim result == suits_every_match(clock, old self)
-  claim @gauge_clock == if result { clock } else { old @gauge_clock }
-  claim differs_only_in_clock(self, old self)
-
-  if not @confirmed.all.all(found => found.is_in_order(clock)) { return false }
-  @gauge_clock = clock
-  true
-}
-
-pub spec fn suits_every_match(clock: GaugeClock, ledger: Ledger) -> Bool {
-  every found in ledger.confirmed.all { dam_comes_first(found.entries, clock) }
-}
-
-// No entry is added or dropped, and no match, reason or remark is lost.
-pub spec fn differs_only_in_clock(now: Ledger, was: Ledger) -> Bool {
-  identical(now.entries, was.entries)
-    and identical(now.confirmed, was.confirmed)
-    and identical(now.notes, was.notes)
 }
