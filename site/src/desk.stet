@@ -3,6 +3,7 @@ import storage
 import time { YearMonth }
 import extra/undo
 import widgets/toasts
+import ./row_audit { row_audit }
 import ./rules/carrying { Blocked }
 import ./rules/entry { Entry, Side }
 import ./rules/gauge_clock { GaugeClock }
@@ -51,23 +52,8 @@ pub live can_redo = @history.can_redo()
 // since that can undo her matches and her signature.
 pub live is_misread = not @contents.agrees_with(@listing)
 
-// Only the claims below read these. Once the rows agree with the lists, nothing but Undo may bring
-// back those that the save came with.
-var loaded = @contents
-var has_been_reread = false
-
-live has_loaded_rows = not @has_been_reread
-  and @pasted == @loaded.pasted
-  and @ledger.entries == @loaded.ledger.entries
-  and @contents.unreadable == @loaded.unreadable
-  and @contents.outside == @loaded.outside
-
-// No control adds or drops a row, other than by changing the pasted lists.
-tested claim @has_loaded_rows
-  or @ledger.entries == @brought_forward.union(@contents.pasted.read(@period).entries)
-
-tested claim @has_loaded_rows or @contents.unreadable == @contents.pasted.read(@period).unreadable
-tested claim @has_loaded_rows or @contents.outside == @contents.pasted.read(@period).outside
+// This only serves the tests.
+live audit = row_audit()
 
 fn can_open(period: Period) -> Bool { period == :sample or shelf.register.returns.has(period) }
 
@@ -95,7 +81,7 @@ pub fn open(chosen: Period) {
 // Undo mustn't bring back another return, or erase what another tab has done to this one.
 fn start_afresh() {
   @history.clear()
-  (@loaded, @has_been_reread) = (@contents, false)
+  @audit.after_loading()
 }
 
 fn catch_up() {
@@ -137,7 +123,7 @@ fn revise(step: fn(edit Register, edit Return) fails Blocked) -> ignorable Bool 
 
 // Makes one step that can be undone, and saves it.
 fn record(change: fn(edit Return)) -> ignorable Bool {
-  @has_been_reread = not @is_misread
+  @audit.before_step()
   revise((register, revised) => @history.change(edit revised, it => {
     change(edit it)
     register.put(it)
@@ -146,7 +132,7 @@ fn record(change: fn(edit Return)) -> ignorable Bool {
 
 // If this or the next is refused, the history is put back as it was.
 pub fn step_back() {
-  @has_been_reread = false
+  @audit.before_undo()
   if not @can_undo { return }
   revise((register, revised) => {
     if not @history.undo(edit revised) { return }
