@@ -54,19 +54,14 @@ pub fn numbered_afresh(entries: [Entry]) -> Set<Entry> {
     result.has(entry) == (0 <= entry.repeat < copies_in(entries, entry))
   }
 
-  var numbered = Set<Entry>(), taken = Map<Entry, Int>()
+  repeats = repeats_in(entries)
+  var numbered = Set<Entry>()
   for at, entry in entries {
     invariant every other: Entry {
-      (taken.get(other.row()) else 0) == copies_in(entries[..at], other)
+      numbered.has(other) == (0 <= other.repeat < copies_in(entries[..at], other))
     }
 
-    invariant every other: Entry {
-      numbered.has(other) == (0 <= other.repeat < (taken.get(other.row()) else 0))
-    }
-
-    repeat = taken.get(entry.row()) else 0
-    numbered.add(entry.as_copy(repeat))
-    taken[entry.row()] = repeat + 1
+    numbered.add(entry.as_copy(repeats[at]))
   }
 
   numbered
@@ -90,6 +85,26 @@ pub spec fn copies_in(entries: [Entry], entry: Entry) -> Int {
   entries.count(other => other.row() == entry.row())
 }
 
+// For each entry, how many copies of its row come before it.
+fn repeats_in(entries: [Entry]) -> List<Int> {
+  claim result.size == entries.size
+  claim every at, entry in entries { result[at] == copies_in(entries[..at], entry) }
+
+  var repeats = List<Int>(), seen = Map<Entry, Int>()
+  for at, entry in entries {
+    invariant every other: Entry {
+      (seen.get(other.row()) else 0) == copies_in(entries[..at], other)
+    }
+
+    edit copies = seen.get_or_insert(entry.row(), 0)
+    repeats.push(copies)
+    copies += 1
+  }
+
+  repeats
+}
+
+// A row is full from its first copy that isn't listed.
 fn those_with_room(ranked: [Entry], listed: Set<Entry>) -> List<Entry> {
   claim every entry in result { ranked.has(entry) }
   claim every entry: Entry { has_copies(listed, entry, copies_in(result, entry)) }
@@ -97,21 +112,26 @@ fn those_with_room(ranked: [Entry], listed: Set<Entry>) -> List<Entry> {
     if has_copies(listed, entry, copies_in(ranked[..at], entry) + 1) { result.has(entry) }
   }
 
-  var staying = List<Entry>(), taken = Map<Entry, Int>()
+  repeats = repeats_in(ranked)
+  var staying = List<Entry>(), full = Set<Entry>()
   for at, entry in ranked {
-    invariant every other: Entry { (taken.get(other.row()) else 0) == copies_in(staying, other) }
-    invariant every other: Entry { copies_in(staying, other) <= copies_in(ranked[..at], other) }
-    invariant every other: Entry { has_copies(listed, other, taken.get(other.row()) else 0) }
+    invariant every other: Entry { has_copies(listed, other, copies_in(staying, other)) }
+    invariant every other: Entry {
+      if full.has(other.row()) {
+        not has_copies(listed, other, copies_in(ranked[..at], other))
+      } else {
+        copies_in(staying, other) == copies_in(ranked[..at], other)
+      }
+    }
+
     invariant every earlier in 0..at {
       if has_copies(listed, ranked[earlier], copies_in(ranked[..earlier], ranked[earlier]) + 1) {
         staying.has(ranked[earlier])
       }
     }
 
-    repeat = taken.get(entry.row()) else 0
-    if not listed.has(entry.as_copy(repeat)) { continue }
-    staying.push(entry)
-    taken[entry.row()] = repeat + 1
+    if full.has(entry.row()) { continue }
+    if listed.has(entry.as_copy(repeats[at])) { staying.push(entry) } else { full.add(entry.row()) }
   }
 
   staying
@@ -122,21 +142,16 @@ fn renumber(entries: [Entry]) -> Map<Entry, Entry> {
   claim every entry: Entry { result.has(entry) == entries.has(entry) }
   claim every entry, successor in result { 0 <= successor.repeat < copies_in(entries, entry) }
 
-  var successors = Map<Entry, Entry>(), taken = Map<Entry, Int>()
+  repeats = repeats_in(entries)
+  var successors = Map<Entry, Entry>()
   for at, entry in entries {
-    invariant every other: Entry {
-      (taken.get(other.row()) else 0) == copies_in(entries[..at], other)
-    }
-
     invariant every other, successor in successors {
-      0 <= successor.repeat < (taken.get(other.row()) else 0)
+      0 <= successor.repeat < copies_in(entries[..at], other)
     }
 
     invariant only_renumbers(successors)
 
-    repeat = taken.get(entry.row()) else 0
-    successors[entry] = entry.as_copy(repeat)
-    taken[entry.row()] = repeat + 1
+    successors[entry] = entry.as_copy(repeats[at])
   }
 
   successors
