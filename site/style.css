@@ -42,6 +42,7 @@
 .typed { font-family: var(--typed) }
 .filled { color: var(--blue); white-space: normal; overflow-wrap: anywhere }
 .nil { padding: 14px 12px }
+.footnote { padding: 4px 12px; border-top: var(--hairline); overflow-wrap: anywhere }
 .amiss { color: var(--red) }
 .small-print { font: italic 14px/1.35 var(--font-heading); color: var(--faint-ink) }
 

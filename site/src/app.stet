@@ -9,9 +9,10 @@ import ./rules/ledger { Ledger }
 import ./rules/monthly_return { Contents, Return }
 import ./rules/register { Register }
 import ./shelf
-import ./views/account { Account, ConfirmedMatches, RowsSetAside }
+import ./views/account { Account }
 import ./views/backups
 import ./views/columns { Columns }
+import ./views/confirmed_matches { ConfirmedMatches }
 import ./views/declaration { Declaration }
 import ./views/exceptions { Exceptions }
 import ./views/in_full { InFull }
@@ -20,6 +21,7 @@ import ./views/month_form { MonthDialog }
 import ./views/part { Part }
 import ./views/paste_form { PasteDialog }
 import ./views/register_list { RegisterList }
+import ./views/set_aside { RowsSetAside }
 import ./views/slip { Slip }
 import ./views/toolbar { Toolbar }
 import ./views/tuner { ConfirmAll, Tuner }

@@ -1,6 +1,6 @@
 // Checks, after every event of a page test, that no control has added or dropped a row, other than
-// by changing the pasted lists. The desk tells it what has happened, and nothing on the page depends
-// on it.
+// by changing the pasted lists. The desk tells it what has happened, and nothing on the page
+// depends on it.
 import ./desk
 
 pub helper row_audit() {

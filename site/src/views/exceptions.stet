@@ -1,4 +1,4 @@
-// The numbered list of entries that are in no match, each with a place for its explanation.
+// Part 3, which numbers the entries that are in no match, each with a place for its explanation.
 import fields
 import json
 import ../desk
