@@ -1,4 +1,5 @@
-// A blank on the return, which is filled in with a line of text.
+// A blank on the return, which is filled in with a line of text. Style sheets can't see a field's
+// value, so each blank repeats it in `data-text`.
 import router
 
 // What's typed is handed over, as one step to undo, at Enter, on leaving the field or on printing.
@@ -32,6 +33,7 @@ pub view Blank(text: Str, on.fill: Text, ...input) {
   <input
     ...
     class="typed screen-only"
+    data-text={@draft.shown}
     value={@draft.shown}
     on.input={@draft.show(value)}
     on.change={@draft.finish()}

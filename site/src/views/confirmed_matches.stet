@@ -9,6 +9,7 @@ import ../rules/pairing { Pairing }
 import ../rules/wording
 import ./blank { GrowingBlank }
 import ./brought_forward { BroughtForward }
+import ./remark_box { RemarkBox }
 import ./schedule { Schedule, column }
 
 data MatchRow {
@@ -74,13 +75,12 @@ pub view ConfirmedMatches() {
 }
 
 view MatchRemark(row: MatchRow) {
-  <div class="remark">
+  <RemarkBox is_missing={row.needs_remark} message="No remark">
     <GrowingBlank
       key={row.found.entries.map(entry => desk.ledger.copies_of(entry))}
       aria-label="Remark on {row.title}"
       text={row.found.remark}
       on.fill={desk.set_match_remark(row.found.with_remark(value))}
     />
-    if row.needs_remark { <p class="amiss">"No remark"</p> }
-  </div>
+  </RemarkBox>
 }

@@ -7,14 +7,6 @@ button.link { min-width: 3ch; justify-content: start; font: inherit; text-decora
 select { border: var(--hairline); background-color: #fffefa; min-height: 30px; width: 215px; max-width: 100%; padding-block: 0; font: 13px var(--font-sans); white-space: normal }
 input.remark { width: 100%; font-size: 13px }
 
-/* "Needs a remark" lies in the empty field until she types there, so its going moves nothing.
-   The field always has room for its 14 letters. */
-@media screen {
-  .remark-field { position: relative; min-width: 14ch }
-  .remark-field p { position: absolute; top: 6px; white-space: nowrap; pointer-events: none }
-  input.remark:focus:not(:placeholder-shown) ~ p { display: none }
-}
-
 @media screen and (width >= 1080px) {
   input.remark { min-width: 190px }
 }

@@ -9,6 +9,7 @@ import ../rules/statement { Line }
 import ../rules/wording
 import ./blank { Blank }
 import ./brought_forward { BroughtForward }
+import ./remark_box { RemarkBox }
 import ./schedule { Schedule, column }
 
 data Exception { line: Line, hint: Text? }
@@ -94,15 +95,13 @@ view ReasonField(line: Line) {
 view RemarkField(line: Line) {
   note = line.note else return
 
-  <div class="remark-field">
+  <RemarkBox is_missing={line.lacks_remark()} message="Needs a remark">
     <Blank
       key={desk.ledger.copies_of(line.entry)}
       class="remark"
-      placeholder=" "
       aria-label="Remark on {line.reference()}"
       text={note.remark}
       on.fill={desk.set_remark(line.entry, value)}
     />
-    if line.lacks_remark() { <p class="amiss">"Needs a remark"</p> }
-  </div>
+  </RemarkBox>
 }
