@@ -1,26 +1,25 @@
 // What the supervisor says about an entry that has no match.
 import ./entry { Side }
 
-// A reason with no side suits either list. Its tag is written beside the entry.
-pub table Reason | label: Str                   | tag: Str  | side: Side?  | is_query: Bool {
-  rain           | "Rain or runoff"             | "rain"    | some(:river) | false
-  other_user     | "Abstraction or inflow"      | "others"  | some(:river) | false
-  too_small      | "Too small to register"      | "small"   | some(:dam)   | false
-  canceled_out   | "Canceled by another move"   | "undone"  | some(:dam)   | false
-  logged_twice   | "Logged twice"               | "twice"   | none         | false
-  gauge_fault    | "Gauge fault"                | "gauge"   | none         | false
-  other_month    | "Pairs with another month"   | "carried" | none         | false
-  other          | "Other, as remarked"         | "other"   | none         | false
-  unlogged       | "Query: unlogged operation?" | "query"   | some(:river) | true
-  not_seen       | "Query: not seen at gauge"   | "query"   | some(:dam)   | true
+// A tag is written beside the entry. A reason only suits a list for which it has one.
+pub table Reason | label: Str                   | dam_tag: Str?   | river_tag: Str? | is_query: Bool {
+  rain           | "Rain or runoff"             | none            | some("rain")    | false
+  other_user     | "Abstraction or inflow"      | none            | some("others")  | false
+  too_small      | "Too small to register"      | some("small")   | none            | false
+  canceled_out   | "Canceled by another move"   | some("undone")  | none            | false
+  logged_twice   | "Logged twice"               | some("twice")   | some("twice")   | false
+  gauge_fault    | "Gauge fault"                | some("gauge")   | some("gauge")   | false
+  other_month    | "Pairs with another month"   | some("carried") | some("month")   | false
+  other          | "Other, as remarked"         | some("other")   | some("other")   | false
+  unlogged       | "Query: unlogged operation?" | none            | some("query")   | true
+  not_seen       | "Query: not seen at gauge"   | some("query")   | none            | true
 }
 
-pub fn Reason.suits(self, side: Side) -> Bool { @side is none or @side == side }
-
-// Only an operation is carried into the next month.
-pub fn Reason.tag_on(self, side: Side) -> Text {
-  if self == :other_month and side == :river { "month" } else { @tag }
+pub fn Reason.tag_on(self, side: Side) -> Str? {
+  if side == :dam { @dam_tag } else { @river_tag }
 }
+
+pub fn Reason.suits(self, side: Side) -> Bool { @tag_on(side) is not none }
 
 pub fn reasons_for(side: Side) -> List<Reason> { Reason.all.filter(reason => reason.suits(side)) }
 

@@ -130,8 +130,9 @@ view ExceptionMark(line: Line) {
   number = line.exception else return
 
   <span class="mark" title="Exception {number}: {line.standing.name}">
-    <b class="exception-number">"{number}"</b> if line.note is some(note) {
-      <span>" {note.reason.tag_on(line.entry.side)}"</span>
+    <b class="exception-number">"{number}"</b>
+    if line.note is some(note) and note.reason.tag_on(line.entry.side) is some(tag) {
+      <span>" {tag}"</span>
     }
   </span>
 }
