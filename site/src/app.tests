@@ -7,7 +7,7 @@ with test_tabs
 test "the page opens on the sample month" {
   tab = open_tab("/")
   expect tab.value("Station") == "Kettle Ghyll (sample)"
-  expect tab.texts(css(".period")) == ["1 Dec 2026 to 31 Dec 2026"]
+  expect tab.texts(css(".date-range")) == ["1 Dec 2026 to 31 Dec 2026"]
   expect tab.texts(css(".progress a")) == ["0 matched", "0 explained", "57 open", "2 unreadable"]
 }
 

@@ -16,7 +16,7 @@ const an_hour_fast = "The gauge's times are corrected for a clock 60 min fast."
 
 // As in "G1 4 Jan 08:16". Part 1 has the time on its paper, and the day in its description.
 fn river_times(tab: BrowserTab) -> List<Text> {
-  tab.texts(css("[data-side=river] :is(.reference, .clock)")).chunks(2).map(row => {
+  tab.texts(css("[data-side=river] :is(.reference, .time)")).chunks(2).map(row => {
     description = tab.attribute("Tick {row[0]}", "aria-description") else panic("each has one")
     (time, _) = description.cut(',')
     expect time.ends_with(row[1])
@@ -48,7 +48,7 @@ test "a fast clock's times are moved back and matched, and the lists stay as the
   expect tab.texts(css(".hint"))[0] == "C1 and G1 agree in size, but the water was 61 min late."
   set_gauge_clock(tab, "60")
   expect river_times(tab) == ["G1 4 Jan 08:16", "G2 4 Jan 23:30", "G3 9 Jan 13:00"]
-  expect tab.texts(css("[data-side=dam] .clock")) == ["05:50", "21:05"]
+  expect tab.texts(css("[data-side=dam] .time")) == ["05:50", "21:05"]
   expect tab.texts(css(".day")) == ["4 Jan", "9 Jan"]
   for (title, took) in [("C1 → G1", "146 min"), ("C2 → G2", "145 min")] {
     tab.click("Proposed {title}")
@@ -123,7 +123,7 @@ test "a row belongs to the month of its pasted time, and each month has its own 
   for (typed, day, time) in [("60", "31 Jan", "23:20"), ("-60", "1 Feb", "01:20")] {
     set_gauge_clock(tab, typed)
     expect river_times(tab) == ["G1 {day} {time}"] and tab.count(css(".brought, .alert")) == 0
-    expect tab.texts(css(".period")) == ["{day} 2027 to {day} 2027"]
+    expect tab.texts(css(".date-range")) == ["{day} 2027 to {day} 2027"]
     expect tab.texts(css("#part-3 option"))[1..] == reasons_for(:river).map(it => Text(it.label))
     expect tab.texts(css("#part-4 td")) == ["Gauge record, line 1", early]
   }
@@ -226,7 +226,7 @@ test "a month's figure leaves its signed neighbor alone, and what's brought forw
   before = tab.texts(css(".sheet"))
   tab.click("Open {changed}")
   set_gauge_clock(tab, "120")
-  expect tab.value(figure) == "120" and tab.texts(css("[data-side=dam] .clock")).has("23:20")
+  expect tab.value(figure) == "120" and tab.texts(css("[data-side=dam] .time")).has("23:20")
   tab.click("Open {spared}")
   expect tab.texts(css(".sheet")) == before and tab.texts(css(".stamp")) == ["Reconciled"]
 }

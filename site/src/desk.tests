@@ -6,13 +6,13 @@ import ./helpers
 with test_tabs
 
 // Two moves share a minute, and the gate is moved in the very minute of the first rise.
-table Row | side: Side | clock: Str | change: Int | cells: Str {
-  unit_1  | :dam       | "06:00"    | 20          | "Unit 1, +20"
-  unit_2  | :dam       | "06:00"    | 30          | "Unit 2, +30"
-  gate    | :dam       | "07:50"    | -10         | "Gate 1, -10"
-  rise    | :river     | "07:50"    | 50          | "+50"
-  fall    | :river     | "09:45"    | -11         | "-11"
-  shower  | :river     | "12:00"    | 5           | "+5"
+table Row | side: Side | time: Str | change: Int | cells: Str {
+  unit_1  | :dam       | "06:00"   | 20          | "Unit 1, +20"
+  unit_2  | :dam       | "06:00"   | 30          | "Unit 2, +30"
+  gate    | :dam       | "07:50"   | -10         | "Gate 1, -10"
+  rise    | :river     | "07:50"   | 50          | "+50"
+  fall    | :river     | "09:45"   | -11         | "-11"
+  shower  | :river     | "12:00"   | 5           | "+5"
 }
 
 // Each control is given one of the 50 numbers from its own on, since a slider's thumbs can't cross.
@@ -43,7 +43,7 @@ fn Model.listed(self, side: Side) -> List<Row> { @rows.filter(row => row.side ==
 fn Model.is_matched(self, row: Row) -> Bool { @matches.any(found => found.has(row)) }
 
 fn Model.reference(self, row: Row) -> Text {
-  place = @listed(row.side).sorted_by(it => it.clock).find(row) else panic("it isn't listed")
+  place = @listed(row.side).sorted_by(it => it.time).find(row) else panic("it isn't listed")
   "{row.side.letter}{place + 1}"
 }
 
@@ -63,9 +63,7 @@ fn Model.setting(self, label: Str) -> Int {
 }
 
 fn Model.minute(self, row: Row) -> Int {
-  60 * number(row.clock[..2])
-    + number(row.clock[3..])
-    - if row.side == :river { @fast_by } else { 0 }
+  60 * number(row.time[..2]) + number(row.time[3..]) - if row.side == :river { @fast_by } else { 0 }
 }
 
 fn Model.average_minute(self, rows: [Row]) -> Int {
@@ -106,7 +104,7 @@ fn Model.paste(edit self, tab: BrowserTab, rows: [Row]) {
   @is_explained.retain((row, _) => rows.has(row))
 
   lists = Side.all.map(side => {
-    lines = @listed(side).map(row => "2027-01-02 {row.clock}, {row.cells}")
+    lines = @listed(side).map(row => "2027-01-02 {row.time}, {row.cells}")
     "{lines.join("\n")}\nsmudge"
   })
 
@@ -218,7 +216,7 @@ fn Model.change_something(edit self, tab: BrowserTab, edit rng: Rng) {
 
 fn Model.expect_on(self, tab: BrowserTab) {
   expect tab.value("Gauge clock fast by") == "{@fast_by}"
-  expect tab.texts(css(".entry .clock")).map(it => 60 * number(it[..2]) + number(it[3..]))
+  expect tab.texts(css(".entry .time")).map(it => 60 * number(it[..2]) + number(it[3..]))
     == @rows.map(row => @minute(row)).sorted()
   expect confirmed_titles(tab) == @matches.map(found => @title(found)).sorted()
   for found in @matches {

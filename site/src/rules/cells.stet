@@ -15,7 +15,9 @@ pub fn read_time(text: Str, order: DateOrder) -> Minute? {
   colon = try text.find(':')
   gap = try text.bytes[..colon].find_last_where(byte => byte is ' ' | 'T')
   date = try read_date(try text.slice(0, gap), order)
-  Minute.of(date.day_number() * minutes_a_day + try read_clock(try text.slice(gap + 1, text.size)))
+  Minute.of(
+    date.day_number() * minutes_a_day + try read_time_of_day(try text.slice(gap + 1, text.size))
+  )
 }
 
 fn read_date(text: Str, order: DateOrder) -> time.Date? {
@@ -41,10 +43,10 @@ fn read_month(text: Str) -> Int? {
 }
 
 // Returns the minutes since midnight, without any seconds.
-fn read_clock(text: Str) -> Int? {
+fn read_time_of_day(text: Str) -> Int? {
   lower = text.lower_ascii()
-  if lower.strip_suffix("am") is some(clock) { return read_half_day(clock) }
-  if lower.strip_suffix("pm") is some(clock) { return 12 * 60 + try read_half_day(clock) }
+  if lower.strip_suffix("am") is some(digits) { return read_half_day(digits) }
+  if lower.strip_suffix("pm") is some(digits) { return 12 * 60 + try read_half_day(digits) }
   read_whole_day(lower)
 }
 

@@ -69,21 +69,23 @@ test "any minute of any day reads back" (day_number: DayNumber, minute: MinuteOf
   half_day = "{(hour + 11) % 12 + 1}:{minutes} {if hour < 12 { "am" } else { "pm" }}"
   month = time.month_names[date.month - 1]
   at = day_number * 1440 + minute
-  for clock in ["{hour}:{minutes}", "{hour.zero_pad(2)}:{minutes}:59", half_day] {
-    expect read_time("{date.day}/{date.month}/{date.year} {clock}", :day_first) == at
-    expect read_time("{date.month}/{date.day}/{date.year} {clock}", :month_first) == at
+  for time_of_day in ["{hour}:{minutes}", "{hour.zero_pad(2)}:{minutes}:59", half_day] {
+    expect read_time("{date.day}/{date.month}/{date.year} {time_of_day}", :day_first) == at
+    expect read_time("{date.month}/{date.day}/{date.year} {time_of_day}", :month_first) == at
     for letters in 3..=month.size {
       name = month.first_bytes(letters)
-      expect read_time("{name} {date.day} {date.year} {clock}", :month_first) == at
-      expect read_time("{date.day} {name} {date.year} {clock}", :day_first) == at
-      expect read_time("{date.year} {name} {date.day} {clock}", :day_first) == at
+      expect read_time("{name} {date.day} {date.year} {time_of_day}", :month_first) == at
+      expect read_time("{date.day} {name} {date.year} {time_of_day}", :day_first) == at
+      expect read_time("{date.year} {name} {date.day} {time_of_day}", :day_first) == at
     }
 
     for order in DateOrder.all {
-      expect read_time("{date}T{clock}", order) == at
-      expect read_time("{date.day} {month} {date.year} {clock}", order) == at
-      expect read_time("{date.day}-{month.first_bytes(3).upper_ascii()}-{date.year} {clock}", order)
-        == at
+      expect read_time("{date}T{time_of_day}", order) == at
+      expect read_time("{date.day} {month} {date.year} {time_of_day}", order) == at
+      expect read_time(
+        "{date.day}-{month.first_bytes(3).upper_ascii()}-{date.year} {time_of_day}",
+        order,
+      ) == at
     }
   }
 }

@@ -31,8 +31,8 @@ test "a time falls on its calendar day" (at: Minute) {
 
 test "a corrected time can be beyond either end of the calendar" {
   (first, last) = (river(-719_528 * minutes_a_day, 5), river(2_932_897 * minutes_a_day - 1, 5))
-  expect wording.period([first, last], GaugeClock { fast_by: 1 }) == "31 Dec -1 to 31 Dec 9999"
-  expect wording.period([first, last], GaugeClock { fast_by: -1 }) == "1 Jan 0 to 1 Jan 10000"
+  expect wording.date_range([first, last], GaugeClock { fast_by: 1 }) == "31 Dec -1 to 31 Dec 9999"
+  expect wording.date_range([first, last], GaugeClock { fast_by: -1 }) == "1 Jan 0 to 1 Jan 10000"
 }
 
 // Everything that's worked out from the times, for a gauge whose clock was this many minutes fast.

@@ -161,11 +161,11 @@ fn read_remark(row: [Text]) -> Text {
 fn holds_another_row(remark: Str) -> Bool {
   with_commas = remark.replace("\t", ",").replace(";", ",")
   pieces = with_commas.split(',').list()
-  position = pieces.find_where(piece => has_clock(piece)) else return false
+  position = pieces.find_where(piece => has_time_of_day(piece)) else return false
   pieces[position + 1..].any(piece => read_flow(unicode.trim(piece)) is not none)
 }
 
-fn has_clock(text: Str) -> Bool {
+fn has_time_of_day(text: Str) -> Bool {
   for at in 2..text.size {
     if text[at - 2].is_digit() and text[at - 1] == ':' and text[at].is_digit() { return true }
   }

@@ -5,7 +5,7 @@ import ./gauge_clock { GaugeClock, day_of }
 
 pub const missed_month = "No pasted row is an entry of this month."
 
-pub fn clock(at: Int) -> Text {
+pub fn time_of_day(at: Int) -> Text {
   minutes = at.floor_mod(minutes_a_day)
   "{(minutes / 60).zero_pad(2)}:{(minutes % 60).zero_pad(2)}"
 }
@@ -16,7 +16,7 @@ pub fn full_date(date: time.Date) -> Text { "{date.day} {month(date.month)} {dat
 
 fn day_and_month(at: Int) -> Text { "{day_of(at).day} {month(day_of(at).month)}" }
 
-pub fn day_and_clock(at: Int) -> Text { "{day_and_month(at)} {clock(at)}" }
+pub fn day_and_time(at: Int) -> Text { "{day_and_month(at)} {time_of_day(at)}" }
 
 pub fn span(minutes: Int) -> Text {
   if minutes < 600 { "{minutes} min" } else { "{minutes / 60} h {minutes % 60} min" }
@@ -46,13 +46,13 @@ pub fn entry(shown: Entry) -> Text {
   "River {change(shown.change)}, to {flow(after)}"
 }
 
-pub fn period(entries: [Entry], gauge_clock: GaugeClock) -> Text? {
+pub fn date_range(entries: [Entry], gauge_clock: GaugeClock) -> Text? {
   times = entries.map(it => gauge_clock.time_of(it))
   [try times.min(), try times.max()].map(at => "{day_and_month(at)} {day_of(at).year}").join(" to ")
 }
 
-expect day_and_clock(20_760 * 1440 + 65) == "3 Nov 01:05"
-expect day_and_clock(-1) == "31 Dec 23:59"
+expect day_and_time(20_760 * 1440 + 65) == "3 Nov 01:05"
+expect day_and_time(-1) == "31 Dec 23:59"
 expect span(146) == "146 min" and span(725) == "12 h 5 min"
 expect change(42_000) == "+42.0" and change(-50) == "−0.05" and flow(1205) == "1.205"
 expect lateness(-20) == "20 min early"

@@ -1,4 +1,4 @@
-// The mark on an operation that the month before has carried into this one.
+// The label on an operation that the month before has carried into this one.
 import ../desk
 import ../rules/entry { Entry }
 

@@ -1,8 +1,8 @@
 .heads, .block {
   --margin: 62px;
-  /* It always has room for a knot, with an exception's mark on each side. */
+  /* It always has room for a knot, with an exception's flag on each side. */
   --channel: max(22%, 160px);
-  --mark-gap: 3px;
+  --flag-gap: 3px;
   --column: calc((100% - var(--margin) - var(--channel) - 6px) / 2);
 }
 
@@ -73,7 +73,7 @@ line { vector-effect: non-scaling-stroke }
 .entry[data-standing=proposed] { --tone: #9a9380 }
 .entry[data-standing=explained] { --tone: var(--green) }
 .entry[data-standing=matched] { --tone: var(--blue); background: #e9f1f6 }
-.entry:has(.mark) { z-index: 1 }
+.entry:has(.flag) { z-index: 1 }
 .entry:hover { background: var(--shade) }
 .entry:has(:checked) { background: var(--highlight) }
 .entry input { flex: none; width: 13px; height: 13px; margin: 0; scroll-margin-block: 60px 220px }
@@ -82,12 +82,12 @@ line { vector-effect: non-scaling-stroke }
 .detail { flex: 1; min-width: 0; overflow: hidden; text-overflow: ellipsis }
 .detail i { font-family: var(--font-heading); color: var(--faint-ink) }
 
-.mark { position: absolute; display: flex; align-items: center; gap: 5px; color: var(--tone); font: italic 12.5px var(--font-heading) }
-[data-side=dam] .mark { left: calc(100% + var(--mark-gap)) }
-[data-side=river] .mark { right: calc(100% + var(--mark-gap)); flex-direction: row-reverse }
+.flag { position: absolute; display: flex; align-items: center; gap: 5px; color: var(--tone); font: italic 12.5px var(--font-heading) }
+[data-side=dam] .flag { left: calc(100% + var(--flag-gap)) }
+[data-side=river] .flag { right: calc(100% + var(--flag-gap)); flex-direction: row-reverse }
 
 @media screen and (max-width: 700px) {
-  .heads, .block { --margin: 32px; --channel: max(19%, 68px); --mark-gap: 1px }
+  .heads, .block { --margin: 32px; --channel: max(19%, 68px); --flag-gap: 1px }
   .heads > :first-child { visibility: hidden }
   .heads > span { white-space: nowrap }
   .day { padding: 5px 0 0 4px; font-size: 11px; line-height: 1.1 }
@@ -96,5 +96,5 @@ line { vector-effect: non-scaling-stroke }
   .entry input { scroll-margin-bottom: 330px }
   .detail { order: 1; flex-basis: 100% }
   .change { margin-left: auto }
-  .mark span { display: none }
+  .flag span { display: none }
 }

@@ -110,26 +110,26 @@ view EntryRow(row: Row) {
       type="checkbox"
       id="tick-{line.reference()}"
       aria-label="Tick {line.reference()}"
-      aria-description="{wording.day_and_clock(line.at)}, {wording.entry(entry)}, {line.standing.name}"
+      aria-description="{wording.day_and_time(line.at)}, {wording.entry(entry)}, {line.standing.name}"
       checked={picks.has(entry)}
       on.change={picks.toggle(line)}
       on.keydown.enter={picks.enter_slip(entry)}
     />
     <span class="reference">{line.reference()}</span>
-    <span class="clock">{wording.clock(line.at)}</span>
+    <span class="time">{wording.time_of_day(line.at)}</span>
     <span class="detail" title="{wording.detail(entry)} {entry.remark}">
       <BroughtForward entry={entry}/>
       "{wording.detail(entry)} "<i>{entry.remark}</i>
     </span>
     <b class="change">{wording.change(entry.change)}</b>
-    <ExceptionMark line={line}/>
+    <ExceptionFlag line={line}/>
   </label>
 }
 
-view ExceptionMark(line: Line) {
+view ExceptionFlag(line: Line) {
   number = line.exception else return
 
-  <span class="mark" title="Exception {number}: {line.standing.name}">
+  <span class="flag" title="Exception {number}: {line.standing.name}">
     <b class="exception-number">"{number}"</b>
     if line.note is some(note) and note.reason.tag_on(line.entry.side) is some(tag) {
       <span>" {tag}"</span>

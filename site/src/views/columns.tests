@@ -9,7 +9,7 @@ with test_tabs
 test "the first day's rows say what the lists do" {
   tab = open_tab("/")
   expect tab.texts(css(".heads + .block .day")) == ["1 Dec"]
-  expect tab.texts(css(".heads + .block [data-side=dam] .clock"))
+  expect tab.texts(css(".heads + .block [data-side=dam] .time"))
     == ["05:50", "11:00", "11:15", "11:35", "21:30"]
   expect tab.texts(css(".heads + .block [data-side=river] .change"))
     == ["+41.0", "+53.0", "+18.0", "−40.0"]
@@ -43,7 +43,7 @@ test "three narrow strands from the dam meet at a knot, and one wide one goes on
 }
 
 // On a wide screen, on a phone and in print.
-fn expect_marks_apart(tab: BrowserTab, matches: Int) {
+fn expect_knots_apart(tab: BrowserTab, matches: Int) {
   for (width, is_printing) in [(1280, true), (390, false), (1280, false)] {
     tab.resize(width, 800)
     tab.set_printing(is_printing)
@@ -69,7 +69,7 @@ test "a proposal that crosses a confirmed match has a question mark of its own" 
     "2027-01-05 08:25, +20, 60\n2027-01-05 08:30, +41, 101",
   )
   tab.click("Confirm 1 proposal")
-  expect_marks_apart(tab, 2)
+  expect_knots_apart(tab, 2)
   tab.resize(each(1280, 390), 800)
   press_middle(tab, "Matched C2 → G1")
   expect tab.texts(css("#slip-title, #decide")) == ["C2 → G1", "Release match"]
@@ -78,7 +78,7 @@ test "a proposal that crosses a confirmed match has a question mark of its own" 
   expect tab.texts(css("#slip-title, #decide")) == ["C1 → G2", "Confirm match"]
   tab.click("Confirm match")
   expect tab.count(css(".knot.confirmed")) == 2
-  expect_marks_apart(tab, 2)
+  expect_knots_apart(tab, 2)
 }
 
 test "four matches that all cross have four check marks" {
@@ -99,7 +99,7 @@ test "four matches that all cross have four check marks" {
   }
 
   expect tab.texts(css("#part-5 td:nth-child(7)")) == ["Within", "Within", "Within", "Within"]
-  expect_marks_apart(tab, 4)
+  expect_knots_apart(tab, 4)
 }
 
 // Each day has a proposal, with an exception on either side of its knot.
@@ -118,8 +118,8 @@ test "no knot covers an exception's number or tag, at any width" {
 
   for width in [320, 360, 390, 700, 701, 768, 1079, 1080, 1280] {
     tab.resize(width, 800)
-    (knots, marks) = (tab.bounding_boxes(css(".knot")), tab.bounding_boxes(css(".mark")))
-    expect (knots.size, marks.size) == (6, 12)
-    expect not knots.any(knot => marks.any(mark => mark.overlaps(knot)))
+    (knots, flags) = (tab.bounding_boxes(css(".knot")), tab.bounding_boxes(css(".flag")))
+    expect (knots.size, flags.size) == (6, 12)
+    expect not knots.any(knot => flags.any(flag => flag.overlaps(knot)))
   }
 }

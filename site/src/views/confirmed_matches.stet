@@ -32,7 +32,7 @@ fn match_row(pairing: Pairing) -> MatchRow {
   MatchRow {
     title: pairing.title(),
     first: pairing.lines[0].entry,
-    began: wording.day_and_clock(pairing.lines[0].at),
+    began: wording.day_and_time(pairing.lines[0].at),
     released: wording.change(fit.released),
     recorded: wording.change(fit.recorded),
     travel: wording.span(fit.travel),

@@ -23,4 +23,4 @@ form { max-width: none }
   text-transform: uppercase;
 }
 
-.stamp.clean { color: var(--green) }
+.stamp.reconciled { color: var(--green) }

@@ -6,15 +6,18 @@ import ../rules/wording
 
 live open_entries = desk.tallies.sum(tally => tally.open())
 live unreadable_rows = desk.contents.unreadable.size
-live is_clean = @open_entries == 0 and @unreadable_rows == 0
-live outside = desk.pairings.filter(it => it.is_confirmed and not it.fit.is_within(desk.tuning))
-live unremarked = @outside.count(it => it.found.remark.is_blank())
+live outside_month = desk.contents.outside.size
+
+live outside_tolerance =
+  desk.pairings.filter(it => it.is_confirmed and not it.fit.is_within(desk.tuning))
+
+live unremarked = @outside_tolerance.count(it => it.found.remark.is_blank())
 live fast_by = desk.gauge_clock.fast_by
 
 pub view Declaration() {
   <p class="declaration">
     "I have compared the control room log with the gauge record. Every entry is matched or explained"
-    if not @is_clean {
+    if @open_entries > 0 or @unreadable_rows > 0 {
       ", "
       <strong class="amiss">
         "except for {@open_entries.with_noun("open entry", "open entries")}"
@@ -26,17 +29,17 @@ pub view Declaration() {
       way = if @fast_by > 0 { "fast" } else { "slow" }
       " The gauge's times are corrected for a clock {@fast_by.abs()} min {way}."
     }
-    if not desk.contents.outside.is_empty() {
-      " {desk.contents.outside.size.with_noun("row is", "rows are")} outside the month."
+    if @outside_month > 0 {
+      " {@outside_month.with_noun("row is", "rows are")} outside the month."
     }
     if desk.contents.misses_its_month() {
       " "
       <strong class="amiss">{wording.missed_month}</strong>
     }
-    if not @outside.is_empty() {
+    if not @outside_tolerance.is_empty() {
       " "
       <strong class="amiss">
-        "{@outside.size.with_noun("match is", "matches are")} outside tolerance"
+        "{@outside_tolerance.size.with_noun("match is", "matches are")} outside tolerance"
         if @unremarked > 0 { " ({@unremarked} with no remark)" }
         "."
       </strong>
@@ -82,6 +85,6 @@ view Signed(signature: Signature) {
   </div>
 }
 
-pub view Stamp() {
-  <p class="stamp" class.clean={desk.stamp == :reconciled}>{desk.stamp.label}</p>
+pub view RubberStamp() {
+  <p class="stamp" class.reconciled={desk.stamp == :reconciled}>{desk.stamp.label}</p>
 }

@@ -61,7 +61,7 @@ view Whereabouts(line: Line) {
     >
       {line.reference()}
     </button>
-    " {wording.day_and_clock(line.at)}"
+    " {wording.day_and_time(line.at)}"
   </span>
 }
 

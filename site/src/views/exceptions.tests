@@ -106,14 +106,14 @@ test "a river change that pairs with another month is open until it has a remark
   sign(tab)
   expect summary(tab) == "January 2027, Signed, items open, 0 matched, 1 explained, 1 open"
   expect register_rows(tab) == ["January 2027, Signed, items open, 1"]
-  expect tab.texts(css(".entry :is(.reference, .mark span)")) == ["G1", "month", "C1", "carried"]
+  expect tab.texts(css(".entry :is(.reference, .flag span)")) == ["G1", "month", "C1", "carried"]
   expect tab.texts(css("#part-3 td:nth-child(5)")) == ["Needs a remark", ""]
 
   tab.type("Remark on G1", "See the December return, C32")
   tab.press("enter")
   sign(tab)
   expect summary(tab) == "January 2027, Reconciled, 0 matched, 2 explained, 0 open"
-  expect tab.texts(css(".mark span")) == ["month", "carried"]
+  expect tab.texts(css(".flag span")) == ["month", "carried"]
   expect not tab.is_visible("Needs a remark")
 
   tab.type("Remark on G1", each("", " \u{a0}"))
@@ -146,7 +146,7 @@ test "whatever its reason, an entry is tagged as carried just if the next month 
   for side in Side.all {
     for reason in reasons_for(side) {
       tab.type("Reason for {side.letter}1", reason.name)
-      tagged = tab.texts(css(".mark span")).count(tag => tag == "carried")
+      tagged = tab.texts(css(".flag span")).count(tag => tag == "carried")
       expect register_rows(tab)[0] == "February 2027, Draft, {tagged}"
       carried += tagged
     }

@@ -3,4 +3,4 @@ h1 { font: 700 clamp(26px, 4vw, 38px)/1.2 var(--font-heading); letter-spacing: -
 .month { font-size: 22px; font-weight: 700 }
 .boxes { border: 2px solid var(--ink) }
 .minutes { grid-column: 1 / -1; display: grid; grid-template-columns: 40px 1fr; column-gap: 6px; align-items: baseline }
-.period { white-space: nowrap }
+.date-range { white-space: nowrap }

@@ -4,7 +4,7 @@ import ../desk
 import ../rules/gauge_clock { GaugeClock, most_minutes }
 import ../rules/wording
 import ./blank { Blank }
-import ./declaration { Stamp }
+import ./declaration { RubberStamp }
 
 pub view Masthead() {
   <header>
@@ -16,7 +16,7 @@ pub view Masthead() {
         "Every sudden rise and fall at the gauge is to be traced to an operation at the dam, or otherwise explained."
       </p>
     </div>
-    <Stamp/>
+    <RubberStamp/>
   </header>
   <div class="boxes">
     <label>
@@ -30,8 +30,8 @@ pub view Masthead() {
     <GaugeClockBox/>
     <div>
       <span class="caption">"Entries dated"</span>
-      <span class="typed period">
-        {wording.period(desk.ledger.entries.keys(), desk.gauge_clock) else "No entries"}
+      <span class="typed date-range">
+        {wording.date_range(desk.ledger.entries.keys(), desk.gauge_clock) else "No entries"}
       </span>
     </div>
   </div>

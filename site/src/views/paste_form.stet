@@ -154,7 +154,7 @@ view ListField(side: Side, edit text: Text, preview: Contents) {
     <p class="verdict">
       {entries.size.with_noun("entry", "entries")}
       if brought > 0 { " ({brought} brought forward)" }
-      if wording.period(entries, preview.ledger.gauge_clock) is some(period) { ", {period}" }
+      if wording.date_range(entries, preview.ledger.gauge_clock) is some(dates) { ", {dates}" }
     </p>
     if outside > 0 {
       <p class="outside">"{outside.with_noun("row is", "rows are")} outside the month."</p>

@@ -15,7 +15,7 @@ test "a new month is pasted from a spreadsheet" {
   expect tab.texts(css("[data-list=dam] .verdict")) == ["1 entry, 2 Jan 2027 to 2 Jan 2027"]
   tab.click("Use these lists")
   expect tab.is_visible("Proposed C1 → G1") and tab.value("Station") == ""
-  expect tab.texts(css(".period")) == ["2 Jan 2027 to 2 Jan 2027"]
+  expect tab.texts(css(".date-range")) == ["2 Jan 2027 to 2 Jan 2027"]
 }
 
 test "correcting an unreadable row keeps every confirmed match" {

@@ -15,8 +15,8 @@ type Prospect = can_match(Match) | one_list | impossible(Text)
 fn prospect_of(lines: [Line]) -> Prospect {
   found = Match(lines.map(line => line.entry), desk.gauge_clock) catch refusal {
     :river_first(operation, change) = refusal else return :one_list
-    moved = wording.day_and_clock(operation.at)
-    seen = wording.day_and_clock(desk.gauge_clock.time_of(change))
+    moved = wording.day_and_time(operation.at)
+    seen = wording.day_and_time(desk.gauge_clock.time_of(change))
     return :impossible(
       "These can't be matched. The river changed on {seen}, and {operation.plant} wasn't moved until {moved}."
     )

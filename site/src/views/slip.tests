@@ -74,11 +74,11 @@ test "leftovers are put down to rain or queried, and a reason can be withdrawn" 
   tab.click("Tick G11")
   tab.click("Tick G12")
   tab.click(role(:button, "Query: unlogged operation?"))
-  expect tab.texts(css("[data-standing=explained] .mark")) == ["1 rain"]
-  expect tab.texts(css("[data-standing=queried] .mark")) == ["6 query", "7 query"]
+  expect tab.texts(css("[data-standing=explained] .flag")) == ["1 rain"]
+  expect tab.texts(css("[data-standing=queried] .flag")) == ["6 query", "7 query"]
   tab.click("Tick G11")
   tab.click("Withdraw reason")
-  expect tab.texts(css("[data-standing=queried] .mark")) == ["7 query"]
+  expect tab.texts(css("[data-standing=queried] .flag")) == ["7 query"]
 }
 
 test "late water is pointed out" {
