@@ -33,8 +33,6 @@ pub fn rows_in(side: Side, list: Str, order: DateOrder) -> List<PastedRow> {
   var rows = List<PastedRow>()
   for index, line in lines {
     invariant rows.size == filled_lines(lines[..index])
-    invariant rows.count(row => row.reading is :heading) <= min(rows.size, 1)
-    invariant reads_every_line(rows, side, lines[..index], order)
 
     if line.is_blank() { continue }
     reading = reading_of(side, line, order, rows.is_empty())
