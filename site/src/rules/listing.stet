@@ -102,7 +102,7 @@ pub fn Listing.of(take rows: List<PastedRow>, period: Period) -> Listing {
   listing
 }
 
-spec fn Listing.accounts_for(self, row: PastedRow, period: Period) -> Bool {
+pub spec fn Listing.accounts_for(self, row: PastedRow, period: Period) -> Bool {
   match row.reading {
     :heading => any it in @headings { it.side == row.side and it.text == row.text }
     :entry(entry) if period.covers(entry) => @entries.has(entry)

@@ -5,15 +5,27 @@ import ./cells { DateOrder }
 import ./commas { runs_into_digits }
 import ./listing { Listing, Pasted }
 import ./period { Period }
-import ./rows { Fault, PastedRow, time_and_cells }
+import ./rows { Fault, PastedRow, filled_lines, time_and_cells }
 
 pub fn read(pasted: Pasted, period: Period) -> Listing {
-  var pasted_rows = pasted.rows()
-  for edit row in pasted_rows {
-    if older_fault(row, pasted.date_order) is some(fault) { row.reading = :unreadable(fault) }
+  // That reading lost no row either.
+  claim result.size() == filled_lines(pasted.dam.lines()) + filled_lines(pasted.river.lines())
+  claim result.headings.size <= 2
+  claim every row in pasted.rows() {
+    result.accounts_for(as_read_then(row, pasted.date_order), period)
   }
 
-  Listing.of(pasted_rows, period)
+  claim every entry in result.entries { period.covers(entry) }
+
+  Listing.of(pasted.rows().map(row => as_read_then(row, pasted.date_order)), period)
+}
+
+fn as_read_then(row: PastedRow, order: DateOrder) -> PastedRow {
+  claim (result.reading is :heading) == (row.reading is :heading)
+
+  if row.reading is :heading { return row }
+  fault = older_fault(row, order) else return row
+  PastedRow { ..row, reading: :unreadable(fault) }
 }
 
 // Returns none if the row read as it does today. A row with two faults has the one that was looked
